@@ -1,0 +1,14 @@
+# Notes
+
+## Open questions about the spec
+- **How long is a long gap?** The spec doesn't say. Here it's more than 4 epochs in a row, counted by the epochs' times, so time that the receiver spent switched off counts too.
+- **Who says that tracking slipped?** Here the coder finds slips and clock jumps from the numbers alone. A receiver's loss-of-lock flags aren't stored.
+- **What unit are the ranges in?** Here it's any whole unit of distance, the same for both frequencies. Carrier phase that's kept in cycles comes back exactly, but its second frequency is predicted badly.
+
+## Rules that must always hold
+1. I get back every time, every measurement and every absence exactly as I gave it.
+2. A slip on one satellite restarts only that satellite's predictor.
+3. A clock jump that all the satellites share is stored once.
+4. A satellite that returns after a long gap never uses its stale history.
+5. The coder keeps a fixed amount of state for each satellite, however long the voyage is.
+6. If my log is cut short or damaged, I can read the records before that point, and I'm told where it is. No bytes can crash the reader.

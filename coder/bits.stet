@@ -40,6 +40,8 @@ pub type Writer {
   last_bits: BitInByte = 0,
 }
 
+pub fn Writer.new() -> Writer { Writer {} }
+
 // The number has to fit in `count` bits.
 pub inline fn Writer.put(edit self, number: u64, count: Run) {
   at = @whole_bytes

@@ -1,7 +1,7 @@
 type Item = fixed(u64, Run) | wide(u64) | rice(u64, Shift)
 
 fn written(items: [Item]) -> List<u8> {
-  var writer = Writer {}
+  var writer = Writer()
   for item in items {
     match item {
       :fixed(number, count) => writer.put(low_bits(number, count), count)

@@ -1,0 +1,86 @@
+// Follows one smooth series of integers by its differences, and codes what it failed to predict.
+//
+// The encoder and the decoder each keep a predictor, and show it the same values, so they always
+// agree. All of the arithmetic is meant to wrap: a prediction can be any Int, and a wrapped
+// difference from it still gives the value back.
+import ./bits { Reader, Shift, Writer }
+import ./spread { Spread }
+
+// How many past values a prediction is made from. Two give a straight line, and three a parabola.
+pub type Order = Int where 2 <= it <= 3
+
+pub type Predictor {
+  order: Order,
+
+  // How many past values it has. Once that's `order`, it's settled.
+  known: Int = 0,
+
+  // The latest value, and its first and second differences. Each is 0 until it's known.
+  value: Int = 0,
+  slope: Int = 0,
+  curve: Int = 0,
+
+  spread: Spread = Spread(0),
+} where 0 <= known <= order
+
+pub fn Predictor.new(order: Order) -> Predictor { Predictor { order } }
+
+pub inline fn Predictor.is_settled(self) -> Bool { @known == @order }
+
+pub inline fn Predictor.predicted(self) -> Int { @value +% @slope +% @curve }
+
+inline fn Predictor.shift(self) -> Shift { @spread.shift() }
+
+// Writes the next value of the series.
+pub inline fn Predictor.write(edit self, edit writer: Writer, value: Int) {
+  code = bits.zigzag(value -% @predicted())
+  if @is_settled() { writer.put_rice(code, @shift()) } else { writer.put_wide(code) }
+  @follow(value, code)
+}
+
+// Reads the next value of the series.
+pub inline fn Predictor.read(edit self, edit reader: Reader) -> Int {
+  code = if @is_settled() { reader.get_rice(@shift()) } else { reader.get_wide() }
+  value = @predicted() +% bits.from_zigzag(code)
+  @follow(value, code)
+  value
+}
+
+inline fn Predictor.follow(edit self, value: Int, code: u64) {
+  if not @is_settled() {
+    @warm_up(value, code)
+  } else if @is_slip(code) {
+    @restart(value)
+  } else {
+    @spread.learn(code)
+    @remember(value)
+  }
+}
+
+// A slip is an error far beyond the usual ones. The code itself shows it, so it needs no flag.
+inline fn Predictor.is_slip(self, code: u64) -> Bool { bits.is_escaped(code, @shift()) }
+
+fn Predictor.restart(edit self, value: Int) { self = Predictor { order: @order, known: 1, value } }
+
+fn Predictor.warm_up(edit self, value: Int, code: u64) {
+  require @known < @order
+
+  if @known > 0 {
+    slope = value -% @value
+    if @known > 1 { @curve = slope -% @slope }
+    @slope = slope
+  }
+
+  @value = value
+  @known += 1
+
+  // One error may be small by luck, and too narrow a spread would take the next for a slip.
+  @spread = Spread(min(code.bit_width() + 2, 64))
+}
+
+inline fn Predictor.remember(edit self, value: Int) {
+  slope = value -% @value
+  if @order == 3 { @curve = slope -% @slope }
+  @slope = slope
+  @value = value
+}

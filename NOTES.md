@@ -12,3 +12,6 @@
 4. A satellite that returns after a long gap never uses its stale history.
 5. The coder keeps a fixed amount of state for each satellite, however long the voyage is.
 6. If my log is cut short or damaged, I can read the records before that point, and I'm told where it is. No bytes can crash the reader.
+
+## Other rules that a user would notice
+- A signal keeps its history through a short gap only if it was measured in the three epochs before the gap. One that flickers faster starts afresh each time.

@@ -6,6 +6,11 @@
 import ./bits { Reader, Shift, Writer }
 import ./spread { Spread }
 
+// The most epochs in a row that a series can miss and still keep its history.
+pub const max_gap = 4
+
+type Gap = Int where 0 <= it <= max_gap
+
 // How many past values a prediction is made from. Two give a straight line, and three a parabola.
 pub type Order = Int where 2 <= it <= 3
 
@@ -20,16 +25,24 @@ pub type Predictor {
   slope: Int = 0,
   curve: Int = 0,
 
+  // The length of the latest gap, and how many values have come since. Both return to 0 once the
+  // history holds nothing but measured values again.
+  gap: Gap = 0,
+  since_gap: Int = 0,
+
   spread: Spread = Spread(0),
-} where 0 <= known <= order
+} where 0 <= known <= order, 0 <= since_gap < order
 
 pub fn Predictor.new(order: Order) -> Predictor { Predictor { order } }
+
+pub inline fn Predictor.is_empty(self) -> Bool { @known == 0 }
 
 pub inline fn Predictor.is_settled(self) -> Bool { @known == @order }
 
 pub inline fn Predictor.predicted(self) -> Int { @value +% @slope +% @curve }
 
-inline fn Predictor.shift(self) -> Shift { @spread.shift() }
+// Each missed epoch about doubles the error to expect.
+inline fn Predictor.shift(self) -> Shift { min(@spread.shift() + @gap, bits.max_shift) }
 
 // Writes the next value of the series.
 pub inline fn Predictor.write(edit self, edit writer: Writer, value: Int) {
@@ -46,11 +59,24 @@ pub inline fn Predictor.read(edit self, edit reader: Reader) -> Int {
   value
 }
 
+// Passes an epoch that has no value. Through a short gap, the predictor coasts along its curve.
+pub inline fn Predictor.miss(edit self) {
+  // Coasting from a history that's partly guessed would let the error grow without limit.
+  if @is_settled() and @since_gap == 0 and @gap < max_gap {
+    @gap += 1
+    @remember(@predicted())
+  } else {
+    self = Predictor(@order)
+  }
+}
+
 inline fn Predictor.follow(edit self, value: Int, code: u64) {
   if not @is_settled() {
     @warm_up(value, code)
   } else if @is_slip(code) {
     @restart(value)
+  } else if @gap > 0 {
+    @recover(value)
   } else {
     @spread.learn(code)
     @remember(value)
@@ -76,6 +102,13 @@ fn Predictor.warm_up(edit self, value: Int, code: u64) {
 
   // One error may be small by luck, and too narrow a spread would take the next for a slip.
   @spread = Spread(min(code.bit_width() + 2, 64))
+}
+
+fn Predictor.recover(edit self, value: Int) {
+  // The first error after a gap has built up over several epochs, so it mustn't bend the curve.
+  if @since_gap == 0 { @value +%= value -% @predicted() }
+  @remember(value)
+  if @since_gap + 1 < @order { @since_gap += 1 } else { (@gap, @since_gap) = (0, 0) }
 }
 
 inline fn Predictor.remember(edit self, value: Int) {

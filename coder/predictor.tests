@@ -11,11 +11,17 @@ fn on_parabola(count: Int) -> Predictor {
   predictor
 }
 
-test "any series reads back" (order: Order, values: List<Int>) {
+test "any series reads back, whatever its gaps" (order: Order, values: List<Int?>) {
   var writer = Writer(), encoder = Predictor(order), decoder = Predictor(order)
-  for value in values { encoder.write(edit writer, value) }
+  for item in values {
+    if item is some(value) { encoder.write(edit writer, value) } else { encoder.miss() }
+  }
+
   var reader = Reader(writer.bytes())
-  for value in values { expect decoder.read(edit reader) == value }
+  for item in values {
+    if item is some(value) { expect decoder.read(edit reader) == value } else { decoder.miss() }
+  }
+
   expect reader.ended_cleanly() and decoder == encoder
 }
 
@@ -45,4 +51,39 @@ test "ordinary noise isn't taken for a slip" {
     predictor.see(parabola(t) + t * t * t % 601)
     expect predictor.is_settled()
   }
+}
+
+test "a predictor coasts through a short gap" {
+  gap = each(1..=4)
+  var predictor = on_parabola(100)
+  for _ in 0..gap { predictor.miss() }
+  for t in 100 + gap..110 {
+    expect predictor.is_settled() and predictor.predicted() == parabola(t)
+    predictor.see(parabola(t))
+  }
+
+  expect predictor.gap == 0
+}
+
+test "the error after a gap moves the curve without bending it" {
+  var predictor = on_parabola(100)
+  predictor.miss()
+  predictor.see(parabola(101) + 9)
+  expect predictor.predicted() == parabola(102) + 9
+}
+
+test "after a long gap, a predictor is as good as new" {
+  var predictor = on_parabola(100)
+  for _ in 0..5 { predictor.miss() }
+  expect predictor == Predictor(3)
+}
+
+test "a predictor coasts only from three measured values in a row" {
+  measured = each(1, 2, 3)
+  var fresh = on_parabola(measured), returned = on_parabola(100)
+  returned.miss()
+  for t in 0..measured { returned.see(parabola(101 + t)) }
+  fresh.miss()
+  returned.miss()
+  expect fresh.is_empty() == (measured < 3) and returned.is_empty() == (measured < 3)
 }

@@ -1,0 +1,127 @@
+// Turns an epoch into the bits of one record, and back. A record has, in this order:
+//
+//   the time     how far it is from one interval after the last (Rice, with a learned shift)
+//   the roster   its changes, as roster.stet says
+//   the ranges   for each listed satellite in rising order, the code for its range, and then the
+//                code for its offset if it has both frequencies. One with neither has a zero bit
+import ./bits { Reader, Writer }
+import ./epoch { Epoch, Interval, Observation }
+import ./predictor
+import ./roster { Change, Track }
+import ./spread { Spread }
+
+// What's been learned from the records so far. The encoder and the decoder each keep one.
+pub type Sky {
+  interval: Interval,
+  time: Int = 0,
+  time_spread: Spread = Spread(0),
+
+  // In rising order of satellite.
+  tracks: List<Track> = [],
+}
+
+pub fn Sky.new(interval: Interval) -> Sky { Sky { interval } }
+
+// The observations have to be in rising order of satellite.
+pub fn Sky.write(edit self, edit writer: Writer, epoch: Epoch) {
+  time_code = bits.zigzag(epoch.time -% @time -% @interval)
+  writer.put_rice(time_code, @time_spread.shift())
+  changes = roster.find_changes(@tracks, epoch.observations)
+  roster.write_changes(edit writer, changes)
+  @begin_epoch(time_code, changes)
+
+  var next: Size = 0
+  for edit track in @tracks {
+    if track.signals is :absent {
+      track.miss()
+    } else {
+      write_ranges(edit writer, edit track, epoch.observations[next])
+      next += 1
+    }
+  }
+
+  if next < @tracks.size { @drop_expired_tracks() }
+}
+
+// Replaces the epoch with the record's. If the record is impossible this returns false, and then
+// neither the epoch nor the sky is of any use.
+pub fn Sky.read(edit self, record: [u8], edit epoch: Epoch) -> Bool {
+  var reader = Reader(record)
+  time_code = reader.get_rice(@time_spread.shift())
+  changes = roster.read_changes(edit reader) else return false
+  @begin_epoch(time_code, changes)
+
+  epoch.time = @time
+  epoch.observations.clear()
+  for edit track in @tracks {
+    if track.signals is :absent {
+      track.miss()
+    } else {
+      epoch.observations.push(read_ranges(edit reader, edit track))
+    }
+  }
+
+  if epoch.observations.size < @tracks.size { @drop_expired_tracks() }
+  reader.ended_cleanly()
+}
+
+fn Sky.begin_epoch(edit self, time_code: u64, changes: [Change]) {
+  time = @time +% @interval +% bits.from_zigzag(time_code)
+  for _ in 0..epochs_missed(@time, time, @interval) {
+    for edit track in @tracks { track.miss() }
+  }
+
+  @time = time
+  @time_spread.learn(time_code)
+  roster.apply(edit @tracks, changes)
+}
+
+fn Sky.drop_expired_tracks(edit self) { @tracks.retain(track => not track.has_expired()) }
+
+const long_gap = predictor.max_gap + 1
+
+// How many epochs fell between two times, to the nearest one. Every long gap counts alike, and so
+// does a time that hasn't moved on, since no history can predict that either.
+fn epochs_missed(before: Int, after: Int, interval: Interval) -> Int {
+  elapsed = i128(after) - i128(before)
+  if elapsed == i128(interval) { return 0 }
+  steps = (elapsed + i128(interval / 2)) / i128(interval)
+  if 1 <= steps <= long_gap { Int(steps - 1) } else { long_gap }
+}
+
+inline fn write_ranges(edit writer: Writer, edit track: Track, observation: Observation) {
+  range = observation.first else observation.second else {
+    // Without this bit, a few hostile bytes could stand for thousands of observations.
+    writer.put(0, 1)
+    track.miss()
+    return
+  }
+
+  track.range.write(edit writer, range)
+  if track.signals is :both and observation.second is some(second) {
+    track.offset.write(edit writer, second -% range)
+  } else {
+    track.offset.miss()
+  }
+}
+
+inline fn read_ranges(edit reader: Reader, edit track: Track) -> Observation {
+  satellite = track.satellite
+  if track.signals is :neither {
+    _ = reader.get(1)
+    track.miss()
+    return Observation { satellite }
+  }
+
+  range = track.range.read(edit reader)
+  if track.signals is :both {
+    return Observation { satellite, first: range, second: range +% track.offset.read(edit reader) }
+  }
+
+  track.offset.miss()
+  if track.signals is :first {
+    Observation { satellite, first: range }
+  } else {
+    Observation { satellite, second: range }
+  }
+}

@@ -15,3 +15,5 @@
 
 ## Other rules that a user would notice
 - A signal keeps its history through a short gap only if it was measured in the three epochs before the gap. One that flickers faster starts afresh each time.
+- A slip is an error of about ten times the signal's usual one, or more. A smaller step is coded as noise, and so is a clock jump that's small beside the clock's usual wander.
+- A clock jump is recognized only if at least two satellites have been tracked for three epochs, and only two epochs in a row can be jumps. Any other jump comes back exactly too, but costs more.

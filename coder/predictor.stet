@@ -14,6 +14,9 @@ type Gap = Int where 0 <= it <= max_gap
 // How many past values a prediction is made from. Two give a straight line, and three a parabola.
 pub type Order = Int where 2 <= it <= 3
 
+// The error that every satellite shares in an epoch, as measured by one of them.
+pub data Wander { error: Int = 0, reference_shift: Shift = 0 }
+
 pub type Predictor {
   order: Order,
 
@@ -42,49 +45,65 @@ pub inline fn Predictor.is_settled(self) -> Bool { @known == @order }
 pub inline fn Predictor.predicted(self) -> Int { @value +% @slope +% @curve }
 
 // Each missed epoch about doubles the error to expect.
-inline fn Predictor.shift(self) -> Shift { min(@spread.shift() + @gap, bits.max_shift) }
+pub inline fn Predictor.shift(self) -> Shift { min(@spread.shift() + @gap, bits.max_shift) }
 
 // Writes the next value of the series.
-pub inline fn Predictor.write(edit self, edit writer: Writer, value: Int) {
-  code = bits.zigzag(value -% @predicted())
+pub inline fn Predictor.write(edit self, edit writer: Writer, value: Int, wander: Wander) {
+  code = bits.zigzag(value -% @predicted() -% wander.error)
   if @is_settled() { writer.put_rice(code, @shift()) } else { writer.put_wide(code) }
-  @follow(value, code)
+  @follow(value, code, wander)
 }
 
 // Reads the next value of the series.
-pub inline fn Predictor.read(edit self, edit reader: Reader) -> Int {
+pub inline fn Predictor.read(edit self, edit reader: Reader, wander: Wander) -> Int {
   code = if @is_settled() { reader.get_rice(@shift()) } else { reader.get_wide() }
-  value = @predicted() +% bits.from_zigzag(code)
-  @follow(value, code)
+  value = @predicted() +% wander.error +% bits.from_zigzag(code)
+  @follow(value, code, wander)
   value
 }
 
+// Returns the next value of the series that the wander was measured by. Its own error is zero by
+// definition, which says nothing about its noise, so the spread doesn't learn from it.
+pub inline fn Predictor.follow_wander(edit self, wander: Wander) -> Int {
+  value = @predicted() +% wander.error
+  if @gap > 0 { @recover(value, wander) } else { @remember(value) }
+  value
+}
+
+// Moves the whole history, as if the clock had always read that much more.
+pub fn Predictor.jump(edit self, size: Int) {
+  if not @is_empty() { @value +%= size }
+}
+
 // Passes an epoch that has no value. Through a short gap, the predictor coasts along its curve.
-pub inline fn Predictor.miss(edit self) {
+pub inline fn Predictor.miss(edit self, wander: Wander) {
   // Coasting from a history that's partly guessed would let the error grow without limit.
   if @is_settled() and @since_gap == 0 and @gap < max_gap {
     @gap += 1
-    @remember(@predicted())
+    @remember(@predicted() +% wander.error)
   } else {
     self = Predictor(@order)
   }
 }
 
-inline fn Predictor.follow(edit self, value: Int, code: u64) {
+inline fn Predictor.follow(edit self, value: Int, code: u64, wander: Wander) {
   if not @is_settled() {
     @warm_up(value, code)
-  } else if @is_slip(code) {
+  } else if @is_slip(code, wander) {
     @restart(value)
   } else if @gap > 0 {
-    @recover(value)
+    @recover(value, wander)
   } else {
     @spread.learn(code)
     @remember(value)
   }
 }
 
-// A slip is an error far beyond the usual ones. The code itself shows it, so it needs no flag.
-inline fn Predictor.is_slip(self, code: u64) -> Bool { bits.is_escaped(code, @shift()) }
+// A slip is an error far beyond the usual ones. The code itself shows it, so it needs no flag. The
+// error includes the reference's noise, which a quiet satellite mustn't take for a slip of its own.
+inline fn Predictor.is_slip(self, code: u64, wander: Wander) -> Bool {
+  bits.is_escaped(code, @shift()) and bits.is_escaped(code, wander.reference_shift)
+}
 
 fn Predictor.restart(edit self, value: Int) { self = Predictor { order: @order, known: 1, value } }
 
@@ -104,9 +123,9 @@ fn Predictor.warm_up(edit self, value: Int, code: u64) {
   @spread = Spread(min(code.bit_width() + 2, 64))
 }
 
-fn Predictor.recover(edit self, value: Int) {
+fn Predictor.recover(edit self, value: Int, wander: Wander) {
   // The first error after a gap has built up over several epochs, so it mustn't bend the curve.
-  if @since_gap == 0 { @value +%= value -% @predicted() }
+  if @since_gap == 0 { @value +%= value -% @predicted() -% wander.error }
   @remember(value)
   if @since_gap + 1 < @order { @since_gap += 1 } else { (@gap, @since_gap) = (0, 0) }
 }

@@ -2,7 +2,7 @@ fn parabola(t: Int) -> Int { 21_000_000_000 + 700_000 * t - 90 * t * t }
 
 fn Predictor.see(edit self, value: Int) {
   var writer = Writer()
-  @write(edit writer, value)
+  @write(edit writer, value, Wander {})
 }
 
 fn on_parabola(count: Int) -> Predictor {
@@ -14,12 +14,20 @@ fn on_parabola(count: Int) -> Predictor {
 test "any series reads back, whatever its gaps" (order: Order, values: List<Int?>) {
   var writer = Writer(), encoder = Predictor(order), decoder = Predictor(order)
   for item in values {
-    if item is some(value) { encoder.write(edit writer, value) } else { encoder.miss() }
+    if item is some(value) {
+      encoder.write(edit writer, value, Wander {})
+    } else {
+      encoder.miss(Wander {})
+    }
   }
 
   var reader = Reader(writer.bytes())
   for item in values {
-    if item is some(value) { expect decoder.read(edit reader) == value } else { decoder.miss() }
+    if item is some(value) {
+      expect decoder.read(edit reader, Wander {}) == value
+    } else {
+      decoder.miss(Wander {})
+    }
   }
 
   expect reader.ended_cleanly() and decoder == encoder
@@ -56,7 +64,7 @@ test "ordinary noise isn't taken for a slip" {
 test "a predictor coasts through a short gap" {
   gap = each(1..=4)
   var predictor = on_parabola(100)
-  for _ in 0..gap { predictor.miss() }
+  for _ in 0..gap { predictor.miss(Wander {}) }
   for t in 100 + gap..110 {
     expect predictor.is_settled() and predictor.predicted() == parabola(t)
     predictor.see(parabola(t))
@@ -67,23 +75,23 @@ test "a predictor coasts through a short gap" {
 
 test "the error after a gap moves the curve without bending it" {
   var predictor = on_parabola(100)
-  predictor.miss()
+  predictor.miss(Wander {})
   predictor.see(parabola(101) + 9)
   expect predictor.predicted() == parabola(102) + 9
 }
 
 test "after a long gap, a predictor is as good as new" {
   var predictor = on_parabola(100)
-  for _ in 0..5 { predictor.miss() }
+  for _ in 0..5 { predictor.miss(Wander {}) }
   expect predictor == Predictor(3)
 }
 
 test "a predictor coasts only from three measured values in a row" {
   measured = each(1, 2, 3)
   var fresh = on_parabola(measured), returned = on_parabola(100)
-  returned.miss()
+  returned.miss(Wander {})
   for t in 0..measured { returned.see(parabola(101 + t)) }
-  fresh.miss()
-  returned.miss()
+  fresh.miss(Wander {})
+  returned.miss(Wander {})
   expect fresh.is_empty() == (measured < 3) and returned.is_empty() == (measured < 3)
 }

@@ -2,11 +2,13 @@
 //
 //   the time     how far it is from one interval after the last (Rice, with a learned shift)
 //   the roster   its changes, as roster.stet says
+//   the clock    the error that the ranges share, as clock.stet says
 //   the ranges   for each listed satellite in rising order, the code for its range, and then the
 //                code for its offset if it has both frequencies. One with neither has a zero bit
 import ./bits { Reader, Writer }
+import ./clock { ClockModel }
 import ./epoch { Epoch, Interval, Observation }
-import ./predictor
+import ./predictor { Wander }
 import ./roster { Change, Track }
 import ./spread { Spread }
 
@@ -15,6 +17,7 @@ pub type Sky {
   interval: Interval,
   time: Int = 0,
   time_spread: Spread = Spread(0),
+  clock: ClockModel = ClockModel(),
 
   // In rising order of satellite.
   tracks: List<Track> = [],
@@ -30,12 +33,22 @@ pub fn Sky.write(edit self, edit writer: Writer, epoch: Epoch) {
   roster.write_changes(edit writer, changes)
   @begin_epoch(time_code, changes)
 
+  shared = @clock.measure(@tracks, epoch.observations)
+  @clock.write(edit writer, @tracks, shared)
+  wander = @clock.apply(edit @tracks, shared)
+
   var next: Size = 0
-  for edit track in @tracks {
+  for at, edit track in @tracks {
     if track.signals is :absent {
-      track.miss()
+      track.miss(wander)
     } else {
-      write_ranges(edit writer, edit track, epoch.observations[next])
+      write_ranges(
+        edit writer,
+        edit track,
+        epoch.observations[next],
+        wander,
+        shared?.reference == at,
+      )
       next += 1
     }
   }
@@ -51,13 +64,17 @@ pub fn Sky.read(edit self, record: [u8], edit epoch: Epoch) -> Bool {
   changes = roster.read_changes(edit reader) else return false
   @begin_epoch(time_code, changes)
 
+  shared = @clock.read(edit reader, @tracks)
+  if shared is some(claimed) and not claimed.is_possible(@tracks) { return false }
+  wander = @clock.apply(edit @tracks, shared)
+
   epoch.time = @time
   epoch.observations.clear()
-  for edit track in @tracks {
+  for at, edit track in @tracks {
     if track.signals is :absent {
-      track.miss()
+      track.miss(wander)
     } else {
-      epoch.observations.push(read_ranges(edit reader, edit track))
+      epoch.observations.push(read_ranges(edit reader, edit track, wander, shared?.reference == at))
     }
   }
 
@@ -68,7 +85,7 @@ pub fn Sky.read(edit self, record: [u8], edit epoch: Epoch) -> Bool {
 fn Sky.begin_epoch(edit self, time_code: u64, changes: [Change]) {
   time = @time +% @interval +% bits.from_zigzag(time_code)
   for _ in 0..epochs_missed(@time, time, @interval) {
-    for edit track in @tracks { track.miss() }
+    for edit track in @tracks { track.miss(Wander {}) }
   }
 
   @time = time
@@ -89,36 +106,58 @@ fn epochs_missed(before: Int, after: Int, interval: Interval) -> Int {
   if 1 <= steps <= long_gap { Int(steps - 1) } else { long_gap }
 }
 
-inline fn write_ranges(edit writer: Writer, edit track: Track, observation: Observation) {
-  range = observation.first else observation.second else {
+inline fn write_ranges(
+  edit writer: Writer,
+  edit track: Track,
+  observation: Observation,
+  wander: Wander,
+  is_reference: Bool,
+) {
+  range = observation.range() else {
     // Without this bit, a few hostile bytes could stand for thousands of observations.
     writer.put(0, 1)
-    track.miss()
+    track.miss(wander)
     return
   }
 
-  track.range.write(edit writer, range)
-  if track.signals is :both and observation.second is some(second) {
-    track.offset.write(edit writer, second -% range)
+  if is_reference {
+    _ = track.range.follow_wander(wander)
   } else {
-    track.offset.miss()
+    track.range.write(edit writer, range, wander)
+  }
+
+  if track.signals is :both and observation.second is some(second) {
+    track.offset.write(edit writer, second -% range, Wander {})
+  } else {
+    track.offset.miss(Wander {})
   }
 }
 
-inline fn read_ranges(edit reader: Reader, edit track: Track) -> Observation {
+inline fn read_ranges(
+  edit reader: Reader,
+  edit track: Track,
+  wander: Wander,
+  is_reference: Bool,
+) -> Observation {
   satellite = track.satellite
   if track.signals is :neither {
     _ = reader.get(1)
-    track.miss()
+    track.miss(wander)
     return Observation { satellite }
   }
 
-  range = track.range.read(edit reader)
-  if track.signals is :both {
-    return Observation { satellite, first: range, second: range +% track.offset.read(edit reader) }
+  range = if is_reference {
+    track.range.follow_wander(wander)
+  } else {
+    track.range.read(edit reader, wander)
   }
 
-  track.offset.miss()
+  if track.signals is :both {
+    offset = track.offset.read(edit reader, Wander {})
+    return Observation { satellite, first: range, second: range +% offset }
+  }
+
+  track.offset.miss(Wander {})
   if track.signals is :first {
     Observation { satellite, first: range }
   } else {

@@ -116,3 +116,112 @@ test epochs_missed {
   Int.max_value(), Int.min_value(), 1               => 5
   Int.min_value(), Int.max_value(), Int.max_value() => 1
 }
+
+// A millisecond at the speed of light, in millimetres.
+const millisecond = 299_792_458
+
+// Adds an amount to both ranges of each satellite.
+fn moved(take epoch: Epoch, amount: fn(u16) -> Int) -> Epoch {
+  for edit observation in epoch.observations {
+    distance = amount(observation.satellite)
+    observation.first = observation.first.map(range => range + distance)
+    observation.second = observation.second.map(range => range + distance)
+  }
+
+  epoch
+}
+
+test "a slip restarts only that satellite, however few there are" {
+  satellites = eight[..each(1, 2, 3, 8)]
+  slip = each(5000, -5000, 1 << 50)
+  for slipped in satellites {
+    var sky = settled_sky(satellites)
+    for t in 60..70 {
+      _ = sky.code(moved(epoch_at(t, satellites), satellite => if satellite == slipped {
+        slip
+      } else {
+        0
+      }))
+
+      expect sky.restarted() == if t < 62 { [slipped] } else { [] }
+    }
+  }
+}
+
+test "a slip that makes a noisy satellite the reference doesn't restart a quiet one" {
+  slip_size = each(millisecond, -millisecond)
+  var sky = Sky(interval)
+  for t in 0..70 {
+    noise = t * t * t % 5003
+    slip = if t >= 60 { slip_size } else { 0 }
+    _ = sky.code(moved(epoch_at(t, [1, 2, 3]), satellite => [slip, 0, noise][satellite - 1]))
+    if t >= 60 {
+      expect sky.restarted() == if t < 62 { [1] } else { [] }
+    }
+  }
+}
+
+test "a slip is told from a clock jump in the same epoch" {
+  var sky = settled_sky(eight)
+  _ = sky.code(moved(epoch_at(60, eight), satellite => if satellite == 5 {
+    0
+  } else {
+    millisecond
+  }))
+
+  expect sky.restarted() == [5]
+}
+
+test "a clock jump costs a few bytes in one record, and doesn't come back in later ones" {
+  satellites = List.filled_by(each(3, 8, 40), i => u16(i))
+  jump = each(millisecond, -millisecond, 30_000)
+  var steady = settled_sky(satellites), jumped = copy steady
+  for t in 60..70 {
+    // One satellite is away when the clock jumps, and another has only just risen.
+    seen = if t == 60 { satellites[1..] + [99] } else { satellites + [99] }
+    steady_size = steady.code(epoch_at(t, seen)).size
+    jumped_size = jumped.code(moved(epoch_at(t, seen), _ => jump)).size
+    expect jumped_size <= steady_size + if t == 60 { 5 } else { 1 }
+    expect jumped.restarted() == steady.restarted()
+  }
+}
+
+test "a clock that jumps and comes straight back is two jumps" {
+  var sky = settled_sky(eight)
+  for t in 60..70 {
+    size = sky.code(moved(epoch_at(t, eight), _ => if t == 60 { millisecond } else { 0 })).size
+    expect size <= if t <= 61 { 17 } else { 12 }
+  }
+}
+
+test "the predictors absorb a change in the clock's rate, and a jump before they've settled" {
+  is_early_jump = each(false, true)
+  var sky = Sky(interval)
+  for t in 0..100 {
+    clock = if is_early_jump { Int(t >= 2) * millisecond } else { max(t - 60, 0) * 1_000_000 }
+    size = sky.code(moved(epoch_at(t, eight), _ => clock)).size
+    if t >= 2 { expect sky.restarted().is_empty() }
+    if t >= 90 { expect size <= 12 }
+  }
+}
+
+test "a noisy clock costs its noise once in each record" {
+  var sky = Sky(interval)
+  for t in 0..100 {
+    size = sky.code(moved(epoch_at(t, eight), _ => t * t * t * 7919 % 100_003)).size
+    if t >= 60 { expect size <= 14 }
+  }
+}
+
+test "a record whose reference can't be one is refused" {
+  // Satellite 1 has just gone, satellite 9 has just risen, and there's no tenth track.
+  reference = each(0, 8, 9)
+  var sky = settled_sky(eight), writer = Writer(), epoch = Epoch { time: 0, observations: [] }
+  writer.put_rice(0, sky.time_spread.shift())
+  changes = [Change { satellite: 1, signals: :absent }, Change { satellite: 9, signals: :first }]
+  roster.write_changes(edit writer, changes)
+  writer.put(u64(reference + 1), 4)
+  for _ in 0..2 { writer.put(0xff_ffff_ffff, 40) }
+  expect not sky.read(writer.bytes(), edit epoch)
+  expect epoch.observations.is_empty()
+}

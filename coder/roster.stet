@@ -4,7 +4,7 @@
 // shift 4), and the new `Signals` (3 bits). A zero bit ends the list.
 import ./bits { Reader, Writer }
 import ./epoch { Observation }
-import ./predictor { Predictor }
+import ./predictor { Predictor, Wander }
 
 const skip_shift = 4
 const signals_bits = 3
@@ -75,9 +75,9 @@ pub fn apply(edit tracks: List<Track>, changes: [Change]) {
   if tracks.size > old_count { tracks.sort_by(track => track.satellite) }
 }
 
-pub inline fn Track.miss(edit self) {
-  @range.miss()
-  @offset.miss()
+pub inline fn Track.miss(edit self, wander: Wander) {
+  @range.miss(wander)
+  @offset.miss(Wander {})
 }
 
 // Whether the satellite has set, and left nothing that's worth keeping.

@@ -1,0 +1,104 @@
+// Finds and codes the error that all of an epoch's ranges share, which comes from the clock.
+//
+// It's the median of the settled predictors' errors, and the satellite that has it is the
+// reference. That satellite needs no code of its own. The record has:
+//
+//   the reference   its position among the tracks, from 1, in as many bits as their count needs. If
+//                   fewer than two predictors are settled, this is 0 and nothing follows
+//   one bit         set for a jump
+//   the error       wide for a jump, and otherwise Rice, with a learned shift
+//
+// A jump moves every history with it, so that no later record has a trace of it. Ordinary wander is
+// left in the histories. If it moved them too, nothing would hold them to the real curves.
+import ./bits { Reader, Writer }
+import ./epoch { Observation }
+import ./median
+import ./predictor { Wander }
+import ./roster { Track }
+import ./spread { Spread }
+
+// An error that keeps coming back isn't a jump, but a change in the clock's rate or a fault in the
+// histories. Treating it as wander lets the predictors absorb it.
+const max_jumps_in_a_row = 2
+
+pub data SharedError { reference: Size, error: Int, is_jump: Bool }
+
+pub type ClockModel {
+  spread: Spread = Spread(16),
+
+  // Only the encoder uses the rest. The lists are scratch space.
+  large_errors_in_a_row: Int = 0,
+  errors: List<Int> = [],
+  voters: List<Size> = [],
+}
+
+pub fn ClockModel.new() -> ClockModel { ClockModel {} }
+
+// The tracks have to match the observations already.
+pub fn ClockModel.measure(edit self, tracks: [Track], observations: [Observation]) -> SharedError? {
+  @errors.clear()
+  @voters.clear()
+  var next: Size = 0
+  for at, track in tracks {
+    if track.signals is :absent { continue }
+    if track.range.is_settled() and observations[next].range() is some(range) {
+      @errors.push(range -% track.range.predicted())
+      @voters.push(at)
+    }
+
+    next += 1
+  }
+
+  // One satellite alone can't tell the clock's jump from its own slip.
+  if @errors.size < 2 { return none }
+  middle = median.position(@errors)
+  error = @errors[middle]
+  is_large = bits.is_escaped(bits.zigzag(error), @spread.shift())
+  is_jump = is_large and @large_errors_in_a_row < max_jumps_in_a_row
+  @large_errors_in_a_row = if is_large {
+    min(@large_errors_in_a_row + 1, max_jumps_in_a_row)
+  } else {
+    0
+  }
+
+  SharedError { reference: @voters[middle], error, is_jump }
+}
+
+pub inline fn ClockModel.write(self, edit writer: Writer, tracks: [Track], found: SharedError?) {
+  reference_bits = tracks.size.bit_width()
+  shared = found else {
+    writer.put(0, reference_bits)
+    return
+  }
+
+  writer.put(u64(shared.reference + 1), reference_bits)
+  writer.put(u64(shared.is_jump), 1)
+  code = bits.zigzag(shared.error)
+  if shared.is_jump { writer.put_wide(code) } else { writer.put_rice(code, @spread.shift()) }
+}
+
+// The reference is just what the record says, so check it with `is_possible`.
+pub inline fn ClockModel.read(self, edit reader: Reader, tracks: [Track]) -> SharedError? {
+  reference = try Size.of(Int(reader.get(tracks.size.bit_width())) - 1)
+  is_jump = reader.get(1) == 1
+  code = if is_jump { reader.get_wide() } else { reader.get_rice(@spread.shift()) }
+  SharedError { reference, error: bits.from_zigzag(code), is_jump }
+}
+
+pub fn SharedError.is_possible(self, tracks: [Track]) -> Bool {
+  track = tracks.get(@reference) else return false
+  track.range.is_settled() and track.signals is :first | :second | :both
+}
+
+// Takes a jump out of the tracks, and returns what's still to be subtracted from each one's error.
+pub fn ClockModel.apply(edit self, edit tracks: [Track], found: SharedError?) -> Wander {
+  shared = found else return Wander {}
+  reference_shift = tracks[shared.reference].range.shift()
+  if shared.is_jump {
+    for edit track in tracks { track.range.jump(shared.error) }
+    return Wander { error: 0, reference_shift }
+  }
+
+  @spread.learn(bits.zigzag(shared.error))
+  Wander { error: shared.error, reference_shift }
+}

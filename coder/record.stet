@@ -14,7 +14,7 @@ import ./spread { Spread }
 
 // What's been learned from the records so far. The encoder and the decoder each keep one.
 pub type Sky {
-  interval: Interval,
+  pub readonly interval: Interval,
   time: Int = 0,
   time_spread: Spread = Spread(0),
   clock: ClockModel = ClockModel(),

@@ -1,0 +1,139 @@
+fn in_order(take epochs: List<Epoch>) -> List<Epoch> {
+  for edit epoch in epochs {
+    epoch.observations.sort_by(observation => observation.satellite)
+    epoch.observations.dedup_by(observation => observation.satellite)
+  }
+
+  epochs
+}
+
+// A short log with a dropout, a missing second frequency, a slip and a clock jump.
+fn sample() -> List<Epoch> {
+  List.filled_by(16, t => {
+    var observations = List<Observation>()
+    for n in 1..=4 {
+      if n == 2 and t == 6 { continue }
+      slip = if n == 3 and t >= 9 { 5_000_000 } else { 0 }
+      clock = if t >= 12 { 299_792_458 } else { 0 }
+      first = 20_000_000_000 + n * 1_234_567 * (t + 100) + n * t * t + t * t * t % 5 + slip + clock
+      second: Int? = if n == 4 and t % 5 == 4 { none } else { first + 900 + t }
+      observations.push(Observation { satellite: u16(n * n), first, second })
+    }
+
+    Epoch { time: 1_800_000_000_000 + 1000 * t, observations }
+  })
+}
+
+// The offset of each of the sample's frames, and then of its end.
+fn sample_offsets() -> List<Int> {
+  epochs = sample()
+  List.filled_by(epochs.size + 1, count => encode(epochs[..count], 1000).size)
+}
+
+// Returns the epochs that can be read, and what stopped the reading.
+fn salvage(input: [u8], piece_size: Int) -> (List<Epoch>, Damaged?) {
+  var decoder = Decoder(), epochs = List<Epoch>()
+  {
+    for piece in input.chunks(piece_size) {
+      decoder.push(piece)
+      while decoder.next() is some(epoch) { epochs.push(epoch) }
+    }
+
+    decoder.finish()
+  } catch damage {
+    return (epochs, damage)
+  }
+
+  (epochs, none)
+}
+
+test "decoding undoes encoding" (drawn: List<Epoch>, interval: Interval) {
+  epochs = in_order(drawn)
+  expect decode(encode(epochs, interval)) == epochs
+}
+
+test "an empty log has no bytes" { expect encode([], 1000) == [] and decode([]) == [] }
+
+test "a stream can arrive in pieces of any size" {
+  expect salvage(encode(sample(), 1000), each(1, 2, 7, 64, 10_000)) == (sample(), none)
+}
+
+test "an epoch can be read as soon as it's written" {
+  var encoder = Encoder(1000), decoder = Decoder()
+  for epoch in sample() {
+    var bytes = List<u8>()
+    encoder.write(epoch, edit bytes)
+    decoder.push(bytes)
+    expect decoder.next() == epoch
+    expect decoder.next() is none and decoder.input.size == bytes.size
+  }
+}
+
+test "one log can follow another" {
+  expect decode(encode(sample(), 1000) + encode(sample(), 500)) == sample() + sample()
+}
+
+test "satellites out of order are refused, and the log carries on as if they never came" {
+  var encoder = Encoder(1000), bytes = List<u8>()
+  satellite = each(u16(4), u16(5))
+  bad = Epoch { time: 0, observations: [Observation { satellite: 5 }, Observation { satellite }] }
+  for epoch in sample() {
+    expect encoder.write(bad, edit bytes) fails OutOfOrder { satellite: 4 | 5 }
+    encoder.write(epoch, edit bytes)
+  }
+
+  expect bytes == encode(sample(), 1000)
+}
+
+test "a log that's cut anywhere gives its whole records, and says where the rest began" {
+  epochs = sample()
+  bytes = encode(epochs, 1000)
+  offsets = sample_offsets()
+  for size in 0..=bytes.size {
+    count = offsets.count(offset => offset <= size) - 1
+    (saved, damage) = salvage(bytes[..size], 50)
+    expect saved == epochs[..count]
+    expect damage
+      == if offsets[count] == size { none } else { some(Damaged.truncated(offsets[count])) }
+  }
+}
+
+test "a flipped bit anywhere is reported at its own frame" {
+  epochs = sample()
+  offsets = sample_offsets()
+  var bytes = encode(epochs, 1000)
+  for at in 0..bytes.size {
+    count = offsets.count(offset => offset <= at) - 1
+    for bit in 0..8 {
+      bytes[at] ^= u8(1) << bit
+      (saved, damage) = salvage(bytes, 1000)
+      bytes[at] ^= u8(1) << bit
+      expect saved == epochs[..count]
+      expect damage is some(:bad_header(offset) | :corrupt(offset) | :truncated(offset))
+        and offset == offsets[count]
+    }
+  }
+}
+
+test "a lost or repeated frame is reported" {
+  bytes = encode(sample(), 1000)
+  offsets = sample_offsets()
+  spliced = concat([bytes[..offsets[5]], bytes[offsets[each(4, 6)]..]])
+  expect salvage(spliced, 1000) == (sample()[..5].list(), some(Damaged.corrupt(offsets[5])))
+}
+
+test "bytes that aren't a log are refused" { expect decode("RINEX 3.04") fails :bad_header(0) }
+
+test "an impossible record with a good check is refused, however often it's asked for" {
+  var bytes = List<u8>(), decoder = Decoder()
+  _ = frame.write(edit bytes, 1000, [0b01, 0], 0)
+  decoder.push(bytes)
+  for _ in 0..2 { expect decoder.next() fails :corrupt(0) }
+  expect decoder.finish() fails :corrupt(0)
+}
+
+test "finishing checks the epochs that weren't taken" {
+  var decoder = Decoder()
+  decoder.push(encode(sample(), 1000))
+  expect decoder.finish() succeeds
+}

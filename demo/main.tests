@@ -1,0 +1,13 @@
+import system { FakeLog, FakeStdout }
+
+test "the demo reads its hour back, and saves all but the last epoch of the cut copy" {
+  set_time_limit(120s)
+  var stdout = FakeStdout.new()
+  code = with Console = edit stdout, Log = FakeLog.new() { main() }
+  expect code == 0
+  expect stdout.out.utf8_lossy().lines() == [
+    "183399 ranges took 166090 bytes, or 7.2 bits each",
+    "read back exactly: true",
+    "after 3599 good epochs, the record at byte 166049 is incomplete",
+  ]
+}

@@ -1,0 +1,239 @@
+// A slow, plain encoder that follows the format's description, and calls nothing of the package's.
+// It keeps past values where the real one keeps differences, and writes a bit at a time.
+import crc
+import leb128
+import rangelog { Epoch, Observation }
+
+fn put_fixed(edit bits: List<Bool>, number: u64, count: Int) {
+  for i in 0..count { bits.push((number >> i) % 2 == 1) }
+}
+
+fn put_wide(edit bits: List<Bool>, number: u64) {
+  put_fixed(edit bits, u64(number.bit_width()), 7)
+  put_fixed(edit bits, number, number.bit_width())
+}
+
+fn put_rice(edit bits: List<Bool>, number: u64, shift: Int) {
+  zeros = min(number >> shift, 24)
+  put_fixed(edit bits, 0, Int(zeros))
+  if zeros == 24 { return put_wide(edit bits, number) }
+  bits.push(true)
+  put_fixed(edit bits, number, shift)
+}
+
+data Average { level: Int, divisor: Int = 2 }
+
+fn Average.shift(self) -> Int { min(@level / 256, 32) }
+
+fn Average.learn(edit self, code: u64) {
+  @level += (256 * min(code.bit_width(), @shift() + 5) - @level).floor_div(@divisor)
+  @divisor = min(2 * @divisor, 16)
+}
+
+// The history has the oldest value first.
+data Series {
+  order: Int,
+  history: List<Int> = [],
+  gap: Int = 0,
+  since_gap: Int = 0,
+  average: Average = Average { level: 0 },
+}
+
+fn Series.is_settled(self) -> Bool { @history.size == @order }
+
+fn Series.shift(self) -> Int { min(@average.shift() + @gap, 32) }
+
+fn Series.predicted(self) -> Int {
+  match @history {
+    [a] => a
+    [a, b] => 2 *% b -% a
+    [a, b, c] => 3 *% c -% 3 *% b +% a
+    else => 0
+  }
+}
+
+fn Series.append(edit self, value: Int) {
+  @history.push(value)
+  if @history.size > @order { @history.remove(0) }
+}
+
+fn Series.move_by(edit self, amount: Int) { @history = @history.map(value => value +% amount) }
+
+fn Series.miss(edit self, wander: Int) {
+  if not @is_settled() or @since_gap > 0 or @gap == 4 {
+    self = Series { order: @order }
+    return
+  }
+
+  @gap += 1
+  @append(@predicted() +% wander)
+}
+
+fn Series.accept(edit self, value: Int, error: Int) {
+  if @gap > 0 {
+    if @since_gap == 0 { @move_by(error) }
+    @since_gap += 1
+    if @since_gap == @order { (@gap, @since_gap) = (0, 0) }
+  }
+
+  @append(value)
+}
+
+fn Series.put(edit self, edit bits: List<Bool>, value: Int, wander: Int, reference_shift: Int) {
+  error = value -% @predicted() -% wander
+  code = leb128.zigzag(error)
+  if not @is_settled() {
+    put_wide(edit bits, code)
+    @append(value)
+    @average = Average { level: 256 * min(code.bit_width() + 2, 64) }
+    return
+  }
+
+  put_rice(edit bits, code, @shift())
+  if code >> max(@shift(), reference_shift) >= 24 {
+    self = Series { order: @order, history: [value] }
+    return
+  }
+
+  if @gap == 0 { @average.learn(code) }
+  @accept(value, error)
+}
+
+data Satellite {
+  signals: Int = 0,
+  range: Series = Series { order: 3 },
+  offset: Series = Series { order: 2 },
+}
+
+data Model {
+  interval: Int,
+  time: Int = 0,
+  time_average: Average = Average { level: 0 },
+  clock_average: Average = Average { level: 16 * 256 },
+  large_errors: Int = 0,
+  satellites: Map<u16, Satellite> = Map(),
+}
+
+fn Model.put_time(edit self, edit bits: List<Bool>, time: Int) {
+  code = leb128.zigzag(time -% @time -% @interval)
+  put_rice(edit bits, code, @time_average.shift())
+  @time_average.learn(code)
+
+  steps = (2 * (i128(time) - i128(@time)) + i128(@interval)) / (2 * i128(@interval))
+  for _ in 0..if steps < 1 { 10 } else { Int(min(steps - 1, 10)) } {
+    for _, edit satellite in @satellites {
+      satellite.range.miss(0)
+      satellite.offset.miss(0)
+    }
+  }
+
+  @time = time
+}
+
+fn Model.put_roster(edit self, edit bits: List<Bool>, seen: Map<u16, Observation>) {
+  for number, _ in seen { _ = @satellites.get_or_insert(number, Satellite {}) }
+  var lowest = 0
+  for number in @satellites.keys().sorted() {
+    signals = if seen.get(number) is some(it) {
+      1 + Int(it.first is not none) + 2 * Int(it.second is not none)
+    } else {
+      0
+    }
+
+    if replace(edit @satellites[number].signals, signals) == signals { continue }
+    bits.push(true)
+    put_rice(edit bits, u64(Int(number) - lowest), 4)
+    put_fixed(edit bits, u64(signals), 3)
+    lowest = Int(number) + 1
+  }
+
+  bits.push(false)
+}
+
+// Returns the reference satellite, and the wander.
+fn Model.put_clock(edit self, edit bits: List<Bool>, observations: [Observation]) -> (u16?, Int) {
+  var votes = List<(u16, Int)>()
+  for seen in observations {
+    series = @satellites[seen.satellite].range
+    if series.is_settled() and (seen.first else seen.second) is some(range) {
+      votes.push((seen.satellite, range -% series.predicted()))
+    }
+  }
+
+  reference_bits = @satellites.size.bit_width()
+  if votes.size < 2 {
+    put_fixed(edit bits, 0, reference_bits)
+    return (none, 0)
+  }
+
+  errors = votes.map(vote => vote.1).sorted()
+  middles = [errors[(errors.size - 1) / 2], errors[errors.size / 2]]
+  median = middles.min_by(error => max(i128(error), -i128(error))) else panic("there are two")
+  (reference, _) = votes.first_where(vote => vote.1 == median) else panic("it's someone's error")
+  put_fixed(edit bits, u64(@satellites.count((number, _) => number <= reference)), reference_bits)
+
+  code = leb128.zigzag(median)
+  @large_errors = if code >> @clock_average.shift() >= 24 { @large_errors + 1 } else { 0 }
+  is_jump = 1 <= @large_errors <= 2
+  bits.push(is_jump)
+  if is_jump {
+    put_wide(edit bits, code)
+    for _, edit satellite in @satellites { satellite.range.move_by(median) }
+    return (reference, 0)
+  }
+
+  put_rice(edit bits, code, @clock_average.shift())
+  @clock_average.learn(code)
+  (reference, median)
+}
+
+fn Model.record(edit self, epoch: Epoch) -> List<u8> {
+  var bits = List<Bool>()
+  seen = Map.of(epoch.observations, it => (it.satellite, it))
+  @put_time(edit bits, epoch.time)
+  @put_roster(edit bits, seen)
+  (reference, wander) = @put_clock(edit bits, epoch.observations)
+  reference_shift = if reference is some(number) { @satellites[number].range.shift() } else { 0 }
+
+  for number in @satellites.keys().sorted() {
+    edit satellite = @satellites[number]
+    it = seen.get(number) else Observation { satellite: number }
+    if satellite.signals == 1 { bits.push(false) }
+    match it.first else it.second {
+      none => satellite.range.miss(wander)
+      some(range) if reference == number => satellite.range.accept(range, 0)
+      some(range) => satellite.range.put(edit bits, range, wander, reference_shift)
+    }
+
+    if it.first is some(first) and it.second is some(second) {
+      satellite.offset.put(edit bits, second -% first, 0, 0)
+    } else {
+      satellite.offset.miss(0)
+    }
+  }
+
+  @satellites.retain((_, it) => it.signals + it.range.history.size + it.offset.history.size > 0)
+  var bytes = List.filled(bits.size.ceil_div(8), u8(0))
+  for at, bit in bits { bytes[at / 8] += u8(bit) << (at % 8) }
+  bytes
+}
+
+pub fn encode(epochs: [Epoch], interval: Int) -> List<u8> {
+  var model = Model { interval }, log = List<u8>(), check = u32(0)
+  for at, epoch in epochs {
+    var frame = List<u8>()
+    if at == 0 {
+      frame.extend([0, 'R', 'L', 1])
+      leb128.put(edit frame, u64(interval))
+    }
+
+    record = model.record(epoch)
+    leb128.put(edit frame, u64(record.size))
+    frame.extend(record)
+    check = crc.crc32c(check, frame)
+    log.extend(frame)
+    log.put_le16(u16.wrap(check))
+  }
+
+  log
+}

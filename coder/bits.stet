@@ -86,15 +86,17 @@ pub fn Reader.new(bytes: [u8]) -> Reader { Reader { bytes } }
 // The next 56 bits or more.
 inline fn Reader.peek(self) -> u64 {
   at = Int(@position >> 3)
-  word = if at + 8 <= @bytes.size {
-    @bytes.load_le64(at)
-  } else if at < @bytes.size {
-    @bytes[at..].load_le64_padded()
-  } else {
-    0
-  }
-
+  word = if at + 8 <= @bytes.size { @bytes.load_le64(at) } else { last_bytes(@bytes, at) }
   word >> Int(@position & 7)
+}
+
+// The fewer than 8 bytes from `at` to the end.
+inline fn last_bytes(bytes: [u8], at: Int) -> u64 {
+  require 0 <= at, at + 8 > bytes.size
+
+  if at >= bytes.size { return 0 }
+  if bytes.size < 8 { return bytes[at..].load_le64_padded() }
+  bytes.load_le64(bytes.size - 8) >> (8 * (at + 8 - bytes.size))
 }
 
 inline fn Reader.advance(edit self, count: Run) { @position += u64(count) }
@@ -117,13 +119,16 @@ pub fn Reader.get_wide(edit self) -> u64 {
 }
 
 pub inline fn Reader.get_rice(edit self, shift: Shift) -> u64 {
+  if @get_short_rice(shift) is some(number) { return number }
+  @advance(escape_zeros)
+  @get_wide()
+}
+
+// If the next number is escaped, this reads nothing and returns none.
+pub inline fn Reader.get_short_rice(edit self, shift: Shift) -> u64? {
   word = @peek()
   zeros = word.trailing_zeros()
-  if zeros >= escape_zeros {
-    @advance(escape_zeros)
-    return @get_wide()
-  }
-
+  if zeros >= escape_zeros { return none }
   @advance(zeros + 1 + shift)
   (u64(zeros) <<% shift) | low_bits(word >> (zeros + 1), shift)
 }

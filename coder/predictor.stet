@@ -3,6 +3,7 @@
 // The encoder and the decoder each keep a predictor, and show it the same values, so they always
 // agree. All of the arithmetic is meant to wrap: a prediction can be any Int, and a wrapped
 // difference from it still gives the value back.
+import hint
 import ./bits { Reader, Shift, Writer }
 import ./spread { Spread }
 
@@ -44,18 +45,44 @@ pub inline fn Predictor.is_settled(self) -> Bool { @known == @order }
 
 pub inline fn Predictor.predicted(self) -> Int { @value +% @slope +% @curve }
 
+// Nearly every value comes when this is true, so `write` and `read` have a short path for it.
+inline fn Predictor.is_steady(self) -> Bool { @is_settled() and @gap == 0 }
+
 // Each missed epoch about doubles the error to expect.
 pub inline fn Predictor.shift(self) -> Shift { min(@spread.shift() + @gap, bits.max_shift) }
 
 // Writes the next value of the series.
 pub inline fn Predictor.write(edit self, edit writer: Writer, value: Int, wander: Wander) {
   code = bits.zigzag(value -% @predicted() -% wander.error)
+  if @is_steady() and not bits.is_escaped(code, @spread.shift()) {
+    writer.put_rice(code, @spread.shift())
+    @spread.learn(code)
+    @remember(value)
+  } else {
+    @write_unusual(edit writer, value, code, wander)
+  }
+}
+
+fn Predictor.write_unusual(edit self, edit writer: Writer, value: Int, code: u64, wander: Wander) {
+  hint.no_inline()
   if @is_settled() { writer.put_rice(code, @shift()) } else { writer.put_wide(code) }
   @follow(value, code, wander)
 }
 
 // Reads the next value of the series.
 pub inline fn Predictor.read(edit self, edit reader: Reader, wander: Wander) -> Int {
+  if @is_steady() and reader.get_short_rice(@spread.shift()) is some(code) {
+    value = @predicted() +% wander.error +% bits.from_zigzag(code)
+    @spread.learn(code)
+    @remember(value)
+    return value
+  }
+
+  @read_unusual(edit reader, wander)
+}
+
+fn Predictor.read_unusual(edit self, edit reader: Reader, wander: Wander) -> Int {
+  hint.no_inline()
   code = if @is_settled() { reader.get_rice(@shift()) } else { reader.get_wide() }
   value = @predicted() +% wander.error +% bits.from_zigzag(code)
   @follow(value, code, wander)
@@ -81,7 +108,7 @@ pub inline fn Predictor.miss(edit self, wander: Wander) {
   if @is_settled() and @since_gap == 0 and @gap < max_gap {
     @gap += 1
     @remember(@predicted() +% wander.error)
-  } else {
+  } else if not @is_empty() {
     self = Predictor(@order)
   }
 }

@@ -26,7 +26,7 @@ pub type Sky {
 pub fn Sky.new(interval: Interval) -> Sky { Sky { interval } }
 
 // The observations have to be in rising order of satellite.
-pub fn Sky.write(edit self, edit writer: Writer, epoch: Epoch) {
+pub simd fn Sky.write(edit self, edit writer: Writer, epoch: Epoch) {
   time_code = bits.zigzag(epoch.time -% @time -% @interval)
   writer.put_rice(time_code, @time_spread.shift())
   changes = roster.find_changes(@tracks, epoch.observations)
@@ -58,7 +58,7 @@ pub fn Sky.write(edit self, edit writer: Writer, epoch: Epoch) {
 
 // Replaces the epoch with the record's. If the record is impossible this returns false, and then
 // neither the epoch nor the sky is of any use.
-pub fn Sky.read(edit self, record: [u8], edit epoch: Epoch) -> Bool {
+pub simd fn Sky.read(edit self, record: [u8], edit epoch: Epoch) -> Bool {
   var reader = Reader(record)
   time_code = reader.get_rice(@time_spread.shift())
   changes = roster.read_changes(edit reader) else return false

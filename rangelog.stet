@@ -6,6 +6,9 @@
 
 pub module
 
+// Every index, shift and sum in the package has to be proved safe, so no log can crash its reader.
+must only panic explicitly
+
 import ./coder/bits { Writer }
 import ./coder/epoch as types
 import ./coder/frame
@@ -85,6 +88,8 @@ pub fn Decoder.new() -> Decoder { Decoder {} }
 
 // Adds the next piece of the stream, which can be of any size.
 pub fn Decoder.push(edit self, bytes: [u8]) {
+  claim never panics
+
   // Waiting until half is used keeps the total of these moves in proportion to the input.
   if @used >= @input.size - @used { @input.remove_range(0, replace(edit @used, 0)) }
 
@@ -111,13 +116,18 @@ pub fn Decoder.next(edit self) -> edit Epoch? fails Damaged {
 
   @crc = found.crc_after
   @used += found.size
-  @offset += found.size
+  @offset = @offset.checked_add(found.size) else stream_is_too_long()
   @latest
 }
+
+fn stream_is_too_long() -> never { panic("a stream is shorter than 2^63 bytes") }
 
 // Says that the stream has ended, and fails if that's partway through a frame. Any epochs that
 // weren't taken with `next` are checked and dropped.
 pub fn Decoder.finish(edit self) fails Damaged {
+  // This covers `next` too, since it's called here on a decoder in any state.
+  claim never panics except [stream_is_too_long]
+
   while @next() is not none {}
   if @used < @input.size { fail Damaged.truncated(@offset) }
 }
@@ -131,6 +141,8 @@ pub fn encode(epochs: [Epoch], interval: Interval) -> List<u8> fails OutOfOrder 
 
 // Reads a whole log. To save the good part of a damaged one, use a Decoder.
 pub fn decode(input: [u8]) -> List<Epoch> fails Damaged {
+  claim never panics except [stream_is_too_long]
+
   var decoder = Decoder(), epochs = List<Epoch>()
   decoder.push(input)
   while decoder.next() is some(epoch) { epochs.push(epoch) }

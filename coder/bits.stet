@@ -79,15 +79,16 @@ pub fn Writer.clear(edit self) { (@whole_bytes, @last_byte, @last_bits) = (0, 0,
 
 // A read can't fail, which keeps tests out of the inner loop. Past the end it finds zeros, so ask
 // `ended_cleanly` before you trust what was read.
-pub type Reader { bytes: [u8], position: u64 = 0, saw_bad_width: Bool = false }
+pub type Reader { bytes: [u8], position: Int = 0, saw_bad_width: Bool = false }
+  where 0 <= position <= 8 * bytes.size + 1
 
 pub fn Reader.new(bytes: [u8]) -> Reader { Reader { bytes } }
 
 // The next 56 bits or more.
 inline fn Reader.peek(self) -> u64 {
-  at = Int(@position >> 3)
+  at = @position >> 3
   word = if at + 8 <= @bytes.size { @bytes.load_le64(at) } else { last_bytes(@bytes, at) }
-  word >> Int(@position & 7)
+  word >> (@position & 7)
 }
 
 // The fewer than 8 bytes from `at` to the end.
@@ -99,7 +100,10 @@ inline fn last_bytes(bytes: [u8], at: Int) -> u64 {
   bytes.load_le64(bytes.size - 8) >> (8 * (at + 8 - bytes.size))
 }
 
-inline fn Reader.advance(edit self, count: Run) { @position += u64(count) }
+// The position stops one bit past the end, which is enough to show that the reads overran.
+inline fn Reader.advance(edit self, count: Run) {
+  @position = min(@position + count, 8 * @bytes.size + 1)
+}
 
 pub inline fn Reader.get(edit self, count: Run) -> u64 {
   number = low_bits(@peek(), count)
@@ -135,5 +139,5 @@ pub inline fn Reader.get_short_rice(edit self, shift: Shift) -> u64? {
 
 // Whether the reads were all possible, and took everything but the zeros that pad the last byte.
 pub fn Reader.ended_cleanly(self) -> Bool {
-  not @saw_bad_width and @position.ceil_div(8) == u64(@bytes.size) and @peek() == 0
+  not @saw_bad_width and @position.ceil_div(8) == @bytes.size and @peek() == 0
 }

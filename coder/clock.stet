@@ -27,7 +27,7 @@ pub type ClockModel {
   spread: Spread = Spread(16),
 
   // Only the encoder uses the rest. The lists are scratch space.
-  large_errors_in_a_row: Int = 0,
+  large_errors_in_a_row: Size = 0,
   errors: List<Int> = [],
   voters: List<Size> = [],
 }
@@ -36,12 +36,15 @@ pub fn ClockModel.new() -> ClockModel { ClockModel {} }
 
 // The tracks have to match the observations already.
 pub fn ClockModel.measure(edit self, tracks: [Track], observations: [Observation]) -> SharedError? {
+  claim if result is some(shared) { shared.reference < tracks.size }
+
   @errors.clear()
   @voters.clear()
   var next: Size = 0
   for at, track in tracks {
     if track.signals is :absent { continue }
-    if track.range.is_settled() and observations[next].range() is some(range) {
+    observation = observations.get(next) else panic("each listed track has an observation")
+    if track.range.is_settled() and observation.range() is some(range) {
       @errors.push(range -% track.range.predicted())
       @voters.push(at)
     }
@@ -92,6 +95,8 @@ pub fn SharedError.is_possible(self, tracks: [Track]) -> Bool {
 
 // Takes a jump out of the tracks, and returns what's still to be subtracted from each one's error.
 pub fn ClockModel.apply(edit self, edit tracks: [Track], found: SharedError?) -> Wander {
+  require if found is some(shared) { shared.reference < tracks.size }
+
   shared = found else return Wander {}
   reference_shift = tracks[shared.reference].range.shift()
   if shared.is_jump {

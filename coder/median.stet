@@ -9,6 +9,7 @@ const lanes = 8
 // nearer to zero, so that when one of two satellites slips, the other is the one that's believed.
 pub fn position(errors: [Int]) -> Size {
   require errors.size > 0
+  claim result < errors.size
 
   (low, high) = if errors.size <= most_to_count {
     middles_by_counting(errors)

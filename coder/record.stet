@@ -42,13 +42,8 @@ pub simd fn Sky.write(edit self, edit writer: Writer, epoch: Epoch) {
     if track.signals is :absent {
       track.miss(wander)
     } else {
-      write_ranges(
-        edit writer,
-        edit track,
-        epoch.observations[next],
-        wander,
-        shared?.reference == at,
-      )
+      observation = epoch.observations.get(next) else panic("each listed track has an observation")
+      write_ranges(edit writer, edit track, observation, wander, shared?.reference == at)
       next += 1
     }
   }

@@ -88,8 +88,9 @@ pub inline fn Track.has_expired(self) -> Bool {
 pub inline fn write_changes(edit writer: Writer, changes: [Change]) {
   var lowest = 0
   for change in changes {
+    skipped = u64.of(Int(change.satellite) - lowest) else panic("the changes are in rising order")
     writer.put(1, 1)
-    writer.put_rice(u64(Int(change.satellite) - lowest), skip_shift)
+    writer.put_rice(skipped, skip_shift)
     writer.put(u64(Int(change.signals)), signals_bits)
     lowest = Int(change.satellite) + 1
   }

@@ -19,7 +19,7 @@ pub type Order = Int where 2 <= it <= 3
 pub data Wander { error: Int = 0, reference_shift: Shift = 0 }
 
 pub type Predictor {
-  order: Order,
+  pub readonly order: Order,
 
   // How many past values it has. Once that's `order`, it's settled.
   known: Int = 0,
@@ -108,7 +108,7 @@ pub inline fn Predictor.miss(edit self, wander: Wander) {
   if @is_settled() and @since_gap == 0 and @gap < max_gap {
     @gap += 1
     @remember(@predicted() +% wander.error)
-  } else if not @is_empty() {
+  } else {
     self = Predictor(@order)
   }
 }

@@ -3,7 +3,6 @@
 // The encoder and the decoder each keep a predictor, and show it the same values, so they always
 // agree. All of the arithmetic is meant to wrap: a prediction can be any Int, and a wrapped
 // difference from it still gives the value back.
-import hint
 import ./bits { Reader, Shift, Writer }
 import ./spread { Spread }
 
@@ -64,7 +63,6 @@ pub inline fn Predictor.write(edit self, edit writer: Writer, value: Int, wander
 }
 
 fn Predictor.write_unusual(edit self, edit writer: Writer, value: Int, code: u64, wander: Wander) {
-  hint.no_inline()
   if @is_settled() { writer.put_rice(code, @shift()) } else { writer.put_wide(code) }
   @follow(value, code, wander)
 }
@@ -82,7 +80,6 @@ pub inline fn Predictor.read(edit self, edit reader: Reader, wander: Wander) -> 
 }
 
 fn Predictor.read_unusual(edit self, edit reader: Reader, wander: Wander) -> Int {
-  hint.no_inline()
   code = if @is_settled() { reader.get_rice(@shift()) } else { reader.get_wide() }
   value = @predicted() +% wander.error +% bits.from_zigzag(code)
   @follow(value, code, wander)

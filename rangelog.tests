@@ -1,3 +1,6 @@
+import crc
+import sim
+
 fn in_order(take epochs: List<Epoch>) -> List<Epoch> {
   for edit epoch in epochs {
     epoch.observations.sort_by(observation => observation.satellite)
@@ -136,4 +139,36 @@ test "finishing checks the epochs that weren't taken" {
   var decoder = Decoder()
   decoder.push(encode(sample(), 1000))
   expect decoder.finish() succeeds
+}
+
+test "while the same satellites are in view, neither end asks for more memory" {
+  var encoder = Encoder(1000), decoder = Decoder(), bytes = List<u8>(), epoch = copy sample()[0]
+  bytes.reserve(1000)
+  for round in 0..2 {
+    allocated = sim.bytes_allocated(() => {
+      for t in 0..500 {
+        epoch.time += 1000
+        for edit seen in epoch.observations { seen.first = 20_000_000_000 + t * t % 1009 }
+        bytes.clear()
+        encoder.write(epoch, edit bytes)
+        decoder.push(bytes)
+        if decoder.next() is none { panic("the frame is whole") }
+      }
+    })
+
+    // The first round grows the buffers.
+    if round == 1 { expect allocated == 0 }
+  }
+}
+
+test "the format, worked by hand" {
+  epoch = Epoch { time: 10, observations: [Observation { satellite: 2, first: 3, second: 2 }] }
+
+  // In the order that they're written: on time (1), a change (1) to satellite 2 (1 0100) that has
+  // both frequencies (001), no more changes (0), no reference (0), a range with the code 6
+  // (1100000 011), and an offset with the code 1 (1000000 1).
+  frame_bytes: List<u8> = [
+    0, 'R', 'L', 1, 10, 4, 0b0001_0111, 0b0011_0010, 0b0111_0000, 0b0010_0000,
+  ]
+  expect encode([epoch], 10) == frame_bytes + u16.wrap(crc.crc32c(0, frame_bytes)).le_bytes()
 }

@@ -225,3 +225,12 @@ test "a record whose reference can't be one is refused" {
   expect not sky.read(writer.bytes(), edit epoch)
   expect epoch.observations.is_empty()
 }
+
+test "a satellite that has set leaves nothing behind, however many come and go" {
+  var sky = Sky(interval)
+  for t in 0..500 {
+    // Each satellite is up for six epochs, and then coasts for four.
+    _ = sky.code(epoch_at(t, List.filled_by(6, i => u16(t + i))))
+    expect sky.tracks.size <= 10
+  }
+}

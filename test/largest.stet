@@ -1,0 +1,52 @@
+// Streams the largest inputs through the built package: every satellite number at once, with the
+// ranges that cost the most, and then a day at sea.
+import random
+import rangelog { Decoder, Encoder, Epoch, Observation }
+import ../demo/voyage { Voyage }
+
+fn main() {
+  var rng = random.new(1)
+  largest = stream(12, t => {
+    // The odd numbers rise late, so that each has to be put between two others.
+    numbers = List.filled_by(65_536, n => u16(n)).filter(n => t > 0 or n % 2 == 0)
+    observations = numbers.map(satellite => {
+      // Wild ranges after calm ones need both the Rice code's escape and the widest form.
+      if t < 8 { return Observation { satellite, first: 0, second: 0 } }
+      Observation { satellite, first: Int.wrap(rng.next()), second: Int.wrap(rng.next()) }
+    })
+
+    Epoch { time: t * voyage.interval, observations }
+  }).largest_frame
+
+  if largest < 23 * 65_536 { panic("the worst record wasn't reached, at {largest} bytes") }
+
+  var ship = Voyage(satellite_count: 120, noise: 2.0), ranges = 0
+  total = stream(86_400, _ => {
+    epoch = ship.next_epoch()
+    ranges += voyage.count_ranges(epoch)
+    epoch
+  }).total
+
+  if 8 * total > 7 * ranges {
+    panic("{ranges} ranges took {total} bytes, which is over 7 bits each")
+  }
+}
+
+data Sizes { total: Int = 0, largest_frame: Int = 0 }
+
+// Panics unless each epoch comes back exactly.
+fn stream(count: Int, epoch_at: fn(Int) -> Epoch) -> Sizes {
+  var encoder = Encoder(voyage.interval), decoder = Decoder(), bytes = List<u8>(), sizes = Sizes {}
+  for t in 0..count {
+    epoch = epoch_at(t)
+    bytes.clear()
+    encoder.write(epoch, edit bytes)
+    decoder.push(bytes)
+    if decoder.next() != epoch { panic("epoch {t} didn't come back") }
+    sizes.total += bytes.size
+    sizes.largest_frame = max(sizes.largest_frame, bytes.size)
+  }
+
+  decoder.finish()
+  sizes
+}

@@ -17,3 +17,6 @@
 - A signal keeps its history through a short gap only if it was measured in the three epochs before the gap. One that flickers faster starts afresh each time.
 - A slip is an error of about ten times the signal's usual one, or more. A smaller step is coded as noise, and so is a clock jump that's small beside the clock's usual wander.
 - A clock jump is recognized only if at least two satellites have been tracked for three epochs, and only two epochs in a row can be jumps. Any other jump comes back exactly too, but costs more.
+- With only two satellites tracked, the one whose error is nearer zero is believed. So if one slips in the very epoch that the clock jumps, the other may be the one that restarts.
+- The time between two epochs is rounded to whole intervals. A time that goes back, or moves on by less than half an interval, is stored exactly and restarts every predictor.
+- A satellite with only its second frequency is followed on that one. Changing between the two may restart its predictor.

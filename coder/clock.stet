@@ -4,7 +4,7 @@
 // reference. That satellite needs no code of its own. The record has:
 //
 //   the reference   its position among the tracks, from 1, in as many bits as their count needs. If
-//                   fewer than two predictors are settled, this is 0 and nothing follows
+//                   there's no shared error, this is 0 and nothing follows
 //   one bit         set for a jump
 //   the error       wide for a jump, and otherwise Rice, with a learned shift
 //
@@ -52,11 +52,14 @@ pub fn ClockModel.measure(edit self, tracks: [Track], observations: [Observation
     next += 1
   }
 
-  // One satellite alone can't tell the clock's jump from its own slip.
-  if @errors.size < 2 { return none }
+  if @errors.is_empty() { return none }
   middle = median.position(@errors)
   error = @errors[middle]
   is_large = bits.is_escaped(bits.zigzag(error), @spread.shift())
+
+  // One satellite alone can't tell the clock's jump from its own slip. But while another starts
+  // afresh it still measures the wander, which it would otherwise take for a slip.
+  if @errors.size == 1 and (is_large or count_ranges(observations) == 1) { return none }
   is_jump = is_large and @large_errors_in_a_row < max_jumps_in_a_row
   @large_errors_in_a_row = if is_large {
     min(@large_errors_in_a_row + 1, max_jumps_in_a_row)
@@ -65,6 +68,10 @@ pub fn ClockModel.measure(edit self, tracks: [Track], observations: [Observation
   }
 
   SharedError { reference: @voters[middle], error, is_jump }
+}
+
+fn count_ranges(observations: [Observation]) -> Int {
+  observations.count(observation => observation.range() is not none)
 }
 
 pub inline fn ClockModel.write(self, edit writer: Writer, tracks: [Track], found: SharedError?) {

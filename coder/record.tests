@@ -1,3 +1,5 @@
+import ../tests/sea
+
 const interval = 1000
 
 // A smooth range, with a ripple of a few units for noise.
@@ -159,6 +161,78 @@ test "a slip that makes a noisy satellite the reference doesn't restart a quiet 
       expect sky.restarted() == if t < 62 { [1] } else { [] }
     }
   }
+}
+
+test "while one of two satellites restarts, the other doesn't take the clock's wander for a slip" {
+  var sky = Sky(interval)
+  for t in 0..70 {
+    wander = t * t * t * 7919 % 1009
+    slip = if t >= 60 { millisecond } else { 0 }
+    _ = sky.code(moved(epoch_at(t, [1, 2]), satellite => wander + [slip, 0][satellite - 1]))
+    if t >= 2 {
+      expect sky.restarted() == if 60 <= t < 62 { [1] } else { [] }
+    }
+  }
+}
+
+// A drawn passage, split at the epoch where a test puts its slip or its jump.
+data Trial { sky: Sky, later: List<Epoch>, chosen: u16 }
+
+fn trial(seed: Int, satellite_count: Int) -> Trial {
+  epochs = sea.passage(seed, satellite_count)
+  start = 3 + seed.floor_mod(45)
+  var sky = Sky(sea.interval)
+  for epoch in epochs[..start] { _ = sky.code(epoch) }
+  chosen = sky.tracks[(seed / 45).floor_mod(satellite_count)].satellite
+  Trial { sky, later: epochs[start..start + 12], chosen }
+}
+
+fn with_slip(epoch: Epoch, slipped: u16, size: Int) -> Epoch {
+  moved(epoch, satellite => if satellite == slipped { size } else { 0 })
+}
+
+type SatelliteCount = Int where 2 <= it <= 12
+
+test "at sea, a slip restarts its satellite, and its size leaves no trace in any other" (
+  seed: Int,
+  count: SatelliteCount,
+  is_upward: Bool,
+) {
+  Trial { sky, later, chosen } = trial(seed, count)
+
+  // A predictor that's starting afresh has no curve to slip from.
+  if sky.restarted().has(chosen) { return }
+  size = if is_upward { millisecond } else { -millisecond }
+  var small = copy sky, large = copy sky
+  for t, epoch in later {
+    _ = small.code(with_slip(epoch, chosen, size))
+    _ = large.code(with_slip(epoch, chosen, size * 1_000_000))
+    if t < 2 { expect small.restarted().has(chosen) }
+    expect small.tracks.filter(track => track.satellite != chosen)
+      == large.tracks.filter(track => track.satellite != chosen)
+  }
+}
+
+test "in 2,500 passages, a slip restarts another satellite only once" {
+  set_time_limit(120s)
+  var strays = List<(Int, Int)>()
+  for count in [2, 3, 4, 5, 8] {
+    for seed in 0..500 {
+      Trial { sky, later, chosen } = trial(seed, count)
+      var calm = copy sky, slipped = copy sky
+      for epoch in later {
+        _ = calm.code(epoch)
+        _ = slipped.code(with_slip(epoch, chosen, millisecond))
+        if slipped.restarted().any(other => other != chosen and not calm.restarted().has(other)) {
+          strays.push_unique((count, seed))
+        }
+      }
+    }
+  }
+
+  // This is the open question about false slips in NOTES.md. The slip comes in the fourth epoch,
+  // and a satellite that hasn't yet learned the swell takes that for a slip of its own.
+  expect strays == [(8, 405)]
 }
 
 test "a slip is told from a clock jump in the same epoch" {

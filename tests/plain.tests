@@ -161,7 +161,10 @@ fn Model.put_clock(edit self, edit bits: List<Bool>, observations: [Observation]
   }
 
   reference_bits = @satellites.size.bit_width()
-  if votes.size < 2 {
+  is_lone_vote_believed = votes is [(_, error)]
+    and leb128.zigzag(error) >> @clock_average.shift() < 24
+    and @satellites.count((_, satellite) => satellite.signals > 1) > 1
+  if votes.size < 2 and not is_lone_vote_believed {
     put_fixed(edit bits, 0, reference_bits)
     return (none, 0)
   }

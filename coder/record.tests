@@ -260,6 +260,55 @@ test "a clock jump costs a few bytes in one record, and doesn't come back in lat
   }
 }
 
+type Dropout = Int where 0 <= it <= 4
+
+test "at sea, a clock jump's size shows in one record, and only once there" (
+  seed: Int,
+  count: SatelliteCount,
+  is_forward: Bool,
+  dropout: Dropout,
+) {
+  Trial { sky, later, chosen } = trial(seed, count)
+  size = if is_forward { millisecond } else { -millisecond }
+
+  // A jump needs two satellites to show it, so one drops out only if it can be spared.
+  away = if count - sky.restarted().size > 2 and not sky.restarted().has(chosen) {
+    dropout
+  } else {
+    0
+  }
+
+  var small = copy sky, large = copy sky
+  for t, whole in later {
+    var epoch = copy whole
+    if t < away { epoch.observations.retain(seen => seen.satellite != chosen) }
+    small_record = small.code(moved(epoch, _ => size))
+    large_record = large.code(moved(epoch, _ => size * (1 << 24)))
+    if t == 0 {
+      expect large_record.size == small_record.size + 3
+    } else {
+      expect large_record == small_record
+    }
+  }
+}
+
+test "in 2,500 passages, a clock jump restarts no satellite, and costs five bytes on average" {
+  set_time_limit(120s)
+  for count in [2, 3, 4, 5, 8] {
+    var cost = 0
+    for seed in 0..500 {
+      Trial { sky, later, .. } = trial(seed, count)
+      var calm = copy sky, jumped = copy sky
+      for epoch in later {
+        cost += jumped.code(moved(epoch, _ => millisecond)).size - calm.code(epoch).size
+        expect jumped.restarted().all(satellite => calm.restarted().has(satellite))
+      }
+    }
+
+    expect cost <= 5 * 500
+  }
+}
+
 test "a clock that jumps and comes straight back is two jumps" {
   var sky = settled_sky(eight)
   for t in 60..70 {

@@ -4,6 +4,9 @@
 //   wide    7 bits for the number's width, and then that many bits
 //   Rice    for an agreed shift, `number >> shift` zeros, a one, and the `shift` low bits. If that
 //           would take 24 zeros or more, it's 24 zeros and then the wide form
+part proofs/bits
+
+import cursor/low_bits as stream
 
 // The most bits that one 64-bit load or store can move, when it starts partway through a byte.
 const max_run = 56
@@ -15,6 +18,57 @@ pub const max_shift = max_run - escape_zeros
 
 pub type Run = Int where 0 <= it <= max_run
 pub type Shift = Int where 0 <= it <= max_shift
+
+// The three forms, as lists of bits. The writer claims to append these, and the reader claims that
+// if one comes next, it returns that number and moves past it.
+pub spec fn fixed(number: u64, count: Int) -> [Bool] {
+  opaque
+
+  claim result.size == max(count, 0)
+
+  range_list(0, count).map(i => has_bit(number, i))
+}
+
+pub spec fn wide(number: u64) -> [Bool] {
+  opaque
+
+  claim result.size == 7 + number.bit_width()
+
+  fixed(u64(number.bit_width()), 7) + fixed(number, number.bit_width())
+}
+
+pub spec fn rice(number: u64, shift: Shift) -> [Bool] {
+  opaque
+
+  claim 1 <= result.size <= max(24 + shift, 31 + number.bit_width())
+
+  zeros = Int(number >> shift)
+  if zeros >= 24 { return fixed(0, 24) + wide(number) }
+  fixed(0, zeros) + [true] + fixed(number, shift)
+}
+
+// Bit `at` of the bytes, which is clear if it's past their end.
+spec fn is_set(bytes: [u8], at: Int) -> Bool { stream.bit_at(bytes, at) == 1 }
+
+// Whether the bytes have these bits, from bit `at` on.
+pub spec fn has_at(bytes: [u8], at: Int, bits: [Bool]) -> Bool {
+  opaque
+
+  claim if result { 0 <= at and at + bits.size <= 8 * bytes.size }
+
+  0 <= at
+    and at + bits.size <= 8 * bytes.size
+    and every i in at..at + bits.size { is_set(bytes, i) == bits[i - at] }
+}
+
+// Whether the bytes are just these bits, padded with zeros to a whole byte.
+pub spec fn spells(bytes: [u8], bits: [Bool]) -> Bool {
+  has_at(bytes, 0, bits) and ends_at(bytes, bits.size)
+}
+
+spec fn ends_at(bytes: [u8], end: Int) -> Bool {
+  bytes.size == (end + 7) / 8 and every i in end..8 * bytes.size { not is_set(bytes, i) }
+}
 
 // Whether a number is too large for the short form of the Rice code.
 pub inline fn is_escaped(number: u64, shift: Shift) -> Bool { number >> shift >= escape_zeros }
@@ -39,11 +93,29 @@ pub type Writer {
   last_byte: u64 = 0,
   last_bits: BitInByte = 0,
 }
+  claim @last_byte >> @last_bits == 0
+  claim @whole_bytes <= @buffer.size
+  claim if @last_bits > 0 {
+    @whole_bytes < @buffer.size and @buffer[@whole_bytes] == @last_byte
+  }
 
-pub fn Writer.new() -> Writer { Writer {} }
+pub spec fn Writer.written(self) -> [Bool] {
+  opaque
 
-// The number has to fit in `count` bits.
+  range_list(0, 8 * @whole_bytes + @last_bits).map(i => is_set(@buffer, i))
+}
+
+pub fn Writer.new() -> Writer {
+  claim result.written() == []
+
+  Writer {}
+}
+
 pub inline fn Writer.put(edit self, number: u64, count: Run) {
+  proved require number >> count == 0
+  claim @written() == (old self).written() + fixed(number, count)
+
+  spec before = self
   at = @whole_bytes
   if at + 8 > @buffer.size { @buffer.grow_to(at + 256, 0) }
   word = @last_byte | (number <<% @last_bits)
@@ -52,9 +124,13 @@ pub inline fn Writer.put(edit self, number: u64, count: Run) {
   @whole_bytes = at + (filled >> 3)
   @last_byte = word >> (filled & 56)
   @last_bits = filled & 7
+  proof store_appends(before, number, count, @buffer)
 }
 
 pub fn Writer.put_wide(edit self, number: u64) {
+  claim @written() == (old self).written() + wide(number)
+
+  proof wide_in_halves(number)
   width = number.bit_width()
   @put(u64(width), width_bits)
   @put(low_bits(number, 32), min(width, 32))
@@ -62,6 +138,9 @@ pub fn Writer.put_wide(edit self, number: u64) {
 }
 
 pub inline fn Writer.put_rice(edit self, number: u64, shift: Shift) {
+  claim @written() == (old self).written() + rice(number, shift)
+
+  proof rice_in_one_word(number, shift)
   if is_escaped(number, shift) {
     @put(0, escape_zeros)
     @put_wide(number)
@@ -72,10 +151,18 @@ pub inline fn Writer.put_rice(edit self, number: u64, shift: Shift) {
 }
 
 // What's been written, padded with zeros to a whole byte.
-pub fn Writer.bytes(self) -> [u8] { @buffer.first_items(@whole_bytes + Int(@last_bits > 0)) }
+pub fn Writer.bytes(self) -> [u8] {
+  claim spells(result, @written())
+
+  @buffer.first_items(@whole_bytes + Int(@last_bits > 0))
+}
 
 // Starts again, and keeps the buffer.
-pub fn Writer.clear(edit self) { (@whole_bytes, @last_byte, @last_bits) = (0, 0, 0) }
+pub fn Writer.clear(edit self) {
+  claim @written() == []
+
+  (@whole_bytes, @last_byte, @last_bits) = (0, 0, 0)
+}
 
 // A read can't fail, which keeps tests out of the inner loop. Past the end it finds zeros, so ask
 // `ended_cleanly` before you trust what was read.
@@ -84,16 +171,35 @@ pub type Reader { bytes: [u8], position: Int = 0, saw_bad_width: Bool = false }
 
 pub fn Reader.new(bytes: [u8]) -> Reader { Reader { bytes } }
 
+pub spec fn Reader.has_next(self, bits: [Bool]) -> Bool { has_at(@bytes, @position, bits) }
+
+// Whether this is the earlier reader, once it has moved past these bits.
+pub spec fn Reader.is_past(self, earlier: Reader, bits: [Bool]) -> Bool {
+  @bytes == earlier.bytes
+    and @position == earlier.position + bits.size
+    and @saw_bad_width == earlier.saw_bad_width
+}
+
 // The next 56 bits or more.
 inline fn Reader.peek(self) -> u64 {
+  claim stream.word_matches(result, @bytes, @position, 0, max_run)
+  claim every i in 0..64 {
+    if has_bit(result, i) { is_set(@bytes, @position + i) }
+  }
+
   at = @position >> 3
   word = if at + 8 <= @bytes.size { @bytes.load_le64(at) } else { last_bytes(@bytes, at) }
+  proof if at + 8 <= @bytes.size { stream.load_matches(@bytes, at) }
+  proof stream.right_shift_matches(word, @bytes, 8 * at, 64, @position & 7)
   word >> (@position & 7)
 }
 
 // The fewer than 8 bytes from `at` to the end.
 inline fn last_bytes(bytes: [u8], at: Int) -> u64 {
   require 0 <= at, at + 8 > bytes.size
+  claim stream.word_matches(result, bytes, 8 * at, 0, 64) by {
+    stream.same_bytes_match(result, bytes, at)
+  }
 
   if at >= bytes.size { return 0 }
   if bytes.size < 8 { return bytes[at..].load_le64_padded() }
@@ -106,12 +212,34 @@ inline fn Reader.advance(edit self, count: Run) {
 }
 
 pub inline fn Reader.get(edit self, count: Run) -> u64 {
+  claim every n: u64 {
+    if n >> count == 0 and (old self).has_next(fixed(n, count)) {
+      result == n and @is_past(old self, fixed(n, count))
+    }
+  }
+
+  prove every n: u64 {
+    if n >> count == 0 and @has_next(fixed(n, count)) { low_bits(@peek(), count) == n }
+  } by {
+    word_has_fixed(@peek(), @bytes, @position, n, count)
+  }
+
   number = low_bits(@peek(), count)
   @advance(count)
   number
 }
 
 pub fn Reader.get_wide(edit self) -> u64 {
+  claim every n: u64 {
+    if (old self).has_next(wide(n)) { result == n and @is_past(old self, wide(n)) }
+  }
+
+  prove every n: u64 {
+    if @has_next(wide(n)) { has_wide_in_halves(@bytes, @position, n) }
+  } by {
+    wide_in_halves(n)
+  }
+
   width = Int(@get(width_bits))
   if width > 64 {
     @saw_bad_width = true
@@ -123,6 +251,10 @@ pub fn Reader.get_wide(edit self) -> u64 {
 }
 
 pub inline fn Reader.get_rice(edit self, shift: Shift) -> u64 {
+  claim every n: u64 {
+    if (old self).has_next(rice(n, shift)) { result == n and @is_past(old self, rice(n, shift)) }
+  }
+
   if @get_short_rice(shift) is some(number) { return number }
   @advance(escape_zeros)
   @get_wide()
@@ -130,6 +262,19 @@ pub inline fn Reader.get_rice(edit self, shift: Shift) -> u64 {
 
 // If the next number is escaped, this reads nothing and returns none.
 pub inline fn Reader.get_short_rice(edit self, shift: Shift) -> u64? {
+  claim if result is none { identical(self, old self) }
+  claim every n: u64 {
+    if (old self).has_next(rice(n, shift)) {
+      if is_escaped(n, shift) {
+        result is none
+      } else {
+        result == n and @is_past(old self, rice(n, shift))
+      }
+    }
+  } by {
+    word_has_rice((old self).peek(), @bytes, old @position, n, shift)
+  }
+
   word = @peek()
   zeros = word.trailing_zeros()
   if zeros >= escape_zeros { return none }
@@ -137,7 +282,11 @@ pub inline fn Reader.get_short_rice(edit self, shift: Shift) -> u64? {
   (u64(zeros) <<% shift) | low_bits(word >> (zeros + 1), shift)
 }
 
+pub spec fn Reader.is_at_padding(self) -> Bool { not @saw_bad_width and ends_at(@bytes, @position) }
+
 // Whether the reads were all possible, and took everything but the zeros that pad the last byte.
 pub fn Reader.ended_cleanly(self) -> Bool {
+  claim if @is_at_padding() { result } by { same_bits(@peek(), 0) }
+
   not @saw_bad_width and @position.ceil_div(8) == @bytes.size and @peek() == 0
 }

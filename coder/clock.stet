@@ -75,6 +75,8 @@ fn count_ranges(observations: [Observation]) -> Int {
 }
 
 pub inline fn ClockModel.write(self, edit writer: Writer, tracks: [Track], found: SharedError?) {
+  proved require if found is some(shared) { shared.reference < tracks.size }
+
   reference_bits = tracks.size.bit_width()
   shared = found else {
     writer.put(0, reference_bits)

@@ -1,0 +1,137 @@
+// Lemmas that tie the words that are stored and loaded to lists of bits.
+part of bits
+
+proof fn store_appends(writer: Writer, number: u64, count: Run, buffer: [u8]) {
+  spec at = writer.whole_bytes
+  spec start = 8 * at + writer.last_bits
+  spec filled = writer.last_bits + count
+  spec word = writer.last_byte | (number <<% writer.last_bits)
+
+  require number >> count == 0
+  require has_le64(buffer, at, word), buffer[..at] == writer.buffer[..at]
+
+  claim every i in 0..start { is_set(buffer, i) == is_set(writer.buffer, i) }
+  claim every i in start..start + count { is_set(buffer, i) == has_bit(number, i - start) }
+  claim (word >> (filled & 56)) >> (filled & 7) == 0
+  claim buffer[at + (filled >> 3)] == word >> (filled & 56)
+
+  stream.stored_word_matches(word, buffer, at)
+  prove every i in 0..64 {
+    has_bit(word, i)
+      == if i < writer.last_bits {
+        has_bit(writer.last_byte, i)
+      } else {
+        has_bit(number, i - writer.last_bits)
+      }
+  }
+}
+
+proof fn wide_in_halves(number: u64) {
+  spec width = number.bit_width()
+  spec low = low_bits(number, 32)
+
+  claim wide(number)
+    == fixed(u64(width), 7) + fixed(low, min(width, 32)) + fixed(number >> 32, width - 32)
+  claim low >> min(width, 32) == 0
+  claim if width > 32 { (number >> 32) >> (width - 32) == 0 } else { low == number }
+}
+
+spec fn rice_word(number: u64, shift: Shift) -> u64 {
+  require not is_escaped(number, shift)
+
+  ((low_bits(number, shift) <<% 1) | 1) <<% Int(number >> shift)
+}
+
+proof fn rice_in_one_word(number: u64, shift: Shift) {
+  spec size = Int(number >> shift) + 1 + shift
+
+  claim if is_escaped(number, shift) {
+    rice(number, shift) == fixed(0, escape_zeros) + wide(number)
+  } else {
+    rice(number, shift) == fixed(rice_word(number, shift), size)
+      and rice_word(number, shift) >> size == 0
+  }
+}
+
+pub proof fn has_both(bytes: [u8], at: Int, first: [Bool], second: [Bool]) {
+  about has_at(bytes, at, first + second)
+  claim has_at(bytes, at, first + second)
+    == (has_at(bytes, at, first) and has_at(bytes, at + first.size, second))
+}
+
+proof fn same_bits(a: u64, b: u64) {
+  require every i in 0..64 { has_bit(a, i) == has_bit(b, i) }
+  claim a == b
+}
+
+proof fn word_has_fixed(word: u64, bytes: [u8], at: Int, number: u64, count: Run) {
+  require stream.word_matches(word, bytes, at, 0, max_run)
+  require number >> count == 0, has_at(bytes, at, fixed(number, count))
+  claim low_bits(word, count) == number
+
+  prove every i in 0..count { has_bit(word, i) == has_bit(number, i) } by {
+    prove is_set(bytes, at + i) == fixed(number, count)[i]
+  }
+
+  prove every i in 0..64 {
+    has_bit(low_bits(word, count), i) == (i < count and has_bit(word, i))
+  }
+
+  prove every i in count..64 { not has_bit(number, i) }
+
+  same_bits(low_bits(word, count), number)
+}
+
+spec fn has_wide_in_halves(bytes: [u8], at: Int, number: u64) -> Bool {
+  width = number.bit_width()
+  low = low_bits(number, 32)
+  has_at(bytes, at, fixed(u64(width), 7))
+    and has_at(bytes, at + 7, fixed(low, min(width, 32)))
+    and low >> min(width, 32) == 0
+    and if width > 32 {
+      has_at(bytes, at + 39, fixed(number >> 32, width - 32))
+        and (number >> 32) >> (width - 32) == 0
+        and low | ((number >> 32) <<% 32) == number
+    } else {
+      low == number
+    }
+}
+
+proof fn rice_word_splits(word: u64, number: u64, shift: Shift) {
+  spec zeros = Int(number >> shift)
+
+  require zeros < escape_zeros, low_bits(word, zeros + 1 + shift) == rice_word(number, shift)
+
+  claim word.trailing_zeros() == zeros
+  claim (u64(zeros) <<% shift) | low_bits(word >> (zeros + 1), shift) == number
+
+  unary_splits(word, zeros, low_bits(number, shift), shift)
+  prove ((number >> shift) <<% shift) | low_bits(number, shift) == number by bits
+}
+
+proof fn unary_splits(word: u64, zeros: Int, low: u64, shift: Shift) {
+  require 0 <= zeros < escape_zeros, low >> shift == 0
+  require low_bits(word, zeros + 1 + shift) == ((low <<% 1) | 1) <<% zeros
+  claim word.trailing_zeros() == zeros by bits
+  claim low_bits(word >> (zeros + 1), shift) == low by bits
+}
+
+proof fn word_has_rice(word: u64, bytes: [u8], at: Int, number: u64, shift: Shift) {
+  spec zeros = word.trailing_zeros()
+
+  require stream.word_matches(word, bytes, at, 0, max_run), has_at(bytes, at, rice(number, shift))
+
+  claim (zeros >= escape_zeros) == is_escaped(number, shift)
+  claim if zeros < escape_zeros {
+    rice(number, shift).size == zeros + 1 + shift
+      and (u64(zeros) <<% shift) | low_bits(word >> (zeros + 1), shift) == number
+  }
+
+  rice_in_one_word(number, shift)
+  if is_escaped(number, shift) {
+    word_has_fixed(word, bytes, at, 0, escape_zeros)
+  } else {
+    word_has_fixed(word, bytes, at, rice_word(number, shift), Int(number >> shift) + 1 + shift)
+    rice_word_splits(word, number, shift)
+  }
+}

@@ -59,6 +59,7 @@ pub fn Encoder.new(interval: Interval) -> Encoder { Encoder { sky: Sky(interval)
 // Appends the epoch's whole frame to the output, so there's never anything to flush. An epoch
 // that's refused changes nothing.
 pub fn Encoder.write(edit self, epoch: Epoch, edit output: List<u8>) fails OutOfOrder {
+  claim never panics
   claim succeeds == every i in 1..epoch.observations.size {
     epoch.observations[i - 1].satellite < epoch.observations[i].satellite
   }

@@ -34,14 +34,17 @@ pub type ClockModel {
 
 pub fn ClockModel.new() -> ClockModel { ClockModel {} }
 
-// The tracks have to match the observations already.
 pub fn ClockModel.measure(edit self, tracks: [Track], observations: [Observation]) -> SharedError? {
+  proved require roster.lines_up(tracks, observations)
+  claim never panics
   claim if result is some(shared) { shared.reference < tracks.size }
 
   @errors.clear()
   @voters.clear()
   var next: Size = 0
   for at, track in tracks {
+    invariant next == roster.listed_before(tracks, at) and @voters.size == @errors.size
+
     if track.signals is :absent { continue }
     observation = observations.get(next) else panic("each listed track has an observation")
     if track.range.is_settled() and observation.range() is some(range) {
@@ -105,6 +108,7 @@ pub fn SharedError.is_possible(self, tracks: [Track]) -> Bool {
 // Takes a jump out of the tracks, and returns what's still to be subtracted from each one's error.
 pub fn ClockModel.apply(edit self, edit tracks: [Track], found: SharedError?) -> Wander {
   require if found is some(shared) { shared.reference < tracks.size }
+  claim roster.is_same_roster(tracks, old tracks)
 
   shared = found else return Wander {}
   reference_shift = tracks[shared.reference].range.shift()

@@ -18,27 +18,35 @@ pub type Sky {
   time: Int = 0,
   time_spread: Spread = Spread(0),
   clock: ClockModel = ClockModel(),
-
-  // In rising order of satellite.
   tracks: List<Track> = [],
 }
+  // No satellite has more than one track, whatever has been written or read.
+  claim roster.tracks_rise(@tracks)
 
 pub fn Sky.new(interval: Interval) -> Sky { Sky { interval } }
 
-// The observations have to be in rising order of satellite.
 pub simd fn Sky.write(edit self, edit writer: Writer, epoch: Epoch) {
+  proved require roster.observations_rise(epoch.observations)
+  claim never panics
+
   time_code = bits.zigzag(epoch.time -% @time -% @interval)
   writer.put_rice(time_code, @time_spread.shift())
   changes = roster.find_changes(@tracks, epoch.observations)
   roster.write_changes(edit writer, changes)
   @begin_epoch(time_code, changes)
 
+  spec matched = @tracks
+  proof roster.matching_lines_up(matched, epoch.observations)
   shared = @clock.measure(@tracks, epoch.observations)
   @clock.write(edit writer, @tracks, shared)
   wander = @clock.apply(edit @tracks, shared)
 
+  spec ready = @tracks
+  proof roster.same_roster_lines_up(ready, matched, epoch.observations)
   var next: Size = 0
   for at, edit track in @tracks {
+    invariant next == roster.listed_before(ready, at) and roster.is_same_roster(@tracks, ready)
+
     if track.signals is :absent {
       track.miss(wander)
     } else {
@@ -78,6 +86,12 @@ pub simd fn Sky.read(edit self, record: [u8], edit epoch: Epoch) -> Bool {
 }
 
 fn Sky.begin_epoch(edit self, time_code: u64, changes: [Change]) {
+  proved require roster.changes_rise(changes)
+  claim every satellite: u16 {
+    roster.track_of(@tracks, satellite).signals
+      == roster.signals_after(old @tracks, changes, satellite)
+  }
+
   time = @time +% @interval +% bits.from_zigzag(time_code)
   for _ in 0..epochs_missed(@time, time, @interval) {
     for edit track in @tracks { track.miss(Wander {}) }
@@ -85,6 +99,7 @@ fn Sky.begin_epoch(edit self, time_code: u64, changes: [Change]) {
 
   @time = time
   @time_spread.learn(time_code)
+  proof roster.same_roster_has_same_signals(@tracks, old @tracks)
   roster.apply(edit @tracks, changes)
 }
 

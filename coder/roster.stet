@@ -2,6 +2,8 @@
 //
 // Each change is a one bit, the count of satellite numbers skipped since the change before (Rice,
 // shift 4), and the new `Signals` (3 bits). A zero bit ends the list.
+part proofs/roster
+
 import ./bits { Reader, Writer }
 import ./epoch { Observation }
 import ./predictor { Predictor, Wander }
@@ -35,13 +37,107 @@ inline fn signals_of(observation: Observation) -> Signals {
   }
 }
 
+pub spec fn observations_rise(observations: [Observation]) -> Bool {
+  every j in 0..observations.size {
+    every i in 0..j { observations[i].satellite < observations[j].satellite }
+  }
+}
+
+pub spec fn tracks_rise(tracks: [Track]) -> Bool {
+  every j in 0..tracks.size {
+    every i in 0..j { tracks[i].satellite < tracks[j].satellite }
+  }
+}
+
+pub spec fn changes_rise(changes: [Change]) -> Bool {
+  every j in 0..changes.size {
+    every i in 0..j { changes[i].satellite < changes[j].satellite }
+  }
+}
+
+pub spec fn observation_of(observations: [Observation], satellite: u16) -> Observation? {
+  observations.first_where(observation => observation.satellite == satellite)
+}
+
+// A satellite that has no track is as good as one that's absent and has no history.
+pub spec fn track_of(tracks: [Track], satellite: u16) -> Track {
+  tracks.first_where(track => track.satellite == satellite)
+    else Track { satellite, signals: :absent }
+}
+
+pub spec fn signals_in(observations: [Observation], satellite: u16) -> Signals {
+  if observation_of(observations, satellite) is some(seen) { signals_of(seen) } else { :absent }
+}
+
+pub spec fn signals_after(tracks: [Track], changes: [Change], satellite: u16) -> Signals {
+  changes.first_where(change => change.satellite == satellite)?.signals
+    else track_of(tracks, satellite).signals
+}
+
+// Whether the satellite's track has its new signals, and is otherwise as it was.
+pub spec fn is_changed(satellite: u16, before: [Track], changes: [Change], after: [Track]) -> Bool {
+  track_of(after, satellite)
+    == Track { ..track_of(before, satellite), signals: signals_after(before, changes, satellite) }
+}
+
+// Whether the tracks that aren't absent are just the observations' satellites, with their signals.
+pub spec fn matches(tracks: [Track], observations: [Observation]) -> Bool {
+  tracks_rise(tracks) and observations_rise(observations) and every satellite: u16 {
+    track_of(tracks, satellite).signals == signals_in(observations, satellite)
+  }
+}
+
+// How many of the tracks before this one aren't absent.
+pub spec fn listed_before(tracks: [Track], at: Int) -> Int {
+  require at <= tracks.size
+  claim 0 <= result <= max(at, 0)
+
+  if at <= 0 {
+    0
+  } else {
+    listed_before(tracks, at - 1) + Int(tracks[at - 1].signals is not :absent)
+  }
+}
+
+// The same as `matches`, in the form that a loop needs when it takes the observations in turn.
+pub spec fn lines_up(tracks: [Track], observations: [Observation]) -> Bool {
+  listed_before(tracks, tracks.size) == observations.size and every at, track in tracks {
+    seen = observation_of(observations, track.satellite)
+    track.fits(seen) and (seen is none or seen == observations.get(listed_before(tracks, at)))
+  }
+}
+
+pub spec fn Track.fits(self, seen: Observation?) -> Bool {
+  observation = seen else return @signals is :absent
+  @satellite == observation.satellite and @signals == signals_of(observation)
+}
+
+// Whether the tracks differ only in their predictors.
+pub spec fn is_same_roster(tracks: [Track], others: [Track]) -> Bool {
+  tracks.size == others.size and every at, track in tracks {
+    track.satellite == others[at].satellite and track.signals == others[at].signals
+  }
+}
+
 // Lists the changes that make the tracks match the observations, which are in rising order.
 pub fn find_changes(tracks: [Track], observations: [Observation]) -> List<Change> {
+  proved require tracks_rise(tracks), observations_rise(observations)
+  claim changes_rise(result)
+  claim every satellite: u16 {
+    signals_after(tracks, result, satellite) == signals_in(observations, satellite)
+  }
+
   var changes = List<Change>(), next: Size = 0
-  for track in tracks {
+  spec var lowest = 0
+  for at, track in tracks {
+    invariant is_merged_below(lowest, tracks, at, observations, next, changes)
+
     while observations.get(next) is some(risen) and risen.satellite < track.satellite {
+      invariant is_merged_below(lowest, tracks, at, observations, next, changes)
+
       changes.push(Change { satellite: risen.satellite, signals: signals_of(risen) })
       next += 1
+      spec lowest = risen.satellite + 1
     }
 
     var signals = Signals.absent
@@ -51,19 +147,28 @@ pub fn find_changes(tracks: [Track], observations: [Observation]) -> List<Change
     }
 
     if signals != track.signals { changes.push(Change { satellite: track.satellite, signals }) }
+    spec lowest = track.satellite + 1
   }
 
-  for risen in observations[next..] {
+  for at, risen in observations[next..] {
+    invariant is_merged_below(lowest, tracks, tracks.size, observations, next + at, changes)
+
     changes.push(Change { satellite: risen.satellite, signals: signals_of(risen) })
+    spec lowest = risen.satellite + 1
   }
 
   changes
 }
 
-// The tracks and the changes are both in rising order of satellite, and the tracks stay so.
 pub fn apply(edit tracks: List<Track>, changes: [Change]) {
+  proved require tracks_rise(tracks), changes_rise(changes)
+  claim tracks_rise(tracks)
+  claim every satellite: u16 { is_changed(satellite, old tracks, changes, tracks) }
+
   old_count = tracks.size
-  for change in changes {
+  for done, change in changes {
+    invariant is_partly_applied(old tracks, changes, done, tracks)
+
     at = tracks[..old_count].partition_point(track => track.satellite < change.satellite)
     if at < old_count and tracks[at].satellite == change.satellite {
       tracks[at].signals = change.signals
@@ -72,7 +177,11 @@ pub fn apply(edit tracks: List<Track>, changes: [Change]) {
     }
   }
 
-  if tracks.size > old_count { tracks.sort_by(track => track.satellite) }
+  spec unsorted = tracks
+  if tracks.size > old_count {
+    tracks.sort_by(track => track.satellite)
+    proof sorting_keeps_tracks(unsorted, tracks)
+  }
 }
 
 pub inline fn Track.miss(edit self, wander: Wander) {
@@ -86,6 +195,8 @@ pub inline fn Track.has_expired(self) -> Bool {
 }
 
 pub inline fn write_changes(edit writer: Writer, changes: [Change]) {
+  proved require changes_rise(changes)
+
   var lowest = 0
   for change in changes {
     skipped = u64.of(Int(change.satellite) - lowest) else panic("the changes are in rising order")
@@ -100,6 +211,8 @@ pub inline fn write_changes(edit writer: Writer, changes: [Change]) {
 
 // Returns none if a satellite or its signals are impossible.
 pub inline fn read_changes(edit reader: Reader) -> List<Change>? {
+  claim if result is some(found) { changes_rise(found) }
+
   var changes = List<Change>(), lowest = 0
   while reader.get(1) == 1 {
     skipped = try u16.of(reader.get_rice(skip_shift))

@@ -50,9 +50,55 @@ inline fn Predictor.is_steady(self) -> Bool { @is_settled() and @gap == 0 }
 // Each missed epoch about doubles the error to expect.
 pub inline fn Predictor.shift(self) -> Shift { min(@spread.shift() + @gap, bits.max_shift) }
 
+// A value's bits, and the predictor that each kind of epoch leaves. `write` and `read` both claim
+// to follow these, which is what keeps the two ends in step.
+pub spec fn Predictor.bits_for(self, value: Int, wander: Wander) -> [Bool] {
+  claim result.size <= 95
+
+  code = @code_for(value, wander)
+  if @is_settled() { bits.rice(code, @shift()) } else { bits.wide(code) }
+}
+
+pub spec fn Predictor.after_value(self, value: Int, wander: Wander) -> Predictor {
+  opaque
+
+  var next = self
+  next.follow(value, @code_for(value, wander), wander)
+  next
+}
+
+pub spec fn Predictor.after_wander(self, wander: Wander) -> Predictor {
+  opaque
+
+  var next = self
+  _ = next.follow_wander(wander)
+  next
+}
+
+pub spec fn Predictor.after_jump(self, size: Int) -> Predictor {
+  var next = self
+  next.jump(size)
+  next
+}
+
+pub spec fn Predictor.after_miss(self, wander: Wander) -> Predictor {
+  opaque
+
+  var next = self
+  next.miss(wander)
+  next
+}
+
+inline fn Predictor.code_for(self, value: Int, wander: Wander) -> u64 {
+  bits.zigzag(value -% @predicted() -% wander.error)
+}
+
 // Writes the next value of the series.
 pub inline fn Predictor.write(edit self, edit writer: Writer, value: Int, wander: Wander) {
-  code = bits.zigzag(value -% @predicted() -% wander.error)
+  claim writer.written() == (old writer).written() + (old self).bits_for(value, wander)
+  claim self == (old self).after_value(value, wander)
+
+  code = @code_for(value, wander)
   if @is_steady() and not bits.is_escaped(code, @spread.shift()) {
     writer.put_rice(code, @spread.shift())
     @spread.learn(code)
@@ -69,6 +115,15 @@ fn Predictor.write_unusual(edit self, edit writer: Writer, value: Int, code: u64
 
 // Reads the next value of the series.
 pub inline fn Predictor.read(edit self, edit reader: Reader, wander: Wander) -> Int {
+  claim every sent: Int {
+    coded = (old self).bits_for(sent, wander)
+    if (old reader).has_next(coded) {
+      result == sent
+        and self == (old self).after_value(sent, wander)
+        and reader.is_past(old reader, coded)
+    }
+  }
+
   if @is_steady() and reader.get_short_rice(@spread.shift()) is some(code) {
     value = @predicted() +% wander.error +% bits.from_zigzag(code)
     @spread.learn(code)

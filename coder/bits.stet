@@ -47,6 +47,13 @@ pub spec fn rice(number: u64, shift: Shift) -> [Bool] {
   fixed(0, zeros) + [true] + fixed(number, shift)
 }
 
+// The first `count` parts, one after another.
+pub spec fn joined(parts: [List<Bool>], count: Int) -> [Bool] {
+  require count <= parts.size
+
+  if count <= 0 { [] } else { joined(parts, count - 1) + parts[count - 1] }
+}
+
 // Bit `at` of the bytes, which is clear if it's past their end.
 spec fn is_set(bytes: [u8], at: Int) -> Bool { stream.bit_at(bytes, at) == 1 }
 

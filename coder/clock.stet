@@ -24,7 +24,7 @@ const max_jumps_in_a_row = 2
 pub data SharedError { reference: Size, error: Int, is_jump: Bool }
 
 pub type ClockModel {
-  spread: Spread = Spread(16),
+  pub readonly spread: Spread = Spread(16),
 
   // Only the encoder uses the rest. The lists are scratch space.
   large_errors_in_a_row: Size = 0,
@@ -77,8 +77,22 @@ fn count_ranges(observations: [Observation]) -> Int {
   observations.count(observation => observation.range() is not none)
 }
 
+pub spec fn is_among(found: SharedError?, tracks: [Track]) -> Bool {
+  if found is some(shared) { shared.reference < tracks.size } else { true }
+}
+
+pub spec fn bits_for(spread: Spread, track_count: Size, found: SharedError?) -> [Bool] {
+  reference_bits = track_count.bit_width()
+  shared = found else return bits.fixed(0, reference_bits)
+  code = bits.zigzag(shared.error)
+  bits.fixed(u64(shared.reference + 1), reference_bits)
+    + bits.fixed(u64(shared.is_jump), 1)
+    + if shared.is_jump { bits.wide(code) } else { bits.rice(code, spread.shift()) }
+}
+
 pub inline fn ClockModel.write(self, edit writer: Writer, tracks: [Track], found: SharedError?) {
-  proved require if found is some(shared) { shared.reference < tracks.size }
+  proved require is_among(found, tracks)
+  claim writer.written() == (old writer).written() + bits_for(@spread, tracks.size, found)
 
   reference_bits = tracks.size.bit_width()
   shared = found else {
@@ -94,6 +108,13 @@ pub inline fn ClockModel.write(self, edit writer: Writer, tracks: [Track], found
 
 // The reference is just what the record says, so check it with `is_possible`.
 pub inline fn ClockModel.read(self, edit reader: Reader, tracks: [Track]) -> SharedError? {
+  claim every sent: SharedError? {
+    coded = bits_for(@spread, tracks.size, sent)
+    if is_among(sent, tracks) and (old reader).has_next(coded) {
+      result == sent and reader.is_past(old reader, coded)
+    }
+  }
+
   reference = try Size.of(Int(reader.get(tracks.size.bit_width())) - 1)
   is_jump = reader.get(1) == 1
   code = if is_jump { reader.get_wide() } else { reader.get_rice(@spread.shift()) }

@@ -194,11 +194,32 @@ pub inline fn Track.has_expired(self) -> Bool {
   @signals is :absent and @range.is_empty() and @offset.is_empty()
 }
 
+spec fn lowest_after(changes: [Change], done: Int) -> Int {
+  if 0 < done <= changes.size { changes[done - 1].satellite + 1 } else { 0 }
+}
+
+spec fn change_bits(change: Change, lowest: Int) -> List<Bool> {
+  skipped = u16.wrap(change.satellite - lowest)
+  bits.fixed(1, 1) + bits.rice(skipped, 4) + bits.fixed(u64(Int(change.signals)), 3)
+}
+
+spec fn change_parts(changes: [Change]) -> [List<Bool>] {
+  range_list(0, changes.size).map(at => change_bits(changes[at], lowest_after(changes, at)))
+}
+
+pub spec fn bits_for(changes: [Change]) -> [Bool] {
+  bits.joined(change_parts(changes), changes.size) + bits.fixed(0, 1)
+}
+
 pub inline fn write_changes(edit writer: Writer, changes: [Change]) {
   proved require changes_rise(changes)
+  claim writer.written() == (old writer).written() + bits_for(changes)
 
   var lowest = 0
-  for change in changes {
+  for done, change in changes {
+    invariant lowest == lowest_after(changes, done)
+    invariant writer.written() == (old writer).written() + bits.joined(change_parts(changes), done)
+
     skipped = u64.of(Int(change.satellite) - lowest) else panic("the changes are in rising order")
     writer.put(1, 1)
     writer.put_rice(skipped, skip_shift)
@@ -212,15 +233,43 @@ pub inline fn write_changes(edit writer: Writer, changes: [Change]) {
 // Returns none if a satellite or its signals are impossible.
 pub inline fn read_changes(edit reader: Reader) -> List<Change>? {
   claim if result is some(found) { changes_rise(found) }
+  claim every sent: List<Change> {
+    if changes_rise(sent) and (old reader).has_next(bits_for(sent)) {
+      result == some(sent) and reader.is_past(old reader, bits_for(sent))
+    }
+  }
 
   var changes = List<Change>(), lowest = 0
-  while reader.get(1) == 1 {
+  loop {
+    invariant lowest == lowest_after(changes, changes.size) and changes_rise(changes)
+    invariant every sent: List<Change> {
+      if changes_rise(sent) and (old reader).has_next(bits_for(sent)) {
+        changes.is_prefix_of(sent)
+          and reader.is_past(old reader, bits.joined(change_parts(sent), changes.size))
+      }
+    }
+
+    prove every sent: List<Change> {
+      if changes_rise(sent) and (old reader).has_next(bits_for(sent)) {
+        reader.has_next(
+          if changes.size < sent.size {
+            change_bits(sent[changes.size], lowest)
+          } else {
+            bits.fixed(0, 1)
+          }
+        )
+      }
+    } by {
+      if changes.size < sent.size {
+        bits.has_next_part(reader, old reader, change_parts(sent), changes.size)
+      }
+    }
+
+    if reader.get(1) == 0 { return changes }
     skipped = try u16.of(reader.get_rice(skip_shift))
     satellite = try u16.of(lowest + Int(skipped))
     signals = try Signals.all.get(Int(reader.get(signals_bits)))
     changes.push(Change { satellite, signals })
     lowest = Int(satellite) + 1
   }
-
-  changes
 }

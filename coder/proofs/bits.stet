@@ -59,6 +59,27 @@ pub proof fn has_both(bytes: [u8], at: Int, first: [Bool], second: [Bool]) {
     == (has_at(bytes, at, first) and has_at(bytes, at + first.size, second))
 }
 
+proof fn has_fewer_parts(bytes: [u8], at: Int, parts: [List<Bool>], count: Int, fewer: Int) {
+  require 0 <= fewer <= count <= parts.size
+  claim if has_at(bytes, at, joined(parts, count)) { has_at(bytes, at, joined(parts, fewer)) }
+
+  if fewer < count { has_fewer_parts(bytes, at, parts, count - 1, fewer) }
+}
+
+// A reader that has moved past some of the parts has the next one before it.
+pub proof fn has_next_part(reader: Reader, start: Reader, parts: [List<Bool>], done: Int) {
+  require 0 <= done < parts.size
+  require start.has_next(joined(parts, parts.size)), reader.is_past(start, joined(parts, done))
+  claim reader.has_next(parts[done])
+
+  has_fewer_parts(start.bytes, start.position, parts, parts.size, done + 1)
+}
+
+pub proof fn joined_size(parts: [List<Bool>], count: Int, most: Int) {
+  require 0 <= count <= parts.size, every part in parts { part.size <= most }
+  claim joined(parts, count).size <= count * most
+}
+
 proof fn same_bits(a: u64, b: u64) {
   require every i in 0..64 { has_bit(a, i) == has_bit(b, i) }
   claim a == b

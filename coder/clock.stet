@@ -34,16 +34,122 @@ pub type ClockModel {
 
 pub fn ClockModel.new() -> ClockModel { ClockModel {} }
 
+// A track's error in this epoch, if it has a range and a settled predictor.
+pub spec fn vote(track: Track, observations: [Observation]) -> Int? {
+  range = try (try roster.observation_of(observations, track.satellite)).range()
+  if track.range.is_settled() { range -% track.range.predicted() } else { none }
+}
+
+pub spec fn votes_of(tracks: [Track], observations: [Observation]) -> [Int?] {
+  tracks.map(track => vote(track, observations))
+}
+
+spec fn errors_in(votes: [Int?], done: Int) -> [Int] {
+  require done <= votes.size
+  claim result.size <= max(done, 0)
+
+  if done <= 0 { return [] }
+  if votes[done - 1] is some(error) {
+    errors_in(votes, done - 1) + [error]
+  } else {
+    errors_in(votes, done - 1)
+  }
+}
+
+spec fn voters_in(votes: [Int?], done: Int) -> [Int] {
+  require done <= votes.size
+  claim result.size == errors_in(votes, done).size
+  claim every i, voter in result {
+    0 <= voter < done and votes[voter] == errors_in(votes, done)[i]
+  }
+
+  if done <= 0 { return [] }
+  if votes[done - 1] is not none {
+    voters_in(votes, done - 1) + [done - 1]
+  } else {
+    voters_in(votes, done - 1)
+  }
+}
+
+// What a ClockModel carries from one epoch to the next.
+pub data ClockMemory { spread: Spread, large_errors_in_a_row: Size }
+
+pub spec fn ClockModel.memory(self) -> ClockMemory {
+  ClockMemory { spread: @spread, large_errors_in_a_row: @large_errors_in_a_row }
+}
+
+pub spec fn ClockMemory.is_large(self, error: Int) -> Bool {
+  bits.is_escaped(bits.zigzag(error), @spread.shift())
+}
+
+pub spec fn ClockMemory.shared_error(
+  self,
+  tracks: [Track],
+  observations: [Observation],
+) -> SharedError? {
+  opaque
+
+  require roster.tracks_rise(tracks), roster.observations_rise(observations)
+  claim if result is some(shared) {
+    shared.reference < tracks.size and vote(tracks[shared.reference], observations) == shared.error
+  }
+
+  votes = votes_of(tracks, observations)
+  errors = errors_in(votes, votes.size)
+  if errors.is_empty() { return none }
+  middle = median.position(errors)
+  error = errors[middle]
+  if errors.size == 1 and (@is_large(error) or count_ranges(observations) == 1) { return none }
+  is_jump = @is_large(error) and @large_errors_in_a_row < 2
+  SharedError { reference: voters_in(votes, votes.size)[middle], error, is_jump }
+}
+
+pub spec fn ClockMemory.after(self, found: SharedError?) -> ClockMemory {
+  shared = found else return self
+  var spread = @spread
+  if not shared.is_jump { spread.learn(bits.zigzag(shared.error)) }
+  large_errors_in_a_row = if @is_large(shared.error) {
+    min(@large_errors_in_a_row + 1, 2)
+  } else {
+    0
+  }
+
+  ClockMemory { spread, large_errors_in_a_row }
+}
+
+pub spec fn wander_of(tracks: [Track], found: SharedError?) -> Wander {
+  require is_among(found, tracks)
+
+  shared = found else return Wander {}
+  Wander {
+    error: if shared.is_jump { 0 } else { shared.error },
+    reference_shift: tracks[shared.reference].range.shift(),
+  }
+}
+
+pub spec fn jump_of(found: SharedError?) -> Int {
+  if found is some(shared) and shared.is_jump { shared.error } else { 0 }
+}
+
+pub spec fn after_jump(tracks: [Track], size: Int) -> [Track] {
+  tracks.map(track => Track { ..track, range: track.range.after_jump(size) })
+}
+
 pub fn ClockModel.measure(edit self, tracks: [Track], observations: [Observation]) -> SharedError? {
-  proved require roster.lines_up(tracks, observations)
+  proved require roster.matches(tracks, observations)
   claim never panics
   claim if result is some(shared) { shared.reference < tracks.size }
+  claim result == (old self).memory().shared_error(tracks, observations)
+  claim @large_errors_in_a_row == (old self).memory().after(result).large_errors_in_a_row
 
+  proof roster.matching_lines_up(tracks, observations)
+  spec votes = votes_of(tracks, observations)
   @errors.clear()
   @voters.clear()
   var next: Size = 0
   for at, track in tracks {
-    invariant next == roster.listed_before(tracks, at) and @voters.size == @errors.size
+    invariant next == roster.listed_before(tracks, at)
+    invariant @errors == errors_in(votes, at) and @voters == voters_in(votes, at)
 
     if track.signals is :absent { continue }
     observation = observations.get(next) else panic("each listed track has an observation")
@@ -130,6 +236,9 @@ pub fn SharedError.is_possible(self, tracks: [Track]) -> Bool {
 pub fn ClockModel.apply(edit self, edit tracks: [Track], found: SharedError?) -> Wander {
   require if found is some(shared) { shared.reference < tracks.size }
   claim roster.is_same_roster(tracks, old tracks)
+  claim tracks == after_jump(old tracks, jump_of(found))
+  claim result == wander_of(old tracks, found)
+  claim @spread == (old self).memory().after(found).spread
 
   shared = found else return Wander {}
   reference_shift = tracks[shared.reference].range.shift()

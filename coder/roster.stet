@@ -38,18 +38,30 @@ inline fn signals_of(observation: Observation) -> Signals {
 }
 
 pub spec fn observations_rise(observations: [Observation]) -> Bool {
+  claim if result { observations.size <= 65_536 } by {
+    pigeonhole_in_range(observations, it => it.satellite, 0, 65_536)
+  }
+
   every j in 0..observations.size {
     every i in 0..j { observations[i].satellite < observations[j].satellite }
   }
 }
 
 pub spec fn tracks_rise(tracks: [Track]) -> Bool {
+  claim if result { tracks.size <= 65_536 } by {
+    pigeonhole_in_range(tracks, it => it.satellite, 0, 65_536)
+  }
+
   every j in 0..tracks.size {
     every i in 0..j { tracks[i].satellite < tracks[j].satellite }
   }
 }
 
 pub spec fn changes_rise(changes: [Change]) -> Bool {
+  claim if result { changes.size <= 65_536 } by {
+    pigeonhole_in_range(changes, it => it.satellite, 0, 65_536)
+  }
+
   every j in 0..changes.size {
     every i in 0..j { changes[i].satellite < changes[j].satellite }
   }
@@ -57,6 +69,10 @@ pub spec fn changes_rise(changes: [Change]) -> Bool {
 
 pub spec fn observation_of(observations: [Observation], satellite: u16) -> Observation? {
   observations.first_where(observation => observation.satellite == satellite)
+}
+
+spec fn has_track(tracks: [Track], satellite: u16) -> Bool {
+  tracks.any(track => track.satellite == satellite)
 }
 
 // A satellite that has no track is as good as one that's absent and has no history.
@@ -77,7 +93,9 @@ pub spec fn signals_after(tracks: [Track], changes: [Change], satellite: u16) ->
 // Whether the satellite's track has its new signals, and is otherwise as it was.
 pub spec fn is_changed(satellite: u16, before: [Track], changes: [Change], after: [Track]) -> Bool {
   track_of(after, satellite)
-    == Track { ..track_of(before, satellite), signals: signals_after(before, changes, satellite) }
+      == Track { ..track_of(before, satellite), signals: signals_after(before, changes, satellite) }
+    and has_track(after, satellite)
+      == (has_track(before, satellite) or changes.any(change => change.satellite == satellite))
 }
 
 // Whether the tracks that aren't absent are just the observations' satellites, with their signals.
@@ -117,6 +135,34 @@ pub spec fn is_same_roster(tracks: [Track], others: [Track]) -> Bool {
   tracks.size == others.size and every at, track in tracks {
     track.satellite == others[at].satellite and track.signals == others[at].signals
   }
+}
+
+pub spec fn changes_for(tracks: [Track], observations: [Observation]) -> [Change] {
+  require tracks_rise(tracks), observations_rise(observations)
+  claim changes_rise(result)
+
+  find_changes(tracks, observations)
+}
+
+pub spec fn applied(tracks: [Track], changes: [Change]) -> [Track] {
+  require tracks_rise(tracks), changes_rise(changes)
+  claim tracks_rise(result)
+  claim every satellite: u16 { is_changed(satellite, tracks, changes, result) }
+
+  last = changes.last() else return tracks
+  with_change(applied(tracks, changes[..changes.size - 1]), last)
+}
+
+spec fn with_change(tracks: [Track], change: Change) -> [Track] {
+  opaque
+
+  require tracks_rise(tracks)
+  claim tracks_rise(result)
+  claim every satellite: u16 { is_changed(satellite, tracks, [change], result) }
+
+  at = tracks.find_where(track => track.satellite >= change.satellite) else tracks.size
+  changed = Track { ..track_of(tracks, change.satellite), signals: change.signals }
+  tracks[..at] + [changed] + tracks[at + Int(has_track(tracks, change.satellite))..]
 }
 
 // Lists the changes that make the tracks match the observations, which are in rising order.
@@ -162,6 +208,10 @@ pub fn find_changes(tracks: [Track], observations: [Observation]) -> List<Change
 
 pub fn apply(edit tracks: List<Track>, changes: [Change]) {
   proved require tracks_rise(tracks), changes_rise(changes)
+  claim tracks == applied(old tracks, changes) by {
+    same_tracks(tracks, applied(old tracks, changes))
+  }
+
   claim tracks_rise(tracks)
   claim every satellite: u16 { is_changed(satellite, old tracks, changes, tracks) }
 

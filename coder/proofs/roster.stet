@@ -41,6 +41,26 @@ proof fn sorting_keeps_tracks(unsorted: [Track], sorted: [Track]) {
   permutation_has_same_items(sorted, unsorted)
 }
 
+proof fn same_tracks(a: [Track], b: [Track]) {
+  require tracks_rise(a), tracks_rise(b)
+  require every satellite: u16 {
+    has_track(a, satellite) == has_track(b, satellite)
+      and track_of(a, satellite) == track_of(b, satellite)
+  }
+
+  claim a == b
+
+  prove every track in a {
+    has_track(b, track.satellite) and track_of(b, track.satellite) == track
+  }
+
+  prove every track in b {
+    has_track(a, track.satellite) and track_of(a, track.satellite) == track
+  }
+
+  same_members_sorted(a, b, (x, y) => x.satellite < y.satellite)
+}
+
 proof fn listed_come_first(tracks: [Track], observations: [Observation], at: Int) {
   require matches(tracks, observations), 0 <= at <= tracks.size
   claim listed_before(tracks, at) <= observations.size

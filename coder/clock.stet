@@ -106,8 +106,7 @@ pub spec fn ClockMemory.shared_error(
 
 pub spec fn ClockMemory.after(self, found: SharedError?) -> ClockMemory {
   shared = found else return self
-  var spread = @spread
-  if not shared.is_jump { spread.learn(bits.zigzag(shared.error)) }
+  spread = if shared.is_jump { @spread } else { @spread.after(bits.zigzag(shared.error)) }
   large_errors_in_a_row = if @is_large(shared.error) {
     min(@large_errors_in_a_row + 1, 2)
   } else {

@@ -5,11 +5,13 @@
 //   the clock    the error that the ranges share, as clock.stet says
 //   the ranges   for each listed satellite in rising order, the code for its range, and then the
 //                code for its offset if it has both frequencies. One with neither has a zero bit
+part memory, proofs/record
+
 import ./bits { Reader, Writer }
-import ./clock { ClockModel }
+import ./clock { ClockMemory, ClockModel, SharedError }
 import ./epoch { Epoch, Interval, Observation }
 import ./predictor { Wander }
-import ./roster { Change, Track }
+import ./roster { Change, Track, observation_of }
 import ./spread { Spread }
 
 // What's been learned from the records so far. The encoder and the decoder each keep one.
@@ -26,37 +28,30 @@ pub type Sky {
 pub fn Sky.new(interval: Interval) -> Sky { Sky { interval } }
 
 pub simd fn Sky.write(edit self, edit writer: Writer, epoch: Epoch) {
+  spec memory = (old self).memory()
+
   proved require roster.observations_rise(epoch.observations)
   claim never panics
+  claim writer.written() == (old writer).written() + memory.bits_for(epoch)
+  claim @memory() == memory.after(epoch)
 
   time_code = bits.zigzag(epoch.time -% @time -% @interval)
   writer.put_rice(time_code, @time_spread.shift())
   changes = roster.find_changes(@tracks, epoch.observations)
   roster.write_changes(edit writer, changes)
   @begin_epoch(time_code, changes)
+  prove @time == epoch.time and @tracks == memory.tracks_at(epoch)
 
-  spec matched = @tracks
-  proof roster.matching_lines_up(matched, epoch.observations)
   shared = @clock.measure(@tracks, epoch.observations)
+  prove shared == memory.shared_error(epoch)
   @clock.write(edit writer, @tracks, shared)
   wander = @clock.apply(edit @tracks, shared)
 
-  spec ready = @tracks
-  proof roster.same_roster_lines_up(ready, matched, epoch.observations)
-  var next: Size = 0
-  for at, edit track in @tracks {
-    invariant next == roster.listed_before(ready, at) and roster.is_same_roster(@tracks, ready)
-
-    if track.signals is :absent {
-      track.miss(wander)
-    } else {
-      observation = epoch.observations.get(next) else panic("each listed track has an observation")
-      write_ranges(edit writer, edit track, observation, wander, shared?.reference == at)
-      next += 1
-    }
-  }
-
-  if next < @tracks.size { @drop_expired_tracks() }
+  proof is_ready_for_ranges(memory, epoch)
+  write_tracks(edit writer, edit @tracks, epoch.observations, wander, shared?.reference)
+  prove @time_spread == memory.time_spread.after(memory.time_code(epoch))
+  proof unfold memory.after(epoch)
+  if epoch.observations.size < @tracks.size { @drop_expired_tracks() }
 }
 
 // Replaces the epoch with the record's. If the record is impossible this returns false, and then
@@ -87,23 +82,28 @@ pub simd fn Sky.read(edit self, record: [u8], edit epoch: Epoch) -> Bool {
 
 fn Sky.begin_epoch(edit self, time_code: u64, changes: [Change]) {
   proved require roster.changes_rise(changes)
-  claim every satellite: u16 {
-    roster.track_of(@tracks, satellite).signals
-      == roster.signals_after(old @tracks, changes, satellite)
-  }
+  claim @time == old @time +% @interval +% bits.from_zigzag(time_code)
+  claim @time_spread == (old @time_spread).after(time_code)
+  claim @tracks
+    == roster.applied(coasted(old @tracks, epochs_missed(old @time, @time, @interval)), changes)
 
   time = @time +% @interval +% bits.from_zigzag(time_code)
-  for _ in 0..epochs_missed(@time, time, @interval) {
+  for missed in 0..epochs_missed(@time, time, @interval) {
+    invariant @tracks == coasted(old @tracks, missed)
+
     for edit track in @tracks { track.miss(Wander {}) }
   }
 
   @time = time
   @time_spread.learn(time_code)
-  proof roster.same_roster_has_same_signals(@tracks, old @tracks)
   roster.apply(edit @tracks, changes)
 }
 
-fn Sky.drop_expired_tracks(edit self) { @tracks.retain(track => not track.has_expired()) }
+fn Sky.drop_expired_tracks(edit self) {
+  claim @tracks == unexpired(old @tracks)
+
+  @tracks.retain(track => not track.has_expired())
+}
 
 const long_gap = predictor.max_gap + 1
 
@@ -116,6 +116,39 @@ fn epochs_missed(before: Int, after: Int, interval: Interval) -> Int {
   if 1 <= steps <= long_gap { Int(steps - 1) } else { long_gap }
 }
 
+inline fn write_tracks(
+  edit writer: Writer,
+  edit tracks: [Track],
+  observations: [Observation],
+  wander: Wander,
+  reference: Size?,
+) {
+  spec parts = range_parts(old tracks, observations, wander, reference)
+  spec after = followed(old tracks, observations, wander, reference)
+
+  proved require roster.lines_up(tracks, observations)
+  claim never panics
+  claim writer.written() == (old writer).written() + bits.joined(parts, tracks.size)
+  claim tracks == after
+
+  var next: Size = 0
+  for at, edit track in tracks {
+    invariant next == roster.listed_before(old tracks, at)
+    invariant writer.written() == (old writer).written() + bits.joined(parts, at)
+    invariant every i in 0..tracks.size {
+      tracks[i] == if i < at { after[i] } else { (old tracks)[i] }
+    }
+
+    if track.signals is :absent {
+      track.miss(wander)
+    } else {
+      observation = observations.get(next) else panic("each listed track has an observation")
+      write_ranges(edit writer, edit track, observation, wander, reference == at)
+      next += 1
+    }
+  }
+}
+
 inline fn write_ranges(
   edit writer: Writer,
   edit track: Track,
@@ -123,6 +156,11 @@ inline fn write_ranges(
   wander: Wander,
   is_reference: Bool,
 ) {
+  proved require track.fits(observation)
+  claim writer.written()
+    == (old writer).written() + track_bits(old track, observation, wander, is_reference)
+  claim track == track_after(old track, observation, wander, is_reference)
+
   range = observation.range() else {
     // Without this bit, a few hostile bytes could stand for thousands of observations.
     writer.put(0, 1)

@@ -109,6 +109,9 @@ pub spec fn matches(tracks: [Track], observations: [Observation]) -> Bool {
 pub spec fn listed_before(tracks: [Track], at: Int) -> Int {
   require at <= tracks.size
   claim 0 <= result <= max(at, 0)
+  claim if result == at {
+    every i in 0..at { tracks[i].signals is not :absent }
+  }
 
   if at <= 0 {
     0
@@ -138,10 +141,22 @@ pub spec fn is_same_roster(tracks: [Track], others: [Track]) -> Bool {
 }
 
 pub spec fn changes_for(tracks: [Track], observations: [Observation]) -> [Change] {
-  require tracks_rise(tracks), observations_rise(observations)
-  claim changes_rise(result)
+  changes_below(tracks, observations, 65_536)
+}
 
-  find_changes(tracks, observations)
+// The satellites below `end` whose signals aren't what they were.
+spec fn changes_below(tracks: [Track], observations: [Observation], end: Int) -> [Change] {
+  opaque
+
+  require 0 <= end <= 65_536
+  claim are_changes_below(end, tracks, observations, result)
+
+  if end == 0 { return [] }
+  earlier = changes_below(tracks, observations, end - 1)
+  satellite = u16(end - 1)
+  signals = signals_in(observations, satellite)
+  if signals == track_of(tracks, satellite).signals { return earlier }
+  earlier + [Change { satellite, signals }]
 }
 
 pub spec fn applied(tracks: [Track], changes: [Change]) -> [Track] {
@@ -168,9 +183,8 @@ spec fn with_change(tracks: [Track], change: Change) -> [Track] {
 // Lists the changes that make the tracks match the observations, which are in rising order.
 pub fn find_changes(tracks: [Track], observations: [Observation]) -> List<Change> {
   proved require tracks_rise(tracks), observations_rise(observations)
-  claim changes_rise(result)
-  claim every satellite: u16 {
-    signals_after(tracks, result, satellite) == signals_in(observations, satellite)
+  claim result == changes_for(tracks, observations) by {
+    same_changes(tracks, observations, result, changes_for(tracks, observations))
   }
 
   var changes = List<Change>(), next: Size = 0

@@ -28,3 +28,9 @@ pub inline fn Spread.learn(edit self, code: u64) {
   @level += (target - @level) >> @slowness
   @slowness = min(@slowness + 1, 4)
 }
+
+pub spec fn Spread.after(self, code: u64) -> Spread {
+  var next = self
+  next.learn(code)
+  next
+}

@@ -14,13 +14,41 @@ spec fn is_merged_below(
   0 <= next <= observations.size
     and (every i, track in tracks { (track.satellite < lowest) == (i < at) })
     and (every i, seen in observations { (seen.satellite < lowest) == (i < next) })
-    and (every change in changes { change.satellite < lowest })
-    and changes_rise(changes)
-    and changes.size <= lowest <= 65_536
+    and are_changes_below(lowest, tracks, observations, changes)
+}
+
+spec fn are_changes_below(
+  end: Int,
+  tracks: [Track],
+  observations: [Observation],
+  changes: [Change],
+) -> Bool {
+  changes_rise(changes)
+    and (every change in changes {
+      change.satellite < end and change.signals != track_of(tracks, change.satellite).signals
+    })
     and every satellite: u16 {
-      satellite >= lowest
+      satellite >= end
         or signals_after(tracks, changes, satellite) == signals_in(observations, satellite)
     }
+}
+
+proof fn same_changes(tracks: [Track], observations: [Observation], a: [Change], b: [Change]) {
+  require are_changes_below(65_536, tracks, observations, a)
+  require are_changes_below(65_536, tracks, observations, b)
+  claim a == b
+
+  prove every change in a { signals_after(tracks, a, change.satellite) == change.signals }
+  prove every change in b { signals_after(tracks, b, change.satellite) == change.signals }
+  prove every change in a { b.has(change) } by {
+    prove signals_after(tracks, b, change.satellite) == change.signals
+  }
+
+  prove every change in b { a.has(change) } by {
+    prove signals_after(tracks, a, change.satellite) == change.signals
+  }
+
+  same_members_sorted(a, b, (x, y) => x.satellite < y.satellite)
 }
 
 spec fn is_partly_applied(before: [Track], changes: [Change], done: Int, tracks: [Track]) -> Bool {

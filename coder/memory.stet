@@ -1,0 +1,217 @@
+// The specification of a record: its bits, and what it leaves both ends remembering. `Sky.write`
+// and `Sky.read` each claim to follow it, and laws.stet draws the rules from it.
+part of record
+
+// All of a sky but its scratch space.
+pub data Memory {
+  interval: Interval,
+  time: Int,
+  time_spread: Spread,
+  clock: ClockMemory,
+  tracks: List<Track>,
+}
+
+pub spec fn Sky.memory(self) -> Memory {
+  Memory {
+    interval: @interval,
+    time: @time,
+    time_spread: @time_spread,
+    clock: @clock.memory(),
+    tracks: @tracks,
+  }
+}
+
+// Whether a decoder's sky has all that it needs of an encoder's memory.
+pub spec fn Sky.is_in_step(self, memory: Memory) -> Bool {
+  @interval == memory.interval
+    and @time == memory.time
+    and @time_spread == memory.time_spread
+    and @clock.spread == memory.clock.spread
+    and @tracks == memory.tracks
+}
+
+pub spec fn Memory.accepts(self, epoch: Epoch) -> Bool {
+  roster.tracks_rise(@tracks) and roster.observations_rise(epoch.observations)
+}
+
+pub spec fn Memory.bits_for(self, epoch: Epoch) -> [Bool] {
+  opaque
+
+  require @accepts(epoch)
+
+  tracks = @tracks_at(epoch)
+  bits.rice(@time_code(epoch), @time_spread.shift())
+    + roster.bits_for(roster.changes_for(@tracks, epoch.observations))
+    + clock.bits_for(@clock.spread, tracks.size, @shared_error(epoch))
+    + ranges_bits(
+      @jumped_tracks(epoch),
+      epoch.observations,
+      @wander(epoch),
+      @shared_error(epoch)?.reference,
+    )
+}
+
+pub spec fn Memory.after(self, epoch: Epoch) -> Memory {
+  opaque
+
+  require @accepts(epoch)
+  claim roster.tracks_rise(result.tracks) and result.interval == @interval
+
+  shared = @shared_error(epoch)
+  tracks = followed(@jumped_tracks(epoch), epoch.observations, @wander(epoch), shared?.reference)
+  Memory {
+    interval: @interval,
+    time: epoch.time,
+    time_spread: @time_spread.after(@time_code(epoch)),
+    clock: @clock.after(shared),
+    tracks: unexpired(tracks),
+  }
+}
+
+spec fn Memory.time_code(self, epoch: Epoch) -> u64 {
+  bits.zigzag(epoch.time -% @time -% @interval)
+}
+
+// The tracks that an epoch's ranges are predicted from.
+pub spec fn Memory.tracks_at(self, epoch: Epoch) -> [Track] {
+  opaque
+
+  require @accepts(epoch)
+  claim roster.matches(result, epoch.observations)
+
+  tracks = coasted(@tracks, epochs_missed(@time, epoch.time, @interval))
+  roster.same_roster_has_same_signals(tracks, @tracks)
+  roster.applied(tracks, roster.changes_for(@tracks, epoch.observations))
+}
+
+pub spec fn Memory.shared_error(self, epoch: Epoch) -> SharedError? {
+  require @accepts(epoch)
+
+  @clock.shared_error(@tracks_at(epoch), epoch.observations)
+}
+
+spec fn Memory.jumped_tracks(self, epoch: Epoch) -> [Track] {
+  require @accepts(epoch)
+
+  clock.after_jump(@tracks_at(epoch), clock.jump_of(@shared_error(epoch)))
+}
+
+spec fn Memory.wander(self, epoch: Epoch) -> Wander {
+  require @accepts(epoch)
+
+  clock.wander_of(@tracks_at(epoch), @shared_error(epoch))
+}
+
+spec fn coasted(tracks: [Track], missed: Int) -> [Track] {
+  claim roster.is_same_roster(result, tracks)
+
+  if missed <= 0 {
+    tracks
+  } else {
+    coasted(tracks, missed - 1).map(track => after_miss(track, Wander {}))
+  }
+}
+
+spec fn unexpired(tracks: [Track]) -> [Track] { tracks.filter(track => not track.has_expired()) }
+
+spec fn after_miss(track: Track, wander: Wander) -> Track {
+  Track {
+    ..track,
+    range: track.range.after_miss(wander),
+    offset: track.offset.after_miss(Wander {}),
+  }
+}
+
+spec fn offset_in(seen: Observation) -> Int? { (try seen.second) -% (try seen.first) }
+
+spec fn track_bits(
+  track: Track,
+  seen: Observation?,
+  wander: Wander,
+  is_reference: Bool,
+) -> List<Bool> {
+  opaque
+
+  claim result.size <= 190
+
+  observation = seen else return []
+  range = observation.range() else return bits.fixed(0, 1)
+  range_bits: [Bool] = if is_reference { [] } else { track.range.bits_for(range, wander) }
+  offset = offset_in(observation) else return range_bits
+  range_bits + track.offset.bits_for(offset, Wander {})
+}
+
+spec fn track_after(track: Track, seen: Observation?, wander: Wander, is_reference: Bool) -> Track {
+  opaque
+
+  claim result.satellite == track.satellite and result.signals == track.signals
+
+  observation = seen else return after_miss(track, wander)
+  range = observation.range() else return after_miss(track, wander)
+  Track {
+    ..track,
+    range: if is_reference {
+      track.range.after_wander(wander)
+    } else {
+      track.range.after_value(range, wander)
+    },
+    offset: match offset_in(observation) {
+      some(offset) => track.offset.after_value(offset, Wander {})
+      none => track.offset.after_miss(Wander {})
+    },
+  }
+}
+
+spec fn range_parts(
+  tracks: [Track],
+  observations: [Observation],
+  wander: Wander,
+  reference: Size?,
+) -> [List<Bool>] {
+  range_list(0, tracks.size).map(at => {
+    track_bits(
+      tracks[at],
+      observation_of(observations, tracks[at].satellite),
+      wander,
+      reference == at,
+    )
+  })
+}
+
+spec fn ranges_bits(
+  tracks: [Track],
+  observations: [Observation],
+  wander: Wander,
+  reference: Size?,
+) -> [Bool] {
+  bits.joined(range_parts(tracks, observations, wander, reference), tracks.size)
+}
+
+spec fn followed(
+  tracks: [Track],
+  observations: [Observation],
+  wander: Wander,
+  reference: Size?,
+) -> [Track] {
+  claim roster.is_same_roster(result, tracks)
+
+  range_list(0, tracks.size).map(at => {
+    track_after(
+      tracks[at],
+      observation_of(observations, tracks[at].satellite),
+      wander,
+      reference == at,
+    )
+  })
+}
+
+// Whether the reference's error is just the wander, so that its range needs no code.
+spec fn explains(
+  wander: Wander,
+  reference: Size?,
+  tracks: [Track],
+  observations: [Observation],
+) -> Bool {
+  at = reference else return true
+  at < tracks.size and clock.vote(tracks[at], observations) == wander.error
+}

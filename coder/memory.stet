@@ -39,16 +39,11 @@ pub spec fn Memory.bits_for(self, epoch: Epoch) -> [Bool] {
 
   require @accepts(epoch)
 
-  tracks = @tracks_at(epoch)
-  bits.rice(@time_code(epoch), @time_spread.shift())
-    + roster.bits_for(roster.changes_for(@tracks, epoch.observations))
-    + clock.bits_for(@clock.spread, tracks.size, @shared_error(epoch))
-    + ranges_bits(
-      @jumped_tracks(epoch),
-      epoch.observations,
-      @wander(epoch),
-      @shared_error(epoch)?.reference,
-    )
+  @opening_bits(epoch) + @clock_bits(epoch) + @ranges_bits(epoch)
+}
+
+pub spec fn Memory.is_record_of(self, epoch: Epoch, record: [u8]) -> Bool {
+  @accepts(epoch) and bits.spells(record, @bits_for(epoch))
 }
 
 pub spec fn Memory.after(self, epoch: Epoch) -> Memory {
@@ -57,15 +52,46 @@ pub spec fn Memory.after(self, epoch: Epoch) -> Memory {
   require @accepts(epoch)
   claim roster.tracks_rise(result.tracks) and result.interval == @interval
 
-  shared = @shared_error(epoch)
-  tracks = followed(@jumped_tracks(epoch), epoch.observations, @wander(epoch), shared?.reference)
   Memory {
     interval: @interval,
     time: epoch.time,
     time_spread: @time_spread.after(@time_code(epoch)),
-    clock: @clock.after(shared),
-    tracks: unexpired(tracks),
+    clock: @clock.after(@shared_error(epoch)),
+    tracks: unexpired(@followed_tracks(epoch)),
   }
+}
+
+spec fn Memory.opening_bits(self, epoch: Epoch) -> [Bool] {
+  bits.rice(@time_code(epoch), @time_spread.shift())
+    + roster.bits_for(roster.changes_for(@tracks, epoch.observations))
+}
+
+spec fn Memory.clock_bits(self, epoch: Epoch) -> [Bool] {
+  require @accepts(epoch)
+
+  clock.bits_for(@clock.spread, @tracks_at(epoch).size, @shared_error(epoch))
+}
+
+spec fn Memory.ranges_bits(self, epoch: Epoch) -> [Bool] {
+  require @accepts(epoch)
+
+  ranges_bits(
+    @jumped_tracks(epoch),
+    epoch.observations,
+    @wander(epoch),
+    @shared_error(epoch)?.reference,
+  )
+}
+
+spec fn Memory.followed_tracks(self, epoch: Epoch) -> [Track] {
+  require @accepts(epoch)
+
+  followed(
+    @jumped_tracks(epoch),
+    epoch.observations,
+    @wander(epoch),
+    @shared_error(epoch)?.reference,
+  )
 }
 
 spec fn Memory.time_code(self, epoch: Epoch) -> u64 {

@@ -47,7 +47,7 @@ pub simd fn Sky.write(edit self, edit writer: Writer, epoch: Epoch) {
   @clock.write(edit writer, @tracks, shared)
   wander = @clock.apply(edit @tracks, shared)
 
-  proof is_ready_for_ranges(memory, epoch)
+  proof ready_for_ranges(memory, epoch)
   write_tracks(edit writer, edit @tracks, epoch.observations, wander, shared?.reference)
   prove @time_spread == memory.time_spread.after(memory.time_code(epoch))
   proof unfold memory.after(epoch)
@@ -57,27 +57,59 @@ pub simd fn Sky.write(edit self, edit writer: Writer, epoch: Epoch) {
 // Replaces the epoch with the record's. If the record is impossible this returns false, and then
 // neither the epoch nor the sky is of any use.
 pub simd fn Sky.read(edit self, record: [u8], edit epoch: Epoch) -> Bool {
-  var reader = Reader(record)
-  time_code = reader.get_rice(@time_spread.shift())
-  changes = roster.read_changes(edit reader) else return false
-  @begin_epoch(time_code, changes)
+  claim every memory: Memory {
+    every sent: Epoch {
+      if (old self).is_in_step(memory) and memory.is_record_of(sent, record) {
+        result and epoch == sent and @is_in_step(memory.after(sent))
+      }
+    }
+  }
 
+  var reader = Reader(record)
+  if not @read_opening(edit reader) { return false }
   shared = @clock.read(edit reader, @tracks)
+  prove every memory: Memory {
+    every sent: Epoch {
+      if (old self).is_in_step(memory) and memory.is_record_of(sent, record) {
+        @has_begun(memory, sent)
+          and shared == memory.shared_error(sent)
+          and reader.is_past(Reader(record), memory.opening_bits(sent) + memory.clock_bits(sent))
+          and reader.has_next(memory.ranges_bits(sent))
+          and memory.is_ready_for_ranges(sent)
+      }
+    }
+  } by {
+    ready_for_ranges(memory, sent)
+    unfold memory.bits_for(sent)
+  }
+
   if shared is some(claimed) and not claimed.is_possible(@tracks) { return false }
   wander = @clock.apply(edit @tracks, shared)
 
   epoch.time = @time
-  epoch.observations.clear()
-  for at, edit track in @tracks {
-    if track.signals is :absent {
-      track.miss(wander)
-    } else {
-      epoch.observations.push(read_ranges(edit reader, edit track, wander, shared?.reference == at))
+  read_tracks(edit reader, edit @tracks, edit epoch.observations, wander, shared?.reference)
+  if epoch.observations.size < @tracks.size { @drop_expired_tracks() }
+  reader.ended_cleanly()
+}
+
+// Reads the time and the roster's changes, and returns false if they're impossible.
+inline fn Sky.read_opening(edit self, edit reader: Reader) -> Bool {
+  claim every memory: Memory {
+    every sent: Epoch {
+      if (old self).is_in_step(memory)
+          and memory.accepts(sent)
+          and (old reader).has_next(memory.opening_bits(sent)) {
+        result
+          and @has_begun(memory, sent)
+          and reader.is_past(old reader, memory.opening_bits(sent))
+      }
     }
   }
 
-  if epoch.observations.size < @tracks.size { @drop_expired_tracks() }
-  reader.ended_cleanly()
+  time_code = reader.get_rice(@time_spread.shift())
+  changes = roster.read_changes(edit reader) else return false
+  @begin_epoch(time_code, changes)
+  true
 }
 
 fn Sky.begin_epoch(edit self, time_code: u64, changes: [Change]) {
@@ -181,12 +213,76 @@ inline fn write_ranges(
   }
 }
 
+inline fn read_tracks(
+  edit reader: Reader,
+  edit tracks: [Track],
+  edit observations: List<Observation>,
+  wander: Wander,
+  reference: Size?,
+) {
+  claim roster.is_same_roster(tracks, old tracks)
+  claim every sent: List<Observation> {
+    if are_next(old reader, old tracks, sent, wander, reference) {
+      observations == sent
+        and tracks == followed(old tracks, sent, wander, reference)
+        and reader.is_past(old reader, ranges_bits(old tracks, sent, wander, reference))
+    }
+  }
+
+  observations.clear()
+  for at, edit track in tracks {
+    invariant roster.is_same_roster(tracks, old tracks)
+    invariant every i in at..tracks.size { tracks[i] == (old tracks)[i] }
+    invariant every sent: List<Observation> {
+      if are_next(old reader, old tracks, sent, wander, reference) {
+        observations.size == roster.listed_before(old tracks, at)
+          and observations.is_prefix_of(sent)
+          and (every i in 0..at {
+            tracks[i] == followed(old tracks, sent, wander, reference)[i]
+          })
+          and reader.is_past(
+            old reader,
+            bits.joined(range_parts(old tracks, sent, wander, reference), at),
+          )
+      }
+    }
+
+    prove every sent: List<Observation> {
+      if are_next(old reader, old tracks, sent, wander, reference) {
+        reader.has_next(
+          track_bits(track, observation_of(sent, track.satellite), wander, reference == at)
+        )
+      }
+    } by {
+      bits.has_next_part(reader, old reader, range_parts(old tracks, sent, wander, reference), at)
+    }
+
+    if track.signals is :absent {
+      track.miss(wander)
+    } else {
+      observations.push(read_ranges(edit reader, edit track, wander, reference == at))
+    }
+  }
+}
+
 inline fn read_ranges(
   edit reader: Reader,
   edit track: Track,
   wander: Wander,
   is_reference: Bool,
 ) -> Observation {
+  claim track.satellite == old track.satellite and track.signals == old track.signals
+  claim every sent: Observation {
+    coded = track_bits(old track, sent, wander, is_reference)
+    if (old track).fits(sent)
+        and (not is_reference or sent.range() == (old track).range.predicted() +% wander.error)
+        and (old reader).has_next(coded) {
+      result == sent
+        and track == track_after(old track, sent, wander, is_reference)
+        and reader.is_past(old reader, coded)
+    }
+  }
+
   satellite = track.satellite
   if track.signals is :neither {
     _ = reader.get(1)

@@ -1,31 +1,49 @@
 // Lemmas about the specification of a record.
 part of record
 
-proof fn is_ready_for_ranges(memory: Memory, epoch: Epoch) {
+// Whether a decoder has taken in the epoch's time and its roster.
+spec fn Sky.has_begun(self, memory: Memory, epoch: Epoch) -> Bool {
   require memory.accepts(epoch)
-  claim roster.lines_up(memory.jumped_tracks(epoch), epoch.observations)
-  claim explains(
-    memory.wander(epoch),
-    memory.shared_error(epoch)?.reference,
-    memory.jumped_tracks(epoch),
-    epoch.observations,
-  )
-  claim if memory.shared_error(epoch) is some(shared) {
-    shared.is_possible(memory.tracks_at(epoch))
-  }
 
-  roster.matching_lines_up(memory.tracks_at(epoch), epoch.observations)
-  roster.same_roster_lines_up(
-    memory.jumped_tracks(epoch),
-    memory.tracks_at(epoch),
-    epoch.observations,
-  )
+  @interval == memory.interval
+    and @time == epoch.time
+    and @time_spread == memory.time_spread.after(memory.time_code(epoch))
+    and @clock.spread == memory.clock.spread
+    and @tracks == memory.tracks_at(epoch)
+}
+
+// Whether the ranges of these observations are what the reader has next.
+spec fn are_next(
+  reader: Reader,
+  tracks: [Track],
+  observations: [Observation],
+  wander: Wander,
+  reference: Size?,
+) -> Bool {
+  roster.lines_up(tracks, observations)
+    and explains(wander, reference, tracks, observations)
+    and reader.has_next(ranges_bits(tracks, observations, wander, reference))
+}
+
+spec fn Memory.is_ready_for_ranges(self, epoch: Epoch) -> Bool {
+  require @accepts(epoch)
+
+  (shared, tracks) = (@shared_error(epoch), @followed_tracks(epoch))
+  roster.lines_up(@jumped_tracks(epoch), epoch.observations)
+    and explains(@wander(epoch), shared?.reference, @jumped_tracks(epoch), epoch.observations)
+    and (shared?.is_possible(@tracks_at(epoch)) else true)
+    and (epoch.observations.size < tracks.size or unexpired(tracks) == tracks)
+}
+
+proof fn ready_for_ranges(memory: Memory, epoch: Epoch) {
+  require memory.accepts(epoch)
+  claim memory.is_ready_for_ranges(epoch)
+
+  tracks = memory.tracks_at(epoch)
+  roster.matching_lines_up(tracks, epoch.observations)
+  roster.same_roster_lines_up(memory.jumped_tracks(epoch), tracks, epoch.observations)
   if memory.shared_error(epoch) is some(shared) {
-    jump_leaves_vote(
-      memory.tracks_at(epoch)[shared.reference],
-      epoch.observations,
-      clock.jump_of(shared),
-    )
+    jump_leaves_vote(tracks[shared.reference], epoch.observations, clock.jump_of(shared))
   }
 }
 

@@ -187,6 +187,8 @@ pub spec fn is_among(found: SharedError?, tracks: [Track]) -> Bool {
 }
 
 pub spec fn bits_for(spread: Spread, track_count: Size, found: SharedError?) -> [Bool] {
+  claim result.size <= 160
+
   reference_bits = track_count.bit_width()
   shared = found else return bits.fixed(0, reference_bits)
   code = bits.zigzag(shared.error)

@@ -16,6 +16,26 @@ const check_size = 2
 // A satellite takes under 31 bytes of a record at worst, and there are 65,536 satellite numbers.
 const max_record_size = 1 << 21
 
+// Whether a reader accepts a record of this size.
+pub spec fn can_hold(record: [u8]) -> Bool { 1 <= record.size <= max_record_size }
+
+spec fn header_for(interval: Interval?) -> [u8] {
+  if interval is some(known) { signature + leb128.encoding(known) } else { [] }
+}
+
+spec fn checked_bytes(interval: Interval?, record: [u8]) -> [u8] {
+  header_for(interval) + leb128.encoding(record.size) + record
+}
+
+pub spec fn crc_for(interval: Interval?, record: [u8], crc_before: u32) -> u32 {
+  crc.crc32c_of(crc_before, checked_bytes(interval, record))
+}
+
+pub spec fn bytes_for(interval: Interval?, record: [u8], crc_before: u32) -> [u8] {
+  check = crc_for(interval, record, crc_before)
+  checked_bytes(interval, record) + [u8.wrap(check), u8.wrap(check >> 8)]
+}
+
 // Only a log's first frame is given the interval. Returns the CRC that the next frame starts from.
 pub inline fn write(
   edit output: List<u8>,
@@ -23,6 +43,10 @@ pub inline fn write(
   record: [u8],
   crc_before: u32,
 ) -> u32 {
+  proved require can_hold(record)
+  claim output == old output + bytes_for(interval, record, crc_before)
+  claim result == crc_for(interval, record, crc_before)
+
   start = output.size
   if interval is some(known) {
     output.extend(signature)

@@ -39,6 +39,9 @@ pub spec fn Memory.bits_for(self, epoch: Epoch) -> [Bool] {
 
   require @accepts(epoch)
 
+  // A satellite takes at most 241 bits, and there are 65,536 satellite numbers.
+  claim 1 <= result.size <= 256 + 241 * 65_536
+
   @opening_bits(epoch) + @clock_bits(epoch) + @ranges_bits(epoch)
 }
 
@@ -210,6 +213,10 @@ spec fn ranges_bits(
   wander: Wander,
   reference: Size?,
 ) -> [Bool] {
+  claim result.size <= 190 * tracks.size by {
+    bits.joined_size(range_parts(tracks, observations, wander, reference), tracks.size, 190)
+  }
+
   bits.joined(range_parts(tracks, observations, wander, reference), tracks.size)
 }
 

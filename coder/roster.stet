@@ -263,6 +263,8 @@ spec fn lowest_after(changes: [Change], done: Int) -> Int {
 }
 
 spec fn change_bits(change: Change, lowest: Int) -> List<Bool> {
+  claim result.size <= 51
+
   skipped = u16.wrap(change.satellite - lowest)
   bits.fixed(1, 1) + bits.rice(skipped, 4) + bits.fixed(u64(Int(change.signals)), 3)
 }
@@ -272,6 +274,10 @@ spec fn change_parts(changes: [Change]) -> [List<Bool>] {
 }
 
 pub spec fn bits_for(changes: [Change]) -> [Bool] {
+  claim result.size <= 51 * changes.size + 1 by {
+    bits.joined_size(change_parts(changes), changes.size, 51)
+  }
+
   bits.joined(change_parts(changes), changes.size) + bits.fixed(0, 1)
 }
 

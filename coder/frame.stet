@@ -6,6 +6,8 @@
 //   a check     the low 16 bits of the CRC-32C of all the log so far, less its checks (little-endian)
 //
 // Since the CRC runs on from frame to frame, it also shows a frame that was lost or repeated.
+part proofs/frame
+
 import crc
 import leb128
 import ./epoch { Interval }
@@ -64,8 +66,41 @@ pub data Frame { interval: Interval?, record: [u8], size: Size, crc_after: u32 }
 
 pub type Parsed = whole(Frame) | incomplete | bad_header | corrupt
 
+// What `write` was given.
+pub spec data Sent { interval: Interval?, record: List<u8>, crc_before: u32 }
+
+// Whether it either begins a log, or follows the frame that left this CRC.
+pub spec fn Sent.can_follow(self, crc_before: u32?) -> Bool {
+  can_hold(@record) and if @interval is none { crc_before == @crc_before } else { @crc_before == 0 }
+}
+
+pub spec fn Sent.bytes(self) -> [u8] { bytes_for(@interval, @record, @crc_before) }
+
 // Reads the frame at the start of the input. `crc_before` is none if no log has begun.
 pub inline fn parse(input: [u8], crc_before: u32?) -> Parsed {
+  claim every sent: Sent {
+    if sent.can_follow(crc_before) and input.starts_with(sent.bytes()) {
+      result is :whole(found)
+        and found.interval == sent.interval
+        and found.record == sent.record
+        and found.size == sent.bytes().size
+        and found.crc_after == crc_for(sent.interval, sent.record, sent.crc_before)
+    }
+  } by {
+    has_parts(input, sent)
+  }
+
+  // A frame that's cut anywhere is never taken for a whole one, or for damage.
+  claim every sent: Sent {
+    if sent.can_follow(crc_before)
+        and input.size < sent.bytes().size
+        and sent.bytes().starts_with(input) {
+      result is :incomplete
+    }
+  } by {
+    has_parts(input, sent)
+  }
+
   var at = 0, interval: Interval? = none, crc_start = crc_before else 0
   first = input.first() else return :incomplete
   if first == signature[0] or crc_before is none {

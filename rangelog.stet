@@ -12,6 +12,7 @@ must only panic explicitly
 import ./coder/bits { Writer }
 import ./coder/epoch as types
 import ./coder/frame
+import ./coder/log { Logbook, Sender }
 import ./coder/record { Sky }
 
 // One satellite's ranges: `Observation { satellite: u16, first: Int?, second: Int? }`.
@@ -54,7 +55,13 @@ pub type Encoder {
   crc: u32? = none,
 }
 
-pub fn Encoder.new(interval: Interval) -> Encoder { Encoder { sky: Sky(interval) } }
+spec fn Encoder.sender(self) -> Sender { Sender { memory: @sky.memory(), crc: @crc } }
+
+pub fn Encoder.new(interval: Interval) -> Encoder {
+  claim result.sender() == log.new_sender(interval)
+
+  Encoder { sky: Sky(interval) }
+}
 
 // Appends the epoch's whole frame to the output, so there's never anything to flush. An epoch
 // that's refused changes nothing.
@@ -65,6 +72,10 @@ pub fn Encoder.write(edit self, epoch: Epoch, edit output: List<u8>) fails OutOf
   }
 
   claim if fails { identical(self, old self) and output == old output }
+  claim if succeeds {
+    output == old output + (old self).sender().frame_for(epoch).bytes()
+      and @sender() == (old self).sender().after(epoch)
+  }
 
   for at in 1..epoch.observations.size {
     satellite = epoch.observations[at].satellite
@@ -91,11 +102,33 @@ pub type Decoder {
   offset: Int = 0,
 } where used <= input.size
 
+spec fn Decoder.unread(self) -> [u8] { @input[@used..] }
+
+// Whether it can read what this sender writes next. Any sound decoder can follow a new encoder.
+spec fn Decoder.can_follow(self, sender: Sender) -> Bool {
+  @damage is none
+    and if sender.crc is none {
+      sender == log.new_sender(sender.memory.interval)
+    } else {
+      @crc == sender.crc and @sky.is_in_step(sender.memory)
+    }
+}
+
+// Whether it has been given this stream, and has taken the book's first `count` frames from it.
+internal spec fn Decoder.has_read(self, book: Logbook, count: Int, stream: [u8]) -> Bool {
+  book.is_valid()
+    and 0 <= count <= book.epochs.size
+    and @can_follow(book.sender(count))
+    and @offset == book.frames(count).size
+    and stream == book.frames(count) + @unread()
+}
+
 pub fn Decoder.new() -> Decoder { Decoder {} }
 
 // Adds the next piece of the stream, which can be of any size.
 pub fn Decoder.push(edit self, bytes: [u8]) {
   claim never panics
+  claim @unread() == (old self).unread() + bytes
 
   // Waiting until half is used keeps the total of these moves in proportion to the input.
   if @used >= @input.size - @used { @input.remove_range(0, replace(edit @used, 0)) }
@@ -106,10 +139,39 @@ pub fn Decoder.push(edit self, bytes: [u8]) {
 // Returns the next epoch, or none if its frame hasn't all arrived. Once this has failed it always
 // fails, since each record depends on those before it. The epoch is lent, and its memory is reused.
 pub fn Decoder.next(edit self) -> edit Epoch? fails Damaged {
+  if not @read_frame() { return none }
+  @latest
+}
+
+// Reads the next epoch into `latest`, or returns false if its frame hasn't all arrived.
+fn Decoder.read_frame(edit self) -> Bool fails Damaged {
+  // Once the next frame has all arrived its epoch is read, and until then nothing happens.
+  claim every sender: Sender {
+    every epoch: Epoch {
+      if (old self).can_follow(sender) and sender.memory.accepts(epoch) {
+        sent = sender.frame_for(epoch).bytes()
+        if (old self).unread().starts_with(sent) {
+          succeeds
+            and result
+            and @latest == epoch
+            and @can_follow(sender.after(epoch))
+            and (old self).unread() == sent + @unread()
+            and @offset == old @offset + sent.size
+        } else if sent.starts_with((old self).unread()) {
+          succeeds and not result and identical(self, old self)
+        }
+      }
+    }
+  }
+
+  claim if old @damage is none and (old self).unread().is_empty() {
+    succeeds and not result and identical(self, old self)
+  }
+
   if @damage is some(damage) { fail damage }
   found = match frame.parse(@input[@used..], @crc) {
     :whole(whole) => whole
-    :incomplete => return none
+    :incomplete => return false
     :bad_header => fail Damaged.bad_header(@offset)
     :corrupt => fail Damaged.corrupt(@offset)
   }
@@ -124,7 +186,7 @@ pub fn Decoder.next(edit self) -> edit Epoch? fails Damaged {
   @crc = found.crc_after
   @used += found.size
   @offset = @offset.checked_add(found.size) else stream_is_too_long()
-  @latest
+  true
 }
 
 fn stream_is_too_long() -> never { panic("a stream is shorter than 2^63 bytes") }
@@ -134,25 +196,66 @@ fn stream_is_too_long() -> never { panic("a stream is shorter than 2^63 bytes") 
 pub fn Decoder.finish(edit self) fails Damaged {
   // This covers `next` too, since it's called here on a decoder in any state.
   claim never panics except [stream_is_too_long]
+  claim if old @damage is none and (old self).unread().is_empty() { succeeds }
 
-  while @next() is not none {}
+  while @next() is not none {
+    invariant if old @damage is none and (old self).unread().is_empty() {
+      identical(self, old self)
+    }
+  }
+
   if @used < @input.size { fail Damaged.truncated(@offset) }
 }
 
 // Compresses a whole log.
 pub fn encode(epochs: [Epoch], interval: Interval) -> List<u8> fails OutOfOrder {
+  spec book = Logbook { epochs, interval }
+
+  claim never panics
+  claim succeeds == book.is_valid()
+  claim if succeeds { result == book.bytes() }
+
   var encoder = Encoder(interval), output = List<u8>()
-  for epoch in epochs { encoder.write(epoch, edit output) }
+  for count, epoch in epochs {
+    invariant every i in 0..count { log.is_in_order(epochs[i]) }
+    invariant if book.is_valid() {
+      encoder.sender() == book.sender(count) and output == book.frames(count)
+    }
+
+    encoder.write(epoch, edit output)
+  }
+
   output
 }
 
 // Reads a whole log. To save the good part of a damaged one, use a Decoder.
 pub fn decode(input: [u8]) -> List<Epoch> fails Damaged {
   claim never panics except [stream_is_too_long]
+  claim every book: Logbook {
+    if book.is_valid() and input == book.bytes() { succeeds and result == book.epochs }
+  }
 
   var decoder = Decoder(), epochs = List<Epoch>()
   decoder.push(input)
-  while decoder.next() is some(epoch) { epochs.push(epoch) }
+  loop {
+    invariant every book: Logbook {
+      if book.is_valid() and input == book.bytes() {
+        epochs.is_prefix_of(book.epochs) and decoder.has_read(book, epochs.size, input)
+      }
+    }
+
+    prove every book: Logbook {
+      if book.is_valid() and input == book.bytes() and epochs.size < book.epochs.size {
+        decoder.unread()
+          .starts_with(book.sender(epochs.size).frame_for(book.epochs[epochs.size]).bytes())
+      }
+    } by {
+      log.only_grows(book, epochs.size + 1, book.epochs.size)
+    }
+
+    epochs.push(decoder.next() else break)
+  }
+
   decoder.finish()
   epochs
 }

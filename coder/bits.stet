@@ -77,6 +77,28 @@ spec fn ends_at(bytes: [u8], end: Int) -> Bool {
   bytes.size == (end + 7) / 8 and every i in end..8 * bytes.size { not is_set(bytes, i) }
 }
 
+// The bytes that spell these bits.
+pub spec fn packed(bits: [Bool]) -> [u8] {
+  opaque
+
+  claim spells(result, bits)
+
+  range_list(0, (bits.size + 7) / 8).map(at => byte_from(bits, 8 * at))
+}
+
+spec fn byte_from(bits: [Bool], start: Int) -> u8 {
+  opaque
+
+  claim every i in 0..8 { has_bit(result, i) == (bits.get(start + i) else false) }
+
+  var byte = u8(0)
+  for i in 0..8 {
+    if bits.get(start + i) == true { byte |= u8(1) <<% i }
+  }
+
+  byte
+}
+
 // Whether a number is too large for the short form of the Rice code.
 pub inline fn is_escaped(number: u64, shift: Shift) -> Bool { number >> shift >= escape_zeros }
 
@@ -159,7 +181,7 @@ pub inline fn Writer.put_rice(edit self, number: u64, shift: Shift) {
 
 // What's been written, padded with zeros to a whole byte.
 pub fn Writer.bytes(self) -> [u8] {
-  claim spells(result, @written())
+  claim result == packed(@written()) by { same_spelling(result, packed(@written()), @written()) }
 
   @buffer.first_items(@whole_bytes + Int(@last_bits > 0))
 }

@@ -85,6 +85,18 @@ proof fn same_bits(a: u64, b: u64) {
   claim a == b
 }
 
+proof fn same_spelling(a: [u8], b: [u8], bits: [Bool]) {
+  require spells(a, bits), spells(b, bits)
+  claim a == b
+
+  prove every i in 0..8 * a.size { is_set(a, i) == is_set(b, i) }
+  prove every at in 0..a.size { a[at] == b[at] } by {
+    stream.same_bits_give_same_number(a, 8 * at, b, 8 * at, 8)
+    stream.byte_is_number(a, at)
+    stream.byte_is_number(b, at)
+  }
+}
+
 proof fn word_has_fixed(word: u64, bytes: [u8], at: Int, number: u64, count: Run) {
   require stream.word_matches(word, bytes, at, 0, max_run)
   require number >> count == 0, has_at(bytes, at, fixed(number, count))

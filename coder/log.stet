@@ -1,0 +1,80 @@
+// The specification of a whole log. The encoder claims to write these bytes, and the decoder claims
+// to give back the epochs that they stand for. None of this is compiled.
+import ./bits
+import ./epoch { Epoch, Interval }
+import ./frame { Sent }
+import ./record { Memory, Sky }
+import ./roster
+
+// All that an encoder's next frame depends on, besides its epoch.
+pub spec data Sender { memory: Memory, crc: u32? }
+
+pub spec fn new_sender(interval: Interval) -> Sender {
+  Sender { memory: Sky(interval).memory(), crc: none }
+}
+
+pub spec fn Sender.frame_for(self, epoch: Epoch) -> Sent {
+  require @memory.accepts(epoch)
+
+  // No record is too long for a reader, or empty.
+  claim frame.can_hold(result.record)
+
+  Sent {
+    interval: if @crc is none { @memory.interval } else { none },
+    record: bits.packed(@memory.bits_for(epoch)),
+    crc_before: @crc else 0,
+  }
+}
+
+pub spec fn Sender.after(self, epoch: Epoch) -> Sender {
+  require @memory.accepts(epoch)
+
+  sent = @frame_for(epoch)
+  Sender {
+    memory: @memory.after(epoch),
+    crc: frame.crc_for(sent.interval, sent.record, sent.crc_before),
+  }
+}
+
+pub spec fn is_in_order(epoch: Epoch) -> Bool {
+  claim result == roster.observations_rise(epoch.observations)
+
+  every i in 1..epoch.observations.size {
+    epoch.observations[i - 1].satellite < epoch.observations[i].satellite
+  }
+}
+
+pub spec data Logbook { epochs: List<Epoch>, interval: Interval }
+
+pub spec fn Logbook.is_valid(self) -> Bool {
+  every epoch in @epochs { is_in_order(epoch) }
+}
+
+// The encoder that has written the first `count` epochs.
+pub spec fn Logbook.sender(self, count: Int) -> Sender {
+  require @is_valid(), count <= @epochs.size
+  claim roster.tracks_rise(result.memory.tracks)
+
+  if count <= 0 { new_sender(@interval) } else { @sender(count - 1).after(@epochs[count - 1]) }
+}
+
+// The frames of the first `count` epochs.
+pub spec fn Logbook.frames(self, count: Int) -> [u8] {
+  require @is_valid(), count <= @epochs.size
+
+  if count <= 0 { return [] }
+  @frames(count - 1) + @sender(count - 1).frame_for(@epochs[count - 1]).bytes()
+}
+
+pub spec fn Logbook.bytes(self) -> [u8] {
+  require @is_valid()
+
+  @frames(@epochs.size)
+}
+
+pub proof fn only_grows(book: Logbook, fewer: Int, count: Int) {
+  require book.is_valid(), 0 <= fewer <= count <= book.epochs.size
+  claim book.frames(count).starts_with(book.frames(fewer))
+
+  if fewer < count { only_grows(book, fewer, count - 1) }
+}

@@ -47,6 +47,12 @@ Damaged is Shown {
   }
 }
 
+internal spec fn Damaged.offset(self) -> Int {
+  match self {
+    :bad_header(offset) | :corrupt(offset) | :truncated(offset) => offset
+  }
+}
+
 pub type Encoder {
   sky: Sky,
   record: Writer = Writer(),
@@ -101,6 +107,9 @@ pub type Decoder {
   used: Size = 0,
   offset: Int = 0,
 } where used <= input.size
+  claim if @damage is some(damage) { damage.offset() == @offset }
+
+internal spec fn Decoder.position(self) -> Int { @offset }
 
 spec fn Decoder.unread(self) -> [u8] { @input[@used..] }
 
@@ -112,6 +121,18 @@ spec fn Decoder.can_follow(self, sender: Sender) -> Bool {
     } else {
       @crc == sender.crc and @sky.is_in_step(sender.memory)
     }
+}
+
+// Whether it has nothing left to read, or only the start of a good frame.
+spec fn Decoder.is_waiting(self) -> Bool {
+  @damage is none and @unread().is_empty() or any sender: Sender {
+    any epoch: Epoch {
+      @can_follow(sender)
+        and sender.memory.accepts(epoch)
+        and @unread().size < sender.frame_for(epoch).bytes().size
+        and sender.frame_for(epoch).bytes().starts_with(@unread())
+    }
+  }
 }
 
 // Whether it has been given this stream, and has taken the book's first `count` frames from it.
@@ -145,6 +166,9 @@ pub fn Decoder.next(edit self) -> edit Epoch? fails Damaged {
 
 // Reads the next epoch into `latest`, or returns false if its frame hasn't all arrived.
 fn Decoder.read_frame(edit self) -> Bool fails Damaged {
+  claim @offset >= old @offset
+  claim if fails damage { damage.offset() == old @offset }
+
   // Once the next frame has all arrived its epoch is read, and until then nothing happens.
   claim every sender: Sender {
     every epoch: Epoch {
@@ -196,12 +220,18 @@ fn stream_is_too_long() -> never { panic("a stream is shorter than 2^63 bytes") 
 pub fn Decoder.finish(edit self) fails Damaged {
   // This covers `next` too, since it's called here on a decoder in any state.
   claim never panics except [stream_is_too_long]
-  claim if old @damage is none and (old self).unread().is_empty() { succeeds }
+  claim if fails damage { damage.offset() >= old @offset }
+  claim if (old self).is_waiting() {
+    if (old self).unread().is_empty() {
+      succeeds
+    } else {
+      fails :truncated(offset) and offset == old @offset
+    }
+  }
 
   while @next() is not none {
-    invariant if old @damage is none and (old self).unread().is_empty() {
-      identical(self, old self)
-    }
+    invariant @offset >= old @offset
+    invariant if (old self).is_waiting() { identical(self, old self) }
   }
 
   if @used < @input.size { fail Damaged.truncated(@offset) }

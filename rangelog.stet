@@ -167,6 +167,7 @@ pub fn Decoder.next(edit self) -> edit Epoch? fails Damaged {
 // Reads the next epoch into `latest`, or returns false if its frame hasn't all arrived.
 fn Decoder.read_frame(edit self) -> Bool fails Damaged {
   claim @offset >= old @offset
+  claim if succeeds and result { @unread().size < (old self).unread().size }
   claim if fails damage { damage.offset() == old @offset }
 
   // Once the next frame has all arrived its epoch is read, and until then nothing happens.
@@ -220,6 +221,7 @@ fn stream_is_too_long() -> never { panic("a stream is shorter than 2^63 bytes") 
 pub fn Decoder.finish(edit self) fails Damaged {
   // This covers `next` too, since it's called here on a decoder in any state.
   claim never panics except [stream_is_too_long]
+  claim terminates
   claim if fails damage { damage.offset() >= old @offset }
   claim if (old self).is_waiting() {
     if (old self).unread().is_empty() {
@@ -230,6 +232,7 @@ pub fn Decoder.finish(edit self) fails Damaged {
   }
 
   while @next() is not none {
+    decreases @unread().size
     invariant @offset >= old @offset
     invariant if (old self).is_waiting() { identical(self, old self) }
   }
@@ -242,6 +245,7 @@ pub fn encode(epochs: [Epoch], interval: Interval) -> List<u8> fails OutOfOrder 
   spec book = Logbook { epochs, interval }
 
   claim never panics
+  claim terminates
   claim succeeds == book.is_valid()
   claim if succeeds { result == book.bytes() }
 
@@ -261,6 +265,7 @@ pub fn encode(epochs: [Epoch], interval: Interval) -> List<u8> fails OutOfOrder 
 // Reads a whole log. To save the good part of a damaged one, use a Decoder.
 pub fn decode(input: [u8]) -> List<Epoch> fails Damaged {
   claim never panics except [stream_is_too_long]
+  claim terminates
   claim every book: Logbook {
     if book.is_valid() and input == book.bytes() { succeeds and result == book.epochs }
   }
@@ -268,6 +273,7 @@ pub fn decode(input: [u8]) -> List<Epoch> fails Damaged {
   var decoder = Decoder(), epochs = List<Epoch>()
   decoder.push(input)
   loop {
+    decreases decoder.unread().size
     invariant every book: Logbook {
       if book.is_valid() and input == book.bytes() {
         epochs.is_prefix_of(book.epochs) and decoder.has_read(book, epochs.size, input)

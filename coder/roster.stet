@@ -311,6 +311,7 @@ pub inline fn read_changes(edit reader: Reader) -> List<Change>? {
 
   var changes = List<Change>(), lowest = 0
   loop {
+    decreases 65_536 - lowest
     invariant lowest == lowest_after(changes, changes.size) and changes_rise(changes)
     invariant every sent: List<Change> {
       if changes_rise(sent) and (old reader).has_next(bits_for(sent)) {

@@ -3,19 +3,6 @@
 import ./bits { Writer }
 import ./predictor { Predictor, Wander }
 
-// Whatever a predictor has seen, and whatever the clock does meanwhile, five missed epochs leave it
-// just like a new one.
-pub fn after_long_gap(take series: Predictor, clock: [(Int, Wander); 5]) -> Predictor {
-  claim result == Predictor(old series.order)
-
-  for (jump, wander) in clock {
-    series.jump(jump)
-    series.miss(wander)
-  }
-
-  series
-}
-
 // Once a jump has been applied, a value that has jumped too has the error that it would have had.
 pub fn jump_cancels(series: Predictor, size: Int, value: Int) -> Bool {
   require not series.is_empty()

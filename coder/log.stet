@@ -53,7 +53,7 @@ pub spec fn Logbook.is_valid(self) -> Bool {
 // The encoder that has written the first `count` epochs.
 pub spec fn Logbook.sender(self, count: Int) -> Sender {
   require @is_valid(), count <= @epochs.size
-  claim roster.tracks_rise(result.memory.tracks)
+  claim roster.tracks_rise(result.memory.tracks) and result.memory.interval == @interval
 
   if count <= 0 { new_sender(@interval) } else { @sender(count - 1).after(@epochs[count - 1]) }
 }

@@ -1,5 +1,5 @@
 // The specification of a record: its bits, and what it leaves both ends remembering. `Sky.write`
-// and `Sky.read` each claim to follow it, and laws.stet draws the rules from it.
+// and `Sky.read` each claim to follow it, and the files in laws/ draw the rules from it.
 part of record
 
 // All of a sky but its scratch space.
@@ -53,7 +53,9 @@ pub spec fn Memory.after(self, epoch: Epoch) -> Memory {
   opaque
 
   require @accepts(epoch)
-  claim roster.tracks_rise(result.tracks) and result.interval == @interval
+  claim roster.tracks_rise(result.tracks)
+    and result.interval == @interval
+    and result.time == epoch.time
 
   Memory {
     interval: @interval,
@@ -86,7 +88,7 @@ spec fn Memory.ranges_bits(self, epoch: Epoch) -> [Bool] {
   )
 }
 
-spec fn Memory.followed_tracks(self, epoch: Epoch) -> [Track] {
+pub spec fn Memory.followed_tracks(self, epoch: Epoch) -> [Track] {
   require @accepts(epoch)
 
   followed(
@@ -119,19 +121,19 @@ pub spec fn Memory.shared_error(self, epoch: Epoch) -> SharedError? {
   @clock.shared_error(@tracks_at(epoch), epoch.observations)
 }
 
-spec fn Memory.jumped_tracks(self, epoch: Epoch) -> [Track] {
+pub spec fn Memory.jumped_tracks(self, epoch: Epoch) -> [Track] {
   require @accepts(epoch)
 
   clock.after_jump(@tracks_at(epoch), clock.jump_of(@shared_error(epoch)))
 }
 
-spec fn Memory.wander(self, epoch: Epoch) -> Wander {
+pub spec fn Memory.wander(self, epoch: Epoch) -> Wander {
   require @accepts(epoch)
 
   clock.wander_of(@tracks_at(epoch), @shared_error(epoch))
 }
 
-spec fn coasted(tracks: [Track], missed: Int) -> [Track] {
+pub spec fn coasted(tracks: [Track], missed: Int) -> [Track] {
   claim roster.is_same_roster(result, tracks)
 
   if missed <= 0 {

@@ -3,6 +3,8 @@
 // The encoder and the decoder each keep a predictor, and show it the same values, so they always
 // agree. All of the arithmetic is meant to wrap: a prediction can be any Int, and a wrapped
 // difference from it still gives the value back.
+part proofs/predictor
+
 import ./bits { Reader, Shift, Writer }
 import ./spread { Spread }
 

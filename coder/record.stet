@@ -141,7 +141,7 @@ const long_gap = predictor.max_gap + 1
 
 // How many epochs fell between two times, to the nearest one. Every long gap counts alike, and so
 // does a time that hasn't moved on, since no history can predict that either.
-fn epochs_missed(before: Int, after: Int, interval: Interval) -> Int {
+pub fn epochs_missed(before: Int, after: Int, interval: Interval) -> Int {
   elapsed = i128(after) - i128(before)
   if elapsed == i128(interval) { return 0 }
   steps = (elapsed + i128(interval / 2)) / i128(interval)

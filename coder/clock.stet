@@ -178,7 +178,7 @@ pub fn ClockModel.measure(edit self, tracks: [Track], observations: [Observation
   SharedError { reference: @voters[middle], error, is_jump }
 }
 
-fn count_ranges(observations: [Observation]) -> Int {
+pub fn count_ranges(observations: [Observation]) -> Int {
   observations.count(observation => observation.range() is not none)
 }
 

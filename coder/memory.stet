@@ -66,7 +66,7 @@ pub spec fn Memory.after(self, epoch: Epoch) -> Memory {
   }
 }
 
-spec fn Memory.opening_bits(self, epoch: Epoch) -> [Bool] {
+pub spec fn Memory.opening_bits(self, epoch: Epoch) -> [Bool] {
   bits.rice(@time_code(epoch), @time_spread.shift())
     + roster.bits_for(roster.changes_for(@tracks, epoch.observations))
 }
@@ -77,7 +77,7 @@ spec fn Memory.clock_bits(self, epoch: Epoch) -> [Bool] {
   clock.bits_for(@clock.spread, @tracks_at(epoch).size, @shared_error(epoch))
 }
 
-spec fn Memory.ranges_bits(self, epoch: Epoch) -> [Bool] {
+pub spec fn Memory.ranges_bits(self, epoch: Epoch) -> [Bool] {
   require @accepts(epoch)
 
   ranges_bits(
@@ -143,7 +143,9 @@ pub spec fn coasted(tracks: [Track], missed: Int) -> [Track] {
   }
 }
 
-spec fn unexpired(tracks: [Track]) -> [Track] { tracks.filter(track => not track.has_expired()) }
+pub spec fn unexpired(tracks: [Track]) -> [Track] {
+  tracks.filter(track => not track.has_expired())
+}
 
 spec fn after_miss(track: Track, wander: Wander) -> Track {
   Track {
@@ -155,7 +157,7 @@ spec fn after_miss(track: Track, wander: Wander) -> Track {
 
 spec fn offset_in(seen: Observation) -> Int? { (try seen.second) -% (try seen.first) }
 
-spec fn track_bits(
+pub spec fn track_bits(
   track: Track,
   seen: Observation?,
   wander: Wander,
@@ -172,7 +174,12 @@ spec fn track_bits(
   range_bits + track.offset.bits_for(offset, Wander {})
 }
 
-spec fn track_after(track: Track, seen: Observation?, wander: Wander, is_reference: Bool) -> Track {
+pub spec fn track_after(
+  track: Track,
+  seen: Observation?,
+  wander: Wander,
+  is_reference: Bool,
+) -> Track {
   opaque
 
   claim result.satellite == track.satellite and result.signals == track.signals
@@ -193,7 +200,7 @@ spec fn track_after(track: Track, seen: Observation?, wander: Wander, is_referen
   }
 }
 
-spec fn range_parts(
+pub spec fn range_parts(
   tracks: [Track],
   observations: [Observation],
   wander: Wander,
@@ -222,7 +229,7 @@ spec fn ranges_bits(
   bits.joined(range_parts(tracks, observations, wander, reference), tracks.size)
 }
 
-spec fn followed(
+pub spec fn followed(
   tracks: [Track],
   observations: [Observation],
   wander: Wander,

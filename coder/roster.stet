@@ -145,7 +145,7 @@ pub spec fn changes_for(tracks: [Track], observations: [Observation]) -> [Change
 }
 
 // The satellites below `end` whose signals aren't what they were.
-spec fn changes_below(tracks: [Track], observations: [Observation], end: Int) -> [Change] {
+pub spec fn changes_below(tracks: [Track], observations: [Observation], end: Int) -> [Change] {
   opaque
 
   require 0 <= end <= 65_536
@@ -168,7 +168,7 @@ pub spec fn applied(tracks: [Track], changes: [Change]) -> [Track] {
   with_change(applied(tracks, changes[..changes.size - 1]), last)
 }
 
-spec fn with_change(tracks: [Track], change: Change) -> [Track] {
+pub spec fn with_change(tracks: [Track], change: Change) -> [Track] {
   opaque
 
   require tracks_rise(tracks)

@@ -14,3 +14,54 @@ pub proof fn miss_counts(series: Predictor, wander: Wander, count: Int) {
   require count >= 0, series.has_missed(count)
   claim series.after_miss(wander).has_missed(count + 1)
 }
+
+// Whether this is the other predictor, after a jump. With one value known, the spread only shows
+// how large that was, and it's replaced before it's used.
+pub spec fn Predictor.is_ahead(self, other: Predictor, size: Int) -> Bool {
+  jumped = other.after_jump(size)
+  self == if @known == 1 { Predictor { ..jumped, spread: @spread } } else { jumped }
+}
+
+pub proof fn jump_commutes(series: Predictor, size: Int, value: Int, wander: Wander) {
+  spec jumped = series.after_jump(size)
+
+  require not series.is_empty()
+
+  claim jumped.code_for(value +% size, wander) == series.code_for(value, wander)
+  claim jumped.after_value(value +% size, wander)
+    == series.after_value(value, wander).after_jump(size)
+  claim jumped.after_wander(wander) == series.after_wander(wander).after_jump(size)
+  claim jumped.after_miss(wander) == series.after_miss(wander).after_jump(size)
+
+  prove jumped.predicted() == series.predicted() +% size
+  prove jumped.code_for(value +% size, wander) == series.code_for(value, wander)
+}
+
+pub proof fn stays_ahead(
+  jumped: Predictor,
+  steady: Predictor,
+  size: Int,
+  value: Int,
+  wander: Wander,
+) {
+  require jumped.is_ahead(steady, size)
+  claim if not steady.is_empty() {
+    jumped.bits_for(value +% size, wander) == steady.bits_for(value, wander)
+  }
+
+  claim jumped.after_value(value +% size, wander).is_ahead(steady.after_value(value, wander), size)
+  claim if steady.is_settled() {
+    jumped.after_wander(wander).is_ahead(steady.after_wander(wander), size)
+  }
+
+  claim jumped.after_miss(wander).is_ahead(steady.after_miss(wander), size)
+
+  if not steady.is_empty() { jump_commutes(steady, size, value, wander) }
+}
+
+pub proof fn jumps_commute(jumped: Predictor, steady: Predictor, size: Int, next: Int) {
+  require jumped.is_ahead(steady, size)
+  claim jumped.after_jump(next).is_ahead(steady.after_jump(next), size)
+
+  prove steady.value +% size +% next == steady.value +% next +% size
+}

@@ -1,0 +1,137 @@
+// A clock jump that all the satellites share is stored once.
+part proofs/jumps
+
+import ../coder/bits { Writer }
+import ../coder/clock
+import ../coder/epoch { Epoch, Observation }
+import ../coder/predictor { Predictor, Wander }
+import ../coder/record { Memory }
+import ../coder/roster { Change, Track, observation_of, track_of }
+
+// The epoch as it would be if the clock were ahead by `size`.
+spec fn moved(epoch: Epoch, size: Int) -> Epoch {
+  Epoch { time: epoch.time, observations: epoch.observations.map(seen => moved_ranges(seen, size)) }
+}
+
+spec fn moved_ranges(seen: Observation, size: Int) -> Observation {
+  Observation {
+    ..seen,
+    first: seen.first.map(range => range +% size),
+    second: seen.second.map(range => range +% size),
+  }
+}
+
+// Whether two encoders remember the same, except that one's ranges are all ahead by `size`.
+spec fn is_ahead(jumped: Memory, steady: Memory, size: Int) -> Bool {
+  jumped == Memory { ..steady, tracks: jumped.tracks }
+    and are_ahead(jumped.tracks, steady.tracks, size)
+}
+
+spec fn are_ahead(jumped: [Track], steady: [Track], size: Int) -> Bool {
+  jumped.size == steady.size
+    and every at, track in jumped { is_track_ahead(track, steady[at], size) }
+}
+
+spec fn is_track_ahead(jumped: Track, steady: Track, size: Int) -> Bool {
+  jumped == Track { ..steady, range: jumped.range } and jumped.range.is_ahead(steady.range, size)
+}
+
+// A range that has no history is stored whole, so its bits depend on the clock.
+spec fn starts_no_range(tracks: [Track]) -> Bool {
+  every track in tracks {
+    track.signals is :absent | :neither or not track.range.is_empty()
+  }
+}
+
+// In a jump's own record, only the clock's bits depend on how far it went. Had it gone further by
+// `size`, and been measured by the same satellite, the encoder would just be ahead by that much.
+pub proof fn jump_is_stored_once(memory: Memory, epoch: Epoch, size: Int) {
+  spec further = moved(epoch, size)
+
+  require memory.accepts(epoch)
+  require memory.shared_error(epoch) is some(near)
+    and memory.shared_error(further) is some(far)
+    and near.is_jump
+    and far.is_jump
+    and near.reference == far.reference
+
+  claim memory.opening_bits(further) == memory.opening_bits(epoch)
+  claim if starts_no_range(memory.tracks_at(epoch)) {
+    memory.ranges_bits(further) == memory.ranges_bits(epoch)
+  }
+
+  claim is_ahead(memory.after(further), memory.after(epoch), size)
+
+  same_changes(memory.tracks, memory.tracks, epoch, size, 65_536)
+  prove memory.tracks_at(further) == memory.tracks_at(epoch) by {
+    unfold memory.tracks_at(further)
+    unfold memory.tracks_at(epoch)
+  }
+
+  observations_move(epoch, size)
+  if memory.shared_error(epoch) is some(near) and memory.shared_error(further) is some(far) {
+    prove far.error == near.error +% size
+  }
+
+  prove are_ahead(memory.jumped_tracks(further), memory.jumped_tracks(epoch), size)
+  ranges_stay_ahead(memory, memory, epoch, size)
+  unfold memory.after(further)
+  unfold memory.after(epoch)
+}
+
+// An encoder that's ahead writes the same record as one that isn't, and is still ahead afterward.
+// So this holds for every later epoch too, whatever slips, gaps and other jumps they have.
+pub proof fn later_records_are_the_same(jumped: Memory, steady: Memory, epoch: Epoch, size: Int) {
+  spec later = moved(epoch, size)
+
+  require steady.accepts(epoch), is_ahead(jumped, steady, size)
+
+  claim if starts_no_range(steady.tracks_at(epoch)) {
+    jumped.bits_for(later) == steady.bits_for(epoch)
+  }
+
+  claim is_ahead(jumped.after(later), steady.after(epoch), size)
+
+  tracks_stay_ahead(jumped, steady, epoch, size)
+  same_shared_error(jumped, steady, epoch, size)
+  jumping_stays_ahead(
+    jumped.tracks_at(later),
+    steady.tracks_at(epoch),
+    size,
+    clock.jump_of(steady.shared_error(epoch)),
+  )
+  ranges_stay_ahead(jumped, steady, epoch, size)
+  unfold jumped.after(later)
+  unfold steady.after(epoch)
+}
+
+// Once a jump has been applied, a value that has jumped too has the error that it would have had.
+pub fn jump_cancels(series: Predictor, size: Int, value: Int) -> Bool {
+  require not series.is_empty()
+  claim result
+
+  var jumped = copy series
+  jumped.jump(size)
+  (value +% size) -% jumped.predicted() == value -% series.predicted()
+}
+
+// It also leaves the predictor as it would have been, apart from the jump. So `jump_cancels` holds
+// again for the next value, and for every one after.
+pub fn jump_stays_cancelled(series: Predictor, size: Int, value: Int?, wander: Wander) -> Bool {
+  require not series.is_empty()
+  claim result
+
+  proof predictor.jump_commutes(series, size, value else 0, wander)
+  var steady = copy series, jumped = copy series, writer = Writer()
+  jumped.jump(size)
+  if value is some(measured) {
+    steady.write(edit writer, measured, wander)
+    jumped.write(edit writer, measured +% size, wander)
+  } else {
+    steady.miss(wander)
+    jumped.miss(wander)
+  }
+
+  steady.jump(size)
+  jumped == steady
+}

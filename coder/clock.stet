@@ -10,6 +10,8 @@
 //
 // A jump moves every history with it, so that no later record has a trace of it. Ordinary wander is
 // left in the histories. If it moved them too, nothing would hold them to the real curves.
+part proofs/clock
+
 import ./bits { Reader, Writer }
 import ./epoch { Observation }
 import ./median

@@ -43,6 +43,27 @@ spec fn starts_no_range(tracks: [Track]) -> Bool {
   }
 }
 
+// If two or more satellites are settled, and each has an error far beyond the clock's usual wander,
+// that's taken for a jump, unless the last two shared errors were as large.
+pub proof fn jump_is_found(memory: Memory, epoch: Epoch) {
+  spec votes = clock.votes_of(memory.tracks_at(epoch), epoch.observations)
+
+  require memory.accepts(epoch), clock.count_cast(votes) >= 2
+  require every vote in votes {
+    if vote is some(error) { max(error, -error) > 12 << memory.clock.spread.shift() }
+  }
+
+  require memory.clock.large_errors_in_a_row < 2
+
+  claim memory.shared_error(epoch) is some(shared) and shared.is_jump
+
+  clock.two_votes_give_an_error(memory.clock, memory.tracks_at(epoch), epoch.observations)
+  if memory.shared_error(epoch) is some(shared) {
+    prove votes[shared.reference] == shared.error
+    bits.escapes_when_far(shared.error, memory.clock.spread.shift())
+  }
+}
+
 // In a jump's own record, only the clock's bits depend on how far it went. Had it gone further by
 // `size`, and been measured by the same satellite, the encoder would just be ahead by that much.
 pub proof fn jump_is_stored_once(memory: Memory, epoch: Epoch, size: Int) {

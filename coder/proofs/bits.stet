@@ -168,3 +168,9 @@ proof fn word_has_rice(word: u64, bytes: [u8], at: Int, number: u64, shift: Shif
     rice_word_splits(word, number, shift)
   }
 }
+
+pub proof fn escapes_when_far(difference: Int, shift: Shift) {
+  claim is_escaped(zigzag(difference), shift) == not (-(12 << shift) <= difference < 12 << shift)
+
+  prove zigzag(difference) == if difference >= 0 { 2 * difference } else { -2 * difference - 1 }
+}

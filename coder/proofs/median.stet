@@ -45,3 +45,19 @@ proof fn ranked_is_an_error(errors: [Int], value: Int, rank: Int) {
     count_same(errors, error => error < value, error => error <= value)
   }
 }
+
+// One error, however wild, can't take the median outside the range of two or more others.
+pub proof fn ignores_one_error(errors: [Int], odd: Int, low: Int, high: Int) {
+  require errors.size > 0, every i, error in errors { i == odd or low <= error <= high }
+  claim if errors.size >= 3 { low <= errors[position(errors)] <= high }
+
+  median = errors[position(errors)]
+  at = if 0 <= odd < errors.size { odd } else { 0 }
+  if median < low {
+    count_differs_at(errors, at, error => error <= median, _ => false)
+  }
+
+  if median > high {
+    count_differs_at(errors, at, error => error < median, _ => true)
+  }
+}

@@ -65,3 +65,18 @@ pub proof fn jumps_commute(jumped: Predictor, steady: Predictor, size: Int, next
 
   prove steady.value +% size +% next == steady.value +% next +% size
 }
+
+pub proof fn restarts_beyond_tolerance(series: Predictor, value: Int, wander: Wander) {
+  spec error = value -% series.predicted() -% wander.error
+  spec size = max(error, -error)
+  spec carries_on = series.after_value(value, wander).is_settled()
+
+  require series.is_settled()
+
+  claim series.after_wander(wander).is_settled()
+  claim if size < 12 << series.shift() { carries_on }
+  claim if size > 12 << series.shift() and size > 12 << wander.reference_shift { not carries_on }
+
+  bits.escapes_when_far(error, series.shift())
+  bits.escapes_when_far(error, wander.reference_shift)
+}

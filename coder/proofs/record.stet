@@ -47,7 +47,7 @@ proof fn ready_for_ranges(memory: Memory, epoch: Epoch) {
   }
 }
 
-proof fn jump_leaves_vote(track: Track, observations: [Observation], size: Int) {
+pub proof fn jump_leaves_vote(track: Track, observations: [Observation], size: Int) {
   claim if clock.vote(track, observations) is some(error) {
     clock.vote(Track { ..track, range: track.range.after_jump(size) }, observations)
       == error -% size

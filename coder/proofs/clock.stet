@@ -1,0 +1,72 @@
+// What the laws need to know of how the shared error is chosen.
+part of clock
+
+// Whether every vote, except perhaps the one at `odd`, is from `low` to `high`.
+pub spec fn are_within(votes: [Int?], odd: Int, low: Int, high: Int) -> Bool {
+  every at, cast in votes {
+    if at != odd and cast is some(error) { low <= error <= high }
+  }
+}
+
+// Of two votes, the one nearer zero wins, so it takes three to outweigh one wherever the rest are.
+pub proof fn one_vote_is_outweighed(
+  memory: ClockMemory,
+  tracks: [Track],
+  observations: [Observation],
+  odd: Int,
+  low: Int,
+  high: Int,
+) {
+  spec votes = votes_of(tracks, observations)
+  spec found = memory.shared_error(tracks, observations)
+
+  require roster.tracks_rise(tracks), roster.observations_rise(observations)
+
+  claim if are_within(votes, odd, low, high) and count_cast(votes) >= 3 {
+    found is some(shared) and low <= shared.error <= high
+  }
+
+  claim if are_within(votes, odd, low, high)
+      and low == -high
+      and (any at, cast in votes { at != odd and cast is not none })
+      and found is some(shared) {
+    low <= shared.error <= high
+  }
+
+  (errors, voters) = (errors_in(votes, votes.size), voters_in(votes, votes.size))
+  each_vote_is_listed_once(votes, votes.size)
+  unfold memory.shared_error(tracks, observations)
+  if are_within(votes, odd, low, high) and errors.size > 0 {
+    median.ignores_one_error(errors, voters.find(odd) else -1, low, high)
+  }
+}
+
+pub spec fn count_cast(votes: [Int?]) -> Int { votes.count(cast => cast is not none) }
+
+pub proof fn two_votes_give_an_error(
+  memory: ClockMemory,
+  tracks: [Track],
+  observations: [Observation],
+) {
+  require roster.tracks_rise(tracks), roster.observations_rise(observations)
+  require count_cast(votes_of(tracks, observations)) >= 2
+  claim memory.shared_error(tracks, observations) is some(shared)
+    and shared.is_jump == (memory.is_large(shared.error) and memory.large_errors_in_a_row < 2)
+
+  each_vote_is_listed_once(votes_of(tracks, observations), tracks.size)
+}
+
+proof fn each_vote_is_listed_once(votes: [Int?], done: Int) {
+  spec voters = voters_in(votes, done)
+
+  require 0 <= done <= votes.size
+
+  claim voters.size == count_cast(votes[..done])
+  claim every j in 0..voters.size {
+    every i in 0..j { voters[i] < voters[j] }
+  }
+
+  claim every at in 0..done { votes[at] is none or voters.has(at) }
+
+  if done > 0 { each_vote_is_listed_once(votes, done - 1) }
+}

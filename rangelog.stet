@@ -233,7 +233,6 @@ pub fn Decoder.finish(edit self) fails Damaged {
 
   while @next() is not none {
     decreases @unread().size
-    invariant @offset >= old @offset
     invariant if (old self).is_waiting() { identical(self, old self) }
   }
 
@@ -251,7 +250,6 @@ pub fn encode(epochs: [Epoch], interval: Interval) -> List<u8> fails OutOfOrder 
 
   var encoder = Encoder(interval), output = List<u8>()
   for count, epoch in epochs {
-    invariant every i in 0..count { log.is_in_order(epochs[i]) }
     invariant if book.is_valid() {
       encoder.sender() == book.sender(count) and output == book.frames(count)
     }

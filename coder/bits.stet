@@ -315,7 +315,7 @@ pub spec fn Reader.is_at_padding(self) -> Bool { not @saw_bad_width and ends_at(
 
 // Whether the reads were all possible, and took everything but the zeros that pad the last byte.
 pub fn Reader.ended_cleanly(self) -> Bool {
-  claim if @is_at_padding() { result } by { same_bits(@peek(), 0) }
+  claim if @is_at_padding() { result }
 
   not @saw_bad_width and @position.ceil_div(8) == @bytes.size and @peek() == 0
 }

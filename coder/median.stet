@@ -37,8 +37,6 @@ pub fn position(errors: [Int]) -> Size {
     middles_by_sorting(errors)
   }
 
-  proof ranked_is_an_error(errors, low, (errors.size - 1) / 2)
-  proof ranked_is_an_error(errors, high, errors.size / 2)
   median = if i128(low) + i128(high) >= 0 { low } else { high }
   errors.find(median) else panic("the median is one of the errors")
 }
@@ -49,8 +47,6 @@ fn middles_by_sorting(errors: [Int]) -> (Int, Int) {
     has_rank(errors, result.1, errors.size / 2)
 
   sorted = errors.sorted()
-  proof sorted_has_rank(errors, sorted, (errors.size - 1) / 2)
-  proof sorted_has_rank(errors, sorted, errors.size / 2)
   (sorted[(errors.size - 1) / 2], sorted[errors.size / 2])
 }
 
@@ -66,6 +62,7 @@ simd fn middles_by_counting(errors: [Int]) -> (Int, Int) {
 
   var low = Int.min_value(), high = Int.min_value()
   for start in 0..errors.size by lanes {
+    // Each is the largest error so far that has few enough errors below it.
     invariant is_best_so_far(errors, start, low, (errors.size - 1) / 2)
     invariant is_best_so_far(errors, start, high, errors.size / 2)
 
@@ -81,8 +78,6 @@ simd fn middles_by_counting(errors: [Int]) -> (Int, Int) {
       invariant is_best_so_far(errors, start + k, low, (errors.size - 1) / 2)
       invariant is_best_so_far(errors, start + k, high, errors.size / 2)
 
-      prove below[k] == count_below(errors, row[k])
-      prove if start + k < errors.size { row[k] == errors[start + k] }
       low = max(low, if below[k] <= (errors.size - 1) / 2 { row[k] } else { Int.min_value() })
       high = max(high, if below[k] <= errors.size / 2 { row[k] } else { Int.min_value() })
     }

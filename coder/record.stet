@@ -49,8 +49,6 @@ pub simd fn Sky.write(edit self, edit writer: Writer, epoch: Epoch) {
 
   proof ready_for_ranges(memory, epoch)
   write_tracks(edit writer, edit @tracks, epoch.observations, wander, shared?.reference)
-  prove @time_spread == memory.time_spread.after(memory.time_code(epoch))
-  proof unfold memory.after(epoch)
   if epoch.observations.size < @tracks.size { @drop_expired_tracks() }
 }
 

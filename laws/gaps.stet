@@ -90,7 +90,6 @@ proof fn every_miss_counts(book: Logbook, series: Series, left: Int, back: Int) 
     .has_missed(misses_between(book, left, back))
 
   memory = book.sender(back).memory
-  prove memory.time == book.epochs[back - 1].time and memory.interval == book.interval
   if back == left + 1 {
     skipped_epochs_count(memory, book.epochs[back], series, 0)
   } else {
@@ -109,7 +108,6 @@ proof fn skipped_epochs_count(memory: Memory, epoch: Epoch, series: Series, coun
   claim series.predictor_in(memory.tracks_at(epoch)).has_missed(count + skipped)
 
   coasting_counts(memory.tracks, series, count, skipped)
-  unfold memory.tracks_at(epoch)
 }
 
 proof fn coasting_counts(tracks: [Track], series: Series, count: Int, skipped: Int) {
@@ -156,13 +154,5 @@ proof fn time_bounds_misses(book: Logbook, left: Int, back: Int) {
   claim if steps <= 5 { 0 < 2 * elapsed < (2 * steps + back - left) * book.interval }
   claim if steps <= 5 and is_punctual(book, left, back) { elapsed == steps * book.interval }
 
-  one_step_is_rounded(book.epochs[back - 1].time, book.epochs[back].time, book.interval)
   if back > left + 1 { time_bounds_misses(book, left, back - 1) }
-}
-
-proof fn one_step_is_rounded(before: Int, after: Int, interval: Interval) {
-  spec steps = record.epochs_missed(before, after, interval) + 1
-
-  claim if steps <= 5 { 0 < 2 * (after - before) < (2 * steps + 1) * interval }
-  claim if steps <= 5 and (after - before) % interval == 0 { after - before == steps * interval }
 }

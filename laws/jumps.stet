@@ -59,7 +59,6 @@ pub proof fn jump_is_found(memory: Memory, epoch: Epoch) {
 
   clock.two_votes_give_an_error(memory.clock, memory.tracks_at(epoch), epoch.observations)
   if memory.shared_error(epoch) is some(shared) {
-    prove votes[shared.reference] == shared.error
     bits.escapes_when_far(shared.error, memory.clock.spread.shift())
   }
 }
@@ -84,20 +83,14 @@ pub proof fn jump_is_stored_once(memory: Memory, epoch: Epoch, size: Int) {
   claim is_ahead(memory.after(further), memory.after(epoch), size)
 
   same_changes(memory.tracks, memory.tracks, epoch, size, 65_536)
-  prove memory.tracks_at(further) == memory.tracks_at(epoch) by {
-    unfold memory.tracks_at(further)
-    unfold memory.tracks_at(epoch)
-  }
+  prove memory.tracks_at(further) == memory.tracks_at(epoch) by { unfold memory.tracks_at(further) }
 
-  observations_move(epoch, size)
   if memory.shared_error(epoch) is some(near) and memory.shared_error(further) is some(far) {
     prove far.error == near.error +% size
   }
 
   prove are_ahead(memory.jumped_tracks(further), memory.jumped_tracks(epoch), size)
   ranges_stay_ahead(memory, memory, epoch, size)
-  unfold memory.after(further)
-  unfold memory.after(epoch)
 }
 
 // An encoder that's ahead writes the same record as one that isn't, and is still ahead afterward.
@@ -122,8 +115,6 @@ pub proof fn later_records_are_the_same(jumped: Memory, steady: Memory, epoch: E
     clock.jump_of(steady.shared_error(epoch)),
   )
   ranges_stay_ahead(jumped, steady, epoch, size)
-  unfold jumped.after(later)
-  unfold steady.after(epoch)
 }
 
 // Once a jump has been applied, a value that has jumped too has the error that it would have had.

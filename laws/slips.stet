@@ -130,9 +130,6 @@ proof fn listed_track_is_kept(memory: Memory, epoch: Epoch, at: Size) {
   require memory.accepts(epoch), at < memory.tracks_at(epoch).size, track.signals is not :absent
 
   claim track_of(memory.after(epoch).tracks, track.satellite) == memory.followed_tracks(epoch)[at]
-
-  unfold memory.after(epoch)
-  prove memory.after(epoch).tracks.has(memory.followed_tracks(epoch)[at])
 }
 
 proof fn restarts_by_its_error(memory: Memory, epoch: Epoch, at: Size, error: Int) {
@@ -152,8 +149,6 @@ proof fn restarts_by_its_error(memory: Memory, epoch: Epoch, at: Size, error: In
   if size < 1 << 63 {
     jump = clock.jump_of(memory.shared_error(epoch))
     record.jump_leaves_vote(tracks[at], epoch.observations, jump)
-    prove range -% series.predicted() == error -% jump
-    prove error -% jump -% memory.wander(epoch).error == own
     prove range -% series.predicted() -% memory.wander(epoch).error == own
     predictor.restarts_beyond_tolerance(series, range, memory.wander(epoch))
   }

@@ -16,14 +16,6 @@ proof fn store_appends(writer: Writer, number: u64, count: Run, buffer: [u8]) {
   claim buffer[at + (filled >> 3)] == word >> (filled & 56)
 
   stream.stored_word_matches(word, buffer, at)
-  prove every i in 0..64 {
-    has_bit(word, i)
-      == if i < writer.last_bits {
-        has_bit(writer.last_byte, i)
-      } else {
-        has_bit(number, i - writer.last_bits)
-      }
-  }
 }
 
 proof fn wide_in_halves(number: u64) {
@@ -80,20 +72,12 @@ pub proof fn joined_size(parts: [List<Bool>], count: Int, most: Int) {
   claim joined(parts, count).size <= count * most
 }
 
-proof fn same_bits(a: u64, b: u64) {
-  require every i in 0..64 { has_bit(a, i) == has_bit(b, i) }
-  claim a == b
-}
-
 proof fn same_spelling(a: [u8], b: [u8], bits: [Bool]) {
   require spells(a, bits), spells(b, bits)
   claim a == b
 
-  prove every i in 0..8 * a.size { is_set(a, i) == is_set(b, i) }
   prove every at in 0..a.size { a[at] == b[at] } by {
     stream.same_bits_give_same_number(a, 8 * at, b, 8 * at, 8)
-    stream.byte_is_number(a, at)
-    stream.byte_is_number(b, at)
   }
 }
 
@@ -102,17 +86,7 @@ proof fn word_has_fixed(word: u64, bytes: [u8], at: Int, number: u64, count: Run
   require number >> count == 0, has_at(bytes, at, fixed(number, count))
   claim low_bits(word, count) == number
 
-  prove every i in 0..count { has_bit(word, i) == has_bit(number, i) } by {
-    prove is_set(bytes, at + i) == fixed(number, count)[i]
-  }
-
-  prove every i in 0..64 {
-    has_bit(low_bits(word, count), i) == (i < count and has_bit(word, i))
-  }
-
-  prove every i in count..64 { not has_bit(number, i) }
-
-  same_bits(low_bits(word, count), number)
+  prove every i in 0..count { has_bit(word, i) == has_bit(number, i) }
 }
 
 spec fn has_wide_in_halves(bytes: [u8], at: Int, number: u64) -> Bool {
@@ -171,6 +145,4 @@ proof fn word_has_rice(word: u64, bytes: [u8], at: Int, number: u64, shift: Shif
 
 pub proof fn escapes_when_far(difference: Int, shift: Shift) {
   claim is_escaped(zigzag(difference), shift) == not (-(12 << shift) <= difference < 12 << shift)
-
-  prove zigzag(difference) == if difference >= 0 { 2 * difference } else { -2 * difference - 1 }
 }

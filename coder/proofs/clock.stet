@@ -35,7 +35,6 @@ pub proof fn one_vote_is_outweighed(
 
   (errors, voters) = (errors_in(votes, votes.size), voters_in(votes, votes.size))
   each_vote_is_listed_once(votes, votes.size)
-  unfold memory.shared_error(tracks, observations)
   if are_within(votes, odd, low, high) and errors.size > 0 {
     median.ignores_one_error(errors, voters.find(odd) else -1, low, high)
   }

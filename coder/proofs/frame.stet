@@ -29,9 +29,7 @@ proof fn number_is_found(input: [u8], number: u64) {
   require agrees(input, leb128.encoding(Int(number)))
   claim has_number(input, number)
 
-  bytes = leb128.encoding(Int(number))
   only_last_byte_is_low(Int(number))
-  leb128.reads_back(if input.size < bytes.size { bytes } else { input }, number)
 }
 
 proof fn has_parts(input: [u8], sent: Sent) {
@@ -56,6 +54,4 @@ proof fn has_parts(input: [u8], sent: Sent) {
   if sent.interval is some(interval) and input.size >= 4 {
     number_is_found(input[4..], u64(interval))
   }
-
-  if input.size >= size_at { number_is_found(input[size_at..], u64(sent.record.size)) }
 }

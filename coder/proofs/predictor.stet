@@ -32,9 +32,6 @@ pub proof fn jump_commutes(series: Predictor, size: Int, value: Int, wander: Wan
     == series.after_value(value, wander).after_jump(size)
   claim jumped.after_wander(wander) == series.after_wander(wander).after_jump(size)
   claim jumped.after_miss(wander) == series.after_miss(wander).after_jump(size)
-
-  prove jumped.predicted() == series.predicted() +% size
-  prove jumped.code_for(value +% size, wander) == series.code_for(value, wander)
 }
 
 pub proof fn stays_ahead(
@@ -57,13 +54,6 @@ pub proof fn stays_ahead(
   claim jumped.after_miss(wander).is_ahead(steady.after_miss(wander), size)
 
   if not steady.is_empty() { jump_commutes(steady, size, value, wander) }
-}
-
-pub proof fn jumps_commute(jumped: Predictor, steady: Predictor, size: Int, next: Int) {
-  require jumped.is_ahead(steady, size)
-  claim jumped.after_jump(next).is_ahead(steady.after_jump(next), size)
-
-  prove steady.value +% size +% next == steady.value +% next +% size
 }
 
 pub proof fn restarts_beyond_tolerance(series: Predictor, value: Int, wander: Wander) {

@@ -40,15 +40,8 @@ proof fn same_changes(tracks: [Track], observations: [Observation], a: [Change],
 
   prove every change in a { signals_after(tracks, a, change.satellite) == change.signals }
   prove every change in b { signals_after(tracks, b, change.satellite) == change.signals }
-  prove every change in a { b.has(change) } by {
-    prove signals_after(tracks, b, change.satellite) == change.signals
-  }
 
-  prove every change in b { a.has(change) } by {
-    prove signals_after(tracks, a, change.satellite) == change.signals
-  }
-
-  same_members_sorted(a, b, (x, y) => x.satellite < y.satellite)
+  prove every change in b { a.has(change) }
 }
 
 spec fn is_partly_applied(before: [Track], changes: [Change], done: Int, tracks: [Track]) -> Bool {
@@ -64,9 +57,6 @@ proof fn sorting_keeps_tracks(unsorted: [Track], sorted: [Track]) {
   require is_permutation(sorted, unsorted), unsorted.all_distinct(track => track.satellite)
   claim sorted.all_distinct(track => track.satellite)
   claim every satellite: u16 { track_of(sorted, satellite) == track_of(unsorted, satellite) }
-
-  permutation_distinct(sorted, unsorted, track => track.satellite)
-  permutation_has_same_items(sorted, unsorted)
 }
 
 proof fn same_tracks(a: [Track], b: [Track]) {
@@ -112,7 +102,6 @@ pub proof fn matching_lines_up(tracks: [Track], observations: [Observation]) {
     listed_come_first(tracks, observations, tracks.size)
   }
 
-  prove every track in tracks { track.signals == signals_in(observations, track.satellite) }
   prove every at, track in tracks {
     track.signals is :absent
       or observation_of(observations, track.satellite)
@@ -125,8 +114,6 @@ pub proof fn matching_lines_up(tracks: [Track], observations: [Observation]) {
 pub proof fn same_roster_lines_up(tracks: [Track], before: [Track], observations: [Observation]) {
   require is_same_roster(tracks, before), lines_up(before, observations)
   claim lines_up(tracks, observations)
-
-  prove every at in 0..tracks.size + 1 { listed_before(tracks, at) == listed_before(before, at) }
 }
 
 pub proof fn same_roster_has_same_signals(tracks: [Track], before: [Track]) {

@@ -14,7 +14,6 @@ proof fn same_changes(jumped: [Track], steady: [Track], epoch: Epoch, size: Int,
     == roster.changes_below(steady, epoch.observations, end)
 
   observations_move(epoch, size)
-  roster.same_roster_has_same_signals(jumped, steady)
   if end > 0 { same_changes(jumped, steady, epoch, size, end - 1) }
 }
 
@@ -76,8 +75,6 @@ proof fn tracks_stay_ahead(jumped: Memory, steady: Memory, epoch: Epoch, size: I
     size,
     roster.changes_for(steady.tracks, epoch.observations),
   )
-  unfold jumped.tracks_at(moved(epoch, size))
-  unfold steady.tracks_at(epoch)
 }
 
 proof fn same_shared_error(jumped: Memory, steady: Memory, epoch: Epoch, size: Int) {
@@ -100,8 +97,6 @@ proof fn jumping_stays_ahead(jumped: [Track], steady: [Track], size: Int, next: 
 
   prove every at, track in steady {
     jumped[at].range.after_jump(next).is_ahead(track.range.after_jump(next), size)
-  } by {
-    predictor.jumps_commute(jumped[at].range, track.range, size, next)
   }
 }
 
@@ -125,7 +120,6 @@ proof fn ranges_stay_ahead(jumped: Memory, steady: Memory, epoch: Epoch, size: I
 
   (ahead, behind) = (jumped.jumped_tracks(later), steady.jumped_tracks(epoch))
   (wander, reference) = (steady.wander(epoch), steady.shared_error(epoch)?.reference)
-  roster.matching_lines_up(steady.tracks_at(epoch), epoch.observations)
   each_track_stays_ahead(ahead, behind, epoch, size, wander, reference)
   expiring_stays_ahead(jumped.followed_tracks(later), steady.followed_tracks(epoch), size)
 }

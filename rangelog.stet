@@ -9,6 +9,8 @@ pub module
 // Every index, shift and sum in the package has to be proved safe, so no log can crash its reader.
 must only panic explicitly
 
+part spec/rangelog
+
 import ./coder/bits { Writer }
 import ./coder/epoch as types
 import ./coder/frame
@@ -47,12 +49,6 @@ Damaged is Shown {
   }
 }
 
-internal spec fn Damaged.offset(self) -> Int {
-  match self {
-    :bad_header(offset) | :corrupt(offset) | :truncated(offset) => offset
-  }
-}
-
 pub type Encoder {
   sky: Sky,
   record: Writer = Writer(),
@@ -60,8 +56,6 @@ pub type Encoder {
   // This is none until the log has begun.
   crc: u32? = none,
 }
-
-spec fn Encoder.sender(self) -> Sender { Sender { memory: @sky.memory(), crc: @crc } }
 
 pub fn Encoder.new(interval: Interval) -> Encoder {
   claim result.sender() == log.new_sender(interval)
@@ -108,41 +102,6 @@ pub type Decoder {
   offset: Int = 0,
 } where used <= input.size
   claim if @damage is some(damage) { damage.offset() == @offset }
-
-internal spec fn Decoder.position(self) -> Int { @offset }
-
-spec fn Decoder.unread(self) -> [u8] { @input[@used..] }
-
-// Whether it can read what this sender writes next. Any sound decoder can follow a new encoder.
-spec fn Decoder.can_follow(self, sender: Sender) -> Bool {
-  @damage is none
-    and if sender.crc is none {
-      sender == log.new_sender(sender.memory.interval)
-    } else {
-      @crc == sender.crc and @sky.is_in_step(sender.memory)
-    }
-}
-
-// Whether it has nothing left to read, or only the start of a good frame.
-spec fn Decoder.is_waiting(self) -> Bool {
-  @damage is none and @unread().is_empty() or any sender: Sender {
-    any epoch: Epoch {
-      @can_follow(sender)
-        and sender.memory.accepts(epoch)
-        and @unread().size < sender.frame_for(epoch).bytes().size
-        and sender.frame_for(epoch).bytes().starts_with(@unread())
-    }
-  }
-}
-
-// Whether it has been given this stream, and has taken the book's first `count` frames from it.
-internal spec fn Decoder.has_read(self, book: Logbook, count: Int, stream: [u8]) -> Bool {
-  book.is_valid()
-    and 0 <= count <= book.epochs.size
-    and @can_follow(book.sender(count))
-    and @offset == book.frames(count).size
-    and stream == book.frames(count) + @unread()
-}
 
 pub fn Decoder.new() -> Decoder { Decoder {} }
 

@@ -4,7 +4,7 @@
 //   wide    7 bits for the number's width, and then that many bits
 //   Rice    for an agreed shift, `number >> shift` zeros, a one, and the `shift` low bits. If that
 //           would take 24 zeros or more, it's 24 zeros and then the wide form
-part proofs/bits
+part spec/bits, proofs/bits
 
 import cursor/low_bits as stream
 
@@ -18,86 +18,6 @@ pub const max_shift = max_run - escape_zeros
 
 pub type Run = Int where 0 <= it <= max_run
 pub type Shift = Int where 0 <= it <= max_shift
-
-// The three forms, as lists of bits. The writer claims to append these, and the reader claims that
-// if one comes next, it returns that number and moves past it.
-pub spec fn fixed(number: u64, count: Int) -> [Bool] {
-  opaque
-
-  claim result.size == max(count, 0)
-
-  range_list(0, count).map(i => has_bit(number, i))
-}
-
-pub spec fn wide(number: u64) -> [Bool] {
-  opaque
-
-  claim result.size == 7 + number.bit_width()
-
-  fixed(u64(number.bit_width()), 7) + fixed(number, number.bit_width())
-}
-
-pub spec fn rice(number: u64, shift: Shift) -> [Bool] {
-  opaque
-
-  claim 1 <= result.size <= max(24 + shift, 31 + number.bit_width())
-
-  zeros = Int(number >> shift)
-  if zeros >= 24 { return fixed(0, 24) + wide(number) }
-  fixed(0, zeros) + [true] + fixed(number, shift)
-}
-
-// The first `count` parts, one after another.
-pub spec fn joined(parts: [List<Bool>], count: Int) -> [Bool] {
-  require count <= parts.size
-
-  if count <= 0 { [] } else { joined(parts, count - 1) + parts[count - 1] }
-}
-
-// Bit `at` of the bytes, which is clear if it's past their end.
-spec fn is_set(bytes: [u8], at: Int) -> Bool { stream.bit_at(bytes, at) == 1 }
-
-// Whether the bytes have these bits, from bit `at` on.
-pub spec fn has_at(bytes: [u8], at: Int, bits: [Bool]) -> Bool {
-  opaque
-
-  claim if result { 0 <= at and at + bits.size <= 8 * bytes.size }
-
-  0 <= at
-    and at + bits.size <= 8 * bytes.size
-    and every i in at..at + bits.size { is_set(bytes, i) == bits[i - at] }
-}
-
-// Whether the bytes are just these bits, padded with zeros to a whole byte.
-pub spec fn spells(bytes: [u8], bits: [Bool]) -> Bool {
-  has_at(bytes, 0, bits) and ends_at(bytes, bits.size)
-}
-
-spec fn ends_at(bytes: [u8], end: Int) -> Bool {
-  bytes.size == (end + 7) / 8 and every i in end..8 * bytes.size { not is_set(bytes, i) }
-}
-
-// The bytes that spell these bits.
-pub spec fn packed(bits: [Bool]) -> [u8] {
-  opaque
-
-  claim spells(result, bits)
-
-  range_list(0, (bits.size + 7) / 8).map(at => byte_from(bits, 8 * at))
-}
-
-spec fn byte_from(bits: [Bool], start: Int) -> u8 {
-  opaque
-
-  claim every i in 0..8 { has_bit(result, i) == (bits.get(start + i) else false) }
-
-  var byte = u8(0)
-  for i in 0..8 {
-    if bits.get(start + i) == true { byte |= u8(1) <<% i }
-  }
-
-  byte
-}
 
 // Whether a number is too large for the short form of the Rice code.
 pub inline fn is_escaped(number: u64, shift: Shift) -> Bool { number >> shift >= escape_zeros }
@@ -127,12 +47,6 @@ pub type Writer {
   claim if @last_bits > 0 {
     @whole_bytes < @buffer.size and @buffer[@whole_bytes] == @last_byte
   }
-
-pub spec fn Writer.written(self) -> [Bool] {
-  opaque
-
-  range_list(0, 8 * @whole_bytes + @last_bits).map(i => is_set(@buffer, i))
-}
 
 pub fn Writer.new() -> Writer {
   claim result.written() == []
@@ -199,15 +113,6 @@ pub type Reader { bytes: [u8], position: Int = 0, saw_bad_width: Bool = false }
   where 0 <= position <= 8 * bytes.size + 1
 
 pub fn Reader.new(bytes: [u8]) -> Reader { Reader { bytes } }
-
-pub spec fn Reader.has_next(self, bits: [Bool]) -> Bool { has_at(@bytes, @position, bits) }
-
-// Whether this is the earlier reader, once it has moved past these bits.
-pub spec fn Reader.is_past(self, earlier: Reader, bits: [Bool]) -> Bool {
-  @bytes == earlier.bytes
-    and @position == earlier.position + bits.size
-    and @saw_bad_width == earlier.saw_bad_width
-}
 
 // The next 56 bits or more.
 inline fn Reader.peek(self) -> u64 {
@@ -310,8 +215,6 @@ pub inline fn Reader.get_short_rice(edit self, shift: Shift) -> u64? {
   @advance(zeros + 1 + shift)
   (u64(zeros) <<% shift) | low_bits(word >> (zeros + 1), shift)
 }
-
-pub spec fn Reader.is_at_padding(self) -> Bool { not @saw_bad_width and ends_at(@bytes, @position) }
 
 // Whether the reads were all possible, and took everything but the zeros that pad the last byte.
 pub fn Reader.ended_cleanly(self) -> Bool {

@@ -6,7 +6,7 @@
 //   a check     the low 16 bits of the CRC-32C of all the log so far, less its checks (little-endian)
 //
 // Since the CRC runs on from frame to frame, it also shows a frame that was lost or repeated.
-part proofs/frame
+part spec/frame, proofs/frame
 
 import crc
 import leb128
@@ -17,26 +17,6 @@ const check_size = 2
 
 // A satellite takes under 31 bytes of a record at worst, and there are 65,536 satellite numbers.
 const max_record_size = 1 << 21
-
-// Whether a reader accepts a record of this size.
-pub spec fn can_hold(record: [u8]) -> Bool { 1 <= record.size <= max_record_size }
-
-spec fn header_for(interval: Interval?) -> [u8] {
-  if interval is some(known) { signature + leb128.encoding(known) } else { [] }
-}
-
-spec fn checked_bytes(interval: Interval?, record: [u8]) -> [u8] {
-  header_for(interval) + leb128.encoding(record.size) + record
-}
-
-pub spec fn crc_for(interval: Interval?, record: [u8], crc_before: u32) -> u32 {
-  crc.crc32c_of(crc_before, checked_bytes(interval, record))
-}
-
-pub spec fn bytes_for(interval: Interval?, record: [u8], crc_before: u32) -> [u8] {
-  check = crc_for(interval, record, crc_before)
-  checked_bytes(interval, record) + [u8.wrap(check), u8.wrap(check >> 8)]
-}
 
 // Only a log's first frame is given the interval. Returns the CRC that the next frame starts from.
 pub inline fn write(
@@ -65,16 +45,6 @@ pub inline fn write(
 pub data Frame { interval: Interval?, record: [u8], size: Size, crc_after: u32 }
 
 pub type Parsed = whole(Frame) | incomplete | bad_header | corrupt
-
-// What `write` was given.
-pub spec data Sent { interval: Interval?, record: List<u8>, crc_before: u32 }
-
-// Whether it either begins a log, or follows the frame that left this CRC.
-pub spec fn Sent.can_follow(self, crc_before: u32?) -> Bool {
-  can_hold(@record) and if @interval is none { crc_before == @crc_before } else { @crc_before == 0 }
-}
-
-pub spec fn Sent.bytes(self) -> [u8] { bytes_for(@interval, @record, @crc_before) }
 
 // Reads the frame at the start of the input. `crc_before` is none if no log has begun.
 pub inline fn parse(input: [u8], crc_before: u32?) -> Parsed {

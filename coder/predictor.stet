@@ -3,7 +3,7 @@
 // The encoder and the decoder each keep a predictor, and show it the same values, so they always
 // agree. All of the arithmetic is meant to wrap: a prediction can be any Int, and a wrapped
 // difference from it still gives the value back.
-part proofs/predictor
+part spec/predictor, proofs/predictor
 
 import ./bits { Reader, Shift, Writer }
 import ./spread { Spread }
@@ -51,45 +51,6 @@ inline fn Predictor.is_steady(self) -> Bool { @is_settled() and @gap == 0 }
 
 // Each missed epoch about doubles the error to expect.
 pub inline fn Predictor.shift(self) -> Shift { min(@spread.shift() + @gap, bits.max_shift) }
-
-// A value's bits, and the predictor that each kind of epoch leaves. `write` and `read` both claim
-// to follow these, which is what keeps the two ends in step.
-pub spec fn Predictor.bits_for(self, value: Int, wander: Wander) -> [Bool] {
-  claim result.size <= 95
-
-  code = @code_for(value, wander)
-  if @is_settled() { bits.rice(code, @shift()) } else { bits.wide(code) }
-}
-
-pub spec fn Predictor.after_value(self, value: Int, wander: Wander) -> Predictor {
-  opaque
-
-  var next = self
-  next.follow(value, @code_for(value, wander), wander)
-  next
-}
-
-pub spec fn Predictor.after_wander(self, wander: Wander) -> Predictor {
-  opaque
-
-  var next = self
-  _ = next.follow_wander(wander)
-  next
-}
-
-pub spec fn Predictor.after_jump(self, size: Int) -> Predictor {
-  var next = self
-  next.jump(size)
-  next
-}
-
-pub spec fn Predictor.after_miss(self, wander: Wander) -> Predictor {
-  opaque
-
-  var next = self
-  next.miss(wander)
-  next
-}
 
 inline fn Predictor.code_for(self, value: Int, wander: Wander) -> u64 {
   bits.zigzag(value -% @predicted() -% wander.error)

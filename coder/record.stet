@@ -5,7 +5,7 @@
 //   the clock    the error that the ranges share, as clock.stet says
 //   the ranges   for each listed satellite in rising order, the code for its range, and then the
 //                code for its offset if it has both frequencies. One with neither has a zero bit
-part memory, proofs/record
+part spec/record, proofs/record
 
 import ./bits { Reader, Writer }
 import ./clock { ClockMemory, ClockModel, SharedError }

@@ -1,0 +1,41 @@
+// The terms that a predictor's claims use.
+part of predictor
+
+// A value's bits, and the predictor that each kind of epoch leaves. `write` and `read` both claim
+// to follow these, which is what keeps the two ends in step.
+pub spec fn Predictor.bits_for(self, value: Int, wander: Wander) -> [Bool] {
+  claim result.size <= 95
+
+  code = @code_for(value, wander)
+  if @is_settled() { bits.rice(code, @shift()) } else { bits.wide(code) }
+}
+
+pub spec fn Predictor.after_value(self, value: Int, wander: Wander) -> Predictor {
+  opaque
+
+  var next = self
+  next.follow(value, @code_for(value, wander), wander)
+  next
+}
+
+pub spec fn Predictor.after_wander(self, wander: Wander) -> Predictor {
+  opaque
+
+  var next = self
+  _ = next.follow_wander(wander)
+  next
+}
+
+pub spec fn Predictor.after_jump(self, size: Int) -> Predictor {
+  var next = self
+  next.jump(size)
+  next
+}
+
+pub spec fn Predictor.after_miss(self, wander: Wander) -> Predictor {
+  opaque
+
+  var next = self
+  next.miss(wander)
+  next
+}

@@ -1,0 +1,45 @@
+// The terms that tie an Encoder and a Decoder to the specification in coder/log.stet.
+part of rangelog
+
+internal spec fn Damaged.offset(self) -> Int {
+  match self {
+    :bad_header(offset) | :corrupt(offset) | :truncated(offset) => offset
+  }
+}
+
+spec fn Encoder.sender(self) -> Sender { Sender { memory: @sky.memory(), crc: @crc } }
+
+internal spec fn Decoder.position(self) -> Int { @offset }
+
+spec fn Decoder.unread(self) -> [u8] { @input[@used..] }
+
+// Whether it can read what this sender writes next. Any sound decoder can follow a new encoder.
+spec fn Decoder.can_follow(self, sender: Sender) -> Bool {
+  @damage is none
+    and if sender.crc is none {
+      sender == log.new_sender(sender.memory.interval)
+    } else {
+      @crc == sender.crc and @sky.is_in_step(sender.memory)
+    }
+}
+
+// Whether it has nothing left to read, or only the start of a good frame.
+spec fn Decoder.is_waiting(self) -> Bool {
+  @damage is none and @unread().is_empty() or any sender: Sender {
+    any epoch: Epoch {
+      @can_follow(sender)
+        and sender.memory.accepts(epoch)
+        and @unread().size < sender.frame_for(epoch).bytes().size
+        and sender.frame_for(epoch).bytes().starts_with(@unread())
+    }
+  }
+}
+
+// Whether it has been given this stream, and has taken the book's first `count` frames from it.
+internal spec fn Decoder.has_read(self, book: Logbook, count: Int, stream: [u8]) -> Bool {
+  book.is_valid()
+    and 0 <= count <= book.epochs.size
+    and @can_follow(book.sender(count))
+    and @offset == book.frames(count).size
+    and stream == book.frames(count) + @unread()
+}

@@ -1,3 +1,4 @@
+import codec
 import crc
 import sim
 
@@ -135,6 +136,18 @@ test "an impossible record with a good check is refused, however often it's aske
   expect decoder.finish() fails :corrupt(0)
 }
 
+test "after damage, a decoder keeps failing in the same place, even if a good log follows" {
+  offsets = sample_offsets()
+  var bytes = encode(sample(), 1000), decoder = Decoder()
+  bytes[offsets[6] - 1] ^= 1
+  decoder.push(bytes[..offsets[6]])
+  for epoch in sample()[..5] { expect decoder.next() == epoch }
+  for _ in 0..3 {
+    expect decoder.next() fails :corrupt(offset) and offset == offsets[5]
+    decoder.push(encode(sample(), 1000))
+  }
+}
+
 test "finishing checks the epochs that weren't taken" {
   var decoder = Decoder()
   decoder.push(encode(sample(), 1000))
@@ -171,4 +184,18 @@ test "the format, worked by hand" {
     0, 'R', 'L', 1, 10, 4, 0b0001_0111, 0b0011_0010, 0b0111_0000, 0b0010_0000,
   ]
   expect encode([epoch], 10) == frame_bytes + u16.wrap(crc.crc32c(0, frame_bytes)).le_bytes()
+}
+
+// The two ends share their predictors, so a change to those keeps the round trip and its proof, and
+// yet makes every saved log read back wrong. Such a change needs a new version in the header.
+test "a log that was saved by the first release still reads back" {
+  saved = concat([
+    "00524c01e8072d0000002a184c5c18a30f2e9cb811487829e75eb94038095ed8b32d170827a17159f1e5",
+    "02e124f0fa86c55c201c193a15018b446b29f022a2b514789139880bc408d15a0a04db5909c1c081a081",
+    "e0a1200301d40889070009249080001a2606152432288a02a7ac061528469452026624054d102d550275",
+    "f7064d140f25950025d9048987924a71360c1524324a00000018404bcc0229d309152846eb627a105f00",
+    "8b3004456b0116cef507a587119e775c591a0b03c56b5b0258040b12a93d65fe050b14a3bd0001ee",
+  ])
+
+  expect decode(try codec.from_hex(saved)) == sample()
 }

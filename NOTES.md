@@ -3,7 +3,7 @@
 ## Open questions about the spec
 - **How long is a long gap?** The spec doesn't say. Here it's more than 4 epochs in a row, counted by the epochs' times, so time that the receiver spent switched off counts too.
 - **Who says that tracking slipped?** Here the coder finds slips and clock jumps from the numbers alone. A receiver's loss-of-lock flags aren't stored.
-- **Is a rare false slip worth a new version of the format?** Since slips are found from the numbers, a heavy swell can pass for one, mostly in a signal's first few epochs. A real slip changes which satellite has the median error, and that can tip another into such a false slip, which bends rule 2. It did in 2 of 30,000 drawn passages. Nothing is lost but a few bytes. The cure is to learn the noise more cautiously, and old logs would then need the old decoder.
+- **Is a rare false slip worth a new version of the format?** Since slips are found from the numbers, a heavy swell can pass for one, mostly in a signal's first few epochs. A real slip changes which satellite has the median error, and that can tip another into such a false slip, which bends rule 2. In simulation that's about one slip in 15,000. Nothing is lost but a few bytes. The cure is to learn the noise more cautiously, and old logs would then need the old decoder.
 - **What unit are the ranges in?** Here it's any whole unit of distance, the same for both frequencies. Carrier phase that's kept in cycles comes back exactly, but its second frequency is predicted badly.
 
 ## Rules that must always hold
@@ -19,6 +19,7 @@
 - A slip is an error of about ten times the signal's usual one, or more. A smaller step is coded as noise, and so is a clock jump that's small beside the clock's usual wander.
 - A clock jump is recognized only if at least two satellites have been tracked for three epochs, and only two epochs in a row can be jumps. Any other jump comes back exactly too, but costs more.
 - With only two satellites tracked, the one whose error is nearer zero is believed. So if one slips in the very epoch that the clock jumps, or by no more than twice the clock's wander, the other may be the one that restarts.
+- If half or more of the satellites slip in the same epoch, that may be taken for the clock, and then the others restart.
 - While every other satellite is starting afresh, the one that's still tracked measures the clock's wander. A slip of its own that's small beside that wander is then coded as wander.
 - A slip in a signal's first three epochs isn't noticed then, and makes its next few epochs cost more.
 - The time between two epochs is rounded to whole intervals. A time that goes back, or moves on by less than half an interval, is stored exactly and restarts every predictor.

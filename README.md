@@ -55,15 +55,40 @@ bench/main.stet codes a simulated day at 1 Hz, in millimetres, with heave, slips
 Each end keeps about 150 bytes for each satellite in view, and buffers for one epoch.
 
 ## What's proved
-- No bytes can make the decoder panic, short of running out of memory or reading 2^63 of them.
-- The encoder can't overflow or index out of range. Three things that it relies on are checked on every call instead: that each listed track has an observation, that the roster's changes are in order, and that the median is one of the errors.
+These hold for every input, short of running out of memory or reading 2^63 bytes.
+
+**The round trip** (proved.stet)
+- `decode` gives back every time, measurement and absence that `encode` was given. So no record is too long for the reader, and the two ends' predictors stay in step.
+- An Encoder writes those same bytes, and a Decoder reads them back however they're cut into pieces.
+- A log that's cut at any byte gives just its whole records, and the offset of an incomplete one.
+- Whatever follows a log's good records, you get them all, and any damage is reported past them. Noticing changed bytes is only tested, since a 16-bit check can miss them.
+
+**No crashes** (rangelog.stet)
+- No epochs can make the encoder panic or loop forever, and no bytes can do that to the decoder.
 - `write` accepts exactly the epochs whose satellites are in rising order, and one that it refuses changes nothing.
-- Five missed epochs leave a predictor just like a new one, whatever it had seen. Counting the missed epochs is only tested.
-- Once a clock jump has been applied to a predictor, it cancels exactly out of the next error. Finding the jump, and that it stays out of later records, are only tested.
+- Neither end ever has more than one track for a satellite. Dropping it once the satellite has set is only tested.
+
+**Long gaps** (laws/gaps.stet). A range or a second frequency is coded by a predictor that's just like a new one if:
+- it was missing from the last five epochs, whether or not its satellite was listed;
+- there were no epochs for five and a half intervals;
+- the times were whole intervals apart, and five epochs in a row either lacked it or never came; or
+- its last value is seven and a half intervals old, however uneven the times were, or isn't older at all.
+
+**Clock jumps** (laws/jumps.stet). A predictor is *settled* once it has three values. It and the clock each have a *tolerance*, which is learned, and is meant to be about ten times the usual error. The proofs take the tolerances as they find them, so that those suit real noise is only tested.
+- If two or more settled satellites are measured, and all their errors are beyond the clock's tolerance, that's taken for a jump, unless the last two shared errors were beyond it too.
+- A jump's size is stored once. Take two logs that differ only in the size of one jump, which both take for a jump and measure by the same satellite. Their records then differ only in that one number, for the rest of the voyage. The exception is a record in which a range has no history, since that range is stored whole.
+
+**Slips** (laws/slips.stet). These are about one epoch, and one satellite's slip in it.
+- Whatever that satellite's range does, another settled one doesn't restart if three or more settled ones are measured, and the errors of the rest are within its tolerance of its own. With any number, it's enough that their errors and its own are within half its tolerance of zero.
+- Of three or more, one whose error is beyond every satellite's tolerance from all the others' errors does restart, unless the difference overflows an Int.
+- A second frequency's predictor follows its own satellite's two ranges, whatever the others do.
 
 ## What's only tested
-- Every time, measurement and absence comes back exactly. That's tried on generated epochs, on rough passages with every kind of trouble, on a day at sea, and on all 65,536 satellites at once.
-- The bytes match those of a slow, plain encoder (tests/plain.tests).
-- A slip restarts only its own satellite, and a clock jump of a millisecond adds at most five bytes to its record, with 3, 8 or 40 satellites.
+- The bytes match those of a slow, plain encoder (tests/plain.tests), and a log that the first release saved still reads back. How well it compresses is only tested too.
+- Slips and jumps are tried on drawn passages, with 2 to 12 satellites, heave and a wandering clock (tests/sea.tests). In 2,500 of them, a slip made another satellite restart once (see NOTES.md). A jump of a millisecond restarted none, and cost at most five bytes on average.
 - Memory doesn't grow with the length of the voyage.
-- A sample log that's cut at any byte, or has any one bit flipped, gives its good records and the place of the damage.
+- A sample log that has any one bit flipped, or a record lost or repeated, is reported at that record.
+- One log can follow another in the same file.
+
+## Changing it
+Each layer's writer claims to append the bits that a spec function gives, and its reader claims to undo those. The spec functions are in spec/, coder/spec/ and coder/log.stet, so a change to the format has to be made there too. `stet doc FILE --code` prints a file without its proofs.

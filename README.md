@@ -68,11 +68,11 @@ These hold for every input, short of running out of memory or reading 2^63 bytes
 - `write` accepts exactly the epochs whose satellites are in rising order, and one that it refuses changes nothing.
 - Neither end ever has more than one track for a satellite. Dropping it once the satellite has set is only tested.
 
-**Long gaps** (laws/gaps.stet). A range or a second frequency is coded by a predictor that's just like a new one if:
+**Long gaps** (laws/gaps.stet). A range or a second frequency that returns is coded by a predictor that's just like a new one if:
 - it was missing from the last five epochs, whether or not its satellite was listed;
-- there were no epochs for five and a half intervals;
+- the last epoch was five and a half intervals ago or more;
 - the times were whole intervals apart, and five epochs in a row either lacked it or never came; or
-- its last value is seven and a half intervals old, however uneven the times were, or isn't older at all.
+- its last value is at least seven and a half intervals old, however uneven the times were, or isn't older at all.
 
 **Clock jumps** (laws/jumps.stet). A predictor is *settled* once it has three values. It and the clock each have a *tolerance*, which is learned, and is meant to be about ten times the usual error. The proofs take the tolerances as they find them, so that those suit real noise is only tested.
 - If two or more settled satellites are measured, and all their errors are beyond the clock's tolerance, that's taken for a jump, unless the last two shared errors were beyond it too.
@@ -80,7 +80,7 @@ These hold for every input, short of running out of memory or reading 2^63 bytes
 
 **Slips** (laws/slips.stet). These are about one epoch, and one satellite's slip in it.
 - Whatever that satellite's range does, another settled one doesn't restart if three or more settled ones are measured, and the errors of the rest are within its tolerance of its own. With any number, it's enough that their errors and its own are within half its tolerance of zero.
-- Of three or more, one whose error is beyond every satellite's tolerance from all the others' errors does restart, unless the difference overflows an Int.
+- Of three or more, one does restart if its error is above all the others', or below them all, by more than every satellite's tolerance. That leaves out differences of about 2^63 or more.
 - A second frequency's predictor follows its own satellite's two ranges, whatever the others do.
 
 ## What's only tested

@@ -70,8 +70,8 @@ pub proof fn slip_spares_the_others(
   restarts_by_its_error(memory, epoch, other, error)
 }
 
-// Of three satellites or more, one whose error is beyond every tolerance from the rest's does
-// restart.
+// Of three satellites or more, one does restart if its error is outside the range of the others' by
+// more than every tolerance.
 pub proof fn slip_restarts_its_own(
   memory: Memory,
   epoch: Epoch,

@@ -175,6 +175,19 @@ test "while one of two satellites restarts, the other doesn't take the clock's w
   }
 }
 
+test "a slip that comes with a dropout doesn't restart the other of two satellites" {
+  dropout = each(1, 4, 20)
+  var sky = Sky(interval)
+  for t in 0..90 {
+    wander = t * t * t * 7919 % 1009
+    slip = if t >= 60 { millisecond } else { 0 }
+    seen: [u16] = if 60 <= t < 60 + dropout { [2] } else { [1, 2] }
+    _ = sky.code(moved(epoch_at(t, seen), satellite => wander + [slip, 0][satellite - 1]))
+    if t >= 2 { expect not sky.restarted().has(2) }
+    if t == 60 + dropout { expect sky.restarted() == [1] }
+  }
+}
+
 // A drawn passage, split at the epoch where a test puts its slip or its jump.
 data Trial { sky: Sky, later: List<Epoch>, chosen: u16 }
 

@@ -248,6 +248,22 @@ test "in 2,500 passages, a slip restarts another satellite only once" {
   expect strays == [(8, 405)]
 }
 
+test "in 2,500 passages, a slip with a dropout doesn't restart the other of two satellites" {
+  set_time_limit(120s)
+  for dropout in [1, 2, 4, 5, 8] {
+    for seed in 0..500 {
+      Trial { sky, later, chosen } = trial(seed, 2)
+      var slipped = copy sky
+      for t, whole in later {
+        var epoch = with_slip(whole, chosen, millisecond)
+        if t < dropout { epoch.observations.retain(seen => seen.satellite != chosen) }
+        _ = slipped.code(epoch)
+        expect slipped.restarted().all(satellite => satellite == chosen)
+      }
+    }
+  }
+}
+
 test "a slip is told from a clock jump in the same epoch" {
   var sky = settled_sky(eight)
   _ = sky.code(moved(epoch_at(60, eight), satellite => if satellite == 5 {

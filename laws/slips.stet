@@ -2,6 +2,7 @@
 //
 // Slips are found from the numbers, so these laws have to say what counts as not slipping. They do
 // that by each predictor's tolerance, which is about ten times its usual error.
+import ../coder/bits
 import ../coder/clock { vote }
 import ../coder/epoch { Epoch, Observation }
 import ../coder/predictor { Predictor, Wander }
@@ -102,6 +103,31 @@ pub proof fn slip_restarts_its_own(
   restarts_by_its_error(memory, epoch, slipped, error)
 }
 
+// Whatever has become of the others, the only settled satellite that's measured carries on through
+// the clock's wander, and restarts at an error that neither it nor the clock is known to make.
+pub proof fn lone_satellite_restarts_only_at_a_slip(
+  memory: Memory,
+  epoch: Epoch,
+  lone: Size,
+  error: Int,
+) {
+  spec tracks = memory.tracks_at(epoch)
+  spec size = max(error, -error)
+  spec reach = max(tolerance(tracks[lone]), 12 << memory.clock.spread.shift())
+  spec carries_on = track_of(memory.after(epoch).tracks, tracks[lone].satellite).range.is_settled()
+
+  require memory.accepts(epoch), lone < tracks.size
+  require vote(tracks[lone], epoch.observations) == error
+  require clock.count_cast(clock.votes_of(tracks, epoch.observations)) == 1
+
+  claim if size < reach { carries_on }
+  claim if size > reach { not carries_on }
+
+  clock.lone_vote_is_listed(tracks, epoch.observations, lone)
+  bits.escapes_when_far(error, memory.clock.spread.shift())
+  restarts_by_its_error(memory, epoch, lone, error)
+}
+
 // The predictor of a second frequency depends on no other satellite, and not on the clock.
 pub proof fn offset_is_its_own(
   memory: Memory,
@@ -142,11 +168,12 @@ proof fn restarts_by_its_error(memory: Memory, epoch: Epoch, at: Size, error: In
 
   claim if size < tolerance(tracks[at]) { carries_on }
   claim if size < 1 << 63 and every track in tracks { size > tolerance(track) } { not carries_on }
+  claim if memory.shared_error(epoch) is none and size > tolerance(tracks[at]) { not carries_on }
 
   listed_track_is_kept(memory, epoch, at)
   range = observation_of(epoch.observations, tracks[at].satellite)?.range() else 0
   series = memory.jumped_tracks(epoch)[at].range
-  if size < 1 << 63 {
+  if size < 1 << 63 or memory.shared_error(epoch) is none {
     jump = clock.jump_of(memory.shared_error(epoch))
     record.jump_leaves_vote(tracks[at], epoch.observations, jump)
     prove range -% series.predicted() -% memory.wander(epoch).error == own

@@ -55,6 +55,16 @@ pub proof fn two_votes_give_an_error(
   each_vote_is_listed_once(votes_of(tracks, observations), tracks.size)
 }
 
+pub proof fn lone_vote_is_listed(tracks: [Track], observations: [Observation], lone: Size) {
+  spec votes = votes_of(tracks, observations)
+
+  require lone < tracks.size, votes[lone] is not none, count_cast(votes) == 1
+
+  claim voters_in(votes, votes.size) == [lone]
+
+  each_vote_is_listed_once(votes, votes.size)
+}
+
 proof fn each_vote_is_listed_once(votes: [Int?], done: Int) {
   spec voters = voters_in(votes, done)
 

@@ -20,7 +20,7 @@
 - A clock jump is recognized only if at least two satellites have been tracked for three epochs, and only two epochs in a row can be jumps. Any other jump comes back exactly too, but costs more.
 - With only two satellites tracked, the one whose error is nearer zero is believed. So if one slips in the very epoch that the clock jumps, or by no more than twice the clock's wander, the other may be the one that restarts.
 - If half or more of the satellites slip in the same epoch, that may be taken for the clock, and then the others restart.
-- While every other satellite is starting afresh, the one that's still tracked measures the clock's wander. A slip of its own that's small beside that wander is then coded as wander.
+- While only one satellite is tracked, it measures the clock's wander. A slip of its own that's small beside that wander is then coded as wander, and an error of the clock's that's far beyond it restarts that satellite.
 - A slip in a signal's first three epochs isn't noticed then, and makes its next few epochs cost more.
 - The time between two epochs is rounded to whole intervals. A time that goes back, or moves on by less than half an interval, is stored exactly and restarts every predictor.
 - A satellite with only its second frequency is followed on that one. Changing between the two may restart its predictor.

@@ -67,12 +67,12 @@ pub fn ClockModel.measure(edit self, tracks: [Track], observations: [Observation
 
   if @errors.is_empty() { return none }
   middle = median.position(@errors)
-  error = @errors[middle]
+  (reference, error) = (@voters[middle], @errors[middle])
   is_large = bits.is_escaped(bits.zigzag(error), @spread.shift())
 
-  // One satellite alone can't tell the clock's jump from its own slip. But while another starts
-  // afresh it still measures the wander, which it would otherwise take for a slip.
-  if @errors.size == 1 and (is_large or count_ranges(observations) == 1) { return none }
+  // One satellite alone can't tell the clock's jump from its own slip. It still measures the
+  // wander, unless no predictor needs that.
+  if @errors.size == 1 and (is_large or needs_no_wander(tracks, reference, @spread)) { return none }
   is_jump = is_large and @large_errors_in_a_row < max_jumps_in_a_row
   @large_errors_in_a_row = if is_large {
     min(@large_errors_in_a_row + 1, max_jumps_in_a_row)
@@ -80,11 +80,16 @@ pub fn ClockModel.measure(edit self, tracks: [Track], observations: [Observation
     0
   }
 
-  SharedError { reference: @voters[middle], error, is_jump }
+  SharedError { reference, error, is_jump }
 }
 
-pub fn count_ranges(observations: [Observation]) -> Int {
-  observations.count(observation => observation.range() is not none)
+// Whether the lone satellite wouldn't take the wander for a slip, and no other has a history to
+// keep up. It's then better coded by its own predictor, since a reference's spread learns nothing.
+pub fn needs_no_wander(tracks: [Track], lone: Size, clock_spread: Spread) -> Bool {
+  require lone < tracks.size
+
+  tracks[lone].range.shift() >= clock_spread.shift()
+    and tracks.count(track => not track.range.is_empty()) == 1
 }
 
 pub inline fn ClockModel.write(self, edit writer: Writer, tracks: [Track], found: SharedError?) {

@@ -161,9 +161,10 @@ fn Model.put_clock(edit self, edit bits: List<Bool>, observations: [Observation]
   }
 
   reference_bits = @satellites.size.bit_width()
-  is_lone_vote_believed = votes is [(_, error)]
+  is_lone_vote_believed = votes is [(lone, error)]
     and leb128.zigzag(error) >> @clock_average.shift() < 24
-    and @satellites.count((_, satellite) => satellite.signals > 1) > 1
+    and (@satellites[lone].range.shift() < @clock_average.shift()
+      or @satellites.any((number, it) => number != lone and it.range.history.size > 0))
   if votes.size < 2 and not is_lone_vote_believed {
     put_fixed(edit bits, 0, reference_bits)
     return (none, 0)

@@ -62,10 +62,13 @@ pub spec fn ClockMemory.shared_error(
   errors = errors_in(votes, votes.size)
   if errors.is_empty() { return none }
   middle = median.position(errors)
-  error = errors[middle]
-  if errors.size == 1 and (@is_large(error) or count_ranges(observations) == 1) { return none }
+  (reference, error) = (voters_in(votes, votes.size)[middle], errors[middle])
+  if errors.size == 1 and (@is_large(error) or needs_no_wander(tracks, reference, @spread)) {
+    return none
+  }
+
   is_jump = @is_large(error) and @large_errors_in_a_row < 2
-  SharedError { reference: voters_in(votes, votes.size)[middle], error, is_jump }
+  SharedError { reference, error, is_jump }
 }
 
 pub spec fn ClockMemory.after(self, found: SharedError?) -> ClockMemory {

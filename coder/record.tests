@@ -321,6 +321,17 @@ test "at sea, a clock jump's size shows in one record, and only once there" (
   }
 }
 
+test "a clock jump is stored once, even just after noise has passed for two jumps" {
+  // In this passage, the median error is large in each of the three epochs before the jump.
+  Trial { sky, later, .. } = trial(720_894, 10)
+  var small = copy sky, large = copy sky
+  for t, epoch in later {
+    small_record = small.code(moved(epoch, _ => millisecond))
+    large_record = large.code(moved(epoch, _ => millisecond * (1 << 24)))
+    if t > 0 { expect large_record == small_record }
+  }
+}
+
 test "in 2,500 passages, a clock jump restarts no satellite, and costs five bytes on average" {
   set_time_limit(120s)
   for count in [2, 3, 4, 5, 8] {

@@ -63,6 +63,27 @@ pub proof fn jump_is_found(memory: Memory, epoch: Epoch) {
   }
 }
 
+spec fn far_out(memory: Memory) -> Int { 64 * (12 << memory.clock.spread.shift()) }
+
+// Nothing smaller can hide a jump that's 64 times the clock's tolerance, however long it has gone
+// on. `last` is the latest epoch that had a shared error, and `earlier` is the encoder before it.
+pub proof fn noise_hides_no_jump(earlier: Memory, last: Epoch, memory: Memory, epoch: Epoch) {
+  spec votes = clock.votes_of(memory.tracks_at(epoch), epoch.observations)
+
+  require earlier.accepts(last), memory.clock == earlier.after(last).clock
+  require earlier.shared_error(last) is some(noise)
+    and max(noise.error, -noise.error) < far_out(earlier)
+  require memory.accepts(epoch), clock.count_cast(votes) >= 2
+  require every vote in votes {
+    if vote is some(error) { max(error, -error) > far_out(memory) }
+  }
+
+  claim memory.shared_error(epoch) is some(shared) and shared.is_jump
+
+  unfold earlier.after(last)
+  clock.two_votes_give_an_error(memory.clock, memory.tracks_at(epoch), epoch.observations)
+}
+
 // In a jump's own record, only the clock's bits depend on how far it went. Had it gone further by
 // `size`, and been measured by the same satellite, the encoder would just be ahead by that much.
 pub proof fn jump_is_stored_once(memory: Memory, epoch: Epoch, size: Int) {

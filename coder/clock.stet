@@ -23,6 +23,10 @@ import ./spread { Spread }
 // histories. Treating it as wander lets the predictors absorb it.
 const max_jumps_in_a_row = 2
 
+// Noise can pass for that many small jumps, so one more is kept for an error that's this many bits
+// wider than the least that's large.
+const huge_bits = 6
+
 pub data SharedError { reference: Size, error: Int, is_jump: Bool }
 
 pub type ClockModel {
@@ -73,13 +77,11 @@ pub fn ClockModel.measure(edit self, tracks: [Track], observations: [Observation
   // One satellite alone can't tell the clock's jump from its own slip. It still measures the
   // wander, unless no predictor needs that.
   if @errors.size == 1 and (is_large or needs_no_wander(tracks, reference, @spread)) { return none }
-  is_jump = is_large and @large_errors_in_a_row < max_jumps_in_a_row
-  @large_errors_in_a_row = if is_large {
-    min(@large_errors_in_a_row + 1, max_jumps_in_a_row)
-  } else {
-    0
-  }
 
+  is_huge = bits.is_escaped(bits.zigzag(error) >> huge_bits, @spread.shift())
+  jumps_allowed = if is_large { max_jumps_in_a_row + Int(is_huge) } else { 0 }
+  is_jump = @large_errors_in_a_row < jumps_allowed
+  @large_errors_in_a_row = min(@large_errors_in_a_row + 1, jumps_allowed)
   SharedError { reference, error, is_jump }
 }
 

@@ -357,6 +357,18 @@ test "a clock that jumps and comes straight back is two jumps" {
   }
 }
 
+test "a clock jump is stored once while a change in the clock's rate is being absorbed" {
+  start = each(60..68)
+  var small = settled_sky(eight), large = copy small
+  for t in 60..80 {
+    epoch = moved(epoch_at(t, eight), _ => 500 * (t - 59))
+    jump = if t >= start { millisecond } else { 0 }
+    small_record = small.code(moved(epoch, _ => jump))
+    large_record = large.code(moved(epoch, _ => jump * 1000))
+    expect (large_record == small_record) == (t != start)
+  }
+}
+
 test "the predictors absorb a change in the clock's rate, and a jump before they've settled" {
   is_early_jump = each(false, true)
   var sky = Sky(interval)

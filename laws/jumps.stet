@@ -82,6 +82,10 @@ pub proof fn noise_hides_no_jump(earlier: Memory, last: Epoch, memory: Memory, e
 
   unfold earlier.after(last)
   clock.two_votes_give_an_error(memory.clock, memory.tracks_at(epoch), epoch.observations)
+  if earlier.shared_error(last) is some(noise) and memory.shared_error(epoch) is some(shared) {
+    clock.third_jump_is_far_out(earlier.clock, noise.error)
+    clock.third_jump_is_far_out(memory.clock, shared.error)
+  }
 }
 
 // In a jump's own record, only the clock's bits depend on how far it went. Had it gone further by

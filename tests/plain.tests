@@ -111,6 +111,7 @@ data Model {
   time_average: Average = Average { level: 0 },
   clock_average: Average = Average { level: 16 * 256 },
   large_errors: Int = 0,
+  was_huge: Bool = false,
   satellites: Map<u16, Satellite> = Map(),
 }
 
@@ -177,8 +178,11 @@ fn Model.put_clock(edit self, edit bits: List<Bool>, observations: [Observation]
   put_fixed(edit bits, u64(@satellites.count((number, _) => number <= reference)), reference_bits)
 
   code = leb128.zigzag(median)
-  @large_errors = if code >> @clock_average.shift() >= 24 { @large_errors + 1 } else { 0 }
-  is_jump = 1 <= @large_errors <= 2
+  scaled = code >> @clock_average.shift()
+  is_huge = scaled >= 64 * 24
+  @large_errors = if scaled >= 24 { @large_errors + 1 } else { 0 }
+  is_jump = 1 <= @large_errors <= 2 or (is_huge and (@large_errors == 3 or not @was_huge))
+  @was_huge = is_huge
   bits.push(is_jump)
   if is_jump {
     put_wide(edit bits, code)

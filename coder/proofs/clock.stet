@@ -50,9 +50,15 @@ pub proof fn two_votes_give_an_error(
   require roster.tracks_rise(tracks), roster.observations_rise(observations)
   require count_cast(votes_of(tracks, observations)) >= 2
   claim memory.shared_error(tracks, observations) is some(shared)
-    and shared.is_jump == (memory.is_large(shared.error) and memory.large_errors_in_a_row < 2)
+    and shared.is_jump == (memory.large_errors_in_a_row < memory.jumps_allowed(shared.error))
 
   each_vote_is_listed_once(votes_of(tracks, observations), tracks.size)
+}
+
+pub proof fn third_jump_is_far_out(memory: ClockMemory, error: Int) {
+  spec far_out = 64 * (12 << memory.spread.shift())
+
+  claim (memory.jumps_allowed(error) == 3) == not (-far_out <= error < far_out)
 }
 
 pub proof fn lone_vote_is_listed(tracks: [Track], observations: [Observation], lone: Size) {

@@ -46,6 +46,12 @@ pub spec fn ClockMemory.is_large(self, error: Int) -> Bool {
   bits.is_escaped(bits.zigzag(error), @spread.shift())
 }
 
+// The most jumps in a row that can end with this error.
+pub spec fn ClockMemory.jumps_allowed(self, error: Int) -> Int {
+  if not @is_large(error) { return 0 }
+  if bits.is_escaped(bits.zigzag(error) >> 6, @spread.shift()) { 3 } else { 2 }
+}
+
 pub spec fn ClockMemory.shared_error(
   self,
   tracks: [Track],
@@ -67,19 +73,14 @@ pub spec fn ClockMemory.shared_error(
     return none
   }
 
-  is_jump = @is_large(error) and @large_errors_in_a_row < 2
+  is_jump = @large_errors_in_a_row < @jumps_allowed(error)
   SharedError { reference, error, is_jump }
 }
 
 pub spec fn ClockMemory.after(self, found: SharedError?) -> ClockMemory {
   shared = found else return self
   spread = if shared.is_jump { @spread } else { @spread.after(bits.zigzag(shared.error)) }
-  large_errors_in_a_row = if @is_large(shared.error) {
-    min(@large_errors_in_a_row + 1, 2)
-  } else {
-    0
-  }
-
+  large_errors_in_a_row = min(@large_errors_in_a_row + 1, @jumps_allowed(shared.error))
   ClockMemory { spread, large_errors_in_a_row }
 }
 

@@ -321,15 +321,27 @@ test "at sea, a clock jump's size shows in one record, and only once there" (
   }
 }
 
-test "a clock jump is stored once, even just after noise has passed for two jumps" {
-  // In this passage, the median error is large in each of the three epochs before the jump.
-  Trial { sky, later, .. } = trial(720_894, 10)
+// The clock jumps at the first of the epochs, and no later record shows how far.
+fn check_jump_is_stored_once(sky: Sky, epochs: [Epoch]) {
   var small = copy sky, large = copy sky
-  for t, epoch in later {
+  for t, epoch in epochs {
     small_record = small.code(moved(epoch, _ => millisecond))
     large_record = large.code(moved(epoch, _ => millisecond * (1 << 24)))
     if t > 0 { expect large_record == small_record }
   }
+}
+
+test "a clock jump is stored once, even just after noise has passed for two jumps" {
+  // In this passage, the median error is large in each of the three epochs before the jump.
+  Trial { sky, later, .. } = trial(720_894, 10)
+  check_jump_is_stored_once(sky, later)
+}
+
+test "a clock jump is stored once, even while one of two satellites is starting afresh" {
+  // In these passages, the swell passes for a slip one or two epochs before the jump.
+  Trial { sky, later, .. } = trial(each(68_499, 52_384), 2)
+  expect sky.restarted().size == 1
+  check_jump_is_stored_once(sky, later)
 }
 
 test "in 2,500 passages, a clock jump restarts no satellite, and costs five bytes on average" {

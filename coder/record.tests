@@ -344,6 +344,25 @@ test "a clock jump is stored once, even while one of two satellites is starting 
   check_jump_is_stored_once(sky, later)
 }
 
+type Age = Int where 1 <= it <= 2
+
+test "at sea, a clock jump is stored once when all but one satellite have just risen" (
+  seed: Int,
+  count: SatelliteCount,
+  age: Age,
+) {
+  epochs = sea.passage(seed, count)
+  first = epochs[0].observations[seed.floor_mod(count)].satellite
+  var sky = Sky(sea.interval)
+  for t, whole in epochs[..3 + age] {
+    var epoch = copy whole
+    if t < 3 { epoch.observations.retain(seen => seen.satellite == first) }
+    _ = sky.code(epoch)
+  }
+
+  check_jump_is_stored_once(sky, epochs[3 + age..15])
+}
+
 test "in 2,500 passages, a clock jump restarts no satellite, and costs five bytes on average" {
   set_time_limit(120s)
   for count in [2, 3, 4, 5, 8] {

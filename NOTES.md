@@ -17,10 +17,10 @@
 ## Other rules that a user would notice
 - A signal keeps its history through a short gap only if it was measured in the three epochs before the gap. One that flickers faster starts afresh each time.
 - A slip is an error of about ten times the signal's usual one, or more. A smaller step is coded as noise, and so is a clock jump that's small beside the clock's usual wander.
-- A clock jump is recognized only if its epoch has at least two satellites that have been tracked for three epochs. Three epochs in a row can be jumps, but the third only if it's 64 times the least that counts as one. A jump that large is recognized after any smaller errors. Any other jump comes back exactly too, but costs more.
+- A clock jump is recognized only if its epoch has two satellites that have been tracked for three epochs, or else one that has and some that have been tracked for less, whose errors are all within a sixteenth of its own. Three epochs in a row can be jumps, but the third only if it's 64 times the least that counts as one. A jump that large is recognized after any smaller errors. Any other jump comes back exactly too, but costs more.
 - With only two satellites tracked, the one whose error is nearer zero is believed. So if one slips in the very epoch that the clock jumps, or by no more than twice the clock's wander, the other may be the one that restarts.
 - If half or more of the satellites slip in the same epoch, that may be taken for the clock, and then the others restart.
-- While only one satellite is tracked, it measures the clock's wander. A slip of its own that's small beside that wander is then coded as wander, and an error of the clock's that's far beyond it restarts that satellite.
+- While only one satellite is tracked, it measures the clock's wander. A slip of its own that's small beside that wander is then coded as wander, and an error of the clock's that's far beyond it restarts that satellite, unless it's recognized as a jump.
 - A slip in a signal's first three epochs isn't noticed then, and makes its next few epochs cost more.
 - The time between two epochs is rounded to whole intervals. A time that goes back, or moves on by less than half an interval, is stored exactly and restarts every predictor.
 - A satellite with only its second frequency is followed on that one. Changing between the two may restart its predictor.

@@ -36,6 +36,7 @@ pub type ClockModel {
   large_errors_in_a_row: Size = 0,
   errors: List<Int> = [],
   voters: List<Size> = [],
+  hints: List<Int> = [],
 }
 
 pub fn ClockModel.new() -> ClockModel { ClockModel {} }
@@ -52,18 +53,26 @@ pub fn ClockModel.measure(edit self, tracks: [Track], observations: [Observation
 
   proof roster.matching_lines_up(tracks, observations)
   spec votes = votes_of(tracks, observations)
+  spec hints = hints_of(tracks, observations)
   @errors.clear()
   @voters.clear()
+  @hints.clear()
   var next: Size = 0
   for at, track in tracks {
     invariant next == roster.listed_before(tracks, at)
     invariant @errors == errors_in(votes, at) and @voters == voters_in(votes, at)
+    invariant @hints == errors_in(hints, at)
 
     if track.signals is :absent { continue }
     observation = observations.get(next) else panic("each listed track has an observation")
-    if track.range.is_settled() and observation.range() is some(range) {
-      @errors.push(range -% track.range.predicted())
-      @voters.push(at)
+    if observation.range() is some(range) {
+      track_error = range -% track.range.predicted()
+      if track.range.is_settled() {
+        @errors.push(track_error)
+        @voters.push(at)
+      } else if not track.range.is_empty() {
+        @hints.push(track_error)
+      }
     }
 
     next += 1
@@ -76,13 +85,23 @@ pub fn ClockModel.measure(edit self, tracks: [Track], observations: [Observation
 
   // One satellite alone can't tell the clock's jump from its own slip. It still measures the
   // wander, unless no predictor needs that.
-  if @errors.size == 1 and (is_large or needs_no_wander(tracks, reference, @spread)) { return none }
+  if @errors.size == 1 {
+    if is_large and not is_seconded(error, @hints) { return none }
+    if not is_large and needs_no_wander(tracks, reference, @spread) { return none }
+  }
 
   is_huge = bits.is_escaped(bits.zigzag(error) >> huge_bits, @spread.shift())
   jumps_allowed = if is_large { max_jumps_in_a_row + Int(is_huge) } else { 0 }
   is_jump = @large_errors_in_a_row < jumps_allowed
   @large_errors_in_a_row = min(@large_errors_in_a_row + 1, jumps_allowed)
   SharedError { reference, error, is_jump }
+}
+
+// The hints are the errors of the predictors that are starting afresh. Those are too rough to
+// measure the clock by, but if all are within a sixteenth of a lone error, it's not a slip.
+fn is_seconded(error: Int, hints: [Int]) -> Bool {
+  not hints.is_empty()
+    and hints.all(hint => 16 * (i128(hint) - i128(error)).abs() < i128(error).abs())
 }
 
 // Whether the lone satellite wouldn't take the wander for a slip, and no other has a history to

@@ -104,7 +104,8 @@ pub proof fn slip_restarts_its_own(
 }
 
 // Whatever has become of the others, the only settled satellite that's measured carries on through
-// the clock's wander, and restarts at an error that neither it nor the clock is known to make.
+// the clock's wander. It restarts at an error that neither it nor the clock is known to make,
+// unless the satellites that are starting afresh all have about the same error.
 pub proof fn lone_satellite_restarts_only_at_a_slip(
   memory: Memory,
   epoch: Epoch,
@@ -121,7 +122,9 @@ pub proof fn lone_satellite_restarts_only_at_a_slip(
   require clock.count_cast(clock.votes_of(tracks, epoch.observations)) == 1
 
   claim if size < reach { carries_on }
-  claim if size > reach { not carries_on }
+  claim if size > reach and not clock.has_seconders(error, tracks, epoch.observations) {
+    not carries_on
+  }
 
   clock.lone_vote_is_listed(tracks, epoch.observations, lone)
   bits.escapes_when_far(error, memory.clock.spread.shift())

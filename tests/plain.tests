@@ -151,21 +151,33 @@ fn Model.put_roster(edit self, edit bits: List<Bool>, seen: Map<u16, Observation
   bits.push(false)
 }
 
+// Whether the error of the only settled satellite is taken for the clock's.
+fn Model.believes(self, lone: u16, error: Int, hints: [Int]) -> Bool {
+  if leb128.zigzag(error) >> @clock_average.shift() < 24 {
+    return @satellites[lone].range.shift() < @clock_average.shift()
+      or @satellites.any((number, it) => number != lone and it.range.history.size > 0)
+  }
+
+  farthest =
+    hints.map(hint => i128(max(hint, error)) - i128(min(hint, error))).max() else return false
+  16 * farthest < max(i128(error), -i128(error))
+}
+
 // Returns the reference satellite, and the wander.
 fn Model.put_clock(edit self, edit bits: List<Bool>, observations: [Observation]) -> (u16?, Int) {
-  var votes = List<(u16, Int)>()
+  var votes = List<(u16, Int)>(), hints = List<Int>()
   for seen in observations {
     series = @satellites[seen.satellite].range
-    if series.is_settled() and (seen.first else seen.second) is some(range) {
+    range = seen.first else seen.second else continue
+    if series.is_settled() {
       votes.push((seen.satellite, range -% series.predicted()))
+    } else if series.history.size > 0 {
+      hints.push(range -% series.predicted())
     }
   }
 
   reference_bits = @satellites.size.bit_width()
-  is_lone_vote_believed = votes is [(lone, error)]
-    and leb128.zigzag(error) >> @clock_average.shift() < 24
-    and (@satellites[lone].range.shift() < @clock_average.shift()
-      or @satellites.any((number, it) => number != lone and it.range.history.size > 0))
+  is_lone_vote_believed = votes is [(lone, error)] and @believes(lone, error, hints)
   if votes.size < 2 and not is_lone_vote_believed {
     put_fixed(edit bits, 0, reference_bits)
     return (none, 0)

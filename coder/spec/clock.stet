@@ -11,6 +11,23 @@ pub spec fn votes_of(tracks: [Track], observations: [Observation]) -> [Int?] {
   tracks.map(track => vote(track, observations))
 }
 
+// A track's error in this epoch, if it has a range and only the start of a history.
+spec fn hint(track: Track, observations: [Observation]) -> Int? {
+  range = try (try roster.observation_of(observations, track.satellite)).range()
+  if track.range.is_settled() or track.range.is_empty() { return none }
+  range -% track.range.predicted()
+}
+
+pub spec fn hints_of(tracks: [Track], observations: [Observation]) -> [Int?] {
+  tracks.map(track => hint(track, observations))
+}
+
+pub spec fn has_seconders(error: Int, tracks: [Track], observations: [Observation]) -> Bool {
+  hints = errors_in(hints_of(tracks, observations), tracks.size)
+  hints.size > 0
+    and every near in hints { 16 * max(near - error, error - near) < max(error, -error) }
+}
+
 spec fn errors_in(votes: [Int?], done: Int) -> [Int] {
   require done <= votes.size
   claim result.size <= max(done, 0)
@@ -69,8 +86,9 @@ pub spec fn ClockMemory.shared_error(
   if errors.is_empty() { return none }
   middle = median.position(errors)
   (reference, error) = (voters_in(votes, votes.size)[middle], errors[middle])
-  if errors.size == 1 and (@is_large(error) or needs_no_wander(tracks, reference, @spread)) {
-    return none
+  if errors.size == 1 {
+    if @is_large(error) and not has_seconders(error, tracks, observations) { return none }
+    if not @is_large(error) and needs_no_wander(tracks, reference, @spread) { return none }
   }
 
   is_jump = @large_errors_in_a_row < @jumps_allowed(error)

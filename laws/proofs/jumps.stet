@@ -88,6 +88,8 @@ proof fn same_shared_error(jumped: Memory, steady: Memory, epoch: Epoch, size: I
   observations_move(epoch, size)
   prove clock.votes_of(jumped.tracks_at(later), later.observations)
     == clock.votes_of(steady.tracks_at(epoch), epoch.observations)
+  prove clock.hints_of(jumped.tracks_at(later), later.observations)
+    == clock.hints_of(steady.tracks_at(epoch), epoch.observations)
   prove every at in 0..steady.tracks_at(epoch).size {
     not steady.tracks_at(epoch)[at].range.is_settled()
       or clock.needs_no_wander(jumped.tracks_at(later), at, steady.clock.spread)

@@ -7,6 +7,7 @@ import ../coder/epoch { Epoch, Observation }
 import ../coder/predictor { Predictor, Wander }
 import ../coder/record { Memory }
 import ../coder/roster { Change, Track, observation_of, track_of }
+import ../coder/spread { Spread }
 
 // The epoch as it would be if the clock were ahead by `size`.
 spec fn moved(epoch: Epoch, size: Int) -> Epoch {

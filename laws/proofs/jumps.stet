@@ -90,26 +90,15 @@ proof fn same_shared_error(jumped: Memory, steady: Memory, epoch: Epoch, size: I
     == clock.votes_of(steady.tracks_at(epoch), epoch.observations)
   prove clock.hints_of(jumped.tracks_at(later), later.observations)
     == clock.hints_of(steady.tracks_at(epoch), epoch.observations)
-  prove every at in 0..steady.tracks_at(epoch).size {
-    not steady.tracks_at(epoch)[at].range.is_settled()
-      or clock.needs_no_wander(jumped.tracks_at(later), at, steady.clock.spread)
-        == clock.needs_no_wander(steady.tracks_at(epoch), at, steady.clock.spread)
-  } by {
-    same_need_of_wander(jumped.tracks_at(later), steady.tracks_at(epoch), size, at, steady.clock)
-  }
+  same_need_of_wander(jumped.tracks_at(later), steady.tracks_at(epoch), size, steady.clock.spread)
 }
 
-proof fn same_need_of_wander(
-  jumped: [Track],
-  steady: [Track],
-  size: Int,
-  at: Size,
-  memory: clock.ClockMemory,
-) {
-  require are_ahead(jumped, steady, size), at < steady.size
-  claim if steady[at].range.is_settled() {
-    clock.needs_no_wander(jumped, at, memory.spread)
-      == clock.needs_no_wander(steady, at, memory.spread)
+proof fn same_need_of_wander(jumped: [Track], steady: [Track], size: Int, spread: Spread) {
+  require are_ahead(jumped, steady, size)
+  claim every at, track in steady {
+    if track.range.is_settled() {
+      clock.needs_no_wander(jumped, at, spread) == clock.needs_no_wander(steady, at, spread)
+    }
   }
 }
 

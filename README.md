@@ -38,8 +38,8 @@ fn main() {
 - **`interval`** is the usual time between epochs. Gaps are counted by it, so a wrong one loses nothing but compresses badly.
 - **Satellites** are numbered from 0 to 65,535. List each epoch's in rising order, or `write` fails with `OutOfOrder` and changes nothing. Leave out one that isn't in view, and leave a missing range as none.
 - **A whole log** can be handled in one call, by `rangelog.encode(epochs, interval)` and `rangelog.decode(bytes)`.
-- **Damage** makes `next` or `finish` fail with `Damaged`, which has the offset of the first bad record. You get every epoch before it, and none after, so start a new file as often as you could bear to lose one. Each record has a 16-bit check, which misses about one damaged record in 65,536. The check runs on through the log, so the next record very likely shows it. A log that's cut exactly between records just looks shorter.
-- **To carry on after a restart,** cut off any incomplete record, and append a new Encoder's output to the same file.
+- **Damage** makes `next` or `finish` fail with `Damaged`, which has the offset of the first bad record. You get every epoch before it, and none after, so start a new file as often as you could bear to lose one. Each record has a 16-bit check, which misses about one damaged record in 65,536. The check runs on through the log, so the next record very likely shows it, but by then you've been given one wrong epoch. A log that's cut exactly between records just looks shorter, even if another follows it.
+- **To carry on after a restart,** give a new Encoder a new file. You can append to the old one instead if it reads to its end, or once you've cut it at the offset of its damage. Keep a copy of what you cut off: a record whose size is damaged also looks incomplete, and up to 2 MB of good records may follow it.
 
 demo/main.stet logs an hour of a made-up voyage, and reads back a copy that was cut short. Build and run it with `stet build demo/main.stet -o tmp/demo && tmp/demo`. The format is described at the top of coder/frame.stet and coder/record.stet.
 
@@ -76,18 +76,20 @@ These hold for every input, short of running out of memory or reading 2^63 bytes
 
 **Clock jumps** (laws/jumps.stet). A predictor is *settled* once it has three values. It and the clock each have a *tolerance*, which is learned, and is meant to be about ten times the usual error. The proofs take the tolerances as they find them, so that those suit real noise is only tested.
 - If two or more settled satellites are measured, and all their errors are beyond the clock's tolerance, that's taken for a jump, unless the last two shared errors were beyond it too.
+- If their errors are beyond 64 times that tolerance, it's taken for a jump unless the last shared error was that far out too. So lesser noise can't hide it.
 - A jump's size is stored once. Take two logs that differ only in the size of one jump, which both take for a jump and measure by the same satellite. Their records then differ only in that one number, for the rest of the voyage. The exception is a record in which a range has no history, since that range is stored whole.
 
 **Slips** (laws/slips.stet). These are about one epoch, and one satellite's slip in it.
 - Whatever that satellite's range does, another settled one doesn't restart if three or more settled ones are measured, and the errors of the rest are within its tolerance of its own. With any number, it's enough that their errors and its own are within half its tolerance of zero.
 - Of three or more, one does restart if its error is above all the others', or below them all, by more than every satellite's tolerance. That leaves out differences of about 2^63 or more.
+- If only one settled satellite is measured, it doesn't restart while its error is within its own tolerance or the clock's, whatever became of the others. Beyond both it does, unless the satellites that are starting afresh all have about the same error.
 - A second frequency's predictor follows its own satellite's two ranges, whatever the others do.
 
 ## What's only tested
 - The bytes match those of a slow, plain encoder (tests/plain.tests), and a log that the first release saved still reads back. How well it compresses is only tested too.
-- Slips and jumps are tried on drawn passages, with 2 to 12 satellites, heave and a wandering clock (tests/sea.tests). In 2,500 of them, a slip made another satellite restart once (see NOTES.md). A jump of a millisecond restarted none, and cost at most five bytes on average.
+- Slips and jumps are tried on drawn passages, with 2 to 12 satellites, heave and a wandering clock (tests/sea.tests). In 2,500 of them, a slip made another satellite restart once (see NOTES.md). A jump of a millisecond restarted none, and cost at most five bytes on average. Slips that come with a dropout are tried with two satellites, and jumps are also tried while all but one are starting afresh.
 - Memory doesn't grow with the length of the voyage.
-- A sample log that has any one bit flipped, or a record lost or repeated, is reported at that record.
+- A sample log that has any one bit flipped, or a record in its middle lost or repeated, is reported at that record. A repeated first record isn't noticed, since it looks like a new log.
 - One log can follow another in the same file.
 
 ## Changing it

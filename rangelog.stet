@@ -36,7 +36,8 @@ OutOfOrder is Shown {
   }
 }
 
-// Each case has the offset of the first frame that can't be read. All before it is good.
+// Each case has the offset of the first frame that can't be read. A frame whose size is damaged can
+// look `truncated`, so there may be whole frames after that offset.
 pub type Damaged = bad_header(Int) | corrupt(Int) | truncated(Int)
 
 Damaged is Shown {

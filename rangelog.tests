@@ -126,6 +126,23 @@ test "a lost or repeated frame is reported" {
   expect salvage(spliced, 1000) == (sample()[..5].list(), some(Damaged.corrupt(offsets[5])))
 }
 
+// The next two tests are the open questions about damage in NOTES.md.
+test "nothing ties one log to the next, so a repeated first frame or a lost last one isn't noticed" {
+  epochs = sample()
+  bytes = encode(epochs, 1000)
+  offsets = sample_offsets()
+  expect decode(bytes[..offsets[1]] + bytes) == epochs[..1] + epochs
+  expect decode(bytes[..offsets[15]] + bytes) == epochs[..15] + epochs
+}
+
+test "a damaged size can look like a cut, though a good log follows" {
+  offsets = sample_offsets()
+  var bytes = encode(sample(), 1000)
+  bytes[offsets[5]] ^= 0x80
+  expect salvage(bytes + encode(sample(), 1000), 1000)
+    == (sample()[..5].list(), some(Damaged.truncated(offsets[5])))
+}
+
 test "bytes that aren't a log are refused" { expect decode("RINEX 3.04") fails :bad_header(0) }
 
 test "an impossible record with a good check is refused, however often it's asked for" {

@@ -5,7 +5,8 @@
 //   the record
 //   a check     the low 16 bits of the CRC-32C of all the log so far, less its checks (little-endian)
 //
-// Since the CRC runs on from frame to frame, it also shows a frame that was lost or repeated.
+// Since the CRC runs on from frame to frame, it also shows a frame that was lost or repeated. But a
+// header starts it again, so it can't show that of the frames just before one.
 part spec/frame, proofs/frame
 
 import crc

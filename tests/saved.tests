@@ -1,0 +1,50 @@
+// Logs that were written in version 1 of the format, which have to read back for ever.
+import codec
+import rangelog
+import ./skies { millisecond }
+
+fn from_hex(lines: [Str]) -> List<u8> {
+  codec.from_hex(lines.join("")) else panic("the lines are hex")
+}
+
+pub fn sky_of_8() -> List<u8> {
+  from_hex([
+    "00524c01e8074f0000008be71f1c3870e0c0810307021200e40b543a10401200e40b543aa0411200e40b543a3043",
+    "1200e40b543ac0441200e40b543a50461200e40b543ae0471200e40b543a70491200e40b543a004b88ea210194d5",
+    "93044cae340c900c340c38400112d28601137c0d03284c2809a080d63000a22a1301039a0334077c10a041200701",
+    "9f04c6248006e2c90f0901000aa0000a4001280005400110da99090901866130180c0601cab807098131c618c310",
+    "4f8a0609c1cc18638c105a060961668c31461b370609616666c608b8c106096166666602aa67060961666666028a",
+    "1c058598999999ac1b0585d8666626ac610585d866662676cb0585d8b6cd04df2b05856cdb6602539304856cdbb6",
+    "1e8004856cdbb6148104856cdbb64d1404856cdbb6b23804856cdbb628080485b66d5b99cf0485b66d5bd6d10485",
+    "7edb1621a804857edb1614050485fedf0254a60385feffdd080385feff8bb60385feffd55c0385feffd7f70385fe",
+    "ff72d60385feff22e70385ff7f8d110385ff7fd7aa0385ff7f47d10385ff7f6ea10385ff7f587d0385ff7f6bef03",
+    "85ff7fe5440385ff7f6f520385ff7fa5340385ff7fb7d30385ff7fa9ec0385ff7fe94d0385ff7f8a990385ff7fce",
+    "e60385ff7f42690385ff7f42300385ff7f12ca0385ff7f4f9c0385ff7f062f0385ff7f2d0e0385ff7f67f80385ff",
+    "7f519b0385ff7f477f0385ff7f7bd90385ff7f23e50385ff7fd89d0385ff7f790c0385ff7f6b6a",
+  ])
+}
+
+test "old and new logs can follow each other in one file" {
+  sky = skies.of(8)
+  expect sky_of_8().size == 545
+  expect rangelog.decode(sky_of_8() + rangelog.encode(sky, 1000) + sky_of_8()) == sky + sky + sky
+}
+
+test "an old log with an early jump and jamming reads back" {
+  saved = from_hex([
+    "00524c01e807210000008be71f1c38102400c817a87420802400c817a87440832400c817a8746086d0a91281071d",
+    "7976047878ac6d478007723c77040013a510c1b306cf3bc63304cf3bc6b301cf3b06f1b50fa987129e772c000000",
+    "40010000000208020be907253cef3800c00000015ab40ae98737da663d000c00012a8d0c09000000084a78de7100",
+    "062095c20c090000c06737da663d8001042009074900000c6000016aea06490000030c10aa880649008001060855",
+    "7d05250060c080adb7052500306040907305250018180825a30525000c0c040e6604250006838cd20425008341de",
+    "660425008341a0890425806108421d0425c03004560c0425c03004e72e0325608c90e00325608c17c40325304647",
+    "9d032530469a4703253046a1000325980933ba032598095a8803259809346c0325cc04f084118f0d530702080000",
+    "8040060000701c8001ba9d0d25000000241e0300003c20800193f90c2500000020900100001c076059cc03252202",
+    "d9ab0225927a94022592834d022592d8ed022549ff21022549584b022549359c160f0e54c701e8400001000010c7",
+    "0e68100000c0810006fb1e0e25000000800464000000c0e301180bab0d25010000401c070000c08100061d7d0325",
+    "a504e803032533019db602a599b64e02a5990d1902a599f78202a52d033802a52d543c02a52dcbf502a52d5fce02",
+    "a52d037d02a52d3a1b02a52da36b02e5160e6002e51601c902e51648d802e516596802e5079a62",
+  ])
+
+  expect rangelog.decode(saved) == skies.jammed(skies.with_jump(skies.of(3), 1, millisecond), 2)
+}

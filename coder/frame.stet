@@ -72,6 +72,13 @@ pub inline fn parse(input: [u8], crc_before: u32?) -> Parsed {
     has_parts(input, sent)
   }
 
+  // A frame that has one bit flipped, wherever that is, is never taken for one that's cut short.
+  claim every sent: Sent {
+    if sent.can_follow(crc_before) and starts_with_one_flip(input, sent.bytes()) {
+      result is not :incomplete
+    }
+  }
+
   var at = 0, interval: Interval? = none, crc_start = crc_before else 0
   first = input.first() else return :incomplete
   if first == signature[0] or crc_before is none {

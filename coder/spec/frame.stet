@@ -30,3 +30,11 @@ pub spec fn Sent.can_follow(self, crc_before: u32?) -> Bool {
 }
 
 pub spec fn Sent.bytes(self) -> [u8] { bytes_for(@interval, @record, @crc_before) }
+
+// Whether the input begins with all of these bytes, except that one bit is flipped.
+pub spec fn starts_with_one_flip(input: [u8], bytes: [u8]) -> Bool {
+  input.size >= bytes.size and any at in 0..bytes.size {
+    (input[at] ^ bytes[at]).count_ones() == 1
+      and every i in 0..bytes.size { i == at or input[i] == bytes[i] }
+  }
+}

@@ -7,17 +7,17 @@
 - **Must a clock jump be stored once even when too few satellites show it?** One in the second or third epoch after a start or a long gap costs about 20 bytes for each satellite, and the cure is a new version of the format. One that comes while all but one satellite are hidden restarts that one, and costs about 45 bytes. Taking that for a jump would misread that satellite's slips instead.
 - **Is rule 2 needed when the numbers can't say who slipped?** With two satellites, or when half of them slip at once, the wrong ones may restart (see below). Losing the first frequency counts as a slip, so jamming that hits most satellites can restart the rest. That costs about ten bytes each. The alternative is to take the receiver's loss-of-lock flags as input.
 - **Does the receiver's time step when its clock does?** If it then measures a millisecond early or late, each range moves by its own amount as well. That cost 57 bytes more with eight satellites. Predicting from the exact times would need a new version of the format.
-- **Should a record's size have a check of its own?** One flipped bit there can make the record look incomplete, as if the power had failed. A live reader then waits for up to 2 MB before it reports the damage, and someone who cuts the file there loses any logs that were appended later. The cure is a new version of the format.
 - **Should a reader carry on at the next log in a file, and should logs be tied together?** Here it stops at the first damage, even if a whole log follows. And records that are lost from the end of one log aren't noticed when another follows, nor is a repeated first record.
 - **What unit are the ranges in?** Here it's any whole unit of distance, the same for both frequencies. Carrier phase that's kept in cycles comes back exactly, but its second frequency is predicted badly.
 
 ## Rules that must always hold
-1. I get back every time, every measurement and every absence exactly as I gave it.
+1. I get back every time, every measurement and every absence exactly as I gave it, from a log of either version.
 2. A slip on one satellite restarts only that satellite's predictor.
 3. A clock jump that all the satellites share is stored once.
 4. A satellite that returns after a long gap never uses its stale history.
 5. The coder keeps a fixed amount of state for each satellite, however long the voyage is.
 6. If my log is cut short or damaged, I can read the records before that point, and I'm told where it is. No bytes can crash the reader.
+7. In a log of version 2, a cut is never called damage, and one flipped bit is never called a cut.
 
 ## Other rules that a user would notice
 - A signal keeps its history through a short gap only if it was measured in the three epochs before the gap, or two for a second frequency. One that flickers faster starts afresh each time.

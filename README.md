@@ -39,7 +39,8 @@ fn main() {
 - **Satellites** are numbered from 0 to 65,535. List each epoch's in rising order, or `write` fails with `OutOfOrder` and changes nothing. Leave out one that isn't in view, and leave a missing range as none.
 - **A whole log** can be handled in one call, by `rangelog.encode(epochs, interval)` and `rangelog.decode(bytes)`.
 - **Damage** makes `next` or `finish` fail with `Damaged`, which has the offset of the first bad record. You get every epoch before it, and none after, so start a new file as often as you could bear to lose one. Each record has a 16-bit check, which misses about one damaged record in 65,536. The check runs on through the log, so the next record very likely shows it, but by then you've been given one wrong epoch. A log that's cut exactly between records just looks shorter, even if another follows it.
-- **To carry on after a restart,** give a new Encoder a new file. You can append to the old one instead if it reads to its end, or once you've cut it at the offset of its damage. Keep a copy of what you cut off: a record whose size is damaged also looks incomplete, and up to 2 MB of good records may follow it.
+- **To carry on after a restart,** give a new Encoder a new file. You can append to the old one instead if it reads to its end, or once you've cut it at the offset of its damage. Keep a copy of what you cut off, since good logs may follow damage. One flipped bit never makes a record look incomplete, but worse damage to its size can, and so can one bit in a log of version 1.
+- **Versions.** Logs are written in version 2. Those of version 1 still read back, and the two can follow each other in one file.
 
 demo/main.stet logs an hour of a made-up voyage, and reads back a copy that was cut short. Build and run it with `stet build demo/main.stet -o tmp/demo && tmp/demo`. The format is described at the top of coder/frame.stet and coder/record.stet.
 
@@ -59,9 +60,12 @@ These hold for every input, short of running out of memory or reading 2^63 bytes
 
 **The round trip** (proved.stet)
 - `decode` gives back every time, measurement and absence that `encode` was given. So no record is too long for the reader, and the two ends' predictors stay in step.
+- It does the same for a log of version 1, as the last release wrote it. That release's bytes are described by the spec functions, and that those match it is only tested.
 - An Encoder writes those same bytes, and a Decoder reads them back however they're cut into pieces.
 - A log that's cut at any byte gives just its whole records, and the offset of an incomplete one.
 - Whatever follows a log's good records, you get them all, and any damage is reported past them. Noticing changed bytes is only tested, since a 16-bit check can miss them.
+
+**Flipped bits** (rangelog.stet). Once a record of version 2 has all arrived, one flipped bit in it or in its header can't leave the reader waiting. That holds whatever log came before.
 
 **No crashes** (rangelog.stet)
 - No epochs can make the encoder panic or loop forever, and no bytes can do that to the decoder.
@@ -89,8 +93,8 @@ These hold for every input, short of running out of memory or reading 2^63 bytes
 - The bytes match those of a slow, plain encoder (tests/plain.tests), and a log that the first release saved still reads back. How well it compresses is only tested too.
 - Slips and jumps are tried on drawn passages, with 2 to 12 satellites, heave and a wandering clock (tests/sea.tests). In 2,500 of them, a slip made another satellite restart once (see NOTES.md). A jump of a millisecond restarted none, and cost at most five bytes on average. Slips that come with a dropout are tried with two satellites, and jumps are also tried while all but one are starting afresh.
 - Memory doesn't grow with the length of the voyage.
-- A sample log that has any one bit flipped, or a record in its middle lost or repeated, is reported at that record. A repeated first record isn't noticed, since it looks like a new log.
-- One log can follow another in the same file.
+- A sample log that has any one bit flipped, or a record in its middle lost or repeated, is reported as damaged at that record. A repeated first record isn't noticed, since it looks like a new log.
+- One log can follow another in the same file, in either version.
 
 ## Changing it
 Each layer's writer claims to append the bits that a spec function gives, and its reader claims to undo those. The spec functions are in spec/, coder/spec/ and coder/log.stet, so a change to the format has to be made there too. `stet doc FILE --code` prints a file without its proofs.

@@ -13,7 +13,7 @@ part spec/rangelog
 
 import ./coder/bits { Writer }
 import ./coder/epoch as types
-import ./coder/frame
+import ./coder/frame { Link }
 import ./coder/log { Logbook, Sender }
 import ./coder/record { Sky }
 
@@ -36,8 +36,8 @@ OutOfOrder is Shown {
   }
 }
 
-// Each case has the offset of the first frame that can't be read. A frame whose size is damaged can
-// look `truncated`, so there may be whole frames after that offset.
+// Each case has the offset of the first frame that can't be read. A damaged frame can look
+// `truncated` only in a log of version 1, or if more than one of its bits has changed.
 pub type Damaged = bad_header(Int) | corrupt(Int) | truncated(Int)
 
 Damaged is Shown {
@@ -59,7 +59,7 @@ pub type Encoder {
 }
 
 pub fn Encoder.new(interval: Interval) -> Encoder {
-  claim result.sender() == log.new_sender(interval)
+  claim result.sender() == log.new_sender(:v2, interval)
 
   Encoder { sky: Sky(interval) }
 }
@@ -93,7 +93,7 @@ pub fn Encoder.write(edit self, epoch: Epoch, edit output: List<u8>) fails OutOf
 pub type Decoder {
   // The header of a log replaces this sky before any record is read.
   sky: Sky = Sky(1),
-  crc: u32? = none,
+  link: Link? = none,
   latest: Epoch = Epoch { time: 0, observations: [] },
   damage: Damaged? = none,
 
@@ -149,12 +149,24 @@ fn Decoder.read_frame(edit self) -> Bool fails Damaged {
     }
   }
 
+  // Once all of a new frame has arrived, one flipped bit in it can't leave the decoder waiting.
+  claim every sender: Sender {
+    every epoch: Epoch {
+      if (old self).can_follow(sender)
+          and sender.version is :v2
+          and sender.memory.accepts(epoch)
+          and frame.starts_with_one_flip((old self).unread(), sender.frame_for(epoch).bytes()) {
+        fails :bad_header(_) | :corrupt(_) or succeeds and result
+      }
+    }
+  }
+
   claim if old @damage is none and (old self).unread().is_empty() {
     succeeds and not result and identical(self, old self)
   }
 
   if @damage is some(damage) { fail damage }
-  found = match frame.parse(@input[@used..], @crc) {
+  found = match frame.parse(@input[@used..], @link) {
     :whole(whole) => whole
     :incomplete => return false
     :bad_header => fail Damaged.bad_header(@offset)
@@ -168,7 +180,7 @@ fn Decoder.read_frame(edit self) -> Bool fails Damaged {
     fail Damaged.corrupt(@offset)
   }
 
-  @crc = found.crc_after
+  @link = found.link
   @used += found.size
   @offset = @offset.checked_add(found.size) else stream_is_too_long()
   true
@@ -201,7 +213,7 @@ pub fn Decoder.finish(edit self) fails Damaged {
 
 // Compresses a whole log.
 pub fn encode(epochs: [Epoch], interval: Interval) -> List<u8> fails OutOfOrder {
-  spec book = Logbook { epochs, interval }
+  spec book = Logbook { version: :v2, epochs, interval }
 
   claim never panics
   claim terminates

@@ -113,8 +113,7 @@ test "a flipped bit anywhere is reported at its own frame" {
       (saved, damage) = salvage(bytes, 1000)
       bytes[at] ^= u8(1) << bit
       expect saved == epochs[..count]
-      expect damage is some(:bad_header(offset) | :corrupt(offset) | :truncated(offset))
-        and offset == offsets[count]
+      expect damage is some(:bad_header(offset) | :corrupt(offset)) and offset == offsets[count]
     }
   }
 }
@@ -126,7 +125,6 @@ test "a lost or repeated frame is reported" {
   expect salvage(spliced, 1000) == (sample()[..5].list(), some(Damaged.corrupt(offsets[5])))
 }
 
-// The next two tests are the open questions about damage in NOTES.md.
 test "nothing ties one log to the next, so a repeated first frame or a lost last one isn't noticed" {
   epochs = sample()
   bytes = encode(epochs, 1000)
@@ -135,12 +133,12 @@ test "nothing ties one log to the next, so a repeated first frame or a lost last
   expect decode(bytes[..offsets[15]] + bytes) == epochs[..15] + epochs
 }
 
-test "a damaged size can look like a cut, though a good log follows" {
+test "a damaged size isn't taken for a cut, which would cost the good log that follows" {
   offsets = sample_offsets()
   var bytes = encode(sample(), 1000)
   bytes[offsets[5]] ^= 0x80
   expect salvage(bytes + encode(sample(), 1000), 1000)
-    == (sample()[..5].list(), some(Damaged.truncated(offsets[5])))
+    == (sample()[..5].list(), some(Damaged.corrupt(offsets[5])))
 }
 
 test "bytes that aren't a log are refused" { expect decode("RINEX 3.04") fails :bad_header(0) }
@@ -196,9 +194,9 @@ test "the format, worked by hand" {
 
   // In the order that they're written: on time (1), a change (1) to satellite 2 (1 0100) that has
   // both frequencies (001), no more changes (0), no reference (0), a range with the code 6
-  // (1100000 011), and an offset with the code 1 (1000000 1).
+  // (1100000 011), and an offset with the code 1 (1000000 1). The size, 4, needs its parity bit.
   frame_bytes: List<u8> = [
-    0, 'R', 'L', 1, 10, 4, 0b0001_0111, 0b0011_0010, 0b0111_0000, 0b0010_0000,
+    0, 0, 0, 0, 'R', 'L', 2, 10, 0x84, 0b0001_0111, 0b0011_0010, 0b0111_0000, 0b0010_0000,
   ]
   expect encode([epoch], 10) == frame_bytes + u16.wrap(crc.crc32c(0, frame_bytes)).le_bytes()
 }

@@ -1,9 +1,12 @@
 // Wraps each record so that a reader can find its end and notice damage. A frame has:
 //
-//   a header    only in a log's first frame: the bytes 0 'R' 'L' 1, and the interval (LEB128)
-//   a size      the record's, in bytes (LEB128). It's never 0, so it can't be taken for a header
+//   a header    only in a log's first frame: the bytes 0 0 0 0 'R' 'L' 2, and the interval
+//   a size      the record's, in bytes. It's never 0, so it can't be taken for a header
 //   the record
 //   a check     the low 16 bits of the CRC-32C of all the log so far, less its checks (little-endian)
+//
+// The interval and the size say where the check is, so they check themselves, as parity.stet says.
+// In version 1 they were LEB128, and the header began with 0 'R' 'L' 1.
 //
 // Since the CRC runs on from frame to frame, it also shows a frame that was lost or repeated. But a
 // header starts it again, so it can't show that of the frames just before one.
@@ -12,8 +15,15 @@ part spec/frame, proofs/frame
 import crc
 import leb128
 import ./epoch { Interval }
+import ./parity { Reading }
+import ./version { Version }
 
-const signature: [u8] = [0, 'R', 'L', 1]
+const old_signature: [u8] = [0, 'R', 'L', 1]
+
+// After a log of version 1, a flipped bit would turn the first byte here into a size. The next four
+// give that away, since as a record they'd begin with a time that's 82 bits wide.
+const signature: [u8] = [0, 0, 0, 0, 'R', 'L', 2]
+
 const check_size = 2
 
 // A satellite takes under 31 bytes of a record at worst, and there are 65,536 satellite numbers.
@@ -27,35 +37,38 @@ pub inline fn write(
   crc_before: u32,
 ) -> u32 {
   proved require can_hold(record)
-  claim output == old output + bytes_for(interval, record, crc_before)
-  claim result == crc_for(interval, record, crc_before)
+  claim output == old output + bytes_for(:v2, interval, record, crc_before)
+  claim result == crc_for(:v2, interval, record, crc_before)
 
   start = output.size
   if interval is some(known) {
     output.extend(signature)
-    leb128.put(edit output, u64(known))
+    parity.put(edit output, known)
   }
 
-  leb128.put(edit output, u64(record.size))
+  parity.put(edit output, record.size)
   output.extend(record)
   crc_after = crc.crc32c(crc_before, output[start..])
   output.put_le16(u16.wrap(crc_after))
   crc_after
 }
 
-pub data Frame { interval: Interval?, record: [u8], size: Size, crc_after: u32 }
+// What a frame leaves for the next one in its log.
+pub data Link { version: Version, crc: u32 }
+
+pub data Frame { interval: Interval?, record: [u8], size: Size, link: Link }
 
 pub type Parsed = whole(Frame) | incomplete | bad_header | corrupt
 
-// Reads the frame at the start of the input. `crc_before` is none if no log has begun.
-pub inline fn parse(input: [u8], crc_before: u32?) -> Parsed {
+// Reads the frame at the start of the input. `before` is none if no log has begun.
+pub inline fn parse(input: [u8], before: Link?) -> Parsed {
   claim every sent: Sent {
-    if sent.can_follow(crc_before) and input.starts_with(sent.bytes()) {
+    if sent.can_follow(before) and input.starts_with(sent.bytes()) {
       result is :whole(found)
         and found.interval == sent.interval
         and found.record == sent.record
         and found.size == sent.bytes().size
-        and found.crc_after == crc_for(sent.interval, sent.record, sent.crc_before)
+        and found.link == sent.link()
     }
   } by {
     has_parts(input, sent)
@@ -63,7 +76,7 @@ pub inline fn parse(input: [u8], crc_before: u32?) -> Parsed {
 
   // A frame that's cut anywhere is never taken for a whole one, or for damage.
   claim every sent: Sent {
-    if sent.can_follow(crc_before)
+    if sent.can_follow(before)
         and input.size < sent.bytes().size
         and sent.bytes().starts_with(input) {
       result is :incomplete
@@ -72,41 +85,80 @@ pub inline fn parse(input: [u8], crc_before: u32?) -> Parsed {
     has_parts(input, sent)
   }
 
-  // A frame that has one bit flipped, wherever that is, is never taken for one that's cut short.
+  // A new frame that has one bit flipped, wherever that is, is never taken for one that's cut
+  // short.
   claim every sent: Sent {
-    if sent.can_follow(crc_before) and starts_with_one_flip(input, sent.bytes()) {
+    if sent.version is :v2
+        and sent.can_follow(before)
+        and starts_with_one_flip(input, sent.bytes()) {
       result is not :incomplete
     }
+  } by {
+    flip_is_found(input, sent)
   }
 
-  var at = 0, interval: Interval? = none, crc_start = crc_before else 0
   first = input.first() else return :incomplete
-  if first == signature[0] or crc_before is none {
-    if not input.starts_with(signature) {
-      return if signature.starts_with(input) { :incomplete } else { :bad_header }
-    }
+  link = before else return parse_first(input)
+  if first == 0 { return parse_first(input) }
+  if link.version is :v1 and input[1..].starts_with(signature[1..]) { return :corrupt }
+  parse_from_size(input, 0, none, link)
+}
 
-    at = signature.size
-    if is_cut_short(input[at..]) { return :incomplete }
-    number = leb128.read(input, edit at) else return :bad_header
-    signed = Int.of(number) else return :bad_header
-    interval = some(Interval.of(signed) else return :bad_header)
-    crc_start = 0
+inline fn parse_first(input: [u8]) -> Parsed {
+  version: Version = if input.get(1) == old_signature[1] { :v1 } else { :v2 }
+  expected = signature_of(version)
+  if not input.starts_with(expected) {
+    return if expected.starts_with(input) { :incomplete } else { :bad_header }
   }
 
-  if is_cut_short(input[at..]) { return :incomplete }
-  record_size = leb128.read(input, edit at) else return :corrupt
+  match read_number(input[expected.size..], version) {
+    :number(value, size) => {
+      interval = Interval.of(value) else return :bad_header
+      parse_from_size(input, expected.size + size, interval, Link { version, crc: 0 })
+    }
+    :incomplete => :incomplete
+    :damaged => :bad_header
+  }
+}
+
+inline fn parse_from_size(input: [u8], size_at: Size, interval: Interval?, before: Link) -> Parsed {
+  require size_at <= input.size
+
+  (record_size, at) = match read_number(input[size_at..], before.version) {
+    :number(value, size) => (value, size_at + size)
+    :incomplete => return :incomplete
+    :damaged => return :corrupt
+  }
 
   // Waiting for a record that's too long to be real would fill the reader's memory.
   if record_size > max_record_size { return :corrupt }
-  end = at + Int(record_size)
+  end = at + record_size
   check = input.le16(end) else return :incomplete
-  crc_after = crc.crc32c(crc_start, input[..end])
-  if check != u16.wrap(crc_after) { return :corrupt }
-  :whole(Frame { interval, record: input[at..end], size: end + check_size, crc_after })
+  link = Link { ..before, crc: crc.crc32c(before.crc, input[..end]) }
+  if check != u16.wrap(link.crc) { return :corrupt }
+  :whole(Frame { interval, record: input[at..end], size: end + check_size, link })
 }
 
-// Whether more bytes could complete the LEB128 number that these begin.
-inline fn is_cut_short(bytes: [u8]) -> Bool {
-  bytes.size < leb128.max_size and bytes.all(byte => byte >= 0x80)
+inline fn signature_of(version: Version) -> [u8] {
+  match version {
+    :v1 => old_signature
+    :v2 => signature
+  }
+}
+
+inline fn read_number(input: [u8], version: Version) -> Reading {
+  claim if result is :number(value, size) { value >= 0 and size <= input.size }
+  claim every sent: Int {
+    if sent >= 0 and agrees(input, number_bytes(version, sent)) {
+      finds(result, input, version, sent)
+    }
+  } by {
+    only_last_byte_is_low(sent)
+  }
+
+  if version is :v2 { return parity.read(input) }
+  if input.size < leb128.max_size and input.all(byte => byte >= 0x80) { return :incomplete }
+  var size = 0
+  number = leb128.read(input, edit size) else return :damaged
+  :number(Int.of(number) else return :damaged, size)
 }

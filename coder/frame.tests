@@ -4,6 +4,8 @@ fn framed(interval: Interval?, record: [u8], crc_before: u32) -> List<u8> {
   bytes
 }
 
+fn link(crc_before: u32) -> Link { Link { version: :v2, crc: crc_before } }
+
 test "a frame reads back, whatever follows it" (
   interval: Interval,
   record: List<u8>,
@@ -17,24 +19,35 @@ test "a frame reads back, whatever follows it" (
 
 test "a frame that's cut anywhere is incomplete" {
   bytes = framed(each(some(1_000_000), none), List.filled(300, u8(0xff)), 0)
-  for size in 0..bytes.size { expect parse(bytes[..size], 0) is :incomplete }
+  for size in 0..bytes.size { expect parse(bytes[..size], link(0)) is :incomplete }
 }
 
-test "a log has to begin with a header of this version, and a possible interval" {
+test "a log has to begin with a header of a known version, and a possible interval" {
   expect parse(framed(none, [1], 0), none) is :bad_header
   expect parse([0, 'R', 'L', 2], none) is :bad_header
-  expect parse([0, 'R', 'L', 1, 0], none) is :bad_header
-  expect parse(concat([signature, [0xff; 9], [1]]), none) is :bad_header
-  expect parse(concat([signature, [0xff; 10]]), none) is :bad_header
+  expect parse([0, 0, 0, 0, 'R', 'L', 3], none) is :bad_header
+  for start in [old_signature, signature] {
+    expect parse(concat([start, [0]]), none) is :bad_header
+    expect parse(concat([start, [0xff; 11]]), none) is :bad_header
+  }
+
+  expect parse(concat([old_signature, [0xff; 9], [1]]), none) is :bad_header
+  expect parse(concat([old_signature, [0xff; 10]]), none) is :bad_header
+  expect parse(concat([signature, [0xff; 10], [0x88]]), none) is :bad_header
 }
 
 test "an impossible size is refused at once" {
-  expect parse([0x80, 0x80, 0x80, 0x01], 0) is :incomplete
-  expect parse([0x81, 0x80, 0x80, 0x01], 0) is :corrupt
-  expect parse([0xff; 10], 0) is :corrupt
+  expect parse([0xc0, 0xc0, 0xc0, 0x88], link(0)) is :incomplete
+  expect parse([0x41, 0xc0, 0xc0, 0x88], link(0)) is :corrupt
+  expect parse([0xff; 11], link(0)) is :corrupt
+
+  old_link = Link { version: :v1, crc: 0 }
+  expect parse([0x80, 0x80, 0x80, 0x01], old_link) is :incomplete
+  expect parse([0x81, 0x80, 0x80, 0x01], old_link) is :corrupt
+  expect parse([0xff; 10], old_link) is :corrupt
 }
 
 test "a frame that doesn't follow the one before is corrupt" {
-  expect parse(framed(none, [1], 7), 7) is :whole(_)
-  expect parse(framed(none, [1], 7), 8) is :corrupt
+  expect parse(framed(none, [1], 7), link(7)) is :whole(_)
+  expect parse(framed(none, [1], 7), link(8)) is :corrupt
 }

@@ -1,16 +1,18 @@
-// The specification of a whole log. The encoder claims to write these bytes, and the decoder claims
-// to give back the epochs that they stand for. None of this is compiled.
+// The specification of a whole log. The encoder claims to write these bytes in the latest version,
+// and the decoder claims to give back the epochs that they stand for in any. None of this is
+// compiled.
 import ./bits
 import ./epoch { Epoch, Interval }
 import ./frame { Sent }
 import ./record { Memory, Sky }
 import ./roster
+import ./version { Version }
 
 // All that an encoder's next frame depends on, besides its epoch.
-pub spec data Sender { memory: Memory, crc: u32? }
+pub spec data Sender { version: Version, memory: Memory, crc: u32? }
 
-pub spec fn new_sender(interval: Interval) -> Sender {
-  Sender { memory: Sky(interval).memory(), crc: none }
+pub spec fn new_sender(version: Version, interval: Interval) -> Sender {
+  Sender { version, memory: Sky(interval).memory(), crc: none }
 }
 
 pub spec fn Sender.frame_for(self, epoch: Epoch) -> Sent {
@@ -18,8 +20,12 @@ pub spec fn Sender.frame_for(self, epoch: Epoch) -> Sent {
 
   // No record is too long for a reader, or empty.
   claim frame.can_hold(result.record)
+  claim not frame.mimics_header(result.record) by {
+    record.begins_with_time(@memory, epoch, result.record)
+  }
 
   Sent {
+    version: @version,
     interval: if @crc is none { @memory.interval } else { none },
     record: bits.packed(@memory.bits_for(epoch)),
     crc_before: @crc else 0,
@@ -29,11 +35,7 @@ pub spec fn Sender.frame_for(self, epoch: Epoch) -> Sent {
 pub spec fn Sender.after(self, epoch: Epoch) -> Sender {
   require @memory.accepts(epoch)
 
-  sent = @frame_for(epoch)
-  Sender {
-    memory: @memory.after(epoch),
-    crc: frame.crc_for(sent.interval, sent.record, sent.crc_before),
-  }
+  Sender { ..self, memory: @memory.after(epoch), crc: @frame_for(epoch).link().crc }
 }
 
 pub spec fn is_in_order(epoch: Epoch) -> Bool {
@@ -44,7 +46,7 @@ pub spec fn is_in_order(epoch: Epoch) -> Bool {
   }
 }
 
-pub spec data Logbook { epochs: List<Epoch>, interval: Interval }
+pub spec data Logbook { version: Version, epochs: List<Epoch>, interval: Interval }
 
 pub spec fn Logbook.is_valid(self) -> Bool {
   every epoch in @epochs { is_in_order(epoch) }
@@ -54,8 +56,13 @@ pub spec fn Logbook.is_valid(self) -> Bool {
 pub spec fn Logbook.sender(self, count: Int) -> Sender {
   require @is_valid(), count <= @epochs.size
   claim roster.tracks_rise(result.memory.tracks) and result.memory.interval == @interval
+  claim result.version == @version
 
-  if count <= 0 { new_sender(@interval) } else { @sender(count - 1).after(@epochs[count - 1]) }
+  if count <= 0 {
+    new_sender(@version, @interval)
+  } else {
+    @sender(count - 1).after(@epochs[count - 1])
+  }
 }
 
 // The frames of the first `count` epochs.

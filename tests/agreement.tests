@@ -9,6 +9,7 @@ fn check(epochs: [Epoch], interval: rangelog.Interval) {
   log = rangelog.encode(epochs, interval)
   expect log == plain.encode(epochs, interval)
   expect rangelog.decode(log) == epochs
+  expect rangelog.decode(plain.encode(epochs, interval, version: 1)) == epochs
 }
 
 fn any_width(edit rng: Rng) -> Int { Int.wrap(rng.next()) >> rng.below(64) }

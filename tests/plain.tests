@@ -238,17 +238,26 @@ fn Model.record(edit self, epoch: Epoch) -> List<u8> {
   bytes
 }
 
-pub fn encode(epochs: [Epoch], interval: Int) -> List<u8> {
+fn put_number(edit frame: List<u8>, number: Int, version: Int) {
+  if version == 1 { return leb128.put(edit frame, u64(number)) }
+  byte = number % 64 + if number >= 64 { 64 } else { 0 }
+  frame.push(u8(byte + 128 * (byte.count_ones() % 2)))
+  if number >= 64 { put_number(edit frame, number / 64, version) }
+}
+
+// Version 1 is here so that tests can make old logs.
+pub fn encode(epochs: [Epoch], interval: Int, version: Int = 2) -> List<u8> {
   var model = Model { interval }, log = List<u8>(), check = u32(0)
   for at, epoch in epochs {
     var frame = List<u8>()
     if at == 0 {
-      frame.extend([0, 'R', 'L', 1])
-      leb128.put(edit frame, u64(interval))
+      frame.grow_by(if version == 1 { 1 } else { 4 }, 0)
+      frame.extend(['R', 'L', u8(version)])
+      put_number(edit frame, interval, version)
     }
 
     record = model.record(epoch)
-    leb128.put(edit frame, u64(record.size))
+    put_number(edit frame, record.size, version)
     frame.extend(record)
     check = crc.crc32c(check, frame)
     log.extend(frame)

@@ -1,6 +1,7 @@
 // Logs that were written in version 1 of the format, which have to read back for ever.
 import codec
 import rangelog
+import ./plain
 import ./skies { millisecond }
 
 fn from_hex(lines: [Str]) -> List<u8> {
@@ -26,7 +27,7 @@ pub fn sky_of_8() -> List<u8> {
 
 test "old and new logs can follow each other in one file" {
   sky = skies.of(8)
-  expect sky_of_8().size == 545
+  expect sky_of_8().size == 545 and sky_of_8() == plain.encode(sky, 1000, version: 1)
   expect rangelog.decode(sky_of_8() + rangelog.encode(sky, 1000) + sky_of_8()) == sky + sky + sky
 }
 
@@ -46,5 +47,6 @@ test "an old log with an early jump and jamming reads back" {
     "a52d037d02a52d3a1b02a52da36b02e5160e6002e51601c902e51648d802e516596802e5079a62",
   ])
 
-  expect rangelog.decode(saved) == skies.jammed(skies.with_jump(skies.of(3), 1, millisecond), 2)
+  epochs = skies.jammed(skies.with_jump(skies.of(3), 1, millisecond), 2)
+  expect rangelog.decode(saved) == epochs and saved == plain.encode(epochs, 1000, version: 1)
 }

@@ -146,3 +146,21 @@ proof fn word_has_rice(word: u64, bytes: [u8], at: Int, number: u64, shift: Shif
 pub proof fn escapes_when_far(difference: Int, shift: Shift) {
   claim is_escaped(zigzag(difference), shift) == not (-(12 << shift) <= difference < 12 << shift)
 }
+
+// A Rice code has a one in its first 24 bits, or else a width of at most 64 after them.
+pub proof fn rice_starts_plausibly(bytes: [u8], number: u64, shift: Shift) {
+  require has_at(bytes, 0, rice(number, shift))
+  claim (any at in 0..min(bytes.size, 3) { bytes[at] != 0 }) or bytes.size > 3 and bytes[3] != 'R'
+
+  unfold rice(number, shift)
+  if is_escaped(number, shift) {
+    unfold wide(number)
+    width = u64(number.bit_width())
+    prove has_at(bytes, 24, fixed(width, 7))
+    prove is_set(bytes, 30) == has_bit(width, 6) and is_set(bytes, 28) == has_bit(width, 4)
+  } else {
+    zeros = Int(number >> shift)
+    prove is_set(bytes, zeros)
+    prove bytes[zeros / 8] != 0
+  }
+}

@@ -6,13 +6,12 @@ spec fn agrees(input: [u8], bytes: [u8]) -> Bool {
   every i in 0..min(input.size, bytes.size) { input[i] == bytes[i] }
 }
 
-spec fn has_number(input: [u8], number: u64) -> Bool {
-  size = leb128.encoding(Int(number)).size
-  if input.size < size {
-    input.size < leb128.max_size and input.all(byte => byte >= 0x80)
-  } else {
-    input[size - 1] < 0x80 and leb128.end(input, 0) == size and leb128.first(input) == number
-  }
+// Whether it's what to read from an input that has some or all of this number.
+spec fn finds(reading: Reading, input: [u8], version: Version, number: Int) -> Bool {
+  require number >= 0
+
+  if input.size < number_bytes(version, number).size { return reading is :incomplete }
+  reading is :number(value, size) and value == number and size == number_bytes(version, number).size
 }
 
 proof fn only_last_byte_is_low(number: Int) {
@@ -25,33 +24,86 @@ proof fn only_last_byte_is_low(number: Int) {
   if number >= 128 { only_last_byte_is_low(number / 128) }
 }
 
-proof fn number_is_found(input: [u8], number: u64) {
-  require agrees(input, leb128.encoding(Int(number)))
-  claim has_number(input, number)
-
-  only_last_byte_is_low(Int(number))
-}
-
 proof fn has_parts(input: [u8], sent: Sent) {
-  spec size_at = header_for(sent.interval).size
-  spec record_at = size_at + leb128.encoding(sent.record.size).size
+  spec start = signature_of(sent.version)
+  spec size_at = header_for(sent.version, sent.interval).size
+  spec record_at = size_at + number_bytes(sent.version, sent.record.size).size
   spec end = record_at + sent.record.size
 
-  require can_hold(sent.record), agrees(input, sent.bytes())
+  require can_hold(sent.record), not mimics_header(sent.record), agrees(input, sent.bytes())
 
   claim if input.size > 0 { (input[0] == 0) == (sent.interval is not none) }
-  claim if sent.interval is some(interval) {
-    agrees(input, signature) and (input.size < 4 or has_number(input[4..], u64(interval)))
+  claim if sent.interval is none and sent.version is :v1 and input.size > 0 {
+    not input[1..].starts_with(signature[1..])
   }
 
-  claim if input.size >= size_at { has_number(input[size_at..], u64(sent.record.size)) }
+  claim if sent.interval is some(interval) {
+    agrees(input, start)
+      and (input.size < start.size
+        or agrees(input[start.size..], number_bytes(sent.version, interval)))
+  }
+
+  claim if input.size >= size_at {
+    agrees(input[size_at..], number_bytes(sent.version, sent.record.size))
+  }
+
   claim if input.size >= end + check_size {
     input[record_at..end] == sent.record
-      and input[..end] == checked_bytes(sent.interval, sent.record)
-      and input.le16(end) == u16.wrap(crc_for(sent.interval, sent.record, sent.crc_before))
+      and input[..end] == checked_bytes(sent.version, sent.interval, sent.record)
+      and input.le16(end) == u16.wrap(sent.link().crc)
   }
 
-  if sent.interval is some(interval) and input.size >= 4 {
-    number_is_found(input[4..], u64(interval))
+  if sent.interval is none and sent.version is :v1 and input.size >= signature.size {
+    if input[1..].starts_with(signature[1..]) {
+      prove input[1] == 0 and input[2] == 0 and input[3] == 0 and input[4] == 'R'
+      prove sent.record.size < 128
+      prove record_at == 1
+      prove mimics_header(sent.record)
+    }
   }
+}
+
+// Whether the input has this number, or else a byte of it that fails its check.
+spec fn has_or_spoils(input: [u8], number: Int) -> Bool {
+  require number >= 0
+
+  input.starts_with(parity.encoding(number)) or parity.turns_odd(input, parity.encoding(number))
+}
+
+proof fn flip_is_found(input: [u8], sent: Sent) {
+  spec size_at = header_for(:v2, sent.interval).size
+
+  require sent.version is :v2, can_hold(sent.record), starts_with_one_flip(input, sent.bytes())
+
+  claim if sent.interval is some(interval) {
+    input[1] != 'R'
+      and has_or_spoils(input[signature.size..], interval)
+      and (input[0] == 0 or not parity.is_even(input[0]) and input[1..].starts_with(signature[1..]))
+  } else {
+    input[0] != 0
+  }
+
+  claim has_or_spoils(input[size_at..], sent.record.size)
+
+  if sent.interval is some(interval) { flip_spoils(input, sent.bytes(), signature.size, interval) }
+  flip_spoils(input, sent.bytes(), size_at, sent.record.size)
+}
+
+proof fn flip_spoils(input: [u8], bytes: [u8], start: Int, number: Int) {
+  spec coded = parity.encoding(number)
+
+  require number >= 0, 0 <= start <= bytes.size, bytes[start..].starts_with(coded)
+  require starts_with_one_flip(input, bytes)
+
+  claim has_or_spoils(input[start..], number)
+
+  if range_list(0, coded.size).find_where(i => input[start + i] != bytes[start + i]) is some(at) {
+    flip_makes_odd(input[start + at], bytes[start + at])
+    prove input[start..][..at] == coded[..at] and not parity.is_even(input[start..][at])
+  }
+}
+
+proof fn flip_makes_odd(flipped: u8, byte: u8) {
+  require parity.is_even(byte), (flipped ^ byte).count_ones() == 1
+  claim not parity.is_even(flipped)
 }

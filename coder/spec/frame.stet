@@ -4,32 +4,59 @@ part of frame
 // Whether a reader accepts a record of this size.
 pub spec fn can_hold(record: [u8]) -> Bool { 1 <= record.size <= max_record_size }
 
-spec fn header_for(interval: Interval?) -> [u8] {
-  if interval is some(known) { signature + leb128.encoding(known) } else { [] }
+// Whether it begins as no record does, like a new header that has lost its first byte.
+pub spec fn mimics_header(record: [u8]) -> Bool { agrees(record, [0, 0, 0, 'R']) }
+
+spec fn number_bytes(version: Version, number: Int) -> [u8] {
+  require number >= 0
+
+  match version {
+    :v1 => leb128.encoding(number)
+    :v2 => parity.encoding(number)
+  }
 }
 
-spec fn checked_bytes(interval: Interval?, record: [u8]) -> [u8] {
-  header_for(interval) + leb128.encoding(record.size) + record
+spec fn header_for(version: Version, interval: Interval?) -> [u8] {
+  if interval is some(known) { signature_of(version) + number_bytes(version, known) } else { [] }
 }
 
-pub spec fn crc_for(interval: Interval?, record: [u8], crc_before: u32) -> u32 {
-  crc.crc32c_of(crc_before, checked_bytes(interval, record))
+spec fn checked_bytes(version: Version, interval: Interval?, record: [u8]) -> [u8] {
+  header_for(version, interval) + number_bytes(version, record.size) + record
 }
 
-pub spec fn bytes_for(interval: Interval?, record: [u8], crc_before: u32) -> [u8] {
-  check = crc_for(interval, record, crc_before)
-  checked_bytes(interval, record) + [u8.wrap(check), u8.wrap(check >> 8)]
+pub spec fn crc_for(version: Version, interval: Interval?, record: [u8], crc_before: u32) -> u32 {
+  crc.crc32c_of(crc_before, checked_bytes(version, interval, record))
 }
 
-// What `write` was given.
-pub spec data Sent { interval: Interval?, record: List<u8>, crc_before: u32 }
-
-// Whether it either begins a log, or follows the frame that left this CRC.
-pub spec fn Sent.can_follow(self, crc_before: u32?) -> Bool {
-  can_hold(@record) and if @interval is none { crc_before == @crc_before } else { @crc_before == 0 }
+pub spec fn bytes_for(
+  version: Version,
+  interval: Interval?,
+  record: [u8],
+  crc_before: u32,
+) -> [u8] {
+  check = crc_for(version, interval, record, crc_before)
+  checked_bytes(version, interval, record) + [u8.wrap(check), u8.wrap(check >> 8)]
 }
 
-pub spec fn Sent.bytes(self) -> [u8] { bytes_for(@interval, @record, @crc_before) }
+// What `write` was given, in this release or an earlier one.
+pub spec data Sent { version: Version, interval: Interval?, record: List<u8>, crc_before: u32 }
+
+// Whether it either begins a log, or follows the frame that left this link.
+pub spec fn Sent.can_follow(self, before: Link?) -> Bool {
+  can_hold(@record)
+    and not mimics_header(@record)
+    and if @interval is none {
+      before == Link { version: @version, crc: @crc_before }
+    } else {
+      @crc_before == 0
+    }
+}
+
+pub spec fn Sent.bytes(self) -> [u8] { bytes_for(@version, @interval, @record, @crc_before) }
+
+pub spec fn Sent.link(self) -> Link {
+  Link { version: @version, crc: crc_for(@version, @interval, @record, @crc_before) }
+}
 
 // Whether the input begins with all of these bytes, except that one bit is flipped.
 pub spec fn starts_with_one_flip(input: [u8], bytes: [u8]) -> Bool {

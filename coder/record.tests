@@ -1,4 +1,6 @@
+import rangelog
 import ../tests/sea
+import ../tests/skies { millisecond }
 
 const interval = 1000
 
@@ -118,9 +120,6 @@ test epochs_missed {
   Int.max_value(), Int.min_value(), 1               => 5
   Int.min_value(), Int.max_value(), Int.max_value() => 1
 }
-
-// A millisecond at the speed of light, in millimetres.
-const millisecond = 299_792_458
 
 // Adds an amount to both ranges of each satellite.
 fn moved(take epoch: Epoch, amount: fn(u16) -> Int) -> Epoch {
@@ -439,4 +438,31 @@ test "a satellite that has set leaves nothing behind, however many come and go" 
     _ = sky.code(epoch_at(t, List.filled_by(6, i => u16(t + i))))
     expect sky.tracks.size <= 10
   }
+}
+
+// For each epoch, the satellites that are starting afresh once it's been coded.
+fn restarts_in(epochs: [Epoch]) -> List<List<u16>> {
+  var sky = Sky(interval)
+  epochs.map(epoch => {
+    _ = sky.code(epoch)
+    sky.restarted()
+  })
+}
+
+fn check_jump_is_cheap(epochs: [Epoch], second: Int, size: Int) {
+  jumped = skies.with_jump(epochs, second, size)
+  log = rangelog.encode(jumped, interval)
+  expect rangelog.decode(log) == jumped
+  expect log.size <= rangelog.encode(epochs, interval).size + 20
+  expect restarts_in(jumped) == restarts_in(epochs)
+}
+
+test "a jump in a log's second or third epoch adds at most 20 bytes, and restarts nothing" {
+  check_jump_is_cheap(skies.of(each(2, 8, 40)), each(1, 2), each(millisecond, -millisecond))
+}
+
+test "a jump just after a long gap adds at most 20 bytes, and restarts nothing" {
+  var epochs = skies.of(each(2, 8, 40))
+  epochs.remove_range(20, 30)
+  check_jump_is_cheap(epochs, each(31, 32), each(millisecond, -millisecond))
 }

@@ -466,3 +466,37 @@ test "a jump just after a long gap adds at most 20 bytes, and restarts nothing" 
   epochs.remove_range(20, 30)
   check_jump_is_cheap(epochs, each(31, 32), each(millisecond, -millisecond))
 }
+
+// A drawn passage whose sky is new at epoch 20, because the log begins there or after a long gap.
+// Some of the satellites may be found an epoch late, but never the first two.
+fn fresh_start(
+  seed: Int,
+  count: Int,
+  is_after_gap: Bool,
+  is_staggered: Bool,
+) -> (Sky, List<Epoch>) {
+  epochs = sea.passage(seed, count)
+  var sky = Sky(sea.interval), later = copy epochs[20..]
+  if is_after_gap {
+    for epoch in epochs[..15] { _ = sky.code(epoch) }
+  }
+
+  if is_staggered {
+    later[0].observations.truncate(2 + seed.floor_mod(count - 1))
+  }
+
+  (sky, later)
+}
+
+test "at sea, a clock jump is stored once in the second or third epoch after any start" (
+  seed: Int,
+  count: SatelliteCount,
+  age: Age,
+  is_after_gap: Bool,
+  is_staggered: Bool,
+) {
+  (start, epochs) = fresh_start(seed, count, is_after_gap, is_staggered)
+  var sky = copy start
+  for epoch in epochs[..age] { _ = sky.code(epoch) }
+  check_jump_is_stored_once(sky, epochs[age..12])
+}

@@ -37,6 +37,7 @@ fn main() {
 - **Times and ranges** are any Ints, in units that you choose. Use one unit of distance for both frequencies.
 - **`interval`** is the usual time between epochs. Gaps are counted by it, so a wrong one loses nothing but compresses badly.
 - **Satellites** are numbered from 0 to 65,535. List each epoch's in rising order, or `write` fails with `OutOfOrder` and changes nothing. Leave out one that isn't in view, and leave a missing range as none.
+- **Early jumps.** In the second and third epochs after a start or a long gap, motion can't be predicted yet. A jump is then recognized if at least two satellites, and more than half, have errors within a sixteenth of the median one, and that's about ten times the clock's usual wander or more. So in the second epoch it has to be some 16 times the differences in the satellites' motion, and in a new log it has to be over 786,432 units. A smaller one comes back exactly, but costs more.
 - **A whole log** can be handled in one call, by `rangelog.encode(epochs, interval)` and `rangelog.decode(bytes)`.
 - **Damage** makes `next` or `finish` fail with `Damaged`, which has the offset of the first bad record. You get every epoch before it, and none after, so start a new file as often as you could bear to lose one. Each record has a 16-bit check, which misses about one damaged record in 65,536. The check runs on through the log, so the next record very likely shows it, but by then you've been given one wrong epoch. A log that's cut exactly between records just looks shorter, even if another follows it.
 - **To carry on after a restart,** give a new Encoder a new file. You can append to the old one instead if it reads to its end, or once you've cut it at the offset of its damage. Keep a copy of what you cut off, since good logs may follow damage. One flipped bit never makes a record look incomplete, but worse damage to its size can, and so can one bit in a log of version 1.
@@ -81,7 +82,8 @@ These hold for every input, short of running out of memory or reading 2^63 bytes
 **Clock jumps** (laws/jumps.stet). A predictor is *settled* once it has three values. It and the clock each have a *tolerance*, which is learned, and is meant to be about ten times the usual error. The proofs take the tolerances as they find them, so that those suit real noise is only tested.
 - If two or more settled satellites are measured, and all their errors are beyond the clock's tolerance, that's taken for a jump, unless the last two shared errors were beyond it too.
 - If their errors are beyond 64 times that tolerance, it's taken for a jump unless the last shared error was that far out too. So lesser noise can't hide it.
-- A jump's size is stored once. Take two logs that differ only in the size of one jump, which both take for a jump and measure by the same satellite. Their records then differ only in that one number, for the rest of the voyage. The exception is a record in which a range has no history, since that range is stored whole.
+- If no settled satellite is measured, but two or more that have a history are, it's taken for a jump if their errors are all beyond that tolerance and within a sixteenth of each other. That a majority is enough is only tested.
+- A jump's size is stored once. Take two logs that differ only in the size of one jump, which both take for a jump and measure by the same satellite. Their records then differ only in that one number, for the rest of the voyage. The exception is a record in which a range has no history, since that range is stored whole. For a jump in the second epoch after a start, this is proved of its own record, and only tested of the later ones.
 
 **Slips** (laws/slips.stet). These are about one epoch, and one satellite's slip in it.
 - Whatever that satellite's range does, another settled one doesn't restart if three or more settled ones are measured, and the errors of the rest are within its tolerance of its own. With any number, it's enough that their errors and its own are within half its tolerance of zero.
@@ -92,6 +94,7 @@ These hold for every input, short of running out of memory or reading 2^63 bytes
 ## What's only tested
 - The bytes match those of a slow, plain encoder (tests/plain.tests), and a log that the first release saved still reads back. How well it compresses is only tested too.
 - Slips and jumps are tried on drawn passages, with 2 to 12 satellites, heave and a wandering clock (tests/sea.tests). In 2,500 of them, a slip made another satellite restart once (see NOTES.md). A jump of a millisecond restarted none, and cost at most five bytes on average. Slips that come with a dropout are tried with two satellites, and jumps are also tried while all but one are starting afresh.
+- Jumps in the second and third epochs are tried on those passages too. In 2,000 of them, one cost under four bytes on average, and five had a false slip that they wouldn't have had without it.
 - Memory doesn't grow with the length of the voyage.
 - A sample log that has any one bit flipped, or a record in its middle lost or repeated, is reported as damaged at that record. A repeated first record isn't noticed, since it looks like a new log.
 - One log can follow another in the same file, in either version.

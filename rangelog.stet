@@ -57,6 +57,7 @@ pub type Encoder {
   // This is none until the log has begun.
   crc: u32? = none,
 }
+  claim @sky.version is :v2
 
 pub fn Encoder.new(interval: Interval) -> Encoder {
   claim result.sender() == log.new_sender(:v2, interval)
@@ -153,7 +154,7 @@ fn Decoder.read_frame(edit self) -> Bool fails Damaged {
   claim every sender: Sender {
     every epoch: Epoch {
       if (old self).can_follow(sender)
-          and sender.version is :v2
+          and sender.memory.version is :v2
           and sender.memory.accepts(epoch)
           and frame.starts_with_one_flip((old self).unread(), sender.frame_for(epoch).bytes()) {
         fails :bad_header(_) | :corrupt(_) or succeeds and result
@@ -173,7 +174,7 @@ fn Decoder.read_frame(edit self) -> Bool fails Damaged {
     :corrupt => fail Damaged.corrupt(@offset)
   }
 
-  if found.interval is some(interval) { @sky = Sky(interval) }
+  if found.interval is some(interval) { @sky = Sky(interval, found.link.version) }
   if not @sky.read(found.record, edit @latest) {
     // The sky is spoiled now, so reading the same frame again might not fail.
     @damage = :corrupt(@offset)

@@ -7,17 +7,21 @@
 //                   there's no shared error, this is 0 and nothing follows
 //   one bit         set for a jump
 //   the error       wide for a jump, and otherwise Rice, with a learned shift
+//   the motion      wide, and only if the reference isn't settled. That's possible from version 2
+//                   on, for a jump that early.stet finds
 //
 // A jump moves every history with it, so that no later record has a trace of it. Ordinary wander is
 // left in the histories. If it moved them too, nothing would hold them to the real curves.
 part spec/clock, proofs/clock
 
 import ./bits { Reader, Writer }
+import ./early { Hint }
 import ./epoch { Observation }
 import ./median
 import ./predictor { Wander }
 import ./roster { Track }
 import ./spread { Spread }
+import ./version { Version }
 
 // An error that keeps coming back isn't a jump, but a change in the clock's rate or a fault in the
 // histories. Treating it as wander lets the predictors absorb it.
@@ -27,29 +31,32 @@ const max_jumps_in_a_row = 2
 // wider than the least that's large.
 const huge_bits = 6
 
-pub data SharedError { reference: Size, error: Int, is_jump: Bool }
+// Only an early jump has a motion, which is how much to take back from the last epoch's jump.
+pub data SharedError { reference: Size, error: Int, is_jump: Bool, motion: Int? = none }
 
 pub type ClockModel {
   pub readonly spread: Spread = Spread(16),
 
   // Only the encoder uses the rest. The lists are scratch space.
   large_errors_in_a_row: Size = 0,
+  guess: Int = 0,
   errors: List<Int> = [],
   voters: List<Size> = [],
-  hints: List<Int> = [],
+  hints: List<Hint> = [],
 }
 
 pub fn ClockModel.new() -> ClockModel { ClockModel {} }
 
 // What a ClockModel carries from one epoch to the next.
-pub data ClockMemory { spread: Spread, large_errors_in_a_row: Size }
+pub data ClockMemory { spread: Spread, large_errors_in_a_row: Size, guess: Int }
 
 pub fn ClockModel.measure(edit self, tracks: [Track], observations: [Observation]) -> SharedError? {
   proved require roster.matches(tracks, observations)
   claim never panics
-  claim if result is some(shared) { shared.reference < tracks.size }
+  claim is_among(result, tracks)
   claim result == (old self).memory().shared_error(tracks, observations)
-  claim @large_errors_in_a_row == (old self).memory().after(result).large_errors_in_a_row
+  claim @large_errors_in_a_row == (old self).memory().after(tracks, result).large_errors_in_a_row
+  claim @guess == (old self).memory().after(tracks, result).guess
 
   proof roster.matching_lines_up(tracks, observations)
   spec votes = votes_of(tracks, observations)
@@ -61,7 +68,7 @@ pub fn ClockModel.measure(edit self, tracks: [Track], observations: [Observation
   for at, track in tracks {
     invariant next == roster.listed_before(tracks, at)
     invariant @errors == errors_in(votes, at) and @voters == voters_in(votes, at)
-    invariant @hints == errors_in(hints, at)
+    invariant @hints == given(hints, at)
 
     if track.signals is :absent { continue }
     observation = observations.get(next) else panic("each listed track has an observation")
@@ -71,14 +78,20 @@ pub fn ClockModel.measure(edit self, tracks: [Track], observations: [Observation
         @errors.push(track_error)
         @voters.push(at)
       } else if not track.range.is_empty() {
-        @hints.push(track_error)
+        @hints.push(Hint { error: track_error, position: at, known: track.range.known })
       }
     }
 
     next += 1
   }
 
-  if @errors.is_empty() { return none }
+  last_guess = replace(edit @guess, 0)
+  if @errors.is_empty() {
+    jump = try early.find_jump(@hints, last_guess, @spread.shift())
+    if jump.witness.known == 1 { @guess = jump.size }
+    return early_error(jump)
+  }
+
   middle = median.position(@errors)
   (reference, error) = (@voters[middle], @errors[middle])
   is_large = bits.is_escaped(bits.zigzag(error), @spread.shift())
@@ -99,9 +112,17 @@ pub fn ClockModel.measure(edit self, tracks: [Track], observations: [Observation
 
 // The hints are the errors of the predictors that are starting afresh. Those are too rough to
 // measure the clock by, but if all are within a sixteenth of a lone error, it's not a slip.
-fn is_seconded(error: Int, hints: [Int]) -> Bool {
-  not hints.is_empty()
-    and hints.all(hint => 16 * (i128(hint) - i128(error)).abs() < i128(error).abs())
+fn is_seconded(error: Int, hints: [Hint]) -> Bool {
+  not hints.is_empty() and hints.all(hint => hint.agrees_with(error))
+}
+
+fn early_error(jump: early.Jump) -> SharedError {
+  SharedError {
+    reference: jump.witness.position,
+    error: jump.size,
+    is_jump: true,
+    motion: jump.motion,
+  }
 }
 
 // Whether the lone satellite wouldn't take the wander for a slip, and no other has a history to
@@ -127,6 +148,7 @@ pub inline fn ClockModel.write(self, edit writer: Writer, tracks: [Track], found
   writer.put(u64(shared.is_jump), 1)
   code = bits.zigzag(shared.error)
   if shared.is_jump { writer.put_wide(code) } else { writer.put_rice(code, @spread.shift()) }
+  if shared.motion is some(motion) { writer.put_wide(bits.zigzag(motion)) }
 }
 
 // The reference is just what the record says, so check it with `is_possible`.
@@ -141,26 +163,33 @@ pub inline fn ClockModel.read(self, edit reader: Reader, tracks: [Track]) -> Sha
   reference = try Size.of(Int(reader.get(tracks.size.bit_width())) - 1)
   is_jump = reader.get(1) == 1
   code = if is_jump { reader.get_wide() } else { reader.get_rice(@spread.shift()) }
-  SharedError { reference, error: bits.from_zigzag(code), is_jump }
+  is_early = tracks.get(reference) is some(track) and not track.range.is_settled()
+  motion: Int? = if is_early { bits.from_zigzag(reader.get_wide()) } else { none }
+  SharedError { reference, error: bits.from_zigzag(code), is_jump, motion }
 }
 
-pub fn SharedError.is_possible(self, tracks: [Track]) -> Bool {
+pub fn SharedError.is_possible(self, tracks: [Track], version: Version) -> Bool {
   track = tracks.get(@reference) else return false
-  track.range.is_settled() and track.signals is :first | :second | :both
+  if track.range.is_empty() or track.signals is :absent | :neither { return false }
+  track.range.is_settled() or (@is_jump and version is not :v1)
 }
 
 // Takes a jump out of the tracks, and returns what's still to be subtracted from each one's error.
 pub fn ClockModel.apply(edit self, edit tracks: [Track], found: SharedError?) -> Wander {
   require if found is some(shared) { shared.reference < tracks.size }
   claim roster.is_same_roster(tracks, old tracks)
-  claim tracks == after_jump(old tracks, jump_of(found))
+  claim tracks == after_jump(old tracks, jump_of(found), motion_of(found))
   claim result == wander_of(old tracks, found)
-  claim @spread == (old self).memory().after(found).spread
+  claim @spread == (old self).memory().after(old tracks, found).spread
 
   shared = found else return Wander {}
-  reference_shift = tracks[shared.reference].range.shift()
+  reference_shift = if shared.motion is none { tracks[shared.reference].range.shift() } else { 0 }
   if shared.is_jump {
-    for edit track in tracks { track.range.jump(shared.error) }
+    for edit track in tracks {
+      track.range.jump(shared.error)
+      track.range.take_back(shared.motion else 0)
+    }
+
     return Wander { error: 0, reference_shift }
   }
 

@@ -9,10 +9,10 @@ import ./roster
 import ./version { Version }
 
 // All that an encoder's next frame depends on, besides its epoch.
-pub spec data Sender { version: Version, memory: Memory, crc: u32? }
+pub spec data Sender { memory: Memory, crc: u32? }
 
 pub spec fn new_sender(version: Version, interval: Interval) -> Sender {
-  Sender { version, memory: Sky(interval).memory(), crc: none }
+  Sender { memory: Sky(interval, version).memory(), crc: none }
 }
 
 pub spec fn Sender.frame_for(self, epoch: Epoch) -> Sent {
@@ -25,7 +25,7 @@ pub spec fn Sender.frame_for(self, epoch: Epoch) -> Sent {
   }
 
   Sent {
-    version: @version,
+    version: @memory.version,
     interval: if @crc is none { @memory.interval } else { none },
     record: bits.packed(@memory.bits_for(epoch)),
     crc_before: @crc else 0,
@@ -35,7 +35,7 @@ pub spec fn Sender.frame_for(self, epoch: Epoch) -> Sent {
 pub spec fn Sender.after(self, epoch: Epoch) -> Sender {
   require @memory.accepts(epoch)
 
-  Sender { ..self, memory: @memory.after(epoch), crc: @frame_for(epoch).link().crc }
+  Sender { memory: @memory.after(epoch), crc: @frame_for(epoch).link().crc }
 }
 
 pub spec fn is_in_order(epoch: Epoch) -> Bool {
@@ -56,7 +56,7 @@ pub spec fn Logbook.is_valid(self) -> Bool {
 pub spec fn Logbook.sender(self, count: Int) -> Sender {
   require @is_valid(), count <= @epochs.size
   claim roster.tracks_rise(result.memory.tracks) and result.memory.interval == @interval
-  claim result.version == @version
+  claim result.memory.version == @version
 
   if count <= 0 {
     new_sender(@version, @interval)

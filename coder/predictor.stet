@@ -13,6 +13,10 @@ pub const max_gap = 4
 
 type Gap = Int where 0 <= it <= max_gap
 
+// A predictor that settles without a code of its own expects codes this wide, to be on the safe
+// side.
+const unknown_width = 8
+
 // How many past values a prediction is made from. Two give a straight line, and three a parabola.
 pub type Order = Int where 2 <= it <= 3
 
@@ -23,7 +27,7 @@ pub type Predictor {
   pub readonly order: Order,
 
   // How many past values it has. Once that's `order`, it's settled.
-  known: Int = 0,
+  pub readonly known: Int = 0,
 
   // The latest value, and its first and second differences. Each is 0 until it's known.
   value: Int = 0,
@@ -108,13 +112,27 @@ fn Predictor.read_unusual(edit self, edit reader: Reader, wander: Wander) -> Int
 // definition, which says nothing about its noise, so the spread doesn't learn from it.
 pub inline fn Predictor.follow_wander(edit self, wander: Wander) -> Int {
   value = @predicted() +% wander.error
-  if @gap > 0 { @recover(value, wander) } else { @remember(value) }
+  if not @is_settled() {
+    @warm_up(value, unknown_width)
+  } else if @gap > 0 {
+    @recover(value, wander)
+  } else {
+    @remember(value)
+  }
+
   value
 }
 
 // Moves the whole history, as if the clock had always read that much more.
 pub fn Predictor.jump(edit self, size: Int) {
   if not @is_empty() { @value +%= size }
+}
+
+// Undoes this much of the last epoch's jump. Nothing was settled and measured then, so only an
+// unsettled predictor can have a value from after the jump, and that value stays.
+pub fn Predictor.take_back(edit self, motion: Int) {
+  if @known == 2 { @slope +%= motion }
+  if @known == 3 { @value -%= motion }
 }
 
 // Passes an epoch that has no value. Through a short gap, the predictor coasts along its curve.
@@ -130,7 +148,7 @@ pub inline fn Predictor.miss(edit self, wander: Wander) {
 
 inline fn Predictor.follow(edit self, value: Int, code: u64, wander: Wander) {
   if not @is_settled() {
-    @warm_up(value, code)
+    @warm_up(value, code.bit_width())
   } else if @is_slip(code, wander) {
     @restart(value)
   } else if @gap > 0 {
@@ -149,7 +167,7 @@ inline fn Predictor.is_slip(self, code: u64, wander: Wander) -> Bool {
 
 fn Predictor.restart(edit self, value: Int) { self = Predictor { order: @order, known: 1, value } }
 
-fn Predictor.warm_up(edit self, value: Int, code: u64) {
+fn Predictor.warm_up(edit self, value: Int, width: Size) {
   require @known < @order
 
   if @known > 0 {
@@ -162,7 +180,7 @@ fn Predictor.warm_up(edit self, value: Int, code: u64) {
   @known += 1
 
   // One error may be small by luck, and too narrow a spread would take the next for a slip.
-  @spread = Spread(min(code.bit_width() + 2, 64))
+  @spread = Spread(min(width + 2, 64))
 }
 
 fn Predictor.recover(edit self, value: Int, wander: Wander) {

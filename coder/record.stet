@@ -13,9 +13,11 @@ import ./epoch { Epoch, Interval, Observation }
 import ./predictor { Wander }
 import ./roster { Change, Track, observation_of }
 import ./spread { Spread }
+import ./version { Version }
 
 // What's been learned from the records so far. The encoder and the decoder each keep one.
 pub type Sky {
+  pub readonly version: Version,
   pub readonly interval: Interval,
   time: Int = 0,
   time_spread: Spread = Spread(0),
@@ -25,12 +27,12 @@ pub type Sky {
   // No satellite has more than one track, whatever has been written or read.
   claim roster.tracks_rise(@tracks)
 
-pub fn Sky.new(interval: Interval) -> Sky { Sky { interval } }
+pub fn Sky.new(interval: Interval, version: Version = :v2) -> Sky { Sky { version, interval } }
 
 pub simd fn Sky.write(edit self, edit writer: Writer, epoch: Epoch) {
   spec memory = (old self).memory()
 
-  proved require roster.observations_rise(epoch.observations)
+  proved require @version is :v2, roster.observations_rise(epoch.observations)
   claim never panics
   claim writer.written() == (old writer).written() + memory.bits_for(epoch)
   claim @memory() == memory.after(epoch)
@@ -81,7 +83,7 @@ pub simd fn Sky.read(edit self, record: [u8], edit epoch: Epoch) -> Bool {
     unfold memory.bits_for(sent)
   }
 
-  if shared is some(claimed) and not claimed.is_possible(@tracks) { return false }
+  if shared is some(claimed) and not claimed.is_possible(@tracks, @version) { return false }
   wander = @clock.apply(edit @tracks, shared)
 
   epoch.time = @time

@@ -500,3 +500,52 @@ test "at sea, a clock jump is stored once in the second or third epoch after any
   for epoch in epochs[..age] { _ = sky.code(epoch) }
   check_jump_is_stored_once(sky, epochs[age..12])
 }
+
+test "an early jump is stored once, even if one satellite slips with it" {
+  age = each(1, 2)
+  var sky = Sky(interval)
+  for t in 0..age { _ = sky.code(epoch_at(t, eight)) }
+  slipped = eight[each(0..8)]
+  later = List.filled_by(10, t => with_slip(epoch_at(age + t, eight), slipped, -millisecond / 3))
+  check_jump_is_stored_once(sky, later)
+}
+
+test "a fast drift that passed for a jump is taken back, so it doesn't hide a real one" {
+  drifting = List.filled_by(12, t => moved(epoch_at(t, eight), _ => 20_000_000 * t))
+  var sky = Sky(interval)
+  for epoch in drifting[..2] { _ = sky.code(epoch) }
+  check_jump_is_stored_once(sky, drifting[2..])
+  for epoch in drifting[2..4] { _ = sky.code(moved(epoch, _ => millisecond)) }
+  expect sky.code(moved(drifting[4], _ => millisecond)).size <= 16
+}
+
+test "a satellite that's hidden during an early jump carries on" {
+  var sky = settled_sky([1])
+  for t in 60..70 {
+    seen = if t < 63 { eight[1..] } else { eight }
+    _ = sky.code(moved(epoch_at(t, seen), _ => if t >= 61 { millisecond } else { 0 }))
+    expect not sky.restarted().has(1)
+  }
+}
+
+test "in 2,000 passages, an early jump costs under four bytes on average, and seldom restarts any" {
+  set_time_limit(120s)
+  var cost = 0, strays = 0
+  for count in [2, 3, 4, 8] {
+    for seed in 0..500 {
+      (sky, epochs) = fresh_start(seed, count, is_after_gap: seed % 4 < 2, is_staggered: false)
+      var calm = copy sky, jumped = copy sky, has_stray = false
+      for t, epoch in epochs[..24] {
+        jump = if t > seed % 2 { millisecond } else { 0 }
+        cost += jumped.code(moved(epoch, _ => jump)).size - calm.code(epoch).size
+        if jumped.restarted().any(other => not calm.restarted().has(other)) { has_stray = true }
+      }
+
+      strays += Int(has_stray)
+    }
+  }
+
+  // Those are false slips, in satellites whose first codes were too small to show them the swell.
+  expect strays == 5
+  expect cost <= 4 * 2000
+}

@@ -3,6 +3,7 @@ part proofs/jumps
 
 import ../coder/bits { Writer }
 import ../coder/clock
+import ../coder/early
 import ../coder/epoch { Epoch, Observation }
 import ../coder/predictor { Predictor, Wander }
 import ../coder/record { Memory }
@@ -64,15 +65,33 @@ pub proof fn jump_is_found(memory: Memory, epoch: Epoch) {
   }
 }
 
+// If no satellite is settled, it's enough that two or more have a history, and that their errors
+// are beyond the clock's usual wander and within a sixteenth of each other.
+pub proof fn early_jump_is_found(memory: Memory, epoch: Epoch) {
+  spec tracks = memory.tracks_at(epoch)
+  spec hints = clock.given(clock.hints_of(tracks, epoch.observations), tracks.size)
+
+  require memory.version is :v2, memory.accepts(epoch)
+  require clock.count_cast(clock.votes_of(tracks, epoch.observations)) == 0
+  require early.is_unanimous(hints, memory.clock.spread.shift())
+
+  claim memory.shared_error(epoch) is some(shared) and shared.is_jump
+
+  clock.hints_give_a_jump(memory.clock, tracks, epoch.observations)
+}
+
 spec fn far_out(memory: Memory) -> Int { 64 * (12 << memory.clock.spread.shift()) }
 
 // Nothing smaller can hide a jump that's 64 times the clock's tolerance, however long it has gone
-// on. `last` is the latest epoch that had a shared error, and `earlier` is the encoder before it.
+// on. `last` is the latest epoch whose settled satellites shared an error, and `earlier` is the
+// encoder before it.
 pub proof fn noise_hides_no_jump(earlier: Memory, last: Epoch, memory: Memory, epoch: Epoch) {
   spec votes = clock.votes_of(memory.tracks_at(epoch), epoch.observations)
 
-  require earlier.accepts(last), memory.clock == earlier.after(last).clock
+  require earlier.accepts(last)
+  require memory.clock.large_errors_in_a_row == earlier.after(last).clock.large_errors_in_a_row
   require earlier.shared_error(last) is some(noise)
+    and noise.motion is none
     and max(noise.error, -noise.error) < far_out(earlier)
   require memory.accepts(epoch), clock.count_cast(votes) >= 2
   require every vote in votes {
@@ -100,19 +119,28 @@ pub proof fn jump_is_stored_once(memory: Memory, epoch: Epoch, size: Int) {
     and near.is_jump
     and far.is_jump
     and near.reference == far.reference
+    and near.motion == far.motion
 
   claim memory.opening_bits(further) == memory.opening_bits(epoch)
   claim if starts_no_range(memory.tracks_at(epoch)) {
     memory.ranges_bits(further) == memory.ranges_bits(epoch)
   }
 
-  claim is_ahead(memory.after(further), memory.after(epoch), size)
+  claim are_ahead(memory.after(further).tracks, memory.after(epoch).tracks, size)
+
+  // A jump that's only a guess is also remembered for an epoch, since some of it is taken back.
+  claim if memory.shared_error(epoch) is some(near)
+      and memory.tracks_at(epoch)[near.reference].range.known > 1 {
+    is_ahead(memory.after(further), memory.after(epoch), size)
+  }
 
   same_changes(memory.tracks, memory.tracks, epoch, size, 65_536)
   prove memory.tracks_at(further) == memory.tracks_at(epoch) by { unfold memory.tracks_at(further) }
 
   if memory.shared_error(epoch) is some(near) and memory.shared_error(further) is some(far) {
+    errors_move(memory.tracks_at(epoch)[near.reference], near.reference, epoch, size)
     prove far.error == near.error +% size
+    further_is_ahead(memory.tracks_at(epoch), near.error, size, near.motion else 0)
   }
 
   prove are_ahead(memory.jumped_tracks(further), memory.jumped_tracks(epoch), size)
@@ -134,11 +162,13 @@ pub proof fn later_records_are_the_same(jumped: Memory, steady: Memory, epoch: E
 
   tracks_stay_ahead(jumped, steady, epoch, size)
   same_shared_error(jumped, steady, epoch, size)
+  same_clock(jumped, steady, epoch, size)
   jumping_stays_ahead(
     jumped.tracks_at(later),
     steady.tracks_at(epoch),
     size,
     clock.jump_of(steady.shared_error(epoch)),
+    clock.motion_of(steady.shared_error(epoch)),
   )
   ranges_stay_ahead(jumped, steady, epoch, size)
 }

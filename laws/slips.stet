@@ -178,7 +178,8 @@ proof fn restarts_by_its_error(memory: Memory, epoch: Epoch, at: Size, error: In
   series = memory.jumped_tracks(epoch)[at].range
   if size < 1 << 63 or memory.shared_error(epoch) is none {
     jump = clock.jump_of(memory.shared_error(epoch))
-    record.jump_leaves_vote(tracks[at], epoch.observations, jump)
+    prove clock.motion_of(memory.shared_error(epoch)) == 0
+    predictor.jump_moves_prediction(tracks[at].range, jump, 0, range)
     prove range -% series.predicted() -% memory.wander(epoch).error == own
     predictor.restarts_beyond_tolerance(series, range, memory.wander(epoch))
   }

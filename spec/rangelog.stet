@@ -7,7 +7,7 @@ internal spec fn Damaged.offset(self) -> Int {
   }
 }
 
-spec fn Encoder.sender(self) -> Sender { Sender { version: :v2, memory: @sky.memory(), crc: @crc } }
+spec fn Encoder.sender(self) -> Sender { Sender { memory: @sky.memory(), crc: @crc } }
 
 internal spec fn Decoder.position(self) -> Int { @offset }
 
@@ -17,9 +17,9 @@ spec fn Decoder.unread(self) -> [u8] { @input[@used..] }
 spec fn Decoder.can_follow(self, sender: Sender) -> Bool {
   @damage is none
     and if sender.crc is some(crc) {
-      @link == Link { version: sender.version, crc } and @sky.is_in_step(sender.memory)
+      @link == Link { version: sender.memory.version, crc } and @sky.is_in_step(sender.memory)
     } else {
-      sender == log.new_sender(sender.version, sender.memory.interval)
+      sender == log.new_sender(sender.memory.version, sender.memory.interval)
     }
 }
 

@@ -70,6 +70,7 @@ fn Series.miss(edit self, wander: Int) {
 }
 
 fn Series.accept(edit self, value: Int, error: Int) {
+  if not @is_settled() { @average = Average { level: 256 * 10 } }
   if @gap > 0 {
     if @since_gap == 0 { @move_by(error) }
     @since_gap += 1
@@ -106,12 +107,14 @@ data Satellite {
 }
 
 data Model {
+  version: Int,
   interval: Int,
   time: Int = 0,
   time_average: Average = Average { level: 0 },
   clock_average: Average = Average { level: 16 * 256 },
   large_errors: Int = 0,
   was_huge: Bool = false,
+  guess: Int = 0,
   satellites: Map<u16, Satellite> = Map(),
 }
 
@@ -163,31 +166,83 @@ fn Model.believes(self, lone: u16, error: Int, hints: [Int]) -> Bool {
   16 * farthest < max(i128(error), -i128(error))
 }
 
+fn magnitude(number: Int) -> i128 { i128(number).abs() }
+
+// Of two middle errors, it's the one nearer zero. It belongs to the first satellite that has it.
+fn median_of(votes: [(u16, Int)]) -> (u16, Int) {
+  errors = votes.map(vote => vote.1).sorted()
+  middles = [errors[(errors.size - 1) / 2], errors[errors.size / 2]]
+  median = middles.min_by(magnitude) else panic("there are two")
+  votes.first_where(vote => vote.1 == median) else panic("it's someone's error")
+}
+
+fn Model.put_reference(self, edit bits: List<Bool>, reference: u16?) {
+  position = @satellites.count((number, _) => reference is some(it) and number <= it)
+  put_fixed(edit bits, u64(position), @satellites.size.bit_width())
+}
+
+// With no satellite settled, returns the reference, the jump, and what's taken back from the guess.
+fn Model.early_jump(self, hints: [(u16, Int)], guess: Int) -> (u16, Int, Int)? {
+  if @version == 1 or hints.is_empty() { return none }
+  older = hints.filter(hint => @satellites[hint.0].range.history.size == 2)
+  (reference, error) = median_of(if older.is_empty() { hints } else { older })
+  if guess != 0 and not older.is_empty() {
+    return if magnitude(error) < magnitude(guess) {
+      (reference, 0, error)
+    } else {
+      (reference, error -% guess, guess)
+    }
+  }
+
+  near = hints.count(hint => 16 * (i128(hint.1) - i128(error)).abs() < magnitude(error))
+  is_large = leb128.zigzag(error) >> @clock_average.shift() >= 24
+  if is_large and near > max(hints.size / 2, 1) { (reference, error, 0) } else { none }
+}
+
+fn Model.put_early_jump(edit self, edit bits: List<Bool>, reference: u16, jump: Int, motion: Int) {
+  @put_reference(edit bits, reference)
+  bits.push(true)
+  put_wide(edit bits, leb128.zigzag(jump))
+  put_wide(edit bits, leb128.zigzag(motion))
+  if @satellites[reference].range.history.size == 1 { @guess = jump }
+  for _, edit satellite in @satellites {
+    edit series = satellite.range
+    series.move_by(jump)
+
+    // The motion comes off the values that were there when the guess was made.
+    if series.history.size == 2 { series.history[0] -%= motion }
+    if series.history.size == 3 { series.move_by(0 -% motion) }
+  }
+}
+
 // Returns the reference satellite, and the wander.
 fn Model.put_clock(edit self, edit bits: List<Bool>, observations: [Observation]) -> (u16?, Int) {
-  var votes = List<(u16, Int)>(), hints = List<Int>()
+  var votes = List<(u16, Int)>(), hints = List<(u16, Int)>()
   for seen in observations {
     series = @satellites[seen.satellite].range
     range = seen.first else seen.second else continue
     if series.is_settled() {
       votes.push((seen.satellite, range -% series.predicted()))
     } else if series.history.size > 0 {
-      hints.push(range -% series.predicted())
+      hints.push((seen.satellite, range -% series.predicted()))
     }
   }
 
-  reference_bits = @satellites.size.bit_width()
-  is_lone_vote_believed = votes is [(lone, error)] and @believes(lone, error, hints)
+  guess = replace(edit @guess, 0)
+  if votes.is_empty() and @early_jump(hints, guess) is some((witness, jump, motion)) {
+    @put_early_jump(edit bits, witness, jump, motion)
+    return (witness, 0)
+  }
+
+  is_lone_vote_believed =
+    votes is [(lone, error)] and @believes(lone, error, hints.map(hint => hint.1))
   if votes.size < 2 and not is_lone_vote_believed {
-    put_fixed(edit bits, 0, reference_bits)
+    @put_reference(edit bits, none)
     return (none, 0)
   }
 
-  errors = votes.map(vote => vote.1).sorted()
-  middles = [errors[(errors.size - 1) / 2], errors[errors.size / 2]]
-  median = middles.min_by(error => max(i128(error), -i128(error))) else panic("there are two")
-  (reference, _) = votes.first_where(vote => vote.1 == median) else panic("it's someone's error")
-  put_fixed(edit bits, u64(@satellites.count((number, _) => number <= reference)), reference_bits)
+  (reference, median) = median_of(votes)
+  @put_reference(edit bits, reference)
 
   code = leb128.zigzag(median)
   scaled = code >> @clock_average.shift()
@@ -247,7 +302,7 @@ fn put_number(edit frame: List<u8>, number: Int, version: Int) {
 
 // Version 1 is here so that tests can make old logs.
 pub fn encode(epochs: [Epoch], interval: Int, version: Int = 2) -> List<u8> {
-  var model = Model { interval }, log = List<u8>(), check = u32(0)
+  var model = Model { version, interval }, log = List<u8>(), check = u32(0)
   for at, epoch in epochs {
     var frame = List<u8>()
     if at == 0 {

@@ -50,9 +50,45 @@ pub proof fn two_votes_give_an_error(
   require roster.tracks_rise(tracks), roster.observations_rise(observations)
   require count_cast(votes_of(tracks, observations)) >= 2
   claim memory.shared_error(tracks, observations) is some(shared)
+    and shared.motion is none
     and shared.is_jump == (memory.large_errors_in_a_row < memory.jumps_allowed(shared.error))
 
   each_vote_is_listed_once(votes_of(tracks, observations), tracks.size)
+}
+
+pub proof fn hints_give_a_jump(memory: ClockMemory, tracks: [Track], observations: [Observation]) {
+  require roster.tracks_rise(tracks), roster.observations_rise(observations)
+  require count_cast(votes_of(tracks, observations)) == 0
+  require early.is_unanimous(
+    given(hints_of(tracks, observations), tracks.size),
+    memory.spread.shift(),
+  )
+  claim memory.shared_error(tracks, observations) is some(shared) and shared.is_jump
+
+  each_vote_is_listed_once(votes_of(tracks, observations), tracks.size)
+}
+
+pub proof fn same_evidence(
+  memory: ClockMemory,
+  a: [Track],
+  a_seen: [Observation],
+  b: [Track],
+  b_seen: [Observation],
+) {
+  require roster.tracks_rise(a), roster.observations_rise(a_seen)
+  require roster.tracks_rise(b), roster.observations_rise(b_seen), a.size == b.size
+  require votes_of(a, a_seen) == votes_of(b, b_seen), hints_of(a, a_seen) == hints_of(b, b_seen)
+  require every at, track in b {
+    if track.range.is_settled() {
+      needs_no_wander(a, at, memory.spread) == needs_no_wander(b, at, memory.spread)
+    }
+  }
+
+  claim memory.shared_error(a, a_seen) == memory.shared_error(b, b_seen)
+
+  unfold memory.shared_error(a, a_seen)
+  unfold memory.shared_error(b, b_seen)
+  prove given(hints_of(a, a_seen), a.size) == given(hints_of(b, b_seen), b.size)
 }
 
 pub proof fn third_jump_is_far_out(memory: ClockMemory, error: Int) {

@@ -22,6 +22,12 @@ pub spec fn Predictor.is_ahead(self, other: Predictor, size: Int) -> Bool {
   self == if @known == 1 { Predictor { ..jumped, spread: @spread } } else { jumped }
 }
 
+pub proof fn jump_moves_prediction(series: Predictor, size: Int, motion: Int, value: Int) {
+  require not series.is_empty(), motion == 0 or series.known == 2
+  claim value -% series.after_jump(size).after_taking_back(motion).predicted()
+    == value -% series.predicted() -% size -% motion
+}
+
 pub proof fn jump_commutes(series: Predictor, size: Int, value: Int, wander: Wander) {
   spec jumped = series.after_jump(size)
 
@@ -32,6 +38,20 @@ pub proof fn jump_commutes(series: Predictor, size: Int, value: Int, wander: Wan
     == series.after_value(value, wander).after_jump(size)
   claim jumped.after_wander(wander) == series.after_wander(wander).after_jump(size)
   claim jumped.after_miss(wander) == series.after_miss(wander).after_jump(size)
+}
+
+pub proof fn same_error_when_ahead(jumped: Predictor, steady: Predictor, size: Int, value: Int) {
+  require jumped.is_ahead(steady, size)
+  claim jumped.known == steady.known and jumped.order == steady.order
+  claim if not steady.is_empty() {
+    (value +% size) -% jumped.predicted() == value -% steady.predicted()
+  }
+}
+
+pub proof fn jumping_further(series: Predictor, near: Int, size: Int, motion: Int) {
+  claim series.after_jump(near +% size)
+    .after_taking_back(motion)
+    .is_ahead(series.after_jump(near).after_taking_back(motion), size)
 }
 
 pub proof fn stays_ahead(
@@ -47,7 +67,7 @@ pub proof fn stays_ahead(
   }
 
   claim jumped.after_value(value +% size, wander).is_ahead(steady.after_value(value, wander), size)
-  claim if steady.is_settled() {
+  claim if not steady.is_empty() {
     jumped.after_wander(wander).is_ahead(steady.after_wander(wander), size)
   }
 

@@ -5,7 +5,8 @@ part of record
 spec fn Sky.has_begun(self, memory: Memory, epoch: Epoch) -> Bool {
   require memory.accepts(epoch)
 
-  @interval == memory.interval
+  @version == memory.version
+    and @interval == memory.interval
     and @time == epoch.time
     and @time_spread == memory.time_spread.after(memory.time_code(epoch))
     and @clock.spread == memory.clock.spread
@@ -31,7 +32,7 @@ spec fn Memory.is_ready_for_ranges(self, epoch: Epoch) -> Bool {
   (shared, tracks) = (@shared_error(epoch), @followed_tracks(epoch))
   roster.lines_up(@jumped_tracks(epoch), epoch.observations)
     and explains(@wander(epoch), shared?.reference, @jumped_tracks(epoch), epoch.observations)
-    and (shared?.is_possible(@tracks_at(epoch)) else true)
+    and (shared?.is_possible(@tracks_at(epoch), @version) else true)
     and (epoch.observations.size < tracks.size or unexpired(tracks) == tracks)
 }
 
@@ -43,14 +44,23 @@ proof fn ready_for_ranges(memory: Memory, epoch: Epoch) {
   roster.matching_lines_up(tracks, epoch.observations)
   roster.same_roster_lines_up(memory.jumped_tracks(epoch), tracks, epoch.observations)
   if memory.shared_error(epoch) is some(shared) {
-    jump_leaves_vote(tracks[shared.reference], epoch.observations, clock.jump_of(shared))
-  }
-}
-
-pub proof fn jump_leaves_vote(track: Track, observations: [Observation], size: Int) {
-  claim if clock.vote(track, observations) is some(error) {
-    clock.vote(Track { ..track, range: track.range.after_jump(size) }, observations)
-      == error -% size
+    track = tracks[shared.reference]
+    range = observation_of(epoch.observations, track.satellite)?.range() else 0
+    prove range -% track.range.predicted() == shared.error +% clock.motion_of(shared)
+    predictor.jump_moves_prediction(
+      track.range,
+      clock.jump_of(shared),
+      clock.motion_of(shared),
+      range,
+    )
+    prove range -% memory.jumped_tracks(epoch)[shared.reference].range.predicted()
+      == memory.wander(epoch).error
+    prove explains(
+      memory.wander(epoch),
+      shared.reference,
+      memory.jumped_tracks(epoch),
+      epoch.observations,
+    )
   }
 }
 

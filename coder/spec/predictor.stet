@@ -32,6 +32,12 @@ pub spec fn Predictor.after_jump(self, size: Int) -> Predictor {
   next
 }
 
+pub spec fn Predictor.after_taking_back(self, motion: Int) -> Predictor {
+  var next = self
+  next.take_back(motion)
+  next
+}
+
 pub spec fn Predictor.after_miss(self, wander: Wander) -> Predictor {
   opaque
 

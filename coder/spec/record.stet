@@ -4,6 +4,7 @@ part of record
 
 // All of a sky but its scratch space.
 pub data Memory {
+  version: Version,
   interval: Interval,
   time: Int,
   time_spread: Spread,
@@ -13,6 +14,7 @@ pub data Memory {
 
 pub spec fn Sky.memory(self) -> Memory {
   Memory {
+    version: @version,
     interval: @interval,
     time: @time,
     time_spread: @time_spread,
@@ -23,7 +25,8 @@ pub spec fn Sky.memory(self) -> Memory {
 
 // Whether a decoder's sky has all that it needs of an encoder's memory.
 pub spec fn Sky.is_in_step(self, memory: Memory) -> Bool {
-  @interval == memory.interval
+  @version == memory.version
+    and @interval == memory.interval
     and @time == memory.time
     and @time_spread == memory.time_spread
     and @clock.spread == memory.clock.spread
@@ -40,7 +43,7 @@ pub spec fn Memory.bits_for(self, epoch: Epoch) -> [Bool] {
   require @accepts(epoch)
 
   // A satellite takes at most 241 bits, and there are 65,536 satellite numbers.
-  claim 1 <= result.size <= 256 + 241 * 65_536
+  claim 1 <= result.size <= 328 + 241 * 65_536
 
   @opening_bits(epoch) + @clock_bits(epoch) + @ranges_bits(epoch)
 }
@@ -54,14 +57,16 @@ pub spec fn Memory.after(self, epoch: Epoch) -> Memory {
 
   require @accepts(epoch)
   claim roster.tracks_rise(result.tracks)
+    and result.version == @version
     and result.interval == @interval
     and result.time == epoch.time
 
   Memory {
+    version: @version,
     interval: @interval,
     time: epoch.time,
     time_spread: @time_spread.after(@time_code(epoch)),
-    clock: @clock.after(@shared_error(epoch)),
+    clock: @clock.after(@tracks_at(epoch), @shared_error(epoch)),
     tracks: unexpired(@followed_tracks(epoch)),
   }
 }
@@ -118,13 +123,16 @@ pub spec fn Memory.tracks_at(self, epoch: Epoch) -> [Track] {
 pub spec fn Memory.shared_error(self, epoch: Epoch) -> SharedError? {
   require @accepts(epoch)
 
-  @clock.shared_error(@tracks_at(epoch), epoch.observations)
+  // Version 1 had no early jumps.
+  found = @clock.shared_error(@tracks_at(epoch), epoch.observations)
+  if @version is :v1 and found is some(shared) and shared.motion is not none { none } else { found }
 }
 
 pub spec fn Memory.jumped_tracks(self, epoch: Epoch) -> [Track] {
   require @accepts(epoch)
 
-  clock.after_jump(@tracks_at(epoch), clock.jump_of(@shared_error(epoch)))
+  shared = @shared_error(epoch)
+  clock.after_jump(@tracks_at(epoch), clock.jump_of(shared), clock.motion_of(shared))
 }
 
 pub spec fn Memory.wander(self, epoch: Epoch) -> Wander {
@@ -255,5 +263,7 @@ spec fn explains(
   observations: [Observation],
 ) -> Bool {
   at = reference else return true
-  at < tracks.size and clock.vote(tracks[at], observations) == wander.error
+  at < tracks.size
+    and observation_of(observations, tracks[at].satellite)?.range()
+      == tracks[at].range.predicted() +% wander.error
 }

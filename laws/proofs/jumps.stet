@@ -80,7 +80,8 @@ proof fn tracks_stay_ahead(jumped: Memory, steady: Memory, epoch: Epoch, size: I
 proof fn same_shared_error(jumped: Memory, steady: Memory, epoch: Epoch, size: Int) {
   spec later = moved(epoch, size)
 
-  require steady.accepts(epoch), jumped.accepts(later), jumped.clock == steady.clock
+  require steady.accepts(epoch), jumped.accepts(later)
+  require jumped.version == steady.version, jumped.clock == steady.clock
   require are_ahead(jumped.tracks_at(later), steady.tracks_at(epoch), size)
 
   claim jumped.shared_error(later) == steady.shared_error(epoch)
@@ -88,9 +89,83 @@ proof fn same_shared_error(jumped: Memory, steady: Memory, epoch: Epoch, size: I
   observations_move(epoch, size)
   prove clock.votes_of(jumped.tracks_at(later), later.observations)
     == clock.votes_of(steady.tracks_at(epoch), epoch.observations)
-  prove clock.hints_of(jumped.tracks_at(later), later.observations)
-    == clock.hints_of(steady.tracks_at(epoch), epoch.observations)
+  same_hints(jumped.tracks_at(later), steady.tracks_at(epoch), epoch, size)
   same_need_of_wander(jumped.tracks_at(later), steady.tracks_at(epoch), size, steady.clock.spread)
+  clock.same_evidence(
+    steady.clock,
+    jumped.tracks_at(later),
+    later.observations,
+    steady.tracks_at(epoch),
+    epoch.observations,
+  )
+}
+
+proof fn same_hints(jumped: [Track], steady: [Track], epoch: Epoch, size: Int) {
+  spec later = moved(epoch, size).observations
+
+  require are_ahead(jumped, steady, size), roster.tracks_rise(steady), roster.tracks_rise(jumped)
+
+  claim clock.hints_of(jumped, later) == clock.hints_of(steady, epoch.observations)
+
+  prove every at, track in steady {
+    clock.hint(jumped[at], at, later) == clock.hint(track, at, epoch.observations)
+  } by {
+    same_hint(jumped[at], track, at, epoch, size)
+  }
+}
+
+proof fn same_hint(jumped: Track, steady: Track, at: Size, epoch: Epoch, size: Int) {
+  require is_track_ahead(jumped, steady, size)
+  claim clock.hint(jumped, at, moved(epoch, size).observations)
+    == clock.hint(steady, at, epoch.observations)
+
+  observations_move(epoch, size)
+  range = observation_of(epoch.observations, steady.satellite)?.range() else 0
+  predictor.same_error_when_ahead(jumped.range, steady.range, size, range)
+}
+
+proof fn errors_move(track: Track, at: Size, epoch: Epoch, size: Int) {
+  spec later = moved(epoch, size).observations
+
+  claim if clock.vote(track, epoch.observations) is some(error) {
+    clock.vote(track, later) == error +% size
+  }
+
+  claim if clock.hint(track, at, epoch.observations) is some(near) {
+    clock.hint(track, at, later)?.error == near.error +% size
+  }
+
+  observations_move(epoch, size)
+}
+
+proof fn further_is_ahead(tracks: [Track], near: Int, size: Int, motion: Int) {
+  claim are_ahead(
+    clock.after_jump(tracks, near +% size, motion),
+    clock.after_jump(tracks, near, motion),
+    size,
+  )
+
+  prove every track in tracks {
+    track.range.after_jump(near +% size)
+      .after_taking_back(motion)
+      .is_ahead(track.range.after_jump(near).after_taking_back(motion), size)
+  } by {
+    predictor.jumping_further(track.range, near, size, motion)
+  }
+}
+
+proof fn same_clock(jumped: Memory, steady: Memory, epoch: Epoch, size: Int) {
+  spec later = moved(epoch, size)
+
+  require steady.accepts(epoch), jumped.accepts(later), jumped.clock == steady.clock
+  require are_ahead(jumped.tracks_at(later), steady.tracks_at(epoch), size)
+  require jumped.shared_error(later) == steady.shared_error(epoch)
+
+  claim jumped.wander(later) == steady.wander(epoch)
+  claim jumped.after(later).clock == steady.after(epoch).clock
+
+  unfold jumped.after(later)
+  unfold steady.after(epoch)
 }
 
 proof fn same_need_of_wander(jumped: [Track], steady: [Track], size: Int, spread: Spread) {
@@ -102,12 +177,18 @@ proof fn same_need_of_wander(jumped: [Track], steady: [Track], size: Int, spread
   }
 }
 
-proof fn jumping_stays_ahead(jumped: [Track], steady: [Track], size: Int, next: Int) {
+proof fn jumping_stays_ahead(jumped: [Track], steady: [Track], size: Int, next: Int, motion: Int) {
   require are_ahead(jumped, steady, size)
-  claim are_ahead(clock.after_jump(jumped, next), clock.after_jump(steady, next), size)
+  claim are_ahead(
+    clock.after_jump(jumped, next, motion),
+    clock.after_jump(steady, next, motion),
+    size,
+  )
 
   prove every at, track in steady {
-    jumped[at].range.after_jump(next).is_ahead(track.range.after_jump(next), size)
+    jumped[at].range.after_jump(next)
+      .after_taking_back(motion)
+      .is_ahead(track.range.after_jump(next).after_taking_back(motion), size)
   }
 }
 
@@ -150,7 +231,7 @@ proof fn each_track_stays_ahead(
     track.fits(observation_of(epoch.observations, track.satellite))
   }
 
-  require if reference is some(at) { at < steady.size and steady[at].range.is_settled() }
+  require if reference is some(at) { at < steady.size and not steady[at].range.is_empty() }
 
   claim if starts_no_range(steady) {
     record.range_parts(jumped, later, wander, reference)
@@ -213,7 +294,7 @@ proof fn track_stays_ahead(
   is_reference: Bool,
 ) {
   require is_track_ahead(jumped, steady, size), steady.fits(seen)
-  require not is_reference or steady.range.is_settled()
+  require not is_reference or not steady.range.is_empty()
   claim is_coded_alike(jumped, steady, size, seen, wander, is_reference)
 
   predictor.stays_ahead(jumped.range, steady.range, size, seen?.range() else 0, wander)

@@ -549,3 +549,19 @@ test "in 2,000 passages, an early jump costs under four bytes on average, and se
   expect strays == 5
   expect cost <= 4 * 2000
 }
+
+test "jamming never restarts the satellites that it didn't touch" {
+  count = each(1..=7)
+  epochs = skies.jammed(skies.of(8), count)
+  for restarted in restarts_in(epochs)[2..] {
+    expect restarted.all(satellite => Int(satellite) <= count)
+  }
+}
+
+test "a jump as jamming begins or ends adds at most 20 bytes, and restarts nothing" {
+  check_jump_is_cheap(
+    skies.jammed(skies.of(8), each(1..=8)),
+    each(30, 40),
+    each(millisecond, -millisecond),
+  )
+}

@@ -565,3 +565,62 @@ test "a jump as jamming begins or ends adds at most 20 bytes, and restarts nothi
     each(millisecond, -millisecond),
   )
 }
+
+// The chosen satellites have no first range in epochs 20 to 29, and all second ranges are ahead by
+// `bias`. The chosen ones are also hidden for `dropout` epochs before each change.
+fn jammed_passage(seed: Int, count: Int, chosen: u16, bias: Int, dropout: Int) -> List<Epoch> {
+  var epochs = sea.passage(seed, count)
+  for t, edit epoch in epochs {
+    for edit seen in epoch.observations {
+      seen.second = seen.second.map(range => range + bias)
+      if is_jammed(seen.satellite, chosen) and 20 <= t < 30 { seen.first = none }
+    }
+
+    if 10 <= t < 30 and t % 10 >= 10 - dropout {
+      epoch.observations.retain(seen => not is_jammed(seen.satellite, chosen))
+    }
+  }
+
+  epochs
+}
+
+// There's a bit for each of a passage's satellites, which are numbered in threes.
+fn is_jammed(satellite: u16, chosen: u16) -> Bool { (chosen >> Int(satellite / 3)) % 2 == 1 }
+
+test "at sea, the step between a jammed satellite's frequencies leaves no trace in any other" (
+  seed: Int,
+  count: SatelliteCount,
+  chosen: u16,
+  bias: i32,
+  dropout: Dropout,
+) {
+  var near = Sky(sea.interval), far = Sky(sea.interval)
+  biased = jammed_passage(seed, count, chosen, Int(bias), dropout)
+  for t, epoch in jammed_passage(seed, count, chosen, 0, dropout)[..40] {
+    _ = near.code(epoch)
+    _ = far.code(biased[t])
+    for at, track in near.tracks {
+      if not is_jammed(track.satellite, chosen) { expect far.tracks[at].range == track.range }
+    }
+  }
+}
+
+test "at sea, a clock jump is stored once as jamming begins or ends, whichever satellites it hits" (
+  seed: Int,
+  count: SatelliteCount,
+  chosen: u16,
+  bias: i32,
+) {
+  start = each(20, 30)
+  var epochs = jammed_passage(seed, count, chosen, Int(bias), 0), sky = Sky(sea.interval)
+
+  // A satellite that has no second frequency is lost while it's jammed, and then is stored whole.
+  dual = epochs[0].observations.filter(seen => seen.second is not none).map(seen => seen.satellite)
+  if dual.size < 2 { return }
+  for edit epoch in epochs { epoch.observations.retain(seen => dual.has(seen.satellite)) }
+  for epoch in epochs[..start] { _ = sky.code(epoch) }
+  var small = copy sky, large = copy sky
+  expect large.code(moved(epochs[start], _ => millisecond * (1 << 24))).size
+    == small.code(moved(epochs[start], _ => millisecond)).size + 3
+  check_jump_is_stored_once(sky, epochs[start..start + 15])
+}

@@ -5,14 +5,14 @@
 - **Who says that tracking slipped?** Here the coder finds slips and clock jumps from the numbers alone. A receiver's loss-of-lock flags aren't stored.
 - **Is a rare false slip worth a new version of the format?** Since slips are found from the numbers, a heavy swell can pass for one, mostly in a signal's first few epochs. A real slip changes which satellite has the median error, and that can tip another into such a false slip, which bends rule 2. In simulation that's about one slip in 15,000, but up to one in 300 in a log's fourth epoch, where a clock jump can do it too. Nothing is lost but a few bytes. The cure is to learn the noise more cautiously, and old logs would then need the old decoder.
 - **Must a clock jump be stored once even when too few satellites show it?** One that comes while all but one satellite are hidden restarts that one, and costs about 45 bytes. Taking that for a jump would misread that satellite's slips instead.
-- **Is rule 2 needed when the numbers can't say who slipped?** With two satellites, or when half of them slip at once, the wrong ones may restart (see below). Losing the first frequency counts as a slip, so jamming that hits most satellites can restart the rest. That costs about ten bytes each. The alternative is to take the receiver's loss-of-lock flags as input.
+- **Is rule 2 needed when the numbers can't say who slipped?** With two satellites, or when half of them slip at once, the wrong ones may restart (see below). That costs about ten bytes each. The alternative is to take the receiver's loss-of-lock flags as input.
 - **Does the receiver's time step when its clock does?** If it then measures a millisecond early or late, each range moves by its own amount as well. That cost 57 bytes more with eight satellites. Predicting from the exact times would need a new version of the format.
 - **Should a reader carry on at the next log in a file, and should logs be tied together?** Here it stops at the first damage, even if a whole log follows. And records that are lost from the end of one log aren't noticed when another follows, nor is a repeated first record.
 - **What unit are the ranges in?** Here it's any whole unit of distance, the same for both frequencies. Carrier phase that's kept in cycles comes back exactly, but its second frequency is predicted badly.
 
 ## Rules that must always hold
 1. I get back every time, every measurement and every absence exactly as I gave it, from a log of either version.
-2. A slip on one satellite restarts only that satellite's predictor.
+2. A slip on one satellite restarts only that satellite's predictor. However many lose or regain their first frequency, that restarts only those.
 3. A clock jump that all the satellites share is stored once.
 4. A satellite that returns after a long gap never uses its stale history.
 5. The coder keeps a fixed amount of state for each satellite, however long the voyage is.
@@ -29,4 +29,3 @@
 - While only one satellite is tracked, it measures the clock's wander. A slip of its own that's small beside that wander is then coded as wander, and an error of the clock's that's far beyond it restarts that satellite, unless it's recognized as a jump.
 - A slip in a signal's first three epochs isn't noticed then, and makes its next few epochs cost more.
 - The time between two epochs is rounded to whole intervals. A time that goes back, or moves on by less than half an interval, is stored exactly and restarts every predictor.
-- A satellite with only its second frequency is followed on that one. Changing between the two looks like a slip, and may restart its predictor.

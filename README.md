@@ -38,6 +38,7 @@ fn main() {
 - **`interval`** is the usual time between epochs. Gaps are counted by it, so a wrong one loses nothing but compresses badly.
 - **Satellites** are numbered from 0 to 65,535. List each epoch's in rising order, or `write` fails with `OutOfOrder` and changes nothing. Leave out one that isn't in view, and leave a missing range as none.
 - **Early jumps.** In the second and third epochs after a start or a long gap, motion can't be predicted yet. A jump is then recognized if at least two satellites, and more than half, have errors within a sixteenth of the median one, and that's about ten times the clock's usual wander or more. So in the second epoch it has to be some 16 times the differences in the satellites' motion, and in a new log it has to be over 786,432 units. A smaller one comes back exactly, but costs more.
+- **Jamming.** A satellite that has only its second frequency is followed on that one. Changing between the two restarts its predictor, and no other's.
 - **A whole log** can be handled in one call, by `rangelog.encode(epochs, interval)` and `rangelog.decode(bytes)`.
 - **Damage** makes `next` or `finish` fail with `Damaged`, which has the offset of the first bad record. You get every epoch before it, and none after, so start a new file as often as you could bear to lose one. Each record has a 16-bit check, which misses about one damaged record in 65,536. The check runs on through the log, so the next record very likely shows it, but by then you've been given one wrong epoch. A log that's cut exactly between records just looks shorter, even if another follows it.
 - **To carry on after a restart,** give a new Encoder a new file. You can append to the old one instead if it reads to its end, or once you've cut it at the offset of its damage. Keep a copy of what you cut off, since good logs may follow damage. One flipped bit never makes a record look incomplete, but worse damage to its size can, and so can one bit in a log of version 1.
@@ -89,12 +90,16 @@ These hold for every input, short of running out of memory or reading 2^63 bytes
 - Whatever that satellite's range does, another settled one doesn't restart if three or more settled ones are measured, and the errors of the rest are within its tolerance of its own. With any number, it's enough that their errors and its own are within half its tolerance of zero.
 - Of three or more, one does restart if its error is above all the others', or below them all, by more than every satellite's tolerance. That leaves out differences of about 2^63 or more.
 - If only one settled satellite is measured, it doesn't restart while its error is within its own tolerance or the clock's, whatever became of the others. Beyond both it does, unless the satellites that are starting afresh all have about the same error.
+- If two or more settled ones are measured, and all their errors are within one's tolerance of its own, that one carries on.
 - A second frequency's predictor follows its own satellite's two ranges, whatever the others do.
+
+**Jamming** (laws/jamming.stet). A satellite that loses or regains its first frequency from one epoch to the next doesn't count as settled in that epoch, whatever its ranges are. So the laws of jumps and slips hold of the others, however many do that. A change that comes through a dropout is only tested, and so is the part that these satellites play in finding a jump when fewer than two others are settled.
 
 ## What's only tested
 - The bytes match those of a slow, plain encoder (tests/plain.tests), and a log that the first release saved still reads back. How well it compresses is only tested too.
 - Slips and jumps are tried on drawn passages, with 2 to 12 satellites, heave and a wandering clock (tests/sea.tests). In 2,500 of them, a slip made another satellite restart once (see NOTES.md). A jump of a millisecond restarted none, and cost at most five bytes on average. Slips that come with a dropout are tried with two satellites, and jumps are also tried while all but one are starting afresh.
 - Jumps in the second and third epochs are tried on those passages too. In 2,000 of them, one cost under four bytes on average, and five had a false slip that they wouldn't have had without it.
+- On those passages, the distance between a jammed satellite's frequencies leaves no trace in any other's predictor, and a jump as jamming begins or ends is stored once.
 - Memory doesn't grow with the length of the voyage.
 - A sample log that has any one bit flipped, or a record in its middle lost or repeated, is reported as damaged at that record. A repeated first record isn't noticed, since it looks like a new log.
 - One log can follow another in the same file, in either version.

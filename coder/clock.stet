@@ -1,7 +1,8 @@
 // Finds and codes the error that all of an epoch's ranges share, which comes from the clock.
 //
 // It's the median of the settled predictors' errors, and the satellite that has it is the
-// reference. That satellite needs no code of its own. The record has:
+// reference. That satellite needs no code of its own, unless it has changed frequency. The record
+// has:
 //
 //   the reference   its position among the tracks, from 1, in as many bits as their count needs. If
 //                   there's no shared error, this is 0 and nothing follows
@@ -72,7 +73,7 @@ pub fn ClockModel.measure(edit self, tracks: [Track], observations: [Observation
 
     if track.signals is :absent { continue }
     observation = observations.get(next) else panic("each listed track has an observation")
-    if observation.range() is some(range) {
+    if track.comparable_range(observation) is some(range) {
       track_error = range -% track.range.predicted()
       if track.range.is_settled() {
         @errors.push(track_error)

@@ -29,6 +29,10 @@ pub type Predictor {
   // How many past values it has. Once that's `order`, it's settled.
   pub readonly known: Int = 0,
 
+  // Whether the next value is known to be on another curve. It's coded from this one, and restarts
+  // the predictor.
+  pub readonly is_broken: Bool = false,
+
   // The latest value, and its first and second differences. Each is 0 until it's known.
   value: Int = 0,
   slope: Int = 0,
@@ -46,7 +50,7 @@ pub fn Predictor.new(order: Order) -> Predictor { Predictor { order } }
 
 pub inline fn Predictor.is_empty(self) -> Bool { @known == 0 }
 
-pub inline fn Predictor.is_settled(self) -> Bool { @known == @order }
+pub inline fn Predictor.is_settled(self) -> Bool { @known == @order and not @is_broken }
 
 pub inline fn Predictor.predicted(self) -> Int { @value +% @slope +% @curve }
 
@@ -112,7 +116,7 @@ fn Predictor.read_unusual(edit self, edit reader: Reader, wander: Wander) -> Int
 // definition, which says nothing about its noise, so the spread doesn't learn from it.
 pub inline fn Predictor.follow_wander(edit self, wander: Wander) -> Int {
   value = @predicted() +% wander.error
-  if not @is_settled() {
+  if @known < @order {
     @warm_up(value, unknown_width)
   } else if @gap > 0 {
     @recover(value, wander)
@@ -135,6 +139,10 @@ pub fn Predictor.take_back(edit self, motion: Int) {
   if @known == 3 { @value -%= motion }
 }
 
+pub fn Predictor.break_off(edit self) {
+  if not @is_empty() { @is_broken = true }
+}
+
 // Passes an epoch that has no value. Through a short gap, the predictor coasts along its curve.
 pub inline fn Predictor.miss(edit self, wander: Wander) {
   // Coasting from a history that's partly guessed would let the error grow without limit.
@@ -147,7 +155,9 @@ pub inline fn Predictor.miss(edit self, wander: Wander) {
 }
 
 inline fn Predictor.follow(edit self, value: Int, code: u64, wander: Wander) {
-  if not @is_settled() {
+  if @is_broken {
+    @restart(value)
+  } else if not @is_settled() {
     @warm_up(value, code.bit_width())
   } else if @is_slip(code, wander) {
     @restart(value)

@@ -116,19 +116,33 @@ fn Sky.begin_epoch(edit self, time_code: u64, changes: [Change]) {
   proved require roster.changes_rise(changes)
   claim @time == old @time +% @interval +% bits.from_zigzag(time_code)
   claim @time_spread == (old @time_spread).after(time_code)
-  claim @tracks
-    == roster.applied(coasted(old @tracks, epochs_missed(old @time, @time, @interval)), changes)
+  claim @tracks == tuned(
+    roster.applied(coasted(old @tracks, epochs_missed(old @time, @time, @interval)), changes),
+    changes,
+    @version,
+  )
 
   time = @time +% @interval +% bits.from_zigzag(time_code)
   for missed in 0..epochs_missed(@time, time, @interval) {
     invariant @tracks == coasted(old @tracks, missed)
 
-    for edit track in @tracks { track.miss(Wander {}) }
+    miss_epoch(edit @tracks)
   }
 
   @time = time
   @time_spread.learn(time_code)
   roster.apply(edit @tracks, changes)
+
+  // A satellite can't change frequency without a change to the roster.
+  if @version is not :v1 and not changes.is_empty() {
+    for edit track in @tracks { track.tune() }
+  }
+}
+
+fn miss_epoch(edit tracks: [Track]) {
+  claim tracks == (old tracks).map(track => after_miss(track, Wander {}))
+
+  for edit track in tracks { track.miss(Wander {}) }
 }
 
 fn Sky.drop_expired_tracks(edit self) {
@@ -181,6 +195,11 @@ inline fn write_tracks(
   }
 }
 
+// The shared error gives the reference's range, but only on the frequency of its history.
+inline fn is_uncoded(track: Track, is_reference: Bool) -> Bool {
+  is_reference and not track.range.is_broken
+}
+
 inline fn write_ranges(
   edit writer: Writer,
   edit track: Track,
@@ -200,7 +219,7 @@ inline fn write_ranges(
     return
   }
 
-  if is_reference {
+  if is_uncoded(track, is_reference) {
     _ = track.range.follow_wander(wander)
   } else {
     track.range.write(edit writer, range, wander)
@@ -275,7 +294,8 @@ inline fn read_ranges(
   claim every sent: Observation {
     coded = track_bits(old track, sent, wander, is_reference)
     if (old track).fits(sent)
-        and (not is_reference or sent.range() == (old track).range.predicted() +% wander.error)
+        and (not is_uncoded(old track, is_reference)
+          or sent.range() == (old track).range.predicted() +% wander.error)
         and (old reader).has_next(coded) {
       result == sent
         and track == track_after(old track, sent, wander, is_reference)
@@ -290,7 +310,7 @@ inline fn read_ranges(
     return Observation { satellite }
   }
 
-  range = if is_reference {
+  range = if is_uncoded(track, is_reference) {
     track.range.follow_wander(wander)
   } else {
     track.range.read(edit reader, wander)

@@ -624,3 +624,29 @@ test "at sea, a clock jump is stored once as jamming begins or ends, whichever s
     == small.code(moved(epochs[start], _ => millisecond)).size + 3
   check_jump_is_stored_once(sky, epochs[start..start + 15])
 }
+
+test "a small jump as jamming begins or ends restarts no other, however far apart the frequencies" {
+  var epochs = skies.jammed(skies.of(8), 7)
+  for edit epoch in epochs {
+    for edit seen in epoch.observations {
+      seen.second = seen.second.map(range => range + millisecond)
+    }
+  }
+
+  check_jump_is_cheap(epochs, each(30, 40), 1000)
+}
+
+test "a satellite that's hidden as all the others are jammed carries on, even through a jump" {
+  start = each(30, 40)
+  var epochs = skies.with_jump(skies.jammed(skies.of(8), 7), start, each(0, millisecond))
+  for edit epoch in epochs[start..start + each(1..=4)] { _ = epoch.observations.pop() }
+  for restarted in restarts_in(epochs)[2..] { expect not restarted.has(8) }
+}
+
+test "a jump in the second or third epoch is stored once, though jamming begins with it" {
+  age = each(1, 2)
+  epochs = skies.jammed(skies.of(8), each(1..=8))
+  var sky = Sky(interval)
+  for epoch in epochs[30 - age..30] { _ = sky.code(epoch) }
+  check_jump_is_stored_once(sky, epochs[30..])
+}

@@ -22,6 +22,9 @@ pub data Track {
   // Follows the first frequency, or the second if that's the only one.
   range: Predictor = Predictor(3),
 
+  // Whether its latest range was on the second frequency. Version 1 doesn't keep this.
+  is_on_second: Bool = false,
+
   // Follows the second frequency less the first. Motion and the clock cancel out of that, which
   // leaves the slow drift of the ionosphere.
   offset: Predictor = Predictor(2),
@@ -103,6 +106,21 @@ pub fn apply(edit tracks: List<Track>, changes: [Change]) {
     tracks.sort_by(track => track.satellite)
     proof sorting_keeps_tracks(unsorted, tracks)
   }
+}
+
+// A range that moves to the other frequency steps by the offset. That's no measure of the clock,
+// however many satellites do it at once.
+pub inline fn Track.tune(edit self) {
+  if @signals is :absent | :neither or @is_on_second == (@signals is :second) { return }
+  @is_on_second = not @is_on_second
+  @range.break_off()
+}
+
+// The observation's range on the frequency that the history is from, as nearly as that's known.
+pub fn Track.comparable_range(self, observation: Observation) -> Int? {
+  range = try observation.range()
+  if not @range.is_broken { return range }
+  if @is_on_second { range -% @offset.predicted() } else { observation.second else range }
 }
 
 pub inline fn Track.miss(edit self, wander: Wander) {

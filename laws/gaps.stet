@@ -108,6 +108,10 @@ proof fn skipped_epochs_count(memory: Memory, epoch: Epoch, series: Series, coun
   claim series.predictor_in(memory.tracks_at(epoch)).has_missed(count + skipped)
 
   coasting_counts(memory.tracks, series, count, skipped)
+  changes = roster.changes_for(memory.tracks, epoch.observations)
+  changed = roster.applied(record.coasted(memory.tracks, skipped), changes)
+  record.tuning_is_by_track(changed, changes, memory.version, series.satellite)
+  unfold memory.tracks_at(epoch)
 }
 
 proof fn coasting_counts(tracks: [Track], series: Series, count: Int, skipped: Int) {

@@ -9,6 +9,7 @@ import ../coder/predictor { Predictor, Wander }
 import ../coder/record { Memory }
 import ../coder/roster { Change, Track, observation_of, track_of }
 import ../coder/spread { Spread }
+import ../coder/version { Version }
 
 // The epoch as it would be if the clock were ahead by `size`.
 spec fn moved(epoch: Epoch, size: Int) -> Epoch {

@@ -51,7 +51,16 @@ pub proof fn slip_spares_the_others(
   // With any number, it's enough that the rest have small errors.
   claim if are_others_near(tracks, epoch, slipped, 0, tolerance(tracks[other]) / 2) { carries_on }
 
+  // If none of those that vote has slipped, two are enough for the clock to do anything.
+  claim if voters >= 2 and are_others_near(tracks, epoch, -1, error, tolerance(tracks[other])) {
+    carries_on
+  }
+
   reach = tolerance(tracks[other])
+  if voters >= 2 {
+    clock.two_votes_give_an_error(memory.clock, tracks, epoch.observations)
+  }
+
   clock.one_vote_is_outweighed(
     memory.clock,
     tracks,
@@ -153,7 +162,7 @@ pub proof fn offset_is_its_own(
 
 // The rest of this file is the proof.
 
-proof fn listed_track_is_kept(memory: Memory, epoch: Epoch, at: Size) {
+pub proof fn listed_track_is_kept(memory: Memory, epoch: Epoch, at: Size) {
   spec track = memory.tracks_at(epoch)[at]
 
   require memory.accepts(epoch), at < memory.tracks_at(epoch).size, track.signals is not :absent

@@ -102,6 +102,9 @@ fn Series.put(edit self, edit bits: List<Bool>, value: Int, wander: Int, referen
 
 data Satellite {
   signals: Int = 0,
+
+  // The frequency of the latest range, or 0 before there is one.
+  frequency: Int = 0,
   range: Series = Series { order: 3 },
   offset: Series = Series { order: 2 },
 }
@@ -166,6 +169,16 @@ fn Model.believes(self, lone: u16, error: Int, hints: [Int]) -> Bool {
   16 * farthest < max(i128(error), -i128(error))
 }
 
+fn frequency_of(seen: Observation) -> Int {
+  if seen.first is none { 2 } else { 1 }
+}
+
+// Whether the observation's range isn't on the frequency of its satellite's history.
+fn Model.has_switched(self, seen: Observation) -> Bool {
+  satellite = @satellites[seen.satellite]
+  @version > 1 and satellite.range.history.size > 0 and satellite.frequency != frequency_of(seen)
+}
+
 fn magnitude(number: Int) -> i128 { i128(number).abs() }
 
 // Of two middle errors, it's the one nearer zero. It belongs to the first satellite that has it.
@@ -184,9 +197,10 @@ fn Model.put_reference(self, edit bits: List<Bool>, reference: u16?) {
 // With no satellite settled, returns the reference, the jump, and what's taken back from the guess.
 fn Model.early_jump(self, hints: [(u16, Int)], guess: Int) -> (u16, Int, Int)? {
   if @version == 1 or hints.is_empty() { return none }
-  older = hints.filter(hint => @satellites[hint.0].range.history.size == 2)
-  (reference, error) = median_of(if older.is_empty() { hints } else { older })
-  if guess != 0 and not older.is_empty() {
+  longest = try hints.map(hint => @satellites[hint.0].range.history.size).max()
+  (reference, error) =
+    median_of(hints.filter(hint => @satellites[hint.0].range.history.size == longest))
+  if guess != 0 and longest == 2 {
     return if magnitude(error) < magnitude(guess) {
       (reference, 0, error)
     } else {
@@ -221,7 +235,11 @@ fn Model.put_clock(edit self, edit bits: List<Bool>, observations: [Observation]
   for seen in observations {
     series = @satellites[seen.satellite].range
     range = seen.first else seen.second else continue
-    if series.is_settled() {
+    if @has_switched(seen) {
+      offset = @satellites[seen.satellite].offset.predicted()
+      as_before = if seen.first is none { range -% offset } else { seen.second else range }
+      hints.push((seen.satellite, as_before -% series.predicted()))
+    } else if series.is_settled() {
       votes.push((seen.satellite, range -% series.predicted()))
     } else if series.history.size > 0 {
       hints.push((seen.satellite, range -% series.predicted()))
@@ -271,11 +289,17 @@ fn Model.record(edit self, epoch: Epoch) -> List<u8> {
   reference_shift = if reference is some(number) { @satellites[number].range.shift() } else { 0 }
 
   for number in @satellites.keys().sorted() {
-    edit satellite = @satellites[number]
     it = seen.get(number) else Observation { satellite: number }
+    has_switched = @has_switched(it)
+    edit satellite = @satellites[number]
+    if satellite.signals > 1 { satellite.frequency = frequency_of(it) }
     if satellite.signals == 1 { bits.push(false) }
     match it.first else it.second {
       none => satellite.range.miss(wander)
+      some(range) if has_switched => {
+        put_wide(edit bits, leb128.zigzag(range -% satellite.range.predicted() -% wander))
+        satellite.range = Series { order: 3, history: [range] }
+      }
       some(range) if reference == number => satellite.range.accept(range, 0)
       some(range) => satellite.range.put(edit bits, range, wander, reference_shift)
     }

@@ -35,7 +35,13 @@ pub proof fn jump_commutes(series: Predictor, size: Int, value: Int, wander: Wan
 
   claim jumped.code_for(value +% size, wander) == series.code_for(value, wander)
   claim jumped.after_value(value +% size, wander)
-    == series.after_value(value, wander).after_jump(size)
+      == series.after_value(value, wander).after_jump(size) by {
+    unfold jumped.after_value(value +% size, wander)
+    unfold series.after_value(value, wander)
+    cases series.is_broken
+    cases series.known
+  }
+
   claim jumped.after_wander(wander) == series.after_wander(wander).after_jump(size)
   claim jumped.after_miss(wander) == series.after_miss(wander).after_jump(size)
 }

@@ -43,7 +43,7 @@ proof fn ready_for_ranges(memory: Memory, epoch: Epoch) {
   tracks = memory.tracks_at(epoch)
   roster.matching_lines_up(tracks, epoch.observations)
   roster.same_roster_lines_up(memory.jumped_tracks(epoch), tracks, epoch.observations)
-  if memory.shared_error(epoch) is some(shared) {
+  if memory.shared_error(epoch) is some(shared) and not tracks[shared.reference].range.is_broken {
     track = tracks[shared.reference]
     range = observation_of(epoch.observations, track.satellite)?.range() else 0
     prove range -% track.range.predicted() == shared.error +% clock.motion_of(shared)
@@ -71,4 +71,16 @@ pub proof fn begins_with_time(memory: Memory, epoch: Epoch, record: [u8]) {
 
   unfold memory.bits_for(epoch)
   bits.rice_starts_plausibly(record, memory.time_code(epoch), memory.time_spread.shift())
+}
+
+pub proof fn tuning_is_by_track(
+  tracks: [Track],
+  changes: [Change],
+  version: Version,
+  satellite: u16,
+) {
+  spec before = roster.track_of(tracks, satellite)
+
+  claim roster.track_of(tuned(tracks, changes, version), satellite)
+    == if version is :v1 or changes.size == 0 { before } else { after_tuning(before) }
 }

@@ -11,9 +11,9 @@ pub spec fn votes_of(tracks: [Track], observations: [Observation]) -> [Int?] {
   tracks.map(track => vote(track, observations))
 }
 
-// A track's error in this epoch, if it has a range and only the start of a history.
+// A track's error in this epoch, if it has a range, and a history that isn't settled.
 pub spec fn hint(track: Track, position: Size, observations: [Observation]) -> Hint? {
-  range = try (try roster.observation_of(observations, track.satellite)).range()
+  range = try track.comparable_range(try roster.observation_of(observations, track.satellite))
   if track.range.is_settled() or track.range.is_empty() { return none }
   Hint { error: range -% track.range.predicted(), position, known: track.range.known }
 }

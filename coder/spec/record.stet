@@ -117,7 +117,10 @@ pub spec fn Memory.tracks_at(self, epoch: Epoch) -> [Track] {
 
   tracks = coasted(@tracks, epochs_missed(@time, epoch.time, @interval))
   roster.same_roster_has_same_signals(tracks, @tracks)
-  roster.applied(tracks, roster.changes_for(@tracks, epoch.observations))
+  changes = roster.changes_for(@tracks, epoch.observations)
+  changed = roster.applied(tracks, changes)
+  roster.same_roster_has_same_signals(tuned(changed, changes, @version), changed)
+  tuned(changed, changes, @version)
 }
 
 pub spec fn Memory.shared_error(self, epoch: Epoch) -> SharedError? {
@@ -151,6 +154,18 @@ pub spec fn coasted(tracks: [Track], missed: Int) -> [Track] {
   }
 }
 
+pub spec fn tuned(tracks: [Track], changes: [Change], version: Version) -> [Track] {
+  claim roster.is_same_roster(result, tracks)
+
+  if version is :v1 or changes.size == 0 { tracks } else { tracks.map(after_tuning) }
+}
+
+pub spec fn after_tuning(track: Track) -> Track {
+  var next = track
+  next.tune()
+  next
+}
+
 pub spec fn unexpired(tracks: [Track]) -> [Track] {
   tracks.filter(track => not track.has_expired())
 }
@@ -177,7 +192,12 @@ pub spec fn track_bits(
 
   observation = seen else return []
   range = observation.range() else return bits.fixed(0, 1)
-  range_bits: [Bool] = if is_reference { [] } else { track.range.bits_for(range, wander) }
+  range_bits: [Bool] = if is_uncoded(track, is_reference) {
+    []
+  } else {
+    track.range.bits_for(range, wander)
+  }
+
   offset = offset_in(observation) else return range_bits
   range_bits + track.offset.bits_for(offset, Wander {})
 }
@@ -196,7 +216,7 @@ pub spec fn track_after(
   range = observation.range() else return after_miss(track, wander)
   Track {
     ..track,
-    range: if is_reference {
+    range: if is_uncoded(track, is_reference) {
       track.range.after_wander(wander)
     } else {
       track.range.after_value(range, wander)
@@ -264,6 +284,7 @@ spec fn explains(
 ) -> Bool {
   at = reference else return true
   at < tracks.size
-    and observation_of(observations, tracks[at].satellite)?.range()
-      == tracks[at].range.predicted() +% wander.error
+    and (tracks[at].range.is_broken
+      or observation_of(observations, tracks[at].satellite)?.range()
+        == tracks[at].range.predicted() +% wander.error)
 }

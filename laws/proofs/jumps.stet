@@ -69,12 +69,35 @@ proof fn tracks_stay_ahead(jumped: Memory, steady: Memory, epoch: Epoch, size: I
   missed = record.epochs_missed(steady.time, epoch.time, steady.interval)
   same_changes(jumped.tracks, steady.tracks, epoch, size, 65_536)
   coasting_stays_ahead(jumped.tracks, steady.tracks, size, missed)
-  changing_stays_ahead(
-    record.coasted(jumped.tracks, missed),
-    record.coasted(steady.tracks, missed),
+  (ahead, behind) = (record.coasted(jumped.tracks, missed), record.coasted(steady.tracks, missed))
+  changes = roster.changes_for(steady.tracks, epoch.observations)
+  changing_stays_ahead(ahead, behind, size, changes)
+  tuning_stays_ahead(
+    roster.applied(ahead, changes),
+    roster.applied(behind, changes),
     size,
-    roster.changes_for(steady.tracks, epoch.observations),
+    changes,
+    steady.version,
   )
+}
+
+proof fn tuning_stays_ahead(
+  jumped: [Track],
+  steady: [Track],
+  size: Int,
+  changes: [Change],
+  version: Version,
+) {
+  require are_ahead(jumped, steady, size)
+  claim are_ahead(
+    record.tuned(jumped, changes, version),
+    record.tuned(steady, changes, version),
+    size,
+  )
+
+  prove every at, track in steady {
+    is_track_ahead(record.after_tuning(jumped[at]), record.after_tuning(track), size)
+  }
 }
 
 proof fn same_shared_error(jumped: Memory, steady: Memory, epoch: Epoch, size: Int) {
@@ -120,8 +143,22 @@ proof fn same_hint(jumped: Track, steady: Track, at: Size, epoch: Epoch, size: I
     == clock.hint(steady, at, epoch.observations)
 
   observations_move(epoch, size)
-  range = observation_of(epoch.observations, steady.satellite)?.range() else 0
-  predictor.same_error_when_ahead(jumped.range, steady.range, size, range)
+  if observation_of(epoch.observations, steady.satellite) is some(seen) {
+    range_moves(jumped, steady, seen, size)
+    predictor.same_error_when_ahead(
+      jumped.range,
+      steady.range,
+      size,
+      steady.comparable_range(seen) else 0,
+    )
+  }
+}
+
+proof fn range_moves(jumped: Track, steady: Track, seen: Observation, size: Int) {
+  require jumped == Track { ..steady, range: jumped.range },
+    jumped.range.is_broken == steady.range.is_broken
+  claim jumped.comparable_range(moved_ranges(seen, size))
+    == steady.comparable_range(seen).map(range => range +% size)
 }
 
 proof fn errors_move(track: Track, at: Size, epoch: Epoch, size: Int) {
@@ -136,6 +173,9 @@ proof fn errors_move(track: Track, at: Size, epoch: Epoch, size: Int) {
   }
 
   observations_move(epoch, size)
+  if observation_of(epoch.observations, track.satellite) is some(seen) {
+    range_moves(track, track, seen, size)
+  }
 }
 
 proof fn further_is_ahead(tracks: [Track], near: Int, size: Int, motion: Int) {

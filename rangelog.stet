@@ -37,7 +37,7 @@ OutOfOrder is Shown {
 }
 
 // Each case has the offset of the first frame that can't be read. A damaged frame can look
-// `truncated` only in a log of version 1, or if more than one of its bits has changed.
+// `truncated` only in a log of version 1, or if the damage is more than one flipped bit.
 pub type Damaged = bad_header(Int) | corrupt(Int) | truncated(Int)
 
 Damaged is Shown {

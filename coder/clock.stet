@@ -40,7 +40,7 @@ pub type ClockModel {
 
   // Only the encoder uses the rest. The lists are scratch space.
   large_errors_in_a_row: Size = 0,
-  guess: Int = 0,
+  guess: Int = 0,  // The last epoch's jump, if early.stet had to guess it.
   errors: List<Int> = [],
   voters: List<Size> = [],
   hints: List<Hint> = [],

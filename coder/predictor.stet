@@ -139,6 +139,7 @@ pub fn Predictor.take_back(edit self, motion: Int) {
   if @known == 3 { @value -%= motion }
 }
 
+// Says that the next value won't be on this curve.
 pub fn Predictor.break_off(edit self) {
   if not @is_empty() { @is_broken = true }
 }

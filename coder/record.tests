@@ -242,7 +242,7 @@ test "in 2,500 passages, a slip restarts another satellite only once" {
     }
   }
 
-  // This is the open question about false slips in NOTES.md. The slip comes in the fourth epoch,
+  // This is the rare false slip that README.md allows. The slip comes in the fourth epoch,
   // and a satellite that hasn't yet learned the swell takes that for a slip of its own.
   expect strays == [(8, 405)]
 }

@@ -30,6 +30,8 @@ pub inline fn put(edit output: List<u8>, number: Int) {
   var left = number
   while left >= 64 {
     decreases left
+
+    // What's been written, and then what's left, make up the number.
     invariant output + encoding(left) == old output + encoding(number)
 
     output.push(byte_for(left % 64, is_last: false))
@@ -57,9 +59,6 @@ pub inline fn read(input: [u8]) -> Reading {
   last = input.first_items(max_size).find_where(byte => not is_even(byte) or not has_more(byte))
     else return if input.size < max_size { :incomplete } else { :damaged }
   if not is_even(input[last]) { return :damaged }
-  prove every sent: Int {
-    if sent >= 0 and input.starts_with(encoding(sent)) { input[..last + 1] == encoding(sent) }
-  }
 
   var value = 0
   for at in reverse 0..last + 1 {
@@ -69,7 +68,6 @@ pub inline fn read(input: [u8]) -> Reading {
       if sent >= 0 and input[..last + 1] == encoding(sent) { 64 * value <= sent }
     } by {
       prove value_of(encoding(sent)[at..]) <= sent
-      prove encoding(sent)[at..][1..] == input[at + 1..last + 1]
     }
 
     if value > Int.max_value() / 64 { return :damaged }

@@ -59,7 +59,6 @@ proof fn stays_tuned(memory: Memory, epoch: Epoch) {
     memory.tracks,
     record.epochs_missed(memory.time, epoch.time, memory.interval),
   )
-  prove are_tuned(memory.tracks_at(epoch)) by { unfold memory.tracks_at(epoch) }
   prove are_tuned(memory.jumped_tracks(epoch))
   prove are_tuned(memory.followed_tracks(epoch))
   unfold memory.after(epoch)

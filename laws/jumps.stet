@@ -77,8 +77,6 @@ pub proof fn early_jump_is_found(memory: Memory, epoch: Epoch) {
   require early.is_unanimous(hints, memory.clock.spread.shift())
 
   claim memory.shared_error(epoch) is some(shared) and shared.is_jump
-
-  clock.hints_give_a_jump(memory.clock, tracks, epoch.observations)
 }
 
 spec fn far_out(memory: Memory) -> Int { 64 * (12 << memory.clock.spread.shift()) }
@@ -136,7 +134,7 @@ pub proof fn jump_is_stored_once(memory: Memory, epoch: Epoch, size: Int) {
   }
 
   same_changes(memory.tracks, memory.tracks, epoch, size, 65_536)
-  prove memory.tracks_at(further) == memory.tracks_at(epoch) by { unfold memory.tracks_at(further) }
+  prove memory.tracks_at(further) == memory.tracks_at(epoch)
 
   if memory.shared_error(epoch) is some(near) and memory.shared_error(further) is some(far) {
     errors_move(memory.tracks_at(epoch)[near.reference], near.reference, epoch, size)
@@ -144,7 +142,6 @@ pub proof fn jump_is_stored_once(memory: Memory, epoch: Epoch, size: Int) {
     further_is_ahead(memory.tracks_at(epoch), near.error, size, near.motion else 0)
   }
 
-  prove are_ahead(memory.jumped_tracks(further), memory.jumped_tracks(epoch), size)
   ranges_stay_ahead(memory, memory, epoch, size)
 }
 

@@ -154,13 +154,9 @@ pub proof fn rice_starts_plausibly(bytes: [u8], number: u64, shift: Shift) {
 
   unfold rice(number, shift)
   if is_escaped(number, shift) {
-    unfold wide(number)
     width = u64(number.bit_width())
-    prove has_at(bytes, 24, fixed(width, 7))
+
+    // 'R' has both of these bits, and no width does.
     prove is_set(bytes, 30) == has_bit(width, 6) and is_set(bytes, 28) == has_bit(width, 4)
-  } else {
-    zeros = Int(number >> shift)
-    prove is_set(bytes, zeros)
-    prove bytes[zeros / 8] != 0
   }
 }

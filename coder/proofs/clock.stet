@@ -56,18 +56,6 @@ pub proof fn two_votes_give_an_error(
   each_vote_is_listed_once(votes_of(tracks, observations), tracks.size)
 }
 
-pub proof fn hints_give_a_jump(memory: ClockMemory, tracks: [Track], observations: [Observation]) {
-  require roster.tracks_rise(tracks), roster.observations_rise(observations)
-  require count_cast(votes_of(tracks, observations)) == 0
-  require early.is_unanimous(
-    given(hints_of(tracks, observations), tracks.size),
-    memory.spread.shift(),
-  )
-  claim memory.shared_error(tracks, observations) is some(shared) and shared.is_jump
-
-  each_vote_is_listed_once(votes_of(tracks, observations), tracks.size)
-}
-
 pub proof fn same_evidence(
   memory: ClockMemory,
   a: [Track],

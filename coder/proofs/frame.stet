@@ -55,10 +55,8 @@ proof fn has_parts(input: [u8], sent: Sent) {
 
   if sent.interval is none and sent.version is :v1 and input.size >= signature.size {
     if input[1..].starts_with(signature[1..]) {
+      // The size would then be one byte, and the record would mimic a header.
       prove input[1] == 0 and input[2] == 0 and input[3] == 0 and input[4] == 'R'
-      prove sent.record.size < 128
-      prove record_at == 1
-      prove mimics_header(sent.record)
     }
   }
 }
@@ -99,7 +97,6 @@ proof fn flip_spoils(input: [u8], bytes: [u8], start: Int, number: Int) {
 
   if range_list(0, coded.size).find_where(i => input[start + i] != bytes[start + i]) is some(at) {
     flip_makes_odd(input[start + at], bytes[start + at])
-    prove input[start..][..at] == coded[..at] and not parity.is_even(input[start..][at])
   }
 }
 

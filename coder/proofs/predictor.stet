@@ -35,15 +35,23 @@ pub proof fn jump_commutes(series: Predictor, size: Int, value: Int, wander: Wan
 
   claim jumped.code_for(value +% size, wander) == series.code_for(value, wander)
   claim jumped.after_value(value +% size, wander)
-      == series.after_value(value, wander).after_jump(size) by {
-    unfold jumped.after_value(value +% size, wander)
-    unfold series.after_value(value, wander)
-    cases series.is_broken
-    cases series.known
-  }
-
+    == series.after_value(value, wander).after_jump(size)
   claim jumped.after_wander(wander) == series.after_wander(wander).after_jump(size)
   claim jumped.after_miss(wander) == series.after_miss(wander).after_jump(size)
+
+  if series.is_settled() and series.gap > 0 { recovery_commutes(series, size, value, wander) }
+}
+
+spec fn Predictor.recovered(self, value: Int, wander: Wander) -> Predictor {
+  var next = self
+  next.recover(value, wander)
+  next
+}
+
+proof fn recovery_commutes(series: Predictor, size: Int, value: Int, wander: Wander) {
+  require not series.is_empty()
+  claim series.after_jump(size).recovered(value +% size, wander)
+    == series.recovered(value, wander).after_jump(size)
 }
 
 pub proof fn same_error_when_ahead(jumped: Predictor, steady: Predictor, size: Int, value: Int) {
@@ -52,12 +60,6 @@ pub proof fn same_error_when_ahead(jumped: Predictor, steady: Predictor, size: I
   claim if not steady.is_empty() {
     (value +% size) -% jumped.predicted() == value -% steady.predicted()
   }
-}
-
-pub proof fn jumping_further(series: Predictor, near: Int, size: Int, motion: Int) {
-  claim series.after_jump(near +% size)
-    .after_taking_back(motion)
-    .is_ahead(series.after_jump(near).after_taking_back(motion), size)
 }
 
 pub proof fn stays_ahead(

@@ -69,7 +69,6 @@ pub proof fn begins_with_time(memory: Memory, epoch: Epoch, record: [u8]) {
   claim (any at in 0..min(record.size, 3) { record[at] != 0 })
     or record.size > 3 and record[3] != 'R'
 
-  unfold memory.bits_for(epoch)
   bits.rice_starts_plausibly(record, memory.time_code(epoch), memory.time_spread.shift())
 }
 

@@ -142,7 +142,6 @@ proof fn same_hint(jumped: Track, steady: Track, at: Size, epoch: Epoch, size: I
   claim clock.hint(jumped, at, moved(epoch, size).observations)
     == clock.hint(steady, at, epoch.observations)
 
-  observations_move(epoch, size)
   if observation_of(epoch.observations, steady.satellite) is some(seen) {
     range_moves(jumped, steady, seen, size)
     predictor.same_error_when_ahead(
@@ -189,8 +188,6 @@ proof fn further_is_ahead(tracks: [Track], near: Int, size: Int, motion: Int) {
     track.range.after_jump(near +% size)
       .after_taking_back(motion)
       .is_ahead(track.range.after_jump(near).after_taking_back(motion), size)
-  } by {
-    predictor.jumping_further(track.range, near, size, motion)
   }
 }
 

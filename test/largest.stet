@@ -1,8 +1,10 @@
 // Streams the largest inputs through the built package: every satellite number at once, with the
-// ranges that cost the most, and then a day at sea.
+// ranges that cost the most, and then the benchmark's days at sea.
 import random
 import rangelog { Decoder, Encoder, Epoch, Observation }
 import ../demo/voyage { Voyage }
+
+const epochs_in_a_day = 86_400
 
 fn main() {
   var rng = random.new(1)
@@ -20,15 +22,16 @@ fn main() {
 
   if largest < 23 * 65_536 { panic("the worst record wasn't reached, at {largest} bytes") }
 
-  var ship = Voyage(satellite_count: 120, noise: 2.0), ranges = 0
-  total = stream(86_400, _ => {
-    epoch = ship.next_epoch()
-    ranges += voyage.count_ranges(epoch)
-    epoch
-  }).total
+  check_day(Voyage(satellite_count: 32, noise: 2.0), old_size: 1_782_259)
+  check_day(Voyage(satellite_count: 120, noise: 2.0), old_size: 5_600_253)
+  check_day(Voyage(satellite_count: 120, noise: 300.0), old_size: 10_472_887)
+}
 
-  if 8 * total > 7 * ranges {
-    panic("{ranges} ranges took {total} bytes, which is over 7 bits each")
+// A day may take one byte a record more than it did in version 1.
+fn check_day(take ship: Voyage, old_size: Int) {
+  total = stream(epochs_in_a_day, _ => ship.next_epoch()).total
+  if total > old_size + epochs_in_a_day {
+    panic("a day that took {old_size} bytes now takes {total}")
   }
 }
 

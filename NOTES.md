@@ -1,18 +1,21 @@
 # Notes
 
 ## Open questions about the spec
-- **May a satellite restart if it's hidden while all the others change frequency?** Nothing settled then measures the clock's wander for three epochs, so the hidden one's history can lose touch with it. On drawn passages it restarted about one time in 25, which bends rule 2 and costs about ten bytes. The cure is to carry a history over from one frequency to the other, but then a noisy second frequency could outvote the untouched satellites.
+None.
 
 ## Rules that must always hold
 Rules 2 and 3 hold within the limits that README.md gives.
 
-1. I get back every time, every measurement and every absence exactly as I gave it, from a log of either version.
+1. I get back every time, every measurement and every absence exactly as I gave it, from a log of any version, whatever its sections' lengths.
 2. A slip on one satellite restarts only that satellite's predictor. However many lose or regain their first frequency, that restarts only those.
 3. A clock jump that all the satellites share is stored once.
 4. A satellite that returns after a long gap never uses its stale history.
 5. The coder keeps a fixed amount of state for each satellite, however long the voyage is.
 6. If my log is cut short or damaged, I can read the records before that point, and I'm told where it is. No bytes can crash the reader.
-7. In a log of version 2, a cut is never called damage, and one flipped bit is never called a cut.
+7. In a log of version 2 or 3, a cut is never called damage, and one flipped bit is never called a cut.
+8. Each section can be read without any byte before it. Where sections begin changes nothing about slips, jumps, jamming or gaps.
+9. Salvage gives back, exactly and in order, every section whose own bytes are intact, and a damaged section's epochs up to its damage, within the odds of the checks.
+10. Salvage never skips a byte without telling me, and no bytes can crash or hang it. Its memory doesn't grow with the length of a bad stretch, and the sizes of the pieces never change its answer.
 
 ## Other rules that a user would notice
 - A signal keeps its history through a short gap only if it was measured in the three epochs before the gap, or two for a second frequency. One that flickers faster starts afresh each time.
@@ -24,3 +27,7 @@ Rules 2 and 3 hold within the limits that README.md gives.
 - While only one satellite is tracked, it measures the clock's wander. A slip of its own that's small beside that wander is then coded as wander, and an error of the clock's that's far beyond it restarts that satellite, unless it's recognized as a jump.
 - A slip in a signal's first three epochs isn't noticed then, and makes its next few epochs cost more.
 - The time between two epochs is rounded to whole intervals. A time that goes back, or moves on by less than half an interval, is stored exactly and restarts every predictor.
+- A section that isn't its log's first can only begin a stream, or follow the section before it. After any other log it's reported as damage, or as a loss of no bytes, since its own log's start is missing.
+- Asking for a section where one would begin anyway, or with no epoch after it, changes no bytes.
+- If a cut record's missing bytes happen to be the same as the next section's first ones, salvage gives both that record and the section. The loss between them begins and ends at the section's start.
+- If the stream ends partway through the first record after a bad stretch, that record is part of the loss, and isn't called incomplete.

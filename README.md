@@ -48,6 +48,7 @@ demo/main.stet logs an hour of a made-up voyage, and reads back a copy that was 
 None of these loses a measurement from an undamaged log.
 - **A long gap** is more than 4 epochs, counted by their times.
 - **Slips** are found from the numbers, and a receiver's loss-of-lock flags aren't stored. So a heavy swell can rarely pass for one, mostly in a signal's first epochs. With only two satellites, or when half slip at once, the wrong ones may restart. So may one that's hidden while all the others are starting afresh. A restart costs about ten bytes.
+- **A satellite that's hidden while all the others change frequency** may restart, since nothing measures the clock's wander for the next three epochs. On drawn passages it did about one time in 25.
 - **An early jump,** in the second or third epoch after a start or a long gap, has to stand out from motion. At least two satellites, and more than half, must have errors within a sixteenth of the median. So in the second epoch it has to be about 16 times the differences between their movements in an epoch. Like any jump, it must also be about ten times the clock's usual wander, which in a new log means 786,432 units. A smaller one can cost several bytes for each satellite.
 - **A jump costs more** when only one satellite is in view (about 45 bytes), or when the time of measuring steps with it (57 bytes with eight satellites).
 - **Logs in one file** aren't tied together, so records that are lost from the end of one aren't noticed. The reader stops at the first damage, even if a whole log follows.

@@ -1,4 +1,4 @@
-// Logs that were written in version 1 of the format, which have to read back for ever.
+// Logs that were written in versions 1 and 2 of the format, which have to read back for ever.
 import codec
 import rangelog
 import ./plain
@@ -25,6 +25,29 @@ pub fn sky_of_8() -> List<u8> {
   ])
 }
 
+pub fn sky_of_8_in_version_2() -> List<u8> {
+  from_hex([
+    "00000000524c02e80fcf810000008be71f1c3870e0c0810307021200e40b543a10401200e40b543aa0411200e40b",
+    "543a30431200e40b543ac0441200e40b543a50461200e40b543ae0471200e40b543a70491200e40b543a004b3f47",
+    "210194d593044cae340c900c340c38400112d28601137c0d03284c2809a080d63000a8b99301039a0334077c10a0",
+    "412007019f04c6248006fa120f0901000aa0000a4001280005400110c662090901866130180c060163dd87098131",
+    "c618c310617c0609c1cc18638c3a7e060961668c314693de0609616666c608653f060961666666020c8c06096166",
+    "666602d3cf058598999999a0d90585d866662663f10585d86666264c490585d8b6cd04a0d505856cdb6602b43484",
+    "856cdbb61e0f84856cdbb614cf84856cdbb6a6ef84856cdbb6bb6e84856cdbb67f2c8485b66d5bc1578485b66d5b",
+    "d5bd84857edb16092b84857edb16e06f8485fedf02119a0385feff01bf0385fefffbe90385feffccfb0385feffdc",
+    "a80385feff2b4e0385feff40800385ff7fcd9f0385ff7f3a9e0385ff7f20640385ff7f0c4b0385ff7ffe750385ff",
+    "7f5d240385ff7f4eb00385ff7f6bf50385ff7f1e3e0385ff7f4ed60385ff7f15900385ff7f00fa0385ff7fbcef03",
+    "85ff7f88790385ff7fa3410385ff7f0b970385ff7f117c0385ff7f45660385ff7fa8a70385ff7ff89e0385ff7f4f",
+    "b70385ff7f91d40385ff7f6aa80385ff7f04490385ff7fa5af0385ff7f5ea10385ff7f47ce0385ff7f1df6",
+  ])
+}
+
+test "the sky of 8 reads back from version 2" {
+  (sky, saved) = (skies.of(8), sky_of_8_in_version_2())
+  expect saved.size == 549 and saved == plain.encode(sky, 1000, version: 2)
+  expect rangelog.decode(saved) == sky
+}
+
 test "old and new logs can follow each other in one file" {
   sky = skies.of(8)
   expect sky_of_8().size == 545 and sky_of_8() == plain.encode(sky, 1000, version: 1)
@@ -49,4 +72,22 @@ test "an old log with an early jump and jamming reads back" {
 
   epochs = skies.jammed(skies.with_jump(skies.of(3), 1, millisecond), 2)
   expect rangelog.decode(saved) == epochs and saved == plain.encode(epochs, 1000, version: 1)
+}
+
+test "a log of version 2 with an early jump and jamming reads back" {
+  saved = from_hex([
+    "00000000524c02e80f210000008be71f1c38102400c817a87420802400c817a87440832400c817a8746086a9db90",
+    "610f8fb5ed08904c350c0048a81a060014180a316072a061c39918d00034e387492880025080007d168449000c86",
+    "3d3184498031029d780349c09816e20349c098355f03496026abad03496026afc003493013512903259805801803",
+    "259805df2f0325cc024fba03256c01ea2403256c01e4448225b62afb8225b6ab458225b656558225b64d328225b6",
+    "336982253bdb7282253b4d3582253bd26b82253baef882251f1a2382251fb5ab82a50fdc9a82a50f648782a50f94",
+    "66098f0db31c08a0031a0c5549882dcabe484eee211caae6052d037a8006fdd803a50006219e82a530598d82a518",
+    "bfd882a50c4c6c8265060280826506f3b582650684378e0f0eb48e03d081003a9e41073418c0910a2d652d240193",
+    "eb060302359105ad01cd019a8baa036501343a8f82e570f00d82e53883ef82e51ce70a82e51cdca282e51c474a82",
+    "e51c5c6282e51ce1e982e51cc83482e50e6be082e50e677882e50e444582e50e3eca82e50ee83982e50e67af82e5",
+    "0e981c82e50eba9a",
+  ])
+
+  epochs = skies.jammed(skies.with_jump(skies.of(3), 1, millisecond), 2)
+  expect rangelog.decode(saved) == epochs and saved == plain.encode(epochs, 1000, version: 2)
 }

@@ -4,6 +4,8 @@
 //   wide    7 bits for the number's width, and then that many bits
 //   Rice    for an agreed shift, `number >> shift` zeros, a one, and the `shift` low bits. If that
 //           would take 24 zeros or more, it's 24 zeros and then the wide form
+//
+// A signed number is the wide form of its zigzag code.
 part spec/bits, proofs/bits
 
 import cursor/low_bits as stream
@@ -78,6 +80,12 @@ pub fn Writer.put_wide(edit self, number: u64) {
   @put(u64(width), width_bits)
   @put(low_bits(number, 32), min(width, 32))
   if width > 32 { @put(number >> 32, width - 32) }
+}
+
+pub fn Writer.put_signed(edit self, number: Int) {
+  claim @written() == (old self).written() + signed(number)
+
+  @put_wide(zigzag(number))
 }
 
 pub inline fn Writer.put_rice(edit self, number: u64, shift: Shift) {
@@ -182,6 +190,14 @@ pub fn Reader.get_wide(edit self) -> u64 {
 
   low = @get(min(width, 32))
   if width > 32 { low | (@get(width - 32) <<% 32) } else { low }
+}
+
+pub fn Reader.get_signed(edit self) -> Int {
+  claim every n: Int {
+    if (old self).has_next(signed(n)) { result == Int.wrap(n) and @is_past(old self, signed(n)) }
+  }
+
+  from_zigzag(@get_wide())
 }
 
 pub inline fn Reader.get_rice(edit self, shift: Shift) -> u64 {

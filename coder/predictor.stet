@@ -3,7 +3,7 @@
 // The encoder and the decoder each keep a predictor, and show it the same values, so they always
 // agree. All of the arithmetic is meant to wrap: a prediction can be any Int, and a wrapped
 // difference from it still gives the value back.
-part spec/predictor, proofs/predictor
+part saved_predictor, spec/predictor, proofs/predictor
 
 import ./bits { Reader, Shift, Writer }
 import ./spread { Spread }

@@ -107,7 +107,8 @@ inline fn Sky.read_opening(edit self, edit reader: Reader) -> Bool {
   }
 
   time_code = reader.get_rice(@time_spread.shift())
-  changes = roster.read_changes(edit reader) else return false
+  var changes = List<Change>()
+  if not roster.read_changes(edit reader, edit changes) { return false }
   @begin_epoch(time_code, changes)
   true
 }

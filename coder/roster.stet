@@ -152,16 +152,17 @@ pub inline fn write_changes(edit writer: Writer, changes: [Change]) {
   writer.put(0, 1)
 }
 
-// Returns none if a satellite or its signals are impossible.
-pub inline fn read_changes(edit reader: Reader) -> List<Change>? {
-  claim if result is some(found) { changes_rise(found) }
+// Replaces the changes, or returns false if a satellite or its signals are impossible.
+pub inline fn read_changes(edit reader: Reader, edit changes: List<Change>) -> Bool {
+  claim changes_rise(changes)
   claim every sent: List<Change> {
     if changes_rise(sent) and (old reader).has_next(bits_for(sent)) {
-      result == some(sent) and reader.is_past(old reader, bits_for(sent))
+      result and changes == sent and reader.is_past(old reader, bits_for(sent))
     }
   }
 
-  var changes = List<Change>(), lowest = 0
+  changes.clear()
+  var lowest = 0
   loop {
     decreases 65_536 - lowest
     invariant lowest == lowest_after(changes, changes.size) and changes_rise(changes)
@@ -188,10 +189,10 @@ pub inline fn read_changes(edit reader: Reader) -> List<Change>? {
       }
     }
 
-    if reader.get(1) == 0 { return changes }
-    skipped = try u16.of(reader.get_rice(skip_shift))
-    satellite = try u16.of(lowest + Int(skipped))
-    signals = try Signals.all.get(Int(reader.get(signals_bits)))
+    if reader.get(1) == 0 { return true }
+    skipped = u16.of(reader.get_rice(skip_shift)) else return false
+    satellite = u16.of(lowest + Int(skipped)) else return false
+    signals = Signals.all.get(Int(reader.get(signals_bits))) else return false
     changes.push(Change { satellite, signals })
     lowest = Int(satellite) + 1
   }

@@ -27,8 +27,8 @@ test "changes read back" (drawn: List<Change>) {
   var changes = drawn.sorted_by(change => change.satellite), writer = Writer()
   changes.dedup_by(change => change.satellite)
   write_changes(edit writer, changes)
-  var reader = Reader(writer.bytes())
-  expect read_changes(edit reader) == some(changes) and reader.ended_cleanly()
+  var reader = Reader(writer.bytes()), found = List<Change>()
+  expect read_changes(edit reader, edit found) and found == changes and reader.ended_cleanly()
 }
 
 test "a satellite or signals out of range are refused" {
@@ -37,6 +37,6 @@ test "a satellite or signals out of range are refused" {
   writer.put(1, 1)
   writer.put_rice(skipped, skip_shift)
   writer.put(signals, signals_bits)
-  var reader = Reader(writer.bytes())
-  expect read_changes(edit reader) is none
+  var reader = Reader(writer.bytes()), found = List<Change>()
+  expect not read_changes(edit reader, edit found)
 }

@@ -19,6 +19,14 @@ pub spec fn wide(number: u64) -> [Bool] {
   fixed(u64(number.bit_width()), 7) + fixed(number, number.bit_width())
 }
 
+pub spec fn signed(number: Int) -> [Bool] {
+  opaque
+
+  claim result.size <= 71
+
+  wide(zigzag(Int.wrap(number)))
+}
+
 pub spec fn rice(number: u64, shift: Shift) -> [Bool] {
   opaque
 

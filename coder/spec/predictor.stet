@@ -45,3 +45,27 @@ pub spec fn Predictor.after_miss(self, wander: Wander) -> Predictor {
   next.miss(wander)
   next
 }
+
+pub spec fn Predictor.saved_bits(self) -> [Bool] {
+  opaque
+
+  claim result.size <= 239
+
+  @stage_bits()
+    + bits.signed(@value)
+    + bits.signed(@slope)
+    + bits.signed(@curve)
+    + @spread.saved_bits()
+}
+
+spec fn Predictor.stage_bits(self) -> [Bool] {
+  opaque
+
+  claim result.size == 9
+
+  bits.fixed(u64(@order - 2), 1)
+    + bits.fixed(u64(@known), 2)
+    + bits.fixed(u64(@is_broken), 1)
+    + bits.fixed(u64(@gap), 3)
+    + bits.fixed(u64(@since_gap), 2)
+}

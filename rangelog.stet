@@ -1,7 +1,8 @@
 // Compresses a ship's satellite ranges without loss, an epoch at a time.
 //
 // A log is a series of frames (coder/frame.stet), each holding one epoch's record
-// (coder/record.stet). An empty log has no bytes, and one log may follow another in the same
+// (coder/record.stet). They come in sections, each of which can be read without any byte before it
+// (coder/preface.stet). An empty log has no bytes, and one log may follow another in the same
 // stream.
 
 pub module
@@ -11,9 +12,9 @@ must only panic explicitly
 
 part spec/rangelog
 
-import ./coder/bits { Writer }
+import ./coder/bits { Reader, Writer }
 import ./coder/epoch as types
-import ./coder/frame { Link }
+import ./coder/frame { Frame, Link }
 import ./coder/log { Logbook, Sender }
 import ./coder/record { Sky }
 
@@ -25,6 +26,11 @@ pub type Epoch = types.Epoch
 
 // The usual time from one epoch to the next, in the unit of their times. It's at least 1.
 pub type Interval = types.Interval
+
+// How many epochs a section has, unless the next one is asked for sooner. It's at least 1.
+pub type SectionLength = types.SectionLength
+
+pub const default_section_length = 300
 
 // The epoch lists this satellite twice, or after one with a higher number. A record doesn't store
 // the order, so that epoch couldn't be given back as it was.
@@ -53,16 +59,31 @@ Damaged is Shown {
 pub type Encoder {
   sky: Sky,
   record: Writer = Writer(),
+  section_length: SectionLength,
+
+  // How many more epochs this section can take.
+  room: Int = 0,
 
   // This is none until the log has begun.
   crc: u32? = none,
+} where room >= 0
+  claim @sky.version is :v3
+  claim if @crc is none { @room == 0 }
+
+pub fn Encoder.new(
+  interval: Interval,
+  section_length: SectionLength = default_section_length,
+) -> Encoder {
+  claim result.sender() == log.new_sender(:v3, interval, section_length)
+
+  Encoder { sky: Sky(interval), section_length }
 }
-  claim @sky.version is :v2
 
-pub fn Encoder.new(interval: Interval) -> Encoder {
-  claim result.sender() == log.new_sender(:v2, interval)
+// Has the next epoch that's written begin a section, as the first in a new file should.
+pub fn Encoder.begin_section(edit self) {
+  claim @sender() == Sender { ..(old self).sender(), room: 0 } and @sender().begins_section()
 
-  Encoder { sky: Sky(interval) }
+  @room = 0
 }
 
 // Appends the epoch's whole frame to the output, so there's never anything to flush. An epoch
@@ -85,14 +106,21 @@ pub fn Encoder.write(edit self, epoch: Epoch, edit output: List<u8>) fails OutOf
   }
 
   @record.clear()
+  var interval: Interval? = none, crc_before = @crc else 0
+  if @room == 0 {
+    @sky.write_preface(edit @record, tie: @crc)
+    (interval, crc_before) = (@sky.interval, 0)
+    @room = @section_length
+  }
+
   @sky.write(edit @record, epoch)
-  interval: Interval? = if @crc is none { @sky.interval } else { none }
-  @crc = frame.write(edit output, interval, @record.bytes(), @crc else 0)
+  @crc = frame.write(edit output, interval, @record.bytes(), crc_before)
+  @room -= 1
 }
 
 // Give it bytes with `push`, take epochs with `next` until there are none, and end with `finish`.
 pub type Decoder {
-  // The header of a log replaces this sky before any record is read.
+  // The start of a section replaces this sky before any record is read.
   sky: Sky = Sky(1),
   link: Link? = none,
   latest: Epoch = Epoch { time: 0, observations: [] },
@@ -150,11 +178,11 @@ fn Decoder.read_frame(edit self) -> Bool fails Damaged {
     }
   }
 
-  // Once all of a new frame has arrived, one flipped bit in it can't leave the decoder waiting.
+  // From version 2 on, one flipped bit in a frame that has all arrived can't leave it waiting.
   claim every sender: Sender {
     every epoch: Epoch {
       if (old self).can_follow(sender)
-          and sender.memory.version is :v2
+          and sender.memory.version is not :v1
           and sender.memory.accepts(epoch)
           and frame.starts_with_one_flip((old self).unread(), sender.frame_for(epoch).bytes()) {
         fails :bad_header(_) | :corrupt(_) or succeeds and result
@@ -174,8 +202,7 @@ fn Decoder.read_frame(edit self) -> Bool fails Damaged {
     :corrupt => fail Damaged.corrupt(@offset)
   }
 
-  if found.interval is some(interval) { @sky = Sky(interval, found.link.version) }
-  if not @sky.read(found.record, edit @latest) {
+  if not read_record(edit @sky, found, @link, edit @latest) {
     // The sky is spoiled now, so reading the same frame again might not fail.
     @damage = :corrupt(@offset)
     fail Damaged.corrupt(@offset)
@@ -185,6 +212,23 @@ fn Decoder.read_frame(edit self) -> Bool fails Damaged {
   @used += found.size
   @offset = @offset.checked_add(found.size) else stream_is_too_long()
   true
+}
+
+// Returns false if the frame's record is impossible, or is tied to another frame than the one
+// before.
+inline fn read_record(edit sky: Sky, found: Frame, before: Link?, edit epoch: Epoch) -> Bool {
+  var reader = Reader(found.record)
+  if found.interval is some(interval) {
+    match sky.read_preface(edit reader, found.link.version, interval) {
+      :first => {}
+      :later(tie) => if before is some(link) and link != Link { version: :v3, crc: tie } {
+        return false
+      }
+      :impossible => return false
+    }
+  }
+
+  sky.read(reader, edit epoch)
 }
 
 fn stream_is_too_long() -> never { panic("a stream is shorter than 2^63 bytes") }
@@ -213,15 +257,19 @@ pub fn Decoder.finish(edit self) fails Damaged {
 }
 
 // Compresses a whole log.
-pub fn encode(epochs: [Epoch], interval: Interval) -> List<u8> fails OutOfOrder {
-  spec book = Logbook { version: :v2, epochs, interval }
+pub fn encode(
+  epochs: [Epoch],
+  interval: Interval,
+  section_length: SectionLength = default_section_length,
+) -> List<u8> fails OutOfOrder {
+  spec book = Logbook { version: :v3, epochs, interval, section_length }
 
   claim never panics
   claim terminates
   claim succeeds == book.is_valid()
   claim if succeeds { result == book.bytes() }
 
-  var encoder = Encoder(interval), output = List<u8>()
+  var encoder = Encoder(interval, section_length), output = List<u8>()
   for count, epoch in epochs {
     invariant if book.is_valid() {
       encoder.sender() == book.sender(count) and output == book.frames(count)

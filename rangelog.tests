@@ -145,7 +145,7 @@ test "bytes that aren't a log are refused" { expect decode("RINEX 3.04") fails :
 
 test "an impossible record with a good check is refused, however often it's asked for" {
   var bytes = List<u8>(), decoder = Decoder()
-  _ = frame.write(edit bytes, 1000, [0b01, 0], 0)
+  _ = frame.write(edit bytes, 1000, [each(u8(0b010), u8(0b001)), 0], 0)
   decoder.push(bytes)
   for _ in 0..2 { expect decoder.next() fails :corrupt(0) }
   expect decoder.finish() fails :corrupt(0)
@@ -192,13 +192,20 @@ test "while the same satellites are in view, neither end asks for more memory" {
 test "the format, worked by hand" {
   epoch = Epoch { time: 10, observations: [Observation { satellite: 2, first: 3, second: 2 }] }
 
-  // In the order that they're written: on time (1), a change (1) to satellite 2 (1 0100) that has
-  // both frequencies (001), no more changes (0), no reference (0), a range with the code 6
-  // (1100000 011), and an offset with the code 1 (1000000 1). The size, 4, needs its parity bit.
+  // In the order that they're written: a log's first section (0), on time (1), a change (1) to
+  // satellite 2 (1 0100) that has both frequencies (001), no more changes (0), no reference (0), a
+  // range with the code 6 (1100000 011), and an offset with the code 1 (1000000 1). The size, 4,
+  // needs its parity bit.
   frame_bytes: List<u8> = [
+    0, 0, 0, 0, 'R', 'L', '3', 10, 0x84, 0b0010_1110, 0b0110_0100, 0b1110_0000, 0b0100_0000,
+  ]
+  expect encode([epoch], 10) == frame_bytes + crc.crc32c(0, frame_bytes).le_bytes()
+
+  // Version 2 had no bit for the section.
+  old_bytes: List<u8> = [
     0, 0, 0, 0, 'R', 'L', 2, 10, 0x84, 0b0001_0111, 0b0011_0010, 0b0111_0000, 0b0010_0000,
   ]
-  expect encode([epoch], 10) == frame_bytes + u16.wrap(crc.crc32c(0, frame_bytes)).le_bytes()
+  expect decode(old_bytes + u16.wrap(crc.crc32c(0, old_bytes)).le_bytes()) == [epoch]
 }
 
 // The two ends share their predictors, so a change to those keeps the round trip and its proof, and

@@ -36,7 +36,7 @@ const huge_bits = 6
 pub data SharedError { reference: Size, error: Int, is_jump: Bool, motion: Int? = none }
 
 pub type ClockModel {
-  pub readonly spread: Spread = Spread(16),
+  pub readonly spread: Spread,
 
   // Only the encoder uses the rest. The lists are scratch space.
   large_errors_in_a_row: Size = 0,
@@ -46,7 +46,7 @@ pub type ClockModel {
   hints: List<Hint> = [],
 }
 
-pub fn ClockModel.new() -> ClockModel { ClockModel {} }
+pub fn ClockModel.new(spread: Spread = Spread(16)) -> ClockModel { ClockModel { spread } }
 
 // What a ClockModel carries from one epoch to the next.
 pub data ClockMemory { spread: Spread, large_errors_in_a_row: Size, guess: Int }

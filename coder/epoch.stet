@@ -11,3 +11,6 @@ pub data Epoch { time: Int, observations: List<Observation> }
 
 // The usual time from one epoch to the next, in the unit of their times.
 pub type Interval = Int where it >= 1
+
+// How many epochs a section has, unless the next one is asked for sooner.
+pub type SectionLength = Int where it >= 1

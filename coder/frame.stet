@@ -1,15 +1,19 @@
 // Wraps each record so that a reader can find its end and notice damage. A frame has:
 //
-//   a header    only in a log's first frame: the bytes 0 0 0 0 'R' 'L' 2, and the interval
+//   a header    only in a section's first frame: the bytes 0 0 0 0 'R' 'L' '3', and the interval
 //   a size      the record's, in bytes. It's never 0, so it can't be taken for a header
-//   the record
-//   a check     the low 16 bits of the CRC-32C of all the log so far, less its checks (little-endian)
+//   the record  after a header, it begins with the section's preface (preface.stet)
+//   a check     the low 16 bits of the CRC-32C of all the section so far, less its checks
+//               (little-endian). A frame that has a header has all 32 bits
 //
 // The interval and the size say where the check is, so they check themselves, as parity.stet says.
-// In version 1 they were LEB128, and the header began with 0 'R' 'L' 1.
 //
-// Since the CRC runs on from frame to frame, it also shows a frame that was lost or repeated. But a
-// header starts it again, so it can't show that of the frames just before one.
+// Since the CRC runs on from frame to frame, it also shows a frame that was lost or repeated. A
+// header starts it again, and leaves it to the preface to show that of the frames just before.
+//
+// A log of version 1 or 2 is one section, with no preface, and its checks all have 16 bits. In
+// version 2 the header began with 0 0 0 0 'R' 'L' 2. In version 1 it began with 0 'R' 'L' 1, and
+// the interval and the size were LEB128.
 part spec/frame, proofs/frame
 
 import crc
@@ -18,31 +22,45 @@ import ./epoch { Interval }
 import ./parity { Reading }
 import ./version { Version }
 
-const old_signature: [u8] = [0, 'R', 'L', 1]
-
 // After a log of version 1, a flipped bit would turn the first byte here into a size. The next four
 // give that away, since as a record they'd begin with a time that's 82 bits wide.
-const signature: [u8] = [0, 0, 0, 0, 'R', 'L', 2]
+const stem: [u8] = [0, 0, 0, 0, 'R', 'L']
 
-const check_size = 2
+const v1_signature: [u8] = [0, 'R', 'L', 1]
+const v2_signature: [u8] = [0, 0, 0, 0, 'R', 'L', 2]
 
-// A satellite takes under 31 bytes of a record at worst, and there are 65,536 satellite numbers.
-const max_record_size = 1 << 21
+// This ends with a digit, since one flipped bit would turn the number 3 into 2.
+const v3_signature: [u8] = [0, 0, 0, 0, 'R', 'L', '3']
 
-// Only a log's first frame is given the interval. Returns the CRC that the next frame starts from.
+inline fn has_preface(version: Version, interval: Interval?) -> Bool {
+  version is :v3 and interval is not none
+}
+
+// A preface can make a record so long that 16 bits would miss one flipped bit in it.
+inline fn check_size(version: Version, interval: Interval?) -> Size {
+  if has_preface(version, interval) { 4 } else { 2 }
+}
+
+// At worst a satellite takes under 31 bytes of a record, and 67 of a preface. There are 65,536
+// satellite numbers.
+inline fn max_record_size(version: Version, interval: Interval?) -> Size {
+  if has_preface(version, interval) { 1 << 23 } else { 1 << 21 }
+}
+
+// Only a section's first frame is given the interval. Returns the CRC that the next starts from.
 pub inline fn write(
   edit output: List<u8>,
   interval: Interval?,
   record: [u8],
   crc_before: u32,
 ) -> u32 {
-  proved require can_hold(record)
-  claim output == old output + bytes_for(:v2, interval, record, crc_before)
-  claim result == crc_for(:v2, interval, record, crc_before)
+  proved require can_hold(:v3, interval, record)
+  claim output == old output + bytes_for(:v3, interval, record, crc_before)
+  claim result == crc_for(:v3, interval, record, crc_before)
 
   start = output.size
   if interval is some(known) {
-    output.extend(signature)
+    output.extend(v3_signature)
     parity.put(edit output, known)
   }
 
@@ -50,17 +68,18 @@ pub inline fn write(
   output.extend(record)
   crc_after = crc.crc32c(crc_before, output[start..])
   output.put_le16(u16.wrap(crc_after))
+  if interval is not none { output.put_le16(u16.wrap(crc_after >> 16)) }
   crc_after
 }
 
-// What a frame leaves for the next one in its log.
+// What a frame leaves for the next one.
 pub data Link { version: Version, crc: u32 }
 
 pub data Frame { interval: Interval?, record: [u8], size: Size, link: Link }
 
 pub type Parsed = whole(Frame) | incomplete | bad_header | corrupt
 
-// Reads the frame at the start of the input. `before` is none if no log has begun.
+// Reads the frame at the start of the input. `before` is none if no section has begun.
 pub inline fn parse(input: [u8], before: Link?) -> Parsed {
   claim every sent: Sent {
     if sent.can_follow(before) and input.starts_with(sent.bytes()) {
@@ -85,10 +104,10 @@ pub inline fn parse(input: [u8], before: Link?) -> Parsed {
     has_parts(input, sent)
   }
 
-  // A new frame that has one bit flipped, wherever that is, is never taken for one that's cut
-  // short.
+  // From version 2 on, a frame that has one bit flipped, wherever that is, is never taken for one
+  // that's cut short.
   claim every sent: Sent {
-    if sent.version is :v2
+    if sent.version is not :v1
         and sent.can_follow(before)
         and starts_with_one_flip(input, sent.bytes()) {
       result is not :incomplete
@@ -100,12 +119,12 @@ pub inline fn parse(input: [u8], before: Link?) -> Parsed {
   first = input.first() else return :incomplete
   link = before else return parse_first(input)
   if first == 0 { return parse_first(input) }
-  if link.version is :v1 and input[1..].starts_with(signature[1..]) { return :corrupt }
+  if link.version is :v1 and input[1..].starts_with(stem[1..]) { return :corrupt }
   parse_from_size(input, 0, none, link)
 }
 
 inline fn parse_first(input: [u8]) -> Parsed {
-  version: Version = if input.get(1) == old_signature[1] { :v1 } else { :v2 }
+  version = version_in(input)
   expected = signature_of(version)
   if not input.starts_with(expected) {
     return if expected.starts_with(input) { :incomplete } else { :bad_header }
@@ -131,18 +150,30 @@ inline fn parse_from_size(input: [u8], size_at: Size, interval: Interval?, befor
   }
 
   // Waiting for a record that's too long to be real would fill the reader's memory.
-  if record_size > max_record_size { return :corrupt }
+  if record_size > max_record_size(before.version, interval) { return :corrupt }
   end = at + record_size
-  check = input.le16(end) else return :incomplete
+  size = end + check_size(before.version, interval)
+  if input.size < size { return :incomplete }
   link = Link { ..before, crc: crc.crc32c(before.crc, input[..end]) }
-  if check != u16.wrap(link.crc) { return :corrupt }
-  :whole(Frame { interval, record: input[at..end], size: end + check_size, link })
+  if input.le16(end) != u16.wrap(link.crc) { return :corrupt }
+  if has_preface(before.version, interval) and input.le16(end + 2) != u16.wrap(link.crc >> 16) {
+    return :corrupt
+  }
+
+  :whole(Frame { interval, record: input[at..end], size, link })
+}
+
+// The only version whose header the input could begin with, if enough of it has arrived to tell.
+inline fn version_in(input: [u8]) -> Version {
+  if input.get(1) == v1_signature[1] { return :v1 }
+  if input.get(stem.size) == v2_signature[stem.size] { :v2 } else { :v3 }
 }
 
 inline fn signature_of(version: Version) -> [u8] {
   match version {
-    :v1 => old_signature
-    :v2 => signature
+    :v1 => v1_signature
+    :v2 => v2_signature
+    :v3 => v3_signature
   }
 }
 
@@ -156,7 +187,7 @@ inline fn read_number(input: [u8], version: Version) -> Reading {
     only_last_byte_is_low(sent)
   }
 
-  if version is :v2 { return parity.read(input) }
+  if version is not :v1 { return parity.read(input) }
   if input.size < leb128.max_size and input.all(byte => byte >= 0x80) { return :incomplete }
   var size = 0
   number = leb128.read(input, edit size) else return :damaged

@@ -4,7 +4,7 @@ fn framed(interval: Interval?, record: [u8], crc_before: u32) -> List<u8> {
   bytes
 }
 
-fn link(crc_before: u32) -> Link { Link { version: :v2, crc: crc_before } }
+fn link(crc_before: u32) -> Link { Link { version: :v3, crc: crc_before } }
 
 test "a frame reads back, whatever follows it" (
   interval: Interval,
@@ -26,14 +26,16 @@ test "a log has to begin with a header of a known version, and a possible interv
   expect parse(framed(none, [1], 0), none) is :bad_header
   expect parse([0, 'R', 'L', 2], none) is :bad_header
   expect parse([0, 0, 0, 0, 'R', 'L', 3], none) is :bad_header
-  for start in [old_signature, signature] {
+  for start in [v1_signature, v2_signature, v3_signature] {
     expect parse(concat([start, [0]]), none) is :bad_header
     expect parse(concat([start, [0xff; 11]]), none) is :bad_header
   }
 
-  expect parse(concat([old_signature, [0xff; 9], [1]]), none) is :bad_header
-  expect parse(concat([old_signature, [0xff; 10]]), none) is :bad_header
-  expect parse(concat([signature, [0xff; 10], [0x88]]), none) is :bad_header
+  expect parse(concat([v1_signature, [0xff; 9], [1]]), none) is :bad_header
+  expect parse(concat([v1_signature, [0xff; 10]]), none) is :bad_header
+  for start in [v2_signature, v3_signature] {
+    expect parse(concat([start, [0xff; 10], [0x88]]), none) is :bad_header
+  }
 }
 
 test "an impossible size is refused at once" {

@@ -2,40 +2,61 @@
 // and the decoder claims to give back the epochs that they stand for in any. None of this is
 // compiled.
 import ./bits
-import ./epoch { Epoch, Interval }
+import ./epoch { Epoch, Interval, SectionLength }
 import ./frame { Sent }
 import ./record { Memory, Sky }
 import ./roster
 import ./version { Version }
 
-// All that an encoder's next frame depends on, besides its epoch.
-pub spec data Sender { memory: Memory, crc: u32? }
+// All that an encoder's next frame depends on, besides its epoch. Its section has `room` for that
+// many more epochs.
+pub spec data Sender { memory: Memory, crc: u32?, section_length: SectionLength, room: Int }
 
-pub spec fn new_sender(version: Version, interval: Interval) -> Sender {
-  Sender { memory: Sky(interval, version).memory(), crc: none }
+pub spec fn new_sender(
+  version: Version,
+  interval: Interval,
+  section_length: SectionLength,
+) -> Sender {
+  Sender { memory: Sky(interval, version).memory(), crc: none, section_length, room: 0 }
+}
+
+// Before version 3, a log was all one section.
+pub spec fn Sender.begins_section(self) -> Bool {
+  @crc is none or (@memory.version is :v3 and @room == 0)
+}
+
+pub spec fn Sender.preface_bits(self) -> [Bool] {
+  require roster.tracks_rise(@memory.tracks)
+
+  if @begins_section() { @memory.preface_bits(@crc) } else { [] }
 }
 
 pub spec fn Sender.frame_for(self, epoch: Epoch) -> Sent {
   require @memory.accepts(epoch)
 
   // No record is too long for a reader, or empty.
-  claim frame.can_hold(result.record)
-  claim not frame.mimics_header(result.record) by {
+  claim frame.can_hold(result.version, result.interval, result.record)
+  claim if not @begins_section() { not frame.mimics_header(result.record) } by {
     record.begins_with_time(@memory, epoch, result.record)
   }
 
   Sent {
     version: @memory.version,
-    interval: if @crc is none { @memory.interval } else { none },
-    record: bits.packed(@memory.bits_for(epoch)),
-    crc_before: @crc else 0,
+    interval: if @begins_section() { @memory.interval } else { none },
+    record: bits.packed(@preface_bits() + @memory.bits_for(epoch)),
+    crc_before: if @crc is some(crc) and not @begins_section() { crc } else { 0 },
   }
 }
 
 pub spec fn Sender.after(self, epoch: Epoch) -> Sender {
   require @memory.accepts(epoch)
 
-  Sender { memory: @memory.after(epoch), crc: @frame_for(epoch).link().crc }
+  Sender {
+    ..self,
+    memory: @memory.after(epoch),
+    crc: @frame_for(epoch).link().crc,
+    room: (if @begins_section() { @section_length } else { @room }) - 1,
+  }
 }
 
 pub spec fn is_in_order(epoch: Epoch) -> Bool {
@@ -46,7 +67,15 @@ pub spec fn is_in_order(epoch: Epoch) -> Bool {
   }
 }
 
-pub spec data Logbook { version: Version, epochs: List<Epoch>, interval: Interval }
+pub spec data Logbook {
+  version: Version,
+  epochs: List<Epoch>,
+  interval: Interval,
+  section_length: SectionLength,
+
+  // The positions of the epochs that the user asked to have begin a section.
+  asked: List<Int> = [],
+}
 
 pub spec fn Logbook.is_valid(self) -> Bool {
   every epoch in @epochs { is_in_order(epoch) }
@@ -58,11 +87,9 @@ pub spec fn Logbook.sender(self, count: Int) -> Sender {
   claim roster.tracks_rise(result.memory.tracks) and result.memory.interval == @interval
   claim result.memory.version == @version
 
-  if count <= 0 {
-    new_sender(@version, @interval)
-  } else {
-    @sender(count - 1).after(@epochs[count - 1])
-  }
+  if count <= 0 { return new_sender(@version, @interval, @section_length) }
+  next = @sender(count - 1).after(@epochs[count - 1])
+  Sender { ..next, room: if @asked.has(count) { 0 } else { next.room } }
 }
 
 // The frames of the first `count` epochs.

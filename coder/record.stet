@@ -5,13 +5,14 @@
 //   the clock    the error that the ranges share, as clock.stet says
 //   the ranges   for each listed satellite in rising order, the code for its range, and then the
 //                code for its offset if it has both frequencies. One with neither has a zero bit
-part spec/record, proofs/record
+part preface, spec/record, spec/preface, proofs/record
 
 import ./bits { Reader, Writer }
 import ./clock { ClockMemory, ClockModel, SharedError }
 import ./epoch { Epoch, Interval, Observation }
 import ./predictor { Wander }
 import ./roster { Change, Track, observation_of }
+import ./snapshot
 import ./spread { Spread }
 import ./version { Version }
 
@@ -23,16 +24,17 @@ pub type Sky {
   time_spread: Spread = Spread(0),
   clock: ClockModel = ClockModel(),
   tracks: List<Track> = [],
+  listing: List<Change> = [],  // Scratch space for snapshots.
 }
   // No satellite has more than one track, whatever has been written or read.
   claim roster.tracks_rise(@tracks)
 
-pub fn Sky.new(interval: Interval, version: Version = :v2) -> Sky { Sky { version, interval } }
+pub fn Sky.new(interval: Interval, version: Version = :v3) -> Sky { Sky { version, interval } }
 
 pub simd fn Sky.write(edit self, edit writer: Writer, epoch: Epoch) {
   spec memory = (old self).memory()
 
-  proved require @version is :v2, roster.observations_rise(epoch.observations)
+  proved require @version is :v3, roster.observations_rise(epoch.observations)
   claim never panics
   claim writer.written() == (old writer).written() + memory.bits_for(epoch)
   claim @memory() == memory.after(epoch)
@@ -54,26 +56,26 @@ pub simd fn Sky.write(edit self, edit writer: Writer, epoch: Epoch) {
   if epoch.observations.size < @tracks.size { @drop_expired_tracks() }
 }
 
-// Replaces the epoch with the record's. If the record is impossible this returns false, and then
-// neither the epoch nor the sky is of any use.
-pub simd fn Sky.read(edit self, record: [u8], edit epoch: Epoch) -> Bool {
+// Replaces the epoch with the one that the reader has left. If that's impossible this returns
+// false, and then neither the epoch nor the sky is of any use.
+pub simd fn Sky.read(edit self, start: Reader, edit epoch: Epoch) -> Bool {
   claim every memory: Memory {
     every sent: Epoch {
-      if (old self).is_in_step(memory) and memory.is_record_of(sent, record) {
+      if (old self).is_in_step(memory) and memory.is_left_in(start, sent) {
         result and epoch == sent and @is_in_step(memory.after(sent))
       }
     }
   }
 
-  var reader = Reader(record)
+  var reader = copy start
   if not @read_opening(edit reader) { return false }
   shared = @clock.read(edit reader, @tracks)
   prove every memory: Memory {
     every sent: Epoch {
-      if (old self).is_in_step(memory) and memory.is_record_of(sent, record) {
+      if (old self).is_in_step(memory) and memory.is_left_in(start, sent) {
         @has_begun(memory, sent)
           and shared == memory.shared_error(sent)
-          and reader.is_past(Reader(record), memory.opening_bits(sent) + memory.clock_bits(sent))
+          and reader.is_past(start, memory.opening_bits(sent) + memory.clock_bits(sent))
           and reader.has_next(memory.ranges_bits(sent))
           and memory.is_ready_for_ranges(sent)
       }

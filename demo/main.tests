@@ -6,8 +6,8 @@ test "the demo reads its hour back, and saves all but the last epoch of the cut 
   code = with Console = edit stdout, Log = FakeLog.new() { main() }
   expect code == 0
   expect stdout.out.utf8_lossy().lines() == [
-    "183399 ranges took 166095 bytes, or 7.2 bits each",
+    "183399 ranges took 173693 bytes, or 7.6 bits each",
     "read back exactly: true",
-    "after 3599 good epochs, the record at byte 166054 is incomplete",
+    "after 3599 good epochs, the record at byte 173652 is incomplete",
   ]
 }

@@ -18,7 +18,7 @@ pub proof fn change_of_frequency_has_no_vote(
 ) {
   spec epoch = book.epochs[at]
 
-  require book.version is :v2, book.is_valid(), 0 < at < book.epochs.size
+  require book.version is not :v1, book.is_valid(), 0 < at < book.epochs.size
   require book.epochs[at - 1].observations.has(before), epoch.observations.has(now)
   require before.satellite == now.satellite, before.range() is not none
   require (before.first is none) != (now.first is none)
@@ -42,7 +42,7 @@ spec fn are_tuned(tracks: [Track]) -> Bool {
 }
 
 proof fn always_tuned(book: Logbook, count: Int) {
-  require book.version is :v2, book.is_valid(), 0 <= count <= book.epochs.size
+  require book.version is not :v1, book.is_valid(), 0 <= count <= book.epochs.size
   claim are_tuned(book.sender(count).memory.tracks)
 
   if count > 0 {
@@ -52,7 +52,7 @@ proof fn always_tuned(book: Logbook, count: Int) {
 }
 
 proof fn stays_tuned(memory: Memory, epoch: Epoch) {
-  require memory.version is :v2, memory.accepts(epoch), are_tuned(memory.tracks)
+  require memory.version is not :v1, memory.accepts(epoch), are_tuned(memory.tracks)
   claim are_tuned(memory.after(epoch).tracks)
 
   coasting_keeps_frequency(
@@ -87,7 +87,7 @@ proof fn remembers_signals(memory: Memory, epoch: Epoch, seen: Observation) {
 proof fn breaks_off(memory: Memory, epoch: Epoch, seen: Observation) {
   spec track = track_of(memory.tracks, seen.satellite)
 
-  require memory.version is :v2, memory.accepts(epoch), epoch.observations.has(seen)
+  require memory.version is not :v1, memory.accepts(epoch), epoch.observations.has(seen)
   require are_tuned(memory.tracks), track.signals is :first | :second | :both
   require (track.signals is :second) != (seen.first is none)
 

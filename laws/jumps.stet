@@ -72,7 +72,7 @@ pub proof fn early_jump_is_found(memory: Memory, epoch: Epoch) {
   spec tracks = memory.tracks_at(epoch)
   spec hints = clock.given(clock.hints_of(tracks, epoch.observations), tracks.size)
 
-  require memory.version is :v2, memory.accepts(epoch)
+  require memory.version is not :v1, memory.accepts(epoch)
   require clock.count_cast(clock.votes_of(tracks, epoch.observations)) == 0
   require early.is_unanimous(hints, memory.clock.spread.shift())
 

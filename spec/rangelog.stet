@@ -7,19 +7,23 @@ internal spec fn Damaged.offset(self) -> Int {
   }
 }
 
-spec fn Encoder.sender(self) -> Sender { Sender { memory: @sky.memory(), crc: @crc } }
+spec fn Encoder.sender(self) -> Sender {
+  Sender { memory: @sky.memory(), crc: @crc, section_length: @section_length, room: @room }
+}
 
 internal spec fn Decoder.position(self) -> Int { @offset }
 
 spec fn Decoder.unread(self) -> [u8] { @input[@used..] }
 
-// Whether it can read what this sender writes next. Any sound decoder can follow a new encoder.
+// Whether it can read what this sender writes next. Any sound decoder can follow a new encoder, and
+// one that has read nothing can begin at any section.
 spec fn Decoder.can_follow(self, sender: Sender) -> Bool {
   @damage is none
     and if sender.crc is some(crc) {
-      @link == Link { version: sender.memory.version, crc } and @sky.is_in_step(sender.memory)
+      (@link == Link { version: sender.memory.version, crc } and @sky.is_in_step(sender.memory))
+        or (@link is none and sender.begins_section())
     } else {
-      sender == log.new_sender(sender.memory.version, sender.memory.interval)
+      sender.memory.can_begin_section(none)
     }
 }
 

@@ -1,14 +1,29 @@
 // Streams the largest inputs through the built package: every satellite number at once, with the
 // ranges that cost the most, and then the benchmark's days at sea.
 import random
-import rangelog { Decoder, Encoder, Epoch, Observation }
+import rangelog { Decoder, Encoder, Epoch, Observation, SectionLength }
 import ../demo/voyage { Voyage }
 
 const epochs_in_a_day = 86_400
 
 fn main() {
+  largest = largest_frame(rangelog.default_section_length)
+  if largest < 23 * 65_536 { panic("the worst record wasn't reached, at {largest} bytes") }
+  with_preface = largest_frame(1)
+  if with_preface < 72 * 65_536 {
+    panic("the worst preface wasn't reached, at {with_preface} bytes")
+  }
+
+  check_day(Voyage(satellite_count: 32, noise: 2.0), old_size: 1_782_263)
+  check_day(Voyage(satellite_count: 120, noise: 2.0), old_size: 5_639_297)
+  check_day(Voyage(satellite_count: 120, noise: 300.0), old_size: 10_527_178)
+}
+
+fn largest_frame(section_length: SectionLength) -> Int {
   var rng = random.new(1)
-  largest = stream(12, t => {
+
+  // In the last epoch, both predictors have a whole history of wild values.
+  stream(15, section_length, t => {
     // The odd numbers rise late, so that each has to be put between two others.
     numbers = List.filled_by(65_536, n => u16(n)).filter(n => t > 0 or n % 2 == 0)
     observations = numbers.map(satellite => {
@@ -19,27 +34,22 @@ fn main() {
 
     Epoch { time: t * voyage.interval, observations }
   }).largest_frame
-
-  if largest < 23 * 65_536 { panic("the worst record wasn't reached, at {largest} bytes") }
-
-  check_day(Voyage(satellite_count: 32, noise: 2.0), old_size: 1_782_259)
-  check_day(Voyage(satellite_count: 120, noise: 2.0), old_size: 5_600_253)
-  check_day(Voyage(satellite_count: 120, noise: 300.0), old_size: 10_472_887)
 }
 
-// A day may take one byte a record more than it did in version 1.
+// A day may take 6% more than it did in version 2, which had no sections.
 fn check_day(take ship: Voyage, old_size: Int) {
-  total = stream(epochs_in_a_day, _ => ship.next_epoch()).total
-  if total > old_size + epochs_in_a_day {
-    panic("a day that took {old_size} bytes now takes {total}")
-  }
+  total = stream(epochs_in_a_day, rangelog.default_section_length, _ => ship.next_epoch()).total
+  if 100 * total > 106 * old_size { panic("a day that took {old_size} bytes now takes {total}") }
 }
 
 data Sizes { total: Int = 0, largest_frame: Int = 0 }
 
 // Panics unless each epoch comes back exactly.
-fn stream(count: Int, epoch_at: fn(Int) -> Epoch) -> Sizes {
-  var encoder = Encoder(voyage.interval), decoder = Decoder(), bytes = List<u8>(), sizes = Sizes {}
+fn stream(count: Int, section_length: SectionLength, epoch_at: fn(Int) -> Epoch) -> Sizes {
+  var encoder = Encoder(voyage.interval, section_length)
+  var decoder = Decoder()
+  var bytes = List<u8>()
+  var sizes = Sizes {}
   for t in 0..count {
     epoch = epoch_at(t)
     bytes.clear()

@@ -5,17 +5,23 @@ import rangelog { Epoch, Observation }
 import ../demo/voyage { Voyage }
 import ./plain
 
-fn check(epochs: [Epoch], interval: rangelog.Interval) {
+fn check(epochs: [Epoch], interval: rangelog.Interval, section_length: rangelog.SectionLength = 7) {
   log = rangelog.encode(epochs, interval)
   expect log == plain.encode(epochs, interval)
   expect rangelog.decode(log) == epochs
-  expect rangelog.decode(plain.encode(epochs, interval, version: 1)) == epochs
+  for version in [1, 2] {
+    expect rangelog.decode(plain.encode(epochs, interval, version)) == epochs
+  }
+
+  sections = rangelog.encode(epochs, interval, section_length)
+  expect sections == plain.encode(epochs, interval, section_length: section_length)
+  expect rangelog.decode(sections) == epochs
 }
 
 fn any_width(edit rng: Rng) -> Int { Int.wrap(rng.next()) >> rng.below(64) }
 
 // Smooth ranges that meet every kind of trouble, each about once in `calm` epochs.
-fn rough_passage(seed: Int, satellite_count: Int, calm: Int) -> List<Epoch> {
+pub fn rough_passage(seed: Int, satellite_count: Int, calm: Int) -> List<Epoch> {
   var rng = random.new(seed), time = any_width(edit rng), clock = 0, clock_rate = 0
   var ranges = List.filled_by(satellite_count, _ => any_width(edit rng))
   var away = List.filled(satellite_count, 0)
@@ -44,9 +50,15 @@ fn rough_passage(seed: Int, satellite_count: Int, calm: Int) -> List<Epoch> {
 
 type SatelliteCount = Int where 0 <= it <= 7
 type Calm = Int where 2 <= it <= 40
+type SectionLength = Int where 1 <= it <= 60
 
-test "rough passages" (seed: Int, satellite_count: SatelliteCount, calm: Calm) {
-  check(rough_passage(seed, satellite_count, calm), 10)
+test "rough passages" (
+  seed: Int,
+  satellite_count: SatelliteCount,
+  calm: Calm,
+  length: SectionLength,
+) {
+  check(rough_passage(seed, satellite_count, calm), 10, length)
 }
 
 test "a sky that's too crowded to find its median by counting" {

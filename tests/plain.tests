@@ -137,6 +137,13 @@ fn Model.put_time(edit self, edit bits: List<Bool>, time: Int) {
   @time = time
 }
 
+fn put_change(edit bits: List<Bool>, edit lowest: Int, number: u16, signals: Int) {
+  bits.push(true)
+  put_rice(edit bits, u64(Int(number) - lowest), 4)
+  put_fixed(edit bits, u64(signals), 3)
+  lowest = Int(number) + 1
+}
+
 fn Model.put_roster(edit self, edit bits: List<Bool>, seen: Map<u16, Observation>) {
   for number, _ in seen { _ = @satellites.get_or_insert(number, Satellite {}) }
   var lowest = 0
@@ -148,10 +155,7 @@ fn Model.put_roster(edit self, edit bits: List<Bool>, seen: Map<u16, Observation
     }
 
     if replace(edit @satellites[number].signals, signals) == signals { continue }
-    bits.push(true)
-    put_rice(edit bits, u64(Int(number) - lowest), 4)
-    put_fixed(edit bits, u64(signals), 3)
-    lowest = Int(number) + 1
+    put_change(edit bits, edit lowest, number, signals)
   }
 
   bits.push(false)
@@ -280,8 +284,55 @@ fn Model.put_clock(edit self, edit bits: List<Bool>, observations: [Observation]
   (reference, median)
 }
 
-fn Model.record(edit self, epoch: Epoch) -> List<u8> {
-  var bits = List<Bool>()
+fn Average.save(self, edit bits: List<Bool>) {
+  put_fixed(edit bits, u64(@level), 15)
+  put_fixed(edit bits, u64(@divisor.bit_width() - 2), 2)
+}
+
+fn Series.save(self, edit bits: List<Bool>, base: Int) {
+  // No series is broken between epochs.
+  for (number, count) in [(@order - 2, 1), (@history.size, 2), (0, 1), (@gap, 3), (@since_gap, 2)] {
+    put_fixed(edit bits, u64(number), count)
+  }
+
+  differences = match @history {
+    [a] => [a -% base, 0, 0]
+    [a, b] => [b -% base, b -% a, 0]
+    [a, b, c] => [c -% base, c -% b, c -% 2 *% b +% a]
+    else => [0, 0, 0]
+  }
+
+  for number in differences { put_wide(edit bits, leb128.zigzag(number)) }
+  @average.save(edit bits)
+}
+
+fn Model.preface(self, tie: u32) -> List<Bool> {
+  var bits: List<Bool> = [true], lowest = 0
+  put_fixed(edit bits, tie, 32)
+  put_wide(edit bits, leb128.zigzag(@time))
+  @time_average.save(edit bits)
+  @clock_average.save(edit bits)
+
+  numbers = @satellites.keys().sorted()
+  for number in numbers {
+    put_change(edit bits, edit lowest, number, @satellites[number].signals)
+  }
+
+  bits.push(false)
+
+  satellites = numbers.map(number => @satellites[number])
+  base = satellites.first_where(it => it.range.history.size > 0)?.range.predicted() else 0
+  put_fixed(edit bits, u64.wrap(base), 64)
+  for satellite in satellites {
+    bits.push(satellite.frequency == 2)
+    satellite.range.save(edit bits, base)
+    satellite.offset.save(edit bits, 0)
+  }
+
+  bits
+}
+
+fn Model.record(edit self, take bits: List<Bool>, epoch: Epoch) -> List<u8> {
   seen = Map.of(epoch.observations, it => (it.satellite, it))
   @put_time(edit bits, epoch.time)
   @put_roster(edit bits, seen)
@@ -324,23 +375,34 @@ fn put_number(edit frame: List<u8>, number: Int, version: Int) {
   if number >= 64 { put_number(edit frame, number / 64, version) }
 }
 
-// Version 1 is here so that tests can make old logs.
-pub fn encode(epochs: [Epoch], interval: Int, version: Int = 2) -> List<u8> {
+// The earlier versions are here so that tests can make old logs.
+pub fn encode(
+  epochs: [Epoch],
+  interval: Int,
+  version: Int = 3,
+  section_length: Int = 300,
+) -> List<u8> {
   var model = Model { version, interval }, log = List<u8>(), check = u32(0)
   for at, epoch in epochs {
-    var frame = List<u8>()
-    if at == 0 {
-      frame.grow_by(if version == 1 { 1 } else { 4 }, 0)
-      frame.extend(['R', 'L', u8(version)])
-      put_number(edit frame, interval, version)
+    var frame = List<u8>(), preface = List<Bool>()
+    has_preface = version == 3 and at % section_length == 0
+    if has_preface {
+      preface = if at == 0 { [false] } else { model.preface(tie: check) }
     }
 
-    record = model.record(epoch)
+    if at == 0 or has_preface {
+      frame.grow_by(if version == 1 { 1 } else { 4 }, 0)
+      frame.extend(['R', 'L', if version == 3 { '3' } else { u8(version) }])
+      put_number(edit frame, interval, version)
+      check = 0
+    }
+
+    record = model.record(preface, epoch)
     put_number(edit frame, record.size, version)
     frame.extend(record)
     check = crc.crc32c(check, frame)
     log.extend(frame)
-    log.put_le16(u16.wrap(check))
+    if has_preface { log.put_le32(check) } else { log.put_le16(u16.wrap(check)) }
   }
 
   log

@@ -30,11 +30,12 @@ proof fn has_parts(input: [u8], sent: Sent) {
   spec record_at = size_at + number_bytes(sent.version, sent.record.size).size
   spec end = record_at + sent.record.size
 
-  require can_hold(sent.record), not mimics_header(sent.record), agrees(input, sent.bytes())
+  require can_hold(sent.version, sent.interval, sent.record), agrees(input, sent.bytes())
+  require sent.interval is not none or not mimics_header(sent.record)
 
   claim if input.size > 0 { (input[0] == 0) == (sent.interval is not none) }
   claim if sent.interval is none and sent.version is :v1 and input.size > 0 {
-    not input[1..].starts_with(signature[1..])
+    not input[1..].starts_with(stem[1..])
   }
 
   claim if sent.interval is some(interval) {
@@ -47,14 +48,16 @@ proof fn has_parts(input: [u8], sent: Sent) {
     agrees(input[size_at..], number_bytes(sent.version, sent.record.size))
   }
 
-  claim if input.size >= end + check_size {
+  claim if input.size >= end + check_size(sent.version, sent.interval) {
     input[record_at..end] == sent.record
       and input[..end] == checked_bytes(sent.version, sent.interval, sent.record)
       and input.le16(end) == u16.wrap(sent.link().crc)
+      and (not has_preface(sent.version, sent.interval)
+        or input.le16(end + 2) == u16.wrap(sent.link().crc >> 16))
   }
 
-  if sent.interval is none and sent.version is :v1 and input.size >= signature.size {
-    if input[1..].starts_with(signature[1..]) {
+  if sent.interval is none and sent.version is :v1 and input.size >= stem.size {
+    if input[1..].starts_with(stem[1..]) {
       // The size would then be one byte, and the record would mimic a header.
       prove input[1] == 0 and input[2] == 0 and input[3] == 0 and input[4] == 'R'
     }
@@ -69,21 +72,22 @@ spec fn has_or_spoils(input: [u8], number: Int) -> Bool {
 }
 
 proof fn flip_is_found(input: [u8], sent: Sent) {
-  spec size_at = header_for(:v2, sent.interval).size
+  spec size_at = header_for(sent.version, sent.interval).size
 
-  require sent.version is :v2, can_hold(sent.record), starts_with_one_flip(input, sent.bytes())
+  require sent.version is not :v1, can_hold(sent.version, sent.interval, sent.record)
+  require starts_with_one_flip(input, sent.bytes())
 
   claim if sent.interval is some(interval) {
     input[1] != 'R'
-      and has_or_spoils(input[signature.size..], interval)
-      and (input[0] == 0 or not parity.is_even(input[0]) and input[1..].starts_with(signature[1..]))
+      and has_or_spoils(input[stem.size + 1..], interval)
+      and (input[0] == 0 or not parity.is_even(input[0]) and input[1..].starts_with(stem[1..]))
   } else {
     input[0] != 0
   }
 
   claim has_or_spoils(input[size_at..], sent.record.size)
 
-  if sent.interval is some(interval) { flip_spoils(input, sent.bytes(), signature.size, interval) }
+  if sent.interval is some(interval) { flip_spoils(input, sent.bytes(), stem.size + 1, interval) }
   flip_spoils(input, sent.bytes(), size_at, sent.record.size)
 }
 

@@ -104,4 +104,9 @@ pub spec fn Reader.is_past(self, earlier: Reader, bits: [Bool]) -> Bool {
     and @saw_bad_width == earlier.saw_bad_width
 }
 
+// Whether all that's left is these bits, and the zeros that pad them.
+pub spec fn Reader.has_only(self, bits: [Bool]) -> Bool {
+  not @saw_bad_width and @has_next(bits) and ends_at(@bytes, @position + bits.size)
+}
+
 pub spec fn Reader.is_at_padding(self) -> Bool { not @saw_bad_width and ends_at(@bytes, @position) }

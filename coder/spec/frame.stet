@@ -2,7 +2,9 @@
 part of frame
 
 // Whether a reader accepts a record of this size.
-pub spec fn can_hold(record: [u8]) -> Bool { 1 <= record.size <= max_record_size }
+pub spec fn can_hold(version: Version, interval: Interval?, record: [u8]) -> Bool {
+  1 <= record.size <= max_record_size(version, interval)
+}
 
 // Whether it begins as no record does, like a new header that has lost its first byte.
 pub spec fn mimics_header(record: [u8]) -> Bool { agrees(record, [0, 0, 0, 'R']) }
@@ -12,7 +14,7 @@ spec fn number_bytes(version: Version, number: Int) -> [u8] {
 
   match version {
     :v1 => leb128.encoding(number)
-    :v2 => parity.encoding(number)
+    :v2 | :v3 => parity.encoding(number)
   }
 }
 
@@ -35,18 +37,19 @@ pub spec fn bytes_for(
   crc_before: u32,
 ) -> [u8] {
   check = crc_for(version, interval, record, crc_before)
-  checked_bytes(version, interval, record) + [u8.wrap(check), u8.wrap(check >> 8)]
+  checked_bytes(version, interval, record)
+    + [u8.wrap(check), u8.wrap(check >> 8)]
+    + if has_preface(version, interval) { [u8.wrap(check >> 16), u8.wrap(check >> 24)] } else { [] }
 }
 
 // What `write` was given, in this release or an earlier one.
 pub spec data Sent { version: Version, interval: Interval?, record: List<u8>, crc_before: u32 }
 
-// Whether it either begins a log, or follows the frame that left this link.
+// Whether it either begins a section, or follows the frame that left this link.
 pub spec fn Sent.can_follow(self, before: Link?) -> Bool {
-  can_hold(@record)
-    and not mimics_header(@record)
+  can_hold(@version, @interval, @record)
     and if @interval is none {
-      before == Link { version: @version, crc: @crc_before }
+      before == Link { version: @version, crc: @crc_before } and not mimics_header(@record)
     } else {
       @crc_before == 0
     }

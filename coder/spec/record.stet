@@ -52,6 +52,10 @@ pub spec fn Memory.is_record_of(self, epoch: Epoch, record: [u8]) -> Bool {
   @accepts(epoch) and bits.spells(record, @bits_for(epoch))
 }
 
+spec fn Memory.is_left_in(self, reader: Reader, epoch: Epoch) -> Bool {
+  @accepts(epoch) and reader.has_only(@bits_for(epoch))
+}
+
 pub spec fn Memory.after(self, epoch: Epoch) -> Memory {
   opaque
 

@@ -10,7 +10,7 @@ pub module
 // Every index, shift and sum in the package has to be proved safe, so no log can crash its reader.
 must only panic explicitly
 
-part spec/rangelog
+part salvage, spec/rangelog
 
 import ./coder/bits { Reader, Writer }
 import ./coder/epoch as types
@@ -140,10 +140,18 @@ pub fn Decoder.push(edit self, bytes: [u8]) {
   claim never panics
   claim @unread() == (old self).unread() + bytes
 
-  // Waiting until half is used keeps the total of these moves in proportion to the input.
-  if @used >= @input.size - @used { @input.remove_range(0, replace(edit @used, 0)) }
-
+  @release(@used)
   @input.extend(bytes)
+}
+
+// Says that the input's first `count` bytes won't be needed again.
+inline fn Decoder.release(edit self, count: Size) {
+  require count <= @used
+
+  // Waiting until that's half keeps the total of these moves in proportion to the input.
+  if count < @input.size - count { return }
+  @used -= count
+  @input.remove_range(0, count)
 }
 
 // Returns the next epoch, or none if its frame hasn't all arrived. Once this has failed it always
@@ -281,7 +289,7 @@ pub fn encode(
   output
 }
 
-// Reads a whole log. To save the good part of a damaged one, use a Decoder.
+// Reads a whole log. To save the good parts of a damaged one, use `salvage`.
 pub fn decode(input: [u8]) -> List<Epoch> fails Damaged {
   claim never panics except [stream_is_too_long]
   claim terminates

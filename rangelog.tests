@@ -35,7 +35,7 @@ fn sample_offsets() -> List<Int> {
 }
 
 // Returns the epochs that can be read, and what stopped the reading.
-fn salvage(input: [u8], piece_size: Int) -> (List<Epoch>, Damaged?) {
+fn read_in_pieces(input: [u8], piece_size: Int) -> (List<Epoch>, Damaged?) {
   var decoder = Decoder(), epochs = List<Epoch>()
   {
     for piece in input.chunks(piece_size) {
@@ -59,7 +59,7 @@ test "decoding undoes encoding" (drawn: List<Epoch>, interval: Interval) {
 test "an empty log has no bytes" { expect encode([], 1000) == [] and decode([]) == [] }
 
 test "a stream can arrive in pieces of any size" {
-  expect salvage(encode(sample(), 1000), each(1, 2, 7, 64, 10_000)) == (sample(), none)
+  expect read_in_pieces(encode(sample(), 1000), each(1, 2, 7, 64, 10_000)) == (sample(), none)
 }
 
 test "an epoch can be read as soon as it's written" {
@@ -95,7 +95,7 @@ test "a log that's cut anywhere gives its whole records, and says where the rest
   offsets = sample_offsets()
   for size in 0..=bytes.size {
     count = offsets.count(offset => offset <= size) - 1
-    (saved, damage) = salvage(bytes[..size], 50)
+    (saved, damage) = read_in_pieces(bytes[..size], 50)
     expect saved == epochs[..count]
     expect damage
       == if offsets[count] == size { none } else { some(Damaged.truncated(offsets[count])) }
@@ -110,7 +110,7 @@ test "a flipped bit anywhere is reported at its own frame" {
     count = offsets.count(offset => offset <= at) - 1
     for bit in 0..8 {
       bytes[at] ^= u8(1) << bit
-      (saved, damage) = salvage(bytes, 1000)
+      (saved, damage) = read_in_pieces(bytes, 1000)
       bytes[at] ^= u8(1) << bit
       expect saved == epochs[..count]
       expect damage is some(:bad_header(offset) | :corrupt(offset)) and offset == offsets[count]
@@ -122,7 +122,7 @@ test "a lost or repeated frame is reported" {
   bytes = encode(sample(), 1000)
   offsets = sample_offsets()
   spliced = concat([bytes[..offsets[5]], bytes[offsets[each(4, 6)]..]])
-  expect salvage(spliced, 1000) == (sample()[..5].list(), some(Damaged.corrupt(offsets[5])))
+  expect read_in_pieces(spliced, 1000) == (sample()[..5].list(), some(Damaged.corrupt(offsets[5])))
 }
 
 test "nothing ties one log to the next, so a repeated first frame or a lost last one isn't noticed" {
@@ -137,7 +137,7 @@ test "a damaged size isn't taken for a cut, which would cost the good log that f
   offsets = sample_offsets()
   var bytes = encode(sample(), 1000)
   bytes[offsets[5]] ^= 0x80
-  expect salvage(bytes + encode(sample(), 1000), 1000)
+  expect read_in_pieces(bytes + encode(sample(), 1000), 1000)
     == (sample()[..5].list(), some(Damaged.corrupt(offsets[5])))
 }
 

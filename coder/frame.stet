@@ -123,6 +123,11 @@ pub inline fn parse(input: [u8], before: Link?) -> Parsed {
   parse_from_size(input, 0, none, link)
 }
 
+// A quick test, which rules out nearly every place that doesn't have a header or the start of one.
+pub inline fn may_begin_section(input: [u8]) -> Bool {
+  input.size < stem.size or (input[0] == 0 and (input[1] == 'R' or input[4] == 'R'))
+}
+
 inline fn parse_first(input: [u8]) -> Parsed {
   version = version_in(input)
   expected = signature_of(version)

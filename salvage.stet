@@ -1,0 +1,121 @@
+// Reads a stream as a Decoder does, and at damage carries on from the next section.
+part of rangelog
+
+// The offsets where reading stopped and where it resumed, or else where the stream ended. They're
+// equal if records are missing but no bytes were skipped.
+pub data Loss { from: Int, to: Int }
+
+// `incomplete` has the offset of a last record that's merely cut short.
+pub type Finding = epoch(Epoch) | loss(Loss) | incomplete(Int)
+
+// Once it has `resumed`, the loss has been reported, and the decoder has the epoch that follows it.
+type Stage = reading | searching(stopped_at: Int) | resumed
+
+// Give it bytes with `push`, take findings with `next` until there are none, and end with `finish`.
+pub type Salvager {
+  decoder: Decoder = Decoder(),
+  stage: Stage = :reading,
+
+  // The size of the frame that was just read, which is kept for the search. A frame that's cut can
+  // pass for whole by taking a section's first bytes, as 1 in 256 does if it only lacks one.
+  last_size: Size = 0,
+} where last_size <= decoder.used, decoder.used <= decoder.offset
+
+pub fn Salvager.new() -> Salvager { Salvager {} }
+
+// Adds the next piece of the stream, which can be of any size.
+pub fn Salvager.push(edit self, bytes: [u8]) {
+  @decoder.release(@decoder.used - @last_size)
+  @decoder.input.extend(bytes)
+}
+
+// Returns the next epoch or loss, or none if more bytes have to arrive first. A loss is only
+// reported once its end is known.
+pub fn Salvager.next(edit self) -> Finding? { @advance(has_ended: false) }
+
+// Says that the stream has ended, and returns all that's still to be found. That can include
+// epochs, since a record that was cut may have claimed whole sections as its own.
+pub fn Salvager.finish(edit self) -> List<Finding> {
+  var findings = List<Finding>()
+  while @advance(has_ended: true) is some(finding) { findings.push(finding) }
+  findings
+}
+
+fn Salvager.advance(edit self, has_ended: Bool) -> Finding? {
+  match @stage {
+    :reading => @read_on(has_ended)
+    :searching(stopped_at) => @search(stopped_at, has_ended)
+    :resumed => {
+      @stage = :reading
+      :epoch(@decoder.latest)
+    }
+  }
+}
+
+fn Salvager.read_on(edit self, has_ended: Bool) -> Finding? {
+  (start, offset) = (@decoder.used, @decoder.offset)
+  is_whole = @decoder.read_frame() catch _ { return @search(offset, has_ended) }
+  if is_whole {
+    @last_size = @decoder.used - start
+    return :epoch(@decoder.latest)
+  }
+
+  if not has_ended or start == @decoder.input.size { return none }
+  loss = @search(offset, has_ended)
+  if @stage is :resumed { loss } else { :incomplete(offset) }
+}
+
+// Returns the loss, if a section or the stream's end shows how far it runs.
+fn Salvager.search(edit self, stopped_at: Int, has_ended: Bool) -> Finding? {
+  from = @decoder.used - replace(edit @last_size, 0)
+  if @decoder.find_section(from, stopped_at, has_ended) is some(size) {
+    (@stage, @last_size) = (:resumed, size)
+    resumed_at = @decoder.offset - size
+    return :loss(Loss { from: min(stopped_at, resumed_at), to: resumed_at })
+  }
+
+  if not has_ended {
+    @stage = :searching(stopped_at)
+    return none
+  }
+
+  @stage = :reading
+  :loss(Loss { from: stopped_at, to: @decoder.offset })
+}
+
+// Reads the first frame, from `input[from]` on, that begins a section and ends past `stopped_at`,
+// and returns its size. If there's none, this stops where more bytes could still make one.
+fn Decoder.find_section(edit self, from: Size, stopped_at: Int, has_ended: Bool) -> Size? {
+  for at in from..@input.size {
+    if not frame.may_begin_section(@input[at..]) { continue }
+    @restart_at(at)
+    is_whole = @read_frame() catch _ { continue }
+    if is_whole and @offset > stopped_at { return @used - at }
+    if not is_whole and not has_ended { return none }
+  }
+
+  @restart_at(@input.size)
+  none
+}
+
+// Moves to `input[at]`, as if the stream began there.
+fn Decoder.restart_at(edit self, at: Size) {
+  require at <= @input.size
+
+  (@link, @damage) = (none, none)
+  @offset = @offset.checked_add(at - @used) else stream_is_too_long()
+  @used = at
+}
+
+// Salvages a whole file.
+pub fn salvage(input: [u8]) -> List<Finding> {
+  var salvager = Salvager(), findings = List<Finding>()
+
+  // Pushing it all at once would copy it all.
+  for piece in input.chunks(65_536) {
+    salvager.push(piece)
+    while salvager.next() is some(finding) { findings.push(finding) }
+  }
+
+  findings + salvager.finish()
+}

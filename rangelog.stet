@@ -210,33 +210,33 @@ fn Decoder.read_frame(edit self) -> Bool fails Damaged {
     :corrupt => fail Damaged.corrupt(@offset)
   }
 
-  if not read_record(edit @sky, found, @link, edit @latest) {
+  link = read_record(edit @sky, found, @link, edit @latest) else {
     // The sky is spoiled now, so reading the same frame again might not fail.
     @damage = :corrupt(@offset)
     fail Damaged.corrupt(@offset)
   }
 
-  @link = found.link
-  @used += found.size
-  @offset = @offset.checked_add(found.size) else stream_is_too_long()
+  @link = link
+  @used += found.bytes.size
+  @offset = @offset.checked_add(found.bytes.size) else stream_is_too_long()
   true
 }
 
-// Returns false if the frame's record is impossible, or is tied to another frame than the one
-// before.
-inline fn read_record(edit sky: Sky, found: Frame, before: Link?, edit epoch: Epoch) -> Bool {
+// Returns what the frame leaves for the next one. That's none if it's damaged, or is tied to
+// another frame than the last.
+inline fn read_record(edit sky: Sky, found: Frame, last: Link?, edit epoch: Epoch) -> Link? {
   var reader = Reader(found.record)
   if found.interval is some(interval) {
-    match sky.read_preface(edit reader, found.link.version, interval) {
+    match sky.read_preface(edit reader, found.before.version, interval) {
       :first => {}
-      :later(tie) => if before is some(link) and link != Link { version: :v3, crc: tie } {
-        return false
-      }
-      :impossible => return false
+      :later(tie) if last is none or last == Link { version: :v3, crc: tie } => {}
+      :later(_) | :impossible => return none
     }
   }
 
-  sky.read(reader, edit epoch)
+  // The check comes last, since a false size can make it cover megabytes, and salvage may meet one
+  // every few bytes. Reading stops where the record's own bits do.
+  if sky.read(reader, edit epoch) { found.check() } else { none }
 }
 
 fn stream_is_too_long() -> never { panic("a stream is shorter than 2^63 bytes") }

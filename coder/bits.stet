@@ -210,6 +210,19 @@ pub inline fn Reader.get_rice(edit self, shift: Shift) -> u64 {
   @get_wide()
 }
 
+// The same, but this returns none if the number isn't in just the form that a Writer gives it.
+pub fn Reader.get_exact_rice(edit self, shift: Shift) -> u64? {
+  claim every n: u64 {
+    if (old self).has_next(rice(n, shift)) { result == n and @is_past(old self, rice(n, shift)) }
+  }
+
+  if @get_short_rice(shift) is some(number) { return number }
+  start = @position
+  number = @get_rice(shift)
+  is_shortest = @position - start == escape_zeros + width_bits + number.bit_width()
+  if is_escaped(number, shift) and is_shortest { number } else { none }
+}
+
 // If the next number is escaped, this reads nothing and returns none.
 pub inline fn Reader.get_short_rice(edit self, shift: Shift) -> u64? {
   claim if result is none { identical(self, old self) }

@@ -65,3 +65,10 @@ test zigzag {
   1               => 2
   Int.min_value() => u64.max_value()
 }
+
+test "an exact reader takes the escape only for a number that needs it, at its own width" {
+  (number, width) = (each(u64(23), u64(24)), each(5, 6))
+  bytes = written([:fixed(0, escape_zeros), :fixed(u64(width), width_bits), :fixed(number, width)])
+  var reader = Reader(bytes)
+  expect reader.get_exact_rice(0) == if number == 24 and width == 5 { some(number) } else { none }
+}

@@ -75,19 +75,30 @@ pub inline fn write(
 // What a frame leaves for the next one.
 pub data Link { version: Version, crc: u32 }
 
-pub data Frame { interval: Interval?, record: [u8], size: Size, link: Link }
+// `before` has the frame's version, and the CRC that its check starts from.
+pub data Frame { interval: Interval?, record: [u8], bytes: [u8], before: Link }
+
+// Returns what the frame leaves for the next one, or none if its check is wrong.
+pub inline fn Frame.check(self) -> Link? {
+  claim every sent: Sent {
+    if @is_copy_of(sent) { result == sent.link() }
+  }
+
+  end = try Size.of(@bytes.size - check_size(@before.version, @interval))
+  crc_after = crc.crc32c(@before.crc, @bytes[..end])
+  if @bytes.le16(end) != u16.wrap(crc_after) { return none }
+  if @bytes.le16(end + 2) is some(high) and high != u16.wrap(crc_after >> 16) { return none }
+  Link { ..@before, crc: crc_after }
+}
 
 pub type Parsed = whole(Frame) | incomplete | bad_header | corrupt
 
-// Reads the frame at the start of the input. `before` is none if no section has begun.
+// Finds the frame at the start of the input, which still has to be checked. `before` is none if no
+// section has begun.
 pub inline fn parse(input: [u8], before: Link?) -> Parsed {
   claim every sent: Sent {
     if sent.can_follow(before) and input.starts_with(sent.bytes()) {
-      result is :whole(found)
-        and found.interval == sent.interval
-        and found.record == sent.record
-        and found.size == sent.bytes().size
-        and found.link == sent.link()
+      result is :whole(found) and found.is_copy_of(sent)
     }
   } by {
     has_parts(input, sent)
@@ -159,13 +170,7 @@ inline fn parse_from_size(input: [u8], size_at: Size, interval: Interval?, befor
   end = at + record_size
   size = end + check_size(before.version, interval)
   if input.size < size { return :incomplete }
-  link = Link { ..before, crc: crc.crc32c(before.crc, input[..end]) }
-  if input.le16(end) != u16.wrap(link.crc) { return :corrupt }
-  if has_preface(before.version, interval) and input.le16(end + 2) != u16.wrap(link.crc >> 16) {
-    return :corrupt
-  }
-
-  :whole(Frame { interval, record: input[at..end], size, link })
+  :whole(Frame { interval, record: input[at..end], bytes: input[..size], before })
 }
 
 // The only version whose header the input could begin with, if enough of it has arrived to tell.

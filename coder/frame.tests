@@ -14,7 +14,8 @@ test "a frame reads back, whatever follows it" (
   bytes = framed(interval, record, 0)
   input = bytes + rest
   :whole(frame) = parse(input, none) else panic("the frame wasn't read")
-  expect frame.interval == interval and frame.record == record and frame.size == bytes.size
+  expect frame.interval == interval and frame.record == record and frame.bytes == bytes
+  expect frame.check() is not none
 }
 
 test "a frame that's cut anywhere is incomplete" {
@@ -49,7 +50,17 @@ test "an impossible size is refused at once" {
   expect parse([0xff; 10], old_link) is :corrupt
 }
 
-test "a frame that doesn't follow the one before is corrupt" {
-  expect parse(framed(none, [1], 7), link(7)) is :whole(_)
-  expect parse(framed(none, [1], 7), link(8)) is :corrupt
+test "a frame that doesn't follow the one before fails its check" {
+  bytes = framed(none, [1], 7)
+  expect parse(bytes, link(7)) is :whole(frame) and frame.check() is not none
+  expect parse(bytes, link(8)) is :whole(stray) and stray.check() is none
+}
+
+test "a section's first frame fails its check for any flipped bit, even if it's over 8 KB" {
+  var bytes = framed(1, List.filled(10_000, u8(0xff)), 0)
+  for bit in 8 * (bytes.size - 10_004)..8 * bytes.size {
+    bytes[bit / 8] ^= u8(1) << (bit % 8)
+    expect parse(bytes, none) is :whole(frame) and frame.check() is none
+    bytes[bit / 8] ^= u8(1) << (bit % 8)
+  }
 }

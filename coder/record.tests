@@ -659,7 +659,7 @@ fn restarts_in_sections(epochs: [Epoch], length: Int) -> List<List<u16>> {
     var bytes = List<u8>(), decoded = Epoch { time: 0, observations: [] }
     encoder.write(epoch, edit bytes)
     :whole(found) = frame.parse(bytes, link) else panic("the frame is whole")
-    link = found.link
+    link = found.check()
 
     var reader = Reader(found.record)
     if found.interval is not none {

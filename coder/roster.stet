@@ -190,7 +190,11 @@ pub inline fn read_changes(edit reader: Reader, edit changes: List<Change>) -> B
     }
 
     if reader.get(1) == 0 { return true }
-    skipped = u16.of(reader.get_rice(skip_shift)) else return false
+
+    // In its exact form, a list can't run on through a frame's header. Otherwise salvage could be
+    // made to read one long list again for each of thousands of false starts in it.
+    code = reader.get_exact_rice(skip_shift) else return false
+    skipped = u16.of(code) else return false
     satellite = u16.of(lowest + Int(skipped)) else return false
     signals = Signals.all.get(Int(reader.get(signals_bits))) else return false
     changes.push(Change { satellite, signals })

@@ -9,6 +9,37 @@ fn main() {
   check("zeros", 100_000_000, _ => 0)
   check("255s", 100_000_000, _ => 255)
   check("random bytes", 100_000_000, _ => u8.wrap(rng.next()))
+
+  // Each false start claims a record of 2 MB, which has thousands of others in it.
+  for header in false_headers {
+    check("false starts", 20_000_000, at => header[at % header.size])
+  }
+
+  roster = endless_roster()
+  check("false starts with long rosters", 20_000_000, at => roster[at % roster.size])
+  check_false_sizes()
+}
+
+const false_headers: List<List<u8>> = [
+  [0, 'R', 'L', 1, 1, 0xff, 0xff, 0x7f],
+  [0, 0, 0, 0, 'R', 'L', 2, 3, 0xc0, 0xc0, 0xc0, 0x88],
+  [0, 0, 0, 0, 'R', 'L', '3', 3, 0xc0, 0xc0, 0xc0, 0x88],
+]
+
+// Repeated, this is a header of version 1 and a roster that runs on through all the later headers.
+// That takes a skip in a longer form than it needs, to swallow each header's zero byte.
+fn endless_roster() -> List<u8> {
+  [0, 'R', 'L', 1, 9, 0x8c, 0xb5, 0x16, 0x1f, 0x7c, 0x3c, 0xf1, 0x68, 0xca, 0xc0, 0, 0, 0, 10]
+}
+
+// Each good section is followed by a size that claims 2 MB of the others.
+fn check_false_sizes() {
+  section = rangelog.encode([Epoch { time: 1, observations: [] }], 1)
+  piece = concat([section, [0xc0, 0xc0, 0xc0, 0x88]])
+  count = 1_000_000
+  findings =
+    salvage_in_time("false sizes", List.filled_by(count * piece.size, at => piece[at % piece.size]))
+  if findings.count(finding => finding is :epoch(_)) != count { panic("a section was lost") }
 }
 
 fn sky_of_8() -> List<Epoch> {

@@ -50,10 +50,6 @@ proof fn has_parts(input: [u8], sent: Sent) {
 
   claim if input.size >= end + check_size(sent.version, sent.interval) {
     input[record_at..end] == sent.record
-      and input[..end] == checked_bytes(sent.version, sent.interval, sent.record)
-      and input.le16(end) == u16.wrap(sent.link().crc)
-      and (not has_preface(sent.version, sent.interval)
-        or input.le16(end + 2) == u16.wrap(sent.link().crc >> 16))
   }
 
   if sent.interval is none and sent.version is :v1 and input.size >= stem.size {

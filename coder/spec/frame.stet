@@ -61,6 +61,13 @@ pub spec fn Sent.link(self) -> Link {
   Link { version: @version, crc: crc_for(@version, @interval, @record, @crc_before) }
 }
 
+pub spec fn Frame.is_copy_of(self, sent: Sent) -> Bool {
+  @interval == sent.interval
+    and @record == sent.record
+    and @bytes == sent.bytes()
+    and @before == Link { version: sent.version, crc: sent.crc_before }
+}
+
 // Whether the input begins with all of these bytes, except that one bit is flipped.
 pub spec fn starts_with_one_flip(input: [u8], bytes: [u8]) -> Bool {
   input.size >= bytes.size and any at in 0..bytes.size {

@@ -1,11 +1,23 @@
 // Laws that involve both ends of a log. This file has no "pub module" line, so the package's users
 // can't import it.
 import ./coder/log { Logbook }
-import ./rangelog { Damaged, Decoder, Epoch, Interval }
+import ./rangelog { Damaged, Decoder, Epoch, Interval, SectionLength }
 
 // Every time, measurement and absence comes back exactly.
-pub proof fn decoding_undoes_encoding(epochs: [Epoch], interval: Interval) {
-  claim if rangelog.encode(epochs, interval) returns bytes { rangelog.decode(bytes) == epochs }
+pub proof fn decoding_undoes_encoding(epochs: [Epoch], interval: Interval, length: SectionLength) {
+  claim if rangelog.encode(epochs, interval, length) returns bytes {
+    rangelog.decode(bytes) == epochs
+  }
+}
+
+// A log can be read from any section's first byte, without any byte before it.
+pub proof fn any_section_can_be_read_first(book: Logbook, from: Int, input: [u8]) {
+  require book.is_valid(), 0 <= from <= book.epochs.size, book.sender(from).begins_section()
+  require book.frames(from) + input == book.bytes()
+  claim rangelog.decode(input) == book.epochs[from..]
+
+  log.tail_is_a_book(book, from, book.epochs.size - from)
+  prove input == book.tail(from).bytes()
 }
 
 pub data Received { epochs: List<Epoch>, damage: Damaged? }

@@ -10,7 +10,7 @@ pub module
 // Every index, shift and sum in the package has to be proved safe, so no log can crash its reader.
 must only panic explicitly
 
-part salvage, spec/rangelog
+part salvage, spec/rangelog, spec/salvage
 
 import ./coder/bits { Reader, Writer }
 import ./coder/epoch as types
@@ -166,6 +166,8 @@ fn Decoder.read_frame(edit self) -> Bool fails Damaged {
   claim @offset >= old @offset
   claim if succeeds and result { @unread().size < (old self).unread().size }
   claim if fails damage { damage.offset() == old @offset }
+  claim @offset - @used == old @offset - old @used
+  claim (succeeds and result) or @used == old @used
 
   // Once the next frame has all arrived its epoch is read, and until then nothing happens.
   claim every sender: Sender {
@@ -182,6 +184,21 @@ fn Decoder.read_frame(edit self) -> Bool fails Damaged {
         } else if sent.starts_with((old self).unread()) {
           succeeds and not result and identical(self, old self)
         }
+      }
+    }
+  }
+
+  // A section is refused unless it's the first thing read, or is tied to the frame just before.
+  claim every sender: Sender {
+    every epoch: Epoch {
+      if old @damage is none
+          and sender.can_be_read_first()
+          and sender.memory.accepts(epoch)
+          and (old self).unread().starts_with(sender.frame_for(epoch).bytes())
+          and sender.crc is some(tie)
+          and old @link is some(last)
+          and last.crc != tie {
+        fails :corrupt(_)
       }
     }
   }

@@ -20,28 +20,53 @@ pub type Salvager {
   // pass for whole by taking a section's first bytes, as 1 in 256 does if it only lacks one.
   last_size: Size = 0,
 } where last_size <= decoder.used, decoder.used <= decoder.offset
+  claim if @stage is :searching(stopped_at) { stopped_at < @decoder.end() }
+  claim if @stage is :resumed { @last_size > 0 }
 
 pub fn Salvager.new() -> Salvager { Salvager {} }
 
 // Adds the next piece of the stream, which can be of any size.
 pub fn Salvager.push(edit self, bytes: [u8]) {
+  claim never panics
+
   @decoder.release(@decoder.used - @last_size)
   @decoder.input.extend(bytes)
 }
 
 // Returns the next epoch or loss, or none if more bytes have to arrive first. A loss is only
 // reported once its end is known.
-pub fn Salvager.next(edit self) -> Finding? { @advance(has_ended: false) }
+pub fn Salvager.next(edit self) -> Finding? {
+  claim never panics except [stream_is_too_long]
+  claim terminates
+
+  @advance(has_ended: false)
+}
 
 // Says that the stream has ended, and returns all that's still to be found. That can include
 // epochs, since a record that was cut may have claimed whole sections as its own.
 pub fn Salvager.finish(edit self) -> List<Finding> {
+  claim never panics except [stream_is_too_long]
+  claim terminates
+  claim @reported() == (old self).decoder.end()
+
   var findings = List<Finding>()
-  while @advance(has_ended: true) is some(finding) { findings.push(finding) }
+  while @advance(has_ended: true) is some(finding) {
+    decreases @work_left()
+    invariant @decoder.end() == (old self).decoder.end()
+
+    findings.push(finding)
+  }
+
   findings
 }
 
 fn Salvager.advance(edit self, has_ended: Bool) -> Finding? {
+  claim @decoder.end() == (old self).decoder.end()
+  claim if result is not none { 0 <= @work_left() < (old self).work_left() }
+
+  // No byte is skipped in silence, since each finding takes up where the last one left off.
+  claim @accounts_for(result, (old self).reported(), has_ended)
+
   match @stage {
     :reading => @read_on(has_ended)
     :searching(stopped_at) => @search(stopped_at, has_ended)
@@ -54,19 +79,22 @@ fn Salvager.advance(edit self, has_ended: Bool) -> Finding? {
 
 fn Salvager.read_on(edit self, has_ended: Bool) -> Finding? {
   (start, offset) = (@decoder.used, @decoder.offset)
+  if start == @decoder.input.size { return none }
   is_whole = @decoder.read_frame() catch _ { return @search(offset, has_ended) }
   if is_whole {
     @last_size = @decoder.used - start
     return :epoch(@decoder.latest)
   }
 
-  if not has_ended or start == @decoder.input.size { return none }
+  if not has_ended { return none }
   loss = @search(offset, has_ended)
   if @stage is :resumed { loss } else { :incomplete(offset) }
 }
 
 // Returns the loss, if a section or the stream's end shows how far it runs.
 fn Salvager.search(edit self, stopped_at: Int, has_ended: Bool) -> Finding? {
+  proved require stopped_at < @decoder.end()
+
   from = @decoder.used - replace(edit @last_size, 0)
   if @decoder.find_section(from, stopped_at, has_ended) is some(size) {
     (@stage, @last_size) = (:resumed, size)
@@ -86,7 +114,14 @@ fn Salvager.search(edit self, stopped_at: Int, has_ended: Bool) -> Finding? {
 // Reads the first frame, from `input[from]` on, that begins a section and ends past `stopped_at`,
 // and returns its size. If there's none, this stops where more bytes could still make one.
 fn Decoder.find_section(edit self, from: Size, stopped_at: Int, has_ended: Bool) -> Size? {
+  proved require from <= @used <= @offset
+  claim @offset - @used == old @offset - old @used
+  claim if result is some(size) { 0 < size <= @used and @offset > stopped_at }
+  claim if result is none and has_ended { @used == @input.size }
+
   for at in from..@input.size {
+    invariant @offset - @used == old @offset - old @used
+
     if not frame.may_begin_section(@input[at..]) { continue }
     @restart_at(at)
     is_whole = @read_frame() catch _ { continue }
@@ -109,12 +144,19 @@ fn Decoder.restart_at(edit self, at: Size) {
 
 // Salvages a whole file.
 pub fn salvage(input: [u8]) -> List<Finding> {
+  claim never panics except [stream_is_too_long]
+  claim terminates
+
   var salvager = Salvager(), findings = List<Finding>()
 
   // Pushing it all at once would copy it all.
   for piece in input.chunks(65_536) {
     salvager.push(piece)
-    while salvager.next() is some(finding) { findings.push(finding) }
+    while salvager.next() is some(finding) {
+      decreases salvager.work_left()
+
+      findings.push(finding)
+    }
   }
 
   findings + salvager.finish()

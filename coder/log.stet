@@ -25,6 +25,11 @@ pub spec fn Sender.begins_section(self) -> Bool {
   @crc is none or (@memory.version is :v3 and @room == 0)
 }
 
+// Whether its next frame has all that a reader needs.
+pub spec fn Sender.can_be_read_first(self) -> Bool {
+  @begins_section() and @memory.can_begin_section(@crc)
+}
+
 pub spec fn Sender.preface_bits(self) -> [Bool] {
   require roster.tracks_rise(@memory.tracks)
 
@@ -75,10 +80,20 @@ pub spec data Logbook {
 
   // The positions of the epochs that the user asked to have begin a section.
   asked: List<Int> = [],
+
+  // If these are only a log's later sections, the encoder as the earlier ones left it.
+  earlier: Sender? = none,
 }
 
 pub spec fn Logbook.is_valid(self) -> Bool {
-  every epoch in @epochs { is_in_order(epoch) }
+  (every epoch in @epochs { is_in_order(epoch) })
+    and if @earlier is some(first) {
+      first.can_be_read_first()
+        and first.memory.version == @version
+        and first.memory.interval == @interval
+    } else {
+      true
+    }
 }
 
 // The encoder that has written the first `count` epochs.
@@ -87,7 +102,10 @@ pub spec fn Logbook.sender(self, count: Int) -> Sender {
   claim roster.tracks_rise(result.memory.tracks) and result.memory.interval == @interval
   claim result.memory.version == @version
 
-  if count <= 0 { return new_sender(@version, @interval, @section_length) }
+  if count <= 0 {
+    return @earlier else new_sender(@version, @interval, @section_length)
+  }
+
   next = @sender(count - 1).after(@epochs[count - 1])
   Sender { ..next, room: if @asked.has(count) { 0 } else { next.room } }
 }
@@ -111,4 +129,27 @@ pub proof fn only_grows(book: Logbook, fewer: Int, count: Int) {
   claim book.frames(count).starts_with(book.frames(fewer))
 
   if fewer < count { only_grows(book, fewer, count - 1) }
+}
+
+// The book's epochs from this one on.
+pub spec fn Logbook.tail(self, from: Int) -> Logbook {
+  require @is_valid(), 0 <= from <= @epochs.size
+
+  Logbook {
+    ..self,
+    epochs: @epochs[from..],
+    asked: @asked.map(at => at - from),
+    earlier: @sender(from),
+  }
+}
+
+// So whatever is proved of reading a book holds from the start of any of its sections.
+pub proof fn tail_is_a_book(book: Logbook, from: Int, count: Int) {
+  require book.is_valid(), 0 <= from, 0 <= count, from + count <= book.epochs.size
+  require book.sender(from).begins_section()
+  claim book.tail(from).is_valid()
+  claim book.tail(from).sender(count) == book.sender(from + count)
+  claim book.frames(from) + book.tail(from).frames(count) == book.frames(from + count)
+
+  if count > 0 { tail_is_a_book(book, from, count - 1) }
 }

@@ -18,7 +18,8 @@ pub proof fn change_of_frequency_has_no_vote(
 ) {
   spec epoch = book.epochs[at]
 
-  require book.version is not :v1, book.is_valid(), 0 < at < book.epochs.size
+  require book.version is not :v1, book.earlier is none
+  require book.is_valid(), 0 < at < book.epochs.size
   require book.epochs[at - 1].observations.has(before), epoch.observations.has(now)
   require before.satellite == now.satellite, before.range() is not none
   require (before.first is none) != (now.first is none)
@@ -42,7 +43,8 @@ spec fn are_tuned(tracks: [Track]) -> Bool {
 }
 
 proof fn always_tuned(book: Logbook, count: Int) {
-  require book.version is not :v1, book.is_valid(), 0 <= count <= book.epochs.size
+  require book.version is not :v1, book.earlier is none
+  require book.is_valid(), 0 <= count <= book.epochs.size
   claim are_tuned(book.sender(count).memory.tracks)
 
   if count > 0 {

@@ -75,6 +75,7 @@ proof fn flip_is_found(input: [u8], sent: Sent) {
 
   claim if sent.interval is some(interval) {
     input[1] != 'R'
+      and (input[stem.size] is not 2 | '3' or input[stem.size] == sent.bytes()[stem.size])
       and has_or_spoils(input[stem.size + 1..], interval)
       and (input[0] == 0 or not parity.is_even(input[0]) and input[1..].starts_with(stem[1..]))
   } else {

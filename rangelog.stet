@@ -10,7 +10,7 @@ pub module
 // Every index, shift and sum in the package has to be proved safe, so no log can crash its reader.
 must only panic explicitly
 
-part salvage, spec/rangelog, spec/salvage
+part salvage, spec/rangelog, spec/salvage, spec/intact
 
 import ./coder/bits { Reader, Writer }
 import ./coder/epoch as types
@@ -186,6 +186,22 @@ fn Decoder.read_frame(edit self) -> Bool fails Damaged {
         }
       }
     }
+  }
+
+  // The same, of frames that are anywhere in a stream.
+  claim every intact: Intact {
+    every count in 0..intact.book.epochs.size {
+      if (old self).holds(intact.stream) and (old self).has_taken(intact, count) {
+        succeeds
+          and if result {
+            @has_taken(intact, count + 1) and @latest == intact.book.epochs[count]
+          } else {
+            identical(self, old self) and @end() < intact.stream.size
+          }
+      }
+    }
+  } by {
+    intact_frame_is_next(old self, intact, count)
   }
 
   // A section is refused unless it's the first thing read, or is tied to the frame just before.

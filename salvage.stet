@@ -20,7 +20,7 @@ pub type Salvager {
   // pass for whole by taking a section's first bytes, as 1 in 256 does if it only lacks one.
   last_size: Size = 0,
 } where last_size <= decoder.used, decoder.used <= decoder.offset
-  claim if @stage is :searching(stopped_at) { stopped_at < @decoder.end() }
+  claim if @stage is :searching(stopped_at) { stopped_at < @end() }
   claim if @stage is :resumed { @last_size > 0 }
 
 pub fn Salvager.new() -> Salvager { Salvager {} }
@@ -28,6 +28,15 @@ pub fn Salvager.new() -> Salvager { Salvager {} }
 // Adds the next piece of the stream, which can be of any size.
 pub fn Salvager.push(edit self, bytes: [u8]) {
   claim never panics
+  claim @end() == (old self).end() + bytes.size
+  claim every intact: Intact {
+    every earlier: List<Finding> {
+      if (old self).is_on_course(intact, earlier, false)
+          and intact.stream[(old self).end()..].starts_with(bytes) {
+        @is_on_course(intact, earlier, false)
+      }
+    }
+  }
 
   @decoder.release(@decoder.used - @last_size)
   @decoder.input.extend(bytes)
@@ -38,6 +47,18 @@ pub fn Salvager.push(edit self, bytes: [u8]) {
 pub fn Salvager.next(edit self) -> Finding? {
   claim never panics except [stream_is_too_long]
   claim terminates
+  claim @end() == (old self).end()
+  claim every intact: Intact {
+    every earlier: List<Finding> {
+      if (old self).is_on_course(intact, earlier, false) {
+        @is_on_course(
+          intact,
+          if result is some(finding) { earlier + [finding] } else { earlier },
+          false,
+        )
+      }
+    }
+  }
 
   @advance(has_ended: false)
 }
@@ -47,12 +68,27 @@ pub fn Salvager.next(edit self) -> Finding? {
 pub fn Salvager.finish(edit self) -> List<Finding> {
   claim never panics except [stream_is_too_long]
   claim terminates
-  claim @reported() == (old self).decoder.end()
+  claim @reported() == (old self).end()
+  claim every intact: Intact {
+    every earlier: List<Finding> {
+      if (old self).is_on_course(intact, earlier, false)
+          and (old self).end() == intact.stream.size {
+        @is_on_course(intact, earlier + result, true)
+      }
+    }
+  }
 
   var findings = List<Finding>()
   while @advance(has_ended: true) is some(finding) {
     decreases @work_left()
-    invariant @decoder.end() == (old self).decoder.end()
+    invariant @end() == (old self).end()
+    invariant every intact: Intact {
+      every earlier: List<Finding> {
+        if (old self).is_on_course(intact, earlier, false) and @end() == intact.stream.size {
+          @is_on_course(intact, earlier + findings, false)
+        }
+      }
+    }
 
     findings.push(finding)
   }
@@ -61,11 +97,18 @@ pub fn Salvager.finish(edit self) -> List<Finding> {
 }
 
 fn Salvager.advance(edit self, has_ended: Bool) -> Finding? {
-  claim @decoder.end() == (old self).decoder.end()
+  claim @end() == (old self).end()
   claim if result is not none { 0 <= @work_left() < (old self).work_left() }
 
   // No byte is skipped in silence, since each finding takes up where the last one left off.
   claim @accounts_for(result, (old self).reported(), has_ended)
+  claim every intact: Intact {
+    if (old @decoder).is_given(intact, has_ended) and not (old self).has_searched_past(intact.at) {
+      @decoder.holds(intact.stream) and @has_spared(intact, result) and every count: Int {
+        if (old self).has_given(intact, count) { @has_continued(intact, count, result, has_ended) }
+      }
+    }
+  }
 
   match @stage {
     :reading => @read_on(has_ended)
@@ -93,7 +136,7 @@ fn Salvager.read_on(edit self, has_ended: Bool) -> Finding? {
 
 // Returns the loss, if a section or the stream's end shows how far it runs.
 fn Salvager.search(edit self, stopped_at: Int, has_ended: Bool) -> Finding? {
-  proved require stopped_at < @decoder.end()
+  proved require stopped_at < @end()
 
   from = @decoder.used - replace(edit @last_size, 0)
   if @decoder.find_section(from, stopped_at, has_ended) is some(size) {
@@ -119,11 +162,46 @@ fn Decoder.find_section(edit self, from: Size, stopped_at: Int, has_ended: Bool)
   claim if result is some(size) { 0 < size <= @used and @offset > stopped_at }
   claim if result is none and has_ended { @used == @input.size }
 
+  // It never passes an intact section.
+  claim every intact: Intact {
+    if (old self).is_given(intact, has_ended)
+        and stopped_at <= intact.at
+        and old @offset - old @used + from <= intact.at {
+      @offset - (result else 0) <= intact.at and (result is not none or not has_ended)
+    }
+  }
+
+  claim every intact: Intact {
+    if (old self).is_given(intact, has_ended)
+        and result is some(size)
+        and @offset - size == intact.at {
+      @has_taken(intact, 1) and @latest == intact.book.epochs[0]
+    }
+  }
+
   for at in from..@input.size {
     invariant @offset - @used == old @offset - old @used
+    invariant every intact: Intact {
+      if (old self).is_given(intact, has_ended) and stopped_at <= intact.at {
+        not (from <= intact.at - (@offset - @used) < at)
+      }
+    }
 
-    if not frame.may_begin_section(@input[at..]) { continue }
+    is_possible = frame.may_begin_section(@input[at..])
+    prove every intact: Intact {
+      if @is_given(intact, false) and @offset - @used + at == intact.at { is_possible }
+    } by {
+      intact_header_is_seen(self, intact, at)
+    }
+
+    if not is_possible { continue }
     @restart_at(at)
+    prove every intact: Intact {
+      if (old self).is_given(intact, has_ended) and @offset == intact.at {
+        @holds(intact.stream) and @has_taken(intact, 0)
+      }
+    }
+
     is_whole = @read_frame() catch _ { continue }
     if is_whole and @offset > stopped_at { return @used - at }
     if not is_whole and not has_ended { return none }

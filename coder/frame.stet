@@ -136,6 +136,10 @@ pub inline fn parse(input: [u8], before: Link?) -> Parsed {
 
 // A quick test, which rules out nearly every place that doesn't have a header or the start of one.
 pub inline fn may_begin_section(input: [u8]) -> Bool {
+  claim every sent: Sent {
+    if sent.interval is not none and agrees(input, sent.bytes()) { result }
+  }
+
   input.size < stem.size or (input[0] == 0 and (input[1] == 'R' or input[4] == 'R'))
 }
 

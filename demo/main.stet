@@ -1,5 +1,5 @@
 // Logs an hour of a made-up voyage, and reads the log back. Then it reads a copy that a power
-// failure has cut short.
+// failure has cut short, and salvages one that has lost its start.
 import rangelog { Decoder, Encoder, Epoch }
 import ./voyage { Voyage }
 
@@ -16,10 +16,11 @@ fn main() {
   bits = F64(8 * log.size) / F64(ranges)
   Console.print("{ranges} ranges took {log.size} bytes, or {bits.to_fixed(1)} bits each")
   Console.print("read back exactly: {rangelog.decode(log) == measured}")
-  salvage(log[..log.size - 10])
+  read_until_damage(log[..log.size - 10])
+  salvage(log[4096..])
 }
 
-fn salvage(log: [u8]) {
+fn read_until_damage(log: [u8]) {
   var decoder = Decoder(), count = 0
   {
     for piece in log.chunks(4096) {
@@ -31,4 +32,17 @@ fn salvage(log: [u8]) {
   } catch damage {
     Console.print("after {count} good epochs, {damage}")
   }
+}
+
+fn salvage(log: [u8]) {
+  var count = 0
+  for finding in rangelog.salvage(log) {
+    match finding {
+      :epoch(_) => count += 1
+      :loss(loss) => Console.print("reading stopped at byte {loss.from}, and resumed at {loss.to}")
+      :incomplete(offset) => Console.print("the record at byte {offset} is incomplete")
+    }
+  }
+
+  Console.print("salvaged {count} epochs")
 }

@@ -17,7 +17,6 @@ pub proof fn any_section_can_be_read_first(book: Logbook, from: Int, input: [u8]
   claim rangelog.decode(input) == book.epochs[from..]
 
   log.tail_is_a_book(book, from, book.epochs.size - from)
-  prove input == book.tail(from).bytes()
 }
 
 pub data Received { epochs: List<Epoch>, damage: Damaged? }

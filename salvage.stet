@@ -81,7 +81,6 @@ pub fn Salvager.finish(edit self) -> List<Finding> {
   var findings = List<Finding>()
   while @advance(has_ended: true) is some(finding) {
     decreases @work_left()
-    invariant @end() == (old self).end()
     invariant every intact: Intact {
       every earlier: List<Finding> {
         if (old self).is_on_course(intact, earlier, false) and @end() == intact.stream.size {
@@ -196,12 +195,6 @@ fn Decoder.find_section(edit self, from: Size, stopped_at: Int, has_ended: Bool)
 
     if not is_possible { continue }
     @restart_at(at)
-    prove every intact: Intact {
-      if (old self).is_given(intact, has_ended) and @offset == intact.at {
-        @holds(intact.stream) and @has_taken(intact, 0)
-      }
-    }
-
     is_whole = @read_frame() catch _ { continue }
     if is_whole and @offset > stopped_at { return @used - at }
     if not is_whole and not has_ended { return none }

@@ -25,11 +25,9 @@ pub fn salvage_pieces(pieces: [List<u8>], intact: ProofOnly<Intact>) -> List<Fin
 
     invariant salvager.is_on_course(intact, findings, false) and salvager.end() == before.size
 
-    prove intact.stream == before + piece + pieces[done + 1..].flat_map(it => it)
     salvager.push(piece)
     while salvager.next() is some(finding) {
       invariant salvager.is_on_course(intact, findings, false)
-      invariant salvager.end() == before.size + piece.size
 
       findings.push(finding)
     }

@@ -136,7 +136,7 @@ Sections leave the encoder's predictors as they are, so the rest of these hold w
 - If two or more settled satellites are measured, and all their errors are beyond the clock's tolerance, that's taken for a jump, unless the last two shared errors were beyond it too.
 - If their errors are beyond 64 times that tolerance, it's taken for a jump unless the last shared error was that far out too. So lesser noise can't hide it.
 - If no settled satellite is measured, but two or more that have a history are, it's taken for a jump if their errors are all beyond that tolerance and within a sixteenth of each other. That a majority is enough is only tested.
-- A jump's size is stored once. Take two logs that differ only in the size of one jump, which both take for a jump and measure by the same satellite. Their records then differ only in that one number, for the rest of the voyage. One exception is a record in which a range has no history, since that range is stored whole. The other is the preface that begins a section, which has one whole range in a fixed 64 bits. That a jump makes it no longer is only tested. For a jump in the second epoch after a start, this is proved of its own record, and only tested of the later ones. For one in the third, it's proved if both logs take as much of the second for motion.
+- A jump's size is stored once. Take two logs that differ only in the size of one jump, which both take for a jump and measure by the same satellite. Their records then differ only in that one number, for the rest of the voyage. One exception is a record in which a range has no history, since that range is stored whole. The other is the preface that begins a section, which has one whole range in a fixed 64 bits. That a larger jump makes it no longer is only tested. For a jump in the second epoch after a start, this is proved of its own record, and only tested of the later ones. For one in the third, it's proved if both logs take as much of the second for motion.
 
 **Slips** (laws/slips.stet). These are about one epoch, and one satellite's slip in it.
 - Whatever that satellite's range does, another settled one doesn't restart if three or more settled ones are measured, and the errors of the rest are within its tolerance of its own. With any number, it's enough that their errors and its own are within half its tolerance of zero.

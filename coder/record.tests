@@ -681,8 +681,9 @@ test "a small jump near a section's start adds at most 20 bytes, and restarts no
 }
 
 test "a jump that makes every range wider adds nothing to the sections after it" {
+  second = each(1, 2, 21)
   sizes = [millisecond, millisecond << 24].map(size => {
-    rangelog.encode(skies.with_jump(skies.of(40), 21, size), interval, section_length: 1).size
+    rangelog.encode(skies.with_jump(skies.of(40), second, size), interval, section_length: 1).size
   })
 
   expect sizes[1] == sizes[0] + 3

@@ -96,7 +96,7 @@ bench/main.stet codes a simulated day at 1 Hz, in millimetres, with heave, slips
 | About 40 satellites, 2 mm of noise | 6.4 million | 7.4 | 12 ns | 6.5 ns |
 | About 40 satellites, 300 mm of noise | 6.4 million | 13.5 | 12 ns | 6.5 ns |
 
-Each section after the first costs about 30 bytes, and 23 more for each satellite. That made these logs 4.6%, 5.0% and 2.8% larger than in version 2.
+Each section after the first costs about 40 bytes, and 23 more for each satellite. That made these logs 4.6%, 5.0% and 2.8% larger than in version 2.
 
 Each end keeps about 180 bytes for each satellite in view, and buffers for one epoch.
 

@@ -1,10 +1,10 @@
 # Notes
 
 ## Open questions about the spec
-None.
+- Can two different sections agree in their first 65,536 records, and then arrive one after the other? Telling every such pair from a repeat (rule 9) takes memory that grows with a section (against rule 5). I've assumed that they can't, so past that many records a copy is known by its length alone. README.md gives this as a limit.
 
 ## Rules that must always hold
-Rules 2 and 3 hold within the limits that README.md gives.
+Rules 2, 3 and 9 hold within the limits that README.md gives.
 
 1. I get back every time, every measurement and every absence exactly as I gave it, from a log of any version, whatever its sections' lengths.
 2. A slip on one satellite restarts only that satellite's predictor. However many lose or regain their first frequency, that restarts only those.
@@ -14,8 +14,10 @@ Rules 2 and 3 hold within the limits that README.md gives.
 6. If my log is cut short or damaged, I can read the records before that point, and I'm told where it is. No bytes can crash the reader.
 7. In a log of version 2 or 3, a cut is never called damage, and one flipped bit is never called a cut.
 8. Each section can be read without any byte before it. Where sections begin changes nothing about slips, jumps, jamming or gaps.
-9. Salvage gives back, exactly and in order, every section whose own bytes are intact, and a damaged section's epochs up to its damage, within the odds of the checks.
+9. Salvage gives back, exactly and in order, every section whose own bytes are intact, and a damaged section's epochs up to its damage, within the odds of the checks. A repeat is only passed over as far as its epochs have been given, so a good copy makes up for a damaged one.
 10. Salvage never skips a byte without telling me, and no bytes can crash or hang it. Its memory doesn't grow with the length of a bad stretch, and the sizes of the pieces never change its answer.
+11. Apart from a log's first section, sending a section several times in a row never makes salvage give one of its epochs twice. Each extra copy whose first record is intact is reported once, in its place, and not as a loss.
+12. Looking for repeats changes nothing about how a stream that has none is salvaged, within the odds of the checks.
 
 ## Other rules that a user would notice
 - A signal keeps its history through a short gap only if it was measured in the three epochs before the gap, or two for a second frequency. One that flickers faster starts afresh each time.
@@ -27,7 +29,12 @@ Rules 2 and 3 hold within the limits that README.md gives.
 - While only one satellite is tracked, it measures the clock's wander. A slip of its own that's small beside that wander is then coded as wander, and an error of the clock's that's far beyond it restarts that satellite, unless it's recognized as a jump.
 - A slip in a signal's first three epochs isn't noticed then, and makes its next few epochs cost more.
 - The time between two epochs is rounded to whole intervals. A time that goes back, or moves on by less than half an interval, is stored exactly and restarts every predictor.
-- A section that isn't its log's first can only begin a stream, or follow the section before it. After any other log it's reported as damage, or as a loss of no bytes, since its own log's start is missing.
+- A section that isn't its log's first can only begin a stream, or follow the section before it. Salvage also lets repeats come between the two. After any other log it's reported as damage, or as a loss of no bytes, since its own log's start is missing.
 - Asking for a section where one would begin anyway, or with no epoch after it, changes no bytes.
-- If a cut record's missing bytes happen to be the same as the next section's first ones, salvage gives both that record and the section. The loss between them begins and ends at the section's start.
+- If a cut record's missing bytes happen to be the same as the next section's first ones, salvage gives both that record and the section. The loss between them begins and ends at the section's start. It's reported even if either is part of a repeat.
 - If the stream ends partway through the first record after a bad stretch, that record is part of the loss, and isn't called incomplete.
+- A loss in a section's first copy is still reported when a later copy makes up for it, since it's known first.
+- If no copy of a section reached its end, there's a loss before the next section, even if it's of no bytes and an earlier copy had a loss too.
+- A section that begins with the same records as the last one read, and then differs, is a repeat as far as they agree. Its other epochs are given.
+- After a copy that stops early, only a section's start can be read. Later records of the same section are a loss, since the copy lacks the ones between.
+- On a live stream, a repeat is reported once the record after it has arrived or proved bad, or the stream has ended.

@@ -10,13 +10,13 @@ pub module
 // Every index, shift and sum in the package has to be proved safe, so no log can crash its reader.
 must only panic explicitly
 
-part salvage, spec/rangelog, spec/salvage, spec/intact
+part salvage, trail, spec/rangelog, spec/salvage, spec/intact
 
 import ./coder/bits { Reader, Writer }
 import ./coder/epoch as types
 import ./coder/frame { Frame, Link }
 import ./coder/log { Logbook, Sender }
-import ./coder/record { Sky }
+import ./coder/record { Preface, Sky }
 
 // One satellite's ranges: `Observation { satellite: u16, first: Int?, second: Int? }`.
 pub type Observation = types.Observation
@@ -125,6 +125,9 @@ pub type Decoder {
   link: Link? = none,
   latest: Epoch = Epoch { time: 0, observations: [] },
   damage: Damaged? = none,
+
+  // The latest frame's, if that began a section.
+  preface: Preface? = none,
 
   // The next frame begins at `input[used]`, which is `offset` bytes into the stream.
   input: List<u8> = [],
@@ -243,7 +246,7 @@ fn Decoder.read_frame(edit self) -> Bool fails Damaged {
     :corrupt => fail Damaged.corrupt(@offset)
   }
 
-  link = read_record(edit @sky, found, @link, edit @latest) else {
+  link = read_record(edit @sky, found, @link, edit @preface, edit @latest) else {
     // The sky is spoiled now, so reading the same frame again might not fail.
     @damage = :corrupt(@offset)
     fail Damaged.corrupt(@offset)
@@ -257,14 +260,23 @@ fn Decoder.read_frame(edit self) -> Bool fails Damaged {
 
 // Returns what the frame leaves for the next one. That's none if it's damaged, or is tied to
 // another frame than the last.
-inline fn read_record(edit sky: Sky, found: Frame, last: Link?, edit epoch: Epoch) -> Link? {
+inline fn read_record(
+  edit sky: Sky,
+  found: Frame,
+  last: Link?,
+  edit preface: Preface?,
+  edit epoch: Epoch,
+) -> Link? {
   var reader = Reader(found.record)
+  preface = none
   if found.interval is some(interval) {
-    match sky.read_preface(edit reader, found.before.version, interval) {
-      :first => {}
-      :later(tie) if last is none or last == Link { version: :v3, crc: tie } => {}
-      :later(_) | :impossible => return none
-    }
+    preface = sky.read_preface(edit reader, found.before.version, interval)
+  }
+
+  match preface {
+    none | some(:first) => {}
+    some(:later(tie)) if last is none or last == Link { version: :v3, crc: tie } => {}
+    some(:later(_) | :impossible) => return none
   }
 
   // The check comes last, since a false size can make it cover megabytes, and salvage may meet one

@@ -1,20 +1,26 @@
-// Reads a stream as a Decoder does, and at damage carries on from the next section.
+// Reads a stream as a Decoder does, and at damage carries on from the next section. If that's a
+// copy of the last one, it passes over the records whose epochs it has already given.
 part of rangelog
 
 // The offsets where reading stopped and where it resumed, or else where the stream ended. They're
 // equal if records are missing but no bytes were skipped.
 pub data Loss { from: Int, to: Int }
 
-// `incomplete` has the offset of a last record that's merely cut short.
-pub type Finding = epoch(Epoch) | loss(Loss) | incomplete(Int)
+// The offsets where the bytes that were passed over begin and end, in one extra copy of a section.
+pub data Repeat { from: Int, to: Int }
 
-// Once it has `resumed`, the loss has been reported, and the decoder has the epoch that follows it.
-type Stage = reading | searching(stopped_at: Int) | resumed
+// `incomplete` has the offset of a last record that's merely cut short.
+pub type Finding = epoch(Epoch) | loss(Loss) | repeat(Repeat) | incomplete(Int)
+
+// Once it has `resumed`, the decoder has the epoch that follows a loss or a repeat, and that's
+// next.
+type Stage = reading | searching(stopped_at: Int) | repeating(from: Int) | resumed
 
 // Give it bytes with `push`, take findings with `next` until there are none, and end with `finish`.
 pub type Salvager {
   decoder: Decoder = Decoder(),
   stage: Stage = :reading,
+  trail: Trail = Trail {},
 
   // The size of the frame that was just read, which is kept for the search. A frame that's cut can
   // pass for whole by taking a section's first bytes, as 1 in 256 does if it only lacks one.
@@ -42,7 +48,7 @@ pub fn Salvager.push(edit self, bytes: [u8]) {
   @decoder.input.extend(bytes)
 }
 
-// Returns the next epoch or loss, or none if more bytes have to arrive first. A loss is only
+// Returns the next finding, or none if more bytes have to arrive first. A loss or a repeat is only
 // reported once its end is known.
 pub fn Salvager.next(edit self) -> Finding? {
   claim never panics except [stream_is_too_long]
@@ -112,11 +118,15 @@ fn Salvager.advance(edit self, has_ended: Bool) -> Finding? {
   match @stage {
     :reading => @read_on(has_ended)
     :searching(stopped_at) => @search(stopped_at, has_ended)
-    :resumed => {
-      @stage = :reading
-      :epoch(@decoder.latest)
-    }
+    :repeating(from) => @pass_over(from, has_ended)
+    :resumed => @give_epoch()
   }
+}
+
+fn Salvager.give_epoch(edit self) -> Finding {
+  @stage = :reading
+  @trail.add(@decoder.preface, @decoder.crc())
+  :epoch(@decoder.latest)
 }
 
 fn Salvager.read_on(edit self, has_ended: Bool) -> Finding? {
@@ -125,22 +135,31 @@ fn Salvager.read_on(edit self, has_ended: Bool) -> Finding? {
   is_whole = @decoder.read_frame() catch _ { return @search(offset, has_ended) }
   if is_whole {
     @last_size = @decoder.used - start
-    return :epoch(@decoder.latest)
+    return @give_epoch()
   }
 
   if not has_ended { return none }
-  loss = @search(offset, has_ended)
-  if @stage is :resumed { loss } else { :incomplete(offset) }
+  finding = @search(offset, has_ended)
+  if @stage is :reading and finding is some(:loss(_)) { :incomplete(offset) } else { finding }
 }
 
-// Returns the loss, if a section or the stream's end shows how far it runs.
+// Returns the loss, if a section or the stream's end shows how far it runs. If it turns out that
+// nothing was lost, this returns the finding that comes next instead.
 fn Salvager.search(edit self, stopped_at: Int, has_ended: Bool) -> Finding? {
   proved require stopped_at < @end()
 
   from = @decoder.used - replace(edit @last_size, 0)
   if @decoder.find_section(from, stopped_at, has_ended) is some(size) {
-    (@stage, @last_size) = (:resumed, size)
     resumed_at = @decoder.offset - size
+    is_copy = @trail.begin_copy(@decoder.preface, @decoder.crc())
+    (@stage, @last_size) = (if is_copy { :repeating(resumed_at) } else { :resumed }, size)
+    if resumed_at == stopped_at {
+      if is_copy { return @pass_over(resumed_at, has_ended) }
+
+      // The decoder refuses the section after a copy that stops early, though nothing is missing.
+      if @trail.leads_to(@decoder.preface) { return @give_epoch() }
+    }
+
     return :loss(Loss { from: min(stopped_at, resumed_at), to: resumed_at })
   }
 
@@ -152,6 +171,32 @@ fn Salvager.search(edit self, stopped_at: Int, has_ended: Bool) -> Finding? {
   @stage = :reading
   :loss(Loss { from: stopped_at, to: @decoder.offset })
 }
+
+// Reads on through a copy, and returns the repeat once its end is known. The records are decoded,
+// since this copy may go further than the earlier ones did.
+fn Salvager.pass_over(edit self, from: Int, has_ended: Bool) -> Finding? {
+  loop {
+    (start, offset) = (@decoder.used, @decoder.offset)
+    is_whole = @decoder.read_frame() catch _ { break }
+    if not is_whole {
+      if has_ended { break }
+      return none
+    }
+
+    @last_size = @decoder.used - start
+    if not @trail.continue_copy(@decoder.preface, @decoder.crc()) {
+      @stage = :resumed
+      return :repeat(Repeat { from, to: offset })
+    }
+  }
+
+  // Whatever stopped the decoder will stop it again, and be reported then.
+  @stage = :reading
+  :repeat(Repeat { from, to: @decoder.offset })
+}
+
+// The CRC of its section, up to the end of the frame that was just read.
+fn Decoder.crc(self) -> u32 { @link?.crc else panic("a frame was just read") }
 
 // Reads the first frame, from `input[from]` on, that begins a section and ends past `stopped_at`,
 // and returns its size. If there's none, this stops where more bytes could still make one.

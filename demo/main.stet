@@ -40,6 +40,7 @@ fn salvage(log: [u8]) {
     match finding {
       :epoch(_) => count += 1
       :loss(loss) => Console.print("reading stopped at byte {loss.from}, and resumed at {loss.to}")
+      :repeat(repeat) => Console.print("bytes {repeat.from} to {repeat.to} were sent again")
       :incomplete(offset) => Console.print("the record at byte {offset} is incomplete")
     }
   }

@@ -25,7 +25,7 @@ internal spec fn Intact.is_reached(self, findings: [Finding], count: Int) -> Boo
 
 internal spec fn Finding.skips(self, offset: Int) -> Bool {
   match self {
-    :epoch(_) => false
+    :epoch(_) | :repeat(_) => false
     :loss(loss) => loss.from <= offset < loss.to
     :incomplete(start) => start <= offset
   }
@@ -51,7 +51,7 @@ spec fn Decoder.has_taken(self, intact: Intact, count: Int) -> Bool {
 spec fn Salvager.has_given(self, intact: Intact, count: Int) -> Bool {
   match @stage {
     :reading => @decoder.has_taken(intact, count)
-    :searching(_) => false
+    :searching(_) | :repeating(_) => false
     :resumed =>
       count == 0 and @decoder.has_taken(intact, 1) and @decoder.latest == intact.book.epochs[0]
   }

@@ -9,6 +9,7 @@ spec fn Salvager.reported(self) -> Int {
   match @stage {
     :reading => @decoder.offset
     :searching(stopped_at) => stopped_at
+    :repeating(from) => from
     :resumed => @decoder.offset - @last_size
   }
 }
@@ -19,6 +20,7 @@ spec fn Salvager.accounts_for(self, finding: Finding?, start: Int, has_ended: Bo
     none => @reported() == start and (not has_ended or start == @decoder.end())
     some(:epoch(_)) => @reported() == start + @last_size
     some(:loss(loss)) => @reported() == loss.to and loss.from == min(start, loss.to)
+    some(:repeat(repeat)) => @reported() == repeat.to and start == repeat.from < repeat.to
     some(:incomplete(offset)) => @reported() == @decoder.end() and offset == start and has_ended
   }
 }

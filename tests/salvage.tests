@@ -60,9 +60,9 @@ test "bad stretches with no epoch between them make one loss" {
     == given(log.epochs[..5]) + lost(log.offsets[5], log.offsets[40]) + given(log.epochs[40..])
 }
 
-test "missing records, or a missing or repeated section, make a loss of no bytes" {
+test "missing records, or a section that's missing or older than the last, make a loss of no bytes" {
   log = sample()
-  (stop, resume) = each((18, 20), (20, 40), (40, 20))
+  (stop, resume) = each((18, 20), (20, 40), (60, 20))
   expect salvaged(log.records(0, stop) + log.records(resume, 60))
     == given(log.epochs[..stop])
       + lost(log.offsets[stop], log.offsets[stop])

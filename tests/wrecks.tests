@@ -32,7 +32,11 @@ fn add_section(
     :interrupted =>
       bytes = bytes[..at] + List.filled_by(50, _ => u8.wrap(rng.next())) + bytes[at + 1..]
     :missing => (bytes, survivors) = ([], [])
-    :repeated => (bytes, survivors) = (bytes + bytes, log.epochs[from..to] + log.epochs[from..to])
+    :repeated => {
+      bytes = bytes + bytes
+      survivors = log.epochs[from..to]
+      if from == 0 { survivors += log.epochs[from..to] }
+    }
   }
 
   file.extend(bytes)
@@ -58,7 +62,7 @@ test "every section gives its epochs up to its own damage, whatever became of th
     expect findings.filter(finding => finding is :epoch(_)) == given(survivors)
     expect in_pieces(file, 1 + rng.below(200)) == findings
     for at in 1..findings.size {
-      expect findings[at - 1] is :epoch(_) or findings[at] is :epoch(_)
+      expect findings[at - 1] is :epoch(_) | :repeat(_) or findings[at] is :epoch(_) | :repeat(_)
     }
   }
 }

@@ -1,6 +1,6 @@
-// Puts long stretches of bad bytes into a log, and salvages it with the built package.
+// Puts long stretches of bad or repeated bytes into a log, and salvages it with the built package.
 import random
-import rangelog { Epoch, Finding, Loss, Observation, Salvager }
+import rangelog { Epoch, Finding, Loss, Observation, Repeat, Salvager }
 
 const piece_size = 65_536
 
@@ -18,6 +18,7 @@ fn main() {
   roster = endless_roster()
   check("false starts with long rosters", 20_000_000, at => roster[at % roster.size])
   check_false_sizes()
+  check_repeats()
 }
 
 const false_headers: List<List<u8>> = [
@@ -40,6 +41,26 @@ fn check_false_sizes() {
   findings =
     salvage_in_time("false sizes", List.filled_by(count * piece.size, at => piece[at % piece.size]))
   if findings.count(finding => finding is :epoch(_)) != count { panic("a section was lost") }
+}
+
+// The second of three sections is sent 100,000 more times.
+fn check_repeats() {
+  (sky, count) = (sky_of_8(), 100_000)
+  log = rangelog.encode(sky, 1000, 20)
+  (start, end) =
+    (rangelog.encode(sky[..20], 1000, 20).size, rangelog.encode(sky[..40], 1000, 20).size)
+  size = end - start
+  copies = List.filled_by(count * size, at => log[start + at % size])
+  repeats = List.filled_by(count, at => Finding.repeat(Repeat {
+    from: end + at * size,
+    to: end + (at + 1) * size,
+  }))
+
+  epochs = sky.map(epoch => Finding.epoch(epoch))
+  if salvage_in_time("repeats", log[..end] + copies + log[end..])
+      != epochs[..40] + repeats + epochs[40..] {
+    panic("the findings were wrong")
+  }
 }
 
 fn sky_of_8() -> List<Epoch> {

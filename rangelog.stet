@@ -10,7 +10,7 @@ pub module
 // Every index, shift and sum in the package has to be proved safe, so no log can crash its reader.
 must only panic explicitly
 
-part salvage, trail, spec/rangelog, spec/salvage, spec/intact
+part salvage, trail, spec/rangelog, spec/salvage, spec/intact, proofs/intact
 
 import ./coder/bits { Reader, Writer }
 import ./coder/epoch as types
@@ -167,7 +167,10 @@ pub fn Decoder.next(edit self) -> edit Epoch? fails Damaged {
 // Reads the next epoch into `latest`, or returns false if its frame hasn't all arrived.
 fn Decoder.read_frame(edit self) -> Bool fails Damaged {
   claim @offset >= old @offset
-  claim if succeeds and result { @unread().size < (old self).unread().size }
+  claim if succeeds and result {
+    @unread().size < (old self).unread().size and @link is not none
+  }
+
   claim if fails damage { damage.offset() == old @offset }
   claim @offset - @used == old @offset - old @used
   claim (succeeds and result) or @used == old @used
@@ -205,6 +208,19 @@ fn Decoder.read_frame(edit self) -> Bool fails Damaged {
     }
   } by {
     intact_frame_is_next(old self, intact, count)
+  }
+
+  // Whatever came before, a section's first frame is read as it was written, or else refused.
+  claim every intact: Intact {
+    if (old self).is_given(intact, false) and old @offset == intact.at and succeeds {
+      if result {
+        @has_taken(intact, 1) and @latest == intact.book.epochs[0]
+      } else {
+        @end() < intact.stream.size
+      }
+    }
+  } by {
+    intact_header_is_seen(old self, intact, old @used)
   }
 
   // A section is refused unless it's the first thing read, or is tied to the frame just before.

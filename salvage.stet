@@ -27,7 +27,8 @@ pub type Salvager {
   last_size: Size = 0,
 } where last_size <= decoder.used, decoder.used <= decoder.offset
   claim if @stage is :searching(stopped_at) { stopped_at < @end() }
-  claim if @stage is :resumed { @last_size > 0 }
+  claim if @stage is :repeating(from) { from < @decoder.offset }
+  claim if @stage is :resumed { @last_size > 0 and @decoder.link is not none }
 
 pub fn Salvager.new() -> Salvager { Salvager {} }
 
@@ -66,7 +67,22 @@ pub fn Salvager.next(edit self) -> Finding? {
     }
   }
 
-  @advance(has_ended: false)
+  finding = @advance(has_ended: false)
+  prove every intact: Intact {
+    every earlier: List<Finding> {
+      if (old self).is_on_course(intact, earlier, false) {
+        @is_on_course(
+          intact,
+          if finding is some(found) { earlier + [found] } else { earlier },
+          false,
+        )
+      }
+    }
+  } by {
+    stays_on_course(old self, self, intact, earlier, finding, false)
+  }
+
+  finding
 }
 
 // Says that the stream has ended, and returns all that's still to be found. That can include
@@ -85,7 +101,7 @@ pub fn Salvager.finish(edit self) -> List<Finding> {
   }
 
   var findings = List<Finding>()
-  while @advance(has_ended: true) is some(finding) {
+  loop {
     decreases @work_left()
     invariant every intact: Intact {
       every earlier: List<Finding> {
@@ -95,10 +111,24 @@ pub fn Salvager.finish(edit self) -> List<Finding> {
       }
     }
 
-    findings.push(finding)
-  }
+    spec before = self
+    finding = @advance(has_ended: true)
+    prove every intact: Intact {
+      every earlier: List<Finding> {
+        if (old self).is_on_course(intact, earlier, false) and @end() == intact.stream.size {
+          if finding is some(found) {
+            @is_on_course(intact, earlier + (findings + [found]), false)
+          } else {
+            @is_on_course(intact, earlier + findings, true)
+          }
+        }
+      }
+    } by {
+      stays_on_course(before, self, intact, earlier + findings, finding, true)
+    }
 
-  findings
+    findings.push(finding else return findings)
+  }
 }
 
 fn Salvager.advance(edit self, has_ended: Bool) -> Finding? {
@@ -108,10 +138,8 @@ fn Salvager.advance(edit self, has_ended: Bool) -> Finding? {
   // No byte is skipped in silence, since each finding takes up where the last one left off.
   claim @accounts_for(result, (old self).reported(), has_ended)
   claim every intact: Intact {
-    if (old @decoder).is_given(intact, has_ended) and not (old self).has_searched_past(intact.at) {
-      @decoder.holds(intact.stream) and @has_spared(intact, result) and every count: Int {
-        if (old self).has_given(intact, count) { @has_continued(intact, count, result, has_ended) }
-      }
+    if (old @decoder).is_given(intact, has_ended) and (old self).is_aligned(intact) {
+      @has_advanced(old self, intact, result, has_ended)
     }
   }
 
@@ -124,6 +152,8 @@ fn Salvager.advance(edit self, has_ended: Bool) -> Finding? {
 }
 
 fn Salvager.give_epoch(edit self) -> Finding {
+  proved require @decoder.link is not none
+
   @stage = :reading
   @trail.add(@decoder.preface, @decoder.crc())
   :epoch(@decoder.latest)
@@ -151,6 +181,12 @@ fn Salvager.search(edit self, stopped_at: Int, has_ended: Bool) -> Finding? {
   from = @decoder.used - replace(edit @last_size, 0)
   if @decoder.find_section(from, stopped_at, has_ended) is some(size) {
     resumed_at = @decoder.offset - size
+    prove every intact: Intact {
+      if @decoder.has_taken(intact, 1) { @decoder.is_among(intact) }
+    } by {
+      offset_gives_count(intact, 1)
+    }
+
     is_copy = @trail.begin_copy(@decoder.preface, @decoder.crc())
     (@stage, @last_size) = (if is_copy { :repeating(resumed_at) } else { :resumed }, size)
     if resumed_at == stopped_at {
@@ -175,9 +211,46 @@ fn Salvager.search(edit self, stopped_at: Int, has_ended: Bool) -> Finding? {
 // Reads on through a copy, and returns the repeat once its end is known. The records are decoded,
 // since this copy may go further than the earlier ones did.
 fn Salvager.pass_over(edit self, from: Int, has_ended: Bool) -> Finding? {
+  proved require @is_repeating(from)
+  claim terminates
+  claim @end() == (old self).end()
+  claim @accounts_for(result, from, has_ended)
+  claim if result is not none { @work_left() < (old self).work_left() }
+  claim if result is some(finding) {
+    finding.is_repeat_from(from) and @stage is :reading | :resumed
+  } else {
+    @is_repeating(from) and not has_ended
+  }
+
+  claim every intact: Intact {
+    if (old @decoder).is_given(intact, has_ended) and (old self).is_aligned(intact) {
+      @decoder.holds(intact.stream) and @has_spared(intact, result)
+    }
+  }
+
   loop {
+    decreases @decoder.unread().size
+    invariant @is_repeating(from) and @end() == (old self).end()
+    invariant @decoder.unread().size <= (old @decoder).unread().size
+    invariant every intact: Intact {
+      if (old @decoder).is_given(intact, has_ended) and (old self).is_aligned(intact) {
+        @decoder.holds(intact.stream) and @is_aligned(intact)
+      }
+    }
+
+    spec before = @decoder
     (start, offset) = (@decoder.used, @decoder.offset)
     is_whole = @decoder.read_frame() catch _ { break }
+    prove every intact: Intact {
+      if before.is_given(intact, has_ended) and before.is_among(intact) {
+        @decoder.is_among(intact)
+      }
+    } by {
+      all_are_counted(intact, offset)
+      all_are_counted(intact, @decoder.offset)
+      offset_gives_count(intact, min(intact.count_before(offset) + 1, intact.book.epochs.size))
+    }
+
     if not is_whole {
       if has_ended { break }
       return none
@@ -196,14 +269,21 @@ fn Salvager.pass_over(edit self, from: Int, has_ended: Bool) -> Finding? {
 }
 
 // The CRC of its section, up to the end of the frame that was just read.
-fn Decoder.crc(self) -> u32 { @link?.crc else panic("a frame was just read") }
+fn Decoder.crc(self) -> u32 {
+  proved require @link is not none
+
+  @link?.crc else panic("a frame was just read")
+}
 
 // Reads the first frame, from `input[from]` on, that begins a section and ends past `stopped_at`,
 // and returns its size. If there's none, this stops where more bytes could still make one.
 fn Decoder.find_section(edit self, from: Size, stopped_at: Int, has_ended: Bool) -> Size? {
   proved require from <= @used <= @offset
   claim @offset - @used == old @offset - old @used
-  claim if result is some(size) { 0 < size <= @used and @offset > stopped_at }
+  claim if result is some(size) {
+    0 < size <= @used and @offset > stopped_at and @link is not none
+  }
+
   claim if result is none and has_ended { @used == @input.size }
 
   // It never passes an intact section.

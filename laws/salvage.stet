@@ -11,9 +11,31 @@ pub fn salvage_pieces(pieces: [List<u8>], intact: ProofOnly<Intact>) -> List<Fin
   // No loss runs past its start.
   claim every finding in result { not finding.skips(intact.at) }
 
-  // If the stream begins there, or a loss ends there, all of its epochs come next.
-  claim every count in 0..=result.size {
-    if intact.is_reached(result, count) { epochs.is_prefix_of(result[count..]) }
+  // If the stream begins there, all of its epochs come first.
+  claim if intact.at == 0 { epochs.is_prefix_of(result) }
+
+  // If a loss ends there, they all come next, or else a repeat begins there.
+  claim every at in 0..result.size {
+    if result[at].is_loss_to(intact.at) {
+      epochs.is_prefix_of(result[at + 1..])
+        or (result.get(at + 1) is some(next) and next.is_repeat_from(intact.at))
+    }
+  }
+
+  // The same goes if a repeat ends there, unless a loss is reported.
+  claim every at in 0..result.size {
+    if result[at].is_repeat_to(intact.at) {
+      epochs.is_prefix_of(result[at + 1..])
+        or (result.get(at + 1) is some(next)
+          and (next.is_repeat_from(intact.at) or next is :loss(_)))
+    }
+  }
+
+  // A repeat that begins there is followed by the epochs of all the frames that it doesn't cover.
+  claim every at in 0..result.size {
+    if result[at] is :repeat(repeat) and repeat.from == intact.at {
+      epochs[intact.count_before(repeat.to)..].is_prefix_of(result[at + 1..])
+    }
   }
 
   // An undamaged log gives nothing else.

@@ -18,9 +18,35 @@ spec fn Intact.has_more_after(self) -> Bool {
   @at + @book.bytes().size < @stream.size
 }
 
-// Whether the findings after the first `count` begin at these frames.
-internal spec fn Intact.is_reached(self, findings: [Finding], count: Int) -> Bool {
-  (count == 0 and @at == 0) or (findings.get(count - 1) is some(:loss(loss)) and loss.to == @at)
+// How many of these frames end at or before the offset, among the first `limit`.
+spec fn Intact.count_among(self, limit: Int, offset: Int) -> Int {
+  require @is_valid(), 0 <= limit <= @book.epochs.size
+  claim 0 <= result <= limit
+
+  if limit == 0 or @at + @book.frames(limit).size <= offset { return limit }
+  @count_among(limit - 1, offset)
+}
+
+// How many of these frames end at or before the offset.
+internal spec fn Intact.count_before(self, offset: Int) -> Int {
+  opaque
+
+  require @is_valid()
+  claim 0 <= result <= @book.epochs.size
+
+  @count_among(@book.epochs.size, offset)
+}
+
+internal spec fn Finding.is_loss_to(self, offset: Int) -> Bool {
+  self is :loss(loss) and loss.to == offset
+}
+
+internal spec fn Finding.is_repeat_to(self, offset: Int) -> Bool {
+  self is :repeat(repeat) and repeat.to == offset
+}
+
+internal spec fn Finding.is_repeat_from(self, offset: Int) -> Bool {
+  self is :repeat(repeat) and repeat.from == offset
 }
 
 internal spec fn Finding.skips(self, offset: Int) -> Bool {
@@ -47,13 +73,14 @@ spec fn Decoder.has_taken(self, intact: Intact, count: Int) -> Bool {
     and @offset == intact.at + intact.book.frames(count).size
 }
 
-// Whether it has just given the first `count` of the intact epochs.
+// Whether it has just given the first `count` of the intact epochs, or passed over them.
 spec fn Salvager.has_given(self, intact: Intact, count: Int) -> Bool {
   match @stage {
     :reading => @decoder.has_taken(intact, count)
     :searching(_) | :repeating(_) => false
-    :resumed =>
-      count == 0 and @decoder.has_taken(intact, 1) and @decoder.latest == intact.book.epochs[0]
+    :resumed => count >= 0
+      and @decoder.has_taken(intact, count + 1)
+      and @decoder.latest == intact.book.epochs[count]
   }
 }
 
@@ -61,15 +88,55 @@ spec fn Salvager.has_searched_past(self, offset: Int) -> Bool {
   @stage is :searching(stopped_at) and stopped_at <= offset < @decoder.offset
 }
 
-// Whether a search that made this finding stopped at the intact frames, if it came to them.
+spec fn Salvager.is_repeating(self, offset: Int) -> Bool {
+  @stage is :repeating(from) and from == offset
+}
+
+// Whether it has read some of the intact frames and is ready for the next, or has passed them all.
+spec fn Decoder.is_among(self, intact: Intact) -> Bool {
+  require intact.is_valid()
+
+  count = intact.count_before(@offset)
+  count == intact.book.epochs.size or (count > 0 and @has_taken(intact, count))
+}
+
+// Whether all that it has read since its last finding was read as the intact frames need.
+spec fn Salvager.is_aligned(self, intact: Intact) -> Bool {
+  require intact.is_valid()
+
+  match @stage {
+    :reading => true
+    :searching(_) => not @has_searched_past(intact.at)
+    :repeating(from) => from != intact.at or @decoder.is_among(intact)
+    :resumed => @reported() != intact.at or @has_given(intact, 0)
+  }
+}
+
+// Whether this finding leaves it ready for the intact frames, if it ends at them or among them.
 spec fn Salvager.has_spared(self, intact: Intact, finding: Finding?) -> Bool {
-  not @has_searched_past(intact.at)
-    and not (finding?.skips(intact.at) else false)
-    and if finding is some(:loss(loss)) and loss.to == intact.at {
-      @has_given(intact, 0)
-    } else {
-      true
+  require intact.is_valid()
+
+  @is_aligned(intact) and not (finding?.skips(intact.at) else false) and match finding {
+    some(:loss(loss)) if loss.to == intact.at => @has_given(intact, 0) or @is_repeating(intact.at)
+    some(:repeat(repeat)) if repeat.from == intact.at => {
+      count = intact.count_before(repeat.to)
+      count == intact.book.epochs.size or @has_given(intact, count)
     }
+    else => true
+  }
+}
+
+// Whether this finding may come next, once all that's before the intact frames has been reported.
+spec fn Salvager.has_begun(self, intact: Intact, finding: Finding?, has_ended: Bool) -> Bool {
+  require intact.is_valid()
+
+  match finding {
+    none => @reported() == intact.at and not has_ended
+    some(:epoch(epoch)) => epoch == intact.book.epochs[0] and @has_given(intact, 1)
+    some(:loss(_)) => true
+    some(:repeat(repeat)) => repeat.from == intact.at
+    some(:incomplete(_)) => false
+  }
 }
 
 // Whether this is the finding to make, once `count` of the intact epochs have been given.
@@ -89,6 +156,27 @@ spec fn Salvager.has_continued(
   finding == Finding.epoch(epoch) and @has_given(intact, count + 1)
 }
 
+// Whether it has taken one step from how it was `before`, as the intact frames need.
+spec fn Salvager.has_advanced(
+  self,
+  before: Salvager,
+  intact: Intact,
+  finding: Finding?,
+  has_ended: Bool,
+) -> Bool {
+  require intact.is_valid()
+
+  @decoder.is_given(intact, has_ended)
+    and @has_spared(intact, finding)
+    and (every count in 0..=intact.book.epochs.size {
+      if before.has_given(intact, count) { @has_continued(intact, count, finding, has_ended) }
+    })
+    and (before.reported() != intact.at or @has_begun(intact, finding, has_ended))
+    and (not before.is_repeating(intact.at)
+      or (finding?.is_repeat_from(intact.at) else @is_repeating(intact.at)))
+    and @accounts_for(finding, before.reported(), has_ended)
+}
+
 // Whether it has made these findings, and has done all that it should with the intact frames.
 internal spec fn Salvager.is_on_course(
   self,
@@ -97,47 +185,62 @@ internal spec fn Salvager.is_on_course(
   has_ended: Bool,
 ) -> Bool {
   @decoder.is_given(intact, has_ended)
-    and not @has_searched_past(intact.at)
+    and @is_aligned(intact)
     and (every finding in findings { not finding.skips(intact.at) })
-    and every start in 0..=findings.size {
-      if intact.is_reached(findings, start) { @has_followed(intact, findings[start..], has_ended) }
+    and (intact.at != 0 or @has_followed(intact, 0, findings, has_ended))
+    and every at in 0..findings.size {
+      @has_gone_on(intact, findings[at], findings[at + 1..], has_ended)
     }
 }
 
-spec fn Salvager.has_followed(self, intact: Intact, findings: [Finding], has_ended: Bool) -> Bool {
+// Whether the `rest` are the findings to make after this one.
+spec fn Salvager.has_gone_on(
+  self,
+  intact: Intact,
+  finding: Finding,
+  rest: [Finding],
+  has_ended: Bool,
+) -> Bool {
   require intact.is_valid()
 
+  has_all = @has_followed(intact, 0, rest, has_ended)
+  match finding {
+    :loss(loss) if loss.to == intact.at => has_all
+      or if rest.is_empty() {
+        @is_repeating(intact.at) and not has_ended
+      } else {
+        rest[0].is_repeat_from(intact.at)
+      }
+    :repeat(repeat) if repeat.to == intact.at => repeat.from < repeat.to
+      and if rest.is_empty() {
+        @reported() == intact.at and not has_ended
+      } else {
+        has_all or rest[0] is :loss(_) or rest[0].is_repeat_from(intact.at)
+      }
+    :repeat(repeat) if repeat.from == intact.at => {
+      count = intact.count_before(repeat.to)
+      count == intact.book.epochs.size or @has_followed(intact, count, rest, has_ended)
+    }
+    else => true
+  }
+}
+
+// Whether these findings are the intact epochs that come after the first `passed`.
+spec fn Salvager.has_followed(
+  self,
+  intact: Intact,
+  passed: Int,
+  findings: [Finding],
+  has_ended: Bool,
+) -> Bool {
+  require intact.is_valid(), 0 <= passed <= intact.book.epochs.size
+
   epochs = intact.book.epochs
-  (every at in 0..min(findings.size, epochs.size) { findings[at] == Finding.epoch(epochs[at]) })
-    and (findings.size >= epochs.size or not has_ended)
-    and (@has_given(intact, findings.size)
-      or (findings.size >= epochs.size and intact.has_more_after()))
+  left = epochs.size - passed
+  (every at in 0..min(findings.size, left) { findings[at] == Finding.epoch(epochs[passed + at]) })
+    and (findings.size >= left or not has_ended)
+    and (@has_given(intact, passed + findings.size)
+      or (findings.size >= left and intact.has_more_after()))
 }
 
 internal spec fn Salvager.end(self) -> Int { @decoder.end() }
-
-proof fn intact_frame_is_next(decoder: Decoder, intact: Intact, count: Int) {
-  spec sent = intact.book.sender(count).frame_for(intact.book.epochs[count]).bytes()
-
-  require decoder.has_taken(intact, count),
-    decoder.holds(intact.stream),
-    count < intact.book.epochs.size
-
-  claim decoder.unread().starts_with(sent)
-    or (sent.starts_with(decoder.unread()) and decoder.end() < intact.stream.size)
-
-  log.only_grows(intact.book, count + 1, intact.book.epochs.size)
-}
-
-proof fn intact_header_is_seen(decoder: Decoder, intact: Intact, at: Int) {
-  spec sent = intact.book.sender(0).frame_for(intact.book.epochs[0])
-
-  require decoder.is_given(intact, false), 0 <= at < decoder.input.size
-  require decoder.offset - decoder.used + at == intact.at
-
-  claim sent.interval is not none
-  claim decoder.input[at..].starts_with(sent.bytes())
-    or sent.bytes().starts_with(decoder.input[at..])
-
-  log.only_grows(intact.book, 1, intact.book.epochs.size)
-}

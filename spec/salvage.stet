@@ -27,7 +27,7 @@ spec fn Salvager.accounts_for(self, finding: Finding?, start: Int, has_ended: Bo
 
 // Each finding makes this smaller.
 spec fn Salvager.work_left(self) -> Int {
-  if @stage is :resumed {
+  if @stage is :repeating(_) | :resumed {
     2 * @decoder.unread().size + 1
   } else {
     2 * (@decoder.end() - @reported())

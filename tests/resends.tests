@@ -6,7 +6,6 @@ import ./agreement
 import ./repeats { repeated }
 import ./salvage { given, in_pieces, lost, salvaged }
 import ./sections { Written, sample }
-import ./skies
 
 // A stream, and what the ticket says that salvage makes of it.
 type Model {

@@ -184,6 +184,8 @@ fn Decoder.read_frame(edit self) -> Bool fails Damaged {
           succeeds
             and result
             and @latest == epoch
+            and @preface == sender.preface()
+            and @link == sender.frame_for(epoch).link()
             and @can_follow(sender.after(epoch))
             and (old self).unread() == sent + @unread()
             and @offset == old @offset + sent.size

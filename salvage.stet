@@ -143,6 +143,19 @@ fn Salvager.advance(edit self, has_ended: Bool) -> Finding? {
     }
   }
 
+  // A repeat covers just the records that the trail has, and only giving an epoch changes those.
+  claim every intact: Intact {
+    if (old @decoder).is_given(intact, has_ended) and (old self).is_aligned(intact) {
+      @has_repeated_exactly(intact, result)
+    }
+  }
+
+  claim if result is some(:epoch(_)) {
+    @decoder.link is some(link) and @trail.has_added(old @trail, @decoder.preface, link.crc)
+  } else {
+    @trail.is_same_as(old @trail)
+  }
+
   match @stage {
     :reading => @read_on(has_ended)
     :searching(stopped_at) => @search(stopped_at, has_ended)
@@ -182,7 +195,7 @@ fn Salvager.search(edit self, stopped_at: Int, has_ended: Bool) -> Finding? {
   if @decoder.find_section(from, stopped_at, has_ended) is some(size) {
     resumed_at = @decoder.offset - size
     prove every intact: Intact {
-      if @decoder.has_taken(intact, 1) { @decoder.is_among(intact) }
+      if @decoder.has_taken(intact, 1) { intact.count_before(@decoder.offset) == 1 }
     } by {
       offset_gives_count(intact, 1)
     }
@@ -214,7 +227,7 @@ fn Salvager.pass_over(edit self, from: Int, has_ended: Bool) -> Finding? {
   proved require @is_repeating(from)
   claim terminates
   claim @end() == (old self).end()
-  claim @accounts_for(result, from, has_ended)
+  claim @accounts_for(result, from, has_ended) and @trail.is_same_as(old @trail)
   claim if result is not none { @work_left() < (old self).work_left() }
   claim if result is some(finding) {
     finding.is_repeat_from(from) and @stage is :reading | :resumed
@@ -224,13 +237,15 @@ fn Salvager.pass_over(edit self, from: Int, has_ended: Bool) -> Finding? {
 
   claim every intact: Intact {
     if (old @decoder).is_given(intact, has_ended) and (old self).is_aligned(intact) {
-      @decoder.holds(intact.stream) and @has_spared(intact, result)
+      @decoder.holds(intact.stream)
+        and @has_spared(intact, result)
+        and @has_repeated_exactly(intact, result)
     }
   }
 
   loop {
     decreases @decoder.unread().size
-    invariant @is_repeating(from) and @end() == (old self).end()
+    invariant @is_repeating(from) and @end() == (old self).end() and @trail.is_same_as(old @trail)
     invariant @decoder.unread().size <= (old @decoder).unread().size
     invariant every intact: Intact {
       if (old @decoder).is_given(intact, has_ended) and (old self).is_aligned(intact) {
@@ -243,7 +258,9 @@ fn Salvager.pass_over(edit self, from: Int, has_ended: Bool) -> Finding? {
     is_whole = @decoder.read_frame() catch _ { break }
     prove every intact: Intact {
       if before.is_given(intact, has_ended) and before.is_among(intact) {
-        @decoder.is_among(intact)
+        count = intact.count_before(offset)
+        intact.count_before(@decoder.offset)
+          == if is_whole { min(count + 1, intact.book.epochs.size) } else { count }
       }
     } by {
       all_are_counted(intact, offset)

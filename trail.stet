@@ -15,9 +15,12 @@ type Trail {
   // How many records of the latest copy have been read.
   position: Int = 0,
 } where 0 <= position <= size
+  claim @crcs.size == min(@size, max_trail_crcs)
 
 // Notes a record whose epoch is being given.
 fn Trail.add(edit self, preface: Preface?, crc: u32) {
+  claim @has_added(old self, preface, crc)
+
   if preface is some(:later(_)) {
     @position = 0
   } else if preface is not none or @size == 0 {

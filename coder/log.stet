@@ -4,7 +4,7 @@
 import ./bits
 import ./epoch { Epoch, Interval, SectionLength }
 import ./frame { Sent }
-import ./record { Memory, Sky }
+import ./record { Memory, Preface, Sky }
 import ./roster
 import ./version { Version }
 
@@ -28,6 +28,11 @@ pub spec fn Sender.begins_section(self) -> Bool {
 // Whether its next frame has all that a reader needs.
 pub spec fn Sender.can_be_read_first(self) -> Bool {
   @begins_section() and @memory.can_begin_section(@crc)
+}
+
+// What a reader makes of its next frame's preface, if that has one.
+pub spec fn Sender.preface(self) -> Preface? {
+  if @begins_section() { record.preface_with(@crc) } else { none }
 }
 
 pub spec fn Sender.preface_bits(self) -> [Bool] {

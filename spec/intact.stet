@@ -18,6 +18,12 @@ spec fn Intact.has_more_after(self) -> Bool {
   @at + @book.bytes().size < @stream.size
 }
 
+spec fn Intact.crc(self, position: Int) -> u32 {
+  require @is_valid(), 0 <= position < @book.epochs.size
+
+  @book.sender(position).frame_for(@book.epochs[position]).link().crc
+}
+
 // How many of these frames end at or before the offset, among the first `limit`.
 spec fn Intact.count_among(self, limit: Int, offset: Int) -> Int {
   require @is_valid(), 0 <= limit <= @book.epochs.size
@@ -71,6 +77,26 @@ spec fn Decoder.has_taken(self, intact: Intact, count: Int) -> Bool {
     and 0 <= count <= intact.book.epochs.size
     and @can_follow(intact.book.sender(count))
     and @offset == intact.at + intact.book.frames(count).size
+    and (count == 0
+      or (@preface == intact.book.sender(count - 1).preface()
+        and @link?.crc == intact.crc(count - 1)))
+}
+
+// Whether the frame at this position is in the first of the intact sections, which isn't its log's
+// first, and has the CRC that was noted for that position.
+spec fn Trail.has_frame(self, intact: Intact, position: Int) -> Bool {
+  require intact.is_valid(), 0 <= position < intact.book.epochs.size
+
+  preface = intact.book.sender(position).preface()
+  position < @size
+    and (position >= @crcs.size or @crcs[position] == intact.crc(position))
+    and if position == 0 { preface is some(:later(_)) } else { preface is none }
+}
+
+spec fn Trail.has_frames(self, intact: Intact, count: Int) -> Bool {
+  require intact.is_valid(), 0 <= count <= intact.book.epochs.size
+
+  every position in 0..count { @has_frame(intact, position) }
 }
 
 // Whether it has just given the first `count` of the intact epochs, or passed over them.
@@ -107,7 +133,13 @@ spec fn Salvager.is_aligned(self, intact: Intact) -> Bool {
   match @stage {
     :reading => true
     :searching(_) => not @has_searched_past(intact.at)
-    :repeating(from) => from != intact.at or @decoder.is_among(intact)
+    :repeating(from) => {
+      count = intact.count_before(@decoder.offset)
+      from != intact.at
+        or (@decoder.is_among(intact)
+          and @trail.has_frames(intact, count)
+          and (count == intact.book.epochs.size or @trail.position == count))
+    }
     :resumed => @reported() != intact.at or @has_given(intact, 0)
   }
 }
@@ -154,6 +186,17 @@ spec fn Salvager.has_continued(
 
   if finding is none { return @has_given(intact, count) and not has_ended }
   finding == Finding.epoch(epoch) and @has_given(intact, count + 1)
+}
+
+// Whether a repeat that begins at the intact frames covers just those that the trail has.
+spec fn Salvager.has_repeated_exactly(self, intact: Intact, finding: Finding?) -> Bool {
+  require intact.is_valid()
+
+  some(:repeat(repeat)) = finding else return true
+  count = intact.count_before(repeat.to)
+  repeat.from != intact.at
+    or (@trail.has_frames(intact, count)
+      and (count == intact.book.epochs.size or not @trail.has_frame(intact, count)))
 }
 
 // Whether it has taken one step from how it was `before`, as the intact frames need.

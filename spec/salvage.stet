@@ -25,6 +25,23 @@ spec fn Salvager.accounts_for(self, finding: Finding?, start: Int, has_ended: Bo
   }
 }
 
+// Whether the two have the same records, wherever they are in a copy.
+spec fn Trail.is_same_as(self, other: Trail) -> Bool {
+  @size == other.size and @crcs == other.crcs and @last_crc == other.last_crc
+}
+
+// Whether it ends with this record, and has only the records before that in the same section.
+spec fn Trail.has_added(self, before: Trail, preface: Preface?, crc: u32) -> Bool {
+  if not (preface is some(:later(_)) or (preface is none and before.size > 0)) {
+    return @size == 0 and @last_crc is none
+  }
+
+  at = if preface is none { before.position } else { 0 }
+  @size == at + 1 and @position == @size and @last_crc == crc and every i, noted in @crcs {
+    if i == at { noted == crc } else { before.crcs.get(i) == noted }
+  }
+}
+
 // Each finding makes this smaller.
 spec fn Salvager.work_left(self) -> Int {
   if @stage is :repeating(_) | :resumed {

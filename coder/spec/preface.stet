@@ -22,6 +22,6 @@ pub spec fn Memory.preface_bits(self, tie: u32?) -> [Bool] {
     + snapshot.bits_for(@tracks)
 }
 
-spec fn preface_with(tie: u32?) -> Preface {
+pub spec fn preface_with(tie: u32?) -> Preface {
   if tie is some(crc) { :later(crc) } else { :first }
 }

@@ -57,6 +57,7 @@ fn main() {
     match finding {
       :epoch(epoch) => Console.print("{epoch.time}: {epoch.observations.size} satellites")
       :loss(loss) => Console.print("a loss from byte {loss.from} to byte {loss.to}")
+      :repeat(repeat) => Console.print("bytes {repeat.from} to {repeat.to} were sent again")
       :incomplete(offset) => Console.print("the last record, at byte {offset}, was cut short")
     }
   }
@@ -64,15 +65,17 @@ fn main() {
 ```
 
 At damage, or if the stream begins partway through a section, salvage carries on at the next section whose first record is intact.
-- **A loss** has the offsets where reading stopped and where it resumed, or else where the stream ended. They're equal if records are missing but no bytes were skipped. Bad stretches with no epoch between them make one loss.
+- **A loss** has the offsets where reading stopped and where it resumed, or else where the stream ended. They're equal if records are missing but no bytes were skipped. Bad stretches with no epoch or repeat between them make one loss.
+- **A repeat** is the section that salvage last read, sent again from its first byte, perhaps after bad bytes. Its epochs aren't given again. Each extra copy is reported once, with the offsets where the bytes that were passed over begin and end. A copy that stops early is a shorter repeat, and damage ends one at the damaged record. If a copy gets further than the earlier ones did, the repeat ends there, and the epochs that were missing follow it.
 - **For a live stream,** or a file whose epochs won't all fit in memory, use a `Salvager()`. `push` each piece, and call `next` until it returns none. At the end, `finish` returns the findings that are left. Those can include epochs, since a cut or damaged record may claim up to 8 MB that follow it, and salvage waits for those bytes or for the end.
-- **Memory** doesn't grow with a bad stretch. Salvaging a gigabyte of false starts that each claimed 8 MB took 19 MB. Zeros or random bytes are skipped at over 500 MB a second.
+- **Memory** doesn't grow with a bad stretch. Salvaging a gigabyte of false starts that each claimed 8 MB took 19 MB. To know a repeat, salvage keeps 4 bytes for each record of the last section, up to 256 KB. Zeros or random bytes are skipped at over 500 MB a second.
 
 | The odds that | are about one in |
 |-|-:|
 | a damaged record passes its check | 2^16 (65,536) |
 | the same, for the first record of a section in version 3 | 2^32 |
 | a section seems to follow the wrong record | 2^32 |
+| another section's first record passes for a repeat's | 2^32 |
 | random bytes pass for a section's start, at any one offset | 2^48 |
 
 The last is for version 1, whose header and check have the fewest bits. It's 2^72 for version 2, and 2^88 for version 3. A record also has to make sense, so the real odds are better. If damage does pass, you're given a wrong epoch. The check runs on through the log, so the next record very likely shows it.
@@ -84,7 +87,10 @@ None of these loses a measurement from an undamaged log.
 - **A satellite that's hidden while all the others change frequency** may restart, since nothing measures the clock's wander for the next three epochs. On drawn passages it did about one time in 25.
 - **An early jump,** in the second or third epoch after a start or a long gap, has to stand out from motion. At least two satellites, and more than half, must have errors within a sixteenth of the median. So in the second epoch it has to be about 16 times the differences between their movements in an epoch. Like any jump, it must also be about ten times the clock's usual wander, which in a new log means 786,432 units. A smaller one can cost several bytes for each satellite.
 - **A jump costs more** when only one satellite is in view (about 45 bytes), or when the time of measuring steps with it (57 bytes with eight satellites).
-- **Logs in one file** aren't tied together, so records that are lost from the end of one aren't noticed, and a repeated first section looks like a new log.
+- **Logs in one file** aren't tied together, so records that are lost from the end of one aren't noticed.
+- **A log's first section** can't be told from a new log, so if it's sent again, its epochs are given again and nothing is reported. That covers the whole of a log of version 1 or 2.
+- **A section that's older than the last one read** is given again too, after its loss.
+- **Only a section's first 65,536 records are compared** with a copy's. If a different section agrees in all of those, salvage passes over it as a repeat, as far as the last one went.
 - **Measurements that spell out a section's whole first record,** with its check, are harmless in a record that's read. In one that's cut or lost, salvage takes them for a section.
 
 ## Size and speed
@@ -116,7 +122,9 @@ These hold for every input, short of running out of memory or reading 2^63 bytes
 **Salvage** (laws/salvage.stet, salvage.stet). These are about a Salvager, whatever the sizes of the pieces. That `rangelog.salvage` feeds it a file properly is only tested.
 - An undamaged log gives just its epochs, whatever its measurements mimic.
 - Whatever else is in the stream, no loss runs past the start of a section whose first record is intact, and nothing before that is called incomplete.
-- If the stream begins at such a section, or a loss ends there, its log's epochs come next, exactly and in order, up to the next damage. Going straight on from one log into another, with no loss between, is only tested.
+- If the stream begins at such a section, its log's epochs come first, exactly and in order, up to the next damage. If a loss ends there, either they come next or a repeat begins there. The same goes if a repeat ends there, unless a loss is reported. Going straight on from one log into another, with no loss between, is only tested.
+- A repeat that begins at such a section is followed in the same way by the epochs of the records that it didn't cover.
+- That repeat covers just the records whose CRCs were noted, at the same places, as the last section's epochs were given. Past 65,536 records, only their number counts. It's never of a log's first section. That every copy is noticed, so that no epoch is given twice, is only tested. So is that a repeat comes with no false loss.
 - No byte is skipped in silence. Each finding takes up where the last left off, or earlier, and together they reach the stream's end.
 
 **No crashes** (rangelog.stet, salvage.stet)
@@ -152,9 +160,10 @@ Sections leave the encoder's predictors as they are, so the rest of these hold w
 - Slips and jumps are tried on drawn passages, with 2 to 12 satellites, heave and a wandering clock (tests/sea.tests). In 2,500 of them, a slip made another satellite restart once. A jump of a millisecond restarted none, and cost at most five bytes on average. Slips that come with a dropout are tried with two satellites, and jumps are also tried while all but one are starting afresh.
 - Jumps in the second and third epochs are tried on those passages too. In 2,000 of them, one cost under four bytes on average, and five had a false slip that they wouldn't have had without it.
 - On those passages, the distance between a jammed satellite's frequencies leaves no trace in any other's predictor, and a jump as jamming begins or ends is stored once.
-- Memory doesn't grow with the length of the voyage, or of a bad stretch.
+- Memory doesn't grow with the length of the voyage, of a bad stretch or of a repeat.
 - Salvage gives the exact losses when a sample log has any one bit flipped, or is cut at any byte, whether the bytes come all at once or one at a time. In 2,000 drawn logs whose sections were flipped, cut, lost or repeated, it gave just the epochs that survived.
-- Salvage gets through 100 MB of zeros, 255s or random bytes, or 20 MB of false starts, within ten seconds (test/bad_stretches.stet).
+- In 2,000 more, each section was sent up to four times, whole, short, flipped, cut or after bad bytes, and the findings were just those of a model (tests/resends.tests). A sample log gives each epoch once, whichever bit is flipped in one of two copies, and wherever one of three is cut.
+- Salvage gets through 100 MB of zeros, 255s or random bytes, 20 MB of false starts, or 100,000 copies of a section, within ten seconds (test/bad_stretches.stet).
 - A sample log that has any one bit flipped, or a record in its middle lost or repeated, is reported as damaged at that record. A repeated first record isn't noticed, since it looks like a new log.
 - One log can follow another in the same file, in any version.
 

@@ -67,22 +67,7 @@ pub fn Salvager.next(edit self) -> Finding? {
     }
   }
 
-  finding = @advance(has_ended: false)
-  prove every intact: Intact {
-    every earlier: List<Finding> {
-      if (old self).is_on_course(intact, earlier, false) {
-        @is_on_course(
-          intact,
-          if finding is some(found) { earlier + [found] } else { earlier },
-          false,
-        )
-      }
-    }
-  } by {
-    stays_on_course(old self, self, intact, earlier, finding, false)
-  }
-
-  finding
+  @advance(has_ended: false)
 }
 
 // Says that the stream has ended, and returns all that's still to be found. That can include
@@ -101,7 +86,7 @@ pub fn Salvager.finish(edit self) -> List<Finding> {
   }
 
   var findings = List<Finding>()
-  loop {
+  while @advance(has_ended: true) is some(finding) {
     decreases @work_left()
     invariant every intact: Intact {
       every earlier: List<Finding> {
@@ -111,24 +96,10 @@ pub fn Salvager.finish(edit self) -> List<Finding> {
       }
     }
 
-    spec before = self
-    finding = @advance(has_ended: true)
-    prove every intact: Intact {
-      every earlier: List<Finding> {
-        if (old self).is_on_course(intact, earlier, false) and @end() == intact.stream.size {
-          if finding is some(found) {
-            @is_on_course(intact, earlier + (findings + [found]), false)
-          } else {
-            @is_on_course(intact, earlier + findings, true)
-          }
-        }
-      }
-    } by {
-      stays_on_course(before, self, intact, earlier + findings, finding, true)
-    }
-
-    findings.push(finding else return findings)
+    findings.push(finding)
   }
+
+  findings
 }
 
 fn Salvager.advance(edit self, has_ended: Bool) -> Finding? {
@@ -245,7 +216,6 @@ fn Salvager.pass_over(edit self, from: Int, has_ended: Bool) -> Finding? {
 
   loop {
     decreases @decoder.unread().size
-    invariant @is_repeating(from) and @end() == (old self).end() and @trail.is_same_as(old @trail)
     invariant @decoder.unread().size <= (old @decoder).unread().size
     invariant every intact: Intact {
       if (old @decoder).is_given(intact, has_ended) and (old self).is_aligned(intact) {
@@ -263,8 +233,6 @@ fn Salvager.pass_over(edit self, from: Int, has_ended: Bool) -> Finding? {
           == if is_whole { min(count + 1, intact.book.epochs.size) } else { count }
       }
     } by {
-      all_are_counted(intact, offset)
-      all_are_counted(intact, @decoder.offset)
       offset_gives_count(intact, min(intact.count_before(offset) + 1, intact.book.epochs.size))
     }
 

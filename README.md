@@ -117,15 +117,22 @@ These hold for every input, short of running out of memory or reading 2^63 bytes
 - Whatever follows a log's good records, you get them all, and any damage is reported past them. Noticing changed bytes is only tested, since a 16-bit check can miss them.
 - What's said here of reading holds for versions 1 and 2 too, as the spec functions describe them. That logs which were really saved then read back is only tested.
 
-**Flipped bits** (rangelog.stet). Once a record of version 2 or 3 has all arrived, one flipped bit in it or in its header can't leave the reader waiting. That holds whatever log came before. That it's then reported is only tested.
+**Flipped bits** (rangelog.stet). Once a record of version 2 or 3 has all arrived, one flipped bit in it or in its header can't leave a Decoder waiting. That holds whatever log came before. That it's then reported is only tested.
 
-**Salvage** (laws/salvage.stet, salvage.stet). These are about a Salvager, whatever the sizes of the pieces. That `rangelog.salvage` feeds it a file properly is only tested.
+**Salvage** (laws/salvage.stet, salvage.stet). These are about a Salvager, whatever the sizes of the pieces and whatever else is in the stream. A *good start* is the first byte of a section whose first record is intact.
 - An undamaged log gives just its epochs, whatever its measurements mimic.
-- Whatever else is in the stream, no loss runs past the start of a section whose first record is intact, and nothing before that is called incomplete.
-- If the stream begins at such a section, its log's epochs come first, exactly and in order, up to the next damage. If a loss ends there, either they come next or a repeat begins there. The same goes if a repeat ends there, unless a loss is reported. Going straight on from one log into another, with no loss between, is only tested.
-- A repeat that begins at such a section is followed in the same way by the epochs of the records that it didn't cover.
-- That repeat covers just the records whose CRCs were noted, at the same places, as the last section's epochs were given. Past 65,536 records, only their number counts. It's never of a log's first section. That every copy is noticed, so that no epoch is given twice, is only tested. So is that a repeat comes with no false loss.
-- No byte is skipped in silence. Each finding takes up where the last left off, or earlier, and together they reach the stream's end.
+- No loss runs past a good start, and no record at or before one is called incomplete.
+- If the stream begins at a good start, that log's epochs come first, exactly and in order, up to the next damage.
+- After a loss that ends at a good start, the epochs from there come next in the same way, unless a repeat begins there. So they do after a repeat that ends at one, unless a loss or another repeat comes next.
+- Of a copy's intact records, a repeat passes over just those that match the ones already given from the last section, and the epochs of the rest follow it. Records are matched by place and CRC, and after the first 65,536 by place alone. A log's first section is never called a repeat.
+- Salvage makes a finding for every byte. Each takes up where the last left off, or earlier, and together they reach the stream's end.
+
+These parts of salvage are only tested:
+- Every finding is handed on to you, by `next`, `finish` and `rangelog.salvage`, so that no byte is skipped in silence. The last of those also has to feed a Salvager the whole file.
+- Every copy is noticed, so that no epoch is given twice.
+- A repeat stops where its copy's intact records do, so that it hides no damage and no other section.
+- Missing records are reported as a loss, and a repeat brings no false one.
+- It goes straight on from one log into the next.
 
 **No crashes** (rangelog.stet, salvage.stet)
 - No epochs can make the encoder panic or loop forever, and no bytes can do that to the decoder or to salvage. How long salvage takes is only tested.
@@ -144,7 +151,10 @@ Sections leave the encoder's predictors as they are, so the rest of these hold w
 - If two or more settled satellites are measured, and all their errors are beyond the clock's tolerance, that's taken for a jump, unless the last two shared errors were beyond it too.
 - If their errors are beyond 64 times that tolerance, it's taken for a jump unless the last shared error was that far out too. So lesser noise can't hide it.
 - If no settled satellite is measured, but two or more that have a history are, it's taken for a jump if their errors are all beyond that tolerance and within a sixteenth of each other. That a majority is enough is only tested.
-- A jump's size is stored once. Take two logs that differ only in the size of one jump, which both take for a jump and measure by the same satellite. Their records then differ only in that one number, for the rest of the voyage. One exception is a record in which a range has no history, since that range is stored whole. The other is the preface that begins a section, which has one whole range in a fixed 64 bits. That a larger jump makes it no longer is only tested. For a jump in the second epoch after a start, this is proved of its own record, and only tested of the later ones. For one in the third, it's proved if both logs take as much of the second for motion.
+- A jump's size is stored once. Take two logs that differ only in the size of one jump, and say that both recognize it and measure it by the same satellite. Their records then differ only in that one number, for the rest of the voyage.
+  - This leaves out a record in which a range has no history, since that range is stored whole.
+  - It leaves out a section's preface too, which has one whole range in a fixed 64 bits. That a larger jump makes a preface no longer is only tested.
+  - For a jump in the second epoch after a start, it's proved of that epoch's record, and only tested of later ones. For a jump in the third, it's proved if both logs agree on how much of the second epoch's change was motion.
 
 **Slips** (laws/slips.stet). These are about one epoch, and one satellite's slip in it.
 - Whatever that satellite's range does, another settled one doesn't restart if three or more settled ones are measured, and the errors of the rest are within its tolerance of its own. With any number, it's enough that their errors and its own are within half its tolerance of zero.

@@ -1,5 +1,31 @@
 # Reviews
 
+## 2027-01-08, at f3e255d: one bug
+This review looked where the one at b0d65f7, below, didn't. The skies are as TICKET.md gives them.
+
+### The bug
+**A program that imports the package can't be released.**
+- **Input.** Make a project with `stet new app tool`, and in it run `stet add PATH/TO/rangelog ship/rangelog`. Empty src/ and test/, save README.md's first example as src/main.stet, and run `stet release`. I used stet 20270105-b000e3838.
+- **The right answer** is a release in out/main. SPEC.md asks for "a package that other programs import", these are README.md's own steps, and the program has no claim of its own.
+- **What it did.** It built nothing, and ended with `release: FAILED: 2 claims aren't proved (deps/ship.rangelog/coder/bits.stet:60, deps/ship.rangelog/coder/proofs/predictor.stet:27)`. For the first of those it points to coder/proofs/median.stet:17.
+- **How far it goes.** A program that only calls `encode` fails in the same way. One that only calls `decode` or `salvage` fails at coder/proofs/predictor.stet:27 and coder/record.stet:119. `stet release --fresh` and `stet prove --thorough` fail in the example's project too.
+- **What passes.** That project releases once it no longer imports the package. With the import, `stet build` gives a program that works, though it isn't for shipping, and `stet prove deps` passes. In the package's own folder, `stet prove --thorough`, `stet release` and a release of the demo all pass, so the gate doesn't show this. I saw no wrong answer from the code that those claims are about, and the toolchain may have a part in it.
+
+### What else I tried
+- 10,000 drawn logs with gaps, jamming, slips, jumps and extreme numbers, written by the real encoders of 0c42287 and 7d7cec0 (version 1), 95d7d2c (version 2), f28348e and today. The Decoder and salvage read them all back exactly, and today's bytes are the same as f28348e's.
+- 100,000 streams of those logs, in mixed versions, with eight kinds of damage and no repeat. Salvage gave just what it did before the ticket, and never an epoch that hadn't been written. Taking only one finding after each piece changed nothing.
+- Three logs inside a tar file, and inside a zip file that wasn't compressed. Salvage gave every epoch, and called only the archive's own bytes lost.
+- Intervals from 50 ms to 60 s, and units from metres to nanometres, with 8 and 24 satellites. A jump cost under 5 bytes on average, and none of 600 slips restarted another satellite. Jumps that came every 1 to 10 epochs cost under 7 bytes each, and restarted nothing.
+- A year at 1 Hz through an Encoder, a Decoder and a Salvager together (63 s, under 14 MB). Memory stayed as low with one endless section, sections of 1, and all new satellites in each epoch. Time kept in proportion from 100 to 60,000 satellites, and editing a lent epoch did no harm.
+
+### More gaps for the owner to decide
+README.md or NOTES.md names each of these, so I don't count them as bugs. They only cost space.
+
+1. **An interval that's half the real one turns prediction off, with no warning.** The sky of 8 takes 4,286 bytes with an interval of 500, and 551 with 1,000. A simulated passage grew fourfold. That's what slowing a receiver from 2 Hz to 1 Hz would do to a running logger.
+2. **A jump isn't stored once if the time of measuring steps with it.** In the sky of 40, add 299,792,458 + 100·(s − 4) to both ranges from epoch 30 on. That costs 678 bytes and restarts 38 satellites, where the plain jump costs 4 and restarts none. README.md gives the cost for eight satellites, and doesn't say that it grows with their number, or that they restart.
+3. **In metres, an early jump of a millisecond is stored for every satellite.** Add 299,792,458 to the sky of 40 from epoch 1 on, and divide every range by 1,000. The jump costs 718 bytes, where one at epoch 30 costs 9.
+4. **At long intervals, a turn of the ship passes for a slip on nearly every satellite.** With an epoch each 30 s, a turn of about 100° in a minute at 8 m/s caused 38 restarts among 40 satellites, and cost about 500 bytes. At 1 Hz it caused less than one.
+
 ## 2027-01-08, at b0d65f7: no bug found
 A, B and C are the three sections of the sky of 8, as TICKET.md gives them.
 

@@ -18,6 +18,7 @@ Rules 2, 3 and 9 hold within the limits that README.md gives.
 10. Salvage never skips a byte without telling me, and no bytes can crash or hang it. Its memory doesn't grow with the length of a bad stretch, and the sizes of the pieces never change its answer.
 11. Apart from a log's first section, sending a section several times in a row never makes salvage give one of its epochs twice. Each extra copy whose first record is intact is reported once, in its place, and not as a loss.
 12. Looking for repeats changes nothing about how a stream that has none is salvaged, within the odds of the checks.
+13. A program that uses the package as README.md shows can be released, with no edit to the package and no special option.
 
 ## Other rules that a user would notice
 - A signal keeps its history through a short gap only if it was measured in the three epochs before the gap, or two for a second frequency. One that flickers faster starts afresh each time.

@@ -9,13 +9,22 @@ spec fn is_best_so_far(errors: [Int], done: Int, value: Int, rank: Int) -> Bool 
   }
 }
 
+// A proof's list can be too long for `min`, and its numbers too large.
+spec fn least_above(errors: [Int], value: Int) -> Int? {
+  claim if result is some(least) { least > value and errors.has(least) }
+  claim every error in errors { error <= value or (result is some(least) and least <= error) }
+
+  last = try errors.last()
+  earlier = least_above(errors[..errors.size - 1], value)
+  if last <= value { earlier } else { min(last, earlier else last) }
+}
+
 proof fn best_has_rank(errors: [Int], value: Int, rank: Int) {
   require rank < errors.size, is_best_so_far(errors, errors.size, value, rank)
   claim has_rank(errors, value, rank)
 
   // The least error above the value has just those below it that are up to the value.
-  if errors.filter(error => error > value).min() is some(next) {
-    filter_is(errors, error => error > value)
+  if least_above(errors, value) is some(next) {
     count_same(errors, error => error < next, error => error <= value)
   }
 }

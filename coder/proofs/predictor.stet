@@ -22,10 +22,14 @@ pub spec fn Predictor.is_ahead(self, other: Predictor, size: Int) -> Bool {
   self == if @known == 1 { Predictor { ..jumped, spread: @spread } } else { jumped }
 }
 
+// A proof's numbers can be too large for an Int, so these are wrapped before any code gets them.
 pub proof fn jump_moves_prediction(series: Predictor, size: Int, motion: Int, value: Int) {
+  spec moved = series.after_jump(Int.wrap(size)).after_taking_back(Int.wrap(motion))
+
   require not series.is_empty(), motion == 0 or series.known == 2
-  claim value -% series.after_jump(size).after_taking_back(motion).predicted()
-    == value -% series.predicted() -% size -% motion
+
+  claim Int.wrap(value) -% moved.predicted()
+    == Int.wrap(value) -% series.predicted() -% Int.wrap(size) -% Int.wrap(motion)
 }
 
 pub proof fn jump_commutes(series: Predictor, size: Int, value: Int, wander: Wander) {

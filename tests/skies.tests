@@ -6,9 +6,9 @@ pub const interval = 1000
 // A millisecond at the speed of light, in millimetres.
 pub const millisecond = 299_792_458
 
-// Sixty epochs of satellites 1 to `count`.
-pub fn of(count: Int) -> List<Epoch> {
-  List.filled_by(60, t => {
+// Epochs of satellites 1 to `count`.
+pub fn of(count: Int, length: Int = 60) -> List<Epoch> {
+  List.filled_by(length, t => {
     observations = List.filled_by(count, i => {
       s = i + 1
       first = 20_000_000_000 + 100_000 * (s - 4) * t + 10 * s * t * t

@@ -1,7 +1,10 @@
 // Tells a record whose size is false from one that's cut short, once the stream has ended.
+import random
 import rangelog { Damaged, Decoder, Epoch, Finding }
+import ./agreement
+import ./plain
 import ./salvage { given, lost, salvaged }
-import ./sections { sample }
+import ./sections { Written, sample }
 import ./skies
 
 // What the ordinary reader gives, and what stopped it.
@@ -56,4 +59,63 @@ test "large records read back, and are incomplete when they're cut" {
   (epochs, offset) = (log.epochs[..count], log.offsets[count])
   expect heard(log.bytes[..cut]) == Heard { epochs, damage: :truncated(offset) }
   expect salvaged(log.bytes[..cut]) == given(epochs) + [Finding.incomplete(offset)]
+}
+
+// The log up to the end of this record's measurements, with `extra` added to its stated size. The
+// interval has to take one byte.
+pub fn with_false_size(log: Written, version: Int, at: Int, extra: Int) -> List<u8> {
+  frame = log.records(at, at + 1)
+  size_at = if frame[0] != 0 { 0 } else if version == 1 { 5 } else { 8 }
+  more_bit: u8 = if version == 1 { 0x80 } else { 0x40 }
+  digits = frame[size_at..].find_where(byte => (byte & more_bit) == 0) else panic("a size ends")
+  check_size = if version == 3 and size_at > 0 { 4 } else { 2 }
+  record = frame[size_at + digits + 1..frame.size - check_size]
+
+  var bytes = copy log.bytes[..log.offsets[at] + size_at]
+  plain.put_number(edit bytes, record.size + extra, version)
+  bytes + record
+}
+
+type SatelliteCount = Int where 0 <= it <= 7
+
+fn drawn_log(version: Int, seed: Int, count: SatelliteCount) -> Written {
+  sections.write_in(version, agreement.rough_passage(seed, count, 5)[..8], 10, 3)
+}
+
+test "any record whose measurements end before its size is damaged, however much follows them" (
+  seed: Int,
+  count: SatelliteCount,
+) {
+  version = each(1, 2, 3)
+  log = drawn_log(version, seed, count)
+  var rng = random.new(seed)
+  for at, offset in log.offsets[..log.epochs.size] {
+    for extra in [1, 2 + rng.below(1 << rng.below(21))] {
+      for following in [0, 1, 2, rng.below(100)] {
+        file = with_false_size(log, version, at, extra) + List.filled(following, u8(255))
+        expect heard(file) == damaged(log.epochs[..at], offset)
+        expect salvaged(file) == given(log.epochs[..at]) + lost(offset, file.size)
+      }
+    }
+  }
+}
+
+test "any record that's merely cut is incomplete" (seed: Int, count: SatelliteCount) {
+  set_time_limit(120s)
+  log = drawn_log(each(1, 2, 3), seed, count)
+  for at, offset in log.offsets[..log.epochs.size] {
+    epochs = log.epochs[..at]
+    for cut in offset + 1..log.offsets[at + 1] {
+      expect listen(log.bytes[..cut], cut, true) == Heard { epochs, damage: :truncated(offset) }
+      expect rangelog.salvage(log.bytes[..cut]) == given(epochs) + [Finding.incomplete(offset)]
+    }
+  }
+}
+
+test "so is the first record of a copy, though it isn't tied to the record before" {
+  log = sample()
+  for cut in 1..log.records(20, 21).size {
+    expect salvaged(log.records(0, 40) + log.records(20, 21)[..cut])
+      == given(log.epochs[..40]) + [Finding.incomplete(630)]
+  }
 }

@@ -368,7 +368,7 @@ fn Model.record(edit self, take bits: List<Bool>, epoch: Epoch) -> List<u8> {
   bytes
 }
 
-fn put_number(edit frame: List<u8>, number: Int, version: Int) {
+pub fn put_number(edit frame: List<u8>, number: Int, version: Int) {
   if version == 1 { return leb128.put(edit frame, u64(number)) }
   byte = number % 64 + if number >= 64 { 64 } else { 0 }
   frame.push(u8(byte + 128 * (byte.count_ones() % 2)))

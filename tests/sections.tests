@@ -1,6 +1,7 @@
 // Where sections begin, and how the ordinary reader takes them.
 import rangelog { Encoder, Epoch, Observation }
 import ./agreement
+import ./plain
 import ./saved
 import ./skies
 
@@ -16,6 +17,13 @@ pub fn write(epochs: [Epoch], interval: Int, section_length: Int, asked: [Int] =
   }
 
   log
+}
+
+// The same in any version. Only version 3 has sections.
+pub fn write_in(version: Int, epochs: [Epoch], interval: Int, section_length: Int) -> Written {
+  if version == 3 { return write(epochs, interval, section_length) }
+  offsets = List.filled_by(epochs.size + 1, count => plain.encode(epochs[..count], interval, version).size)
+  Written { epochs, bytes: plain.encode(epochs, interval, version), offsets }
 }
 
 // The sky of 8, in sections of 20.

@@ -12,13 +12,14 @@ Rules 2, 3 and 9 hold within the limits that README.md gives.
 4. A satellite that returns after a long gap never uses its stale history.
 5. The coder keeps a fixed amount of state for each satellite, however long the voyage is.
 6. If my log is cut short or damaged, I can read the records before that point, and I'm told where it is. No bytes can crash the reader.
-7. In a log of version 2 or 3, a cut is never called damage, and one flipped bit is never called a cut.
+7. A cut is never called damage. In a log of version 2 or 3, one flipped bit is never called a cut.
 8. Each section can be read without any byte before it. Where sections begin changes nothing about slips, jumps, jamming or gaps.
 9. Salvage gives back, exactly and in order, every section whose own bytes are intact, and a damaged section's epochs up to its damage, within the odds of the checks. A repeat is only passed over as far as its epochs have been given, so a good copy makes up for a damaged one.
 10. Salvage never skips a byte without telling me, and no bytes can crash or hang it. Its memory doesn't grow with the length of a bad stretch, and the sizes of the pieces never change its answer.
 11. Apart from a log's first section, sending a section several times in a row never makes salvage give one of its epochs twice. Each extra copy whose first record is intact is reported once, in its place, and not as a loss.
 12. Looking for repeats changes nothing about how a stream that has none is salvaged, within the odds of the checks.
 13. A program that uses the package as README.md shows can be released, with no edit to the package and no special option.
+14. If a record's measurements end before its stated size does, it's damaged, whether or not the rest has arrived.
 
 ## Other rules that a user would notice
 - A signal keeps its history through a short gap only if it was measured in the three epochs before the gap, or two for a second frequency. One that flickers faster starts afresh each time.
@@ -33,6 +34,7 @@ Rules 2, 3 and 9 hold within the limits that README.md gives.
 - A section that isn't its log's first can only begin a stream, or follow the section before it. Salvage also lets repeats come between the two. After any other log it's reported as damage, or as a loss of no bytes, since its own log's start is missing.
 - Asking for a section where one would begin anyway, or with no epoch after it, changes no bytes.
 - If a cut record's missing bytes happen to be the same as the next section's first ones, salvage gives both that record and the section. The loss between them begins and ends at the section's start. It's reported even if either is part of a repeat.
+- A record that holds something impossible is damaged too, though the rest of it hasn't arrived. Its check, and its tie to the section before, only count once it's whole.
 - If the stream ends partway through the first record after a bad stretch, that record is part of the loss, and isn't called incomplete.
 - A loss in a section's first copy is still reported when a later copy makes up for it, since it's known first.
 - If no copy of a section reached its end, there's a loss before the next section, even if it's of no bytes and an earlier copy had a loss too.

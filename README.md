@@ -42,7 +42,8 @@ fn main() {
 - **Sections** have 300 epochs, or as many as you choose with `Encoder(interval, section_length: 60)`. Only epochs that are written count. `encoder.begin_section()` has the next epoch begin one, and the count starts again there, so call it when you change files. A Decoder can begin at any section's first byte. It notices records that are missing just before a section, and a section that's missing or repeated.
 - **A whole log** can be handled in one call, by `rangelog.encode(epochs, interval)` and `rangelog.decode(bytes)`. `encode` takes a `section_length` too.
 - **Damage** makes `next` or `finish` fail with `Damaged`, which has the offset of the first bad record. You get every epoch before it, and none after. To get those too, salvage the log. A log that's cut exactly between records just looks shorter, even if another follows it.
-- **To carry on after a restart,** give a new Encoder a new file. You can append to the old one instead if it reads to its end, or once you've cut it at the offset of its damage. Keep a copy of what you cut off, since good logs may follow damage. One flipped bit never makes a record look incomplete, but worse damage to its size can, and so can one bit in a log of version 1. If you append after a cut record, only salvage reads the new log.
+- **A last record that's cut short** is called incomplete. If its measurements end before its stated size does, it's called damaged, whether or not the rest has arrived. Where the bytes run out before the measurements end, and show nothing impossible, they can't settle it. So a damaged record near a stream's end may still be called incomplete.
+- **To carry on after a restart,** give a new Encoder a new file. You can append to the old one instead if it reads to its end, or once you've cut it at the offset of its damage. Keep a copy of what you cut off, since good logs may follow damage. From version 2 on, one flipped bit never makes a record look incomplete. If you append after a cut record, only salvage reads the new log.
 - **Versions.** Logs are written in version 3. Those of versions 1 and 2 still read back, each as one section, and all three can follow each other in one file.
 
 demo/main.stet logs an hour of a made-up voyage, reads back a copy that was cut short, and salvages one that has lost its start. Build and run it with `stet build demo/main.stet -o tmp/demo && tmp/demo`. The format is described at the top of coder/frame.stet, coder/preface.stet and coder/record.stet.

@@ -14,7 +14,7 @@ part salvage, trail, spec/rangelog, spec/salvage, spec/intact, proofs/intact
 
 import ./coder/bits { Reader, Writer }
 import ./coder/epoch as types
-import ./coder/frame { Frame, Link }
+import ./coder/frame { Frame, Link, Stub }
 import ./coder/log { Logbook, Sender }
 import ./coder/record { Preface, Sky }
 
@@ -43,7 +43,7 @@ OutOfOrder is Shown {
 }
 
 // Each case has the offset of the first frame that can't be read. A damaged frame can look
-// `truncated` only in a log of version 1, or if the damage is more than one flipped bit.
+// `truncated` only if its bytes run out before its measurements end or show a fault.
 pub type Damaged = bad_header(Int) | corrupt(Int) | truncated(Int)
 
 Damaged is Shown {
@@ -259,7 +259,7 @@ fn Decoder.read_frame(edit self) -> Bool fails Damaged {
   if @damage is some(damage) { fail damage }
   found = match frame.parse(@input[@used..], @link) {
     :whole(whole) => whole
-    :incomplete => return false
+    :incomplete(_) => return false
     :bad_header => fail Damaged.bad_header(@offset)
     :corrupt => fail Damaged.corrupt(@offset)
   }
@@ -299,7 +299,25 @@ inline fn read_record(
 
   // The check comes last, since a false size can make it cover megabytes, and salvage may meet one
   // every few bytes. Reading stops where the record's own bits do.
-  if sky.read(reader, edit epoch) { found.check() } else { none }
+  if sky.read(reader, edit epoch) is :whole { found.check() } else { none }
+}
+
+// Whether the next frame, which hasn't all arrived, can't be a good one whatever comes next.
+fn Decoder.shows_damage(self) -> Bool {
+  frame.parse(@input[@used..], @link) is :incomplete(some(stub)) and not may_be_cut(stub, @sky)
+}
+
+// Reads the stub with a sky of its own, since the real one is needed if the rest arrives. The tie
+// doesn't count, since a copy of a section that's cut short isn't damaged.
+fn may_be_cut(stub: Stub, sky: Sky) -> Bool {
+  var reader = Reader(stub.record), epoch = Epoch { time: 0, observations: [] }
+  var trial = if stub.interval is none { copy sky } else { Sky(1) }
+  if stub.interval is some(interval)
+      and trial.read_preface(edit reader, stub.version, interval) is :impossible {
+    return reader.has_run_out()
+  }
+
+  trial.read(reader, edit epoch) is :cut
 }
 
 fn stream_is_too_long() -> never { panic("a stream is shorter than 2^63 bytes") }
@@ -324,7 +342,8 @@ pub fn Decoder.finish(edit self) fails Damaged {
     invariant if (old self).is_waiting() { identical(self, old self) }
   }
 
-  if @used < @input.size { fail Damaged.truncated(@offset) }
+  if @used == @input.size { return }
+  fail if @shows_damage() { Damaged.corrupt(@offset) } else { Damaged.truncated(@offset) }
 }
 
 // Compresses a whole log.

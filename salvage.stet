@@ -153,6 +153,7 @@ fn Salvager.read_on(edit self, has_ended: Bool) -> Finding? {
   }
 
   if not has_ended { return none }
+  if @decoder.shows_damage() { return @search(offset, has_ended) }
   finding = @search(offset, has_ended)
   if @stage is :reading and finding is some(:loss(_)) { :incomplete(offset) } else { finding }
 }

@@ -245,6 +245,11 @@ pub inline fn Reader.get_short_rice(edit self, shift: Shift) -> u64? {
   (u64(zeros) <<% shift) | low_bits(word >> (zeros + 1), shift)
 }
 
+// Whether the reads went past the end before they met an impossible width.
+pub inline fn Reader.has_run_out(self) -> Bool {
+  @position > 8 * @bytes.size and not @saw_bad_width
+}
+
 // Whether the reads were all possible, and took everything but the zeros that pad the last byte.
 pub fn Reader.ended_cleanly(self) -> Bool {
   claim if @is_at_padding() { result }

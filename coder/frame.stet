@@ -91,7 +91,12 @@ pub inline fn Frame.check(self) -> Link? {
   Link { ..@before, crc: crc_after }
 }
 
-pub type Parsed = whole(Frame) | incomplete | bad_header | corrupt
+// The start of a frame that hasn't all arrived. It never has the record's last byte, so a good
+// record's measurements can't end within it.
+pub data Stub { version: Version, interval: Interval?, record: [u8] }
+
+// An incomplete frame has a stub once its size has arrived.
+pub type Parsed = whole(Frame) | incomplete(Stub?) | bad_header | corrupt
 
 // Finds the frame at the start of the input, which still has to be checked. `before` is none if no
 // section has begun.
@@ -109,7 +114,7 @@ pub inline fn parse(input: [u8], before: Link?) -> Parsed {
     if sent.can_follow(before)
         and input.size < sent.bytes().size
         and sent.bytes().starts_with(input) {
-      result is :incomplete
+      result is :incomplete(_)
     }
   } by {
     has_parts(input, sent)
@@ -121,13 +126,13 @@ pub inline fn parse(input: [u8], before: Link?) -> Parsed {
     if sent.version is not :v1
         and sent.can_follow(before)
         and starts_with_one_flip(input, sent.bytes()) {
-      result is not :incomplete
+      result is not :incomplete(_)
     }
   } by {
     flip_is_found(input, sent)
   }
 
-  first = input.first() else return :incomplete
+  first = input.first() else return :incomplete(none)
   link = before else return parse_first(input)
   if first == 0 { return parse_first(input) }
   if link.version is :v1 and input[1..].starts_with(stem[1..]) { return :corrupt }
@@ -147,7 +152,7 @@ inline fn parse_first(input: [u8]) -> Parsed {
   version = version_in(input)
   expected = signature_of(version)
   if not input.starts_with(expected) {
-    return if expected.starts_with(input) { :incomplete } else { :bad_header }
+    return if expected.starts_with(input) { :incomplete(none) } else { :bad_header }
   }
 
   match read_number(input[expected.size..], version) {
@@ -155,7 +160,7 @@ inline fn parse_first(input: [u8]) -> Parsed {
       interval = Interval.of(value) else return :bad_header
       parse_from_size(input, expected.size + size, interval, Link { version, crc: 0 })
     }
-    :incomplete => :incomplete
+    :incomplete => :incomplete(none)
     :damaged => :bad_header
   }
 }
@@ -165,7 +170,7 @@ inline fn parse_from_size(input: [u8], size_at: Size, interval: Interval?, befor
 
   (record_size, at) = match read_number(input[size_at..], before.version) {
     :number(value, size) => (value, size_at + size)
-    :incomplete => return :incomplete
+    :incomplete => return :incomplete(none)
     :damaged => return :corrupt
   }
 
@@ -173,7 +178,11 @@ inline fn parse_from_size(input: [u8], size_at: Size, interval: Interval?, befor
   if record_size > max_record_size(before.version, interval) { return :corrupt }
   end = at + record_size
   size = end + check_size(before.version, interval)
-  if input.size < size { return :incomplete }
+  if input.size < size {
+    record = input[at..].first_items(max(record_size - 1, 0))
+    return :incomplete(Stub { version: before.version, interval, record })
+  }
+
   :whole(Frame { interval, record: input[at..end], bytes: input[..size], before })
 }
 

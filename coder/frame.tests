@@ -20,7 +20,7 @@ test "a frame reads back, whatever follows it" (
 
 test "a frame that's cut anywhere is incomplete" {
   bytes = framed(each(some(1_000_000), none), List.filled(300, u8(0xff)), 0)
-  for size in 0..bytes.size { expect parse(bytes[..size], link(0)) is :incomplete }
+  for size in 0..bytes.size { expect parse(bytes[..size], link(0)) is :incomplete(_) }
 }
 
 test "a log has to begin with a header of a known version, and a possible interval" {
@@ -40,12 +40,12 @@ test "a log has to begin with a header of a known version, and a possible interv
 }
 
 test "an impossible size is refused at once" {
-  expect parse([0xc0, 0xc0, 0xc0, 0x88], link(0)) is :incomplete
+  expect parse([0xc0, 0xc0, 0xc0, 0x88], link(0)) is :incomplete(_)
   expect parse([0x41, 0xc0, 0xc0, 0x88], link(0)) is :corrupt
   expect parse([0xff; 11], link(0)) is :corrupt
 
   old_link = Link { version: :v1, crc: 0 }
-  expect parse([0x80, 0x80, 0x80, 0x01], old_link) is :incomplete
+  expect parse([0x80, 0x80, 0x80, 0x01], old_link) is :incomplete(_)
   expect parse([0x81, 0x80, 0x80, 0x01], old_link) is :corrupt
   expect parse([0xff; 10], old_link) is :corrupt
 }

@@ -56,19 +56,27 @@ pub simd fn Sky.write(edit self, edit writer: Writer, epoch: Epoch) {
   if epoch.observations.size < @tracks.size { @drop_expired_tracks() }
 }
 
-// Replaces the epoch with the one that the reader has left. If that's impossible this returns
-// false, and then neither the epoch nor the sky is of any use.
-pub simd fn Sky.read(edit self, start: Reader, edit epoch: Epoch) -> Bool {
+// A record is `cut` if its bytes run out before they show any fault. It's `wrong` if they hold
+// something impossible, or go on after its measurements.
+pub type Outcome = whole | cut | wrong
+
+inline fn fault_in(reader: Reader) -> Outcome {
+  if reader.has_run_out() { :cut } else { :wrong }
+}
+
+// Replaces the epoch with the one that the reader has left. Unless that's whole, neither the epoch
+// nor the sky is of any use.
+pub simd fn Sky.read(edit self, start: Reader, edit epoch: Epoch) -> Outcome {
   claim every memory: Memory {
     every sent: Epoch {
       if (old self).is_in_step(memory) and memory.is_left_in(start, sent) {
-        result and epoch == sent and @is_in_step(memory.after(sent))
+        result is :whole and epoch == sent and @is_in_step(memory.after(sent))
       }
     }
   }
 
   var reader = copy start
-  if not @read_opening(edit reader) { return false }
+  if not @read_opening(edit reader) { return fault_in(reader) }
   shared = @clock.read(edit reader, @tracks)
   prove every memory: Memory {
     every sent: Epoch {
@@ -85,13 +93,16 @@ pub simd fn Sky.read(edit self, start: Reader, edit epoch: Epoch) -> Bool {
     unfold memory.bits_for(sent)
   }
 
-  if shared is some(claimed) and not claimed.is_possible(@tracks, @version) { return false }
+  if shared is some(claimed) and not claimed.is_possible(@tracks, @version) {
+    return fault_in(reader)
+  }
+
   wander = @clock.apply(edit @tracks, shared)
 
   epoch.time = @time
   read_tracks(edit reader, edit @tracks, edit epoch.observations, wander, shared?.reference)
   if epoch.observations.size < @tracks.size { @drop_expired_tracks() }
-  reader.ended_cleanly()
+  if reader.ended_cleanly() { :whole } else { fault_in(reader) }
 }
 
 // Reads the time and the roster's changes, and returns false if they're impossible.

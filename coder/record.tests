@@ -28,7 +28,7 @@ fn epoch_at(t: Int, satellites: [u16]) -> Epoch {
 fn Sky.code(edit self, epoch: Epoch) -> List<u8> {
   var decoder = copy self, writer = Writer(), decoded = Epoch { time: 0, observations: [] }
   @write(edit writer, epoch)
-  expect decoder.read(Reader(writer.bytes()), edit decoded) and decoded == epoch
+  expect decoder.read(Reader(writer.bytes()), edit decoded) is :whole and decoded == epoch
   expect decoder.tracks == @tracks
   copy writer.bytes()
 }
@@ -428,7 +428,7 @@ test "a record whose reference can't be one is refused" {
   roster.write_changes(edit writer, changes)
   writer.put(u64(reference + 1), 4)
   for _ in 0..2 { writer.put(0xff_ffff_ffff, 40) }
-  expect not sky.read(Reader(writer.bytes()), edit epoch)
+  expect sky.read(Reader(writer.bytes()), edit epoch) is :wrong
   expect epoch.observations.is_empty()
 }
 
@@ -667,7 +667,7 @@ fn restarts_in_sections(epochs: [Epoch], length: Int) -> List<List<u16>> {
       expect sky.read_preface(edit reader, :v3, interval) is not :impossible
     }
 
-    expect sky.read(reader, edit decoded) and decoded == epoch
+    expect sky.read(reader, edit decoded) is :whole and decoded == epoch
     sky.restarted()
   })
 }

@@ -22,7 +22,8 @@ pub fn write(epochs: [Epoch], interval: Int, section_length: Int, asked: [Int] =
 // The same in any version. Only version 3 has sections.
 pub fn write_in(version: Int, epochs: [Epoch], interval: Int, section_length: Int) -> Written {
   if version == 3 { return write(epochs, interval, section_length) }
-  offsets = List.filled_by(epochs.size + 1, count => plain.encode(epochs[..count], interval, version).size)
+  offsets =
+    List.filled_by(epochs.size + 1, count => plain.encode(epochs[..count], interval, version).size)
   Written { epochs, bytes: plain.encode(epochs, interval, version), offsets }
 }
 

@@ -1,8 +1,11 @@
 // How long noise can hold up a live reader, whose stream hasn't ended.
-import rangelog { Finding, Salvager }
-import ./false_sizes { damaged, heard }
+import random { Rng }
+import rangelog { Epoch, Finding, Observation, Salvager }
+import ./false_sizes { damaged, heard, listen, with_false_size }
+import ./plain
 import ./repeats { repeated }
 import ./salvage { given, lost, salvaged }
+import ./sea
 import ./sections { Written }
 import ./skies
 
@@ -55,4 +58,86 @@ test "nor does noise in a repeat" {
       + repeated(3995, 4799)
       + lost(4799, 6003)
       + given(log.epochs[600..1031])
+}
+
+const longest_wait = 4096
+
+// Follows the spoiled bytes with just enough good ones, and checks that neither reader is behind.
+fn check_has_caught_up(spoiled: [u8], rest: [u8], log: Written, piece_size: Int) {
+  var file = spoiled + rest
+  while file.size < spoiled.size + longest_wait { file.extend(log.bytes) }
+  file.truncate(spoiled.size + longest_wait)
+
+  // Only the report of the stream's last bytes has to wait for its end.
+  var expected = rangelog.salvage(file)
+  if expected.last() is some(:loss(_) | :incomplete(_)) { _ = expected.pop() }
+  damage = listen(file, piece_size, has_ended: false).damage
+  expect damage is some(:bad_header(_) | :corrupt(_))
+  for size in [piece_size, file.size] { expect found_in_pieces(file, size) == expected }
+}
+
+// Random bytes, which may begin with a large size, and may end in runs as a stuck line's would.
+fn drawn_noise(version: Int, edit rng: Rng) -> List<u8> {
+  var bytes = List<u8>()
+  if rng.chance(0.8) {
+    plain.put_number(edit bytes, rng.between(longest_wait, 1 << 21), version)
+  }
+
+  bytes += List.filled_by(if rng.chance(0.5) { 4 } else { 16 }, _ => u8.wrap(rng.next()))
+  for _ in 0..rng.below(3) { bytes.grow_by(rng.below(3000), u8.wrap(rng.next())) }
+  bytes
+}
+
+// The seeds are fixed, since the checks are allowed to miss one damaged record in 65,536.
+test "with up to 40 satellites, noise holds nothing up for over 4,096 bytes, wherever it falls" {
+  set_time_limit(120s)
+  (version, count) = (each(1, 2, 3), each(0, 1, 11, 40))
+  var rng = random.new(count)
+  log = sections.write_in(version, sea.passage(version, count)[..9], sea.interval, 3)
+  for offset in log.offsets[..log.epochs.size] {
+    // A header and a size are within the first 12 bytes.
+    for step in 0..16 {
+      at = min(offset + if step < 12 { step } else { rng.below(1000) }, log.bytes.size - 1)
+      for _ in 0..4 {
+        burst = drawn_noise(version, edit rng)
+        resume = if rng.chance(0.5) { at } else { min(at + burst.size, log.bytes.size) }
+        check_has_caught_up(log.bytes[..at] + burst, log.bytes[resume..], log, 1 + rng.below(50))
+      }
+    }
+  }
+}
+
+test "nor does a large size and then a line that's stuck, first at any byte and then at zero" {
+  set_time_limit(120s)
+  log = sections.sample()
+  for byte in 0..256 {
+    for (length, zeros) in [(1, 0), (500, 0), (2900, 0), (2900, 1300), (2900, 4000)] {
+      burst = concat([noise, List.filled(length, u8(byte)), List.filled(zeros, u8(0))])
+      check_has_caught_up(log.records(0, 25) + burst, log.records(25, 60), log, 100)
+    }
+  }
+}
+
+// Forty satellites whose ranges turn wild, or else forty new ones in every second epoch.
+fn costly_sky(has_turnover: Bool) -> List<Epoch> {
+  var rng = random.new(1)
+  List.filled_by(12, t => {
+    observations = List.filled_by(40, i => {
+      satellite = u16(1600 * i + if has_turnover { t / 2 } else { 0 })
+      if t < 8 or has_turnover { return Observation { satellite, first: 0, second: 0 } }
+      Observation { satellite, first: Int.wrap(rng.next()), second: Int.wrap(rng.next()) }
+    })
+
+    Epoch { time: 10 * t, observations }
+  })
+}
+
+test "nor does a false size on the longest records that 40 satellites make" {
+  version = each(1, 2, 3)
+  log = sections.write_in(version, costly_sky(each(false, true)), 10, each(1, 300))
+  for at, offset in log.offsets[..log.epochs.size] {
+    file = with_false_size(log, version, at, 1_000_000) + List.filled(longest_wait, u8(255))
+    expect heard(file[..offset + longest_wait], has_ended: false)
+      == damaged(log.epochs[..at], offset)
+  }
 }

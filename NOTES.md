@@ -4,7 +4,7 @@
 - Can two different sections agree in their first 65,536 records, and then arrive one after the other? Telling every such pair from a repeat (rule 9) takes memory that grows with a section (against rule 5). I've assumed that they can't, so past that many records a copy is known by its length alone. README.md gives this as a limit.
 
 ## Rules that must always hold
-Rules 2, 3 and 9 hold within the limits that README.md gives.
+Rules 2, 3, 9 and 15 hold within the limits that README.md gives.
 
 1. I get back every time, every measurement and every absence exactly as I gave it, from a log of any version, whatever its sections' lengths.
 2. A slip on one satellite restarts only that satellite's predictor. However many lose or regain their first frequency, that restarts only those.
@@ -15,11 +15,14 @@ Rules 2, 3 and 9 hold within the limits that README.md gives.
 7. A cut is never called damage. In a log of version 2 or 3, one flipped bit is never called a cut.
 8. Each section can be read without any byte before it. Where sections begin changes nothing about slips, jumps, jamming or gaps.
 9. Salvage gives back, exactly and in order, every section whose own bytes are intact, and a damaged section's epochs up to its damage, within the odds of the checks. A repeat is only passed over as far as its epochs have been given, so a good copy makes up for a damaged one.
-10. Salvage never skips a byte without telling me, and no bytes can crash or hang it. Its memory doesn't grow with the length of a bad stretch, and the sizes of the pieces never change its answer.
+10. Salvage never skips a byte without telling me, and no bytes can crash or hang it. Its memory doesn't grow with the length of a bad stretch.
 11. Apart from a log's first section, sending a section several times in a row never makes salvage give one of its epochs twice. Each extra copy whose first record is intact is reported once, in its place, and not as a loss.
 12. Looking for repeats changes nothing about how a stream that has none is salvaged, within the odds of the checks.
 13. A program that uses the package as README.md shows can be released, with no edit to the package and no special option.
 14. If a record's measurements end before its stated size does, it's damaged, whether or not the rest has arrived.
+15. With up to 40 satellites, noise holds a live reader up for 4,096 bytes at most, wherever it falls. Once that many have followed it, salvage has caught up with the sections that have arrived, and the ordinary reader has reported the damage.
+16. An undamaged log gives just its epochs, each as soon as its record has arrived.
+17. The sizes of the pieces never change what either reader finds, or its order.
 
 ## Other rules that a user would notice
 - A signal keeps its history through a short gap only if it was measured in the three epochs before the gap, or two for a second frequency. One that flickers faster starts afresh each time.

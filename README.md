@@ -68,7 +68,8 @@ fn main() {
 At damage, or if the stream begins partway through a section, salvage carries on at the next section whose first record is intact.
 - **A loss** has the offsets where reading stopped and where it resumed, or else where the stream ended. They're equal if records are missing but no bytes were skipped. Bad stretches with no epoch or repeat between them make one loss.
 - **A repeat** is the section that salvage last read, sent again from its first byte, perhaps after bad bytes. Its epochs aren't given again. Each extra copy is reported once, with the offsets where the bytes that were passed over begin and end. A copy that stops early is a shorter repeat, and damage ends one at the damaged record. If a copy gets further than the earlier ones did, the repeat ends there, and the epochs that were missing follow it.
-- **For a live stream,** or a file whose epochs won't all fit in memory, use a `Salvager()`. `push` each piece, and call `next` until it returns none. At the end, `finish` returns the findings that are left. Those can include epochs, since a cut or damaged record may claim up to 8 MB that follow it, and salvage waits for those bytes or for the end.
+- **For a live stream,** or a file whose epochs won't all fit in memory, use a `Salvager()`. `push` each piece, and call `next` until it returns none. At the end, `finish` returns the findings that are left. Those can include epochs, since a cut or damaged record may claim bytes that follow it.
+- **Noise** holds a live stream up for 4,096 bytes at most, with up to 40 satellites. Once that many have followed it, salvage has caught up with the sections that have arrived, and a Decoder has reported the damage. The limits below give the longer waits.
 - **Memory** doesn't grow with a bad stretch. Salvaging a gigabyte of false starts that each claimed 8 MB took 19 MB. To know a repeat, salvage keeps 4 bytes for each record of the last section, up to 256 KB. Zeros or random bytes are skipped at over 500 MB a second.
 
 | The odds that | are about one in |
@@ -88,6 +89,8 @@ None of these loses a measurement from an undamaged log.
 - **A satellite that's hidden while all the others change frequency** may restart, since nothing measures the clock's wander for the next three epochs. On drawn passages it did about one time in 25.
 - **An early jump,** in the second or third epoch after a start or a long gap, has to stand out from motion. At least two satellites, and more than half, must have errors within a sixteenth of the median. So in the second epoch it has to be about 16 times the differences between their movements in an epoch. Like any jump, it must also be about ten times the clock's usual wander, which in a new log means 786,432 units. A smaller one can cost several bytes for each satellite.
 - **A jump costs more** when only one satellite is in view (about 45 bytes), or when the time of measuring steps with it (57 bytes with eight satellites).
+- **Bytes that are made to look like a huge record** can hold a live reader up for longer than noise does. A record that hasn't all arrived is inspected at 2,048, 4,096, 6,144 and 8,192 bytes, and then each time that doubles. So the wait can be twice as long as the bytes look like a record, and at most 8 MB.
+- **With more than 40 satellites,** noise can hold a reader up for twice the length of the record that it hits, or for 48 bytes for each satellite in the last epoch read. So it can if dozens have set just before a section begins, since its first record still has their histories.
 - **Logs in one file** aren't tied together, so records that are lost from the end of one aren't noticed.
 - **A log's first section** can't be told from a new log, so if it's sent again, its epochs are given again and nothing is reported. That covers the whole of a log of version 1 or 2.
 - **A section that's older than the last one read** is given again too, after its loss.

@@ -10,7 +10,7 @@ pub module
 // Every index, shift and sum in the package has to be proved safe, so no log can crash its reader.
 must only panic explicitly
 
-part salvage, trail, spec/rangelog, spec/salvage, spec/intact, proofs/intact
+part salvage, stub, trail, spec/rangelog, spec/salvage, spec/intact, proofs/intact
 
 import ./coder/bits { Reader, Writer }
 import ./coder/epoch as types
@@ -133,6 +133,12 @@ pub type Decoder {
   input: List<u8> = [],
   used: Size = 0,
   offset: Int = 0,
+
+  // How many satellites the last good epoch had. A bad frame, or the caller, can change `latest`.
+  satellite_count: Size = 0,
+
+  // The latest part of an unfinished frame that showed no damage: its offset, and its size.
+  inspected: (Int, Size) = (0, 0),
 } where used <= input.size
   claim if @damage is some(damage) { damage.offset() == @offset }
 
@@ -160,7 +166,7 @@ inline fn Decoder.release(edit self, count: Size) {
 // Returns the next epoch, or none if its frame hasn't all arrived. Once this has failed it always
 // fails, since each record depends on those before it. The epoch is lent, and its memory is reused.
 pub fn Decoder.next(edit self) -> edit Epoch? fails Damaged {
-  if not @read_frame() { return none }
+  if not @read_or_inspect() { return none }
   @latest
 }
 
@@ -270,7 +276,7 @@ fn Decoder.read_frame(edit self) -> Bool fails Damaged {
     fail Damaged.corrupt(@offset)
   }
 
-  @link = link
+  (@link, @satellite_count) = (link, @latest.observations.size)
   @used += found.bytes.size
   @offset = @offset.checked_add(found.bytes.size) else stream_is_too_long()
   true
@@ -302,24 +308,6 @@ inline fn read_record(
   if sky.read(reader, edit epoch) is :whole { found.check() } else { none }
 }
 
-// Whether the next frame, which hasn't all arrived, can't be a good one whatever comes next.
-fn Decoder.shows_damage(self) -> Bool {
-  frame.parse(@input[@used..], @link) is :incomplete(some(stub)) and not may_be_cut(stub, @sky)
-}
-
-// Reads the stub with a sky of its own, since the real one is needed if the rest arrives. The tie
-// doesn't count, since a copy of a section that's cut short isn't damaged.
-fn may_be_cut(stub: Stub, sky: Sky) -> Bool {
-  var reader = Reader(stub.record), epoch = Epoch { time: 0, observations: [] }
-  var trial = if stub.interval is none { copy sky } else { Sky(1) }
-  if stub.interval is some(interval)
-      and trial.read_preface(edit reader, stub.version, interval) is :impossible {
-    return reader.has_run_out()
-  }
-
-  trial.read(reader, edit epoch) is :cut
-}
-
 fn stream_is_too_long() -> never { panic("a stream is shorter than 2^63 bytes") }
 
 // Says that the stream has ended, and fails if that's partway through a frame. Any epochs that
@@ -343,7 +331,7 @@ pub fn Decoder.finish(edit self) fails Damaged {
   }
 
   if @used == @input.size { return }
-  fail if @shows_damage() { Damaged.corrupt(@offset) } else { Damaged.truncated(@offset) }
+  fail if @ends_in_damage() { Damaged.corrupt(@offset) } else { Damaged.truncated(@offset) }
 }
 
 // Compresses a whole log.

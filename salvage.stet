@@ -146,14 +146,14 @@ fn Salvager.give_epoch(edit self) -> Finding {
 fn Salvager.read_on(edit self, has_ended: Bool) -> Finding? {
   (start, offset) = (@decoder.used, @decoder.offset)
   if start == @decoder.input.size { return none }
-  is_whole = @decoder.read_frame() catch _ { return @search(offset, has_ended) }
+  is_whole = @decoder.read_or_inspect() catch _ { return @search(offset, has_ended) }
   if is_whole {
     @last_size = @decoder.used - start
     return @give_epoch()
   }
 
   if not has_ended { return none }
-  if @decoder.shows_damage() { return @search(offset, has_ended) }
+  if @decoder.ends_in_damage() { return @search(offset, has_ended) }
   finding = @search(offset, has_ended)
   if @stage is :reading and finding is some(:loss(_)) { :incomplete(offset) } else { finding }
 }
@@ -226,7 +226,7 @@ fn Salvager.pass_over(edit self, from: Int, has_ended: Bool) -> Finding? {
 
     spec before = @decoder
     (start, offset) = (@decoder.used, @decoder.offset)
-    is_whole = @decoder.read_frame() catch _ { break }
+    is_whole = @decoder.read_or_inspect() catch _ { break }
     prove every intact: Intact {
       if before.is_given(intact, has_ended) and before.is_among(intact) {
         count = intact.count_before(offset)
@@ -306,7 +306,7 @@ fn Decoder.find_section(edit self, from: Size, stopped_at: Int, has_ended: Bool)
 
     if not is_possible { continue }
     @restart_at(at)
-    is_whole = @read_frame() catch _ { continue }
+    is_whole = @read_or_inspect() catch _ { continue }
     if is_whole and @offset > stopped_at { return @used - at }
     if not is_whole and not has_ended { return none }
   }

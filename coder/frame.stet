@@ -93,7 +93,7 @@ pub inline fn Frame.check(self) -> Link? {
 
 // The start of a frame that hasn't all arrived. It never has the record's last byte, so a good
 // record's measurements can't end within it.
-pub data Stub { version: Version, interval: Interval?, record: [u8] }
+pub data Stub { version: Version, interval: Interval?, stated_size: Int, record: [u8] }
 
 // An incomplete frame has a stub once its size has arrived.
 pub type Parsed = whole(Frame) | incomplete(Stub?) | bad_header | corrupt
@@ -180,7 +180,7 @@ inline fn parse_from_size(input: [u8], size_at: Size, interval: Interval?, befor
   size = end + check_size(before.version, interval)
   if input.size < size {
     record = input[at..].first_items(max(record_size - 1, 0))
-    return :incomplete(Stub { version: before.version, interval, record })
+    return :incomplete(Stub { version: before.version, interval, stated_size: record_size, record })
   }
 
   :whole(Frame { interval, record: input[at..end], bytes: input[..size], before })

@@ -152,7 +152,7 @@ pub inline fn write_changes(edit writer: Writer, changes: [Change]) {
   writer.put(0, 1)
 }
 
-// Replaces the changes, or returns false if a satellite or its signals are impossible.
+// Replaces the changes, or returns false if they're cut short or impossible.
 pub inline fn read_changes(edit reader: Reader, edit changes: List<Change>) -> Bool {
   claim changes_rise(changes)
   claim every sent: List<Change> {
@@ -189,7 +189,7 @@ pub inline fn read_changes(edit reader: Reader, edit changes: List<Change>) -> B
       }
     }
 
-    if reader.get(1) == 0 { return true }
+    if reader.get(1) == 0 { return not reader.has_run_out() }
 
     // In its exact form, a list can't run on through a frame's header. Otherwise salvage could be
     // made to read one long list again for each of thousands of false starts in it.

@@ -38,7 +38,8 @@ pub fn write(edit writer: Writer, tracks: [Track], edit listing: List<Change>) {
   }
 }
 
-// Replaces the tracks. If the snapshot is impossible this returns false, and they're of no use.
+// Replaces the tracks. If the snapshot is cut short or impossible this returns false, and they're
+// of no use.
 pub fn read(edit reader: Reader, edit tracks: List<Track>, edit listing: List<Change>) -> Bool {
   claim roster.tracks_rise(tracks)
   claim every sent: List<Track> {
@@ -139,5 +140,6 @@ fn read_track(edit reader: Reader, listed: Change, base: Int) -> Track? {
   var range = try Predictor.restore(edit reader)
   range.jump(base)
   offset = try Predictor.restore(edit reader)
+  if reader.has_run_out() { return none }
   Track { satellite: listed.satellite, signals: listed.signals, range, is_on_second, offset }
 }

@@ -61,15 +61,19 @@ test "large records read back, and are incomplete when they're cut" {
   expect salvaged(log.bytes[..cut]) == given(epochs) + [Finding.incomplete(offset)]
 }
 
-// The log up to the end of this record's measurements, with `extra` added to its stated size. The
-// interval has to take one byte.
+fn end_of_number(frame: [u8], start: Int, version: Int) -> Int {
+  more_bit: u8 = if version == 1 { 0x80 } else { 0x40 }
+  last = frame[start..].find_where(byte => (byte & more_bit) == 0) else panic("a number ends")
+  start + last + 1
+}
+
+// The log up to the end of this record's measurements, with `extra` added to its stated size.
 pub fn with_false_size(log: Written, version: Int, at: Int, extra: Int) -> List<u8> {
   frame = log.records(at, at + 1)
-  size_at = if frame[0] != 0 { 0 } else if version == 1 { 5 } else { 8 }
-  more_bit: u8 = if version == 1 { 0x80 } else { 0x40 }
-  digits = frame[size_at..].find_where(byte => (byte & more_bit) == 0) else panic("a size ends")
+  signature_size = if version == 1 { 4 } else { 7 }
+  size_at = if frame[0] == 0 { end_of_number(frame, signature_size, version) } else { 0 }
   check_size = if version == 3 and size_at > 0 { 4 } else { 2 }
-  record = frame[size_at + digits + 1..frame.size - check_size]
+  record = frame[end_of_number(frame, size_at, version)..frame.size - check_size]
 
   var bytes = copy log.bytes[..log.offsets[at] + size_at]
   plain.put_number(edit bytes, record.size + extra, version)

@@ -141,3 +141,13 @@ test "nor does a false size on the longest records that 40 satellites make" {
       == damaged(log.epochs[..at], offset)
   }
 }
+
+test "a larger record with a false size is reported at the next inspection, whatever the pieces" {
+  log = sections.write(skies.of(1100, length: 2), skies.interval, 300)
+  (at, wait) = each((0, 16_384), (1, 6144))
+  (end, piece_size) = (log.offsets[at] + wait, each(1, 1000, 100_000))
+  file = with_false_size(log, 3, at, 1_000_000) + List.filled(wait, u8(255))
+  expect listen(file[..end - 1], piece_size, has_ended: false).damage is none
+  expect listen(file[..end], piece_size, has_ended: false)
+    == damaged(log.epochs[..at], log.offsets[at])
+}

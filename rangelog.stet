@@ -210,7 +210,7 @@ fn Decoder.read_frame(edit self) -> Bool fails Damaged {
           and if result {
             @has_taken(intact, count + 1) and @latest == intact.book.epochs[count]
           } else {
-            identical(self, old self) and @end() < intact.stream.size
+            identical(self, old self) and @is_waiting() and @end() < intact.stream.size
           }
       }
     }

@@ -27,6 +27,11 @@ inline fn size_to_inspect(arrived: Size) -> Size {
 }
 
 fn Decoder.inspect(edit self) fails Damaged {
+  claim if (old self).is_waiting() { succeeds }
+  claim if fails damage { damage.offset() == @offset }
+  claim identical(self, Decoder { ..old self, inspected: @inspected, damage: @damage })
+  claim fails or @damage == old @damage
+
   size = size_to_inspect(@input.size - @used)
   if size == 0 or @inspected == (@offset, size) { return }
   if @stub(size) is some(stub)
@@ -46,6 +51,12 @@ fn Decoder.ends_in_damage(self) -> Bool {
 
 // The stub that the next frame's first `size` bytes make.
 fn Decoder.stub(self, size: Size) -> Stub? {
+  claim if @is_waiting() and result is some(stub) {
+    any sender: Sender {
+      any epoch: Epoch { is_stub_of(stub, sender, epoch, @sky) }
+    }
+  }
+
   if frame.parse(@input[@used..].first_items(size), @link) is :incomplete(stub) {
     stub
   } else {
@@ -56,6 +67,18 @@ fn Decoder.stub(self, size: Size) -> Stub? {
 // Reads the stub with a sky of its own, since the real one is needed if the rest arrives. The tie
 // doesn't count, since a copy of a section that's cut short isn't damaged.
 fn may_be_cut(stub: Stub, sky: Sky) -> Bool {
+  claim every sender: Sender {
+    every epoch: Epoch {
+      if is_stub_of(stub, sender, epoch, sky) { result }
+    }
+  } by {
+    bits.prefix_is_cut(
+      stub.record,
+      sender.frame_for(epoch).record,
+      sender.preface_bits() + sender.memory.bits_for(epoch),
+    )
+  }
+
   var reader = Reader(stub.record), epoch = Epoch { time: 0, observations: [] }
   var trial = if stub.interval is none { copy sky } else { Sky(1) }
   if stub.interval is some(interval)

@@ -160,6 +160,8 @@ pub inline fn Reader.get(edit self, count: Run) -> u64 {
     }
   }
 
+  claim if count > 0 and @position > 8 * @bytes.size { not has_bit(result, count - 1) }
+
   prove every n: u64 {
     if n >> count == 0 and @has_next(fixed(n, count)) { low_bits(@peek(), count) == n }
   } by {
@@ -174,6 +176,13 @@ pub inline fn Reader.get(edit self, count: Run) -> u64 {
 pub fn Reader.get_wide(edit self) -> u64 {
   claim every n: u64 {
     if (old self).has_next(wide(n)) { result == n and @is_past(old self, wide(n)) }
+  }
+
+  claim if (old self).has_run_out() { @has_run_out() }
+  claim every n: u64 {
+    if (old self).is_cut_in(wide(n)) { @has_run_out() }
+  } by {
+    wide_in_halves(n)
   }
 
   prove every n: u64 {
@@ -197,12 +206,22 @@ pub fn Reader.get_signed(edit self) -> Int {
     if (old self).has_next(signed(n)) { result == Int.wrap(n) and @is_past(old self, signed(n)) }
   }
 
+  claim if (old self).has_run_out() { @has_run_out() }
+  claim every n: Int {
+    if (old self).is_cut_in(signed(n)) { @has_run_out() }
+  }
+
   from_zigzag(@get_wide())
 }
 
 pub inline fn Reader.get_rice(edit self, shift: Shift) -> u64 {
   claim every n: u64 {
     if (old self).has_next(rice(n, shift)) { result == n and @is_past(old self, rice(n, shift)) }
+  }
+
+  claim if (old self).has_run_out() { @has_run_out() }
+  claim every n: u64 {
+    if (old self).is_cut_in(rice(n, shift)) { @has_run_out() }
   }
 
   if @get_short_rice(shift) is some(number) { return number }
@@ -214,6 +233,11 @@ pub inline fn Reader.get_rice(edit self, shift: Shift) -> u64 {
 pub fn Reader.get_exact_rice(edit self, shift: Shift) -> u64? {
   claim every n: u64 {
     if (old self).has_next(rice(n, shift)) { result == n and @is_past(old self, rice(n, shift)) }
+  }
+
+  claim if (old self).has_run_out() { @has_run_out() }
+  claim every n: u64 {
+    if (old self).is_cut_in(rice(n, shift)) { @has_run_out() }
   }
 
   if @get_short_rice(shift) is some(number) { return number }
@@ -236,6 +260,19 @@ pub inline fn Reader.get_short_rice(edit self, shift: Shift) -> u64? {
     }
   } by {
     word_has_rice((old self).peek(), @bytes, old @position, n, shift)
+  }
+
+  claim every n: u64 {
+    if (old self).is_cut_in(rice(n, shift)) {
+      if result is none {
+        @position + escape_zeros > 8 * @bytes.size
+          or ends_in(@bytes, @position + escape_zeros, wide(n))
+      } else {
+        @has_run_out()
+      }
+    }
+  } by {
+    word_has_cut_rice((old self).peek(), @bytes, old @position, n, shift)
   }
 
   word = @peek()

@@ -161,6 +161,13 @@ pub inline fn ClockModel.read(self, edit reader: Reader, tracks: [Track]) -> Sha
     }
   }
 
+  claim if (old reader).has_run_out() { reader.has_run_out() }
+  claim every sent: SharedError? {
+    if is_among(sent, tracks) and (old reader).is_cut_in(bits_for(@spread, tracks.size, sent)) {
+      reader.has_run_out()
+    }
+  }
+
   reference = try Size.of(Int(reader.get(tracks.size.bit_width())) - 1)
   is_jump = reader.get(1) == 1
   code = if is_jump { reader.get_wide() } else { reader.get_rice(@spread.shift()) }

@@ -114,7 +114,7 @@ pub inline fn parse(input: [u8], before: Link?) -> Parsed {
     if sent.can_follow(before)
         and input.size < sent.bytes().size
         and sent.bytes().starts_with(input) {
-      result is :incomplete(_)
+      result is :incomplete(stub) and (stub?.is_start_of(sent) else true)
     }
   } by {
     has_parts(input, sent)

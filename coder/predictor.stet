@@ -95,6 +95,11 @@ pub inline fn Predictor.read(edit self, edit reader: Reader, wander: Wander) -> 
     }
   }
 
+  claim if (old reader).has_run_out() { reader.has_run_out() }
+  claim every sent: Int {
+    if (old reader).is_cut_in((old self).bits_for(sent, wander)) { reader.has_run_out() }
+  }
+
   if @is_steady() and reader.get_short_rice(@spread.shift()) is some(code) {
     value = @predicted() +% wander.error +% bits.from_zigzag(code)
     @spread.learn(code)

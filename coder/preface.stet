@@ -47,6 +47,16 @@ pub fn Sky.read_preface(
     }
   }
 
+  claim every memory: Memory {
+    every tie: u32? {
+      if memory.version == version
+          and memory.can_begin_section(tie)
+          and (old reader).is_cut_in(memory.preface_bits(tie)) {
+        reader.has_run_out()
+      }
+    }
+  }
+
   if version is not :v3 or reader.get(1) == 0 {
     self = Sky(interval, version)
     return :first

@@ -75,6 +75,17 @@ pub simd fn Sky.read(edit self, start: Reader, edit epoch: Epoch) -> Outcome {
     }
   }
 
+  // A good record that's cut anywhere is never taken for a wrong one.
+  claim if start.has_run_out() { result is :cut }
+  claim every memory: Memory {
+    every sent: Epoch {
+      if (old self).is_in_step(memory) and memory.is_cut_in(start, sent) { result is :cut }
+    }
+  } by {
+    ready_for_ranges(memory, sent)
+    unfold memory.bits_for(sent)
+  }
+
   var reader = copy start
   if not @read_opening(edit reader) { return fault_in(reader) }
   shared = @clock.read(edit reader, @tracks)
@@ -85,6 +96,22 @@ pub simd fn Sky.read(edit self, start: Reader, edit epoch: Epoch) -> Outcome {
           and shared == memory.shared_error(sent)
           and reader.is_past(start, memory.opening_bits(sent) + memory.clock_bits(sent))
           and reader.has_next(memory.ranges_bits(sent))
+          and memory.is_ready_for_ranges(sent)
+      }
+    }
+  } by {
+    ready_for_ranges(memory, sent)
+    unfold memory.bits_for(sent)
+  }
+
+  prove every memory: Memory {
+    every sent: Epoch {
+      if (old self).is_in_step(memory)
+          and memory.is_cut_in(start, sent)
+          and not reader.has_run_out() {
+        @has_begun(memory, sent)
+          and shared == memory.shared_error(sent)
+          and reader.is_cut_in(memory.ranges_bits(sent))
           and memory.is_ready_for_ranges(sent)
       }
     }
@@ -115,6 +142,17 @@ inline fn Sky.read_opening(edit self, edit reader: Reader) -> Bool {
         result
           and @has_begun(memory, sent)
           and reader.is_past(old reader, memory.opening_bits(sent))
+      }
+    }
+  }
+
+  claim if (old reader).has_run_out() { reader.has_run_out() and not result }
+  claim every memory: Memory {
+    every sent: Epoch {
+      if (old self).is_in_step(memory)
+          and memory.accepts(sent)
+          and (old reader).is_cut_in(memory.opening_bits(sent)) {
+        reader.has_run_out() and not result
       }
     }
   }
@@ -262,8 +300,23 @@ inline fn read_tracks(
     }
   }
 
+  claim if (old reader).has_run_out() { reader.has_run_out() }
+  claim every sent: List<Observation> {
+    if are_cut(old reader, old tracks, sent, wander, reference) { reader.has_run_out() }
+  }
+
   observations.clear()
   for at, edit track in tracks {
+    invariant if (old reader).has_run_out() { reader.has_run_out() }
+    invariant every sent: List<Observation> {
+      if are_cut(old reader, old tracks, sent, wander, reference) and not reader.has_run_out() {
+        reader.is_past(
+          old reader,
+          bits.joined(range_parts(old tracks, sent, wander, reference), at),
+        )
+      }
+    }
+
     invariant roster.is_same_roster(tracks, old tracks)
     invariant every i in at..tracks.size { tracks[i] == (old tracks)[i] }
     invariant every sent: List<Observation> {
@@ -290,10 +343,31 @@ inline fn read_tracks(
       bits.has_next_part(reader, old reader, range_parts(old tracks, sent, wander, reference), at)
     }
 
+    prove every sent: List<Observation> {
+      if are_cut(old reader, old tracks, sent, wander, reference) and not reader.has_run_out() {
+        coded = track_bits(track, observation_of(sent, track.satellite), wander, reference == at)
+        reader.has_next(coded) or reader.is_cut_in(coded)
+      }
+    } by {
+      bits.reaches_next_part(
+        reader,
+        old reader,
+        range_parts(old tracks, sent, wander, reference),
+        at,
+      )
+    }
+
     if track.signals is :absent {
       track.miss(wander)
     } else {
       observations.push(read_ranges(edit reader, edit track, wander, reference == at))
+    }
+
+    // Without this step the search takes a minute, in every user's first release too.
+    prove every sent: List<Observation> {
+      if are_next(old reader, old tracks, sent, wander, reference) {
+        track == followed(old tracks, sent, wander, reference)[at]
+      }
     }
   }
 }
@@ -314,6 +388,14 @@ inline fn read_ranges(
       result == sent
         and track == track_after(old track, sent, wander, is_reference)
         and reader.is_past(old reader, coded)
+    }
+  }
+
+  claim if (old reader).has_run_out() { reader.has_run_out() }
+  claim every sent: Observation {
+    if (old track).fits(sent)
+        and (old reader).is_cut_in(track_bits(old track, sent, wander, is_reference)) {
+      reader.has_run_out()
     }
   }
 

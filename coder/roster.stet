@@ -161,6 +161,13 @@ pub inline fn read_changes(edit reader: Reader, edit changes: List<Change>) -> B
     }
   }
 
+  claim if (old reader).has_run_out() { reader.has_run_out() and not result }
+  claim every sent: List<Change> {
+    if changes_rise(sent) and (old reader).is_cut_in(bits_for(sent)) {
+      reader.has_run_out() and not result
+    }
+  }
+
   changes.clear()
   var lowest = 0
   loop {
@@ -170,6 +177,37 @@ pub inline fn read_changes(edit reader: Reader, edit changes: List<Change>) -> B
       if changes_rise(sent) and (old reader).has_next(bits_for(sent)) {
         changes.is_prefix_of(sent)
           and reader.is_past(old reader, bits.joined(change_parts(sent), changes.size))
+      }
+    }
+
+    invariant if (old reader).has_run_out() { reader.has_run_out() }
+    invariant every sent: List<Change> {
+      if changes_rise(sent)
+          and (old reader).is_cut_in(bits_for(sent))
+          and not reader.has_run_out() {
+        changes.is_prefix_of(sent)
+          and reader.is_past(old reader, bits.joined(change_parts(sent), changes.size))
+      }
+    }
+
+    prove every sent: List<Change> {
+      if changes_rise(sent)
+          and (old reader).is_cut_in(bits_for(sent))
+          and not reader.has_run_out() {
+        if changes.size < sent.size {
+          next = change_bits(sent[changes.size], lowest)
+          reader.has_next(next) or reader.is_cut_in(next)
+        } else {
+          reader.is_cut_in(bits.fixed(0, 1))
+        }
+      }
+    } by {
+      if changes.size < sent.size {
+        if (old reader).has_next(bits.joined(change_parts(sent), sent.size)) {
+          bits.has_next_part(reader, old reader, change_parts(sent), changes.size)
+        } else {
+          bits.reaches_next_part(reader, old reader, change_parts(sent), changes.size)
+        }
       }
     }
 

@@ -28,6 +28,11 @@ pub fn Predictor.restore(edit reader: Reader) -> Predictor? {
     }
   }
 
+  claim if (old reader).has_run_out() { reader.has_run_out() }
+  claim every sent: Predictor {
+    if (old reader).is_cut_in(sent.saved_bits()) { reader.has_run_out() }
+  }
+
   var series = try restore_stage(edit reader)
   series.value = reader.get_signed()
   series.slope = reader.get_signed()
@@ -42,6 +47,11 @@ fn restore_stage(edit reader: Reader) -> Predictor? {
       result == Predictor { ..sent, value: 0, slope: 0, curve: 0, spread: Spread(0) }
         and reader.is_past(old reader, sent.stage_bits())
     }
+  }
+
+  claim if (old reader).has_run_out() { reader.has_run_out() }
+  claim every sent: Predictor {
+    if (old reader).is_cut_in(sent.stage_bits()) { reader.has_run_out() }
   }
 
   order = Int(reader.get(1)) + 2

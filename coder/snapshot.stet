@@ -48,6 +48,11 @@ pub fn read(edit reader: Reader, edit tracks: List<Track>, edit listing: List<Ch
     }
   }
 
+  claim if (old reader).has_run_out() { reader.has_run_out() }
+  claim every sent: List<Track> {
+    if roster.tracks_rise(sent) and (old reader).is_cut_in(bits_for(sent)) { reader.has_run_out() }
+  }
+
   tracks.clear()
   if not roster.read_changes(edit reader, edit listing) { return false }
   base = read_base(edit reader)
@@ -70,6 +75,11 @@ fn read_base(edit reader: Reader) -> Int {
     if sent == Int.wrap(sent) and (old reader).has_next(base_bits(sent)) {
       result == sent and reader.is_past(old reader, base_bits(sent))
     }
+  }
+
+  claim if (old reader).has_run_out() { reader.has_run_out() }
+  claim every sent: Int {
+    if (old reader).is_cut_in(base_bits(sent)) { reader.has_run_out() }
   }
 
   low = reader.get(32)
@@ -102,7 +112,20 @@ fn read_tracks(
     }
   }
 
+  claim if (old reader).has_run_out() { reader.has_run_out() }
+  claim every sent: List<Track> {
+    if are_cut(old reader, sent, listing, base) { reader.has_run_out() }
+  }
+
   for at, listed in listing {
+    invariant if (old reader).has_run_out() { reader.has_run_out() }
+    invariant every sent: List<Track> {
+      if are_cut(old reader, sent, listing, base) {
+        not reader.has_run_out()
+          and reader.is_past(old reader, bits.joined(track_parts(sent, base), at))
+      }
+    }
+
     invariant listing_of(tracks) == listing[..at]
     invariant every sent: List<Track> {
       if are_next(old reader, sent, listing, base) {
@@ -115,6 +138,14 @@ fn read_tracks(
       if are_next(old reader, sent, listing, base) { reader.has_next(track_bits(sent[at], base)) }
     } by {
       bits.has_next_part(reader, old reader, track_parts(sent, base), at)
+    }
+
+    prove every sent: List<Track> {
+      if are_cut(old reader, sent, listing, base) {
+        reader.has_next(track_bits(sent[at], base)) or reader.is_cut_in(track_bits(sent[at], base))
+      }
+    } by {
+      bits.reaches_next_part(reader, old reader, track_parts(sent, base), at)
     }
 
     tracks.push(read_track(edit reader, listed, base) else return false)
@@ -134,6 +165,12 @@ fn read_track(edit reader: Reader, listed: Change, base: Int) -> Track? {
         and (old reader).has_next(track_bits(sent, base)) {
       result == sent and reader.is_past(old reader, track_bits(sent, base))
     }
+  }
+
+  claim if reader.has_run_out() { result is none }
+  claim if (old reader).has_run_out() { reader.has_run_out() }
+  claim every sent: Track {
+    if (old reader).is_cut_in(track_bits(sent, base)) { reader.has_run_out() }
   }
 
   is_on_second = reader.get(1) == 1

@@ -47,6 +47,11 @@ pub fn Spread.restore(edit reader: Reader) -> Spread? {
     }
   }
 
+  claim if (old reader).has_run_out() { reader.has_run_out() }
+  claim every sent: Spread {
+    if (old reader).is_cut_in(sent.saved_bits()) { reader.has_run_out() }
+  }
+
   level = try Level.of(Int(reader.get(level_bits)))
   Spread { level, slowness: Int(reader.get(slowness_bits)) + 1 }
 }

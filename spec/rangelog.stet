@@ -39,6 +39,17 @@ spec fn Decoder.is_waiting(self) -> Bool {
   }
 }
 
+// Whether it's the start of this sender's next frame, and the sky has all that's needed to read it.
+spec fn is_stub_of(stub: Stub, sender: Sender, epoch: Epoch, sky: Sky) -> Bool {
+  sender.memory.accepts(epoch)
+    and stub.is_start_of(sender.frame_for(epoch))
+    and if sender.begins_section() {
+      sender.can_be_read_first()
+    } else {
+      sky.is_in_step(sender.memory)
+    }
+}
+
 // Whether it has been given this stream, and has taken the book's first `count` frames from it.
 internal spec fn Decoder.has_read(self, book: Logbook, count: Int, stream: [u8]) -> Bool {
   book.is_valid()

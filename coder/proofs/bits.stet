@@ -51,6 +51,19 @@ pub proof fn has_both(bytes: [u8], at: Int, first: [Bool], second: [Bool]) {
     == (has_at(bytes, at, first) and has_at(bytes, at + first.size, second))
 }
 
+pub proof fn ends_in_either(bytes: [u8], at: Int, first: [Bool], second: [Bool]) {
+  about ends_in(bytes, at, first + second)
+  claim ends_in(bytes, at, first + second)
+    == (ends_in(bytes, at, first)
+      or (has_at(bytes, at, first) and ends_in(bytes, at + first.size, second)))
+}
+
+// Padding is less than a byte, so a record that lacks a byte lacks some of its bits.
+pub proof fn prefix_is_cut(prefix: [u8], bytes: [u8], bits: [Bool]) {
+  require spells(bytes, bits), bytes.starts_with(prefix), prefix.size < bytes.size
+  claim ends_in(prefix, 0, bits)
+}
+
 proof fn has_fewer_parts(bytes: [u8], at: Int, parts: [List<Bool>], count: Int, fewer: Int) {
   require 0 <= fewer <= count <= parts.size
   claim if has_at(bytes, at, joined(parts, count)) { has_at(bytes, at, joined(parts, fewer)) }
@@ -65,6 +78,28 @@ pub proof fn has_next_part(reader: Reader, start: Reader, parts: [List<Bool>], d
   claim reader.has_next(parts[done])
 
   has_fewer_parts(start.bytes, start.position, parts, parts.size, done + 1)
+}
+
+proof fn ends_in_or_after(bytes: [u8], at: Int, parts: [List<Bool>], count: Int, fewer: Int) {
+  require 0 <= fewer <= count <= parts.size, ends_in(bytes, at, joined(parts, count))
+  claim ends_in(bytes, at, joined(parts, fewer)) or has_at(bytes, at, joined(parts, fewer))
+
+  if fewer < count {
+    if has_at(bytes, at, joined(parts, count - 1)) {
+      has_fewer_parts(bytes, at, parts, count - 1, fewer)
+    } else {
+      ends_in_or_after(bytes, at, parts, count - 1, fewer)
+    }
+  }
+}
+
+// If the parts are cut short, it has the next one or else is cut in that.
+pub proof fn reaches_next_part(reader: Reader, start: Reader, parts: [List<Bool>], done: Int) {
+  require 0 <= done < parts.size, not reader.has_run_out()
+  require start.is_cut_in(joined(parts, parts.size)), reader.is_past(start, joined(parts, done))
+  claim reader.has_next(parts[done]) or reader.is_cut_in(parts[done])
+
+  ends_in_or_after(start.bytes, start.position, parts, parts.size, done + 1)
 }
 
 pub proof fn joined_size(parts: [List<Bool>], count: Int, most: Int) {
@@ -140,6 +175,29 @@ proof fn word_has_rice(word: u64, bytes: [u8], at: Int, number: u64, shift: Shif
   } else {
     word_has_fixed(word, bytes, at, rice_word(number, shift), Int(number >> shift) + 1 + shift)
     rice_word_splits(word, number, shift)
+  }
+}
+
+proof fn word_has_cut_rice(word: u64, bytes: [u8], at: Int, number: u64, shift: Shift) {
+  spec zeros = word.trailing_zeros()
+
+  require stream.word_matches(word, bytes, at, 0, max_run), ends_in(bytes, at, rice(number, shift))
+
+  claim if zeros < escape_zeros {
+    at + zeros + 1 + shift > 8 * bytes.size
+  } else {
+    at + escape_zeros > 8 * bytes.size or ends_in(bytes, at + escape_zeros, wide(number))
+  }
+
+  unfold rice(number, shift)
+  lead = min(Int(number >> shift), escape_zeros)
+  prove every i in 0..lead { not has_bit(word, i) }
+  if lead < escape_zeros and at + lead < 8 * bytes.size {
+    prove has_bit(word, lead)
+    prove zeros == lead
+  } else {
+    prove every i in 0..escape_zeros { not has_bit(word, i) }
+    prove zeros >= escape_zeros
   }
 }
 

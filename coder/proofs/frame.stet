@@ -48,6 +48,7 @@ proof fn has_parts(input: [u8], sent: Sent) {
     agrees(input[size_at..], number_bytes(sent.version, sent.record.size))
   }
 
+  claim if input.size >= record_at { agrees(input[record_at..], sent.record) }
   claim if input.size >= end + check_size(sent.version, sent.interval) {
     input[record_at..end] == sent.record
   }

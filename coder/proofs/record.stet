@@ -26,6 +26,19 @@ spec fn are_next(
     and reader.has_next(ranges_bits(tracks, observations, wander, reference))
 }
 
+// The same, of ranges that are cut short.
+spec fn are_cut(
+  reader: Reader,
+  tracks: [Track],
+  observations: [Observation],
+  wander: Wander,
+  reference: Size?,
+) -> Bool {
+  roster.lines_up(tracks, observations)
+    and explains(wander, reference, tracks, observations)
+    and reader.is_cut_in(ranges_bits(tracks, observations, wander, reference))
+}
+
 spec fn Memory.is_ready_for_ranges(self, epoch: Epoch) -> Bool {
   require @accepts(epoch)
 

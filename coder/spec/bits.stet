@@ -58,6 +58,16 @@ pub spec fn has_at(bytes: [u8], at: Int, bits: [Bool]) -> Bool {
     and every i in at..at + bits.size { is_set(bytes, i) == bits[i - at] }
 }
 
+// Whether the bytes end before these bits do, and have as many of them as fit from bit `at` on.
+pub spec fn ends_in(bytes: [u8], at: Int, bits: [Bool]) -> Bool {
+  opaque
+
+  claim if result { 0 <= at <= 8 * bytes.size < at + bits.size }
+
+  0 <= at <= 8 * bytes.size < at + bits.size
+    and every i in at..8 * bytes.size { is_set(bytes, i) == bits[i - at] }
+}
+
 // Whether the bytes are just these bits, padded with zeros to a whole byte.
 pub spec fn spells(bytes: [u8], bits: [Bool]) -> Bool {
   has_at(bytes, 0, bits) and ends_at(bytes, bits.size)
@@ -96,6 +106,11 @@ pub spec fn Writer.written(self) -> [Bool] {
 }
 
 pub spec fn Reader.has_next(self, bits: [Bool]) -> Bool { has_at(@bytes, @position, bits) }
+
+// Whether these bits would come next, but are cut short. Whatever reads them claims to run out.
+pub spec fn Reader.is_cut_in(self, bits: [Bool]) -> Bool {
+  not @saw_bad_width and ends_in(@bytes, @position, bits)
+}
 
 // Whether this is the earlier reader, once it has moved past these bits.
 pub spec fn Reader.is_past(self, earlier: Reader, bits: [Bool]) -> Bool {

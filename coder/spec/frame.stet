@@ -68,6 +68,13 @@ pub spec fn Frame.is_copy_of(self, sent: Sent) -> Bool {
     and @before == Link { version: sent.version, crc: sent.crc_before }
 }
 
+pub spec fn Stub.is_start_of(self, sent: Sent) -> Bool {
+  @version == sent.version
+    and @interval == sent.interval
+    and @record.size < sent.record.size
+    and sent.record.starts_with(@record)
+}
+
 // Whether the input begins with all of these bytes, except that one bit is flipped.
 pub spec fn starts_with_one_flip(input: [u8], bytes: [u8]) -> Bool {
   input.size >= bytes.size and any at in 0..bytes.size {

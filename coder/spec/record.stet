@@ -56,6 +56,10 @@ spec fn Memory.is_left_in(self, reader: Reader, epoch: Epoch) -> Bool {
   @accepts(epoch) and reader.has_only(@bits_for(epoch))
 }
 
+pub spec fn Memory.is_cut_in(self, reader: Reader, epoch: Epoch) -> Bool {
+  @accepts(epoch) and reader.is_cut_in(@bits_for(epoch))
+}
+
 pub spec fn Memory.after(self, epoch: Epoch) -> Memory {
   opaque
 

@@ -46,3 +46,9 @@ spec fn are_next(reader: Reader, tracks: [Track], listing: [Change], base: Int) 
   listing == listing_of(tracks)
     and reader.has_next(bits.joined(track_parts(tracks, base), tracks.size))
 }
+
+// The same, of predictors that are cut short.
+spec fn are_cut(reader: Reader, tracks: [Track], listing: [Change], base: Int) -> Bool {
+  listing == listing_of(tracks)
+    and reader.is_cut_in(bits.joined(track_parts(tracks, base), tracks.size))
+}

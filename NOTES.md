@@ -1,10 +1,10 @@
 # Notes
 
 ## Open questions about the spec
-- Can two different sections agree in their first 65,536 records, and then arrive one after the other? Telling every such pair from a repeat (rule 9) takes memory that grows with a section (against rule 5). I've assumed that they can't, so past that many records a copy is known by its length alone. README.md gives this as a limit.
+None.
 
 ## Rules that must always hold
-Rules 2, 3, 9 and 15 hold within the limits that README.md gives.
+Rules 2, 3, 6, 9 and 15 hold within the limits that README.md gives.
 
 1. I get back every time, every measurement and every absence exactly as I gave it, from a log of any version, whatever its sections' lengths.
 2. A slip on one satellite restarts only that satellite's predictor. However many lose or regain their first frequency, that restarts only those.

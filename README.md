@@ -88,7 +88,9 @@ None of these loses a measurement from an undamaged log.
 - **Slips** are found from the numbers, and a receiver's loss-of-lock flags aren't stored. So a heavy swell can rarely pass for one, mostly in a signal's first epochs. With only two satellites, or when half slip at once, the wrong ones may restart. So may one that's hidden while all the others are starting afresh. A restart costs about ten bytes.
 - **A satellite that's hidden while all the others change frequency** may restart, since nothing measures the clock's wander for the next three epochs. On drawn passages it did about one time in 25.
 - **An early jump,** in the second or third epoch after a start or a long gap, has to stand out from motion. At least two satellites, and more than half, must have errors within a sixteenth of the median. So in the second epoch it has to be about 16 times the differences between their movements in an epoch. Like any jump, it must also be about ten times the clock's usual wander, which in a new log means 786,432 units. A smaller one can cost several bytes for each satellite.
-- **A jump costs more** when only one satellite is in view (about 45 bytes), or when the time of measuring steps with it (57 bytes with eight satellites).
+- **A jump costs more** when only one satellite is in view (about 45 bytes).
+- **A jump that also steps the time of measuring** isn't stored just once, since it moves each range by that satellite's own motion. That costs bytes for each satellite, and can restart them. With 40 satellites one cost 678 bytes, and restarted 38. With eight, one cost 57 bytes.
+- **One flipped bit can give a wrong epoch with no error,** in a record of over about 8,400 bytes, which takes about a thousand satellites. A 16-bit check catches any one flipped bit in a shorter record, but not in one that long. A section's first record in version 3 has a 32-bit check, and isn't affected. If another record follows, the damage is very likely reported there, after the wrong epoch has been given.
 - **Bytes that are made to look like a huge record** can hold a live reader up for longer than noise does. A record that hasn't all arrived is inspected at 2,048, 4,096, 6,144 and 8,192 bytes, and then each time that doubles. So the wait can be twice as long as the bytes look like a record, and at most 8 MB.
 - **With more than 40 satellites,** noise can hold a reader up for twice the length of the record that it hits, or for 48 bytes for each satellite in the last epoch read. So it can if dozens have set just before a section begins, since its first record still has their histories.
 - **Logs in one file** aren't tied together, so records that are lost from the end of one aren't noticed.
@@ -121,7 +123,7 @@ These hold for every input, short of running out of memory or reading 2^63 bytes
 - Whatever follows a log's good records, you get them all, and any damage is reported past them. Noticing changed bytes is only tested, since a 16-bit check can miss them.
 - What's said here of reading holds for versions 1 and 2 too, as the spec functions describe them. That logs which were really saved then read back is only tested.
 
-**Flipped bits** (rangelog.stet). Once a record of version 2 or 3 has all arrived, one flipped bit in it or in its header can't leave a Decoder waiting. That holds whatever log came before. That it's then reported is only tested.
+**Flipped bits** (rangelog.stet). Once a record of version 2 or 3 has all arrived, one flipped bit in it or in its header can't leave a Decoder waiting. That holds whatever log came before. That it's then reported is only tested, and isn't always so in a record of over about 8,400 bytes (see Limits).
 
 **Salvage** (laws/salvage.stet, salvage.stet). These are about a Salvager, whatever the sizes of the pieces and whatever else is in the stream. A *good start* is the first byte of a section whose first record is intact.
 - An undamaged log gives just its epochs, whatever its measurements mimic.

@@ -83,7 +83,6 @@ pub simd fn Sky.read(edit self, start: Reader, edit epoch: Epoch) -> Outcome {
     }
   } by {
     ready_for_ranges(memory, sent)
-    unfold memory.bits_for(sent)
   }
 
   var reader = copy start
@@ -115,9 +114,6 @@ pub simd fn Sky.read(edit self, start: Reader, edit epoch: Epoch) -> Outcome {
           and memory.is_ready_for_ranges(sent)
       }
     }
-  } by {
-    ready_for_ranges(memory, sent)
-    unfold memory.bits_for(sent)
   }
 
   if shared is some(claimed) and not claimed.is_possible(@tracks, @version) {
@@ -307,16 +303,6 @@ inline fn read_tracks(
 
   observations.clear()
   for at, edit track in tracks {
-    invariant if (old reader).has_run_out() { reader.has_run_out() }
-    invariant every sent: List<Observation> {
-      if are_cut(old reader, old tracks, sent, wander, reference) and not reader.has_run_out() {
-        reader.is_past(
-          old reader,
-          bits.joined(range_parts(old tracks, sent, wander, reference), at),
-        )
-      }
-    }
-
     invariant roster.is_same_roster(tracks, old tracks)
     invariant every i in at..tracks.size { tracks[i] == (old tracks)[i] }
     invariant every sent: List<Observation> {
@@ -330,6 +316,16 @@ inline fn read_tracks(
             old reader,
             bits.joined(range_parts(old tracks, sent, wander, reference), at),
           )
+      }
+    }
+
+    // Until it runs out, the reader keeps pace with ranges that are cut short, too.
+    invariant every sent: List<Observation> {
+      if are_cut(old reader, old tracks, sent, wander, reference) and not reader.has_run_out() {
+        reader.is_past(
+          old reader,
+          bits.joined(range_parts(old tracks, sent, wander, reference), at),
+        )
       }
     }
 

@@ -192,13 +192,7 @@ proof fn word_has_cut_rice(word: u64, bytes: [u8], at: Int, number: u64, shift: 
   unfold rice(number, shift)
   lead = min(Int(number >> shift), escape_zeros)
   prove every i in 0..lead { not has_bit(word, i) }
-  if lead < escape_zeros and at + lead < 8 * bytes.size {
-    prove has_bit(word, lead)
-    prove zeros == lead
-  } else {
-    prove every i in 0..escape_zeros { not has_bit(word, i) }
-    prove zeros >= escape_zeros
-  }
+  if lead < escape_zeros and at + lead < 8 * bytes.size { prove has_bit(word, lead) }
 }
 
 pub proof fn escapes_when_far(difference: Int, shift: Shift) {

@@ -182,9 +182,9 @@ Sections leave the encoder's predictors as they are, so the rest of these hold w
 - Salvage gets through 100 MB of zeros, 255s or random bytes, 20 MB of false starts, or 100,000 copies of a section, within ten seconds (test/bad_stretches.stet).
 - A sample log that has any one bit flipped, or a record in its middle lost or repeated, is reported as damaged at that record. A repeated first record isn't noticed, since it looks like a new log.
 - One log can follow another in the same file, in any version.
-- A new project can release this page's examples, and programs that only encode, decode or salvage (test/release.sh).
+- A new project can release this page's examples, and programs that only encode, decode or salvage (slow/release.sh).
 
 ## Changing it
 Each layer's writer claims to append the bits that a spec function gives, and its reader claims to undo those. The spec functions are in spec/, coder/spec/ and coder/log.stet, so a change to the format has to be made there too. `stet doc FILE --code` prints a file without its proofs.
 
-A user's release proves the claims that it needs again, without proofs/found/. There a lemma's numbers and lists can be too large for ordinary code, so wrap a number or use a spec function. Only test/release.sh shows a slip in that.
+A user's release proves the claims that it needs again, without proofs/found/. There a lemma's numbers and lists can be too large for ordinary code, so wrap a number or use a spec function. Only slow/release.sh shows a slip in that. It takes a few minutes, so `stet test --scripts` only runs it when the sources have changed since it last passed. Commit slow/released.sum, which records that.

@@ -2,8 +2,6 @@
 import random
 import rangelog { Epoch, Finding, Loss, Observation, Repeat, Salvager }
 
-const piece_size = 65_536
-
 fn main() {
   var rng = random.new(1)
   check("zeros", 100_000_000, _ => 0)
@@ -19,6 +17,7 @@ fn main() {
   check("false starts with long rosters", 20_000_000, at => roster[at % roster.size])
   check_false_sizes()
   check_repeats()
+  check_byte_by_byte()
 }
 
 const false_headers: List<List<u8>> = [
@@ -63,6 +62,25 @@ fn check_repeats() {
   }
 }
 
+// A record that's slow to arrive is inspected as it does, which mustn't happen for every byte.
+fn check_byte_by_byte() {
+  observations = List.filled_by(65_536, s => Observation { satellite: u16(s), first: s << 40 })
+  epochs = List.filled_by(2, time => Epoch { time, observations })
+  log = rangelog.encode(epochs, 1, 1)
+  expected = epochs.map(epoch => Finding.epoch(epoch))
+  if salvage_in_time("huge records, byte by byte", log, piece_size: 1) != expected {
+    panic("the findings were wrong")
+  }
+
+  for pattern in false_headers + [endless_roster(), log[..100_000].list()] {
+    bad = List.filled_by(1_000_000, at => pattern[at % pattern.size])
+    findings = salvage_in_time("false starts, byte by byte", bad + log, piece_size: 1)
+    if findings != [Finding.loss(Loss { from: 0, to: bad.size })] + expected {
+      panic("the findings were wrong")
+    }
+  }
+}
+
 fn sky_of_8() -> List<Epoch> {
   List.filled_by(60, t => {
     observations = List.filled_by(8, i => {
@@ -88,7 +106,7 @@ fn check(name: Str, size: Int, byte_at: fn(Int) -> u8) {
   if salvage_in_time(name, file) != expected { panic("the findings were wrong") }
 }
 
-fn salvage_in_time(name: Str, file: [u8]) -> List<Finding> {
+fn salvage_in_time(name: Str, file: [u8], piece_size: Int = 65_536) -> List<Finding> {
   start = Clock.monotonic()
   var salvager = Salvager(), findings = List<Finding>()
   for piece in file.chunks(piece_size) {

@@ -127,7 +127,8 @@ test "memory doesn't grow with the length of a bad stretch" {
   var salvager = Salvager()
   salvager.push(sections.sample().records(0, 25))
   while salvager.next() is not none {}
-  pattern: List<u8> = each([0], [255], [0, 'R', 'L', 1, 1, 100, 0xff, 0xff])
+  pattern: List<u8> =
+    each([0], [255], [0, 'R', 'L', 1, 1, 100, 0xff, 0xff], [0, 'R', 'L', 1, 1, 0xff, 0xff, 0x7f])
   piece = List.filled_by(4096, at => pattern[at % pattern.size])
   for round in 0..2 {
     allocated = sim.bytes_allocated(() => {

@@ -42,7 +42,7 @@ fn main() {
 - **Sections** have 300 epochs, or as many as you choose with `Encoder(interval, section_length: 60)`. Only epochs that are written count. `encoder.begin_section()` has the next epoch begin one, and the count starts again there, so call it when you change files. A Decoder can begin at any section's first byte. It notices records that are missing just before a section, and a section that's missing or repeated.
 - **A whole log** can be handled in one call, by `rangelog.encode(epochs, interval)` and `rangelog.decode(bytes)`. `encode` takes a `section_length` too.
 - **Damage** makes `next` or `finish` fail with `Damaged`, which has the offset of the first bad record. You get every epoch before it, and none after. To get those too, salvage the log. A log that's cut exactly between records just looks shorter, even if another follows it.
-- **A last record that's cut short** is called incomplete. If its measurements end before its stated size does, it's called damaged, whether or not the rest has arrived. Where the bytes run out before the measurements end, and show nothing impossible, they can't settle it. So a damaged record near a stream's end may still be called incomplete.
+- **A last record that's cut short** is called incomplete. If its measurements end before its stated size does, it's called damaged, whether or not the rest has arrived. You're told that by `finish`, or on a live stream within the wait that's given below for noise. Where the bytes run out before the measurements end, and show nothing impossible, they can't settle it. So a damaged record near a stream's end may still be called incomplete.
 - **To carry on after a restart,** give a new Encoder a new file. You can append to the old one instead if it reads to its end, or once you've cut it at the offset of its damage. Keep a copy of what you cut off, since good logs may follow damage. From version 2 on, one flipped bit never makes a record look incomplete. If you append after a cut record, only salvage reads the new log.
 - **Versions.** Logs are written in version 3. Those of versions 1 and 2 still read back, each as one section, and all three can follow each other in one file.
 
@@ -65,12 +65,14 @@ fn main() {
 }
 ```
 
+If your package.stet limits what the program may read, add voyage.log there.
+
 At damage, or if the stream begins partway through a section, salvage carries on at the next section whose first record is intact.
 - **A loss** has the offsets where reading stopped and where it resumed, or else where the stream ended. They're equal if records are missing but no bytes were skipped. Bad stretches with no epoch or repeat between them make one loss.
 - **A repeat** is the section that salvage last read, sent again from its first byte, perhaps after bad bytes. Its epochs aren't given again. Each extra copy is reported once, with the offsets where the bytes that were passed over begin and end. A copy that stops early is a shorter repeat, and damage ends one at the damaged record. If a copy gets further than the earlier ones did, the repeat ends there, and the epochs that were missing follow it.
 - **For a live stream,** or a file whose epochs won't all fit in memory, use a `Salvager()`. `push` each piece, and call `next` until it returns none. At the end, `finish` returns the findings that are left. Those can include epochs, since a cut or damaged record may claim bytes that follow it.
 - **Noise** holds a live stream up for 4,096 bytes at most, with up to 40 satellites. Once that many have followed it, salvage has caught up with the sections that have arrived, and a Decoder has reported the damage. The limits below give the longer waits.
-- **Memory** doesn't grow with a bad stretch. Salvaging a gigabyte of false starts that each claimed 8 MB took 19 MB. To know a repeat, salvage keeps 4 bytes for each record of the last section, up to 256 KB. Zeros or random bytes are skipped at over 500 MB a second.
+- **Memory** doesn't grow with a bad stretch. Salvaging a gigabyte of false starts that each claimed 8 MB took under 1 MB. Bytes that keep looking like a record are held until they stop, up to 8 MB. To know a repeat, salvage keeps 4 bytes for each record of the last section, up to 256 KB. Zeros or random bytes are skipped at over 500 MB a second.
 
 | The odds that | are about one in |
 |-|-:|
@@ -90,9 +92,9 @@ None of these loses a measurement from an undamaged log.
 - **An early jump,** in the second or third epoch after a start or a long gap, has to stand out from motion. At least two satellites, and more than half, must have errors within a sixteenth of the median. So in the second epoch it has to be about 16 times the differences between their movements in an epoch. Like any jump, it must also be about ten times the clock's usual wander, which in a new log means 786,432 units. A smaller one can cost several bytes for each satellite.
 - **A jump costs more** when only one satellite is in view (about 45 bytes).
 - **A jump that also steps the time of measuring** isn't stored just once, since it moves each range by that satellite's own motion. That costs bytes for each satellite, and can restart them. With 40 satellites one cost 678 bytes, and restarted 38. With eight, one cost 57 bytes.
-- **One flipped bit can give a wrong epoch with no error,** in a record of over about 8,400 bytes, which takes about a thousand satellites. A 16-bit check catches any one flipped bit in a shorter record, but not in one that long. A section's first record in version 3 has a 32-bit check, and isn't affected. If another record follows, the damage is very likely reported there, after the wrong epoch has been given.
+- **One flipped bit can give a wrong epoch with no error,** in a record of over about 8,400 bytes, as 1,100 satellites can make. A 16-bit check catches any one flipped bit in a shorter record, but not in one that long. A section's first record in version 3 has a 32-bit check, and isn't affected. If another record follows, the damage is very likely reported there, after the wrong epoch has been given.
 - **Bytes that are made to look like a huge record** can hold a live reader up for longer than noise does. A record that hasn't all arrived is inspected at 2,048, 4,096, 6,144 and 8,192 bytes, and then each time that doubles. So the wait can be twice as long as the bytes look like a record, and at most 8 MB.
-- **With more than 40 satellites,** noise can hold a reader up for twice the length of the record that it hits, or for 48 bytes for each satellite in the last epoch read. So it can if dozens have set just before a section begins, since its first record still has their histories.
+- **With more than 40 satellites,** noise can hold a reader up for twice the length of the record that it hits, or for 48 bytes for each satellite in the last epoch read. Satellites that set in the four epochs before a section count too, since its first record still has their histories. But it takes over 40 with wild ranges to make that record longer than 4,096 bytes, or about 150 with usual ones.
 - **Logs in one file** aren't tied together, so records that are lost from the end of one aren't noticed.
 - **A log's first section** can't be told from a new log, so if it's sent again, its epochs are given again and nothing is reported. That covers the whole of a log of version 1 or 2.
 - **A section that's older than the last one read** is given again too, after its loss.
@@ -110,7 +112,7 @@ bench/main.stet codes a simulated day at 1 Hz, in millimetres, with heave, slips
 
 Each section after the first costs about 40 bytes, and 23 more for each satellite. That made these logs 4.6%, 5.0% and 2.8% larger than in version 2.
 
-Each end keeps about 180 bytes for each satellite in view, and buffers for one epoch.
+Each end keeps about 180 bytes for each satellite in view, and buffers for one epoch. A reader needs as much again while it inspects a record that hasn't all arrived.
 
 ## What's proved
 These hold for every input, short of running out of memory or reading 2^63 bytes.
@@ -119,7 +121,7 @@ These hold for every input, short of running out of memory or reading 2^63 bytes
 - `decode` gives back every time, measurement and absence that `encode` was given, whatever the sections' length. So no record is too long for the reader, and the two ends' predictors stay in step.
 - An Encoder writes those same bytes, and a Decoder reads them back however they're cut into pieces. That holds wherever sections were asked for, and from any section's first byte.
 - A Decoder refuses a later section unless it's the first thing read, or is tied to the CRC of the records before. That missing records change that CRC is only tested.
-- A log that's cut at any byte gives just its whole records, and the offset of an incomplete one.
+- A log that's cut at any byte gives just its whole records, and the offset of an incomplete one. So inspecting a record as it arrives never calls a good one damaged.
 - Whatever follows a log's good records, you get them all, and any damage is reported past them. Noticing changed bytes is only tested, since a 16-bit check can miss them.
 - What's said here of reading holds for versions 1 and 2 too, as the spec functions describe them. That logs which were really saved then read back is only tested.
 
@@ -176,6 +178,8 @@ Sections leave the encoder's predictors as they are, so the rest of these hold w
 - Slips and jumps are tried on drawn passages, with 2 to 12 satellites, heave and a wandering clock (tests/sea.tests). In 2,500 of them, a slip made another satellite restart once. A jump of a millisecond restarted none, and cost at most five bytes on average. Slips that come with a dropout are tried with two satellites, and jumps are also tried while all but one are starting afresh.
 - Jumps in the second and third epochs are tried on those passages too. In 2,000 of them, one cost under four bytes on average, and five had a false slip that they wouldn't have had without it.
 - On those passages, the distance between a jammed satellite's frequencies leaves no trace in any other's predictor, and a jump as jamming begins or ends is stored once.
+- In drawn logs of every version, a record whose measurements end before its stated size is damaged, and one that's merely cut is incomplete, for both readers (tests/false_sizes.tests).
+- Both readers have caught up 4,096 bytes after noise, in pieces of various sizes. That's tried in every version, with up to 40 satellites, on bursts at each byte of a header or a size and inside records, and on a line that's stuck at one byte (tests/noise.tests).
 - Memory doesn't grow with the length of the voyage, of a bad stretch or of a repeat.
 - Salvage gives the exact losses when a sample log has any one bit flipped, or is cut at any byte, whether the bytes come all at once or one at a time. In 2,000 drawn logs whose sections were flipped, cut, lost or repeated, it gave just the epochs that survived.
 - In 2,000 more, each section was sent up to four times, whole, short, flipped, cut or after bad bytes, and the findings were just those of a model (tests/resends.tests). A sample log gives each epoch once, whichever bit is flipped in one of two copies, and wherever one of three is cut.

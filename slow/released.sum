@@ -1,1 +1,1 @@
-3e0bd251c46e5ee1464e8b025f541fd054e4f4b25bc5bca2c11ae8599b7e0e6b  -
+6f5af63fa64777a361355e0158421b7e40f49c81ca5bd35fbe94247e19416124  -

@@ -1,1 +1,1 @@
-6f5af63fa64777a361355e0158421b7e40f49c81ca5bd35fbe94247e19416124  -
+e2335d035d6d6d9cac5452f543db4334dae6682ef05620ea1a27dfc75b6a3229  -

@@ -74,7 +74,7 @@ fn check_byte_by_byte() {
 
   for pattern in false_headers + [endless_roster(), log[..100_000].list()] {
     bad = List.filled_by(1_000_000, at => pattern[at % pattern.size])
-    findings = salvage_in_time("false starts, byte by byte", bad + log, piece_size: 1)
+    findings = salvage_in_time("false starts, byte by byte", concat([bad, log]), piece_size: 1)
     if findings[0] != Finding.loss(Loss { from: 0, to: bad.size }) or findings[1..] != expected {
       panic("the findings were wrong")
     }

@@ -4,25 +4,25 @@
 None.
 
 ## Rules that must always hold
-Rules 2, 3, 6, 9 and 15 hold within the limits that README.md gives.
+The limits that these speak of are in README.md.
 
 1. I get back every time, every measurement and every absence exactly as I gave it, from a log of any version, whatever its sections' lengths.
-2. A slip on one satellite restarts only that satellite's predictor. However many lose or regain their first frequency, that restarts only those.
-3. A clock jump that all the satellites share is stored once.
+2. Within the limits, a slip on one satellite restarts only that satellite's predictor. However many lose or regain their first frequency, that restarts only those.
+3. Within the limits, a clock jump that all the satellites share is stored once.
 4. A satellite that returns after a long gap never uses its stale history.
 5. The coder keeps a fixed amount of state for each satellite, however long the voyage is.
-6. If my log is cut short or damaged, I can read the records before that point, and I'm told where it is. No bytes can crash the reader.
-7. A cut is never called damage. In a log of version 2 or 3, one flipped bit is never called a cut.
-8. Each section can be read without any byte before it. Where sections begin changes nothing about slips, jumps, jamming or gaps.
-9. Salvage gives back, exactly and in order, every section whose own bytes are intact, and a damaged section's epochs up to its damage, within the odds of the checks. A repeat is only passed over as far as its epochs have been given, so a good copy makes up for a damaged one.
-10. Salvage never skips a byte without telling me, and no bytes can crash or hang it. Its memory doesn't grow with the length of a bad stretch.
-11. Apart from a log's first section, sending a section several times in a row never makes salvage give one of its epochs twice. Each extra copy whose first record is intact is reported once, in its place, and not as a loss.
-12. Looking for repeats changes nothing about how a stream that has none is salvaged, within the odds of the checks.
-13. A program that uses the package as README.md shows can be released, with no edit to the package and no special option.
-14. If a record's measurements end before its stated size does, it's damaged, whether or not the rest has arrived.
-15. With up to 40 satellites, noise holds a live reader up for 4,096 bytes at most, wherever it falls. Once that many have followed it, salvage has caught up with the sections that have arrived, and the ordinary reader has reported the damage.
-16. An undamaged log gives just its epochs, each as soon as its record has arrived.
-17. The sizes of the pieces never change what either reader finds, or its order.
+6. If my log is cut short or damaged, I can read the records before that point, and within the limits I'm told where it is. A cut is never called damage. A record is damaged, and not cut, if its measurements end before its stated size does, whether or not the rest has arrived. In a log of version 2 or 3, one flipped bit is never called a cut.
+7. Each section can be read without any byte before it. Where sections begin changes nothing about slips, jumps, jamming or gaps.
+8. Within the limits and the odds of the checks, salvage gives back, exactly and in order, every section whose own bytes are intact, and a damaged section's epochs up to its damage. Apart from a log's first section, one that's sent several times in a row never has an epoch given twice.
+   - Each extra copy whose first record is intact is reported once, in its place, and not as a loss. On a live stream, that's once the record after it has arrived or proved bad, or the stream has ended.
+   - A copy is passed over only as far as its epochs have been given. So a good copy makes up for a damaged one, and a section that begins like the last and then differs is a repeat only as far as they agree.
+   - A repeat hides no loss. One in the first copy is reported even if a later copy makes up for it. If no copy reached the section's end, there's a loss before the next section, even if it's of no bytes and an earlier copy had a loss too. After a copy that stops early, later records of the same section are a loss, since the copy lacks the ones between.
+9. Salvage never skips a byte without telling me, and its memory doesn't grow with the length of a bad stretch.
+10. No bytes can crash the reader, or crash or hang salvage.
+11. Within the limits, and with up to 40 satellites, noise holds a live reader up for 4,096 bytes at most, wherever it falls. Once that many have followed it, salvage has caught up with the sections that have arrived, and the ordinary reader has reported the damage.
+12. An undamaged log gives just its epochs, each as soon as its record has arrived.
+13. The sizes of the pieces never change what either reader finds, or its order.
+14. A program that uses the package as README.md shows can be released, with no edit to the package and no special option.
 
 ## Other rules that a user would notice
 - A signal keeps its history through a short gap only if it was measured in the three epochs before the gap, or two for a second frequency. One that flickers faster starts afresh each time.
@@ -39,8 +39,3 @@ Rules 2, 3, 6, 9 and 15 hold within the limits that README.md gives.
 - If a cut record's missing bytes happen to be the same as the next section's first ones, salvage gives both that record and the section. The loss between them begins and ends at the section's start. It's reported even if either is part of a repeat.
 - A record that holds something impossible is damaged too, though the rest of it hasn't arrived. Its check, and its tie to the section before, only count once it's whole.
 - If the stream ends partway through the first record after a bad stretch, that record is part of the loss, and isn't called incomplete.
-- A loss in a section's first copy is still reported when a later copy makes up for it, since it's known first.
-- If no copy of a section reached its end, there's a loss before the next section, even if it's of no bytes and an earlier copy had a loss too.
-- A section that begins with the same records as the last one read, and then differs, is a repeat as far as they agree. Its other epochs are given.
-- After a copy that stops early, only a section's start can be read. Later records of the same section are a loss, since the copy lacks the ones between.
-- On a live stream, a repeat is reported once the record after it has arrived or proved bad, or the stream has ended.

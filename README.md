@@ -175,7 +175,7 @@ Sections leave the encoder's predictors as they are, so the rest of these hold w
 
 ## What's only tested
 - The bytes match those of a slow, plain encoder (tests/plain.tests), and saved logs of versions 1 and 2 still read back, as do the plain encoder's. How well it compresses is only tested too.
-- Slips and jumps are tried on drawn passages, with 2 to 12 satellites, heave and a wandering clock (tests/sea.tests). In 2,500 of them, a slip made another satellite restart once. A jump of a millisecond restarted none, and cost at most five bytes on average. Slips that come with a dropout are tried with two satellites, and jumps are also tried while all but one are starting afresh.
+- Slips and jumps are tried on drawn passages, with 2 to 12 satellites, heave and a wandering clock (tests/helpers/sea.tests). In 2,500 of them, a slip made another satellite restart once. A jump of a millisecond restarted none, and cost at most five bytes on average. Slips that come with a dropout are tried with two satellites, and jumps are also tried while all but one are starting afresh.
 - Jumps in the second and third epochs are tried on those passages too. In 2,000 of them, one cost under four bytes on average, and five had a false slip that they wouldn't have had without it.
 - On those passages, the distance between a jammed satellite's frequencies leaves no trace in any other's predictor, and a jump as jamming begins or ends is stored once.
 - In drawn logs of every version, a record whose measurements end before its stated size is damaged, and one that's merely cut is incomplete, for both readers (tests/false_sizes.tests).

@@ -1,6 +1,7 @@
 import codec
 import crc
 import sim
+import ./tests/helpers/logs { Written }
 
 fn in_order(take epochs: List<Epoch>) -> List<Epoch> {
   for edit epoch in epochs {
@@ -11,8 +12,8 @@ fn in_order(take epochs: List<Epoch>) -> List<Epoch> {
   epochs
 }
 
-// A short log with a dropout, a missing second frequency, a slip and a clock jump.
-fn sample() -> List<Epoch> {
+// Sixteen epochs with a dropout, a missing second frequency, a slip and a clock jump.
+fn troubled_epochs() -> List<Epoch> {
   List.filled_by(16, t => {
     var observations = List<Observation>()
     for n in 1..=4 {
@@ -28,11 +29,7 @@ fn sample() -> List<Epoch> {
   })
 }
 
-// The offset of each of the sample's frames, and then of its end.
-fn sample_offsets() -> List<Int> {
-  epochs = sample()
-  List.filled_by(epochs.size + 1, count => encode(epochs[..count], 1000).size)
-}
+fn troubled_log() -> Written { logs.write(troubled_epochs(), 1000) }
 
 // Returns the epochs that can be read, and what stopped the reading.
 fn read_in_pieces(input: [u8], piece_size: Int) -> (List<Epoch>, Damaged?) {
@@ -59,12 +56,13 @@ test "decoding undoes encoding" (drawn: List<Epoch>, interval: Interval) {
 test "an empty log has no bytes" { expect encode([], 1000) == [] and decode([]) == [] }
 
 test "a stream can arrive in pieces of any size" {
-  expect read_in_pieces(encode(sample(), 1000), each(1, 2, 7, 64, 10_000)) == (sample(), none)
+  epochs = troubled_epochs()
+  expect read_in_pieces(encode(epochs, 1000), each(1, 2, 7, 64, 10_000)) == (epochs, none)
 }
 
 test "an epoch can be read as soon as it's written" {
   var encoder = Encoder(1000), decoder = Decoder()
-  for epoch in sample() {
+  for epoch in troubled_epochs() {
     var bytes = List<u8>()
     encoder.write(epoch, edit bytes)
     decoder.push(bytes)
@@ -74,71 +72,66 @@ test "an epoch can be read as soon as it's written" {
 }
 
 test "one log can follow another" {
-  expect decode(encode(sample(), 1000) + encode(sample(), 500)) == sample() + sample()
+  epochs = troubled_epochs()
+  expect decode(encode(epochs, 1000) + encode(epochs, 500)) == epochs + epochs
 }
 
 test "satellites out of order are refused, and the log carries on as if they never came" {
   var encoder = Encoder(1000), bytes = List<u8>()
   satellite = each(u16(4), u16(5))
   bad = Epoch { time: 0, observations: [Observation { satellite: 5 }, Observation { satellite }] }
-  for epoch in sample() {
+  for epoch in troubled_epochs() {
     expect encoder.write(bad, edit bytes) fails OutOfOrder { satellite: 4 | 5 }
     encoder.write(epoch, edit bytes)
   }
 
-  expect bytes == encode(sample(), 1000)
+  expect bytes == encode(troubled_epochs(), 1000)
 }
 
 test "a log that's cut anywhere gives its whole records, and says where the rest began" {
-  epochs = sample()
-  bytes = encode(epochs, 1000)
-  offsets = sample_offsets()
-  for size in 0..=bytes.size {
-    count = offsets.count(offset => offset <= size) - 1
-    (saved, damage) = read_in_pieces(bytes[..size], 50)
-    expect saved == epochs[..count]
-    expect damage
-      == if offsets[count] == size { none } else { some(Damaged.truncated(offsets[count])) }
+  written = troubled_log()
+  for size in 0..=written.bytes.size {
+    count = written.count_before(size)
+    offset = written.offsets[count]
+    (saved, damage) = read_in_pieces(written.bytes[..size], 50)
+    expect saved == written.epochs[..count]
+    expect damage == if offset == size { none } else { some(Damaged.truncated(offset)) }
   }
 }
 
 test "a flipped bit anywhere is reported at its own frame" {
-  epochs = sample()
-  offsets = sample_offsets()
-  var bytes = encode(epochs, 1000)
+  written = troubled_log()
+  var bytes = copy written.bytes
   for at in 0..bytes.size {
-    count = offsets.count(offset => offset <= at) - 1
+    count = written.count_before(at)
     for bit in 0..8 {
       bytes[at] ^= u8(1) << bit
       (saved, damage) = read_in_pieces(bytes, 1000)
       bytes[at] ^= u8(1) << bit
-      expect saved == epochs[..count]
-      expect damage is some(:bad_header(offset) | :corrupt(offset)) and offset == offsets[count]
+      expect saved == written.epochs[..count]
+      expect damage is some(:bad_header(offset) | :corrupt(offset))
+        and offset == written.offsets[count]
     }
   }
 }
 
 test "a lost or repeated frame is reported" {
-  bytes = encode(sample(), 1000)
-  offsets = sample_offsets()
+  Written { epochs, bytes, offsets, .. } = troubled_log()
   spliced = concat([bytes[..offsets[5]], bytes[offsets[each(4, 6)]..]])
-  expect read_in_pieces(spliced, 1000) == (sample()[..5].list(), some(Damaged.corrupt(offsets[5])))
+  expect read_in_pieces(spliced, 1000) == (epochs[..5].list(), some(Damaged.corrupt(offsets[5])))
 }
 
 test "nothing ties one log to the next, so a repeated first frame or a lost last one isn't noticed" {
-  epochs = sample()
-  bytes = encode(epochs, 1000)
-  offsets = sample_offsets()
+  Written { epochs, bytes, offsets, .. } = troubled_log()
   expect decode(bytes[..offsets[1]] + bytes) == epochs[..1] + epochs
   expect decode(bytes[..offsets[15]] + bytes) == epochs[..15] + epochs
 }
 
 test "a damaged size isn't taken for a cut, which would cost the good log that follows" {
-  offsets = sample_offsets()
-  var bytes = encode(sample(), 1000)
-  bytes[offsets[5]] ^= 0x80
-  expect read_in_pieces(bytes + encode(sample(), 1000), 1000)
-    == (sample()[..5].list(), some(Damaged.corrupt(offsets[5])))
+  Written { epochs, bytes, offsets, .. } = troubled_log()
+  var file = bytes + bytes
+  file[offsets[5]] ^= 0x80
+  expect read_in_pieces(file, 1000) == (epochs[..5].list(), some(Damaged.corrupt(offsets[5])))
 }
 
 test "bytes that aren't a log are refused" { expect decode("RINEX 3.04") fails :bad_header(0) }
@@ -152,25 +145,28 @@ test "an impossible record with a good check is refused, however often it's aske
 }
 
 test "after damage, a decoder keeps failing in the same place, even if a good log follows" {
-  offsets = sample_offsets()
-  var bytes = encode(sample(), 1000), decoder = Decoder()
-  bytes[offsets[6] - 1] ^= 1
-  decoder.push(bytes[..offsets[6]])
-  for epoch in sample()[..5] { expect decoder.next() == epoch }
+  Written { epochs, bytes, offsets, .. } = troubled_log()
+  var spoiled = copy bytes[..offsets[6]], decoder = Decoder()
+  spoiled[offsets[6] - 1] ^= 1
+  decoder.push(spoiled)
+  for epoch in epochs[..5] { expect decoder.next() == epoch }
   for _ in 0..3 {
     expect decoder.next() fails :corrupt(offset) and offset == offsets[5]
-    decoder.push(encode(sample(), 1000))
+    decoder.push(bytes)
   }
 }
 
 test "finishing checks the epochs that weren't taken" {
   var decoder = Decoder()
-  decoder.push(encode(sample(), 1000))
+  decoder.push(encode(troubled_epochs(), 1000))
   expect decoder.finish() succeeds
 }
 
 test "while the same satellites are in view, neither end asks for more memory" {
-  var encoder = Encoder(1000), decoder = Decoder(), bytes = List<u8>(), epoch = copy sample()[0]
+  var encoder = Encoder(1000)
+  var decoder = Decoder()
+  var bytes = List<u8>()
+  var epoch = copy troubled_epochs()[0]
   bytes.reserve(1000)
   for round in 0..2 {
     allocated = sim.bytes_allocated(() => {
@@ -219,5 +215,5 @@ test "a log that was saved by the first release still reads back" {
     "8b3004456b0116cef507a587119e775c591a0b03c56b5b0258040b12a93d65fe050b14a3bd0001ee",
   ])
 
-  expect decode(try codec.from_hex(saved)) == sample()
+  expect decode(try codec.from_hex(saved)) == troubled_epochs()
 }

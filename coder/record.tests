@@ -1,6 +1,6 @@
 import rangelog
-import ../tests/sea
-import ../tests/skies { millisecond }
+import ../tests/helpers/sea
+import ../tests/helpers/skies { millisecond }
 import ./frame
 
 const interval = 1000

@@ -1,20 +1,9 @@
 // Tells a log that's damaged from one that's cut short, as a live reader sees them.
 import rangelog { Damaged, Decoder, Epoch }
-import ./plain
-import ./saved
-import ./sea
-import ./sections
-import ./skies
-
-// The offset of each frame, and then of the log's end.
-fn offsets_of(epochs: [Epoch], interval: rangelog.Interval, version: Int) -> List<Int> {
-  List.filled_by(epochs.size + 1, count => encoded(epochs[..count], interval, version).size)
-}
-
-fn encoded(epochs: [Epoch], interval: rangelog.Interval, version: Int) -> List<u8> {
-  if version < 3 { return plain.encode(epochs, interval, version) }
-  rangelog.encode(epochs, interval, section_length: 4)
-}
+import ./helpers/logs { short_log }
+import ./helpers/saved_logs
+import ./helpers/sea
+import ./helpers/skies
 
 // Returns the epochs that can be read, and any damage, without saying that the stream has ended.
 fn Decoder.listen(edit self, bytes: [u8]) -> (List<Epoch>, Damaged?) {
@@ -31,36 +20,35 @@ fn check_is_damaged(take decoder: Decoder, bytes: [u8], good: [Epoch], offset: I
 }
 
 test "in the sky of 8, any flipped bit is reported as soon as its record has arrived" {
-  sky = skies.of(8)
-  sections.Written { bytes: log, offsets, .. } = sections.write(sky, 1000, each(20, 300))
-  var bytes = log + log
-  for count in 0..sky.size {
-    for bit in 8 * offsets[count]..8 * offsets[count + 1] {
+  log = logs.write(skies.of(8), 1000, each(20, 300))
+  var bytes = log.bytes + log.bytes
+  for count in 0..log.epochs.size {
+    (start, end) = (log.offsets[count], log.offsets[count + 1])
+    for bit in 8 * start..8 * end {
       bytes[bit / 8] ^= u8(1) << (bit % 8)
-      check_is_damaged(Decoder(), bytes[..offsets[count + 1]], sky[..count], offsets[count])
-      check_is_damaged(Decoder(), bytes, sky[..count], offsets[count])
+      check_is_damaged(Decoder(), bytes[..end], log.epochs[..count], start)
+      check_is_damaged(Decoder(), bytes, log.epochs[..count], start)
       bytes[bit / 8] ^= u8(1) << (bit % 8)
     }
   }
 }
 
 test "the sky of 8, cut anywhere, has no error until it ends, and then is incomplete" {
-  sky = skies.of(8)
-  sections.Written { bytes: log, offsets, .. } = sections.write(sky, 1000, each(20, 300))
-  for size in 0..=log.size {
-    count = offsets.count(offset => offset <= size) - 1
+  log = logs.write(skies.of(8), 1000, each(20, 300))
+  for size in 0..=log.bytes.size {
+    count = log.count_before(size)
     var decoder = Decoder()
-    expect decoder.listen(log[..size]) == (sky[..count].list(), none)
-    if size == offsets[count] {
+    expect decoder.listen(log.bytes[..size]) == (log.epochs[..count].list(), none)
+    if size == log.offsets[count] {
       expect decoder.finish() succeeds
     } else {
-      expect decoder.finish() fails :truncated(offset) and offset == offsets[count]
+      expect decoder.finish() fails :truncated(offset) and offset == log.offsets[count]
     }
   }
 }
 
 test "records that are missing before a section are noticed, and so is a missing or repeated section" {
-  log = sections.sample()
+  log = short_log()
   (stop, resume) = each((18, 20), (20, 40), (40, 20))
   check_is_damaged(
     Decoder(),
@@ -78,19 +66,18 @@ test "a flipped bit never passes for a cut, whatever the records and whichever l
   interval: rangelog.Interval,
 ) {
   epochs = sea.passage(seed, count).first_items(5)
-  version = each(2, 3)
-  offsets = offsets_of(epochs, interval, version)
-  var bytes = encoded(epochs, interval, version)
-  for earlier in [[], saved.sky_of_8(), saved.sky_of_8_in_version_2(), rangelog.encode(epochs, 1)] {
+  log = logs.write(epochs, interval, 4, version: each(2, 3))
+  var bytes = copy log.bytes
+  for earlier in [[], saved_logs.version_1(), saved_logs.version_2(), rangelog.encode(epochs, 1)] {
     var decoder = Decoder()
     _ = decoder.listen(earlier)
     for at in 0..epochs.size {
-      edit frame = bytes[offsets[at]..offsets[at + 1]]
+      edit frame = bytes[log.offsets[at]..log.offsets[at + 1]]
 
       // The header and the size are in the first 24 bytes, and they say where the frame ends.
       for bit in 0..8 * min(frame.size, 24) {
         frame[bit / 8] ^= u8(1) << (bit % 8)
-        check_is_damaged(decoder, frame, [], earlier.size + offsets[at])
+        check_is_damaged(decoder, frame, [], earlier.size + log.offsets[at])
         frame[bit / 8] ^= u8(1) << (bit % 8)
       }
 

@@ -1,11 +1,10 @@
 // Tells a record whose size is false from one that's cut short, once the stream has ended.
 import random
 import rangelog { Damaged, Decoder, Epoch, Finding }
-import ./agreement
-import ./plain
+import ./helpers/logs { Written, short_log }
+import ./helpers/rough
+import ./helpers/skies
 import ./salvage { given, lost, salvaged }
-import ./sections { Written, sample }
-import ./skies
 
 // What the ordinary reader gives, and what stopped it.
 pub data Heard { epochs: List<Epoch>, damage: Damaged? }
@@ -36,21 +35,21 @@ pub fn heard(bytes: [u8], has_ended: Bool = true) -> Heard {
 pub fn damaged(epochs: [Epoch], offset: Int) -> Heard { Heard { epochs, damage: :corrupt(offset) } }
 
 test "a false size in the last section isn't taken for a cut" {
-  var log = sample()
+  var log = short_log()
   (log.bytes[860], log.bytes[861]) = (255, 3)
   expect salvaged(log.bytes) == given(log.epochs[..45]) + lost(860, 950)
   expect heard(log.bytes) == damaged(log.epochs[..45], 860)
 }
 
 test "a false size isn't taken for a cut when a good section follows" {
-  var log = sample()
+  var log = short_log()
   (log.bytes[539], log.bytes[540]) = (255, 63)
   expect salvaged(log.bytes) == given(log.epochs[..25]) + lost(539, 630) + given(log.epochs[40..])
   expect heard(log.bytes) == damaged(log.epochs[..25], 539)
 }
 
 test "large records read back, and are incomplete when they're cut" {
-  log = sections.write(skies.of(1100, length: 2), skies.interval, 300)
+  log = logs.write(skies.of(1100, length: 2), skies.interval, 300)
   expect log.offsets == [0, 10_478, 10_478 + 5609]
   expect heard(log.bytes) == Heard { epochs: log.epochs, damage: none }
   expect salvaged(log.bytes) == given(log.epochs)
@@ -61,29 +60,10 @@ test "large records read back, and are incomplete when they're cut" {
   expect salvaged(log.bytes[..cut]) == given(epochs) + [Finding.incomplete(offset)]
 }
 
-fn end_of_number(frame: [u8], start: Int, version: Int) -> Int {
-  more_bit: u8 = if version == 1 { 0x80 } else { 0x40 }
-  last = frame[start..].find_where(byte => (byte & more_bit) == 0) else panic("a number ends")
-  start + last + 1
-}
-
-// The log up to the end of this record's measurements, with `extra` added to its stated size.
-pub fn with_false_size(log: Written, version: Int, at: Int, extra: Int) -> List<u8> {
-  frame = log.records(at, at + 1)
-  signature_size = if version == 1 { 4 } else { 7 }
-  size_at = if frame[0] == 0 { end_of_number(frame, signature_size, version) } else { 0 }
-  check_size = if version == 3 and size_at > 0 { 4 } else { 2 }
-  record = frame[end_of_number(frame, size_at, version)..frame.size - check_size]
-
-  var bytes = copy log.bytes[..log.offsets[at] + size_at]
-  plain.put_number(edit bytes, record.size + extra, version)
-  bytes + record
-}
-
 type SatelliteCount = Int where 0 <= it <= 7
 
 fn drawn_log(version: Int, seed: Int, count: SatelliteCount) -> Written {
-  sections.write_in(version, agreement.rough_passage(seed, count, 5)[..8], 10, 3)
+  logs.write(rough.passage(seed, count, 5)[..8], 10, 3, version: version)
 }
 
 test "any record whose measurements end before its size is damaged, however much follows them" (
@@ -96,7 +76,7 @@ test "any record whose measurements end before its size is damaged, however much
   for at, offset in log.offsets[..log.epochs.size] {
     for extra in [1, 2 + rng.below(1 << rng.below(21))] {
       for following in [0, 1, 2, rng.below(100)] {
-        file = with_false_size(log, version, at, extra) + List.filled(following, u8(255))
+        file = log.with_false_size(at, extra) + List.filled(following, u8(255))
         expect heard(file) == damaged(log.epochs[..at], offset)
         expect salvaged(file) == given(log.epochs[..at]) + lost(offset, file.size)
       }
@@ -117,7 +97,7 @@ test "any record that's merely cut is incomplete" (seed: Int, count: SatelliteCo
 }
 
 test "so is the first record of a copy, though it isn't tied to the record before" {
-  log = sample()
+  log = short_log()
   for cut in 1..log.records(20, 21).size {
     expect salvaged(log.records(0, 40) + log.records(20, 21)[..cut])
       == given(log.epochs[..40]) + [Finding.incomplete(630)]

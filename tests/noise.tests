@@ -1,20 +1,16 @@
 // How long noise can hold up a live reader, whose stream hasn't ended.
 import random { Rng }
 import rangelog { Epoch, Finding, Observation, Salvager }
-import ./false_sizes { damaged, heard, listen, with_false_size }
+import ./false_sizes { damaged, heard, listen }
+import ./helpers/logs { Written, long_log, short_log }
+import ./helpers/sea
+import ./helpers/skies
 import ./plain
 import ./repeats { repeated }
 import ./salvage { given, lost, salvaged }
-import ./sea
-import ./sections { Written }
-import ./skies
 
 // As a size, this claims almost 2 MB.
 const noise: [u8] = [0xc0, 0xc0, 0xc0, 0x87]
-
-fn long_log() -> Written {
-  sections.write(skies.of(8, length: 3600), skies.interval, 300)
-}
 
 fn found_in_pieces(bytes: [u8], size: Int) -> List<Finding> {
   var salvager = Salvager(), findings = List<Finding>()
@@ -93,7 +89,7 @@ test "with up to 40 satellites, noise holds nothing up for over 4,096 bytes, whe
   set_time_limit(120s)
   (version, count) = (each(1, 2, 3), each(0, 1, 11, 40))
   var rng = random.new(count)
-  log = sections.write_in(version, sea.passage(version, count)[..9], sea.interval, 3)
+  log = logs.write(sea.passage(version, count)[..9], sea.interval, 3, version: version)
   for offset in log.offsets[..log.epochs.size] {
     // A header and a size are within the first 12 bytes.
     for step in 0..16 {
@@ -109,7 +105,7 @@ test "with up to 40 satellites, noise holds nothing up for over 4,096 bytes, whe
 
 test "nor does a large size and then a line that's stuck, first at any byte and then at zero" {
   set_time_limit(120s)
-  log = sections.sample()
+  log = short_log()
   for byte in 0..256 {
     for (length, zeros) in [(1, 0), (500, 0), (2900, 0), (2900, 1300), (2900, 4000)] {
       burst = concat([noise, List.filled(length, u8(byte)), List.filled(zeros, u8(0))])
@@ -134,19 +130,19 @@ fn costly_sky(has_turnover: Bool) -> List<Epoch> {
 
 test "nor does a false size on the longest records that 40 satellites make" {
   version = each(1, 2, 3)
-  log = sections.write_in(version, costly_sky(each(false, true)), 10, each(1, 300))
+  log = logs.write(costly_sky(each(false, true)), 10, each(1, 300), version: version)
   for at, offset in log.offsets[..log.epochs.size] {
-    file = with_false_size(log, version, at, 1_000_000) + List.filled(longest_wait, u8(255))
+    file = log.with_false_size(at, 1_000_000) + List.filled(longest_wait, u8(255))
     expect heard(file[..offset + longest_wait], has_ended: false)
       == damaged(log.epochs[..at], offset)
   }
 }
 
 test "a larger record with a false size is reported at the next inspection, whatever the pieces" {
-  log = sections.write(skies.of(1100, length: 2), skies.interval, 300)
+  log = logs.write(skies.of(1100, length: 2), skies.interval, 300)
   (at, wait) = each((0, 16_384), (1, 6144))
   (end, piece_size) = (log.offsets[at] + wait, each(1, 1000, 100_000))
-  file = with_false_size(log, 3, at, 1_000_000) + List.filled(wait, u8(255))
+  file = log.with_false_size(at, 1_000_000) + List.filled(wait, u8(255))
   expect listen(file[..end - 1], piece_size, has_ended: false).damage is none
   expect listen(file[..end], piece_size, has_ended: false)
     == damaged(log.epochs[..at], log.offsets[at])

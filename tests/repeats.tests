@@ -1,14 +1,14 @@
 // What salvage makes of sections that are sent more than once.
 import rangelog { Finding, Repeat }
+import ./helpers/logs { short_log }
+import ./helpers/skies
 import ./salvage { given, lost, salvaged }
-import ./sections { sample }
-import ./skies
 
 pub fn repeated(from: Int, to: Int) -> List<Finding> { [:repeat(Repeat { from, to })] }
 
-// The sample's sections are A, B and C, of 305, 325 and 320 bytes.
+// The short log's sections are A, B and C, of 305, 325 and 320 bytes.
 fn sent(letters: Str) -> List<u8> {
-  log = sample()
+  log = short_log()
   letters.bytes.flat_map(letter => {
     from = 20 * Int(letter - 'A')
     log.records(from, from + 20).list()
@@ -66,7 +66,7 @@ test "a log's first section is given again, and so is an older one than the last
 }
 
 test "sections of one epoch can each be sent twice" {
-  log = sections.write(skies.of(8), skies.interval, 1)
+  log = logs.write(skies.of(8), skies.interval, 1)
   var file = log.records(0, 1).list(), expected = epochs(0, 1)
   for at in 1..60 {
     section = log.records(at, at + 1)
@@ -91,8 +91,8 @@ test "a repeat doesn't hide records that no copy had" {
 }
 
 test "a section that only begins like the last is given from where they differ" {
-  (log, fork) = (sample(), each(20..40))
-  other = sections.write(skies.with_jump(skies.of(8), fork, skies.millisecond), skies.interval, 20)
+  (log, fork) = (short_log(), each(20..40))
+  other = logs.write(skies.with_jump(skies.of(8), fork, skies.millisecond), skies.interval, 20)
   between = if fork == 20 {
     lost(630, 630)
   } else {

@@ -2,10 +2,10 @@
 import random { Rng }
 import rangelog { Encoder, Epoch, Finding, Observation, Salvager }
 import sim
-import ./agreement
+import ./helpers/logs { Written, short_log }
+import ./helpers/rough
 import ./repeats { repeated }
 import ./salvage { given, in_pieces, lost, salvaged }
-import ./sections { Written, sample }
 
 // A stream, and what the ticket says that salvage makes of it.
 type Model {
@@ -70,7 +70,7 @@ test "whatever becomes of each copy, the findings are the model's" {
   for seed in 0..2000 {
     var rng = random.new(seed), model = Model {}
     length = 1 + rng.below(6)
-    log = sections.write(agreement.rough_passage(seed, rng.below(8), 10), 10, length)
+    log = logs.write(rough.passage(seed, rng.below(8), 10), 10, length)
     for turn in 0..8 {
       from = length * if rng.below(8) == 0 { rng.below(8) } else { turn }
       for _ in 0..rng.below(5) { model.send_copy(log, from, from + length, edit rng) }
@@ -84,7 +84,7 @@ test "whatever becomes of each copy, the findings are the model's" {
 
 test "wherever a bit is flipped in either copy, each epoch comes once" {
   set_time_limit(120s)
-  log = sample()
+  log = short_log()
   var file = log.records(0, 40) + log.records(20, 60)
   for bit in 8 * log.offsets[20]..8 * (log.offsets[40] + log.records(20, 40).size) {
     file[bit / 8] ^= u8(1) << (bit % 8)
@@ -94,7 +94,7 @@ test "wherever a bit is flipped in either copy, each epoch comes once" {
 }
 
 test "wherever one of three copies is cut, each epoch comes once" {
-  log = sample()
+  log = short_log()
   (section, cut_copy) = (log.records(20, 40), each(0..3))
   for cut in 0..section.size {
     var file = log.records(0, 20).list()
@@ -108,7 +108,7 @@ test "wherever one of three copies is cut, each epoch comes once" {
 }
 
 test "sections that have the same epochs aren't taken for repeats" {
-  log = sections.write(List.filled(200, Epoch { time: 0, observations: [] }), 1, 1)
+  log = logs.write(List.filled(200, Epoch { time: 0, observations: [] }), 1, 1)
   stop = log.offsets[190]
   expect salvaged(log.records(0, 190) + log.records(191, 200))
     == given(log.epochs[..190]) + lost(stop, stop) + given(log.epochs[191..])
@@ -117,7 +117,7 @@ test "sections that have the same epochs aren't taken for repeats" {
 // A log of empty epochs, with a first section of one and a second of all the rest.
 fn long_section(length: Int) -> Written {
   epochs = List.filled_by(1 + length, time => Epoch { time, observations: [] })
-  sections.write(epochs, 1, Int.max_value(), asked: [1])
+  logs.write(epochs, 1, Int.max_value(), asked: [1])
 }
 
 test "a very long section is given once, wherever its first copy stopped" {

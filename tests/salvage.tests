@@ -1,9 +1,9 @@
 // What salvage makes of logs that are damaged, cut and joined.
 import rangelog { Epoch, Finding, Loss, Salvager }
+import ./helpers/logs { short_log }
+import ./helpers/saved_logs
+import ./helpers/skies
 import ./plain
-import ./saved
-import ./sections { sample }
-import ./skies
 
 pub fn given(epochs: [Epoch]) -> List<Finding> { epochs.map(epoch => Finding.epoch(epoch)) }
 
@@ -27,19 +27,19 @@ pub fn salvaged(bytes: [u8]) -> List<Finding> {
 }
 
 test "an undamaged log comes back with no loss, from the start of any section" {
-  (log, start) = (sample(), each(0, 20, 40, 60))
+  (log, start) = (short_log(), each(0, 20, 40, 60))
   expect salvaged(log.records(start, 60)) == given(log.epochs[start..])
 }
 
 test "a stream that begins partway through a section is read from the next" {
-  log = sample()
+  log = short_log()
   expect salvaged(log.records(25, 60)[1..])
     == lost(0, log.offsets[40] - log.offsets[25] - 1) + given(log.epochs[40..])
 }
 
 test "any flipped bit costs just the rest of its section" {
   set_time_limit(120s)
-  var log = sample()
+  var log = short_log()
   for at in 0..60 {
     next = (at + 1).round_up(20)
     expected =
@@ -53,7 +53,7 @@ test "any flipped bit costs just the rest of its section" {
 }
 
 test "bad stretches with no epoch between them make one loss" {
-  var log = sample()
+  var log = short_log()
   log.bytes[log.offsets[5] + 1] ^= 1
   log.bytes[each(log.offsets[20]..log.offsets[21])] ^= 1
   expect salvaged(log.bytes)
@@ -61,7 +61,7 @@ test "bad stretches with no epoch between them make one loss" {
 }
 
 test "missing records, or a section that's missing or older than the last, make a loss of no bytes" {
-  log = sample()
+  log = short_log()
   (stop, resume) = each((18, 20), (20, 40), (60, 20))
   expect salvaged(log.records(0, stop) + log.records(resume, 60))
     == given(log.epochs[..stop])
@@ -70,9 +70,9 @@ test "missing records, or a section that's missing or older than the last, make 
 }
 
 test "wherever the power fails, a log that's begun again in the same file all comes back" {
-  log = sample()
+  log = short_log()
   for cut in 0..=log.bytes.size {
-    count = log.offsets.count(offset => offset <= cut) - 1
+    count = log.count_before(cut)
     file = log.bytes[..cut] + log.bytes
     before = if cut == log.offsets[count] {
       given(log.epochs[..count])
@@ -90,9 +90,9 @@ test "a section is found even if its first byte made a cut record whole" {
   version = each(1, 2, 3)
   times = List.filled_by(2000, time => Epoch { time, observations: [] })
   epoch = try times.first_where(it => plain.encode([it], 1, version).last() == 0)
-  (first, log) = (plain.encode([epoch], 1, version), sample())
+  (first, log) = (plain.encode([epoch], 1, version), short_log())
   cut = first.size - 1
-  second = each(saved.sky_of_8(), saved.sky_of_8_in_version_2(), log.bytes)
+  second = each(saved_logs.version_1(), saved_logs.version_2(), log.bytes)
   expect salvaged(first[..cut] + second) == given([epoch]) + lost(cut, cut) + given(log.epochs)
 }
 
@@ -103,9 +103,9 @@ test "a section that a cut record still claims is given when the stream ends" {
 }
 
 test "a log that's cut anywhere gives its whole records, and calls the last incomplete" {
-  log = sample()
+  log = short_log()
   for cut in 0..=log.bytes.size {
-    count = log.offsets.count(offset => offset <= cut) - 1
+    count = log.count_before(cut)
     var expected = given(log.epochs[..count])
     if cut > log.offsets[count] { expected.push(:incomplete(log.offsets[count])) }
     expect salvaged(log.bytes[..cut]) == expected
@@ -113,7 +113,7 @@ test "a log that's cut anywhere gives its whole records, and calls the last inco
 }
 
 test "a cut record is part of the loss if reading never resumed" {
-  log = sample()
+  log = short_log()
   size = log.records(10, 20).size
   expect salvaged(log.records(10, 21)[..size + 30]) == lost(0, size + 30)
 
@@ -123,7 +123,7 @@ test "a cut record is part of the loss if reading never resumed" {
 }
 
 test "a live stream resumes as soon as a section's first record has arrived" {
-  log = sample()
+  log = short_log()
   var salvager = Salvager()
   salvager.push(log.records(10, 20))
   expect salvager.next() is none
@@ -134,18 +134,18 @@ test "a live stream resumes as soon as a section's first record has arrived" {
 }
 
 test "a log of an old version is one section" {
-  log = sample()
+  log = short_log()
   sky = given(log.epochs)
-  var file = saved.sky_of_8() + saved.sky_of_8_in_version_2() + log.bytes
+  var file = saved_logs.version_1() + saved_logs.version_2() + log.bytes
   expect salvaged(file[1..]) == lost(0, 544) + sky + sky
   file[914] ^= 0x80
   expect salvaged(file) == sky + sky[..30] + lost(914, 1094) + sky
 }
 
 test "both readers take logs of all versions, in any order" {
-  log = sample()
-  logs = [saved.sky_of_8(), saved.sky_of_8_in_version_2(), log.bytes]
-  file = logs[each(0..3)] + logs[each(0..3)] + logs[each(0..3)]
+  log = short_log()
+  versions = [saved_logs.version_1(), saved_logs.version_2(), log.bytes]
+  file = versions[each(0..3)] + versions[each(0..3)] + versions[each(0..3)]
   thrice = log.epochs + log.epochs + log.epochs
   expect rangelog.decode(file) == thrice and salvaged(file) == given(thrice)
 }

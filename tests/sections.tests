@@ -1,39 +1,12 @@
 // Where sections begin, and how the ordinary reader takes them.
 import rangelog { Encoder, Epoch, Observation }
-import ./agreement
-import ./plain
-import ./saved
-import ./skies
-
-// The offsets are those of each record, and then of the log's end.
-pub data Written { epochs: List<Epoch>, bytes: List<u8>, offsets: List<Int> }
-
-pub fn write(epochs: [Epoch], interval: Int, section_length: Int, asked: [Int] = []) -> Written {
-  var encoder = Encoder(interval, section_length), log = Written { epochs, bytes: [], offsets: [0] }
-  for at, epoch in epochs {
-    if asked.has(at) { encoder.begin_section() }
-    encoder.write(epoch, edit log.bytes)
-    log.offsets.push(log.bytes.size)
-  }
-
-  log
-}
-
-// The same in any version. Only version 3 has sections.
-pub fn write_in(version: Int, epochs: [Epoch], interval: Int, section_length: Int) -> Written {
-  if version == 3 { return write(epochs, interval, section_length) }
-  offsets =
-    List.filled_by(epochs.size + 1, count => plain.encode(epochs[..count], interval, version).size)
-  Written { epochs, bytes: plain.encode(epochs, interval, version), offsets }
-}
-
-// The sky of 8, in sections of 20.
-pub fn sample() -> Written { write(skies.of(8), skies.interval, 20) }
-
-pub fn Written.records(self, from: Int, to: Int) -> [u8] { @bytes[@offsets[from]..@offsets[to]] }
+import ./helpers/logs { Written, short_log, write }
+import ./helpers/rough
+import ./helpers/saved_logs
+import ./helpers/skies
 
 // The epochs that a reader can begin at.
-pub fn Written.starts(self) -> List<Int> {
+fn Written.starts(self) -> List<Int> {
   List.filled_by(@epochs.size, at => at).filter(at => {
     (rangelog.decode(@records(at, at + 1)) catch _ { return false }) == [@epochs[at]]
   })
@@ -68,11 +41,11 @@ test "asking for a section starts the count again, and a refused epoch doesn't c
   }
 
   expect log.starts() == [0, 20, 25, 45] and rangelog.decode(log.bytes) == log.epochs
-  expect write(log.epochs, 1000, 20, asked: [0, 20]).bytes == sample().bytes
+  expect write(log.epochs, 1000, 20, asked: [0, 20]).bytes == short_log().bytes
 }
 
 test "a reader can begin at a section's first byte, and nowhere else" {
-  log = sample()
+  log = short_log()
   expect rangelog.decode(log.bytes) == log.epochs
   expect rangelog.decode(log.records(20, 60)) == log.epochs[20..]
   expect rangelog.decode(log.records(25, 60)[each(0, 1)..]) fails :bad_header(0)
@@ -87,7 +60,7 @@ test "each section of a rough passage reads back alone" (
   length: Position,
   asked: List<Position>,
 ) {
-  log = write(agreement.rough_passage(seed, count, 10), 10, length + 1, asked.map(at => Int(at)))
+  log = write(rough.passage(seed, count, 10), 10, length + 1, asked.map(at => Int(at)))
   expect rangelog.decode(log.bytes) == log.epochs
   var from = 0
   for to in 1..=60 {
@@ -104,8 +77,7 @@ test "sections that are alike still can't be left out or repeated" {
 }
 
 test "a later section can't follow another log" {
-  earlier =
-    each(saved.sky_of_8(), saved.sky_of_8_in_version_2(), rangelog.encode(skies.of(2), 1000))
-  expect rangelog.decode(earlier + sample().records(20, 60)) fails :corrupt(at)
+  earlier = each(saved_logs.version_1(), saved_logs.version_2(), rangelog.encode(skies.of(2), 1000))
+  expect rangelog.decode(earlier + short_log().records(20, 60)) fails :corrupt(at)
     and at == earlier.size
 }

@@ -2,17 +2,17 @@
 import random { Rng }
 import rangelog { Epoch, Finding, Observation, Salvager }
 import sim
-import ./agreement
+import ./helpers/logs { Written, short_log }
+import ./helpers/rough
 import ./plain
 import ./salvage { given, in_pieces, lost, salvaged }
-import ./sections
 
 type Harm = intact | flipped | cut | beheaded | interrupted | missing | repeated
 
 // Appends a harmed copy of the section, and returns the epochs that should survive.
 fn add_section(
   edit file: List<u8>,
-  log: sections.Written,
+  log: Written,
   from: Int,
   to: Int,
   harm: Harm,
@@ -52,7 +52,7 @@ test "every section gives its epochs up to its own damage, whatever became of th
   for seed in 0..2000 {
     var rng = random.new(seed), file = List<u8>(), survivors = List<Epoch>()
     length = 1 + rng.below(5)
-    log = sections.write(agreement.rough_passage(seed, rng.below(8), 10), 10, length)
+    log = logs.write(rough.passage(seed, rng.below(8), 10), 10, length)
     for from in 0..12 * length by length {
       harm = try rng.choice(Harm.all)
       survivors += add_section(edit file, log, from, from + length, harm, edit rng)
@@ -98,14 +98,14 @@ fn number_at(bits: [Bool], start: Int, count: Int) -> u64 {
 }
 
 // A log whose third record has another whole log in it.
-fn log_with_mimic(version: Int) -> sections.Written {
+fn log_with_mimic(version: Int) -> Written {
   var epochs = List.filled_by(8, t => Epoch { time: t + 1, observations: [] })
   for time in 0..100 {
     inner = plain.encode([Epoch { time, observations: [] }], 1, version)
     for attempt in 0..64 * 8 {
       // Each 16 numbers that the roster skips make it a bit longer.
       epochs[2] = mimic(inner, first_satellite: 16 * (attempt % 8), lead: attempt / 8) else continue
-      log = sections.write(epochs, 1, 4)
+      log = logs.write(epochs, 1, 4)
       if log.records(2, 3).contains(inner) { return log }
     }
   }
@@ -125,7 +125,7 @@ test "measurements that mimic a whole section aren't taken for one, even just be
 
 test "memory doesn't grow with the length of a bad stretch" {
   var salvager = Salvager()
-  salvager.push(sections.sample().records(0, 25))
+  salvager.push(short_log().records(0, 25))
   while salvager.next() is not none {}
   pattern: List<u8> =
     each([0], [255], [0, 'R', 'L', 1, 1, 100, 0xff, 0xff], [0, 'R', 'L', 1, 1, 0xff, 0xff, 0x7f])

@@ -1,5 +1,5 @@
 // Makes skies whose ranges are exact parabolas, and adds trouble to them or to any other epochs.
-import ../coder/epoch { Epoch, Observation }
+import ../../coder/epoch { Epoch, Observation }
 
 pub const interval = 1000
 

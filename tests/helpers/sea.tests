@@ -2,7 +2,7 @@
 // the demo's voyage, each has its own sky, swell and clock, and each satellite has its own noise.
 import math { tau }
 import random { Rng }
-import ../coder/epoch { Epoch, Observation }
+import ../../coder/epoch { Epoch, Observation }
 
 pub const interval = 1000
 pub const length = 60

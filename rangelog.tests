@@ -2,6 +2,7 @@ import codec
 import crc
 import sim
 import ./tests/helpers/logs { Written }
+import ./tests/helpers/readers { Heard, cut_short, damaged, heard_in_pieces }
 
 fn in_order(take epochs: List<Epoch>) -> List<Epoch> {
   for edit epoch in epochs {
@@ -31,23 +32,6 @@ fn troubled_epochs() -> List<Epoch> {
 
 fn troubled_log() -> Written { logs.write(troubled_epochs(), 1000) }
 
-// Returns the epochs that can be read, and what stopped the reading.
-fn read_in_pieces(input: [u8], piece_size: Int) -> (List<Epoch>, Damaged?) {
-  var decoder = Decoder(), epochs = List<Epoch>()
-  {
-    for piece in input.chunks(piece_size) {
-      decoder.push(piece)
-      while decoder.next() is some(epoch) { epochs.push(epoch) }
-    }
-
-    decoder.finish()
-  } catch damage {
-    return (epochs, damage)
-  }
-
-  (epochs, none)
-}
-
 test "decoding undoes encoding" (drawn: List<Epoch>, interval: Interval) {
   epochs = in_order(drawn)
   expect decode(encode(epochs, interval)) == epochs
@@ -57,7 +41,7 @@ test "an empty log has no bytes" { expect encode([], 1000) == [] and decode([]) 
 
 test "a stream can arrive in pieces of any size" {
   epochs = troubled_epochs()
-  expect read_in_pieces(encode(epochs, 1000), each(1, 2, 7, 64, 10_000)) == (epochs, none)
+  expect heard_in_pieces(encode(epochs, 1000), each(1, 2, 7, 64, 10_000)) == Heard { epochs }
 }
 
 test "an epoch can be read as soon as it's written" {
@@ -93,9 +77,9 @@ test "a log that's cut anywhere gives its whole records, and says where the rest
   for size in 0..=written.bytes.size {
     count = written.count_before(size)
     offset = written.offsets[count]
-    (saved, damage) = read_in_pieces(written.bytes[..size], 50)
-    expect saved == written.epochs[..count]
-    expect damage == if offset == size { none } else { some(Damaged.truncated(offset)) }
+    epochs = written.epochs[..count]
+    expect heard_in_pieces(written.bytes[..size], 50)
+      == if offset == size { Heard { epochs } } else { cut_short(epochs, offset) }
   }
 }
 
@@ -106,9 +90,9 @@ test "a flipped bit anywhere is reported at its own frame" {
     count = written.count_before(at)
     for bit in 0..8 {
       bytes[at] ^= u8(1) << bit
-      (saved, damage) = read_in_pieces(bytes, 1000)
+      Heard { epochs, damage } = heard_in_pieces(bytes, 1000)
       bytes[at] ^= u8(1) << bit
-      expect saved == written.epochs[..count]
+      expect epochs == written.epochs[..count]
       expect damage is some(:bad_header(offset) | :corrupt(offset))
         and offset == written.offsets[count]
     }
@@ -118,7 +102,7 @@ test "a flipped bit anywhere is reported at its own frame" {
 test "a lost or repeated frame is reported" {
   Written { epochs, bytes, offsets, .. } = troubled_log()
   spliced = concat([bytes[..offsets[5]], bytes[offsets[each(4, 6)]..]])
-  expect read_in_pieces(spliced, 1000) == (epochs[..5].list(), some(Damaged.corrupt(offsets[5])))
+  expect heard_in_pieces(spliced, 1000) == damaged(epochs[..5], offsets[5])
 }
 
 test "nothing ties one log to the next, so a repeated first frame or a lost last one isn't noticed" {
@@ -131,7 +115,7 @@ test "a damaged size isn't taken for a cut, which would cost the good log that f
   Written { epochs, bytes, offsets, .. } = troubled_log()
   var file = bytes + bytes
   file[offsets[5]] ^= 0x80
-  expect read_in_pieces(file, 1000) == (epochs[..5].list(), some(Damaged.corrupt(offsets[5])))
+  expect heard_in_pieces(file, 1000) == damaged(epochs[..5], offsets[5])
 }
 
 test "bytes that aren't a log are refused" { expect decode("RINEX 3.04") fails :bad_header(0) }

@@ -1,20 +1,13 @@
 // Tells a log that's damaged from one that's cut short, as a live reader sees them.
-import rangelog { Damaged, Decoder, Epoch }
+import rangelog { Decoder, Epoch }
 import ./helpers/logs { short_log }
+import ./helpers/readers { Heard, feed }
 import ./helpers/saved_logs
 import ./helpers/sea
 import ./helpers/skies
 
-// Returns the epochs that can be read, and any damage, without saying that the stream has ended.
-fn Decoder.listen(edit self, bytes: [u8]) -> (List<Epoch>, Damaged?) {
-  var epochs = List<Epoch>()
-  @push(bytes)
-  while (@next() catch damage { return (epochs, damage) }) is some(epoch) { epochs.push(epoch) }
-  (epochs, none)
-}
-
 fn check_is_damaged(take decoder: Decoder, bytes: [u8], good: [Epoch], offset: Int) {
-  (epochs, damage) = decoder.listen(bytes)
+  Heard { epochs, damage } = feed(edit decoder, bytes)
   expect epochs == good
   expect damage is some(:bad_header(at) | :corrupt(at)) and at == offset
 }
@@ -38,7 +31,7 @@ test "the sky of 8, cut anywhere, has no error until it ends, and then is incomp
   for size in 0..=log.bytes.size {
     count = log.count_before(size)
     var decoder = Decoder()
-    expect decoder.listen(log.bytes[..size]) == (log.epochs[..count].list(), none)
+    expect feed(edit decoder, log.bytes[..size]) == Heard { epochs: log.epochs[..count] }
     if size == log.offsets[count] {
       expect decoder.finish() succeeds
     } else {
@@ -70,7 +63,7 @@ test "a flipped bit never passes for a cut, whatever the records and whichever l
   var bytes = copy log.bytes
   for earlier in [[], saved_logs.version_1(), saved_logs.version_2(), rangelog.encode(epochs, 1)] {
     var decoder = Decoder()
-    _ = decoder.listen(earlier)
+    _ = feed(edit decoder, earlier)
     for at in 0..epochs.size {
       edit frame = bytes[log.offsets[at]..log.offsets[at + 1]]
 
@@ -81,7 +74,7 @@ test "a flipped bit never passes for a cut, whatever the records and whichever l
         frame[bit / 8] ^= u8(1) << (bit % 8)
       }
 
-      expect decoder.listen(frame) == ([epochs[at]], none)
+      expect feed(edit decoder, frame) == Heard { epochs: [epochs[at]] }
     }
   }
 }

@@ -1,55 +1,38 @@
 // How long noise can hold up a live reader, whose stream hasn't ended.
 import random { Rng }
-import rangelog { Epoch, Finding, Observation, Salvager }
-import ./false_sizes { damaged, heard, listen }
+import rangelog { Epoch, Observation }
 import ./helpers/logs { Written, long_log, short_log }
+import ./helpers/readers {
+  damaged, given, heard, heard_in_pieces, lost, repeated, salvaged, salvaged_in_pieces,
+}
 import ./helpers/sea
 import ./helpers/skies
 import ./plain
-import ./repeats { repeated }
-import ./salvage { given, lost, salvaged }
 
 // As a size, this claims almost 2 MB.
 const noise: [u8] = [0xc0, 0xc0, 0xc0, 0x87]
-
-fn found_in_pieces(bytes: [u8], size: Int) -> List<Finding> {
-  var salvager = Salvager(), findings = List<Finding>()
-  for piece in bytes.chunks(size) {
-    salvager.push(piece)
-    while salvager.next() is some(finding) { findings.push(finding) }
-  }
-
-  findings
-}
-
-// The answer has to be the same whether the bytes come all at once or one at a time.
-fn found_so_far(bytes: [u8]) -> List<Finding> {
-  findings = found_in_pieces(bytes, Int.max_value())
-  expect found_in_pieces(bytes, 1) == findings
-  findings
-}
 
 test "noise between two records doesn't silence either reader" {
   log = long_log()
   file = concat([log.bytes[..791], noise, log.bytes[791..]])
   before = given(log.epochs[..100]) + lost(791, 1995)
-  expect found_so_far(file[..5000]) == before + given(log.epochs[300..732])
+  expect salvaged(file[..5000], has_ended: false) == before + given(log.epochs[300..732])
   expect heard(file[..5000], has_ended: false) == damaged(log.epochs[..100], 791)
   expect salvaged(file) == before + given(log.epochs[300..])
 }
 
-test "nor does noise in a section's first record" {
+test "noise in a section's first record doesn't silence either reader" {
   log = long_log()
   file = concat([log.bytes[..2000], noise, log.bytes[2000..]])
-  expect found_so_far(file[..6200])
+  expect salvaged(file[..6200], has_ended: false)
     == given(log.epochs[..300]) + lost(1991, 3999) + given(log.epochs[600..900])
   expect heard(file[..6200], has_ended: false) == damaged(log.epochs[..300], 1991)
 }
 
-test "nor does noise in a repeat" {
+test "noise in a repeat doesn't silence salvage" {
   log = long_log()
   file = concat([log.bytes[..3995], log.bytes[1991..2795], noise, log.bytes[2795..]])
-  expect found_so_far(file[..9000])
+  expect salvaged(file[..9000], has_ended: false)
     == given(log.epochs[..600])
       + repeated(3995, 4799)
       + lost(4799, 6003)
@@ -67,9 +50,11 @@ fn check_has_caught_up(spoiled: [u8], rest: [u8], log: Written, piece_size: Int)
   // Only the report of the stream's last bytes has to wait for its end.
   var expected = rangelog.salvage(file)
   if expected.last() is some(:loss(_) | :incomplete(_)) { _ = expected.pop() }
-  damage = listen(file, piece_size, has_ended: false).damage
+  damage = heard_in_pieces(file, piece_size, has_ended: false).damage
   expect damage is some(:bad_header(_) | :corrupt(_))
-  for size in [piece_size, file.size] { expect found_in_pieces(file, size) == expected }
+  for size in [piece_size, file.size] {
+    expect salvaged_in_pieces(file, size, has_ended: false) == expected
+  }
 }
 
 // Random bytes, which may begin with a large size, and may end in runs as a stuck line's would.
@@ -103,7 +88,7 @@ test "with up to 40 satellites, noise holds nothing up for over 4,096 bytes, whe
   }
 }
 
-test "nor does a large size and then a line that's stuck, first at any byte and then at zero" {
+test "a large size and then a line that's stuck at any byte hold nothing up for over 4,096 bytes" {
   set_time_limit(120s)
   log = short_log()
   for byte in 0..256 {
@@ -128,7 +113,7 @@ fn costly_sky(has_turnover: Bool) -> List<Epoch> {
   })
 }
 
-test "nor does a false size on the longest records that 40 satellites make" {
+test "a false size on the longest records that 40 satellites make is reported within 4,096 bytes" {
   version = each(1, 2, 3)
   log = logs.write(costly_sky(each(false, true)), 10, each(1, 300), version: version)
   for at, offset in log.offsets[..log.epochs.size] {
@@ -143,7 +128,7 @@ test "a larger record with a false size is reported at the next inspection, what
   (at, wait) = each((0, 16_384), (1, 6144))
   (end, piece_size) = (log.offsets[at] + wait, each(1, 1000, 100_000))
   file = log.with_false_size(at, 1_000_000) + List.filled(wait, u8(255))
-  expect listen(file[..end - 1], piece_size, has_ended: false).damage is none
-  expect listen(file[..end], piece_size, has_ended: false)
+  expect heard_in_pieces(file[..end - 1], piece_size, has_ended: false).damage is none
+  expect heard_in_pieces(file[..end], piece_size, has_ended: false)
     == damaged(log.epochs[..at], log.offsets[at])
 }

@@ -1,10 +1,8 @@
 // What salvage makes of sections that are sent more than once.
-import rangelog { Finding, Repeat }
+import rangelog { Finding }
 import ./helpers/logs { short_log }
+import ./helpers/readers { given, incomplete, lost, repeated, salvaged }
 import ./helpers/skies
-import ./salvage { given, lost, salvaged }
-
-pub fn repeated(from: Int, to: Int) -> List<Finding> { [:repeat(Repeat { from, to })] }
 
 // The short log's sections are A, B and C, of 305, 325 and 320 bytes.
 fn sent(letters: Str) -> List<u8> {
@@ -47,7 +45,7 @@ test "damage ends a repeat, and leaves none if it's in the first record" {
 
 test "a copy that stops early is a shorter repeat" {
   before = epochs(0, 40) + repeated(630, 864)
-  expect salvaged(sent("ABBC")[..865]) == before + [Finding.incomplete(864)]
+  expect salvaged(sent("ABBC")[..865]) == before + incomplete(864)
   expect salvaged(sent("ABBC")[..864] + sent("C")) == before + epochs(40, 60)
 }
 

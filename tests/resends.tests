@@ -1,11 +1,10 @@
 // Salvage on drawn resends, against a model that knows which records each copy has.
 import random { Rng }
-import rangelog { Encoder, Epoch, Finding, Observation, Salvager }
+import rangelog { Epoch, Finding, Salvager }
 import sim
 import ./helpers/logs { Written, short_log }
+import ./helpers/readers { given, lost, repeated, salvaged, salvaged_in_pieces }
 import ./helpers/rough
-import ./repeats { repeated }
-import ./salvage { given, in_pieces, lost, salvaged }
 
 // A stream, and what the ticket says that salvage makes of it.
 type Model {
@@ -78,7 +77,7 @@ test "whatever becomes of each copy, the findings are the model's" {
 
     model.send(log, 8 * length, 9 * length)
     expect rangelog.salvage(model.file) == model.findings
-    expect in_pieces(model.file, 1 + rng.below(200)) == model.findings
+    expect salvaged_in_pieces(model.file, 1 + rng.below(200)) == model.findings
   }
 }
 

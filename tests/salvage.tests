@@ -1,30 +1,10 @@
 // What salvage makes of logs that are damaged, cut and joined.
 import rangelog { Epoch, Finding, Loss, Salvager }
 import ./helpers/logs { short_log }
+import ./helpers/readers { given, incomplete, lost, salvaged }
 import ./helpers/saved_logs
 import ./helpers/skies
 import ./plain
-
-pub fn given(epochs: [Epoch]) -> List<Finding> { epochs.map(epoch => Finding.epoch(epoch)) }
-
-pub fn lost(from: Int, to: Int) -> List<Finding> { [:loss(Loss { from, to })] }
-
-pub fn in_pieces(bytes: [u8], size: Int) -> List<Finding> {
-  var salvager = Salvager(), findings = List<Finding>()
-  for piece in bytes.chunks(size) {
-    salvager.push(piece)
-    while salvager.next() is some(finding) { findings.push(finding) }
-  }
-
-  findings + salvager.finish()
-}
-
-// The answer has to be the same whether the bytes come all at once or one at a time.
-pub fn salvaged(bytes: [u8]) -> List<Finding> {
-  findings = rangelog.salvage(bytes)
-  expect in_pieces(bytes, 1) == findings
-  findings
-}
 
 test "an undamaged log comes back with no loss, from the start of any section" {
   (log, start) = (short_log(), each(0, 20, 40, 60))
@@ -119,7 +99,7 @@ test "a cut record is part of the loss if reading never resumed" {
 
   whole = log.records(10, 21).size
   expect salvaged(log.records(10, 22)[..whole + 1])
-    == lost(0, size) + given([log.epochs[20]]) + [Finding.incomplete(whole)]
+    == lost(0, size) + given([log.epochs[20]]) + incomplete(whole)
 }
 
 test "a live stream resumes as soon as a section's first record has arrived" {

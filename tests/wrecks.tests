@@ -1,11 +1,11 @@
 // Salvage on drawn damage, and on bytes that are made to mislead it.
 import random { Rng }
-import rangelog { Epoch, Finding, Observation, Salvager }
+import rangelog { Epoch, Observation, Salvager }
 import sim
 import ./helpers/logs { Written, short_log }
+import ./helpers/readers { given, incomplete, lost, salvaged, salvaged_in_pieces }
 import ./helpers/rough
 import ./plain
-import ./salvage { given, in_pieces, lost, salvaged }
 
 type Harm = intact | flipped | cut | beheaded | interrupted | missing | repeated
 
@@ -60,7 +60,7 @@ test "every section gives its epochs up to its own damage, whatever became of th
 
     findings = rangelog.salvage(file)
     expect findings.filter(finding => finding is :epoch(_)) == given(survivors)
-    expect in_pieces(file, 1 + rng.below(200)) == findings
+    expect salvaged_in_pieces(file, 1 + rng.below(200)) == findings
     for at in 1..findings.size {
       expect findings[at - 1] is :epoch(_) | :repeat(_) or findings[at] is :epoch(_) | :repeat(_)
     }
@@ -118,7 +118,7 @@ test "measurements that mimic a whole section aren't taken for one, even just be
   expect rangelog.decode(log.bytes) == log.epochs and salvaged(log.bytes) == given(log.epochs)
 
   (stop, resume) = (log.offsets[3], log.offsets[4])
-  expect salvaged(log.bytes[..stop + 1]) == given(log.epochs[..3]) + [Finding.incomplete(stop)]
+  expect salvaged(log.bytes[..stop + 1]) == given(log.epochs[..3]) + incomplete(stop)
   log.bytes[stop] ^= 1
   expect salvaged(log.bytes) == given(log.epochs[..3]) + lost(stop, resume) + given(log.epochs[4..])
 }

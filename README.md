@@ -182,7 +182,7 @@ Sections leave the encoder's predictors as they are, so the rest of these hold w
 - Both readers have caught up 4,096 bytes after noise, in pieces of various sizes. That's tried in every version, with up to 40 satellites, on bursts at each byte of a header or a size and inside records, and on a line that's stuck at one byte (tests/noise.tests).
 - Memory doesn't grow with the length of the voyage, of a bad stretch or of a repeat.
 - Salvage gives the exact losses when a sample log has any one bit flipped, or is cut at any byte, whether the bytes come all at once or one at a time. In 2,000 drawn logs whose sections were flipped, cut, lost or repeated, it gave just the epochs that survived.
-- In 2,000 more, each section was sent up to four times, whole, short, flipped, cut or after bad bytes, and the findings were just those of a model (tests/resends.tests). A sample log gives each epoch once, whichever bit is flipped in one of two copies, and wherever one of three is cut.
+- In 2,000 more, each section was sent up to four times, whole, short, flipped, cut or after bad bytes, and the findings were just those of a model (tests/repeats_model.tests). A sample log gives each epoch once, whichever bit is flipped in one of two copies, and wherever one of three is cut.
 - Salvage gets through 100 MB of zeros, 255s or random bytes, 20 MB of false starts, or 100,000 copies of a section, within ten seconds. So it does with records of 65,536 satellites, or a megabyte of false starts, a byte at a time (test/bad_stretches.stet).
 - A sample log that has any one bit flipped, or a record in its middle lost or repeated, is reported as damaged at that record. A repeated first record isn't noticed, since it looks like a new log.
 - One log can follow another in the same file, in any version.

@@ -22,7 +22,7 @@ type SatelliteCount = Int where 0 <= it <= 7
 type Calm = Int where 2 <= it <= 40
 type SectionLength = Int where 1 <= it <= 60
 
-test "rough passages" (
+test "the two encoders agree on rough passages" (
   seed: Int,
   satellite_count: SatelliteCount,
   calm: Calm,
@@ -31,16 +31,16 @@ test "rough passages" (
   check(rough.passage(seed, satellite_count, calm), 10, length)
 }
 
-test "a sky that's too crowded to find its median by counting" {
+test "the two encoders agree on a sky that's too crowded to find its median by counting" {
   check(rough.passage(1, 130, 40), 10)
 }
 
-test "a voyage" {
+test "the two encoders agree on a voyage" {
   var ship = Voyage(satellite_count: 40, noise: each(0.0, 2.0, 300.0))
   check(List.filled_by(300, _ => ship.next_epoch()), voyage.interval)
 }
 
-test "the ends of every range" {
+test "the two encoders agree at the ends of every range" {
   ends = [Int.min_value(), Int.max_value(), 0, -1, Int.max_value()]
   epochs = List.filled_by(40, t => {
     observations = [u16(0), 1, 65_535].map(satellite => {

@@ -1,6 +1,7 @@
 // What salvage makes of sections that are sent more than once.
-import rangelog { Finding }
-import ./helpers/logs { short_log }
+import rangelog { Epoch, Finding, Salvager }
+import sim
+import ./helpers/logs { Written, short_log }
 import ./helpers/readers { given, incomplete, lost, repeated, salvaged }
 import ./helpers/skies
 
@@ -99,4 +100,77 @@ test "a section that only begins like the last is given from where they differ" 
 
   expect salvaged(sent("AB") + other.records(20, 60))
     == epochs(0, 40) + between + given(other.epochs[fork..])
+}
+
+test "wherever a bit is flipped in either copy, each epoch comes once" {
+  set_time_limit(120s)
+  log = short_log()
+  var file = log.records(0, 40) + log.records(20, 60)
+  for bit in 8 * log.offsets[20]..8 * (log.offsets[40] + log.records(20, 40).size) {
+    file[bit / 8] ^= u8(1) << (bit % 8)
+    expect rangelog.salvage(file).filter(finding => finding is :epoch(_)) == given(log.epochs)
+    file[bit / 8] ^= u8(1) << (bit % 8)
+  }
+}
+
+test "wherever one of three copies is cut, each epoch comes once" {
+  log = short_log()
+  (section, cut_copy) = (log.records(20, 40), each(0..3))
+  for cut in 0..section.size {
+    var file = log.records(0, 20).list()
+    for at in 0..3 {
+      file.extend(if at == cut_copy { section[..cut] } else { section })
+    }
+
+    findings = salvaged(file + log.records(40, 60))
+    expect findings.filter(finding => finding is :epoch(_)) == given(log.epochs)
+  }
+}
+
+test "sections that have the same epochs aren't taken for repeats" {
+  log = logs.write(List.filled(200, Epoch { time: 0, observations: [] }), 1, 1)
+  stop = log.offsets[190]
+  expect salvaged(log.records(0, 190) + log.records(191, 200))
+    == given(log.epochs[..190]) + lost(stop, stop) + given(log.epochs[191..])
+}
+
+// A log of empty epochs, with a first section of one and a second of all the rest.
+fn long_section(length: Int) -> Written {
+  empty = List.filled_by(1 + length, time => Epoch { time, observations: [] })
+  logs.write(empty, 1, Int.max_value(), asked: [1])
+}
+
+test "a very long section is given once, wherever its first copy stopped" {
+  set_time_limit(120s)
+  (log, stop) = (long_section(66_000), 1 + each(65_535, 65_536, 65_537, 66_000))
+  (start, size) = (log.offsets[stop], log.records(1, stop).size)
+  section = log.records(1, log.epochs.size)
+  end = start + section.size
+  expect rangelog.salvage(log.records(0, stop) + section + section)
+    == given(log.epochs[..stop])
+      + repeated(start, start + size)
+      + given(log.epochs[stop..])
+      + repeated(end, end + section.size)
+}
+
+test "memory doesn't grow with the length of a section, or of its repeat" {
+  set_time_limit(120s)
+  log = long_section(140_000)
+  var salvager = Salvager()
+  for _ in 0..2 {
+    for from in [1, 70_001] {
+      allocated = sim.bytes_allocated(() => {
+        for at in from..from + 70_000 {
+          salvager.push(log.records(at, at + 1))
+          while salvager.next() is not none {}
+        }
+      })
+
+      // The first half grows the buffers.
+      if from > 1 { expect allocated == 0 }
+    }
+  }
+
+  size = log.records(1, 140_001).size
+  expect salvager.finish() == repeated(size, 2 * size)
 }

@@ -72,6 +72,13 @@ test "satellites out of order are refused, and the log carries on as if they nev
   expect bytes == encode(troubled_epochs(), 1000)
 }
 
+test "an epoch that's out of order is refused with the satellite's number" {
+  var encoder = Encoder(1000), bytes = List<u8>(), complaint = ""
+  observations: List<Observation> = [Observation { satellite: 5 }, Observation { satellite: 4 }]
+  encoder.write(Epoch { time: 0, observations }, edit bytes) catch error { complaint = "{error}" }
+  expect complaint == "satellite 4 is repeated, or isn't in rising order"
+}
+
 test "a log that's cut anywhere gives its whole records, and says where the rest began" {
   written = troubled_log()
   for size in 0..=written.bytes.size {

@@ -51,6 +51,22 @@ test "records that are missing before a section are noticed, and so is a missing
   )
 }
 
+// What `finish` says of these bytes, if `next` is never called.
+fn complaint_about(bytes: [u8]) -> Text? {
+  var decoder = Decoder()
+  decoder.push(bytes)
+  decoder.finish() catch damage { return "{damage}" }
+  none
+}
+
+test "finishing finds damage in epochs that weren't taken, and says what it is and where" {
+  var bytes = short_log().bytes
+  expect complaint_about(bytes[..949]) == "the record at byte 944 is incomplete"
+  expect complaint_about(bytes[1..]) == "byte 0 doesn't begin a range log of a known version"
+  bytes[539] ^= 0x80
+  expect complaint_about(bytes) == "the record at byte 539 is damaged, or one before it is missing"
+}
+
 type SatelliteCount = Int where 0 <= it <= 40
 
 test "a flipped bit never passes for a cut, whatever the records and whichever log came before" (

@@ -3,7 +3,7 @@ import random { Rng }
 import rangelog { Epoch, Observation }
 import ./helpers/logs { Written, long_log, short_log }
 import ./helpers/readers {
-  damaged, given, heard, heard_in_pieces, lost, repeated, salvaged, salvaged_in_pieces,
+  Heard, damaged, given, heard, heard_in_pieces, lost, repeated, salvaged, salvaged_in_pieces,
 }
 import ./helpers/sea
 import ./helpers/skies
@@ -19,6 +19,16 @@ test "noise between two records doesn't silence either reader" {
   expect salvaged(file[..5000], has_ended: false) == before + given(log.epochs[300..732])
   expect heard(file[..5000], has_ended: false) == damaged(log.epochs[..100], 791)
   expect salvaged(file) == before + given(log.epochs[300..])
+}
+
+test "both readers report noise with the very byte that brings the first inspection" {
+  log = long_log()
+  (file, before) = (concat([log.bytes[..791], noise, log.bytes[791..]]), log.epochs[..100])
+  expect heard(file[..2838], has_ended: false) == Heard { epochs: before }
+  expect salvaged(file[..2838], has_ended: false) == given(before)
+  expect heard(file[..2839], has_ended: false) == damaged(before, 791)
+  expect salvaged(file[..2839], has_ended: false)
+    == given(before) + lost(791, 1995) + given(log.epochs[300..406])
 }
 
 test "noise in a section's first record doesn't silence either reader" {

@@ -89,6 +89,27 @@ test "a repeat doesn't hide records that no copy had" {
     == epochs(0, 25) + repeated(539, 773) + lost(773, 773) + epochs(40, 60)
 }
 
+test "finishing gives every finding that wasn't taken, and gives it once" {
+  var file = sent("ABBC"), salvager = Salvager()
+  file[539] ^= 0x80
+  salvager.push(file[..file.size - 1])
+  expect salvager.finish()
+    == epochs(0, 25) + lost(539, 630) + repeated(630, 864) + epochs(25, 59) + incomplete(1269)
+  expect salvager.finish().is_empty()
+}
+
+test "a record that's sent twice by itself isn't a repeat, and costs the rest of its section" {
+  log = short_log()
+  expect salvaged(log.records(0, 30) + log.records(29, 60))
+    == epochs(0, 30) + lost(570, 636) + epochs(40, 60)
+}
+
+test "after a copy that stops early, the rest of its section is lost" {
+  log = short_log()
+  expect salvaged(log.records(0, 30) + log.records(20, 25) + log.records(30, 60))
+    == epochs(0, 30) + repeated(570, 804) + lost(804, 864) + epochs(40, 60)
+}
+
 test "a section that only begins like the last is given from where they differ" {
   (log, fork) = (short_log(), each(20..40))
   other = logs.write(skies.with_jump(skies.of(8), fork, skies.millisecond), skies.interval, 20)

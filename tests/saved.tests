@@ -1,5 +1,7 @@
-// Logs that were written in versions 1 and 2 of the format, which have to read back for ever.
+// Logs that earlier releases wrote, which have to read back for ever.
+import crc
 import rangelog
+import ./helpers/logs { Written, short_log }
 import ./helpers/saved_logs { from_hex }
 import ./helpers/skies { millisecond }
 import ./plain
@@ -55,4 +57,33 @@ test "a log of version 2 with an early jump and jamming reads back" {
 
   epochs = skies.jammed(skies.with_jump(skies.of(3), 1, millisecond), 2)
   expect rangelog.decode(saved) == epochs and saved == plain.encode(epochs, 1000, version: 2)
+}
+
+// A log of version 3 is known by its size and its CRC, since the encoder still writes it.
+fn check_is_as_saved(log: Written, size: Int, saved_crc: u32) {
+  expect log.bytes.size == size and crc.crc32c(0, log.bytes) == saved_crc
+  expect rangelog.decode(log.bytes) == log.epochs
+}
+
+test "the sky of 8 is written in version 3 as it always was" {
+  log = short_log()
+  check_is_as_saved(log, 950, 0x4bb8_b1da)
+  expect [0, 20, 40].map(at => log.offsets[at]) == [0, 305, 630]
+}
+
+test "a log with a jump, a slip, jamming and gaps is written in version 3 as it always was" {
+  var epochs = skies.jammed(skies.with_jump(skies.of(8), 1, millisecond), 2)
+  for edit epoch in epochs[45..] {
+    edit slipped = epoch.observations[4]
+    slipped.first = slipped.first.map(range => range + 1_000_000)
+    slipped.second = slipped.second.map(range => range + 1_000_000)
+  }
+
+  for edit epoch in epochs[18..22] { epoch.observations.retain(seen => seen.satellite != 3) }
+  for edit epoch in epochs[17..22] { epoch.observations.retain(seen => seen.satellite != 4) }
+  check_is_as_saved(logs.write(epochs, skies.interval, 20), 1053, 0xac26_2109)
+}
+
+test "a wrong interval loses nothing, and is written in version 3 as it always was" {
+  check_is_as_saved(logs.write(skies.of(8), 500, 20), 4626, 0x745a_783f)
 }

@@ -23,7 +23,7 @@ pub type Sky {
   time: Int = 0,
   time_spread: Spread = Spread(0),
   clock: ClockModel = ClockModel(),
-  tracks: List<Track> = [],
+  pub readonly tracks: List<Track> = [],
   listing: List<Change> = [],  // Scratch space for snapshots.
 }
   // No satellite has more than one track, whatever has been written or read.

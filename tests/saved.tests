@@ -73,12 +73,7 @@ test "the sky of 8 is written in version 3 as it always was" {
 
 test "a log with a jump, a slip, jamming and gaps is written in version 3 as it always was" {
   var epochs = skies.jammed(skies.with_jump(skies.of(8), 1, millisecond), 2)
-  for edit epoch in epochs[45..] {
-    edit slipped = epoch.observations[4]
-    slipped.first = slipped.first.map(range => range + 1_000_000)
-    slipped.second = slipped.second.map(range => range + 1_000_000)
-  }
-
+  for edit epoch in epochs[45..] { epoch = skies.with_slip(epoch, 5, 1_000_000) }
   for edit epoch in epochs[18..22] { epoch.observations.retain(seen => seen.satellite != 3) }
   for edit epoch in epochs[17..22] { epoch.observations.retain(seen => seen.satellite != 4) }
   check_is_as_saved(logs.write(epochs, skies.interval, 20), 1053, 0xac26_2109)

@@ -7,6 +7,11 @@ import ../../coder/epoch { Epoch, Observation }
 pub const interval = 1000
 pub const length = 60
 
+pub type SatelliteCount = Int where 2 <= it <= 12
+
+// How many epochs a satellite can miss and keep its history.
+pub type Dropout = Int where 0 <= it <= 4
+
 // The height stands for the sine of the elevation, which is how much of the heave it sees.
 data Satellite { number: u16, speed: F64, bend: F64, height: F64, noise: F64, has_second: Bool }
 
@@ -49,3 +54,24 @@ pub fn passage(seed: Int, satellite_count: Int) -> List<Epoch> {
     Epoch { time: second * interval, observations }
   })
 }
+
+// The chosen satellites have no first range in epochs 20 to 29, and all second ranges are ahead by
+// `bias`. The chosen ones are also hidden for `dropout` epochs before each change.
+pub fn jammed_passage(seed: Int, count: Int, chosen: u16, bias: Int, dropout: Int) -> List<Epoch> {
+  var epochs = passage(seed, count)
+  for t, edit epoch in epochs {
+    for edit seen in epoch.observations {
+      seen.second = seen.second.map(range => range + bias)
+      if is_jammed(seen.satellite, chosen) and 20 <= t < 30 { seen.first = none }
+    }
+
+    if 10 <= t < 30 and t % 10 >= 10 - dropout {
+      epoch.observations.retain(seen => not is_jammed(seen.satellite, chosen))
+    }
+  }
+
+  epochs
+}
+
+// There's a bit for each of a passage's satellites, which are numbered in threes.
+pub fn is_jammed(satellite: u16, chosen: u16) -> Bool { (chosen >> Int(satellite / 3)) % 2 == 1 }

@@ -117,7 +117,7 @@ Each end keeps about 180 bytes for each satellite in view, and buffers for one e
 ## What's proved
 These hold for every input, short of running out of memory or reading 2^63 bytes.
 
-**The round trip** (proved.stet)
+**The round trip** (laws/round_trip.stet)
 - `decode` gives back every time, measurement and absence that `encode` was given, whatever the sections' length. So no record is too long for the reader, and the two ends' predictors stay in step.
 - An Encoder writes those same bytes, and a Decoder reads them back however they're cut into pieces. That holds wherever sections were asked for, and from any section's first byte.
 - A Decoder refuses a later section unless it's the first thing read, or is tied to the CRC of the records before. That missing records change that CRC is only tested.

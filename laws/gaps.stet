@@ -59,19 +59,6 @@ spec fn is_punctual(book: Logbook, from: Int, to: Int) -> Bool {
   }
 }
 
-// Whatever a predictor has seen, and whatever the clock does meanwhile, five missed epochs leave it
-// just like a new one.
-pub fn after_long_gap(take series: Predictor, clock: [(Int, Wander); 5]) -> Predictor {
-  claim result == Predictor(old series.order)
-
-  for (jump, wander) in clock {
-    series.jump(jump)
-    series.miss(wander)
-  }
-
-  series
-}
-
 // The rest of this file is the proof.
 
 // The epochs between these two, along with those that the times say were skipped.

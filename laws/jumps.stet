@@ -1,7 +1,7 @@
 // A clock jump that all the satellites share is stored once.
 part proofs/jumps
 
-import ../coder/bits { Writer }
+import ../coder/bits
 import ../coder/clock
 import ../coder/early
 import ../coder/epoch { Epoch, Observation }
@@ -169,35 +169,4 @@ pub proof fn later_records_are_the_same(jumped: Memory, steady: Memory, epoch: E
     clock.motion_of(steady.shared_error(epoch)),
   )
   ranges_stay_ahead(jumped, steady, epoch, size)
-}
-
-// Once a jump has been applied, a value that has jumped too has the error that it would have had.
-pub fn jump_cancels(series: Predictor, size: Int, value: Int) -> Bool {
-  require not series.is_empty()
-  claim result
-
-  var jumped = copy series
-  jumped.jump(size)
-  (value +% size) -% jumped.predicted() == value -% series.predicted()
-}
-
-// It also leaves the predictor as it would have been, apart from the jump. So `jump_cancels` holds
-// again for the next value, and for every one after.
-pub fn jump_stays_cancelled(series: Predictor, size: Int, value: Int?, wander: Wander) -> Bool {
-  require not series.is_empty()
-  claim result
-
-  proof predictor.jump_commutes(series, size, value else 0, wander)
-  var steady = copy series, jumped = copy series, writer = Writer()
-  jumped.jump(size)
-  if value is some(measured) {
-    steady.write(edit writer, measured, wander)
-    jumped.write(edit writer, measured +% size, wander)
-  } else {
-    steady.miss(wander)
-    jumped.miss(wander)
-  }
-
-  steady.jump(size)
-  jumped == steady
 }

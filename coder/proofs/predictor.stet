@@ -13,6 +13,7 @@ pub spec fn Predictor.has_missed(self, count: Int) -> Bool {
 pub proof fn miss_counts(series: Predictor, wander: Wander, count: Int) {
   require count >= 0, series.has_missed(count)
   claim series.after_miss(wander).has_missed(count + 1)
+  claim series.after_miss(wander).order == series.order
 }
 
 // Whether this is the other predictor, after a jump. With one value known, the spread only shows

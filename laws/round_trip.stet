@@ -1,7 +1,6 @@
-// Laws that involve both ends of a log. This file has no "pub module" line, so the package's users
-// can't import it.
-import ./coder/log { Logbook }
-import ./rangelog { Damaged, Decoder, Epoch, Interval, SectionLength }
+// A reader gives back just what was written, however the log is cut short or into pieces.
+import ../coder/log { Logbook }
+import ../rangelog { Damaged, Decoder, Epoch, Interval, SectionLength }
 
 // Every time, measurement and absence comes back exactly.
 pub proof fn decoding_undoes_encoding(epochs: [Epoch], interval: Interval, length: SectionLength) {

@@ -26,25 +26,30 @@ import ./version { Version }
 
 // An error that keeps coming back isn't a jump, but a change in the clock's rate or a fault in the
 // histories. Treating it as wander lets the predictors absorb it.
-const max_jumps_in_a_row = 2
+const max_jumps_in_a_row = 3
 
-// Noise can pass for that many small jumps, so one more is kept for an error that's this many bits
-// wider than the least that's large.
+// Noise can pass for a few small jumps, so the last of those is kept for an error that's this many
+// bits wider than the least that's large.
 const huge_bits = 6
 
-// Only an early jump has a motion, which is how much to take back from the last epoch's jump.
+// The motion is how much to take back from the last epoch's jump.
 pub data SharedError { reference: Size, error: Int, is_jump: Bool, motion: Int? = none }
+
+// An early jump is one that early.stet found. It has a motion, and its reference isn't settled.
+inline fn SharedError.is_early(self) -> Bool { @motion is not none }
 
 pub type ClockModel {
   pub readonly spread: Spread,
 
-  // Only the encoder uses the rest. The lists are scratch space.
+  // Only the encoder uses the rest.
   large_errors_in_a_row: Size = 0,
-  guess: Int = 0,  // The last epoch's jump, if early.stet had to guess it.
-  errors: List<Int> = [],
-  voters: List<Size> = [],
-  hints: List<Hint> = [],
+  guess: Int = 0,        // The last epoch's jump, if early.stet had to guess it.
+  poll: Poll = Poll {},  // Scratch space.
 }
+
+// What an epoch's ranges say about the clock. Each settled predictor votes with its error, and
+// `voters` has their positions among the tracks. One that's starting afresh only gives a hint.
+type Poll { errors: List<Int> = [], voters: List<Size> = [], hints: List<Hint> = [] }
 
 pub fn ClockModel.new(spread: Spread = Spread(16)) -> ClockModel { ClockModel { spread } }
 
@@ -59,9 +64,26 @@ pub fn ClockModel.measure(edit self, tracks: [Track], observations: [Observation
   claim @large_errors_in_a_row == (old self).memory().after(tracks, result).large_errors_in_a_row
   claim @guess == (old self).memory().after(tracks, result).guess
 
-  proof roster.matching_lines_up(tracks, observations)
+  @poll.gather(tracks, observations)
+  last_guess = replace(edit @guess, 0)
+  if @poll.errors.is_empty() { return @find_early_jump(last_guess) }
+
+  middle = median.position(@poll.errors)
+  (reference, error) = (@poll.voters[middle], @poll.errors[middle])
+  if @poll.errors.size == 1 and not @heeds_lone_vote(tracks, reference, error) { return none }
+  SharedError { reference, error, is_jump: @count_jump(error) }
+}
+
+inline fn Poll.gather(edit self, tracks: [Track], observations: [Observation]) {
   spec votes = votes_of(tracks, observations)
   spec hints = hints_of(tracks, observations)
+
+  proved require roster.matches(tracks, observations)
+  claim never panics
+  claim @errors == errors_in(votes, tracks.size) and @voters == voters_in(votes, tracks.size)
+  claim @hints == given(hints, tracks.size)
+
+  proof roster.matching_lines_up(tracks, observations)
   @errors.clear()
   @voters.clear()
   @hints.clear()
@@ -74,41 +96,53 @@ pub fn ClockModel.measure(edit self, tracks: [Track], observations: [Observation
     if track.signals is :absent { continue }
     observation = observations.get(next) else panic("each listed track has an observation")
     if track.comparable_range(observation) is some(range) {
-      track_error = range -% track.range.predicted()
+      error = range -% track.range.predicted()
       if track.range.is_settled() {
-        @errors.push(track_error)
+        @errors.push(error)
         @voters.push(at)
       } else if not track.range.is_empty() {
-        @hints.push(Hint { error: track_error, position: at, known: track.range.known })
+        @hints.push(Hint { error, position: at, known: track.range.known })
       }
     }
 
     next += 1
   }
+}
 
-  last_guess = replace(edit @guess, 0)
-  if @errors.is_empty() {
-    jump = try early.find_jump(@hints, last_guess, @spread.shift())
-    if jump.witness.known == 1 { @guess = jump.size }
-    return early_error(jump)
-  }
+// Finds a jump from the hints alone. If its size is a guess, that's kept for the next epoch.
+inline fn ClockModel.find_early_jump(edit self, last_guess: Int) -> SharedError? {
+  jump = try early.find_jump(@poll.hints, last_guess, @spread.shift())
+  if jump.witness.known == 1 { @guess = jump.size }
+  early_error(jump)
+}
 
-  middle = median.position(@errors)
-  (reference, error) = (@voters[middle], @errors[middle])
-  is_large = bits.is_escaped(bits.zigzag(error), @spread.shift())
+// Whether the error is beyond the clock's usual wander.
+inline fn ClockModel.is_large(self, error: Int) -> Bool {
+  bits.is_escaped(bits.zigzag(error), @spread.shift())
+}
 
-  // One satellite alone can't tell the clock's jump from its own slip. It still measures the
-  // wander, unless no predictor needs that.
-  if @errors.size == 1 {
-    if is_large and not is_seconded(error, @hints) { return none }
-    if not is_large and needs_no_wander(tracks, reference, @spread) { return none }
-  }
+// One satellite alone can't tell the clock's jump from its own slip. It still measures the wander,
+// unless no predictor needs that.
+inline fn ClockModel.heeds_lone_vote(self, tracks: [Track], lone: Size, error: Int) -> Bool {
+  require lone < tracks.size
 
+  if @is_large(error) { return is_seconded(error, @poll.hints) }
+  not needs_no_wander(tracks, lone, @spread)
+}
+
+// Adds this shared error to the run of large ones, or ends the run. Returns whether it's a jump.
+inline fn ClockModel.count_jump(edit self, error: Int) -> Bool {
+  allowed = @jumps_allowed(error)
+  is_jump = @large_errors_in_a_row < allowed
+  @large_errors_in_a_row = min(@large_errors_in_a_row + 1, allowed)
+  is_jump
+}
+
+// The most jumps in a row that can end with this error.
+inline fn ClockModel.jumps_allowed(self, error: Int) -> Size {
+  if not @is_large(error) { return 0 }
   is_huge = bits.is_escaped(bits.zigzag(error) >> huge_bits, @spread.shift())
-  jumps_allowed = if is_large { max_jumps_in_a_row + Int(is_huge) } else { 0 }
-  is_jump = @large_errors_in_a_row < jumps_allowed
-  @large_errors_in_a_row = min(@large_errors_in_a_row + 1, jumps_allowed)
-  SharedError { reference, error, is_jump }
+  if is_huge { max_jumps_in_a_row } else { max_jumps_in_a_row - 1 }
 }
 
 // The hints are the errors of the predictors that are starting afresh. Those are too rough to
@@ -171,15 +205,17 @@ pub inline fn ClockModel.read(self, edit reader: Reader, tracks: [Track]) -> Sha
   reference = try Size.of(Int(reader.get(tracks.size.bit_width())) - 1)
   is_jump = reader.get(1) == 1
   code = if is_jump { reader.get_wide() } else { reader.get_rice(@spread.shift()) }
-  is_early = tracks.get(reference) is some(track) and not track.range.is_settled()
-  motion: Int? = if is_early { bits.from_zigzag(reader.get_wide()) } else { none }
+
+  // No bit says that a motion follows, since the reference shows it.
+  has_motion = tracks.get(reference) is some(track) and not track.range.is_settled()
+  motion: Int? = if has_motion { bits.from_zigzag(reader.get_wide()) } else { none }
   SharedError { reference, error: bits.from_zigzag(code), is_jump, motion }
 }
 
 pub fn SharedError.is_possible(self, tracks: [Track], version: Version) -> Bool {
   track = tracks.get(@reference) else return false
   if track.range.is_empty() or track.signals is :absent | :neither { return false }
-  track.range.is_settled() or (@is_jump and version is not :v1)
+  not @is_early() or (@is_jump and version is not :v1)
 }
 
 // Takes a jump out of the tracks, and returns what's still to be subtracted from each one's error.
@@ -191,7 +227,7 @@ pub fn ClockModel.apply(edit self, edit tracks: [Track], found: SharedError?) ->
   claim @spread == (old self).memory().after(old tracks, found).spread
 
   shared = found else return Wander {}
-  reference_shift = if shared.motion is none { tracks[shared.reference].range.shift() } else { 0 }
+  reference_shift = if shared.is_early() { 0 } else { tracks[shared.reference].range.shift() }
   if shared.is_jump {
     for edit track in tracks {
       track.range.jump(shared.error)

@@ -254,76 +254,6 @@ fn Salvager.pass_over(edit self, from: Int, has_ended: Bool) -> Finding? {
   :repeat(Repeat { from, to: @decoder.offset })
 }
 
-// The CRC of its section, up to the end of the frame that was just read.
-fn Decoder.crc(self) -> u32 {
-  proved require @link is not none
-
-  @link?.crc else panic("a frame was just read")
-}
-
-// Reads the first frame, from `input[from]` on, that begins a section and ends past `stopped_at`,
-// and returns its size. If there's none, this stops where more bytes could still make one.
-fn Decoder.find_section(edit self, from: Size, stopped_at: Int, has_ended: Bool) -> Size? {
-  proved require from <= @used <= @offset
-  claim @offset - @used == old @offset - old @used
-  claim if result is some(size) {
-    0 < size <= @used and @offset > stopped_at and @link is not none
-  }
-
-  claim if result is none and has_ended { @used == @input.size }
-
-  // It never passes an intact section.
-  claim every intact: Intact {
-    if (old self).is_given(intact, has_ended)
-        and stopped_at <= intact.at
-        and old @offset - old @used + from <= intact.at {
-      @offset - (result else 0) <= intact.at and (result is not none or not has_ended)
-    }
-  }
-
-  claim every intact: Intact {
-    if (old self).is_given(intact, has_ended)
-        and result is some(size)
-        and @offset - size == intact.at {
-      @has_taken(intact, 1) and @latest == intact.book.epochs[0]
-    }
-  }
-
-  for at in from..@input.size {
-    invariant @offset - @used == old @offset - old @used
-    invariant every intact: Intact {
-      if (old self).is_given(intact, has_ended) and stopped_at <= intact.at {
-        not (from <= intact.at - (@offset - @used) < at)
-      }
-    }
-
-    is_possible = frame.may_begin_section(@input[at..])
-    prove every intact: Intact {
-      if @is_given(intact, false) and @offset - @used + at == intact.at { is_possible }
-    } by {
-      intact_header_is_seen(self, intact, at)
-    }
-
-    if not is_possible { continue }
-    @restart_at(at)
-    is_whole = @read_or_inspect() catch _ { continue }
-    if is_whole and @offset > stopped_at { return @used - at }
-    if not is_whole and not has_ended { return none }
-  }
-
-  @restart_at(@input.size)
-  none
-}
-
-// Moves to `input[at]`, as if the stream began there.
-fn Decoder.restart_at(edit self, at: Size) {
-  require at <= @input.size
-
-  (@link, @damage) = (none, none)
-  @offset = @offset.checked_add(at - @used) else stream_is_too_long()
-  @used = at
-}
-
 // Salvages a whole file.
 pub fn salvage(input: [u8]) -> List<Finding> {
   claim never panics except [stream_is_too_long]

@@ -3,6 +3,8 @@ part of rangelog
 
 // Give it bytes with `push`, take epochs with `next` until there are none, and end with `finish`.
 pub type Decoder {
+  input: InputBuffer = InputBuffer(),
+
   // The start of a section replaces this sky before any record is read.
   sky: Sky = Sky(1),
   link: Link? = none,
@@ -12,18 +14,13 @@ pub type Decoder {
   // The latest frame's, if that began a section.
   preface: Preface? = none,
 
-  // The next frame begins at `input[used]`, which is `offset` bytes into the stream.
-  input: List<u8> = [],
-  used: Size = 0,
-  offset: Int = 0,
-
   // How many satellites the last good epoch had. A bad frame, or the caller, can change `latest`.
   satellite_count: Size = 0,
 
   // The latest part of an unfinished frame that showed no damage: its offset, and its size.
   inspected: (Int, Size) = (0, 0),
-} where used <= input.size
-  claim if @damage is some(damage) { damage.offset() == @offset }
+}
+  claim if @damage is some(damage) { damage.offset() == @offset() }
 
 pub fn Decoder.new() -> Decoder { Decoder {} }
 
@@ -32,18 +29,26 @@ pub fn Decoder.push(edit self, bytes: [u8]) {
   claim never panics
   claim @unread() == (old self).unread() + bytes
 
-  @release(@used)
-  @input.extend(bytes)
+  @input.forget_last_frame()
+  @push_keeping_last_frame(bytes)
 }
 
-// Says that the input's first `count` bytes won't be needed again.
-inline fn Decoder.release(edit self, count: Size) {
-  require count <= @used
+// The same, for a caller that may go on to `find_section`, which searches that frame too.
+inline fn Decoder.push_keeping_last_frame(edit self, bytes: [u8]) { @input.push(bytes) }
 
-  // Waiting until that's half keeps the total of these moves in proportion to the input.
-  if count < @input.size - count { return }
-  @used -= count
-  @input.remove_range(0, count)
+inline fn Decoder.has_nothing_left(self) -> Bool { @input.unread().is_empty() }
+
+// Where in the stream the next frame begins.
+inline fn Decoder.offset(self) -> Int { @input.offset }
+
+// Where the frame that was just read began.
+inline fn Decoder.last_offset(self) -> Int { @input.offset - @input.last_size }
+
+// The CRC of its section, up to the end of the frame that was just read.
+fn Decoder.crc(self) -> u32 {
+  proved require @link is not none
+
+  @link?.crc else panic("a frame was just read")
 }
 
 // Returns the next epoch, or none if its frame hasn't all arrived. Once this has failed it always
@@ -55,14 +60,18 @@ pub fn Decoder.next(edit self) -> edit Epoch? fails Damaged {
 
 // Reads the next epoch into `latest`, or returns false if its frame hasn't all arrived.
 fn Decoder.read_frame(edit self) -> Bool fails Damaged {
-  claim @offset >= old @offset
+  claim @offset() >= (old self).offset()
   claim if succeeds and result {
     @unread().size < (old self).unread().size and @link is not none
   }
 
-  claim if fails damage { damage.offset() == old @offset }
-  claim @offset - @used == old @offset - old @used
-  claim (succeeds and result) or @used == old @used
+  claim if fails damage { damage.offset() == (old self).offset() }
+  claim @end() == (old self).end()
+  claim if succeeds and result {
+    @last_offset() == (old self).offset()
+  } else {
+    @input == old @input
+  }
 
   // Once the next frame has all arrived its epoch is read, and until then nothing happens.
   claim every sender: Sender {
@@ -77,7 +86,7 @@ fn Decoder.read_frame(edit self) -> Bool fails Damaged {
             and @link == sender.frame_for(epoch).link()
             and @can_follow(sender.after(epoch))
             and (old self).unread() == sent + @unread()
-            and @offset == old @offset + sent.size
+            and @offset() == (old self).offset() + sent.size
         } else if sent.starts_with((old self).unread()) {
           succeeds and not result and identical(self, old self)
         }
@@ -103,7 +112,7 @@ fn Decoder.read_frame(edit self) -> Bool fails Damaged {
 
   // Whatever came before, a section's first frame is read as it was written, or else refused.
   claim every intact: Intact {
-    if (old self).is_given(intact, false) and old @offset == intact.at and succeeds {
+    if (old self).is_given(intact, false) and (old self).offset() == intact.at and succeeds {
       if result {
         @has_taken(intact, 1) and @latest == intact.book.epochs[0]
       } else {
@@ -111,7 +120,7 @@ fn Decoder.read_frame(edit self) -> Bool fails Damaged {
       }
     }
   } by {
-    intact_header_is_seen(old self, intact, old @used)
+    intact_header_is_seen(old self, intact)
   }
 
   // A section is refused unless it's the first thing read, or is tied to the frame just before.
@@ -146,22 +155,21 @@ fn Decoder.read_frame(edit self) -> Bool fails Damaged {
   }
 
   if @damage is some(damage) { fail damage }
-  found = match frame.parse(@input[@used..], @link) {
+  found = match frame.parse(@input.unread(), @link) {
     :whole(whole) => whole
     :incomplete(_) => return false
-    :bad_header => fail Damaged.bad_header(@offset)
-    :corrupt => fail Damaged.corrupt(@offset)
+    :bad_header => fail Damaged.bad_header(@offset())
+    :corrupt => fail Damaged.corrupt(@offset())
   }
 
   link = read_record(edit @sky, found, @link, edit @preface, edit @latest) else {
     // The sky is spoiled now, so reading the same frame again might not fail.
-    @damage = :corrupt(@offset)
-    fail Damaged.corrupt(@offset)
+    @damage = :corrupt(@offset())
+    fail Damaged.corrupt(@offset())
   }
 
   (@link, @satellite_count) = (link, @latest.observations.size)
-  @used += found.bytes.size
-  @offset = @offset.checked_add(found.bytes.size) else stream_is_too_long()
+  @input.pass_frame(found.bytes.size)
   true
 }
 
@@ -191,20 +199,18 @@ inline fn read_record(
   if sky.read(reader, edit epoch) is :whole { found.check() } else { none }
 }
 
-fn stream_is_too_long() -> never { panic("a stream is shorter than 2^63 bytes") }
-
 // Says that the stream has ended, and fails if that's partway through a frame. Any epochs that
 // weren't taken with `next` are checked and dropped.
 pub fn Decoder.finish(edit self) fails Damaged {
   // This covers `next` too, since it's called here on a decoder in any state.
   claim never panics except [stream_is_too_long]
   claim terminates
-  claim if fails damage { damage.offset() >= old @offset }
+  claim if fails damage { damage.offset() >= (old self).offset() }
   claim if (old self).is_waiting() {
     if (old self).unread().is_empty() {
       succeeds
     } else {
-      fails :truncated(offset) and offset == old @offset
+      fails :truncated(offset) and offset == (old self).offset()
     }
   }
 
@@ -213,76 +219,87 @@ pub fn Decoder.finish(edit self) fails Damaged {
     invariant if (old self).is_waiting() { identical(self, old self) }
   }
 
-  if @used == @input.size { return }
-  fail if @ends_in_damage() { Damaged.corrupt(@offset) } else { Damaged.truncated(@offset) }
+  if @has_nothing_left() { return }
+  fail if @ends_in_damage() { Damaged.corrupt(@offset()) } else { Damaged.truncated(@offset()) }
 }
 
-// The CRC of its section, up to the end of the frame that was just read.
-fn Decoder.crc(self) -> u32 {
-  proved require @link is not none
-
-  @link?.crc else panic("a frame was just read")
-}
-
-// Reads the first frame, from `input[from]` on, that begins a section and ends past `stopped_at`,
-// and returns its size. If there's none, this stops where more bytes could still make one.
-fn Decoder.find_section(edit self, from: Size, stopped_at: Int, has_ended: Bool) -> Size? {
-  proved require from <= @used <= @offset
-  claim @offset - @used == old @offset - old @used
-  claim if result is some(size) {
-    0 < size <= @used and @offset > stopped_at and @link is not none
+// Reads the first frame that begins a section and ends past `stopped_at`, whatever came before it.
+// If there's none, this returns false, and stops where more bytes could still make one.
+fn Decoder.find_section(edit self, stopped_at: Int, has_ended: Bool) -> Bool {
+  claim terminates
+  claim @end() == (old self).end()
+  claim if result {
+    @last_offset() < @offset() and @offset() > stopped_at and @link is not none
   }
 
-  claim if result is none and has_ended { @used == @input.size }
+  claim if not result {
+    @last_offset() == @offset() and (not has_ended or @offset() == @end())
+  }
+
+  claim every intact: Intact {
+    if (old self).is_given(intact, has_ended) { @is_given(intact, has_ended) }
+  }
 
   // It never passes an intact section.
   claim every intact: Intact {
     if (old self).is_given(intact, has_ended)
         and stopped_at <= intact.at
-        and old @offset - old @used + from <= intact.at {
-      @offset - (result else 0) <= intact.at and (result is not none or not has_ended)
+        and (old self).last_offset() <= intact.at {
+      @last_offset() <= intact.at and (result or not has_ended)
     }
   }
 
   claim every intact: Intact {
-    if (old self).is_given(intact, has_ended)
-        and result is some(size)
-        and @offset - size == intact.at {
+    if (old self).is_given(intact, has_ended) and result and @last_offset() == intact.at {
       @has_taken(intact, 1) and @latest == intact.book.epochs[0]
     }
   }
 
-  for at in from..@input.size {
-    invariant @offset - @used == old @offset - old @used
+  // A frame that's cut can pass for whole by taking a section's first bytes, as 1 in 256 does if it
+  // only lacks one. So the search begins with the frame that was just read.
+  @restart(ruled_out: 0)
+  while not @has_nothing_left() {
+    decreases @unread().size
+    invariant @end() == (old self).end() and @last_offset() == @offset()
+    invariant @link is none and @damage is none
     invariant every intact: Intact {
-      if (old self).is_given(intact, has_ended) and stopped_at <= intact.at {
-        not (from <= intact.at - (@offset - @used) < at)
+      if (old self).is_given(intact, has_ended) {
+        @is_given(intact, has_ended)
+          and (max((old self).last_offset(), stopped_at) > intact.at or @offset() <= intact.at)
       }
     }
 
-    is_possible = frame.may_begin_section(@input[at..])
-    prove every intact: Intact {
-      if @is_given(intact, false) and @offset - @used + at == intact.at { is_possible }
-    } by {
-      intact_header_is_seen(self, intact, at)
-    }
+    {
+      is_whole = @read_or_inspect()
+      if is_whole and @offset() > stopped_at { return true }
+      if not is_whole and not has_ended { return false }
+    } catch _ {}
 
-    if not is_possible { continue }
-    @restart_at(at)
-    is_whole = @read_or_inspect() catch _ { continue }
-    if is_whole and @offset > stopped_at { return @used - at }
-    if not is_whole and not has_ended { return none }
+    @restart(ruled_out: 1)
   }
 
-  @restart_at(@input.size)
-  none
+  false
 }
 
-// Moves to `input[at]`, as if the stream began there.
-fn Decoder.restart_at(edit self, at: Size) {
-  require at <= @input.size
+// Goes back over the last frame, if that was read, and on past the bytes that are ruled out. It
+// stops where a section may begin, or else at the input's end, as if the stream began there.
+inline fn Decoder.restart(edit self, ruled_out: Size) {
+  proved require @last_offset() + ruled_out <= @end()
+  claim every intact: Intact {
+    if (old self).is_given(intact, false) and (old self).last_offset() + ruled_out <= intact.at {
+      @offset() <= intact.at
+    }
+  }
 
   (@link, @damage) = (none, none)
-  @offset = @offset.checked_add(at - @used) else stream_is_too_long()
-  @used = at
+  @input.go_back()
+  @input.skip(ruled_out)
+  distance = frame.first_possible_section(@input.unread())
+  prove every intact: Intact {
+    if @is_given(intact, false) { not (@offset() <= intact.at < @offset() + distance) }
+  } by {
+    if @offset() <= intact.at < @end() { intact_header_is_seen(self, intact) }
+  }
+
+  @input.skip(distance)
 }

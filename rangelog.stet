@@ -15,6 +15,7 @@ part decoder, salvage, stub, trail, spec/rangelog, spec/salvage, spec/intact, pr
 import ./coder/bits { Reader, Writer }
 import ./coder/epoch as types
 import ./coder/frame { Frame, Link, Stub }
+import ./coder/input_buffer { InputBuffer, stream_is_too_long }
 import ./coder/log { Logbook, Sender }
 import ./coder/record { Preface, Sky }
 

@@ -51,7 +51,7 @@ test "an epoch can be read as soon as it's written" {
     encoder.write(epoch, edit bytes)
     decoder.push(bytes)
     expect decoder.next() == epoch
-    expect decoder.next() is none and decoder.input.size == bytes.size
+    expect decoder.next() is none and decoder.input.bytes.size == bytes.size
   }
 }
 

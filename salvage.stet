@@ -17,18 +17,12 @@ pub type Finding = epoch(Epoch) | loss(Loss) | repeat(Repeat) | incomplete(Int)
 type Stage = reading | searching(stopped_at: Int) | repeating(from: Int) | resumed
 
 // Give it bytes with `push`, take findings with `next` until there are none, and end with `finish`.
-pub type Salvager {
-  decoder: Decoder = Decoder(),
-  stage: Stage = :reading,
-  trail: Trail = Trail {},
-
-  // The size of the frame that was just read, which is kept for the search. A frame that's cut can
-  // pass for whole by taking a section's first bytes, as 1 in 256 does if it only lacks one.
-  last_size: Size = 0,
-} where last_size <= decoder.used, decoder.used <= decoder.offset
+pub type Salvager { decoder: Decoder = Decoder(), stage: Stage = :reading, trail: Trail = Trail {} }
   claim if @stage is :searching(stopped_at) { stopped_at < @end() }
-  claim if @stage is :repeating(from) { from < @decoder.offset }
-  claim if @stage is :resumed { @last_size > 0 and @decoder.link is not none }
+  claim if @stage is :repeating(from) { from < @decoder.offset() }
+  claim if @stage is :resumed {
+    @decoder.last_offset() < @decoder.offset() and @decoder.link is not none
+  }
 
 pub fn Salvager.new() -> Salvager { Salvager {} }
 
@@ -45,8 +39,7 @@ pub fn Salvager.push(edit self, bytes: [u8]) {
     }
   }
 
-  @decoder.release(@decoder.used - @last_size)
-  @decoder.input.extend(bytes)
+  @decoder.push_keeping_last_frame(bytes)
 }
 
 // Returns the next finding, or none if more bytes have to arrive first. A loss or a repeat is only
@@ -144,14 +137,10 @@ fn Salvager.give_epoch(edit self) -> Finding {
 }
 
 fn Salvager.read_on(edit self, has_ended: Bool) -> Finding? {
-  (start, offset) = (@decoder.used, @decoder.offset)
-  if start == @decoder.input.size { return none }
+  if @decoder.has_nothing_left() { return none }
+  offset = @decoder.offset()
   is_whole = @decoder.read_or_inspect() catch _ { return @search(offset, has_ended) }
-  if is_whole {
-    @last_size = @decoder.used - start
-    return @give_epoch()
-  }
-
+  if is_whole { return @give_epoch() }
   if not has_ended { return none }
   if @decoder.ends_in_damage() { return @search(offset, has_ended) }
   finding = @search(offset, has_ended)
@@ -163,17 +152,16 @@ fn Salvager.read_on(edit self, has_ended: Bool) -> Finding? {
 fn Salvager.search(edit self, stopped_at: Int, has_ended: Bool) -> Finding? {
   proved require stopped_at < @end()
 
-  from = @decoder.used - replace(edit @last_size, 0)
-  if @decoder.find_section(from, stopped_at, has_ended) is some(size) {
-    resumed_at = @decoder.offset - size
+  if @decoder.find_section(stopped_at, has_ended) {
+    resumed_at = @decoder.last_offset()
     prove every intact: Intact {
-      if @decoder.has_taken(intact, 1) { intact.count_before(@decoder.offset) == 1 }
+      if @decoder.has_taken(intact, 1) { intact.count_before(@decoder.offset()) == 1 }
     } by {
       offset_gives_count(intact, 1)
     }
 
     is_copy = @trail.begin_copy(@decoder.preface, @decoder.crc())
-    (@stage, @last_size) = (if is_copy { :repeating(resumed_at) } else { :resumed }, size)
+    @stage = if is_copy { :repeating(resumed_at) } else { :resumed }
     if resumed_at == stopped_at {
       if is_copy { return @pass_over(resumed_at, has_ended) }
 
@@ -190,7 +178,7 @@ fn Salvager.search(edit self, stopped_at: Int, has_ended: Bool) -> Finding? {
   }
 
   @stage = :reading
-  :loss(Loss { from: stopped_at, to: @decoder.offset })
+  :loss(Loss { from: stopped_at, to: @decoder.offset() })
 }
 
 // Reads on through a copy, and returns the repeat once its end is known. The records are decoded,
@@ -225,12 +213,12 @@ fn Salvager.pass_over(edit self, from: Int, has_ended: Bool) -> Finding? {
     }
 
     spec before = @decoder
-    (start, offset) = (@decoder.used, @decoder.offset)
+    offset = @decoder.offset()
     is_whole = @decoder.read_or_inspect() catch _ { break }
     prove every intact: Intact {
       if before.is_given(intact, has_ended) and before.is_among(intact) {
         count = intact.count_before(offset)
-        intact.count_before(@decoder.offset)
+        intact.count_before(@decoder.offset())
           == if is_whole { min(count + 1, intact.book.epochs.size) } else { count }
       }
     } by {
@@ -242,7 +230,6 @@ fn Salvager.pass_over(edit self, from: Int, has_ended: Bool) -> Finding? {
       return none
     }
 
-    @last_size = @decoder.used - start
     if not @trail.continue_copy(@decoder.preface, @decoder.crc()) {
       @stage = :resumed
       return :repeat(Repeat { from, to: offset })
@@ -251,7 +238,7 @@ fn Salvager.pass_over(edit self, from: Int, has_ended: Bool) -> Finding? {
 
   // Whatever stopped the decoder will stop it again, and be reported then.
   @stage = :reading
-  :repeat(Repeat { from, to: @decoder.offset })
+  :repeat(Repeat { from, to: @decoder.offset() })
 }
 
 // Salvages a whole file.

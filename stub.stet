@@ -28,25 +28,25 @@ inline fn size_to_inspect(arrived: Size) -> Size {
 
 fn Decoder.inspect(edit self) fails Damaged {
   claim if (old self).is_waiting() { succeeds }
-  claim if fails damage { damage.offset() == @offset }
+  claim if fails damage { damage.offset() == @offset() }
   claim identical(self, Decoder { ..old self, inspected: @inspected, damage: @damage })
   claim fails or @damage == old @damage
 
-  size = size_to_inspect(@input.size - @used)
-  if size == 0 or @inspected == (@offset, size) { return }
+  size = size_to_inspect(@input.unread().size)
+  if size == 0 or @inspected == (@offset(), size) { return }
   if @stub(size) is some(stub)
       and stub.stated_size > likely_size_each * @satellite_count
       and not may_be_cut(stub, @sky) {
-    @damage = :corrupt(@offset)
-    fail Damaged.corrupt(@offset)
+    @damage = :corrupt(@offset())
+    fail Damaged.corrupt(@offset())
   }
 
-  @inspected = (@offset, size)
+  @inspected = (@offset(), size)
 }
 
 // Whether the stream, which has ended partway through a frame, can't be merely cut.
 fn Decoder.ends_in_damage(self) -> Bool {
-  @stub(@input.size - @used) is some(stub) and not may_be_cut(stub, @sky)
+  @stub(@input.unread().size) is some(stub) and not may_be_cut(stub, @sky)
 }
 
 // The stub that the next frame's first `size` bytes make.
@@ -57,7 +57,7 @@ fn Decoder.stub(self, size: Size) -> Stub? {
     }
   }
 
-  if frame.parse(@input[@used..].first_items(size), @link) is :incomplete(stub) {
+  if frame.parse(@input.unread().first_items(size), @link) is :incomplete(stub) {
     stub
   } else {
     none

@@ -139,6 +139,18 @@ pub inline fn parse(input: [u8], before: Link?) -> Parsed {
   parse_from_size(input, 0, none, link)
 }
 
+// How many bytes come before the first place where a section may begin. That may be all of them.
+pub inline fn first_possible_section(input: [u8]) -> Size {
+  claim result <= input.size
+  claim every at in 0..result { not may_begin_section(input[at..]) }
+
+  for at in 0..input.size {
+    if may_begin_section(input[at..]) { return at }
+  }
+
+  input.size
+}
+
 // A quick test, which rules out nearly every place that doesn't have a header or the start of one.
 pub inline fn may_begin_section(input: [u8]) -> Bool {
   claim every sent: Sent {

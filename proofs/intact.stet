@@ -14,15 +14,15 @@ proof fn intact_frame_is_next(decoder: Decoder, intact: Intact, count: Int) {
   log.only_grows(intact.book, count + 1, intact.book.epochs.size)
 }
 
-proof fn intact_header_is_seen(decoder: Decoder, intact: Intact, at: Int) {
+proof fn intact_header_is_seen(decoder: Decoder, intact: Intact) {
   spec sent = intact.book.sender(0).frame_for(intact.book.epochs[0])
+  spec rest = decoder.unread()[intact.at - decoder.offset()..]
 
-  require decoder.is_given(intact, false), 0 <= at < decoder.input.size
-  require decoder.offset - decoder.used + at == intact.at
+  require decoder.is_given(intact, false), decoder.offset() <= intact.at <= decoder.end()
 
   claim sent.interval is not none
-  claim decoder.input[at..].starts_with(sent.bytes())
-    or (sent.bytes().starts_with(decoder.input[at..]) and decoder.end() < intact.stream.size)
+  claim rest.starts_with(sent.bytes())
+    or (sent.bytes().starts_with(rest) and decoder.end() < intact.stream.size)
 
   log.only_grows(intact.book, 1, intact.book.epochs.size)
 }

@@ -63,10 +63,7 @@ internal spec fn Finding.skips(self, offset: Int) -> Bool {
   }
 }
 
-// Whether the bytes that it has are this stream's.
-spec fn Decoder.holds(self, stream: [u8]) -> Bool {
-  0 <= @offset - @used and @end() <= stream.size and @input == stream[@offset - @used..@end()]
-}
+spec fn Decoder.holds(self, stream: [u8]) -> Bool { @input.holds(stream) }
 
 spec fn Decoder.is_given(self, intact: Intact, has_ended: Bool) -> Bool {
   intact.is_valid() and @holds(intact.stream) and (not has_ended or @end() == intact.stream.size)
@@ -76,7 +73,7 @@ spec fn Decoder.has_taken(self, intact: Intact, count: Int) -> Bool {
   intact.is_valid()
     and 0 <= count <= intact.book.epochs.size
     and @can_follow(intact.book.sender(count))
-    and @offset == intact.at + intact.book.frames(count).size
+    and @offset() == intact.at + intact.book.frames(count).size
     and (count == 0
       or (@preface == intact.book.sender(count - 1).preface()
         and @link?.crc == intact.crc(count - 1)))
@@ -111,7 +108,7 @@ spec fn Salvager.has_given(self, intact: Intact, count: Int) -> Bool {
 }
 
 spec fn Salvager.has_searched_past(self, offset: Int) -> Bool {
-  @stage is :searching(stopped_at) and stopped_at <= offset < @decoder.offset
+  @stage is :searching(stopped_at) and stopped_at <= offset < @decoder.offset()
 }
 
 spec fn Salvager.is_repeating(self, offset: Int) -> Bool {
@@ -122,7 +119,7 @@ spec fn Salvager.is_repeating(self, offset: Int) -> Bool {
 spec fn Decoder.is_among(self, intact: Intact) -> Bool {
   require intact.is_valid()
 
-  count = intact.count_before(@offset)
+  count = intact.count_before(@offset())
   count == intact.book.epochs.size or (count > 0 and @has_taken(intact, count))
 }
 
@@ -134,7 +131,7 @@ spec fn Salvager.is_aligned(self, intact: Intact) -> Bool {
     :reading => true
     :searching(_) => not @has_searched_past(intact.at)
     :repeating(from) => {
-      count = intact.count_before(@decoder.offset)
+      count = intact.count_before(@decoder.offset())
       from != intact.at
         or (@decoder.is_among(intact)
           and @trail.has_frames(intact, count)

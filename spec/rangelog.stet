@@ -11,9 +11,9 @@ spec fn Encoder.sender(self) -> Sender {
   Sender { memory: @sky.memory(), crc: @crc, section_length: @section_length, room: @room }
 }
 
-internal spec fn Decoder.position(self) -> Int { @offset }
+internal spec fn Decoder.position(self) -> Int { @offset() }
 
-spec fn Decoder.unread(self) -> [u8] { @input[@used..] }
+spec fn Decoder.unread(self) -> [u8] { @input.unread() }
 
 // Whether it can read what this sender writes next. Any sound decoder can follow a new encoder, and
 // one that has read nothing can begin at any section.
@@ -55,6 +55,6 @@ internal spec fn Decoder.has_read(self, book: Logbook, count: Int, stream: [u8])
   book.is_valid()
     and 0 <= count <= book.epochs.size
     and @can_follow(book.sender(count))
-    and @offset == book.frames(count).size
+    and @offset() == book.frames(count).size
     and stream == book.frames(count) + @unread()
 }

@@ -2,15 +2,15 @@
 part of rangelog
 
 // How many bytes it has been given.
-spec fn Decoder.end(self) -> Int { @offset + @unread().size }
+spec fn Decoder.end(self) -> Int { @input.end() }
 
 // The offset that its findings so far run up to.
 spec fn Salvager.reported(self) -> Int {
   match @stage {
-    :reading => @decoder.offset
+    :reading => @decoder.offset()
     :searching(stopped_at) => stopped_at
     :repeating(from) => from
-    :resumed => @decoder.offset - @last_size
+    :resumed => @decoder.last_offset()
   }
 }
 
@@ -18,7 +18,7 @@ spec fn Salvager.reported(self) -> Int {
 spec fn Salvager.accounts_for(self, finding: Finding?, start: Int, has_ended: Bool) -> Bool {
   match finding {
     none => @reported() == start and (not has_ended or start == @decoder.end())
-    some(:epoch(_)) => @reported() == start + @last_size
+    some(:epoch(_)) => @reported() == @decoder.offset() and start == @decoder.last_offset()
     some(:loss(loss)) => @reported() == loss.to and loss.from == min(start, loss.to)
     some(:repeat(repeat)) => @reported() == repeat.to and start == repeat.from < repeat.to
     some(:incomplete(offset)) => @reported() == @decoder.end() and offset == start and has_ended

@@ -17,8 +17,8 @@ pub type Decoder {
   // How many satellites the last good epoch had. A bad frame, or the caller, can change `latest`.
   satellite_count: Size = 0,
 
-  // The latest part of an unfinished frame that showed no damage: its offset, and its size.
-  inspected: (Int, Size) = (0, 0),
+  // The latest inspection that showed no damage.
+  last_inspection: Inspection = Inspection { offset: 0, size: 0 },
 }
   claim if @damage is some(damage) { damage.offset() == @offset() }
 
@@ -30,36 +30,56 @@ pub fn Decoder.push(edit self, bytes: [u8]) {
   claim @unread() == (old self).unread() + bytes
 
   @input.forget_last_frame()
-  @push_keeping_last_frame(bytes)
-}
-
-// The same, for a caller that may go on to `find_section`, which searches that frame too.
-inline fn Decoder.push_keeping_last_frame(edit self, bytes: [u8]) { @input.push(bytes) }
-
-inline fn Decoder.has_nothing_left(self) -> Bool { @input.unread().is_empty() }
-
-// Where in the stream the next frame begins.
-inline fn Decoder.offset(self) -> Int { @input.offset }
-
-// Where the frame that was just read began.
-inline fn Decoder.last_offset(self) -> Int { @input.offset - @input.last_size }
-
-// The CRC of its section, up to the end of the frame that was just read.
-fn Decoder.crc(self) -> u32 {
-  proved require @link is not none
-
-  @link?.crc else panic("a frame was just read")
+  @input.push(bytes)
 }
 
 // Returns the next epoch, or none if its frame hasn't all arrived. Once this has failed it always
 // fails, since each record depends on those before it. The epoch is lent, and its memory is reused.
 pub fn Decoder.next(edit self) -> edit Epoch? fails Damaged {
-  if not @read_or_inspect() { return none }
+  if not @read(has_ended: false) { return none }
   @latest
 }
 
-// Reads the next epoch into `latest`, or returns false if its frame hasn't all arrived.
-fn Decoder.read_frame(edit self) -> Bool fails Damaged {
+// Says that the stream has ended, and fails if that's partway through a frame. Any epochs that
+// weren't taken with `next` are checked and dropped.
+pub fn Decoder.finish(edit self) fails Damaged {
+  claim never panics except [stream_is_too_long]
+  claim terminates
+  claim if fails damage { damage.offset() >= (old self).offset() }
+  claim if (old self).is_waiting() {
+    if (old self).unread().is_empty() {
+      succeeds
+    } else {
+      fails :truncated(offset) and offset == (old self).offset()
+    }
+  }
+
+  while @read(has_ended: true) {
+    decreases @unread().size
+    invariant if (old self).is_waiting() { identical(self, old self) }
+  }
+}
+
+// Where in the stream the next frame begins.
+inline fn Decoder.offset(self) -> Int { @input.offset }
+
+inline fn Decoder.has_nothing_left(self) -> Bool { @input.unread().is_empty() }
+
+// Reads the next epoch into `latest`, or returns false if its frame hasn't all arrived. This fails
+// if what has arrived shows damage, or if the stream has ended partway through the frame.
+inline fn Decoder.read(edit self, has_ended: Bool) -> Bool fails Damaged {
+  // This covers `next` too, which lends a place and so can't have claims of its own.
+  claim never panics except [stream_is_too_long]
+  claim terminates
+
+  if @read_if_whole() { return true }
+  @inspect(has_ended)
+  false
+}
+
+// The first half of `read`, which should be its only caller. By itself this would wait for as many
+// bytes as a damaged size claims.
+fn Decoder.read_if_whole(edit self) -> Bool fails Damaged {
   claim @offset() >= (old self).offset()
   claim if succeeds and result {
     @unread().size < (old self).unread().size and @link is not none
@@ -162,7 +182,10 @@ fn Decoder.read_frame(edit self) -> Bool fails Damaged {
     :corrupt => fail Damaged.corrupt(@offset())
   }
 
-  link = read_record(edit @sky, found, @link, edit @preface, edit @latest) else {
+  // The check comes last, since a false size can make it cover megabytes, and salvage may meet one
+  // every few bytes. Reading stops where the record's own bits do.
+  outcome = read_record(edit @sky, found.contents(), @link, edit @preface, edit @latest)
+  link = (if outcome is :whole { found.check() } else { none }) else {
     // The sky is spoiled now, so reading the same frame again might not fail.
     @damage = :corrupt(@offset())
     fail Damaged.corrupt(@offset())
@@ -173,54 +196,82 @@ fn Decoder.read_frame(edit self) -> Bool fails Damaged {
   true
 }
 
-// Returns what the frame leaves for the next one. That's none if it's damaged, or is tied to
-// another frame than the last.
+// The second half of `read`, for a frame that hasn't all arrived. inspection.stet says why it looks
+// when it does.
+fn Decoder.inspect(edit self, has_ended: Bool) fails Damaged {
+  claim if (old self).is_waiting() { succeeds or fails :truncated(_) }
+  claim if has_ended and not @has_nothing_left() { fails } else { never fails :truncated(_) }
+  claim if @has_nothing_left() { succeeds }
+  claim if fails damage { damage.offset() == @offset() }
+  claim identical(self, Decoder { ..old self, last_inspection: @last_inspection, damage: @damage })
+  claim fails or @damage == old @damage
+
+  (offset, arrived) = (@offset(), @input.unread().size)
+  if has_ended and arrived > 0 {
+    // No more will come, so no size is trusted.
+    if @shows_damage(arrived, trusted_size: 0) { fail Damaged.corrupt(offset) }
+    fail Damaged.truncated(offset)
+  }
+
+  if arrived < inspection_step { return }
+  due = Inspection { offset, size: size_to_inspect(arrived) }
+  if due == @last_inspection { return }
+  if @shows_damage(due.size, trusted_size: likely_size_each * @satellite_count) {
+    @damage = :corrupt(offset)
+    fail Damaged.corrupt(offset)
+  }
+
+  @last_inspection = due
+}
+
+// Whether the next frame's first `size` bytes can't be the start of a good one. A record that
+// claims no more than `trusted_size` isn't read.
+fn Decoder.shows_damage(self, size: Size, trusted_size: Int) -> Bool {
+  claim if @is_waiting() { not result }
+
+  frame.parse(@input.unread().first_items(size), @link) is :incomplete(some(stub))
+    and stub.stated_size > trusted_size
+    and not may_be_cut(stub, @sky)
+}
+
+// Reads a record, or the start of one, after its preface if it has one. A section is `wrong` if
+// it's tied to another frame than the `last`, and any will do if that's none.
 inline fn read_record(
   edit sky: Sky,
-  found: Frame,
+  contents: Contents,
   last: Link?,
   edit preface: Preface?,
   edit epoch: Epoch,
-) -> Link? {
-  var reader = Reader(found.record)
+) -> Outcome {
+  var reader = Reader(contents.record)
   preface = none
-  if found.interval is some(interval) {
-    preface = sky.read_preface(edit reader, found.before.version, interval)
+  if contents.interval is some(interval) {
+    preface = sky.read_preface(edit reader, contents.version, interval)
   }
 
   match preface {
     none | some(:first) => {}
     some(:later(tie)) if last is none or last == Link { version: :v3, crc: tie } => {}
-    some(:later(_) | :impossible) => return none
+    some(:later(_)) => return :wrong
+    some(:impossible) => return record.fault_in(reader)
   }
 
-  // The check comes last, since a false size can make it cover megabytes, and salvage may meet one
-  // every few bytes. Reading stops where the record's own bits do.
-  if sky.read(reader, edit epoch) is :whole { found.check() } else { none }
+  sky.read(reader, edit epoch)
 }
 
-// Says that the stream has ended, and fails if that's partway through a frame. Any epochs that
-// weren't taken with `next` are checked and dropped.
-pub fn Decoder.finish(edit self) fails Damaged {
-  // This covers `next` too, since it's called here on a decoder in any state.
-  claim never panics except [stream_is_too_long]
-  claim terminates
-  claim if fails damage { damage.offset() >= (old self).offset() }
-  claim if (old self).is_waiting() {
-    if (old self).unread().is_empty() {
-      succeeds
-    } else {
-      fails :truncated(offset) and offset == (old self).offset()
-    }
-  }
+// Only salvage uses the rest of this file.
 
-  while @next() is not none {
-    decreases @unread().size
-    invariant if (old self).is_waiting() { identical(self, old self) }
-  }
+// The same as `push`, for a caller that may go on to `find_section`, which searches that frame too.
+inline fn Decoder.push_keeping_last_frame(edit self, bytes: [u8]) { @input.push(bytes) }
 
-  if @has_nothing_left() { return }
-  fail if @ends_in_damage() { Damaged.corrupt(@offset()) } else { Damaged.truncated(@offset()) }
+// Where the frame that was just read began.
+inline fn Decoder.last_offset(self) -> Int { @input.offset - @input.last_size }
+
+// The CRC of its section, up to the end of the frame that was just read.
+fn Decoder.crc(self) -> u32 {
+  proved require @link is not none
+
+  @link?.crc else panic("a frame was just read")
 }
 
 // Reads the first frame that begins a section and ends past `stopped_at`, whatever came before it.
@@ -269,8 +320,9 @@ fn Decoder.find_section(edit self, stopped_at: Int, has_ended: Bool) -> Bool {
       }
     }
 
+    // A false start is passed over whether it's cut or damaged, so there's no need to ask which.
     {
-      is_whole = @read_or_inspect()
+      is_whole = @read(has_ended: false)
       if is_whole and @offset() > stopped_at { return true }
       if not is_whole and not has_ended { return false }
     } catch _ {}
@@ -282,7 +334,7 @@ fn Decoder.find_section(edit self, stopped_at: Int, has_ended: Bool) -> Bool {
 }
 
 // Goes back over the last frame, if that was read, and on past the bytes that are ruled out. It
-// stops where a section may begin, or else at the input's end, as if the stream began there.
+// stops where a section may begin, as if the stream began there.
 inline fn Decoder.restart(edit self, ruled_out: Size) {
   proved require @last_offset() + ruled_out <= @end()
   claim every intact: Intact {
@@ -293,10 +345,11 @@ inline fn Decoder.restart(edit self, ruled_out: Size) {
 
   (@link, @damage) = (none, none)
   @input.go_back()
-  @input.skip(ruled_out)
-  distance = frame.first_possible_section(@input.unread())
+  distance = ruled_out + frame.first_possible_section(@input.unread()[ruled_out..])
   prove every intact: Intact {
-    if @is_given(intact, false) { not (@offset() <= intact.at < @offset() + distance) }
+    if @is_given(intact, false) {
+      not (@offset() + ruled_out <= intact.at < @offset() + distance)
+    }
   } by {
     if @offset() <= intact.at < @end() { intact_header_is_seen(self, intact) }
   }

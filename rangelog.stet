@@ -10,14 +10,14 @@ pub module
 // Every index, shift and sum in the package has to be proved safe, so no log can crash its reader.
 must only panic explicitly
 
-part decoder, salvage, stub, trail, spec/rangelog, spec/salvage, spec/intact, proofs/intact
+part decoder, inspection, salvage, trail, spec/rangelog, spec/salvage, spec/intact, proofs/intact
 
 import ./coder/bits { Reader, Writer }
 import ./coder/epoch as types
-import ./coder/frame { Frame, Link, Stub }
+import ./coder/frame { Contents, Link, Stub }
 import ./coder/input_buffer { InputBuffer, stream_is_too_long }
 import ./coder/log { Logbook, Sender }
-import ./coder/record { Preface, Sky }
+import ./coder/record { Outcome, Preface, Sky }
 
 // One satellite's ranges: `Observation { satellite: u16, first: Int?, second: Int? }`.
 pub type Observation = types.Observation

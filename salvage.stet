@@ -139,17 +139,19 @@ fn Salvager.give_epoch(edit self) -> Finding {
 fn Salvager.read_on(edit self, has_ended: Bool) -> Finding? {
   if @decoder.has_nothing_left() { return none }
   offset = @decoder.offset()
-  is_whole = @decoder.read_or_inspect() catch _ { return @search(offset, has_ended) }
-  if is_whole { return @give_epoch() }
-  if not has_ended { return none }
-  if @decoder.ends_in_damage() { return @search(offset, has_ended) }
-  finding = @search(offset, has_ended)
-  if @stage is :reading and finding is some(:loss(_)) { :incomplete(offset) } else { finding }
+  is_whole = @decoder.read(has_ended) catch damage {
+    return @search(offset, has_ended, is_cut: damage is :truncated(_))
+  }
+
+  if is_whole { @give_epoch() } else { none }
 }
 
 // Returns the loss, if a section or the stream's end shows how far it runs. If it turns out that
 // nothing was lost, this returns the finding that comes next instead.
-fn Salvager.search(edit self, stopped_at: Int, has_ended: Bool) -> Finding? {
+//
+// A record that `is_cut` by the stream's end is searched too, since the bytes that it claims may be
+// the start of a log that was begun after it. It's only called incomplete if they aren't.
+fn Salvager.search(edit self, stopped_at: Int, has_ended: Bool, is_cut: Bool = false) -> Finding? {
   proved require stopped_at < @end()
 
   if @decoder.find_section(stopped_at, has_ended) {
@@ -178,7 +180,11 @@ fn Salvager.search(edit self, stopped_at: Int, has_ended: Bool) -> Finding? {
   }
 
   @stage = :reading
-  :loss(Loss { from: stopped_at, to: @decoder.offset() })
+  if is_cut {
+    :incomplete(stopped_at)
+  } else {
+    :loss(Loss { from: stopped_at, to: @decoder.offset() })
+  }
 }
 
 // Reads on through a copy, and returns the repeat once its end is known. The records are decoded,
@@ -214,7 +220,7 @@ fn Salvager.pass_over(edit self, from: Int, has_ended: Bool) -> Finding? {
 
     spec before = @decoder
     offset = @decoder.offset()
-    is_whole = @decoder.read_or_inspect() catch _ { break }
+    is_whole = @decoder.read(has_ended: false) catch _ { break }
     prove every intact: Intact {
       if before.is_given(intact, has_ended) and before.is_among(intact) {
         count = intact.count_before(offset)
@@ -236,7 +242,7 @@ fn Salvager.pass_over(edit self, from: Int, has_ended: Bool) -> Finding? {
     }
   }
 
-  // Whatever stopped the decoder will stop it again, and be reported then.
+  // Whatever stopped the decoder will stop it again in `read_on`, which reports it.
   @stage = :reading
   :repeat(Repeat { from, to: @decoder.offset() })
 }

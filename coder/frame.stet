@@ -75,8 +75,15 @@ pub inline fn write(
 // What a frame leaves for the next one.
 pub data Link { version: Version, crc: u32 }
 
+// A record, and what its frame says about how to read it. Only a section's first has an interval.
+pub data Contents { version: Version, interval: Interval?, record: [u8] }
+
 // `before` has the frame's version, and the CRC that its check starts from.
 pub data Frame { interval: Interval?, record: [u8], bytes: [u8], before: Link }
+
+pub inline fn Frame.contents(self) -> Contents {
+  Contents { version: @before.version, interval: @interval, record: @record }
+}
 
 // Returns what the frame leaves for the next one, or none if its check is wrong.
 pub inline fn Frame.check(self) -> Link? {
@@ -93,7 +100,7 @@ pub inline fn Frame.check(self) -> Link? {
 
 // The start of a frame that hasn't all arrived. It never has the record's last byte, so a good
 // record's measurements can't end within it.
-pub data Stub { version: Version, interval: Interval?, stated_size: Int, record: [u8] }
+pub data Stub { stated_size: Int, contents: Contents }
 
 // An incomplete frame has a stub once its size has arrived.
 pub type Parsed = whole(Frame) | incomplete(Stub?) | bad_header | corrupt
@@ -139,16 +146,19 @@ pub inline fn parse(input: [u8], before: Link?) -> Parsed {
   parse_from_size(input, 0, none, link)
 }
 
-// How many bytes come before the first place where a section may begin. That may be all of them.
+// How many bytes come before the first place where a section may begin.
 pub inline fn first_possible_section(input: [u8]) -> Size {
   claim result <= input.size
   claim every at in 0..result { not may_begin_section(input[at..]) }
 
-  for at in 0..input.size {
-    if may_begin_section(input[at..]) { return at }
+  var at: Size = 0
+  while not may_begin_section(input[at..]) {
+    decreases input.size - at
+
+    at += 1
   }
 
-  input.size
+  at
 }
 
 // A quick test, which rules out nearly every place that doesn't have a header or the start of one.
@@ -192,7 +202,8 @@ inline fn parse_from_size(input: [u8], size_at: Size, interval: Interval?, befor
   size = end + check_size(before.version, interval)
   if input.size < size {
     record = input[at..].first_items(max(record_size - 1, 0))
-    return :incomplete(Stub { version: before.version, interval, stated_size: record_size, record })
+    contents = Contents { version: before.version, interval, record }
+    return :incomplete(Stub { stated_size: record_size, contents })
   }
 
   :whole(Frame { interval, record: input[at..end], bytes: input[..size], before })

@@ -60,7 +60,7 @@ pub simd fn Sky.write(edit self, edit writer: Writer, epoch: Epoch) {
 // something impossible, or go on after its measurements.
 pub type Outcome = whole | cut | wrong
 
-inline fn fault_in(reader: Reader) -> Outcome {
+pub inline fn fault_in(reader: Reader) -> Outcome {
   if reader.has_run_out() { :cut } else { :wrong }
 }
 

@@ -69,10 +69,10 @@ pub spec fn Frame.is_copy_of(self, sent: Sent) -> Bool {
 }
 
 pub spec fn Stub.is_start_of(self, sent: Sent) -> Bool {
-  @version == sent.version
-    and @interval == sent.interval
-    and @record.size < sent.record.size
-    and sent.record.starts_with(@record)
+  @contents.version == sent.version
+    and @contents.interval == sent.interval
+    and @contents.record.size < sent.record.size
+    and sent.record.starts_with(@contents.record)
 }
 
 // Whether the input begins with all of these bytes, except that one bit is flipped.

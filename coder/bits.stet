@@ -119,6 +119,9 @@ pub fn Writer.clear(edit self) {
 // `ended_cleanly` before you trust what was read.
 pub type Reader { bytes: [u8], position: Int = 0, saw_bad_width: Bool = false }
   where 0 <= position <= 8 * bytes.size + 1
+  claim every method {
+    if (old self).has_overrun() { identical(self, old self) }
+  }
 
 pub fn Reader.new(bytes: [u8]) -> Reader { Reader { bytes } }
 
@@ -155,18 +158,14 @@ inline fn Reader.advance(edit self, count: Run) {
 
 pub inline fn Reader.get(edit self, count: Run) -> u64 {
   claim every n: u64 {
-    if n >> count == 0 and (old self).has_next(fixed(n, count)) {
-      result == n and @is_past(old self, fixed(n, count))
+    if n >> count == 0 { @has_read(old self, fixed(n, count), result == n) }
+  } by {
+    if (old self).has_next(fixed(n, count)) and not @has_overrun() {
+      word_has_fixed((old self).peek(), @bytes, old @position, n, count)
     }
   }
 
-  claim if count > 0 and @position > 8 * @bytes.size { not has_bit(result, count - 1) }
-
-  prove every n: u64 {
-    if n >> count == 0 and @has_next(fixed(n, count)) { low_bits(@peek(), count) == n }
-  } by {
-    word_has_fixed(@peek(), @bytes, @position, n, count)
-  }
+  claim if count > 0 and @has_overrun() { not has_bit(result, count - 1) }
 
   number = low_bits(@peek(), count)
   @advance(count)
@@ -174,16 +173,7 @@ pub inline fn Reader.get(edit self, count: Run) -> u64 {
 }
 
 pub fn Reader.get_wide(edit self) -> u64 {
-  claim every n: u64 {
-    if (old self).has_next(wide(n)) { result == n and @is_past(old self, wide(n)) }
-  }
-
-  claim if (old self).has_run_out() { @has_run_out() }
-  claim every n: u64 {
-    if (old self).is_cut_in(wide(n)) { @has_run_out() }
-  } by {
-    wide_in_halves(n)
-  }
+  claim every n: u64 { @has_read(old self, wide(n), result == n) }
 
   prove every n: u64 {
     if @has_next(wide(n)) { has_wide_in_halves(@bytes, @position, n) }
@@ -202,27 +192,13 @@ pub fn Reader.get_wide(edit self) -> u64 {
 }
 
 pub fn Reader.get_signed(edit self) -> Int {
-  claim every n: Int {
-    if (old self).has_next(signed(n)) { result == Int.wrap(n) and @is_past(old self, signed(n)) }
-  }
-
-  claim if (old self).has_run_out() { @has_run_out() }
-  claim every n: Int {
-    if (old self).is_cut_in(signed(n)) { @has_run_out() }
-  }
+  claim every n: Int { @has_read(old self, signed(n), result == Int.wrap(n)) }
 
   from_zigzag(@get_wide())
 }
 
 pub inline fn Reader.get_rice(edit self, shift: Shift) -> u64 {
-  claim every n: u64 {
-    if (old self).has_next(rice(n, shift)) { result == n and @is_past(old self, rice(n, shift)) }
-  }
-
-  claim if (old self).has_run_out() { @has_run_out() }
-  claim every n: u64 {
-    if (old self).is_cut_in(rice(n, shift)) { @has_run_out() }
-  }
+  claim every n: u64 { @has_read(old self, rice(n, shift), result == n) }
 
   if @get_short_rice(shift) is some(number) { return number }
   @advance(escape_zeros)
@@ -231,14 +207,7 @@ pub inline fn Reader.get_rice(edit self, shift: Shift) -> u64 {
 
 // The same, but this returns none if the number isn't in just the form that a Writer gives it.
 pub fn Reader.get_exact_rice(edit self, shift: Shift) -> u64? {
-  claim every n: u64 {
-    if (old self).has_next(rice(n, shift)) { result == n and @is_past(old self, rice(n, shift)) }
-  }
-
-  claim if (old self).has_run_out() { @has_run_out() }
-  claim every n: u64 {
-    if (old self).is_cut_in(rice(n, shift)) { @has_run_out() }
-  }
+  claim every n: u64 { @has_read(old self, rice(n, shift), result == n) }
 
   if @get_short_rice(shift) is some(number) { return number }
   start = @position
@@ -251,28 +220,15 @@ pub fn Reader.get_exact_rice(edit self, shift: Shift) -> u64? {
 pub inline fn Reader.get_short_rice(edit self, shift: Shift) -> u64? {
   claim if result is none { identical(self, old self) }
   claim every n: u64 {
+    if result is some(number) {
+      @has_read(old self, rice(n, shift), number == n and not is_escaped(n, shift))
+    } else if @has_next(rice(n, shift)) {
+      is_escaped(n, shift) or @position + Int(n >> shift) >= 8 * @bytes.size
+    }
+  } by {
     if (old self).has_next(rice(n, shift)) {
-      if is_escaped(n, shift) {
-        result is none
-      } else {
-        result == n and @is_past(old self, rice(n, shift))
-      }
+      word_has_rice((old self).peek(), @bytes, old @position, n, shift)
     }
-  } by {
-    word_has_rice((old self).peek(), @bytes, old @position, n, shift)
-  }
-
-  claim every n: u64 {
-    if (old self).is_cut_in(rice(n, shift)) {
-      if result is none {
-        @position + escape_zeros > 8 * @bytes.size
-          or ends_in(@bytes, @position + escape_zeros, wide(n))
-      } else {
-        @has_run_out()
-      }
-    }
-  } by {
-    word_has_cut_rice((old self).peek(), @bytes, old @position, n, shift)
   }
 
   word = @peek()

@@ -189,16 +189,8 @@ pub inline fn ClockModel.write(self, edit writer: Writer, tracks: [Track], found
 // The reference is just what the record says, so check it with `is_possible`.
 pub inline fn ClockModel.read(self, edit reader: Reader, tracks: [Track]) -> SharedError? {
   claim every sent: SharedError? {
-    coded = bits_for(@spread, tracks.size, sent)
-    if is_among(sent, tracks) and (old reader).has_next(coded) {
-      result == sent and reader.is_past(old reader, coded)
-    }
-  }
-
-  claim if (old reader).has_run_out() { reader.has_run_out() }
-  claim every sent: SharedError? {
-    if is_among(sent, tracks) and (old reader).is_cut_in(bits_for(@spread, tracks.size, sent)) {
-      reader.has_run_out()
+    if is_among(sent, tracks) {
+      reader.has_read(old reader, bits_for(@spread, tracks.size, sent), result == sent)
     }
   }
 

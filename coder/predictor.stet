@@ -87,17 +87,8 @@ fn Predictor.write_unusual(edit self, edit writer: Writer, value: Int, code: u64
 // Reads the next value of the series.
 pub inline fn Predictor.read(edit self, edit reader: Reader, wander: Wander) -> Int {
   claim every sent: Int {
-    coded = (old self).bits_for(sent, wander)
-    if (old reader).has_next(coded) {
-      result == sent
-        and self == (old self).after_value(sent, wander)
-        and reader.is_past(old reader, coded)
-    }
-  }
-
-  claim if (old reader).has_run_out() { reader.has_run_out() }
-  claim every sent: Int {
-    if (old reader).is_cut_in((old self).bits_for(sent, wander)) { reader.has_run_out() }
+    is_right = result == sent and self == (old self).after_value(sent, wander)
+    reader.has_read(old reader, (old self).bits_for(sent, wander), is_right)
   }
 
   if @is_steady() and reader.get_short_rice(@spread.shift()) is some(code) {

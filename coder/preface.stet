@@ -36,23 +36,9 @@ pub fn Sky.read_preface(
 ) -> Preface {
   claim every memory: Memory {
     every tie: u32? {
-      if memory.version == version
-          and memory.interval == interval
-          and memory.can_begin_section(tie)
-          and (old reader).has_next(memory.preface_bits(tie)) {
-        result == preface_with(tie)
-          and @is_in_step(memory)
-          and reader.is_past(old reader, memory.preface_bits(tie))
-      }
-    }
-  }
-
-  claim every memory: Memory {
-    every tie: u32? {
-      if memory.version == version
-          and memory.can_begin_section(tie)
-          and (old reader).is_cut_in(memory.preface_bits(tie)) {
-        reader.has_run_out()
+      if memory.version == version and memory.can_begin_section(tie) {
+        is_right = result == preface_with(tie) and @is_in_step(Memory { ..memory, interval })
+        reader.has_read(old reader, memory.preface_bits(tie), is_right)
       }
     }
   }

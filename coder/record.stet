@@ -81,8 +81,6 @@ pub simd fn Sky.read(edit self, start: Reader, edit epoch: Epoch) -> Outcome {
     every sent: Epoch {
       if (old self).is_in_step(memory) and memory.is_cut_in(start, sent) { result is :cut }
     }
-  } by {
-    ready_for_ranges(memory, sent)
   }
 
   var reader = copy start
@@ -90,30 +88,13 @@ pub simd fn Sky.read(edit self, start: Reader, edit epoch: Epoch) -> Outcome {
   shared = @clock.read(edit reader, @tracks)
   prove every memory: Memory {
     every sent: Epoch {
-      if (old self).is_in_step(memory) and memory.is_left_in(start, sent) {
-        @has_begun(memory, sent)
-          and shared == memory.shared_error(sent)
-          and reader.is_past(start, memory.opening_bits(sent) + memory.clock_bits(sent))
-          and reader.has_next(memory.ranges_bits(sent))
-          and memory.is_ready_for_ranges(sent)
+      if (old self).is_in_step(memory) and memory.accepts(sent) {
+        @has_reached_ranges(reader, start, shared, memory, sent)
       }
     }
   } by {
     ready_for_ranges(memory, sent)
     unfold memory.bits_for(sent)
-  }
-
-  prove every memory: Memory {
-    every sent: Epoch {
-      if (old self).is_in_step(memory)
-          and memory.is_cut_in(start, sent)
-          and not reader.has_run_out() {
-        @has_begun(memory, sent)
-          and shared == memory.shared_error(sent)
-          and reader.is_cut_in(memory.ranges_bits(sent))
-          and memory.is_ready_for_ranges(sent)
-      }
-    }
   }
 
   if shared is some(claimed) and not claimed.is_possible(@tracks, @version) {
@@ -130,25 +111,11 @@ pub simd fn Sky.read(edit self, start: Reader, edit epoch: Epoch) -> Outcome {
 
 // Reads the time and the roster's changes, and returns false if they're impossible.
 inline fn Sky.read_opening(edit self, edit reader: Reader) -> Bool {
+  claim if reader.has_run_out() { not result }
   claim every memory: Memory {
     every sent: Epoch {
-      if (old self).is_in_step(memory)
-          and memory.accepts(sent)
-          and (old reader).has_next(memory.opening_bits(sent)) {
-        result
-          and @has_begun(memory, sent)
-          and reader.is_past(old reader, memory.opening_bits(sent))
-      }
-    }
-  }
-
-  claim if (old reader).has_run_out() { reader.has_run_out() and not result }
-  claim every memory: Memory {
-    every sent: Epoch {
-      if (old self).is_in_step(memory)
-          and memory.accepts(sent)
-          and (old reader).is_cut_in(memory.opening_bits(sent)) {
-        reader.has_run_out() and not result
+      if (old self).is_in_step(memory) and memory.accepts(sent) {
+        reader.has_read(old reader, memory.opening_bits(sent), result and @has_begun(memory, sent))
       }
     }
   }
@@ -288,17 +255,12 @@ inline fn read_tracks(
   reference: Size?,
 ) {
   claim roster.is_same_roster(tracks, old tracks)
+  claim if (old reader).has_overrun() { identical(reader, old reader) }
   claim every sent: List<Observation> {
-    if are_next(old reader, old tracks, sent, wander, reference) {
-      observations == sent
-        and tracks == followed(old tracks, sent, wander, reference)
-        and reader.is_past(old reader, ranges_bits(old tracks, sent, wander, reference))
+    if can_code(old tracks, sent, wander, reference) {
+      is_right = observations == sent and tracks == followed(old tracks, sent, wander, reference)
+      reader.has_read(old reader, ranges_bits(old tracks, sent, wander, reference), is_right)
     }
-  }
-
-  claim if (old reader).has_run_out() { reader.has_run_out() }
-  claim every sent: List<Observation> {
-    if are_cut(old reader, old tracks, sent, wander, reference) { reader.has_run_out() }
   }
 
   observations.clear()
@@ -306,64 +268,20 @@ inline fn read_tracks(
     invariant roster.is_same_roster(tracks, old tracks)
     invariant every i in at..tracks.size { tracks[i] == (old tracks)[i] }
     invariant every sent: List<Observation> {
-      if are_next(old reader, old tracks, sent, wander, reference) {
-        observations.size == roster.listed_before(old tracks, at)
+      if can_code(old tracks, sent, wander, reference) {
+        parts = range_parts(old tracks, sent, wander, reference)
+        after = followed(old tracks, sent, wander, reference)
+        is_right = observations.size == roster.listed_before(old tracks, at)
           and observations.is_prefix_of(sent)
-          and (every i in 0..at {
-            tracks[i] == followed(old tracks, sent, wander, reference)[i]
-          })
-          and reader.is_past(
-            old reader,
-            bits.joined(range_parts(old tracks, sent, wander, reference), at),
-          )
+          and every i in 0..at { tracks[i] == after[i] }
+        reader.has_read_parts(old reader, parts, at, is_right)
       }
-    }
-
-    // Until it runs out, the reader keeps pace with ranges that are cut short, too.
-    invariant every sent: List<Observation> {
-      if are_cut(old reader, old tracks, sent, wander, reference) and not reader.has_run_out() {
-        reader.is_past(
-          old reader,
-          bits.joined(range_parts(old tracks, sent, wander, reference), at),
-        )
-      }
-    }
-
-    prove every sent: List<Observation> {
-      if are_next(old reader, old tracks, sent, wander, reference) {
-        reader.has_next(
-          track_bits(track, observation_of(sent, track.satellite), wander, reference == at)
-        )
-      }
-    } by {
-      bits.has_next_part(reader, old reader, range_parts(old tracks, sent, wander, reference), at)
-    }
-
-    prove every sent: List<Observation> {
-      if are_cut(old reader, old tracks, sent, wander, reference) and not reader.has_run_out() {
-        coded = track_bits(track, observation_of(sent, track.satellite), wander, reference == at)
-        reader.has_next(coded) or reader.is_cut_in(coded)
-      }
-    } by {
-      bits.reaches_next_part(
-        reader,
-        old reader,
-        range_parts(old tracks, sent, wander, reference),
-        at,
-      )
     }
 
     if track.signals is :absent {
       track.miss(wander)
     } else {
       observations.push(read_ranges(edit reader, edit track, wander, reference == at))
-    }
-
-    // Without this step the search takes a minute, in every user's first release too.
-    prove every sent: List<Observation> {
-      if are_next(old reader, old tracks, sent, wander, reference) {
-        track == followed(old tracks, sent, wander, reference)[at]
-      }
     }
   }
 }
@@ -375,23 +293,12 @@ inline fn read_ranges(
   is_reference: Bool,
 ) -> Observation {
   claim track.satellite == old track.satellite and track.signals == old track.signals
-  claim every sent: Observation {
-    coded = track_bits(old track, sent, wander, is_reference)
-    if (old track).fits(sent)
-        and (not is_uncoded(old track, is_reference)
-          or sent.range() == (old track).range.predicted() +% wander.error)
-        and (old reader).has_next(coded) {
-      result == sent
-        and track == track_after(old track, sent, wander, is_reference)
-        and reader.is_past(old reader, coded)
-    }
-  }
-
-  claim if (old reader).has_run_out() { reader.has_run_out() }
-  claim every sent: Observation {
-    if (old track).fits(sent)
-        and (old reader).is_cut_in(track_bits(old track, sent, wander, is_reference)) {
-      reader.has_run_out()
+  claim every sent: Observation? {
+    if track.signals is not :absent and (old track).fits(sent) {
+      is_right = result == sent and track == track_after(old track, sent, wander, is_reference)
+      is_known = is_explained(old track, sent, wander, is_reference)
+      coded = track_bits(old track, sent, wander, is_reference)
+      reader.has_read(old reader, coded, is_right or not is_known)
     }
   }
 

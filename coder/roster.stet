@@ -155,16 +155,10 @@ pub inline fn write_changes(edit writer: Writer, changes: [Change]) {
 // Replaces the changes, or returns false if they're cut short or impossible.
 pub inline fn read_changes(edit reader: Reader, edit changes: List<Change>) -> Bool {
   claim changes_rise(changes)
+  claim if reader.has_run_out() { not result }
   claim every sent: List<Change> {
-    if changes_rise(sent) and (old reader).has_next(bits_for(sent)) {
-      result and changes == sent and reader.is_past(old reader, bits_for(sent))
-    }
-  }
-
-  claim if (old reader).has_run_out() { reader.has_run_out() and not result }
-  claim every sent: List<Change> {
-    if changes_rise(sent) and (old reader).is_cut_in(bits_for(sent)) {
-      reader.has_run_out() and not result
+    if changes_rise(sent) {
+      reader.has_read(old reader, bits_for(sent), result and changes == sent)
     }
   }
 
@@ -175,55 +169,12 @@ pub inline fn read_changes(edit reader: Reader, edit changes: List<Change>) -> B
     invariant lowest == lowest_after(changes, changes.size) and changes_rise(changes)
     invariant every sent: List<Change> {
       if changes_rise(sent) and (old reader).has_next(bits_for(sent)) {
-        changes.is_prefix_of(sent)
-          and reader.is_past(old reader, bits.joined(change_parts(sent), changes.size))
-      }
-    }
-
-    invariant if (old reader).has_run_out() { reader.has_run_out() }
-    invariant every sent: List<Change> {
-      if changes_rise(sent)
-          and (old reader).is_cut_in(bits_for(sent))
-          and not reader.has_run_out() {
-        changes.is_prefix_of(sent)
-          and reader.is_past(old reader, bits.joined(change_parts(sent), changes.size))
-      }
-    }
-
-    prove every sent: List<Change> {
-      if changes_rise(sent)
-          and (old reader).is_cut_in(bits_for(sent))
-          and not reader.has_run_out() {
-        if changes.size < sent.size {
-          next = change_bits(sent[changes.size], lowest)
-          reader.has_next(next) or reader.is_cut_in(next)
-        } else {
-          reader.is_cut_in(bits.fixed(0, 1))
-        }
-      }
-    } by {
-      if changes.size < sent.size {
-        if (old reader).has_next(bits.joined(change_parts(sent), sent.size)) {
-          bits.has_next_part(reader, old reader, change_parts(sent), changes.size)
-        } else {
-          bits.reaches_next_part(reader, old reader, change_parts(sent), changes.size)
-        }
-      }
-    }
-
-    prove every sent: List<Change> {
-      if changes_rise(sent) and (old reader).has_next(bits_for(sent)) {
-        reader.has_next(
-          if changes.size < sent.size {
-            change_bits(sent[changes.size], lowest)
-          } else {
-            bits.fixed(0, 1)
-          }
+        reader.has_read_parts(
+          old reader,
+          change_parts(sent),
+          changes.size,
+          changes.is_prefix_of(sent),
         )
-      }
-    } by {
-      if changes.size < sent.size {
-        bits.has_next_part(reader, old reader, change_parts(sent), changes.size)
       }
     }
 

@@ -23,14 +23,7 @@ pub fn Predictor.save(self, edit writer: Writer) {
 // Returns none if no predictor could be like that.
 pub fn Predictor.restore(edit reader: Reader) -> Predictor? {
   claim every sent: Predictor {
-    if (old reader).has_next(sent.saved_bits()) {
-      result == sent and reader.is_past(old reader, sent.saved_bits())
-    }
-  }
-
-  claim if (old reader).has_run_out() { reader.has_run_out() }
-  claim every sent: Predictor {
-    if (old reader).is_cut_in(sent.saved_bits()) { reader.has_run_out() }
+    reader.has_read(old reader, sent.saved_bits(), result == sent)
   }
 
   var series = try restore_stage(edit reader)
@@ -43,15 +36,8 @@ pub fn Predictor.restore(edit reader: Reader) -> Predictor? {
 
 fn restore_stage(edit reader: Reader) -> Predictor? {
   claim every sent: Predictor {
-    if (old reader).has_next(sent.stage_bits()) {
-      result == Predictor { ..sent, value: 0, slope: 0, curve: 0, spread: Spread(0) }
-        and reader.is_past(old reader, sent.stage_bits())
-    }
-  }
-
-  claim if (old reader).has_run_out() { reader.has_run_out() }
-  claim every sent: Predictor {
-    if (old reader).is_cut_in(sent.stage_bits()) { reader.has_run_out() }
+    stage = Predictor { ..sent, value: 0, slope: 0, curve: 0, spread: Spread(0) }
+    reader.has_read(old reader, sent.stage_bits(), result == stage)
   }
 
   order = Int(reader.get(1)) + 2

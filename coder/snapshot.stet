@@ -43,14 +43,9 @@ pub fn write(edit writer: Writer, tracks: [Track], edit listing: List<Change>) {
 pub fn read(edit reader: Reader, edit tracks: List<Track>, edit listing: List<Change>) -> Bool {
   claim roster.tracks_rise(tracks)
   claim every sent: List<Track> {
-    if roster.tracks_rise(sent) and (old reader).has_next(bits_for(sent)) {
-      result and tracks == sent and reader.is_past(old reader, bits_for(sent))
+    if roster.tracks_rise(sent) {
+      reader.has_read(old reader, bits_for(sent), result and tracks == sent)
     }
-  }
-
-  claim if (old reader).has_run_out() { reader.has_run_out() }
-  claim every sent: List<Track> {
-    if roster.tracks_rise(sent) and (old reader).is_cut_in(bits_for(sent)) { reader.has_run_out() }
   }
 
   tracks.clear()
@@ -72,14 +67,7 @@ fn write_base(edit writer: Writer, base: Int) {
 
 fn read_base(edit reader: Reader) -> Int {
   claim every sent: Int {
-    if sent == Int.wrap(sent) and (old reader).has_next(base_bits(sent)) {
-      result == sent and reader.is_past(old reader, base_bits(sent))
-    }
-  }
-
-  claim if (old reader).has_run_out() { reader.has_run_out() }
-  claim every sent: Int {
-    if (old reader).is_cut_in(base_bits(sent)) { reader.has_run_out() }
+    reader.has_read(old reader, base_bits(sent), result == Int.wrap(sent))
   }
 
   low = reader.get(32)
@@ -104,48 +92,20 @@ fn read_tracks(
 ) -> Bool {
   proved require tracks.is_empty(), roster.changes_rise(listing)
   claim roster.tracks_rise(tracks)
+  claim if (old reader).has_overrun() { identical(reader, old reader) }
   claim every sent: List<Track> {
-    if are_next(old reader, sent, listing, base) {
-      result
-        and tracks == sent
-        and reader.is_past(old reader, bits.joined(track_parts(sent, base), sent.size))
+    if listing == listing_of(sent) {
+      coded = bits.joined(track_parts(sent, base), sent.size)
+      reader.has_read(old reader, coded, result and tracks == sent)
     }
-  }
-
-  claim if (old reader).has_run_out() { reader.has_run_out() }
-  claim every sent: List<Track> {
-    if are_cut(old reader, sent, listing, base) { reader.has_run_out() }
   }
 
   for at, listed in listing {
-    invariant if (old reader).has_run_out() { reader.has_run_out() }
-    invariant every sent: List<Track> {
-      if are_cut(old reader, sent, listing, base) {
-        not reader.has_run_out()
-          and reader.is_past(old reader, bits.joined(track_parts(sent, base), at))
-      }
-    }
-
     invariant listing_of(tracks) == listing[..at]
     invariant every sent: List<Track> {
-      if are_next(old reader, sent, listing, base) {
-        tracks.is_prefix_of(sent)
-          and reader.is_past(old reader, bits.joined(track_parts(sent, base), at))
+      if listing == listing_of(sent) {
+        reader.has_read_parts(old reader, track_parts(sent, base), at, tracks.is_prefix_of(sent))
       }
-    }
-
-    prove every sent: List<Track> {
-      if are_next(old reader, sent, listing, base) { reader.has_next(track_bits(sent[at], base)) }
-    } by {
-      bits.has_next_part(reader, old reader, track_parts(sent, base), at)
-    }
-
-    prove every sent: List<Track> {
-      if are_cut(old reader, sent, listing, base) {
-        reader.has_next(track_bits(sent[at], base)) or reader.is_cut_in(track_bits(sent[at], base))
-      }
-    } by {
-      bits.reaches_next_part(reader, old reader, track_parts(sent, base), at)
     }
 
     tracks.push(read_track(edit reader, listed, base) else return false)
@@ -159,18 +119,10 @@ fn read_track(edit reader: Reader, listed: Change, base: Int) -> Track? {
     track.satellite == listed.satellite and track.signals == listed.signals
   }
 
-  claim every sent: Track {
-    if sent.satellite == listed.satellite
-        and sent.signals == listed.signals
-        and (old reader).has_next(track_bits(sent, base)) {
-      result == sent and reader.is_past(old reader, track_bits(sent, base))
-    }
-  }
-
   claim if reader.has_run_out() { result is none }
-  claim if (old reader).has_run_out() { reader.has_run_out() }
   claim every sent: Track {
-    if (old reader).is_cut_in(track_bits(sent, base)) { reader.has_run_out() }
+    expected = Track { ..sent, satellite: listed.satellite, signals: listed.signals }
+    reader.has_read(old reader, track_bits(sent, base), result == expected)
   }
 
   is_on_second = reader.get(1) == 1

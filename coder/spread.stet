@@ -42,14 +42,7 @@ pub fn Spread.save(self, edit writer: Writer) {
 // Returns none if the level is impossible.
 pub fn Spread.restore(edit reader: Reader) -> Spread? {
   claim every sent: Spread {
-    if (old reader).has_next(sent.saved_bits()) {
-      result == sent and reader.is_past(old reader, sent.saved_bits())
-    }
-  }
-
-  claim if (old reader).has_run_out() { reader.has_run_out() }
-  claim every sent: Spread {
-    if (old reader).is_cut_in(sent.saved_bits()) { reader.has_run_out() }
+    reader.has_read(old reader, sent.saved_bits(), result == sent)
   }
 
   level = try Level.of(Int(reader.get(level_bits)))

@@ -45,61 +45,24 @@ proof fn rice_in_one_word(number: u64, shift: Shift) {
   }
 }
 
-pub proof fn has_both(bytes: [u8], at: Int, first: [Bool], second: [Bool]) {
-  about has_at(bytes, at, first + second)
-  claim has_at(bytes, at, first + second)
-    == (has_at(bytes, at, first) and has_at(bytes, at + first.size, second))
-}
-
-pub proof fn ends_in_either(bytes: [u8], at: Int, first: [Bool], second: [Bool]) {
-  about ends_in(bytes, at, first + second)
-  claim ends_in(bytes, at, first + second)
-    == (ends_in(bytes, at, first)
-      or (has_at(bytes, at, first) and ends_in(bytes, at + first.size, second)))
+pub proof fn agrees_with_both(bytes: [u8], at: Int, first: [Bool], second: [Bool]) {
+  about agrees_at(bytes, at, first + second)
+  claim agrees_at(bytes, at, first + second)
+    == (agrees_at(bytes, at, first) and agrees_at(bytes, at + first.size, second))
 }
 
 // Padding is less than a byte, so a record that lacks a byte lacks some of its bits.
 pub proof fn prefix_is_cut(prefix: [u8], bytes: [u8], bits: [Bool]) {
   require spells(bytes, bits), bytes.starts_with(prefix), prefix.size < bytes.size
-  claim ends_in(prefix, 0, bits)
+  claim agrees_at(prefix, 0, bits) and bits.size > 8 * prefix.size
 }
 
 proof fn has_fewer_parts(bytes: [u8], at: Int, parts: [List<Bool>], count: Int, fewer: Int) {
   require 0 <= fewer <= count <= parts.size
-  claim if has_at(bytes, at, joined(parts, count)) { has_at(bytes, at, joined(parts, fewer)) }
+  claim joined(parts, fewer).size <= joined(parts, count).size
+  claim if agrees_at(bytes, at, joined(parts, count)) { agrees_at(bytes, at, joined(parts, fewer)) }
 
   if fewer < count { has_fewer_parts(bytes, at, parts, count - 1, fewer) }
-}
-
-// A reader that has moved past some of the parts has the next one before it.
-pub proof fn has_next_part(reader: Reader, start: Reader, parts: [List<Bool>], done: Int) {
-  require 0 <= done < parts.size
-  require start.has_next(joined(parts, parts.size)), reader.is_past(start, joined(parts, done))
-  claim reader.has_next(parts[done])
-
-  has_fewer_parts(start.bytes, start.position, parts, parts.size, done + 1)
-}
-
-proof fn ends_in_or_after(bytes: [u8], at: Int, parts: [List<Bool>], count: Int, fewer: Int) {
-  require 0 <= fewer <= count <= parts.size, ends_in(bytes, at, joined(parts, count))
-  claim ends_in(bytes, at, joined(parts, fewer)) or has_at(bytes, at, joined(parts, fewer))
-
-  if fewer < count {
-    if has_at(bytes, at, joined(parts, count - 1)) {
-      has_fewer_parts(bytes, at, parts, count - 1, fewer)
-    } else {
-      ends_in_or_after(bytes, at, parts, count - 1, fewer)
-    }
-  }
-}
-
-// If the parts are cut short, it has the next one or else is cut in that.
-pub proof fn reaches_next_part(reader: Reader, start: Reader, parts: [List<Bool>], done: Int) {
-  require 0 <= done < parts.size, not reader.has_run_out()
-  require start.is_cut_in(joined(parts, parts.size)), reader.is_past(start, joined(parts, done))
-  claim reader.has_next(parts[done]) or reader.is_cut_in(parts[done])
-
-  ends_in_or_after(start.bytes, start.position, parts, parts.size, done + 1)
 }
 
 pub proof fn joined_size(parts: [List<Bool>], count: Int, most: Int) {
@@ -118,7 +81,8 @@ proof fn same_spelling(a: [u8], b: [u8], bits: [Bool]) {
 
 proof fn word_has_fixed(word: u64, bytes: [u8], at: Int, number: u64, count: Run) {
   require stream.word_matches(word, bytes, at, 0, max_run)
-  require number >> count == 0, has_at(bytes, at, fixed(number, count))
+  require number >> count == 0, agrees_at(bytes, at, fixed(number, count))
+  require 0 <= at, at + count <= 8 * bytes.size
   claim low_bits(word, count) == number
 
   prove every i in 0..count { has_bit(word, i) == has_bit(number, i) }
@@ -127,11 +91,11 @@ proof fn word_has_fixed(word: u64, bytes: [u8], at: Int, number: u64, count: Run
 spec fn has_wide_in_halves(bytes: [u8], at: Int, number: u64) -> Bool {
   width = number.bit_width()
   low = low_bits(number, 32)
-  has_at(bytes, at, fixed(u64(width), 7))
-    and has_at(bytes, at + 7, fixed(low, min(width, 32)))
+  agrees_at(bytes, at, fixed(u64(width), 7))
+    and agrees_at(bytes, at + 7, fixed(low, min(width, 32)))
     and low >> min(width, 32) == 0
     and if width > 32 {
-      has_at(bytes, at + 39, fixed(number >> 32, width - 32))
+      agrees_at(bytes, at + 39, fixed(number >> 32, width - 32))
         and (number >> 32) >> (width - 32) == 0
         and low | ((number >> 32) <<% 32) == number
     } else {
@@ -160,39 +124,31 @@ proof fn unary_splits(word: u64, zeros: Int, low: u64, shift: Shift) {
 
 proof fn word_has_rice(word: u64, bytes: [u8], at: Int, number: u64, shift: Shift) {
   spec zeros = word.trailing_zeros()
+  spec lead = min(Int(number >> shift), escape_zeros)
 
-  require stream.word_matches(word, bytes, at, 0, max_run), has_at(bytes, at, rice(number, shift))
+  require stream.word_matches(word, bytes, at, 0, max_run), 0 <= at
+  require agrees_at(bytes, at, rice(number, shift))
 
-  claim (zeros >= escape_zeros) == is_escaped(number, shift)
-  claim if zeros < escape_zeros {
-    rice(number, shift).size == zeros + 1 + shift
-      and (u64(zeros) <<% shift) | low_bits(word >> (zeros + 1), shift) == number
+  claim (zeros >= escape_zeros) == (is_escaped(number, shift) or at + lead >= 8 * bytes.size)
+  claim if zeros < escape_zeros { rice(number, shift).size == zeros + 1 + shift }
+  claim if zeros < escape_zeros and at + zeros + 1 + shift <= 8 * bytes.size {
+    (u64(zeros) <<% shift) | low_bits(word >> (zeros + 1), shift) == number
   }
 
   rice_in_one_word(number, shift)
-  if is_escaped(number, shift) {
-    word_has_fixed(word, bytes, at, 0, escape_zeros)
-  } else {
-    word_has_fixed(word, bytes, at, rice_word(number, shift), Int(number >> shift) + 1 + shift)
-    rice_word_splits(word, number, shift)
+  prove every i in 0..lead { not has_bit(word, i) } by { unfold rice(number, shift) }
+  if lead < escape_zeros {
+    if at + lead < 8 * bytes.size {
+      prove has_bit(word, lead) by { unfold rice(number, shift) }
+    } else {
+      prove every i in 0..escape_zeros { not has_bit(word, i) }
+    }
+
+    if at + lead + 1 + shift <= 8 * bytes.size {
+      word_has_fixed(word, bytes, at, rice_word(number, shift), lead + 1 + shift)
+      rice_word_splits(word, number, shift)
+    }
   }
-}
-
-proof fn word_has_cut_rice(word: u64, bytes: [u8], at: Int, number: u64, shift: Shift) {
-  spec zeros = word.trailing_zeros()
-
-  require stream.word_matches(word, bytes, at, 0, max_run), ends_in(bytes, at, rice(number, shift))
-
-  claim if zeros < escape_zeros {
-    at + zeros + 1 + shift > 8 * bytes.size
-  } else {
-    at + escape_zeros > 8 * bytes.size or ends_in(bytes, at + escape_zeros, wide(number))
-  }
-
-  unfold rice(number, shift)
-  lead = min(Int(number >> shift), escape_zeros)
-  prove every i in 0..lead { not has_bit(word, i) }
-  if lead < escape_zeros and at + lead < 8 * bytes.size { prove has_bit(word, lead) }
 }
 
 pub proof fn escapes_when_far(difference: Int, shift: Shift) {
@@ -201,7 +157,7 @@ pub proof fn escapes_when_far(difference: Int, shift: Shift) {
 
 // A Rice code has a one in its first 24 bits, or else a width of at most 64 after them.
 pub proof fn rice_starts_plausibly(bytes: [u8], number: u64, shift: Shift) {
-  require has_at(bytes, 0, rice(number, shift))
+  require agrees_at(bytes, 0, rice(number, shift)), rice(number, shift).size <= 8 * bytes.size
   claim (any at in 0..min(bytes.size, 3) { bytes[at] != 0 }) or bytes.size > 3 and bytes[3] != 'R'
 
   unfold rice(number, shift)

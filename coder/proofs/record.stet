@@ -13,38 +13,45 @@ spec fn Sky.has_begun(self, memory: Memory, epoch: Epoch) -> Bool {
     and @tracks == memory.tracks_at(epoch)
 }
 
-// Whether the ranges of these observations are what the reader has next.
-spec fn are_next(
+// Whether a decoder has read all that comes before the epoch's ranges, if its record came next.
+spec fn Sky.has_reached_ranges(
+  self,
   reader: Reader,
-  tracks: [Track],
-  observations: [Observation],
-  wander: Wander,
-  reference: Size?,
+  start: Reader,
+  shared: SharedError?,
+  memory: Memory,
+  epoch: Epoch,
 ) -> Bool {
-  roster.lines_up(tracks, observations)
-    and explains(wander, reference, tracks, observations)
-    and reader.has_next(ranges_bits(tracks, observations, wander, reference))
+  require memory.accepts(epoch)
+
+  if not start.has_next(memory.bits_for(epoch)) { return true }
+  reader.is_past(start, memory.opening_bits(epoch) + memory.clock_bits(epoch))
+    and reader.has_next(memory.ranges_bits(epoch))
+    and memory.is_ready_for_ranges(epoch)
+    and (reader.has_overrun()
+      or (@has_begun(memory, epoch) and shared == memory.shared_error(epoch)))
 }
 
-// The same, of ranges that are cut short.
-spec fn are_cut(
-  reader: Reader,
+// Whether the range has a code of its own, or else is just what the wander makes it.
+spec fn is_explained(track: Track, seen: Observation?, wander: Wander, is_reference: Bool) -> Bool {
+  not is_uncoded(track, is_reference) or seen?.range() == track.range.predicted() +% wander.error
+}
+
+// Whether these observations could have been coded with these tracks.
+spec fn can_code(
   tracks: [Track],
   observations: [Observation],
   wander: Wander,
   reference: Size?,
 ) -> Bool {
-  roster.lines_up(tracks, observations)
-    and explains(wander, reference, tracks, observations)
-    and reader.is_cut_in(ranges_bits(tracks, observations, wander, reference))
+  roster.lines_up(tracks, observations) and explains(wander, reference, tracks, observations)
 }
 
 spec fn Memory.is_ready_for_ranges(self, epoch: Epoch) -> Bool {
   require @accepts(epoch)
 
   (shared, tracks) = (@shared_error(epoch), @followed_tracks(epoch))
-  roster.lines_up(@jumped_tracks(epoch), epoch.observations)
-    and explains(@wander(epoch), shared?.reference, @jumped_tracks(epoch), epoch.observations)
+  can_code(@jumped_tracks(epoch), epoch.observations, @wander(epoch), shared?.reference)
     and (shared?.is_possible(@tracks_at(epoch), @version) else true)
     and (epoch.observations.size < tracks.size or unexpired(tracks) == tracks)
 }

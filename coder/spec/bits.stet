@@ -1,8 +1,8 @@
 // The terms that the writer's and the reader's claims use.
 part of bits
 
-// The three forms, as lists of bits. The writer claims to append these, and the reader claims that
-// if one comes next, it returns that number and moves past it.
+// The three forms, as lists of bits. The writer claims to append these, and the reader to read them
+// as `has_read` says.
 pub spec fn fixed(number: u64, count: Int) -> [Bool] {
   opaque
 
@@ -47,30 +47,18 @@ pub spec fn joined(parts: [List<Bool>], count: Int) -> [Bool] {
 // Bit `at` of the bytes, which is clear if it's past their end.
 spec fn is_set(bytes: [u8], at: Int) -> Bool { stream.bit_at(bytes, at) == 1 }
 
-// Whether the bytes have these bits, from bit `at` on.
-pub spec fn has_at(bytes: [u8], at: Int, bits: [Bool]) -> Bool {
+// Whether the bytes have these bits from bit `at` on, or as many of them as come before their end.
+pub spec fn agrees_at(bytes: [u8], at: Int, bits: [Bool]) -> Bool {
   opaque
 
-  claim if result { 0 <= at and at + bits.size <= 8 * bytes.size }
+  claim if at >= 8 * bytes.size { result }
 
-  0 <= at
-    and at + bits.size <= 8 * bytes.size
-    and every i in at..at + bits.size { is_set(bytes, i) == bits[i - at] }
-}
-
-// Whether the bytes end before these bits do, and have as many of them as fit from bit `at` on.
-pub spec fn ends_in(bytes: [u8], at: Int, bits: [Bool]) -> Bool {
-  opaque
-
-  claim if result { 0 <= at <= 8 * bytes.size < at + bits.size }
-
-  0 <= at <= 8 * bytes.size < at + bits.size
-    and every i in at..8 * bytes.size { is_set(bytes, i) == bits[i - at] }
+  every i in at..min(at + bits.size, 8 * bytes.size) { is_set(bytes, i) == bits[i - at] }
 }
 
 // Whether the bytes are just these bits, padded with zeros to a whole byte.
 pub spec fn spells(bytes: [u8], bits: [Bool]) -> Bool {
-  has_at(bytes, 0, bits) and ends_at(bytes, bits.size)
+  agrees_at(bytes, 0, bits) and ends_at(bytes, bits.size)
 }
 
 spec fn ends_at(bytes: [u8], end: Int) -> Bool {
@@ -105,18 +93,52 @@ pub spec fn Writer.written(self) -> [Bool] {
   range_list(0, 8 * @whole_bytes + @last_bits).map(i => is_set(@buffer, i))
 }
 
-pub spec fn Reader.has_next(self, bits: [Bool]) -> Bool { has_at(@bytes, @position, bits) }
-
-// Whether these bits would come next, but are cut short. Whatever reads them claims to run out.
-pub spec fn Reader.is_cut_in(self, bits: [Bool]) -> Bool {
-  not @saw_bad_width and ends_in(@bytes, @position, bits)
+// What every function that reads bits claims, here and in the layers above. Say that these bits
+// came next for the `earlier` reader, whether whole or cut short. Then it has moved past them, and
+// what it made of them `is_right` unless that took it past the end.
+//
+// A reader that was past the end already has any bits next, so this also says that it stays there.
+pub spec fn Reader.has_read(self, earlier: Reader, bits: [Bool], is_right: Bool) -> Bool {
+  not earlier.has_next(bits) or (@is_past(earlier, bits) and (@has_overrun() or is_right))
 }
 
-// Whether this is the earlier reader, once it has moved past these bits.
+// The same, for a loop that has read the first `done` of these parts.
+pub spec fn Reader.has_read_parts(
+  self,
+  earlier: Reader,
+  parts: [List<Bool>],
+  done: Int,
+  is_right: Bool,
+) -> Bool {
+  spec all = joined(parts, parts.size)
+
+  claim if result and earlier.has_next(all) and done < parts.size {
+    @has_next(parts[done]) and joined(parts, done + 1).size <= all.size
+  } by {
+    has_fewer_parts(earlier.bytes, earlier.position, parts, parts.size, done + 1)
+  }
+
+  not earlier.has_next(joined(parts, parts.size))
+    or (0 <= done <= parts.size
+      and @is_past(earlier, joined(parts, done))
+      and (@has_overrun() or is_right))
+}
+
+// Whether these bits come next, as far as the bytes go.
+pub spec fn Reader.has_next(self, bits: [Bool]) -> Bool { agrees_at(@bytes, @position, bits) }
+
+// Whether this is the earlier reader, once it has moved past these bits or else overrun in them.
 pub spec fn Reader.is_past(self, earlier: Reader, bits: [Bool]) -> Bool {
   @bytes == earlier.bytes
-    and @position == earlier.position + bits.size
+    and @position == min(earlier.position + bits.size, 8 * @bytes.size + 1)
     and @saw_bad_width == earlier.saw_bad_width
+}
+
+pub spec fn Reader.has_overrun(self) -> Bool { @position > 8 * @bytes.size }
+
+// Whether these bits would come next, but are cut short.
+pub spec fn Reader.is_cut_in(self, bits: [Bool]) -> Bool {
+  not @saw_bad_width and @has_next(bits) and @position + bits.size > 8 * @bytes.size
 }
 
 // Whether all that's left is these bits, and the zeros that pad them.

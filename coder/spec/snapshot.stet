@@ -40,15 +40,3 @@ spec fn track_bits(track: Track, base: Int) -> List<Bool> {
     + track.range.after_jump(0 -% base).saved_bits()
     + track.offset.saved_bits()
 }
-
-// Whether these are the listed tracks, and their predictors are what the reader has next.
-spec fn are_next(reader: Reader, tracks: [Track], listing: [Change], base: Int) -> Bool {
-  listing == listing_of(tracks)
-    and reader.has_next(bits.joined(track_parts(tracks, base), tracks.size))
-}
-
-// The same, of predictors that are cut short.
-spec fn are_cut(reader: Reader, tracks: [Track], listing: [Change], base: Int) -> Bool {
-  listing == listing_of(tracks)
-    and reader.is_cut_in(bits.joined(track_parts(tracks, base), tracks.size))
-}

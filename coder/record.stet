@@ -265,7 +265,6 @@ inline fn read_tracks(
 
   observations.clear()
   for at, edit track in tracks {
-    invariant roster.is_same_roster(tracks, old tracks)
     invariant every i in at..tracks.size { tracks[i] == (old tracks)[i] }
     invariant every sent: List<Observation> {
       if can_code(old tracks, sent, wander, reference) {

@@ -13,15 +13,21 @@ stet new app tool empty > /dev/null
 cd app
 stet add "$package" ship/rangelog > /dev/null
 
-# Prints README.md's example of this number.
-example() {
-  awk -v wanted="$1" '/^```/ { on = /stet/ && ++count == wanted; next } on' "$package/README.md"
+# Prints one of README.md's blocks, given its language and its number among those.
+block() {
+  awk -v fence="\`\`\`$1" -v wanted="$2" '
+    /^```/ { inside = !inside; on = inside && $0 == fence && ++count == wanted; next }
+    on
+  ' "$package/README.md"
 }
+
+# The examples get just the access that README.md says to give them.
+awk -v line="$(block '' 1 | tail -n 1)" '{ print } /^limits/ { print line }' package.stet > allowed
+mv allowed package.stet
 
 # Releases the program on the standard input, and compares what that prints with the argument.
 check() {
   cat > src/main.stet
-  stet needs src/main.stet --fix > /dev/null  # This lets the program use voyage.log.
   stet release
   printed=$(out/main)
   if [ "$printed" != "$1" ]; then
@@ -30,8 +36,8 @@ check() {
   fi
 }
 
-sixty_epochs=$(seq -f '%g: 2 satellites' 0 1000 59000)
-example 1 | check "$sixty_epochs"
+block stet 1 | check "$(block text 1)"
+block stet 2 | check "$(block text 2)"
 
 # A release only proves what its program needs, so each of the other ways in has a program too.
 check '' << 'END'
@@ -54,8 +60,6 @@ import ship/rangelog
 
 fn main() { Console.print("{rangelog.decode(io.read("voyage.log")).size}") }
 END
-
-example 2 | check "$sixty_epochs"
 
 check 2 << 'END'
 import ship/rangelog { Encoder, Epoch, Salvager }

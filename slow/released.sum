@@ -1,1 +1,1 @@
-e2335d035d6d6d9cac5452f543db4334dae6682ef05620ea1a27dfc75b6a3229  -
+45984cbd6beb05f7ef9b498ee7f5593ef5e3237412b940e6578d536c2ee94e33  -

@@ -336,7 +336,7 @@ fn Decoder.find_section(edit self, stopped_at: Int, has_ended: Bool) -> Bool {
 // Goes back over the last frame, if that was read, and on past the bytes that are ruled out. It
 // stops where a section may begin, as if the stream began there.
 inline fn Decoder.restart(edit self, ruled_out: Size) {
-  proved require @last_offset() + ruled_out <= @end()
+  require ruled_out <= @input.last_size + @input.unread().size
   claim every intact: Intact {
     if (old self).is_given(intact, false) and (old self).last_offset() + ruled_out <= intact.at {
       @offset() <= intact.at

@@ -106,20 +106,13 @@ spec fn has_wide_in_halves(bytes: [u8], at: Int, number: u64) -> Bool {
 proof fn rice_word_splits(word: u64, number: u64, shift: Shift) {
   spec zeros = Int(number >> shift)
 
-  require zeros < escape_zeros, low_bits(word, zeros + 1 + shift) == rice_word(number, shift)
+  require zeros < escape_zeros
+  require every i in 0..shift { has_bit(word, zeros + 1 + i) == has_bit(number, i) }
 
-  claim word.trailing_zeros() == zeros
   claim (u64(zeros) <<% shift) | low_bits(word >> (zeros + 1), shift) == number
 
-  unary_splits(word, zeros, low_bits(number, shift), shift)
+  prove low_bits(word >> (zeros + 1), shift) == low_bits(number, shift)
   prove ((number >> shift) <<% shift) | low_bits(number, shift) == number by bits
-}
-
-proof fn unary_splits(word: u64, zeros: Int, low: u64, shift: Shift) {
-  require 0 <= zeros < escape_zeros, low >> shift == 0
-  require low_bits(word, zeros + 1 + shift) == ((low <<% 1) | 1) <<% zeros
-  claim word.trailing_zeros() == zeros by bits
-  claim low_bits(word >> (zeros + 1), shift) == low by bits
 }
 
 proof fn word_has_rice(word: u64, bytes: [u8], at: Int, number: u64, shift: Shift) {
@@ -135,7 +128,6 @@ proof fn word_has_rice(word: u64, bytes: [u8], at: Int, number: u64, shift: Shif
     (u64(zeros) <<% shift) | low_bits(word >> (zeros + 1), shift) == number
   }
 
-  rice_in_one_word(number, shift)
   prove every i in 0..lead { not has_bit(word, i) } by { unfold rice(number, shift) }
   if lead < escape_zeros {
     if at + lead < 8 * bytes.size {
@@ -145,7 +137,10 @@ proof fn word_has_rice(word: u64, bytes: [u8], at: Int, number: u64, shift: Shif
     }
 
     if at + lead + 1 + shift <= 8 * bytes.size {
-      word_has_fixed(word, bytes, at, rice_word(number, shift), lead + 1 + shift)
+      prove every i in 0..shift { has_bit(word, lead + 1 + i) == has_bit(number, i) } by {
+        unfold rice(number, shift)
+      }
+
       rice_word_splits(word, number, shift)
     }
   }

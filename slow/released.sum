@@ -1,1 +1,1 @@
-45984cbd6beb05f7ef9b498ee7f5593ef5e3237412b940e6578d536c2ee94e33  -
+08f97718c625c584aaad522a66a40365a19baf4a1c716acdfaf8fecf064db4cf  -
